@@ -1,0 +1,47 @@
+// Cuts the strip into lines.
+
+import ./blocks { find_blocks }
+import ./layout { Cell, Layout, Row, Tier, add_line }
+import ./strip { Strip }
+import ./track { Length, Track }
+
+// Fills each line with as many blocks as fit, and always with at least one.
+pub fn wrap(tracks: [Track], width: Length, line_gap: Length) -> Layout {
+  strip = Strip(tracks)
+  var layout = Layout {}, left = 0
+  for block in find_blocks(tracks, strip) {
+    if block.start > left and block.reach - left > width {
+      add_line(edit layout, rows_between(tracks, strip, left, block.start), line_gap)
+      left = block.start
+    }
+  }
+
+  end = strip.word_edge(tracks[0].widths.size)
+  add_line(edit layout, rows_between(tracks, strip, left, end), line_gap)
+  layout
+}
+
+// Returns the rows of the line that's cut from left..right of the strip.
+fn rows_between(tracks: [Track], strip: Strip, left: Int, right: Int) -> List<Row> {
+  var rows = List<Row>()
+  for tier, track in tracks {
+    cells = cells_between(track, strip, tier, left, right)
+    if cells.is_empty() { continue }
+    rows.push(Row { tier: Tier { index: tier }, y: 0, height: track.style.height, cells })
+  }
+
+  rows
+}
+
+fn cells_between(track: Track, strip: Strip, tier: Int, left: Int, right: Int) -> List<Cell> {
+  (from, to) = strip.cells_between(tier, left, right)
+  List.filled_by(to - from, offset => {
+    index = from + offset
+    Cell {
+      index,
+      x: strip.starts[tier][index] - left,
+      width: track.widths[index],
+      column_width: strip.sizes[tier][index] - track.style.gap,
+    }
+  })
+}

@@ -1,0 +1,33 @@
+// Lays every tier out on one endless line, the strip. Wrapping only cuts the strip into lengths, so
+// what's level here stays level.
+
+import ./track { Track }
+
+// Both lists are indexed by tier, and then by cell. A column's size includes the gap after it.
+pub data Strip { sizes: List<List<Int>>, starts: List<List<Int>> }
+
+pub fn Strip.new(tracks: [Track]) -> Strip {
+  sizes = [List.filled_by(tracks[0].widths.size, cell => tracks[0].advance(cell))]
+  Strip { sizes: [sizes[0]], starts: [end_to_end(sizes[0])] }
+}
+
+// Returns where a word starts, or for the index after the last word, where the strip ends.
+pub fn Strip.word_edge(self, word: Int) -> Int {
+  if word == 0 { 0 } else { @starts[0][word - 1] + @sizes[0][word - 1] }
+}
+
+// Returns the range of a tier's cells that start in left..right.
+pub fn Strip.cells_between(self, tier: Int, left: Int, right: Int) -> (Int, Int) {
+  starts = @starts[tier]
+  (starts.partition_point(x => x < left), starts.partition_point(x => x < right))
+}
+
+fn end_to_end(sizes: [Int]) -> List<Int> {
+  var starts = List<Int>(), x = 0
+  for size in sizes {
+    starts.push(x)
+    x += size
+  }
+
+  starts
+}

@@ -1,0 +1,27 @@
+// Lets a test give its tiers as text, and see the layout as text.
+import interlinear { Length, Stack, Style }
+
+// `texts` is indexed by tier, and then by cell.
+pub data Page { stack: Stack, texts: List<List<Text>> }
+
+pub fn Page.new(sentence: Str, gap: Length = 1) -> Page {
+  Page { stack: Stack(widths(sentence), Style { gap }), texts: [cells(sentence)] }
+}
+
+pub fn Page.draw(self, width: Length) -> Text {
+  layout = @stack.wrap(width)
+  var screen = List.filled(layout.height, Text())
+  for line in layout.lines {
+    for row in line.rows {
+      for cell in row.cells {
+        expect screen[row.y].size <= cell.x
+        screen[row.y] = screen[row.y].pad_end(cell.x) + @texts[row.tier.index][cell.index]
+      }
+    }
+  }
+
+  screen.join("\n")
+}
+
+fn cells(text: Str) -> List<Text> { text.words().map(word => "{word}") }
+fn widths(text: Str) -> List<Length> { text.words().map(word => Length(word.size)) }
