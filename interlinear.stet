@@ -20,6 +20,19 @@ pub type Cell = layout.Cell
 // The tier that every stack starts with.
 pub const words: layout.Tier = Tier { index: 0 }
 
+// Why a call was refused. A refused call leaves the stack as it was.
+pub type Problem = unknown_tier(Tier) | wrong_count(expected: Size, given: Size)
+
+Problem is Shown {
+  fn text(self) -> Text {
+    match self {
+      :unknown_tier(tier) => "the stack has no tier {tier.index}"
+      :wrong_count(expected, given) =>
+        "expected an entry for each of {expected} cells, and got {given}"
+    }
+  }
+}
+
 // A text's tiers, and how they line up. Build it once, and wrap it at any number of widths.
 pub type Stack { tracks: List<Track> }
 
@@ -28,7 +41,41 @@ pub fn Stack.new(widths: [Length], style: Style = Style {}) -> Stack {
   Stack { tracks: [Track { style, widths }] }
 }
 
+// Adds a tier that divides each of `parent`'s cells, as morphemes divide words. `parts` has the
+// widths of each cell's parts, and a cell may have none. The new cells are numbered straight
+// through.
+pub fn Stack.subdivide(
+  edit self,
+  parent: Tier,
+  parts: [List<Length>],
+  style: Style = Style {},
+) -> Tier fails Problem {
+  @check_count(parent, parts.size)
+  var track = Track { style, widths: [], parent: parent.index }
+  for piece, widths in parts { track.add_group(widths, piece) }
+  @add(track)
+}
+
+// Adds a tier with one cell for each of `parent`'s, such as a gloss for each morpheme.
+pub fn Stack.annotate(edit self, parent: Tier, widths: [Length], style: Style = Style {}) -> Tier
+    fails Problem {
+  @check_count(parent, widths.size)
+  var track = Track { style, widths: [], parent: parent.index }
+  for piece, width in widths { track.add_group([width], piece) }
+  @add(track)
+}
+
 // Breaks the stack into lines of at most `width`, with `line_gap` between them.
 pub fn Stack.wrap(self, width: Length, line_gap: Length = 1) -> Layout {
   lines.wrap(@tracks, width, line_gap)
+}
+
+fn Stack.add(edit self, take track: Track) -> Tier {
+  @tracks.push(track)
+  Tier { index: @tracks.size - 1 }
+}
+
+fn Stack.check_count(self, parent: Tier, given: Size) fails Problem {
+  track = @tracks.get(parent.index) else fail :unknown_tier(parent)
+  if given != track.widths.size { fail :wrong_count(expected: track.widths.size, given) }
 }

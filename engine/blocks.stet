@@ -1,7 +1,7 @@
 // Finds the places where the strip may be cut.
 
 import ./strip { Strip }
-import ./track { Track }
+import ./track { Length, Track }
 
 // A length of the strip that's never cut. It runs from `start` to the next block. `reach` is the
 // farthest right edge of the cells that start in it.
@@ -9,8 +9,16 @@ pub data Block { start: Int, reach: Int }
 
 // Returns the strip's blocks in order.
 pub fn find_blocks(tracks: [Track], strip: Strip) -> List<Block> {
-  List.filled_by(tracks[0].widths.size, word => {
-    start = strip.starts[0][word]
-    Block { start, reach: start + tracks[0].widths[word] }
-  })
+  var blocks = strip.starts[0].map(start => Block { start, reach: start })
+  for tier, track in tracks { stretch(edit blocks, strip.starts[tier], track.widths) }
+  blocks
+}
+
+// Extends each block's reach over the cells that start in it. No cell starts before the first.
+fn stretch(edit blocks: [Block], starts: [Int], widths: [Length]) {
+  var at = 0
+  for cell, start in starts {
+    while at + 1 < blocks.size and blocks[at + 1].start <= start { at += 1 }
+    blocks[at].reach = max(blocks[at].reach, start + widths[cell])
+  }
 }

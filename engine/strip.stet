@@ -1,14 +1,26 @@
 // Lays every tier out on one endless line, the strip. Wrapping only cuts the strip into lengths, so
 // what's level here stays level.
 
-import ./track { Track }
+import ./columns { column_sizes }
+import ./track { Group, Track }
 
 // Both lists are indexed by tier, and then by cell. A column's size includes the gap after it.
 pub data Strip { sizes: List<List<Int>>, starts: List<List<Int>> }
 
 pub fn Strip.new(tracks: [Track]) -> Strip {
-  sizes = [List.filled_by(tracks[0].widths.size, cell => tracks[0].advance(cell))]
-  Strip { sizes: [sizes[0]], starts: [end_to_end(sizes[0])] }
+  sizes = column_sizes(tracks)
+  var starts = List<List<Int>>()
+  for tier, track in tracks {
+    starts.push(
+      if tier == 0 {
+        end_to_end(sizes[0])
+      } else {
+        beneath(starts[track.parent], track.groups, sizes[tier])
+      }
+    )
+  }
+
+  Strip { sizes, starts }
 }
 
 // Returns where a word starts, or for the index after the last word, where the strip ends.
@@ -27,6 +39,20 @@ fn end_to_end(sizes: [Int]) -> List<Int> {
   for size in sizes {
     starts.push(x)
     x += size
+  }
+
+  starts
+}
+
+// Starts each group level with its piece, and packs its cells to the left.
+fn beneath(piece_starts: [Int], groups: [Group], sizes: [Int]) -> List<Int> {
+  var starts = List<Int>()
+  for group in groups {
+    var x = piece_starts[group.piece]
+    for cell in group.first..group.end {
+      starts.push(x)
+      x += sizes[cell]
+    }
   }
 
   starts

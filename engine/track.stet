@@ -8,8 +8,20 @@ pub data Style {
   height: Length = 1,
 }
 
-pub data Track { style: Style, widths: List<Length> }
+// A tier's cells first..end explain one piece, which is a cell of its parent tier.
+pub data Group { first: Size, end: Size, piece: Size }
+
+// A parent comes before its children. The words are tier 0, and have no parent and no groups. Any
+// other tier's groups are in order, and hold each of its cells once.
+pub data Track { style: Style, widths: List<Length>, parent: Size = 0, groups: List<Group> = [] }
 
 // The room that a cell takes by itself, with the gap after it. It's never 0, since cells are given
 // to lines by where they start, and an empty one would go with its neighbor.
 pub fn Track.advance(self, cell: Int) -> Int { max(1, @widths[cell] + @style.gap) }
+
+// Adds cells that explain a later piece than any so far. With no cells, there's no group.
+pub fn Track.add_group(edit self, widths: [Length], piece: Size) {
+  if widths.is_empty() { return }
+  @groups.push(Group { first: @widths.size, end: @widths.size + widths.size, piece })
+  @widths.extend(widths)
+}

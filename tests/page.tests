@@ -1,11 +1,24 @@
 // Lets a test give its tiers as text, and see the layout as text.
-import interlinear { Length, Stack, Style }
+import interlinear { Length, Stack, Style, Tier }
 
 // `texts` is indexed by tier, and then by cell.
 pub data Page { stack: Stack, texts: List<List<Text>> }
 
 pub fn Page.new(sentence: Str, gap: Length = 1) -> Page {
   Page { stack: Stack(widths(sentence), Style { gap }), texts: [cells(sentence)] }
+}
+
+// Takes each piece's parts, with a | between pieces, as in "gat -o -s | negr -o -s".
+pub fn Page.subdivide(edit self, parent: Tier, parts: Str, gap: Length = 1) -> Tier {
+  tier = @stack.subdivide(parent, parts.split('|').map(piece => widths(piece)), Style { gap })
+  @texts.push(cells(parts.replace("|", " ")))
+  tier
+}
+
+pub fn Page.annotate(edit self, parent: Tier, notes: Str) -> Tier {
+  tier = @stack.annotate(parent, widths(notes))
+  @texts.push(cells(notes))
+  tier
 }
 
 pub fn Page.draw(self, width: Length) -> Text {

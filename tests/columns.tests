@@ -1,0 +1,76 @@
+import interlinear { Stack, Style, Tier, words }
+import ./page { Page }
+
+fn cats() -> Page {
+  var page = Page("los gatos duermen", gap: 2)
+  parts = page.subdivide(words, "lo -s | gat -o -s | duerm -en")
+  _ = page.annotate(parts, "the PL cat M PL sleep 3PL")
+  page
+}
+
+test "a column is as wide as the widest thing in it, and words keep their own gap" {
+  expect cats().draw(40) == """
+    los     gatos      duermen
+    lo  -s  gat -o -s  duerm -en
+    the PL  cat M  PL  sleep 3PL
+    """
+
+  rows = cats().stack.wrap(40).lines[0].rows
+  expect rows[0].cells.map(cell => cell.column_width) == [6, 9, 9]
+  expect rows[1].cells.map(cell => cell.column_width) == [3, 2, 3, 2, 2, 5, 3]
+}
+
+test "a word moves to the next line with all its tiers when any of them doesn't fit" {
+  expect cats().draw(27) == """
+    los     gatos
+    lo  -s  gat -o -s
+    the PL  cat M  PL
+
+    duermen
+    duerm -en
+    sleep 3PL
+    """
+}
+
+test "parts are packed to the left under a wider word" {
+  var page = Page("through it")
+  _ = page.subdivide(words, "th r u | i t", gap: 0)
+  expect page.draw(40) == "through it\nthru    it"
+}
+
+test "two tiers may divide the same words differently" {
+  var page = Page("teachers sing")
+  _ = page.subdivide(words, "teach er s | sing")
+  _ = page.subdivide(words, "tea chers | sing")
+  expect page.draw(40) == """
+    teachers   sing
+    teach er s sing
+    tea chers  sing
+    """
+}
+
+test "a tier that's empty on a line is dropped, and the rows below it move up" {
+  var page = Page("cats and dogs")
+  _ = page.subdivide(words, "cat s | | dog s")
+  _ = page.annotate(words, "N CONJ N")
+  expect page.draw(6) == "cats\ncat s\nN\n\nand\nCONJ\n\ndogs\ndog s\nN"
+}
+
+test "each row has its tier's height" {
+  var stack = Stack([5, 5], Style { height: 20 })
+  _ = stack.subdivide(words, [[2, 2], []], Style { height: 12 })
+  _ = stack.annotate(words, [1, 1], Style { height: 9 })
+  layout = stack.wrap(5, line_gap: 4)
+  expect layout.lines.map(line => line.rows.map(row => row.y)) == [[0, 20, 32], [45, 65]]
+  expect layout.height == 74
+}
+
+test "a tier that doesn't match its parent is refused, and changes nothing" {
+  var stack = Stack([3, 4])
+  before = stack.wrap(10)
+  expect stack.annotate(words, [1]) fails :wrong_count(expected: 2, given: 1)
+  expect stack.subdivide(words, [[1], [1], [1]]) fails :wrong_count(expected: 2, given: 3)
+  expect stack.annotate(Tier { index: 1 }, []) fails :unknown_tier(Tier { index: 1 })
+  expect stack.wrap(10) == before
+  expect stack.annotate(words, [1, 1]) == Tier { index: 1 }
+}
