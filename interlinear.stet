@@ -20,8 +20,15 @@ pub type Cell = layout.Cell
 // The tier that every stack starts with.
 pub const words: layout.Tier = Tier { index: 0 }
 
+// One cell that explains the cells from..to of another tier. `to` isn't included.
+pub data Span { from: Size, to: Size, width: Length }
+
 // Why a call was refused. A refused call leaves the stack as it was.
-pub type Problem = unknown_tier(Tier) | wrong_count(expected: Size, given: Size)
+pub type Problem =
+  | unknown_tier(Tier)
+  | wrong_count(expected: Size, given: Size)
+  | bad_range(entry: Size)     // It's empty, or goes past the end of the parent tier.
+  | out_of_order(entry: Size)  // It starts before the previous entry ends.
 
 Problem is Shown {
   fn text(self) -> Text {
@@ -29,6 +36,8 @@ Problem is Shown {
       :unknown_tier(tier) => "the stack has no tier {tier.index}"
       :wrong_count(expected, given) =>
         "expected an entry for each of {expected} cells, and got {given}"
+      :bad_range(entry) => "entry {entry} covers no cells, or some that aren't there"
+      :out_of_order(entry) => "entry {entry} starts before the one before it ends"
     }
   }
 }
@@ -52,7 +61,7 @@ pub fn Stack.subdivide(
 ) -> Tier fails Problem {
   @check_count(parent, parts.size)
   var track = Track { style, widths: [], parent: parent.index }
-  for piece, widths in parts { track.add_group(widths, piece) }
+  for piece, widths in parts { track.add_group(widths, piece, piece + 1) }
   @add(track)
 }
 
@@ -61,7 +70,17 @@ pub fn Stack.annotate(edit self, parent: Tier, widths: [Length], style: Style = 
     fails Problem {
   @check_count(parent, widths.size)
   var track = Track { style, widths: [], parent: parent.index }
-  for piece, width in widths { track.add_group([width], piece) }
+  for piece, width in widths { track.add_group([width], piece, piece + 1) }
+  @add(track)
+}
+
+// Adds a tier whose cells each cover a run of `parent`'s, such as an idiom's meaning. The spans
+// have to be in order, and may leave cells out. Those of different tiers may overlap in any way.
+pub fn Stack.span(edit self, parent: Tier, spans: [Span], style: Style = Style {}) -> Tier
+    fails Problem {
+  @check_ranges(parent, spans.map(span => (span.from, span.to)))
+  var track = Track { style, widths: [], parent: parent.index }
+  for span in spans { track.add_group([span.width], span.from, span.to) }
   @add(track)
 }
 
@@ -75,7 +94,20 @@ fn Stack.add(edit self, take track: Track) -> Tier {
   Tier { index: @tracks.size - 1 }
 }
 
+fn Stack.cell_count(self, tier: Tier) -> Size fails Problem {
+  track = @tracks.get(tier.index) else fail :unknown_tier(tier)
+  track.widths.size
+}
+
 fn Stack.check_count(self, parent: Tier, given: Size) fails Problem {
-  track = @tracks.get(parent.index) else fail :unknown_tier(parent)
-  if given != track.widths.size { fail :wrong_count(expected: track.widths.size, given) }
+  expected = @cell_count(parent)
+  if given != expected { fail :wrong_count(expected, given) }
+}
+
+fn Stack.check_ranges(self, parent: Tier, ranges: [(Size, Size)]) fails Problem {
+  count = @cell_count(parent)
+  for entry, (from, to) in ranges {
+    if not (from < to <= count) { fail :bad_range(entry) }
+    if entry > 0 and from < ranges[entry - 1].1 { fail :out_of_order(entry) }
+  }
 }

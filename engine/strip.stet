@@ -44,11 +44,11 @@ fn end_to_end(sizes: [Int]) -> List<Int> {
   starts
 }
 
-// Starts each group level with its piece, and packs its cells to the left.
+// Starts each group level with its first piece, and packs its cells to the left.
 fn beneath(piece_starts: [Int], groups: [Group], sizes: [Int]) -> List<Int> {
   var starts = List<Int>()
   for group in groups {
-    var x = piece_starts[group.piece]
+    var x = piece_starts[group.from]
     for cell in group.first..group.end {
       starts.push(x)
       x += sizes[cell]

@@ -8,8 +8,9 @@ pub data Style {
   height: Length = 1,
 }
 
-// A tier's cells first..end explain one piece, which is a cell of its parent tier.
-pub data Group { first: Size, end: Size, piece: Size }
+// A tier's cells first..end explain the pieces from..to, which are cells of its parent tier. The
+// parts of a piece are many cells over one piece, and a span is one cell over many.
+pub data Group { first: Size, end: Size, from: Size, to: Size }
 
 // A parent comes before its children. The words are tier 0, and have no parent and no groups. Any
 // other tier's groups are in order, and hold each of its cells once.
@@ -19,9 +20,9 @@ pub data Track { style: Style, widths: List<Length>, parent: Size = 0, groups: L
 // to lines by where they start, and an empty one would go with its neighbor.
 pub fn Track.advance(self, cell: Int) -> Int { max(1, @widths[cell] + @style.gap) }
 
-// Adds cells that explain a later piece than any so far. With no cells, there's no group.
-pub fn Track.add_group(edit self, widths: [Length], piece: Size) {
+// Adds cells that explain later pieces than any so far. With no cells, there's no group.
+pub fn Track.add_group(edit self, widths: [Length], from: Size, to: Size) {
   if widths.is_empty() { return }
-  @groups.push(Group { first: @widths.size, end: @widths.size + widths.size, piece })
+  @groups.push(Group { first: @widths.size, end: @widths.size + widths.size, from, to })
   @widths.extend(widths)
 }

@@ -1,5 +1,5 @@
 // Lets a test give its tiers as text, and see the layout as text.
-import interlinear { Length, Stack, Style, Tier }
+import interlinear { Length, Span, Stack, Style, Tier }
 
 // `texts` is indexed by tier, and then by cell.
 pub data Page { stack: Stack, texts: List<List<Text>> }
@@ -18,6 +18,13 @@ pub fn Page.subdivide(edit self, parent: Tier, parts: Str, gap: Length = 1) -> T
 pub fn Page.annotate(edit self, parent: Tier, notes: Str) -> Tier {
   tier = @stack.annotate(parent, widths(notes))
   @texts.push(cells(notes))
+  tier
+}
+
+// Takes each span as (from, to, text).
+pub fn Page.span(edit self, parent: Tier, spans: [(Size, Size, Text)]) -> Tier {
+  tier = @stack.span(parent, spans.map(((from, to, text)) => Span { from, to, width: text.size }))
+  @texts.push(spans.map(span => span.2))
   tier
 }
 
