@@ -26,6 +26,7 @@ pub data Span { from: Size, to: Size, width: Length }
 // Why a call was refused. A refused call leaves the stack as it was.
 pub type Problem =
   | unknown_tier(Tier)
+  | repeated_tier(Tier)
   | wrong_count(expected: Size, given: Size)
   | bad_range(entry: Size)     // It's empty, or goes past the end of the parent tier.
   | out_of_order(entry: Size)  // It starts before the previous entry ends.
@@ -34,6 +35,7 @@ Problem is Shown {
   fn text(self) -> Text {
     match self {
       :unknown_tier(tier) => "the stack has no tier {tier.index}"
+      :repeated_tier(tier) => "tier {tier.index} is listed twice"
       :wrong_count(expected, given) =>
         "expected an entry for each of {expected} cells, and got {given}"
       :bad_range(entry) => "entry {entry} covers no cells, or some that aren't there"
@@ -84,9 +86,27 @@ pub fn Stack.span(edit self, parent: Tier, spans: [Span], style: Style = Style {
   @add(track)
 }
 
-// Breaks the stack into lines of at most `width`, with `line_gap` between them.
+// Returns every tier, in the order they were added.
+pub fn Stack.tiers(self) -> List<Tier> { List.filled_by(@tracks.size, index => Tier { index }) }
+
+// Breaks the stack into lines of at most `width`, with `line_gap` between them. It shows every
+// tier, in the order they were added.
 pub fn Stack.wrap(self, width: Length, line_gap: Length = 1) -> Layout {
-  lines.wrap(@tracks, width, line_gap)
+  lines.wrap(@tracks, @tiers(), width, line_gap)
+}
+
+// Like `wrap`, but shows only the given tiers, from top to bottom. A hidden tier still lines up the
+// tiers that explain it, and no column is ever wider for its being hidden.
+pub fn Stack.wrap_showing(self, shown: [Tier], width: Length, line_gap: Length = 1) -> Layout
+    fails Problem {
+  var seen = Set<Tier>()
+  for tier in shown {
+    if tier.index >= @tracks.size { fail :unknown_tier(tier) }
+    if seen.has(tier) { fail :repeated_tier(tier) }
+    seen.add(tier)
+  }
+
+  lines.wrap(@tracks, shown, width, line_gap)
 }
 
 fn Stack.add(edit self, take track: Track) -> Tier {

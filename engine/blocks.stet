@@ -1,5 +1,6 @@
 // Finds the places where the strip may be cut.
 
+import ./layout { Tier }
 import ./strip { Strip }
 import ./track { Length, Track }
 
@@ -8,9 +9,12 @@ import ./track { Length, Track }
 pub data Block { start: Int, reach: Int }
 
 // Returns the strip's blocks in order.
-pub fn find_blocks(tracks: [Track], strip: Strip) -> List<Block> {
+pub fn find_blocks(tracks: [Track], shown: [Tier], strip: Strip) -> List<Block> {
   var blocks = strip.starts[0].map(start => Block { start, reach: start })
-  for tier, track in tracks { stretch(edit blocks, strip.starts[tier], track.widths) }
+  for tier in shown {
+    stretch(edit blocks, strip.starts[tier.index], tracks[tier.index].widths)
+  }
+
   blocks
 }
 

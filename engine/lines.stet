@@ -6,28 +6,32 @@ import ./strip { Strip }
 import ./track { Length, Track }
 
 // Fills each line with as many blocks as fit, and always with at least one.
-pub fn wrap(tracks: [Track], width: Length, line_gap: Length) -> Layout {
-  strip = Strip(tracks)
+pub fn wrap(tracks: [Track], shown: [Tier], width: Length, line_gap: Length) -> Layout {
+  var is_shown = List.filled(tracks.size, false)
+  for tier in shown { is_shown[tier.index] = true }
+
+  strip = Strip(tracks, is_shown)
   var layout = Layout {}, left = 0
-  for block in find_blocks(tracks, strip) {
+  for block in find_blocks(tracks, shown, strip) {
     if block.start > left and block.reach - left > width {
-      add_line(edit layout, rows_between(tracks, strip, left, block.start), line_gap)
+      add_line(edit layout, rows_between(tracks, shown, strip, left, block.start), line_gap)
       left = block.start
     }
   }
 
   end = strip.word_edge(tracks[0].widths.size)
-  add_line(edit layout, rows_between(tracks, strip, left, end), line_gap)
+  add_line(edit layout, rows_between(tracks, shown, strip, left, end), line_gap)
   layout
 }
 
 // Returns the rows of the line that's cut from left..right of the strip.
-fn rows_between(tracks: [Track], strip: Strip, left: Int, right: Int) -> List<Row> {
+fn rows_between(tracks: [Track], shown: [Tier], strip: Strip, left: Int, right: Int) -> List<Row> {
   var rows = List<Row>()
-  for tier, track in tracks {
-    cells = cells_between(track, strip, tier, left, right)
+  for tier in shown {
+    track = tracks[tier.index]
+    cells = cells_between(track, strip, tier.index, left, right)
     if cells.is_empty() { continue }
-    rows.push(Row { tier: Tier { index: tier }, y: 0, height: track.style.height, cells })
+    rows.push(Row { tier, y: 0, height: track.style.height, cells })
   }
 
   rows

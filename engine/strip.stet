@@ -7,8 +7,8 @@ import ./track { Group, Track }
 // Both lists are indexed by tier, and then by cell. A column's size includes the gap after it.
 pub data Strip { sizes: List<List<Int>>, starts: List<List<Int>> }
 
-pub fn Strip.new(tracks: [Track]) -> Strip {
-  sizes = column_sizes(tracks)
+pub fn Strip.new(tracks: [Track], is_shown: [Bool]) -> Strip {
+  sizes = column_sizes(tracks, is_shown)
   var starts = List<List<Int>>()
   for tier, track in tracks {
     starts.push(

@@ -1,5 +1,5 @@
 // Lets a test give its tiers as text, and see the layout as text.
-import interlinear { Length, Span, Stack, Style, Tier }
+import interlinear { Layout, Length, Span, Stack, Style, Tier }
 
 // `texts` is indexed by tier, and then by cell.
 pub data Page { stack: Stack, texts: List<List<Text>> }
@@ -28,8 +28,13 @@ pub fn Page.span(edit self, parent: Tier, spans: [(Size, Size, Text)]) -> Tier {
   tier
 }
 
-pub fn Page.draw(self, width: Length) -> Text {
-  layout = @stack.wrap(width)
+pub fn Page.draw(self, width: Length) -> Text { @picture(@stack.wrap(width)) }
+
+pub fn Page.draw_showing(self, shown: [Tier], width: Length) -> Text {
+  @picture(@stack.wrap_showing(shown, width))
+}
+
+fn Page.picture(self, layout: Layout) -> Text {
   var screen = List.filled(layout.height, Text())
   for line in layout.lines {
     for row in line.rows {
