@@ -1,6 +1,7 @@
 // Finds the places where the strip may be cut.
 
 import ./layout { Tier }
+import ./splits { shared_boundaries }
 import ./strip { Strip }
 import ./track { Length, Track }
 
@@ -8,21 +9,36 @@ import ./track { Length, Track }
 // farthest right edge of the cells that start in it.
 pub data Block { start: Int, reach: Int }
 
-// Returns the strip's blocks in order.
-pub fn find_blocks(tracks: [Track], shown: [Tier], strip: Strip) -> List<Block> {
-  var blocks = strip.starts[0].map(start => Block { start, reach: start })
-  for tier in shown {
-    stretch(edit blocks, strip.starts[tier.index], tracks[tier.index].widths)
+// Returns the strip's blocks in order. Each is a word, or some parts of one that's too wide.
+pub fn find_blocks(tracks: [Track], shown: [Tier], strip: Strip, width: Length) -> List<Block> {
+  whole_words = measured(tracks, shown, strip, strip.starts[0], strip.end())
+  var blocks = List<Block>()
+  for word, whole in whole_words {
+    // A split word's first block keeps the reach of the whole word, and so begins a line.
+    blocks.push(whole)
+    if whole.reach - whole.start > width {
+      boundaries = shared_boundaries(tracks, shown, strip, word)
+      blocks.append(measured(tracks, shown, strip, boundaries, strip.word_edge(word + 1)))
+    }
   }
 
   blocks
 }
 
-// Extends each block's reach over the cells that start in it. No cell starts before the first.
-fn stretch(edit blocks: [Block], starts: [Int], widths: [Length]) {
-  var at = 0
-  for cell, start in starts {
-    while at + 1 < blocks.size and blocks[at + 1].start <= start { at += 1 }
-    blocks[at].reach = max(blocks[at].reach, start + widths[cell])
+// Returns a block for each of `starts`, which are in order. The last one runs to `end`.
+fn measured(tracks: [Track], shown: [Tier], strip: Strip, starts: [Int], end: Int) -> List<Block> {
+  var blocks = starts.map(start => Block { start, reach: start })
+  if blocks.is_empty() { return blocks }
+
+  for tier in shown {
+    (from, to) = strip.cells_between(tier.index, starts[0], end)
+    var at = 0
+    for cell in from..to {
+      x = strip.starts[tier.index][cell]
+      while at + 1 < starts.size and starts[at + 1] <= x { at += 1 }
+      blocks[at].reach = max(blocks[at].reach, x + tracks[tier.index].widths[cell])
+    }
   }
+
+  blocks
 }

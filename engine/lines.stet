@@ -12,15 +12,14 @@ pub fn wrap(tracks: [Track], shown: [Tier], width: Length, line_gap: Length) -> 
 
   strip = Strip(tracks, is_shown)
   var layout = Layout {}, left = 0
-  for block in find_blocks(tracks, shown, strip) {
+  for block in find_blocks(tracks, shown, strip, width) {
     if block.start > left and block.reach - left > width {
       add_line(edit layout, rows_between(tracks, shown, strip, left, block.start), line_gap)
       left = block.start
     }
   }
 
-  end = strip.word_edge(tracks[0].widths.size)
-  add_line(edit layout, rows_between(tracks, shown, strip, left, end), line_gap)
+  add_line(edit layout, rows_between(tracks, shown, strip, left, strip.end()), line_gap)
   layout
 }
 

@@ -28,6 +28,8 @@ pub fn Strip.word_edge(self, word: Int) -> Int {
   if word == 0 { 0 } else { @starts[0][word - 1] + @sizes[0][word - 1] }
 }
 
+pub fn Strip.end(self) -> Int { @word_edge(@starts[0].size) }
+
 // Returns the range of a tier's cells that start in left..right.
 pub fn Strip.cells_between(self, tier: Int, left: Int, right: Int) -> (Int, Int) {
   starts = @starts[tier]

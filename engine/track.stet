@@ -26,3 +26,7 @@ pub fn Track.add_group(edit self, widths: [Length], from: Size, to: Size) {
   @groups.push(Group { first: @widths.size, end: @widths.size + widths.size, from, to })
   @widths.extend(widths)
 }
+
+pub fn Track.group_of(self, cell: Int) -> Group {
+  @groups[@groups.partition_point(group => group.end <= cell)]
+}

@@ -1,0 +1,79 @@
+// Finds the boundaries inside a word that all its shown tiers share.
+
+import ./layout { Tier }
+import ./strip { Strip }
+import ./track { Track }
+
+// A boundary, named by the cell that made it: a word, or a part that isn't its piece's first. Cells
+// that are level because of how the tiers were declared have the same Edge. Those that are level
+// only because their widths happen to add up don't.
+data Edge { tier: Int, cell: Int }
+
+// The length of the strip that a shown cell explains.
+data Extent { edge: Edge, left: Int, right: Int }
+
+// Returns, in order, the places inside a word where a shown cell starts and no tier would be cut in
+// the middle of a cell. Cells that cover the whole word don't count, as the word's own doesn't.
+pub fn shared_boundaries(tracks: [Track], shown: [Tier], strip: Strip, word: Int) -> List<Int> {
+  var extents = shown.flat_map(tier => dividing_cells(tracks, strip, tier.index, word))
+  extents.sort_by_int(extent => extent.left)
+
+  var boundaries = List<Int>(), covered_to = 0
+  for level in extents.chunks_by(extent => extent.left) {
+    left = level[0].left
+    is_shared = covered_to <= left and level.all(extent => extent.edge == level[0].edge)
+    if is_shared and left > strip.word_edge(word) { boundaries.push(left) }
+    for extent in level { covered_to = max(covered_to, extent.right) }
+  }
+
+  boundaries
+}
+
+// Returns a tier's cells that explain some of a word but not all of it.
+fn dividing_cells(tracks: [Track], strip: Strip, tier: Int, word: Int) -> List<Extent> {
+  (word_left, word_right) = (strip.word_edge(word), strip.word_edge(word + 1))
+  (from, to) = strip.cells_between(tier, word_left, word_right)
+  var extents = List<Extent>()
+
+  // The cell before those that start in the word may be a span that ends in it.
+  for cell in max(0, from - 1)..to {
+    (opening, closing) = (left_edge(tracks, tier, cell), right_edge(tracks, tier, cell))
+    (left, right) = (position(strip, opening), position(strip, closing))
+    has_start = left < word_left or opening.tier == 0
+    has_end = right > word_right or closing.tier == 0
+    if right > word_left and not (has_start and has_end) {
+      extents.push(Extent { edge: opening, left, right })
+    }
+  }
+
+  extents
+}
+
+fn left_edge(tracks: [Track], tier: Int, cell: Int) -> Edge {
+  var edge = Edge { tier, cell }
+  while edge.tier > 0 {
+    track = tracks[edge.tier]
+    group = track.group_of(edge.cell)
+    if edge.cell > group.first { break }
+    edge = Edge { tier: track.parent, cell: group.from }
+  }
+
+  edge
+}
+
+// A group's last cell ends where its last piece does, and any other where the next cell starts.
+fn right_edge(tracks: [Track], tier: Int, cell: Int) -> Edge {
+  var edge = Edge { tier, cell: cell + 1 }
+  while edge.tier > 0 {
+    track = tracks[edge.tier]
+    group = track.group_of(edge.cell - 1)
+    if edge.cell < group.end { break }
+    edge = Edge { tier: track.parent, cell: group.to }
+  }
+
+  edge
+}
+
+fn position(strip: Strip, edge: Edge) -> Int {
+  if edge.tier == 0 { strip.word_edge(edge.cell) } else { strip.starts[edge.tier][edge.cell] }
+}
