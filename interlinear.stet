@@ -23,10 +23,14 @@ pub const words: layout.Tier = Tier { index: 0 }
 // One cell that explains the cells from..to of another tier. `to` isn't included.
 pub data Span { from: Size, to: Size, width: Length }
 
+// A free translation of the words from..to, with the width of each of its own words.
+pub data Passage { from: Size, to: Size, widths: List<Length> }
+
 // Why a call was refused. A refused call leaves the stack as it was.
 pub type Problem =
   | unknown_tier(Tier)
   | repeated_tier(Tier)
+  | flowing_parent(Tier)  // A flowing tier has no columns to line anything up by.
   | wrong_count(expected: Size, given: Size)
   | bad_range(entry: Size)     // It's empty, or goes past the end of the parent tier.
   | out_of_order(entry: Size)  // It starts before the previous entry ends.
@@ -36,6 +40,7 @@ Problem is Shown {
     match self {
       :unknown_tier(tier) => "the stack has no tier {tier.index}"
       :repeated_tier(tier) => "tier {tier.index} is listed twice"
+      :flowing_parent(tier) => "tier {tier.index} flows, so no other can line up with it"
       :wrong_count(expected, given) =>
         "expected an entry for each of {expected} cells, and got {given}"
       :bad_range(entry) => "entry {entry} covers no cells, or some that aren't there"
@@ -86,6 +91,16 @@ pub fn Stack.span(edit self, parent: Tier, spans: [Span], style: Style = Style {
   @add(track)
 }
 
+// Adds a free translation. Each passage starts level with its first word, and then wraps by itself
+// beneath its words. The passages have to be in order, and their cells are numbered straight
+// through.
+pub fn Stack.flow(edit self, passages: [Passage], style: Style = Style {}) -> Tier fails Problem {
+  @check_ranges(words, passages.map(passage => (passage.from, passage.to)))
+  var track = Track { style, widths: [], flows: true }
+  for passage in passages { track.add_group(passage.widths, passage.from, passage.to) }
+  @add(track)
+}
+
 // Returns every tier, in the order they were added.
 pub fn Stack.tiers(self) -> List<Tier> { List.filled_by(@tracks.size, index => Tier { index }) }
 
@@ -116,6 +131,7 @@ fn Stack.add(edit self, take track: Track) -> Tier {
 
 fn Stack.cell_count(self, tier: Tier) -> Size fails Problem {
   track = @tracks.get(tier.index) else fail :unknown_tier(tier)
+  if track.flows { fail :flowing_parent(tier) }
   track.widths.size
 }
 

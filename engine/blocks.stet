@@ -11,14 +11,26 @@ pub data Block { start: Int, reach: Int }
 
 // Returns the strip's blocks in order. Each is a word, or some parts of one that's too wide.
 pub fn find_blocks(tracks: [Track], shown: [Tier], strip: Strip, width: Length) -> List<Block> {
-  whole_words = measured(tracks, shown, strip, strip.starts[0], strip.end())
+  aligned = shown.filter(tier => not tracks[tier.index].flows)
+  var whole_words = measured(tracks, aligned, strip, strip.starts[0], strip.end())
+  for tier in shown {
+    track = tracks[tier.index]
+    if not track.flows { continue }
+
+    // Only a passage's first cell has to be on the same line as its first word.
+    for passage in track.groups {
+      edit whole = whole_words[passage.from]
+      whole.reach = max(whole.reach, whole.start + track.widths[passage.first])
+    }
+  }
+
   var blocks = List<Block>()
   for word, whole in whole_words {
     // A split word's first block keeps the reach of the whole word, and so begins a line.
     blocks.push(whole)
     if whole.reach - whole.start > width {
-      boundaries = shared_boundaries(tracks, shown, strip, word)
-      blocks.append(measured(tracks, shown, strip, boundaries, strip.word_edge(word + 1)))
+      boundaries = shared_boundaries(tracks, aligned, strip, word)
+      blocks.append(measured(tracks, aligned, strip, boundaries, strip.word_edge(word + 1)))
     }
   }
 

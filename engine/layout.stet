@@ -14,7 +14,7 @@ pub data Cell {
   column_width: Int,
 }
 
-// One tier's cells on one line. A row is never empty.
+// One tier's cells on one line. A row is never empty. A flowing tier may have several in a line.
 pub data Row { tier: Tier, y: Int, height: Length, cells: List<Cell> }
 
 // A line's width is where its rightmost cell ends.

@@ -1,38 +1,61 @@
 // Cuts the strip into lines.
 
-import ./blocks { find_blocks }
+import ./blocks { Block, find_blocks }
+import ./flow { Flow }
 import ./layout { Cell, Layout, Row, Tier, add_line }
 import ./strip { Strip }
 import ./track { Length, Track }
 
 // Fills each line with as many blocks as fit, and always with at least one.
 pub fn wrap(tracks: [Track], shown: [Tier], width: Length, line_gap: Length) -> Layout {
-  var is_shown = List.filled(tracks.size, false)
-  for tier in shown { is_shown[tier.index] = true }
+  var has_columns = List.filled(tracks.size, false)
+  for tier in shown { has_columns[tier.index] = not tracks[tier.index].flows }
 
-  strip = Strip(tracks, is_shown)
-  var layout = Layout {}, left = 0
+  strip = Strip(tracks, has_columns)
+  var cutter = Cutter { tracks, shown, strip, width, flows: List.filled(tracks.size, Flow()) }
+  var layout = Layout {}
   for block in find_blocks(tracks, shown, strip, width) {
-    if block.start > left and block.reach - left > width {
-      add_line(edit layout, rows_between(tracks, shown, strip, left, block.start), line_gap)
-      left = block.start
-    }
+    if cutter.must_break_before(block) { add_line(edit layout, cutter.cut(block.start), line_gap) }
   }
 
-  add_line(edit layout, rows_between(tracks, shown, strip, left, strip.end()), line_gap)
+  add_line(edit layout, cutter.cut(strip.end()), line_gap)
   layout
 }
 
-// Returns the rows of the line that's cut from left..right of the strip.
-fn rows_between(tracks: [Track], shown: [Tier], strip: Strip, left: Int, right: Int) -> List<Row> {
+type Cutter {
+  tracks: [Track],
+  shown: [Tier],
+  strip: read Strip,
+  width: Length,
+  flows: List<Flow>,  // By tier. Only those of the flowing tiers are used.
+  left: Int = 0,      // Where the line that's being filled starts in the strip.
+}
+
+fn Cutter.must_break_before(self, block: Block) -> Bool {
+  if block.start == @left { return false }
+  block.reach - @left > @width or @shown.any(tier => {
+    track = @tracks[tier.index]
+    track.flows and @flows[tier.index].would_overrun(track, @strip, @left, block.start)
+  })
+}
+
+// Ends the line at `right`, and returns its rows.
+fn Cutter.cut(edit self, right: Int) -> List<Row> {
   var rows = List<Row>()
-  for tier in shown {
-    track = tracks[tier.index]
-    cells = cells_between(track, strip, tier.index, left, right)
-    if cells.is_empty() { continue }
-    rows.push(Row { tier, y: 0, height: track.style.height, cells })
+  for tier in @shown {
+    track = @tracks[tier.index]
+    height = track.style.height
+    if track.flows {
+      for cells in take @flows[tier.index].next_rows(track, @strip, @left, right, @width) {
+        rows.push(Row { tier, y: 0, height, cells })
+      }
+    } else {
+      cells = cells_between(track, @strip, tier.index, @left, right)
+      if not cells.is_empty() { rows.push(Row { tier, y: 0, height, cells }) }
+    }
   }
 
+  @left = right
   rows
 }
 

@@ -14,7 +14,14 @@ pub data Group { first: Size, end: Size, from: Size, to: Size }
 
 // A parent comes before its children. The words are tier 0, and have no parent and no groups. Any
 // other tier's groups are in order, and hold each of its cells once.
-pub data Track { style: Style, widths: List<Length>, parent: Size = 0, groups: List<Group> = [] }
+pub data Track {
+  style: Style,
+  widths: List<Length>,
+  parent: Size = 0,
+  groups: List<Group> = [],
+  // Its cells have no columns. Its parent is the words, and it has no children.
+  flows: Bool = false,
+}
 
 // The room that a cell takes by itself, with the gap after it. It's never 0, since cells are given
 // to lines by where they start, and an empty one would go with its neighbor.

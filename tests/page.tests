@@ -1,5 +1,5 @@
 // Lets a test give its tiers as text, and see the layout as text.
-import interlinear { Layout, Length, Span, Stack, Style, Tier }
+import interlinear { Layout, Length, Passage, Span, Stack, Style, Tier }
 
 // `texts` is indexed by tier, and then by cell.
 pub data Page { stack: Stack, texts: List<List<Text>> }
@@ -25,6 +25,13 @@ pub fn Page.annotate(edit self, parent: Tier, notes: Str) -> Tier {
 pub fn Page.span(edit self, parent: Tier, spans: [(Size, Size, Text)]) -> Tier {
   tier = @stack.span(parent, spans.map(((from, to, text)) => Span { from, to, width: text.size }))
   @texts.push(spans.map(span => span.2))
+  tier
+}
+
+// Takes each passage as (from, to, text).
+pub fn Page.flow(edit self, passages: [(Size, Size, Text)]) -> Tier {
+  tier = @stack.flow(passages.map(((from, to, text)) => Passage { from, to, widths: widths(text) }))
+  @texts.push(passages.flat_map(passage => cells(passage.2)))
   tier
 }
 

@@ -1,0 +1,57 @@
+// Runs a free translation beneath the lines. Each of its groups is a passage, which starts level
+// with its first word, and has the room up to the word after its last. It never widens a column.
+
+import ./layout { Cell }
+import ./strip { Strip }
+import ./track { Length, Track }
+
+// How much of a flowing tier has been placed on earlier lines.
+pub type Flow { passage: Size = 0, cell: Size = 0 }
+
+pub fn Flow.new() -> Flow { Flow {} }
+
+// Whether a passage would run under the word at `next`, which it doesn't translate, if that word
+// were put on the line that starts at `left`.
+pub fn Flow.would_overrun(self, track: Track, strip: Strip, left: Int, next: Int) -> Bool {
+  at = track.groups.partition_point(passage => strip.word_edge(passage.to) < next)
+  passage = track.groups.get(at) else return false
+  if strip.word_edge(passage.to) != next { return false }
+
+  var x = max(left, strip.word_edge(passage.from))
+  for cell in max(@cell, passage.first)..passage.end { x += track.advance(cell) }
+  x > next
+}
+
+// Returns the tier's rows for the line that's cut from left..right of the strip. There's more than
+// one only where a passage's words end on this line, and it needs more room to finish.
+pub fn Flow.next_rows(
+  edit self,
+  track: Track,
+  strip: Strip,
+  left: Int,
+  right: Int,
+  width: Length,
+) -> List<List<Cell>> {
+  var rows = List<List<Cell>>(), row = List<Cell>()
+  while track.groups.get(@passage) is some(passage) and strip.word_edge(passage.from) < right {
+    var x = max(0, strip.word_edge(passage.from) - left)
+    while @cell < passage.end {
+      cell_width = track.widths[@cell]
+      if x > 0 and x + cell_width > width {
+        if strip.word_edge(passage.to) > right { break }
+        rows.push(replace(edit row, []))
+        x = 0
+      }
+
+      row.push(Cell { index: @cell, x, width: cell_width, column_width: cell_width })
+      x += track.advance(@cell)
+      @cell += 1
+    }
+
+    if @cell < passage.end { break }
+    @passage += 1
+  }
+
+  if not row.is_empty() { rows.push(row) }
+  rows
+}
