@@ -1,0 +1,126 @@
+// Tries the rules in NOTES.md on random stacks.
+import interlinear { Layout, Length, Tier, words }
+import random
+import ./samples { Sample, Shape, most_of, word_size }
+
+data Trial { sample: Sample, shown: List<Tier>, width: Length, layout: Layout }
+
+fn trials(seed: u64, shape: Shape) -> List<Trial> {
+  var rng = random.new(seed)
+  List.filled_by(10, _ => {
+    sample = Sample(edit rng, shape)
+    shown = most_of(edit rng, sample.stack.tiers())
+    width = rng.below(50)
+    Trial { sample, shown, width, layout: sample.stack.wrap_showing(shown, width, line_gap: 2) }
+  })
+}
+
+test "cells that start at the same piece are level, and on the same line" (
+  seed: u64,
+  shape: Shape,
+) {
+  for trial in trials(seed, shape) {
+    var places = Map<Int, (Int, Int)>()
+    for seen in trial.sample.seen(trial.layout) {
+      expect places.get_or_insert(seen.cell.start, (seen.line, seen.x)) == (seen.line, seen.x)
+    }
+  }
+}
+
+test "each shown tier reads in order with nothing lost, and no other appears" (
+  seed: u64,
+  shape: Shape,
+) {
+  for trial in trials(seed, shape) {
+    for index, tier in trial.sample.tiers {
+      rows = trial.layout.lines.flat_map(line => line.rows).filter(row => row.tier.index == index)
+      given = if trial.shown.has(Tier { index }) { tier.cells } else { [] }
+      expect rows.flat_map(row => row.cells).map(cell => (Int(cell.index), cell.width))
+        == List.filled_by(given.size, at => (at, given[at].width))
+    }
+  }
+}
+
+test "cells keep their gaps, and rows are stacked in order with none empty" (
+  seed: u64,
+  shape: Shape,
+) {
+  for trial in trials(seed, shape) {
+    var y = 0
+    for line in trial.layout.lines {
+      expect line.y == y and not line.rows.is_empty()
+      expect line.rows.map(row => trial.shown.find(row.tier) else -1).is_sorted()
+      for row in line.rows {
+        style = trial.sample.tiers[row.tier.index].style
+        expect row.y == y and row.height == style.height and not row.cells.is_empty()
+        y += row.height
+        var x = 0
+        for cell in row.cells {
+          expect cell.x >= x and cell.column_width >= cell.width
+          x = cell.x + cell.column_width + style.gap
+        }
+      }
+
+      expect line.height == y - line.y
+      expect line.width
+        == line.rows.flat_map(row => row.cells).map(cell => cell.x + cell.width).max()
+      y += 2
+    }
+
+    expect trial.layout.height == max(0, y - 2)
+    expect trial.layout.width == (trial.layout.lines.map(line => line.width).max() else 0)
+  }
+}
+
+test "hiding a tier widens no column, and moves no two words apart" (seed: u64, shape: Shape) {
+  for trial in trials(seed, shape) {
+    before = trial.sample.seen(trial.layout)
+    for hidden in trial.shown {
+      fewer = trial.shown.filter(tier => tier != hidden)
+      after = trial.sample.seen(trial.sample.stack.wrap_showing(fewer, trial.width))
+      for tier in fewer {
+        (was, now) =
+          (before.filter(seen => seen.tier == tier), after.filter(seen => seen.tier == tier))
+        for at in 0..was.size {
+          expect now[at].column_width <= was[at].column_width
+          if tier == words
+              and at > 0
+              and was[at].line == was[at - 1].line
+              and now[at].line == now[at - 1].line {
+            expect now[at].x - now[at - 1].x <= was[at].x - was[at - 1].x
+          }
+        }
+      }
+    }
+  }
+}
+
+test "only a line's first word can stick out" (seed: u64) {
+  for trial in trials(seed, :chain) {
+    all = trial.sample.seen(trial.layout)
+    aligned = all.filter(seen => not trial.sample.tiers[seen.tier.index].flows)
+    for wide in all.filter(seen => seen.x + seen.cell.width > trial.width) {
+      if trial.sample.tiers[wide.tier.index].flows {
+        expect wide.x == 0
+      } else {
+        word = wide.cell.start / word_size
+        expect aligned.all(seen => seen.line != wide.line or seen.cell.start / word_size >= word)
+      }
+    }
+  }
+}
+
+test "a translation stays beneath its own words" (seed: u64) {
+  for trial in trials(seed, :chain) {
+    all = trial.sample.seen(trial.layout)
+    for flowing in all.filter(seen => trial.sample.tiers[seen.tier.index].flows) {
+      for word in all.filter(seen => seen.tier == words) {
+        if word.cell.start >= flowing.cell.end {
+          expect (flowing.line, flowing.x + flowing.cell.width) <= (word.line, word.x)
+        } else if word.cell.start <= flowing.cell.start {
+          expect flowing.line >= word.line
+        }
+      }
+    }
+  }
+}

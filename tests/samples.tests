@@ -1,0 +1,149 @@
+// Makes random stacks, and keeps its own account of what each cell explains.
+import interlinear { Layout, Length, Passage, Span, Stack, Style, Tier, words }
+import random
+
+// Each word owns this many places on a scale that has nothing to do with widths. A cell explains
+// the places start..end. Parts divide their piece's places at random, so two separate subdivisions
+// have no place in common.
+pub const word_size = 1 << 50
+
+pub data SampleCell { width: Length, start: Int, end: Int }
+pub data SampleTier { style: Style, cells: List<SampleCell>, flows: Bool = false }
+pub data Sample { stack: Stack, tiers: List<SampleTier> }
+
+// In a `chain`, only the finest parts so far are subdivided, so the order of places is the order of
+// reading. In a `tangle`, anything may be.
+pub type Shape = chain | tangle
+
+pub fn Sample.new(edit rng: random.Rng, shape: Shape) -> Sample {
+  style = any_style(edit rng)
+  cells = List.filled_by(rng.below(9), word => {
+    SampleCell { width: any_width(edit rng), start: word * word_size, end: (word + 1) * word_size }
+  })
+
+  stack = Stack(cells.map(cell => cell.width), style)
+  var sample = Sample { stack, tiers: [SampleTier { style, cells }] }, finest = words
+  for _ in 0..rng.below(6) {
+    parent = rng.choice(sample.aligned()) else words
+    match rng.below(6) {
+      0 | 1 => finest = sample.subdivide(edit rng, if shape == :chain { finest } else { parent })
+      2 => sample.annotate(edit rng, parent)
+      3 | 4 => sample.span(edit rng, parent)
+      else => sample.flow(edit rng)
+    }
+  }
+
+  sample
+}
+
+pub fn Sample.aligned(self) -> List<Tier> {
+  @stack.tiers().filter(tier => not @tiers[tier.index].flows)
+}
+
+// Returns most of the tiers, in any order.
+pub fn most_of(edit rng: random.Rng, tiers: [Tier]) -> List<Tier> {
+  var chosen = tiers.filter(_ => rng.below(4) > 0)
+  rng.shuffle(edit chosen)
+  chosen
+}
+
+// A cell of a layout, beside what the sample knows of it.
+pub data Seen { tier: Tier, index: Size, line: Int, x: Int, column_width: Int, cell: SampleCell }
+
+pub fn Sample.seen(self, layout: Layout) -> List<Seen> {
+  var seen = List<Seen>()
+  for number, line in layout.lines {
+    for row in line.rows {
+      for placed in row.cells {
+        seen.push(Seen {
+          tier: row.tier,
+          index: placed.index,
+          line: number,
+          x: placed.x,
+          column_width: placed.column_width,
+          cell: @tiers[row.tier.index].cells[placed.index],
+        })
+      }
+    }
+  }
+
+  seen
+}
+
+fn Sample.subdivide(edit self, edit rng: random.Rng, parent: Tier) -> Tier {
+  var cells = List<SampleCell>(), parts = List<List<Length>>()
+  for piece in @tiers[parent.index].cells {
+    widths = List.filled_by(rng.below(5), _ => any_width(edit rng))
+    step = (piece.end - piece.start) / max(1, widths.size)
+    var start = piece.start
+    for at, width in widths {
+      end = if at == widths.size - 1 { piece.end } else { start + step - rng.below(step / 8) }
+      cells.push(SampleCell { width, start, end })
+      start = end
+    }
+
+    parts.push(widths)
+  }
+
+  style = any_style(edit rng)
+  @tiers.push(SampleTier { style, cells })
+  @stack.subdivide(parent, parts, style)
+}
+
+fn Sample.annotate(edit self, edit rng: random.Rng, parent: Tier) {
+  cells =
+    @tiers[parent.index].cells.map(piece => SampleCell { ..piece, width: any_width(edit rng) })
+  style = any_style(edit rng)
+  _ = @stack.annotate(parent, cells.map(cell => cell.width), style)
+  @tiers.push(SampleTier { style, cells })
+}
+
+fn Sample.span(edit self, edit rng: random.Rng, parent: Tier) {
+  pieces = @tiers[parent.index].cells
+  spans = any_ranges(edit rng, pieces.size).map(((from, to)) => {
+    Span { from, to, width: any_width(edit rng) * (1 + rng.below(3)) }
+  })
+
+  cells = spans.map(span => {
+    SampleCell { width: span.width, start: pieces[span.from].start, end: pieces[span.to - 1].end }
+  })
+
+  style = any_style(edit rng)
+  _ = @stack.span(parent, spans, style)
+  @tiers.push(SampleTier { style, cells })
+}
+
+// A passage's later cells start just after its first, so that they're level with nothing.
+fn Sample.flow(edit self, edit rng: random.Rng) {
+  var passages = List<Passage>(), cells = List<SampleCell>()
+  for (from, to) in any_ranges(edit rng, @tiers[0].cells.size) {
+    widths = List.filled_by(rng.below(9), _ => any_width(edit rng))
+    for at, width in widths {
+      start = from * word_size + if at == 0 { 0 } else { 1 + cells.size + 1000 * @tiers.size }
+      cells.push(SampleCell { width, start, end: to * word_size })
+    }
+
+    passages.push(Passage { from, to, widths })
+  }
+
+  style = any_style(edit rng)
+  _ = @stack.flow(passages, style)
+  @tiers.push(SampleTier { style, cells, flows: true })
+}
+
+fn any_ranges(edit rng: random.Rng, count: Size) -> List<(Size, Size)> {
+  var ranges = List<(Size, Size)>(), from = 0
+  while from < count {
+    to = min(count, from + 1 + rng.below(4))
+    if rng.below(4) > 0 { ranges.push((from, to)) }
+    from = to
+  }
+
+  ranges
+}
+
+fn any_width(edit rng: random.Rng) -> Length {
+  rng.below(if rng.below(8) == 0 { 20 } else { 6 })
+}
+
+fn any_style(edit rng: random.Rng) -> Style { Style { gap: rng.below(3), height: rng.below(3) } }
