@@ -4,13 +4,12 @@ import ./layout { Tier }
 import ./strip { Strip }
 import ./track { Track }
 
-// A boundary, named by the cell that made it: a word, or a part that isn't its piece's first. Cells
-// that are level because of how the tiers were declared have the same Edge. Those that are level
-// only because their widths happen to add up don't.
+// A boundary, named by the cell that starts there: a word, or a part that isn't its piece's first.
 data Edge { tier: Int, cell: Int }
 
-// The length of the strip that a shown cell explains.
-data Extent { edge: Edge, left: Int, right: Int }
+// The length of the strip that a shown cell explains. Cells with the same `left` but different
+// makers are level only because their widths happen to add up.
+data Extent { left: Int, right: Int, maker: Int }
 
 // Returns, in order, the places inside a word where a shown cell starts and no tier would be cut in
 // the middle of a cell. Cells that cover the whole word don't count, as the word's own doesn't.
@@ -21,7 +20,7 @@ pub fn shared_boundaries(tracks: [Track], shown: [Tier], strip: Strip, word: Int
   var boundaries = List<Int>(), covered_to = 0
   for level in extents.chunks_by(extent => extent.left) {
     left = level[0].left
-    is_shared = covered_to <= left and level.all(extent => extent.edge == level[0].edge)
+    is_shared = covered_to <= left and level.all(extent => extent.maker == level[0].maker)
     if is_shared and left > strip.word_edge(word) { boundaries.push(left) }
     for extent in level { covered_to = max(covered_to, extent.right) }
   }
@@ -42,11 +41,25 @@ fn dividing_cells(tracks: [Track], strip: Strip, tier: Int, word: Int) -> List<E
     has_start = left < word_left or opening.tier == 0
     has_end = right > word_right or closing.tier == 0
     if right > word_left and not (has_start and has_end) {
-      extents.push(Extent { edge: opening, left, right })
+      extents.push(Extent { left, right, maker: maker_of(tracks, strip, opening) })
     }
   }
 
   extents
+}
+
+// Returns the coarsest tier that has a boundary at an edge. That's the edge's own tier, unless the
+// parts before it are hidden and empty, so that it falls where their piece starts.
+fn maker_of(tracks: [Track], strip: Strip, start: Edge) -> Int {
+  var edge = start
+  while edge.tier > 0 {
+    track = tracks[edge.tier]
+    outer = left_edge(tracks, track.parent, track.group_of(edge.cell).from)
+    if position(strip, outer) < position(strip, edge) { break }
+    edge = outer
+  }
+
+  edge.tier
 }
 
 fn left_edge(tracks: [Track], tier: Int, cell: Int) -> Edge {

@@ -88,6 +88,14 @@ test "separate subdivisions share no boundary, even where they happen to be leve
   expect page.draw_showing([words, parts], 5) == "abcd\naaa\n\nbbb"
 }
 
+test "a boundary is shared even if a hidden, empty part comes first in its piece" {
+  var page = Page("ab")
+  _ = page.subdivide(words, "aaa bbb")
+  sounds = page.subdivide(parts, "a | b b")
+  stress = page.span(sounds, [(2, 3, "!")])
+  expect page.draw_showing([words, parts, stress], 4) == "ab\naaa\n\nbbb\n!"
+}
+
 test "a part isn't split by a finer tier" {
   var page = Page("ab")
   _ = page.subdivide(words, "a b")
