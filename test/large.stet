@@ -1,0 +1,55 @@
+// Wraps a book's worth of words, and one word with as many parts. Work that grew with the square of
+// either would take hours.
+import interlinear { Layout, Length, Passage, Span, Stack, Style, words }
+
+const count = 500_000
+
+data WrongCount { name: Text, placed: Int }
+
+fn book() -> Stack {
+  var stack = Stack(List.filled_by(count, word => Length(3 + word % 7)), Style { gap: 2 })
+  parts = stack.subdivide(words, List.filled(count, [2, 3, 2]))
+  _ = stack.annotate(parts, List.filled_by(3 * count, part => Length(1 + part % 5)))
+  _ = stack.span(words, List.filled_by(count / 4, at => Span {
+    from: 4 * at,
+    to: 4 * at + 3,
+    width: 40,
+  }))
+
+  _ = stack.flow([Passage { from: 0, to: count, widths: List.filled(count, 5) }])
+  stack
+}
+
+fn one_word() -> Stack {
+  var stack = Stack([1])
+  letters = stack.subdivide(words, [List.filled(count, 1)], Style { gap: 0 })
+  for size in [2, 5] {
+    _ = stack.span(letters, List.filled_by(count / size, at => {
+      Span { from: size * at, to: size * (at + 1), width: size }
+    }))
+  }
+
+  stack
+}
+
+fn check(name: Str, stack: Stack, width: Length, cells: Int) {
+  started = Clock.monotonic()
+  layout = stack.wrap(width)
+  Console.print(
+    "{name} at width {width}: {layout.lines.size} lines in {Clock.monotonic() - started}"
+  )
+  placed = cell_count(layout)
+  if placed != cells { fail WrongCount { name, placed } }
+}
+
+fn cell_count(layout: Layout) -> Int {
+  layout.lines.sum(line => line.rows.sum(row => row.cells.size))
+}
+
+fn main() {
+  (many, one) = (book(), one_word())
+  for width in [0, 80, 0xffff_ffff] {
+    check("a book", many, width, 8 * count + count / 4)
+    check("one word", one, width, 1 + count + count / 2 + count / 5)
+  }
+}
