@@ -7,7 +7,7 @@ pub module
 
 import ./engine/layout
 import ./engine/lines
-import ./engine/track { Track }
+import ./engine/track { Track, is_sound }
 
 pub type Length = track.Length
 pub type Style = track.Style
@@ -51,6 +51,7 @@ Problem is Shown {
 
 // A text's tiers, and how they line up. Build it once, and wrap it at any number of widths.
 pub type Stack { tracks: List<Track> }
+  claim is_sound(@tracks)
 
 // Starts a stack from the widths of its words. A line may break between any two of them.
 pub fn Stack.new(widths: [Length], style: Style = Style {}) -> Stack {
@@ -68,7 +69,12 @@ pub fn Stack.subdivide(
 ) -> Tier fails Problem {
   @check_count(parent, parts.size)
   var track = Track { style, widths: [], parent: parent.index }
-  for piece, widths in parts { track.add_group(widths, piece, piece + 1) }
+  for piece, widths in parts {
+    invariant track.is_grouped(piece)
+
+    track.add_group(widths, piece, piece + 1)
+  }
+
   @add(track)
 }
 
@@ -77,7 +83,12 @@ pub fn Stack.annotate(edit self, parent: Tier, widths: [Length], style: Style = 
     fails Problem {
   @check_count(parent, widths.size)
   var track = Track { style, widths: [], parent: parent.index }
-  for piece, width in widths { track.add_group([width], piece, piece + 1) }
+  for piece, width in widths {
+    invariant track.is_grouped(piece)
+
+    track.add_group([width], piece, piece + 1)
+  }
+
   @add(track)
 }
 
@@ -87,7 +98,12 @@ pub fn Stack.span(edit self, parent: Tier, spans: [Span], style: Style = Style {
     fails Problem {
   @check_ranges(parent, spans.map(span => (span.from, span.to)))
   var track = Track { style, widths: [], parent: parent.index }
-  for span in spans { track.add_group([span.width], span.from, span.to) }
+  for at, span in spans {
+    invariant track.is_grouped(if at == 0 { 0 } else { spans[at - 1].to })
+
+    track.add_group([span.width], span.from, span.to)
+  }
+
   @add(track)
 }
 
@@ -97,7 +113,12 @@ pub fn Stack.span(edit self, parent: Tier, spans: [Span], style: Style = Style {
 pub fn Stack.flow(edit self, passages: [Passage], style: Style = Style {}) -> Tier fails Problem {
   @check_ranges(words, passages.map(passage => (passage.from, passage.to)))
   var track = Track { style, widths: [], flows: true }
-  for passage in passages { track.add_group(passage.widths, passage.from, passage.to) }
+  for at, passage in passages {
+    invariant track.is_grouped(if at == 0 { 0 } else { passages[at - 1].to })
+
+    track.add_group(passage.widths, passage.from, passage.to)
+  }
+
   @add(track)
 }
 
@@ -125,6 +146,8 @@ pub fn Stack.wrap_showing(self, shown: [Tier], width: Length, line_gap: Length =
 }
 
 fn Stack.add(edit self, take track: Track) -> Tier {
+  proved require track.parent < @tracks.size and track.is_grouped(@tracks[track.parent].widths.size)
+
   @tracks.push(track)
   Tier { index: @tracks.size - 1 }
 }

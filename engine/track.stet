@@ -12,8 +12,7 @@ pub data Style {
 // parts of a piece are many cells over one piece, and a span is one cell over many.
 pub data Group { first: Size, end: Size, from: Size, to: Size }
 
-// A parent comes before its children. The words are tier 0, and have no parent and no groups. Any
-// other tier's groups are in order, and hold each of its cells once.
+// The words are tier 0, and have no parent and no groups. `is_sound` has the rules for the others.
 pub data Track {
   style: Style,
   widths: List<Length>,
@@ -29,6 +28,9 @@ pub fn Track.advance(self, cell: Int) -> Int { max(1, @widths[cell] + @style.gap
 
 // Adds cells that explain later pieces than any so far. With no cells, there's no group.
 pub fn Track.add_group(edit self, widths: [Length], from: Size, to: Size) {
+  claim @parent == old @parent
+  claim if (old self).is_grouped(from) and from < to { @is_grouped(to) }
+
   if widths.is_empty() { return }
   @groups.push(Group { first: @widths.size, end: @widths.size + widths.size, from, to })
   @widths.extend(widths)
@@ -36,4 +38,24 @@ pub fn Track.add_group(edit self, widths: [Length], from: Size, to: Size) {
 
 pub fn Track.group_of(self, cell: Int) -> Group {
   @groups[@groups.partition_point(group => group.end <= cell)]
+}
+
+// A parent comes before its children, which group their cells over its own.
+pub spec fn is_sound(tracks: [Track]) -> Bool {
+  tracks.size > 0 and every tier in 1..tracks.size {
+    tracks[tier].parent < tier and tracks[tier].is_grouped(tracks[tracks[tier].parent].widths.size)
+  }
+}
+
+// The groups hold each cell once, in order, and explain some of the first `pieces`, in order.
+pub spec fn Track.is_grouped(self, pieces: Int) -> Bool {
+  @widths.size == @cells_before(@groups.size) and every at, group in @groups {
+    @cells_before(at) == group.first < group.end <= @widths.size
+      and group.from < group.to <= pieces
+      and (at == 0 or @groups[at - 1].to <= group.from)
+  }
+}
+
+pub spec fn Track.cells_before(self, group: Int) -> Int {
+  if 0 < group <= @groups.size { @groups[group - 1].end } else { 0 }
 }
