@@ -1,11 +1,20 @@
 // Sizes the nested columns. Each cell heads a column, which holds it and the columns that explain
 // it.
 
-import ./track { Group, Track }
+import ./sizing_rules as rules
+import ./track { Group, Track, is_sound }
 
 // Returns the size of every column, with the gap after it, by tier and then by cell. A column with
 // nothing shown in it has size 0, unless it's a word's.
 pub fn column_sizes(tracks: [Track], is_shown: [Bool]) -> List<List<Int>> {
+  proved require is_sound(tracks) and is_shown.size == tracks.size
+
+  // The columns are wide enough, and no others that are could be narrower anywhere.
+  claim rules.is_enough(tracks, is_shown, result)
+  claim every other: List<List<Int>> {
+    if rules.is_enough(tracks, is_shown, other) { rules.is_nowhere_wider(result, other) }
+  }
+
   var sizes = List.filled_by(tracks.size, tier => {
     List.filled_by(
       tracks[tier].widths.size,
@@ -15,12 +24,36 @@ pub fn column_sizes(tracks: [Track], is_shown: [Bool]) -> List<List<Int>> {
 
   // Children come later than their parents, so a tier's sizes are final when it's reached.
   for tier in reverse 1..tracks.size {
-    track = tracks[tier]
-    parent = tracks[track.parent]
-    for group in track.groups {
-      need = room_needed(track, parent, group, sizes[tier])
-      if need > 0 { spread(edit sizes[track.parent], parent, group, need) }
+    invariant rules.holds_own_cells(tracks, is_shown, sizes)
+    invariant every later in tier..tracks.size { rules.holds_tier(tracks, sizes, later) }
+    invariant every other: List<List<Int>> {
+      if rules.is_enough(tracks, is_shown, other) { rules.is_nowhere_wider(sizes, other) }
     }
+
+    parent = tracks[tier].parent
+    prove every other: List<List<Int>> {
+      if rules.is_enough(tracks, is_shown, other) {
+        rules.holds_groups(
+          other[parent],
+          tracks[parent],
+          tracks[tier],
+          sizes[tier],
+          tracks[tier].groups.size,
+        )
+      }
+    } by {
+      if rules.is_enough(tracks, is_shown, other) {
+        rules.narrower_cells_fit(
+          other[parent],
+          tracks[parent],
+          tracks[tier],
+          sizes[tier],
+          other[tier],
+        )
+      }
+    }
+
+    make_room(edit sizes[parent], tracks[parent], tracks[tier], sizes[tier])
   }
 
   sizes
@@ -31,10 +64,47 @@ fn own_size(track: Track, tier: Int, cell: Int, is_shown: Bool) -> Int {
   if is_shown { track.advance(cell) } else if tier == 0 { max(1, track.style.gap) } else { 0 }
 }
 
+// Widens a parent's columns to hold one of the tiers that explain it.
+fn make_room(edit sizes: [Int], parent: Track, track: Track, cell_sizes: [Int]) {
+  proved require track.is_grouped(sizes.size) and sizes.size == parent.widths.size
+  proved require cell_sizes.size == track.widths.size
+  proved require every size in sizes { size >= 0 }
+
+  claim rules.is_no_wider(old sizes, sizes)
+  claim rules.holds_groups(sizes, parent, track, cell_sizes, track.groups.size)
+  claim every other: List<Int> {
+    if rules.is_no_wider(old sizes, other)
+        and rules.holds_groups(other, parent, track, cell_sizes, track.groups.size) {
+      rules.is_no_wider(sizes, other)
+    }
+  }
+
+  for at, group in track.groups {
+    invariant rules.is_no_wider(old sizes, sizes)
+    invariant rules.holds_groups(sizes, parent, track, cell_sizes, at)
+    invariant every other: List<Int> {
+      if rules.is_no_wider(old sizes, other)
+          and rules.holds_groups(other, parent, track, cell_sizes, track.groups.size) {
+        rules.is_no_wider(sizes, other)
+      }
+    }
+
+    need = room_needed(track, parent, group, cell_sizes)
+    if need > 0 { spread(edit sizes, parent, group, need) }
+  }
+}
+
 // The room that a group takes in its parent tier, whose gap may be the wider one.
 fn room_needed(track: Track, parent: Track, group: Group, sizes: [Int]) -> Int {
+  proved require group.first <= group.end <= sizes.size
+  claim result == rules.need_of(track, parent, group, sizes)
+
   total = sizes[group.first..group.end].sum()
-  if total == 0 { 0 } else { total + max(0, parent.style.gap - track.style.gap) }
+  prove total == rules.total(sizes, group.first, group.end) by {
+    rules.total_is_sum(sizes, group.first, group.end)
+  }
+
+  if total <= 0 { 0 } else { total + max(0, parent.style.gap - track.style.gap) }
 }
 
 // Widens a group's pieces until they hold what it needs. Each is asked for up to its own width, and
@@ -43,13 +113,40 @@ fn room_needed(track: Track, parent: Track, group: Group, sizes: [Int]) -> Int {
 // A piece's share never depends on how wide other tiers have made the columns. Sharing out only
 // what's still missing would be tighter, but hiding a tier could then widen a column.
 fn spread(edit sizes: [Int], parent: Track, group: Group, need: Int) {
+  proved require need > 0
+    and group.from < group.to <= sizes.size
+    and sizes.size == parent.widths.size
+  claim sizes.size == old sizes.size
+  claim every piece, size in sizes {
+    size
+      == if group.from <= piece < group.to {
+        max((old sizes)[piece], rules.share_of(parent, group, need, piece))
+      } else {
+        (old sizes)[piece]
+      }
+  }
+
   var own_total = 0
-  for piece in group.from..group.to { own_total += parent.advance(piece) }
+  for piece in group.from..group.to {
+    invariant own_total == rules.own_room(parent, group.from, piece)
+
+    own_total += parent.advance(piece)
+  }
 
   count = group.to - group.from
   excess = max(0, need - own_total)
   var own_before = 0
   for piece in group.from..group.to {
+    invariant own_before == rules.own_room(parent, group.from, piece)
+    invariant every other, size in sizes {
+      size
+        == if group.from <= other < piece {
+          max((old sizes)[other], rules.share_of(parent, group, need, other))
+        } else {
+          (old sizes)[other]
+        }
+    }
+
     // These add up to the excess exactly, and none of them shrinks as it grows.
     extra = (excess + piece - group.from) / count
 

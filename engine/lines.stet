@@ -4,10 +4,12 @@ import ./blocks { Block, find_blocks }
 import ./flow { Flow }
 import ./layout { Cell, Layout, Row, Tier, add_line }
 import ./strip { Strip }
-import ./track { Length, Track }
+import ./track { Length, Track, is_sound }
 
 // Fills each line with as many blocks as fit, and always with at least one.
 pub fn wrap(tracks: [Track], shown: [Tier], width: Length, line_gap: Length) -> Layout {
+  proved require is_sound(tracks)
+
   var has_columns = List.filled(tracks.size, false)
   for tier in shown { has_columns[tier.index] = not tracks[tier.index].flows }
 

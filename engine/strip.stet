@@ -2,12 +2,14 @@
 // what's level here stays level.
 
 import ./columns { column_sizes }
-import ./track { Group, Track }
+import ./track { Group, Track, is_sound }
 
 // Both lists are indexed by tier, and then by cell. A column's size includes the gap after it.
 pub data Strip { sizes: List<List<Int>>, starts: List<List<Int>> }
 
 pub fn Strip.new(tracks: [Track], is_shown: [Bool]) -> Strip {
+  proved require is_sound(tracks) and is_shown.size == tracks.size
+
   sizes = column_sizes(tracks, is_shown)
   var starts = List<List<Int>>()
   for tier, track in tracks {
