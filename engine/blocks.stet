@@ -12,7 +12,7 @@ pub data Block { start: Int, reach: Int }
 // Returns the strip's blocks in order. Each is a word, or some parts of one that's too wide.
 pub fn find_blocks(tracks: [Track], shown: [Tier], strip: Strip, width: Length) -> List<Block> {
   aligned = shown.filter(tier => not tracks[tier.index].flows)
-  var whole_words = measured(tracks, aligned, strip, strip.starts[0], strip.end())
+  var whole_words = measured(tracks, aligned, strip, strip.starts[0], strip.end)
   for tier in shown {
     track = tracks[tier.index]
     if not track.flows { continue }

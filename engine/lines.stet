@@ -20,7 +20,7 @@ pub fn wrap(tracks: [Track], shown: [Tier], width: Length, line_gap: Length) -> 
     if cutter.must_break_before(block) { add_line(edit layout, cutter.cut(block.start), line_gap) }
   }
 
-  add_line(edit layout, cutter.cut(strip.end()), line_gap)
+  add_line(edit layout, cutter.cut(strip.end), line_gap)
   layout
 }
 

@@ -2,35 +2,45 @@
 // what's level here stays level.
 
 import ./columns { column_sizes }
-import ./track { Group, Track, is_sound }
+import ./placing_rules as rules
+import ./sizing_rules { total }
+import ./track { Track, is_sound }
 
 // Both lists are indexed by tier, and then by cell. A column's size includes the gap after it.
-pub data Strip { sizes: List<List<Int>>, starts: List<List<Int>> }
+pub data Strip { sizes: List<List<Int>>, starts: List<List<Int>>, end: Int }
 
 pub fn Strip.new(tracks: [Track], is_shown: [Bool]) -> Strip {
   proved require is_sound(tracks) and is_shown.size == tracks.size
 
+  claim result.sizes == column_sizes(tracks, is_shown)
+  claim result.starts.size == tracks.size
+  claim rules.is_placed(tracks, result.sizes, result.starts, result.end)
+
   sizes = column_sizes(tracks, is_shown)
-  var starts = List<List<Int>>()
-  for tier, track in tracks {
-    starts.push(
-      if tier == 0 {
-        end_to_end(sizes[0])
-      } else {
-        beneath(starts[track.parent], track.groups, sizes[tier])
-      }
+  (word_starts, end) = end_to_end(sizes[0])
+  var starts: List<List<Int>> = [word_starts]
+  for tier in 1..tracks.size {
+    invariant starts.size == tier and rules.is_placed(tracks, sizes, starts, end)
+
+    track = tracks[tier]
+    proof rules.groups_fit(
+      starts[track.parent],
+      sizes[track.parent],
+      tracks[track.parent],
+      track,
+      sizes[tier],
+      end,
     )
+    starts.push(beneath(starts[track.parent], track, sizes[tier], proof_only(end)))
   }
 
-  Strip { sizes, starts }
+  Strip { sizes, starts, end }
 }
 
 // Returns where a word starts, or for the index after the last word, where the strip ends.
 pub fn Strip.word_edge(self, word: Int) -> Int {
-  if word == 0 { 0 } else { @starts[0][word - 1] + @sizes[0][word - 1] }
+  if word == @starts[0].size { @end } else { @starts[0][word] }
 }
-
-pub fn Strip.end(self) -> Int { @word_edge(@starts[0].size) }
 
 // Returns the range of a tier's cells that start in left..right.
 pub fn Strip.cells_between(self, tier: Int, left: Int, right: Int) -> (Int, Int) {
@@ -38,22 +48,48 @@ pub fn Strip.cells_between(self, tier: Int, left: Int, right: Int) -> (Int, Int)
   (starts.partition_point(x => x < left), starts.partition_point(x => x < right))
 }
 
-fn end_to_end(sizes: [Int]) -> List<Int> {
+// Returns where each column starts, and where the last one ends.
+fn end_to_end(sizes: [Int]) -> (List<Int>, Int) {
+  proved require every size in sizes { size >= 0 }
+  claim result.0.size == sizes.size and rules.is_spaced(result.0, sizes, result.1)
+
   var starts = List<Int>(), x = 0
-  for size in sizes {
+  for at, size in sizes {
+    invariant starts.size == at and x >= 0 and rules.is_spaced(starts, sizes, x)
+
     starts.push(x)
     x += size
   }
 
-  starts
+  (starts, x)
 }
 
 // Starts each group level with its first piece, and packs its cells to the left.
-fn beneath(piece_starts: [Int], groups: [Group], sizes: [Int]) -> List<Int> {
+fn beneath(piece_starts: [Int], track: Track, sizes: [Int], end: ProofOnly<Int>) -> List<Int> {
+  proved require track.is_grouped(piece_starts.size) and sizes.size == track.widths.size
+  proved require every size in sizes { size >= 0 }
+  proved require rules.has_room(piece_starts, track, sizes, end)
+
+  claim result.size == sizes.size and rules.is_spaced(result, sizes, end)
+  claim rules.is_level(result, piece_starts, track, track.groups.size)
+
   var starts = List<Int>()
-  for group in groups {
+  for at, group in track.groups {
+    invariant starts.size == track.cells_before(at)
+    invariant rules.is_spaced(starts, sizes, rules.group_start(piece_starts, track, at, end))
+    invariant rules.is_level(starts, piece_starts, track, at)
+
     var x = piece_starts[group.from]
     for cell in group.first..group.end {
+      invariant starts.size == cell and x >= 0 and rules.is_spaced(starts, sizes, x)
+      invariant x == piece_starts[group.from] + total(sizes, group.first, cell)
+      invariant rules.is_level(
+        starts,
+        piece_starts,
+        track,
+        if cell == group.first { at } else { at + 1 },
+      )
+
       starts.push(x)
       x += sizes[cell]
     }
