@@ -23,19 +23,24 @@ pub data Line { y: Int, height: Int, width: Int, rows: List<Row> }
 // The width is that of the widest line. It's more than was asked for only if a cell sticks out.
 pub data Layout { lines: List<Line> = [], width: Int = 0, height: Int = 0 }
 
-// Adds a line below the others, and sets the y of each of its rows.
-pub fn add_line(edit layout: Layout, take rows: List<Row>, line_gap: Length) {
-  if rows.is_empty() { return }
+// Returns an empty line that would go below the layout's others.
+pub fn next_line(layout: Layout, line_gap: Length) -> Line {
+  y = if layout.lines.is_empty() { 0 } else { layout.height + line_gap }
+  Line { y, height: 0, width: 0, rows: [] }
+}
 
-  top = if layout.lines.is_empty() { 0 } else { layout.height + line_gap }
-  var y = top, width = 0
-  for edit row in rows {
-    row.y = y
-    y += row.height
-    for cell in row.cells { width = max(width, cell.x + cell.width) }
-  }
+// Adds a row below the line's others, unless it's empty.
+pub fn add_row(edit line: Line, tier: Tier, height: Length, take cells: List<Cell>) {
+  last = cells.last() else return
+  line.width = max(line.width, last.x + last.width)
+  line.rows.push(Row { tier, y: line.y + line.height, height, cells })
+  line.height += height
+}
 
-  layout.lines.push(Line { y: top, height: y - top, width, rows })
-  layout.width = max(layout.width, width)
-  layout.height = y
+// Adds what `next_line` began, unless it's still empty.
+pub fn add_line(edit layout: Layout, take line: Line) {
+  if line.rows.is_empty() { return }
+  layout.width = max(layout.width, line.width)
+  layout.height = line.y + line.height
+  layout.lines.push(line)
 }

@@ -2,7 +2,7 @@
 
 import ./blocks { Block, find_blocks }
 import ./flow { Flow }
-import ./layout { Cell, Layout, Row, Tier, add_line }
+import ./layout { Cell, Layout, Tier, add_line, add_row, next_line }
 import ./strip { Strip }
 import ./track { Length, Track, is_sound }
 
@@ -17,10 +17,10 @@ pub fn wrap(tracks: [Track], shown: [Tier], width: Length, line_gap: Length) -> 
   var cutter = Cutter { tracks, shown, strip, width, flows: List.filled(tracks.size, Flow()) }
   var layout = Layout {}
   for block in find_blocks(tracks, shown, strip, width) {
-    if cutter.must_break_before(block) { add_line(edit layout, cutter.cut(block.start), line_gap) }
+    if cutter.must_break_before(block) { cutter.cut(edit layout, block.start, line_gap) }
   }
 
-  add_line(edit layout, cutter.cut(strip.end), line_gap)
+  cutter.cut(edit layout, strip.end, line_gap)
   layout
 }
 
@@ -41,24 +41,23 @@ fn Cutter.must_break_before(self, block: Block) -> Bool {
   })
 }
 
-// Ends the line at `right`, and returns its rows.
-fn Cutter.cut(edit self, right: Int) -> List<Row> {
-  var rows = List<Row>()
+// Ends the line at `right`, and adds it to the layout.
+fn Cutter.cut(edit self, edit layout: Layout, right: Int, line_gap: Length) {
+  var line = next_line(layout, line_gap)
   for tier in @shown {
     track = @tracks[tier.index]
     height = track.style.height
     if track.flows {
       for cells in take @flows[tier.index].next_rows(track, @strip, @left, right, @width) {
-        rows.push(Row { tier, y: 0, height, cells })
+        add_row(edit line, tier, height, cells)
       }
     } else {
-      cells = cells_between(track, @strip, tier.index, @left, right)
-      if not cells.is_empty() { rows.push(Row { tier, y: 0, height, cells }) }
+      add_row(edit line, tier, height, cells_between(track, @strip, tier.index, @left, right))
     }
   }
 
+  add_line(edit layout, line)
   @left = right
-  rows
 }
 
 fn cells_between(track: Track, strip: Strip, tier: Int, left: Int, right: Int) -> List<Cell> {
