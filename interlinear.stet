@@ -7,6 +7,7 @@ pub module
 
 import ./engine/layout
 import ./engine/lines
+import ./engine/reading_rules { is_choice, is_well_set, reads_in_order }
 import ./engine/track { Track, is_sound }
 
 pub type Length = track.Length
@@ -123,11 +124,18 @@ pub fn Stack.flow(edit self, passages: [Passage], style: Style = Style {}) -> Ti
 }
 
 // Returns every tier, in the order they were added.
-pub fn Stack.tiers(self) -> List<Tier> { List.filled_by(@tracks.size, index => Tier { index }) }
+pub fn Stack.tiers(self) -> List<Tier> {
+  claim result.size == @tracks.size and every at, tier in result { tier.index == at }
+
+  List.filled_by(@tracks.size, index => Tier { index })
+}
 
 // Breaks the stack into lines of at most `width`, with `line_gap` between them. It shows every
 // tier, in the order they were added.
 pub fn Stack.wrap(self, width: Length, line_gap: Length = 1) -> Layout {
+  claim reads_in_order(result.lines, @tracks, @tiers())
+  claim every line in result.lines { is_well_set(line.rows, @tracks, @tiers()) }
+
   lines.wrap(@tracks, @tiers(), width, line_gap)
 }
 
@@ -135,8 +143,17 @@ pub fn Stack.wrap(self, width: Length, line_gap: Length = 1) -> Layout {
 // tiers that explain it, and no column is ever wider for its being hidden.
 pub fn Stack.wrap_showing(self, shown: [Tier], width: Length, line_gap: Length = 1) -> Layout
     fails Problem {
+  claim succeeds == is_choice(shown, @tracks)
+  claim if succeeds { reads_in_order(result.lines, @tracks, shown) }
+  claim if succeeds {
+    every line in result.lines { is_well_set(line.rows, @tracks, shown) }
+  }
+
   var seen = Set<Tier>()
-  for tier in shown {
+  for at, tier in shown {
+    invariant is_choice(shown[..at], @tracks)
+    invariant every other: Tier { seen.has(other) == shown[..at].has(other) }
+
     if tier.index >= @tracks.size { fail :unknown_tier(tier) }
     if seen.has(tier) { fail :repeated_tier(tier) }
     seen.add(tier)

@@ -1,27 +1,47 @@
 // Cuts the strip into lines.
 
 import ./blocks { Block, find_blocks }
+import ./columns { column_sizes }
 import ./flow { Flow }
 import ./layout { Cell, Layout, Tier, add_line, add_row, next_line }
+import ./placing_rules { count_before, is_spaced }
+import ./reading_rules as rules
 import ./strip { Strip }
 import ./track { Length, Track, is_sound }
 
 // Fills each line with as many blocks as fit, and always with at least one.
 pub fn wrap(tracks: [Track], shown: [Tier], width: Length, line_gap: Length) -> Layout {
-  proved require is_sound(tracks)
+  proved require is_sound(tracks) and rules.is_choice(shown, tracks)
 
-  var has_columns = List.filled(tracks.size, false)
-  for tier in shown { has_columns[tier.index] = not tracks[tier.index].flows }
+  claim rules.reads_in_order(result.lines, tracks, shown)
+  claim every line in result.lines { rules.is_well_set(line.rows, tracks, shown) }
+  claim every line in result.lines {
+    rules.has_sizes(line.rows, tracks, column_sizes(tracks, has_columns(tracks, shown)))
+  }
 
-  strip = Strip(tracks, has_columns)
+  strip = Strip(tracks, has_columns(tracks, shown))
   var cutter = Cutter { tracks, shown, strip, width, flows: List.filled(tracks.size, Flow()) }
   var layout = Layout {}
   for block in find_blocks(tracks, shown, strip, width) {
+    invariant cutter.has_made(layout)
+
     if cutter.must_break_before(block) { cutter.cut(edit layout, block.start, line_gap) }
   }
 
   cutter.cut(edit layout, strip.end, line_gap)
   layout
+}
+
+// Returns whether each tier is one that's shown in columns.
+pub fn has_columns(tracks: [Track], shown: [Tier]) -> List<Bool> {
+  claim result.size == tracks.size
+  claim every index, track in tracks {
+    result[index] == (not track.flows and any tier in shown { tier.index == index })
+  }
+
+  var flags = List.filled(tracks.size, false)
+  for tier in shown { flags[tier.index] = not tracks[tier.index].flows }
+  flags
 }
 
 type Cutter {
@@ -31,6 +51,20 @@ type Cutter {
   width: Length,
   flows: List<Flow>,  // By tier. Only those of the flowing tiers are used.
   left: Int = 0,      // Where the line that's being filled starts in the strip.
+}
+
+// The layout has all that starts before the current line, and keeps the rules.
+spec fn Cutter.has_made(self, layout: Layout) -> Bool {
+  rules.is_ready(@strip, @tracks, @shown)
+    and (every line in layout.lines {
+      rules.is_well_set(line.rows, @tracks, @shown)
+        and rules.has_sizes(line.rows, @tracks, @strip.sizes)
+    })
+    and every tier in @shown {
+      @tracks[tier.index].flows
+        or rules.indexes_in_lines(layout.lines, tier)
+          == range_list(0, count_before(@strip.starts[tier.index], @left))
+    }
 }
 
 fn Cutter.must_break_before(self, block: Block) -> Bool {
@@ -43,12 +77,21 @@ fn Cutter.must_break_before(self, block: Block) -> Bool {
 
 // Ends the line at `right`, and adds it to the layout.
 fn Cutter.cut(edit self, edit layout: Layout, right: Int, line_gap: Length) {
+  proved require @has_made(layout)
+  claim @has_made(layout) and @left == right
+
   var line = next_line(layout, line_gap)
-  for tier in @shown {
+  for at, tier in @shown {
+    invariant rules.is_cut(line.rows, @tracks, @shown, @strip, @left, right, at)
+    invariant rules.has_indexes(line.rows, @tracks, @shown, @strip, @left, right, at)
+
     track = @tracks[tier.index]
     height = track.style.height
     if track.flows {
       for cells in take @flows[tier.index].next_rows(track, @strip, @left, right, @width) {
+        invariant rules.is_cut(line.rows, @tracks, @shown, @strip, @left, right, at)
+        invariant rules.has_indexes(line.rows, @tracks, @shown, @strip, @left, right, at)
+
         add_row(edit line, tier, height, cells)
       }
     } else {
@@ -56,11 +99,26 @@ fn Cutter.cut(edit self, edit layout: Layout, right: Int, line_gap: Length) {
     }
   }
 
+  proof rules.a_cut_is_well_set(line.rows, @tracks, @shown, @strip, @left, right)
   add_line(edit layout, line)
   @left = right
 }
 
 fn cells_between(track: Track, strip: Strip, tier: Int, left: Int, right: Int) -> List<Cell> {
+  proved require 0 <= tier < strip.starts.size and strip.sizes.size == strip.starts.size
+  proved require strip.starts[tier].size == track.widths.size
+  proved require is_spaced(strip.starts[tier], strip.sizes[tier], strip.end)
+
+  spec first = count_before(strip.starts[tier], left)
+  spec end = count_before(strip.starts[tier], right)
+  claim rules.is_run(result, track, strip, tier, left, right)
+  claim first <= end and rules.indexes_of(result) == range_list(first, end)
+  claim every cell, x in strip.starts[tier] {
+    if left <= x < right {
+      0 <= cell - first < result.size and result[cell - first].index == cell
+    }
+  }
+
   (from, to) = strip.cells_between(tier, left, right)
   List.filled_by(to - from, offset => {
     index = from + offset

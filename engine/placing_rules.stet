@@ -30,6 +30,8 @@ pub spec fn is_level(starts: [Int], piece_starts: [Int], track: Track, count: In
   }
 }
 
+pub spec fn count_before(starts: [Int], x: Int) -> Int { starts.count(start => start < x) }
+
 // Each group ends before the next one starts.
 pub spec fn has_room(piece_starts: [Int], track: Track, sizes: [Int], end: Int) -> Bool {
   every at, group in track.groups {
@@ -120,4 +122,9 @@ proof fn extras_add_up(excess: Int, count: Int, taken: Int) {
     prove (excess + taken - 1) / count
       == excess / count + if excess % count + taken > count { 1 } else { 0 }
   }
+}
+
+pub proof fn prefix_is_count(starts: [Int], x: Int, prefix: Int) {
+  require 0 <= prefix <= starts.size, every cell, start in starts { (cell < prefix) == (start < x) }
+  claim count_before(starts, x) == prefix
 }

@@ -42,10 +42,27 @@ pub fn Strip.word_edge(self, word: Int) -> Int {
   if word == @starts[0].size { @end } else { @starts[0][word] }
 }
 
+// Returns how many of a tier's cells start before `x`.
+pub fn Strip.cells_before(self, tier: Int, x: Int) -> Int {
+  claim 0 <= tier < @starts.size and 0 <= result <= @starts[tier].size
+  claim if tier < @sizes.size and rules.is_spaced(@starts[tier], @sizes[tier], @end) {
+    result == rules.count_before(@starts[tier], x)
+      and every cell, start in @starts[tier] { (cell < result) == (start < x) }
+  }
+
+  count = @starts[tier].partition_point(start => start < x)
+  prove if tier < @sizes.size and rules.is_spaced(@starts[tier], @sizes[tier], @end) {
+    count == rules.count_before(@starts[tier], x)
+  } by {
+    rules.prefix_is_count(@starts[tier], x, count)
+  }
+
+  count
+}
+
 // Returns the range of a tier's cells that start in left..right.
 pub fn Strip.cells_between(self, tier: Int, left: Int, right: Int) -> (Int, Int) {
-  starts = @starts[tier]
-  (starts.partition_point(x => x < left), starts.partition_point(x => x < right))
+  (@cells_before(tier, left), @cells_before(tier, right))
 }
 
 // Returns where each column starts, and where the last one ends.
