@@ -163,7 +163,7 @@ pub fn Stack.wrap_showing(self, shown: [Tier], width: Length, line_gap: Length =
 }
 
 fn Stack.add(edit self, take track: Track) -> Tier {
-  proved require track.parent < @tracks.size and track.is_grouped(@tracks[track.parent].widths.size)
+  proved require track.parent < @tracks.size and track.can_explain(@tracks[track.parent])
 
   @tracks.push(track)
   Tier { index: @tracks.size - 1 }

@@ -28,7 +28,7 @@ pub fn Track.advance(self, cell: Int) -> Int { max(1, @widths[cell] + @style.gap
 
 // Adds cells that explain later pieces than any so far. With no cells, there's no group.
 pub fn Track.add_group(edit self, widths: [Length], from: Size, to: Size) {
-  claim @parent == old @parent
+  claim @parent == old @parent and @flows == old @flows
   claim if (old self).is_grouped(from) and from < to { @is_grouped(to) }
 
   if widths.is_empty() { return }
@@ -42,9 +42,13 @@ pub fn Track.group_of(self, cell: Int) -> Group {
 
 // A parent comes before its children, which group their cells over its own.
 pub spec fn is_sound(tracks: [Track]) -> Bool {
-  tracks.size > 0 and every tier in 1..tracks.size {
-    tracks[tier].parent < tier and tracks[tier].is_grouped(tracks[tracks[tier].parent].widths.size)
+  tracks.size > 0 and not tracks[0].flows and every tier in 1..tracks.size {
+    tracks[tier].parent < tier and tracks[tier].can_explain(tracks[tracks[tier].parent])
   }
+}
+
+pub spec fn Track.can_explain(self, parent: Track) -> Bool {
+  @is_grouped(parent.widths.size) and not parent.flows and (@parent == 0 or not @flows)
 }
 
 // The groups hold each cell once, in order, and explain some of the first `pieces`, in order.
