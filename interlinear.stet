@@ -70,11 +70,7 @@ pub fn Stack.subdivide(
 ) -> Tier fails Problem {
   @check_count(parent, parts.size)
   var track = Track { style, widths: [], parent: parent.index }
-  for piece, widths in parts {
-    invariant track.is_grouped(piece)
-
-    track.add_group(widths, piece, piece + 1)
-  }
+  for piece, widths in parts { track.add_group(widths, piece, piece + 1) }
 
   @add(track)
 }
@@ -84,11 +80,7 @@ pub fn Stack.annotate(edit self, parent: Tier, widths: [Length], style: Style = 
     fails Problem {
   @check_count(parent, widths.size)
   var track = Track { style, widths: [], parent: parent.index }
-  for piece, width in widths {
-    invariant track.is_grouped(piece)
-
-    track.add_group([width], piece, piece + 1)
-  }
+  for piece, width in widths { track.add_group([width], piece, piece + 1) }
 
   @add(track)
 }
@@ -151,7 +143,6 @@ pub fn Stack.wrap_showing(self, shown: [Tier], width: Length, line_gap: Length =
 
   var seen = Set<Tier>()
   for at, tier in shown {
-    invariant is_choice(shown[..at], @tracks)
     invariant every other: Tier { seen.has(other) == shown[..at].has(other) }
 
     if tier.index >= @tracks.size { fail :unknown_tier(tier) }

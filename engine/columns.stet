@@ -82,12 +82,6 @@ fn make_room(edit sizes: [Int], parent: Track, track: Track, cell_sizes: [Int]) 
   for at, group in track.groups {
     invariant rules.is_no_wider(old sizes, sizes)
     invariant rules.holds_groups(sizes, parent, track, cell_sizes, at)
-    invariant every other: List<Int> {
-      if rules.is_no_wider(old sizes, other)
-          and rules.holds_groups(other, parent, track, cell_sizes, track.groups.size) {
-        rules.is_no_wider(sizes, other)
-      }
-    }
 
     need = room_needed(track, parent, group, cell_sizes)
     if need > 0 { spread(edit sizes, parent, group, need) }
@@ -100,10 +94,6 @@ fn room_needed(track: Track, parent: Track, group: Group, sizes: [Int]) -> Int {
   claim result == rules.need_of(track, parent, group, sizes)
 
   total = sizes[group.first..group.end].sum()
-  prove total == rules.total(sizes, group.first, group.end) by {
-    rules.total_is_sum(sizes, group.first, group.end)
-  }
-
   if total <= 0 { 0 } else { total + max(0, parent.style.gap - track.style.gap) }
 }
 

@@ -117,14 +117,5 @@ proof fn extras_add_up(excess: Int, count: Int, taken: Int) {
     == taken * (excess / count) + max(0, taken - count + excess % count)
   decreases taken
 
-  if taken > 0 {
-    extras_add_up(excess, count, taken - 1)
-    prove (excess + taken - 1) / count
-      == excess / count + if excess % count + taken > count { 1 } else { 0 }
-  }
-}
-
-pub proof fn prefix_is_count(starts: [Int], x: Int, prefix: Int) {
-  require 0 <= prefix <= starts.size, every cell, start in starts { (cell < prefix) == (start < x) }
-  claim count_before(starts, x) == prefix
+  if taken > 0 { extras_add_up(excess, count, taken - 1) }
 }

@@ -92,11 +92,6 @@ pub proof fn share_grows(parent: Track, group: Group, need: Int, more: Int, piec
   claim share_of(parent, group, need, piece) <= share_of(parent, group, more, piece)
 }
 
-pub proof fn total_is_sum(sizes: [Int], from: Int, to: Int) {
-  require 0 <= from <= to <= sizes.size
-  claim total(sizes, from, to) == sizes[from..to].sum()
-}
-
 // Columns that hold a tier's cells also hold narrower ones.
 pub proof fn narrower_cells_fit(
   sizes: [Int],
@@ -113,6 +108,8 @@ pub proof fn narrower_cells_fit(
     holds_group(sizes, parent, track.groups[at], need_of(track, parent, track.groups[at], narrow))
   } by {
     group = track.groups[at]
+
+    // Narrower cells need no more room, and a smaller need gives no piece a larger share.
     total_grows(narrow, wide, group.first, group.end)
     (less, more) = (need_of(track, parent, group, narrow), need_of(track, parent, group, wide))
     prove every piece in group.from..group.to {

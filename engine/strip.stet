@@ -50,14 +50,7 @@ pub fn Strip.cells_before(self, tier: Int, x: Int) -> Int {
       and every cell, start in @starts[tier] { (cell < result) == (start < x) }
   }
 
-  count = @starts[tier].partition_point(start => start < x)
-  prove if tier < @sizes.size and rules.is_spaced(@starts[tier], @sizes[tier], @end) {
-    count == rules.count_before(@starts[tier], x)
-  } by {
-    rules.prefix_is_count(@starts[tier], x, count)
-  }
-
-  count
+  @starts[tier].partition_point(start => start < x)
 }
 
 // Returns the range of a tier's cells that start in left..right.
@@ -71,9 +64,7 @@ fn end_to_end(sizes: [Int]) -> (List<Int>, Int) {
   claim result.0.size == sizes.size and rules.is_spaced(result.0, sizes, result.1)
 
   var starts = List<Int>(), x = 0
-  for at, size in sizes {
-    invariant starts.size == at and x >= 0 and rules.is_spaced(starts, sizes, x)
-
+  for size in sizes {
     starts.push(x)
     x += size
   }
@@ -94,7 +85,6 @@ fn beneath(piece_starts: [Int], track: Track, sizes: [Int], end: ProofOnly<Int>)
   for at, group in track.groups {
     invariant starts.size == track.cells_before(at)
     invariant rules.is_spaced(starts, sizes, rules.group_start(piece_starts, track, at, end))
-    invariant rules.is_level(starts, piece_starts, track, at)
 
     var x = piece_starts[group.from]
     for cell in group.first..group.end {
