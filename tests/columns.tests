@@ -1,4 +1,4 @@
-import interlinear { Stack, Style, Tier, words }
+import interlinear { Problem, Span, Stack, Style, Tier, words }
 import ./page { Page }
 
 fn cats() -> Page {
@@ -73,4 +73,27 @@ test "a tier that doesn't match its parent is refused, and changes nothing" {
   expect stack.annotate(Tier { index: 1 }, []) fails :unknown_tier(Tier { index: 1 })
   expect stack.wrap(10) == before
   expect stack.annotate(words, [1, 1]) == Tier { index: 1 }
+}
+
+test "the largest lengths add up exactly" {
+  most = 0xffff_ffff
+  style = Style { gap: most, height: most }
+  var stack = Stack([most, most], style)
+  parts = stack.subdivide(words, [[most, most], [most]], style)
+  _ = stack.span(parts, [Span { from: 0, to: 3, width: most }], style)
+  layout = stack.wrap(most, line_gap: most)
+  expect layout.lines.map(line => line.rows.size) == [3, 1, 2]
+  expect layout.lines[0].rows[0].cells[0].column_width == 3 * most
+  expect (layout.width, layout.height) == (most, 8 * most)
+}
+
+fn message(problem: Problem) -> Text { "{problem}" }
+
+test message {
+  :unknown_tier(Tier { index: 4 })    => "the stack has no tier 4"
+  :repeated_tier(words)               => "tier 0 is listed twice"
+  :flowing_parent(Tier { index: 2 })  => "tier 2 flows, so no other can line up with it"
+  :wrong_count(expected: 3, given: 2) => "expected an entry for each of 3 cells, and got 2"
+  :bad_range(1)                       => "entry 1 covers no cells, or some that aren't there"
+  :out_of_order(1)                    => "entry 1 starts before the one before it ends"
 }
