@@ -18,3 +18,17 @@
    tiers share.
 6. Nothing sticks out past the width if a permitted break would have prevented it.
 7. A tier with nothing on a line takes no room there.
+
+## Other rules that a user would notice
+- A shown cell takes at least one unit with its gap, so two empty cells never start at the same x.
+- A cell of width 0 is still a cell, and keeps its tier's row. To leave cells out, use `span`.
+- A span's share of each column depends only on its pieces' own widths, because of rule 4. So a very
+  wide span may widen a column even though other tiers had made enough room in the next one.
+- Room that's left over after a piece's last part belongs to the piece's column, not to the part's.
+- The last cell that explains a piece is followed by its own tier's gap or the piece's, whichever is
+  larger. So words keep their gap in every tier.
+- Hidden words keep their gaps, and a line with nothing shown on it is left out.
+- A part is never split by a finer tier while it's shown, unless it's the whole word.
+- The parts of a span wrap along with the words above them.
+- A free translation never widens a column, and never runs under a word that it doesn't translate.
+  No other tier can line up with it.
