@@ -32,6 +32,21 @@ test "the lesson wraps, and splits its longest word" {
   expect run(["44"]).1.ends_with("\n\n-dık\nPAST.1PL\nfrom Czechoslovakia.’\n")
 }
 
+test "at the default width, the last sentence has a line to itself" {
+  expect run([]).1.ends_with("""
+
+    çalıyor.
+    çal  -ıyor
+    ring PROG
+
+    Çekoslovakyalılaştıramadık.
+    Çekoslovakya   -lı  -laş   -tır -ama   -dık
+    Czechoslovakia from become CAUS unable PAST.1PL
+    ‘We were not able to turn them into people from Czechoslovakia.’
+
+    """)
+}
+
 test "tiers are hidden by name" {
   (_, printed) = run(["80", "parts", "glosses", "idioms", "translation"])
   expect printed.starts_with("Kedimiz   evlerinizden   geldi.   Etekleri   zil   çalıyor.\n\n")
