@@ -124,3 +124,24 @@ test "a translation stays beneath its own words" (seed: u64) {
     }
   }
 }
+
+// Words may be hidden or split, so in a chain this looks at every cell that has a column. A tangle
+// may have parts of a span, whose places don't say which word they belong to.
+test "no cell of a translation is above or below text that its passage doesn't translate" (
+  seed: u64,
+  shape: Shape,
+) {
+  for trial in trials(seed, shape) {
+    all = trial.sample.seen(trial.layout)
+    checked = if shape == :chain { trial.sample.aligned() } else { [words] }
+    for flowing in all.filter(seen => trial.sample.tiers[seen.tier.index].flows) {
+      for other in all.filter(seen => seen.line == flowing.line and checked.has(seen.tier)) {
+        if other.cell.end <= flowing.cell.start / word_size * word_size {
+          expect other.x + other.column_width <= flowing.x
+        } else if other.cell.start >= flowing.cell.end {
+          expect flowing.x + flowing.cell.width <= other.x
+        }
+      }
+    }
+  }
+}

@@ -114,7 +114,7 @@ fn Sample.span(edit self, edit rng: random.Rng, parent: Tier) {
 }
 
 // A passage's later cells start just after its first, so that they're level with nothing.
-fn Sample.flow(edit self, edit rng: random.Rng) {
+pub fn Sample.flow(edit self, edit rng: random.Rng) {
   var passages = List<Passage>(), cells = List<SampleCell>()
   for (from, to) in any_ranges(edit rng, @tiers[0].cells.size) {
     widths = List.filled_by(rng.below(9), _ => any_width(edit rng))
