@@ -18,6 +18,10 @@
    tiers share.
 6. Nothing sticks out past the width if a permitted break would have prevented it.
 7. A tier with nothing on a line takes no room there.
+8. In any line, no cell of a translation is above or below a word that its passage doesn't
+   translate.
+9. A passage starts level with its first word, on the same line, and reads in order with nothing
+   lost.
 
 ## Other rules that a user would notice
 - A shown cell takes at least one unit with its gap, so two empty cells never start at the same x.
@@ -30,5 +34,7 @@
 - Hidden words keep their gaps, and a line with nothing shown on it is left out.
 - A part is never split by a finer tier while it's shown, unless it's the whole word.
 - The parts of a span wrap along with the words above them.
-- A free translation never widens a column, and never runs under a word that it doesn't translate.
-  No other tier can line up with it.
+- A free translation never widens a column, and a hidden one moves nothing. No other tier can line
+  up with it.
+- If passages of several shown translations would each end a line early, it ends before the latest
+  of their first words. The new line is filled by the usual rules.

@@ -81,7 +81,9 @@ try `tmp/demo 44` or `tmp/demo 50 parts glosses`, which hides those two tiers.
 - **Two ways to divide a word,** such as two tokenizers, share boundaries if both `span` one tier of
   letters, which can be hidden and should have no gap. Two separate `subdivide` calls share none.
 - **A translation** starts level with its first word, and then wraps by itself. If it outlasts its
-  words, the line ends there, and it takes more rows.
+  words, the line ends there. A passage may start part way along a line only if it finishes in that
+  row, or its words go on to the next line. Otherwise its first word begins a new line, where it
+  takes more rows if it needs them.
 - **What can't fit** sticks out, and `layout.width` is then more than you asked for.
 
 ## What's proved
@@ -99,8 +101,9 @@ return. Indexes and sums that aren't proved safe are checked at run time.
 
 ## What's only tested
 - That the stack records the tiers as you gave them, and refuses those that don't fit.
-- Where lines break and words split, which is compared with a slow model, and that only what has to
-  sticks out.
-- Where a free translation's cells go, and that none is lost.
+- Where lines break, words split and a free translation's cells go, which is compared with a slow
+  model, and that only what has to sticks out.
+- That a translation starts level with its first word, loses nothing, and is never above or below a
+  word that it doesn't translate.
 - The order of rows, and each y, height and line width.
 - Scale: test/large.stet wraps half a million words in five tiers, in about 0.2 s at width 80.

@@ -22,6 +22,29 @@ pub fn Flow.would_overrun(self, track: Track, strip: Strip, left: Int, next: Int
   x > next
 }
 
+// Returns where a passage starts, if it's part way along the line left..right and would need a
+// second row, which would be under words that it doesn't translate. Only a passage that ends with
+// the line can need one, since any other would have overrun the word after it.
+pub fn Flow.stranded_start(
+  self,
+  track: Track,
+  strip: Strip,
+  left: Int,
+  right: Int,
+  width: Length,
+) -> Int? {
+  // It's seldom far from the current passage, so a scan is quicker than a binary search.
+  passage =
+    try track.groups[@passage..].first_where(passage => strip.word_edge(passage.to) >= right)
+  start = strip.word_edge(passage.from)
+  if start <= left or strip.word_edge(passage.to) > right { return none }
+
+  last = passage.end - 1
+  var x = start - left
+  for cell in passage.first..last { x += track.advance(cell) }
+  if x + track.widths[last] > width { start } else { none }
+}
+
 // Returns the tier's rows for the line that's cut from left..right of the strip. There's more than
 // one only where a passage's words end on this line, and it needs more room to finish.
 pub fn Flow.next_rows(

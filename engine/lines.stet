@@ -9,7 +9,8 @@ import ./reading_rules as rules
 import ./strip { Strip }
 import ./track { Length, Track, is_sound }
 
-// Fills each line with as many blocks as fit, and always with at least one.
+// Fills each line with as many blocks as fit, and always with at least one. If a passage then makes
+// the line end early, the blocks that it gives up begin the next line, where they still fit.
 pub fn wrap(tracks: [Track], shown: [Tier], width: Length, line_gap: Length) -> Layout {
   proved require is_sound(tracks) and rules.is_choice(shown, tracks)
 
@@ -25,10 +26,19 @@ pub fn wrap(tracks: [Track], shown: [Tier], width: Length, line_gap: Length) -> 
   for block in find_blocks(tracks, shown, strip, width) {
     invariant cutter.has_made(layout)
 
-    if cutter.must_break_before(block) { cutter.cut(edit layout, block.start, line_gap) }
+    while cutter.must_break_before(block) {
+      invariant cutter.has_made(layout)
+
+      cutter.cut(edit layout, cutter.line_end(block.start), line_gap)
+    }
   }
 
-  cutter.cut(edit layout, strip.end, line_gap)
+  while cutter.left < strip.end {
+    invariant cutter.has_made(layout)
+
+    cutter.cut(edit layout, cutter.line_end(strip.end), line_gap)
+  }
+
   layout
 }
 
@@ -73,6 +83,21 @@ fn Cutter.must_break_before(self, block: Block) -> Bool {
     track = @tracks[tier.index]
     track.flows and @flows[tier.index].would_overrun(track, @strip, @left, block.start)
   })
+}
+
+// Returns where a line that's been filled up to `right` has to end. That's before the latest
+// passage that would be stranded. Any others then have words on the next line, and go on there.
+fn Cutter.line_end(self, right: Int) -> Int {
+  var latest: Int? = none
+  for tier in @shown {
+    track = @tracks[tier.index]
+    if not track.flows { continue }
+    if @flows[tier.index].stranded_start(track, @strip, @left, right, @width) is some(start) {
+      latest = max(start, latest else start)
+    }
+  }
+
+  latest else right
 }
 
 // Ends the line at `right`, and adds it to the layout.

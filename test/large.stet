@@ -20,6 +20,22 @@ fn book() -> Stack {
   stack
 }
 
+// At width 80, the long passages keep ending lines early.
+fn dialogue() -> Stack {
+  var stack = Stack(List.filled(count, 6))
+  for size in [2, 5] {
+    _ = stack.flow(List.filled_by(count / size, at => {
+      Passage {
+        from: size * at,
+        to: size * (at + 1),
+        widths: List.filled(if at % 4 == 3 { 17 } else { 1 }, 4),
+      }
+    }))
+  }
+
+  stack
+}
+
 fn one_word() -> Stack {
   var stack = Stack([1])
   letters = stack.subdivide(words, [List.filled(count, 1)], Style { gap: 0 })
@@ -47,9 +63,10 @@ fn cell_count(layout: Layout) -> Int {
 }
 
 fn main() {
-  (many, one) = (book(), one_word())
+  (many, spoken, one) = (book(), dialogue(), one_word())
   for width in [0, 80, 0xffff_ffff] {
     check("a book", many, width, 8 * count + count / 4)
+    check("a dialogue", spoken, width, count + 5 * (count / 2 + count / 5))
     check("one word", one, width, 1 + count + count / 2 + count / 5)
   }
 }
