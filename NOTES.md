@@ -1,27 +1,21 @@
 # Notes
 
-## Open questions about the spec
-- **What happens to a split word's own cell?** The package has only its width, so it can't cut it.
-  The cell, and any other that covers the whole word, stays with the first part. "A boundary they
-  share" is taken to be one that every shown tier that divides the word has.
-- **What if something is wider than the line, and has no shared boundary?** Nothing may be lost, so
-  it sticks out, and the layout says so.
-- **Where does the free translation go?** It's taken to be a cell like any other at its start, level
-  with its first word, and then to run on beneath each line, not to wait for the sentence's end.
-
 ## Rules that must always hold
 1. Every cell starts level with the first piece that it explains, on the same line.
 2. Each tier reads in its original order, and no cell is lost or repeated.
 3. No cell runs into its neighbor.
 4. Hiding a tier never makes any column wider.
 5. A word is split only if it's too wide for a line of its own, and only at a boundary that its
-   tiers share.
+   tiers share. That's one that every shown tier that divides the word has.
 6. Nothing sticks out past the width if a permitted break would have prevented it.
 7. A tier with nothing on a line takes no room there.
 8. In any line, no cell of a translation is above or below a word that its passage doesn't
    translate.
 9. A passage starts level with its first word, on the same line, and reads in order with nothing
    lost.
+10. A translation flows beneath each line, and doesn't wait for the end of its sentence.
+11. A split word's own cell, and any other that covers the whole word, stays with its first part.
+12. What can't fit sticks out, and the layout's width says so.
 
 ## Other rules that a user would notice
 - A shown cell takes at least one unit with its gap, so two empty cells never start at the same x.
