@@ -90,11 +90,12 @@ try `tmp/demo 44` or `tmp/demo 50 parts glosses`, which hides those two tiers.
 For every stack, width and choice of tiers, in all tiers but free translations:
 - A span, a note or a piece's first part is on the same line as the first piece that it explains,
   and at the same x. That holds through hidden tiers too.
-- Each shown tier reads in its original order, with no cell lost or repeated.
 - Cells keep their widths, and have at least their tier's gap between them.
 - Hiding tiers never makes any cell's `column_width` larger.
 
-And in every tier, no row is empty, and no hidden tier has a row.
+And in every tier, free translations included:
+- Each shown tier reads in its original order, with no cell lost or repeated.
+- No row is empty, and no hidden tier has a row.
 
 The proofs start from the stack's own record of what each cell explains, and cover the calls that
 return. Indexes and sums that aren't proved safe are checked at run time.
@@ -103,7 +104,7 @@ return. Indexes and sums that aren't proved safe are checked at run time.
 - That the stack records the tiers as you gave them, and refuses those that don't fit.
 - Where lines break, words split and a free translation's cells go, which is compared with a slow
   model, and that only what has to sticks out.
-- That a translation starts level with its first word, loses nothing, and is never above or below a
-  word that it doesn't translate.
+- That a translation starts level with its first word, and is never above or below a word that it
+  doesn't translate.
 - The order of rows, and each y, height and line width.
 - Scale: test/large.stet wraps half a million words in five tiers, in about 0.2 s at width 80.

@@ -1,12 +1,14 @@
 // Runs a free translation beneath the lines. Each of its groups is a passage, which starts level
 // with its first word, and has the room up to the word after its last. It never widens a column.
 
+import ./flow_rules as rules
 import ./layout { Cell }
+import ./reading_rules { indexes_of }
 import ./strip { Strip }
 import ./track { Length, Track }
 
 // How much of a flowing tier has been placed on earlier lines.
-pub type Flow { passage: Size = 0, cell: Size = 0 }
+pub type Flow { pub readonly passage: Size = 0, pub readonly cell: Size = 0 }
 
 pub fn Flow.new() -> Flow { Flow {} }
 
@@ -55,10 +57,26 @@ pub fn Flow.next_rows(
   right: Int,
   width: Length,
 ) -> List<List<Cell>> {
+  proved require rules.can_flow(track, strip) and rules.is_at(self, track, strip, left)
+  claim rules.is_at(self, track, strip, right)
+  claim old @cell <= @cell and rules.indexes_in(result) == range_list(old @cell, @cell)
+
   var rows = List<List<Cell>>(), row = List<Cell>()
   while track.groups.get(@passage) is some(passage) and strip.word_edge(passage.from) < right {
+    invariant @passage <= track.groups.size and old @cell <= @cell
+    invariant if @passage < track.groups.size {
+      track.groups[@passage].first <= @cell < track.groups[@passage].end
+    } else {
+      @cell == track.widths.size
+    }
+
+    invariant rules.indexes_in(rows) + indexes_of(row) == range_list(old @cell, @cell)
+
     var x = max(0, strip.word_edge(passage.from) - left)
     while @cell < passage.end {
+      invariant old @cell <= @cell and passage.first <= @cell <= passage.end
+      invariant rules.indexes_in(rows) + indexes_of(row) == range_list(old @cell, @cell)
+
       cell_width = track.widths[@cell]
       if x > 0 and x + cell_width > width {
         if strip.word_edge(passage.to) > right { break }

@@ -3,6 +3,7 @@
 import ./blocks { Block, find_blocks }
 import ./columns { column_sizes }
 import ./flow { Flow }
+import ./flow_rules
 import ./layout { Cell, Layout, Tier, add_line, add_row, next_line }
 import ./placing_rules { count_before, is_spaced }
 import ./reading_rules as rules
@@ -21,6 +22,12 @@ pub fn wrap(tracks: [Track], shown: [Tier], width: Length, line_gap: Length) -> 
   }
 
   strip = Strip(tracks, has_columns(tracks, shown))
+  prove rules.is_ready(strip, tracks, shown)
+  prove every tier in shown {
+    not tracks[tier.index].flows or flow_rules.is_at(Flow(), tracks[tier.index], strip, 0)
+  }
+
+  prove every tier in shown { count_before(strip.starts[tier.index], 0) == 0 }
   var cutter = Cutter { tracks, shown, strip, width, flows: List.filled(tracks.size, Flow()) }
   var layout = Layout {}
   for block in find_blocks(tracks, shown, strip, width) {
@@ -37,6 +44,15 @@ pub fn wrap(tracks: [Track], shown: [Tier], width: Length, line_gap: Length) -> 
     invariant cutter.has_made(layout)
 
     cutter.cut(edit layout, cutter.line_end(strip.end), line_gap)
+  }
+
+  prove every tier in shown {
+    not tracks[tier.index].flows or cutter.flows[tier.index].cell == tracks[tier.index].widths.size
+  }
+
+  prove every tier in shown {
+    tracks[tier.index].flows
+      or count_before(strip.starts[tier.index], cutter.left) == tracks[tier.index].widths.size
   }
 
   layout
@@ -66,14 +82,21 @@ type Cutter {
 // The layout has all that starts before the current line, and keeps the rules.
 spec fn Cutter.has_made(self, layout: Layout) -> Bool {
   rules.is_ready(@strip, @tracks, @shown)
+    and @flows.size == @tracks.size
     and (every line in layout.lines {
       rules.is_well_set(line.rows, @tracks, @shown)
         and rules.has_sizes(line.rows, @tracks, @strip.sizes)
     })
     and every tier in @shown {
-      @tracks[tier.index].flows
-        or rules.indexes_in_lines(layout.lines, tier)
-          == range_list(0, count_before(@strip.starts[tier.index], @left))
+      (track, flow) = (@tracks[tier.index], @flows[tier.index])
+      placed = if track.flows {
+        Int(flow.cell)
+      } else {
+        count_before(@strip.starts[tier.index], @left)
+      }
+
+      rules.indexes_in_lines(layout.lines, tier) == range_list(0, placed)
+        and (not track.flows or flow_rules.is_at(flow, track, @strip, @left))
     }
 }
 
@@ -109,11 +132,29 @@ fn Cutter.cut(edit self, edit layout: Layout, right: Int, line_gap: Length) {
   for at, tier in @shown {
     invariant rules.is_cut(line.rows, @tracks, @shown, @strip, @left, right, at)
     invariant rules.has_indexes(line.rows, @tracks, @shown, @strip, @left, right, at)
+    invariant flow_rules.have_flowed(
+      line.rows,
+      @tracks,
+      @shown,
+      @strip,
+      old @flows,
+      @flows,
+      right,
+      at,
+    )
 
     track = @tracks[tier.index]
     height = track.style.height
     if track.flows {
-      for cells in take @flows[tier.index].next_rows(track, @strip, @left, right, @width) {
+      rows = @flows[tier.index].next_rows(track, @strip, @left, right, @width)
+      spec (before, flowed) = (line.rows, rows)
+      for done, cells in take rows {
+        invariant every other in @shown {
+          rules.indexes_in_rows(line.rows, other)
+            == rules.indexes_in_rows(before, other)
+              + if other == tier { flow_rules.indexes_in(flowed[..done]) } else { [] }
+        }
+
         invariant rules.is_cut(line.rows, @tracks, @shown, @strip, @left, right, at)
         invariant rules.has_indexes(line.rows, @tracks, @shown, @strip, @left, right, at)
 

@@ -1,4 +1,4 @@
-// Says what a reader can rely on in a layout's aligned tiers. This is only for proofs.
+// Says what a reader can rely on in a layout. This is only for proofs.
 
 import ./layout { Cell, Line, Row, Tier }
 import ./placing_rules { count_before, is_placed }
@@ -8,8 +8,7 @@ import ./track { Track, is_sound }
 // Each shown tier reads in its original order, with no cell lost or repeated.
 pub spec fn reads_in_order(lines: [Line], tracks: [Track], shown: [Tier]) -> Bool {
   every tier in shown {
-    track = tracks[tier.index]
-    track.flows or indexes_in_lines(lines, tier) == range_list(0, track.widths.size)
+    indexes_in_lines(lines, tier) == range_list(0, tracks[tier.index].widths.size)
   }
 }
 
@@ -99,6 +98,7 @@ pub spec fn is_ready(strip: Strip, tracks: [Track], shown: [Tier]) -> Bool {
     and is_choice(shown, tracks)
     and strip.sizes.size == tracks.size
     and strip.starts.size == tracks.size
+    and strip.has_ordered_words()
     and is_placed(tracks, strip.sizes, strip.starts, strip.end)
     and every tier in shown {
       track = tracks[tier.index]

@@ -13,7 +13,7 @@ pub fn Strip.new(tracks: [Track], is_shown: [Bool]) -> Strip {
   proved require is_sound(tracks) and is_shown.size == tracks.size
 
   claim result.sizes == column_sizes(tracks, is_shown)
-  claim result.starts.size == tracks.size
+  claim result.starts.size == tracks.size and result.has_ordered_words()
   claim rules.is_placed(tracks, result.sizes, result.starts, result.end)
 
   sizes = column_sizes(tracks, is_shown)
@@ -39,7 +39,18 @@ pub fn Strip.new(tracks: [Track], is_shown: [Bool]) -> Strip {
 
 // Returns where a word starts, or for the index after the last word, where the strip ends.
 pub fn Strip.word_edge(self, word: Int) -> Int {
+  claim result == @edge(word)
+
   if word == @starts[0].size { @end } else { @starts[0][word] }
+}
+
+pub spec fn Strip.edge(self, word: Int) -> Int { @starts.first()?.get(word) else @end }
+
+// Each word starts at a place of its own.
+pub spec fn Strip.has_ordered_words(self) -> Bool {
+  @starts.size > 0 and every word, x in @starts[0] {
+    0 <= x < @end and every earlier in 0..word { @starts[0][earlier] < x }
+  }
 }
 
 // Returns how many of a tier's cells start before `x`.
