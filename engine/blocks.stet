@@ -1,9 +1,10 @@
 // Finds the places where the strip may be cut.
 
 import ./layout { Tier }
+import ./reading_rules { is_ready }
 import ./splits { shared_boundaries }
 import ./strip { Strip }
-import ./track { Length, Track }
+import ./track { Group, Length, Track }
 
 // A length of the strip that's never cut. It runs from `start` to the next block. `reach` is the
 // farthest right edge of the cells that start in it.
@@ -11,14 +12,35 @@ pub data Block { start: Int, reach: Int }
 
 // Returns the strip's blocks in order. Each is a word, or some parts of one that's too wide.
 pub fn find_blocks(tracks: [Track], shown: [Tier], strip: Strip, width: Length) -> List<Block> {
+  proved require is_ready(strip, tracks, shown)
+  claim covers(result, tracks, shown, strip, strip.starts[0].size)
+
   aligned = shown.filter(tier => not tracks[tier.index].flows)
   var whole_words = measured(tracks, aligned, strip, strip.starts[0], strip.end)
-  for tier in shown {
+  for done, tier in shown {
+    invariant start_at(whole_words, strip.starts[0])
+    invariant every other in shown[..done] {
+      not tracks[other.index].flows or every passage in tracks[other.index].groups {
+        holds_first_cell(whole_words[passage.from], tracks[other.index], passage)
+      }
+    }
+
     track = tracks[tier.index]
     if not track.flows { continue }
 
     // Only a passage's first cell has to be on the same line as its first word.
-    for passage in track.groups {
+    for at, passage in track.groups {
+      invariant start_at(whole_words, strip.starts[0])
+      invariant every other in shown[..done] {
+        not tracks[other.index].flows or every earlier in tracks[other.index].groups {
+          holds_first_cell(whole_words[earlier.from], tracks[other.index], earlier)
+        }
+      }
+
+      invariant every earlier in track.groups[..at] {
+        holds_first_cell(whole_words[earlier.from], track, earlier)
+      }
+
       edit whole = whole_words[passage.from]
       whole.reach = max(whole.reach, whole.start + track.widths[passage.first])
     }
@@ -26,6 +48,8 @@ pub fn find_blocks(tracks: [Track], shown: [Tier], strip: Strip, width: Length) 
 
   var blocks = List<Block>()
   for word, whole in whole_words {
+    invariant covers(blocks, tracks, shown, strip, word)
+
     // A split word's first block keeps the reach of the whole word, and so begins a line.
     blocks.push(whole)
     if whole.reach - whole.start > width {
@@ -37,8 +61,55 @@ pub fn find_blocks(tracks: [Track], shown: [Tier], strip: Strip, width: Length) 
   blocks
 }
 
+// The blocks run in order over the first `count` words, and each of those words begins one.
+pub spec fn covers(
+  blocks: [Block],
+  tracks: [Track],
+  shown: [Tier],
+  strip: Strip,
+  count: Int,
+) -> Bool {
+  start_of(blocks, 0, strip.edge(count)) == strip.edge(0) and every at, block in blocks {
+    next = start_of(blocks, at + 1, strip.edge(count))
+    is_whole(block, next, tracks, shown, strip)
+  }
+}
+
+pub spec fn start_of(blocks: [Block], at: Int, end: Int) -> Int { blocks.get(at)?.start else end }
+
+// No word starts inside the block, and it reaches past the first cell of any passage that it
+// begins.
+pub spec fn is_whole(
+  block: Block,
+  next: Int,
+  tracks: [Track],
+  shown: [Tier],
+  strip: Strip,
+) -> Bool {
+  0 <= block.start < next <= strip.end
+    and block.start <= block.reach
+    and (every x in strip.starts[0] { not (block.start < x < next) })
+    and every tier in shown {
+      track = tracks[tier.index]
+      not track.flows or every passage in track.groups {
+        strip.edge(passage.from) != block.start or holds_first_cell(block, track, passage)
+      }
+    }
+}
+
+spec fn holds_first_cell(block: Block, track: Track, passage: Group) -> Bool {
+  block.reach >= block.start + track.widths[passage.first]
+}
+
+spec fn start_at(blocks: [Block], starts: [Int]) -> Bool {
+  blocks.size == starts.size
+    and every at, block in blocks { starts[at] == block.start <= block.reach }
+}
+
 // Returns a block for each of `starts`, which are in order. The last one runs to `end`.
 fn measured(tracks: [Track], shown: [Tier], strip: Strip, starts: [Int], end: Int) -> List<Block> {
+  claim start_at(result, starts)
+
   var blocks = starts.map(start => Block { start, reach: start })
   if blocks.is_empty() { return blocks }
 

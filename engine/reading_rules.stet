@@ -93,19 +93,21 @@ pub spec fn is_choice(shown: [Tier], tracks: [Track]) -> Bool {
   }
 }
 
-pub spec fn is_ready(strip: Strip, tracks: [Track], shown: [Tier]) -> Bool {
+pub spec fn is_laid_out(strip: Strip, tracks: [Track]) -> Bool {
   is_sound(tracks)
-    and is_choice(shown, tracks)
     and strip.sizes.size == tracks.size
     and strip.starts.size == tracks.size
     and strip.has_ordered_words()
     and is_placed(tracks, strip.sizes, strip.starts, strip.end)
-    and every tier in shown {
-      track = tracks[tier.index]
-      track.flows or every cell, width in track.widths {
-        strip.sizes[tier.index][cell] >= max(1, width + track.style.gap)
-      }
+}
+
+pub spec fn is_ready(strip: Strip, tracks: [Track], shown: [Tier]) -> Bool {
+  is_laid_out(strip, tracks) and is_choice(shown, tracks) and every tier in shown {
+    track = tracks[tier.index]
+    track.flows or every cell, width in track.widths {
+      strip.sizes[tier.index][cell] >= max(1, width + track.style.gap)
     }
+  }
 }
 
 // The cells are consecutive ones of a tier, and are where the strip has them, less `left`.

@@ -1,6 +1,7 @@
 // Finds the boundaries inside a word that all its shown tiers share.
 
 import ./layout { Tier }
+import ./reading_rules { is_laid_out }
 import ./strip { Strip }
 import ./track { Track }
 
@@ -14,11 +15,21 @@ data Extent { left: Int, right: Int, maker: Int }
 // Returns, in order, the places inside a word where a shown cell starts and no tier would be cut in
 // the middle of a cell. Cells that cover the whole word don't count, as the word's own doesn't.
 pub fn shared_boundaries(tracks: [Track], shown: [Tier], strip: Strip, word: Int) -> List<Int> {
+  proved require is_laid_out(strip, tracks)
+  claim every at, x in result {
+    strip.edge(word) < x < strip.edge(word + 1) and (at == 0 or result[at - 1] < x)
+  }
+
   var extents = shown.flat_map(tier => dividing_cells(tracks, strip, tier.index, word))
+  prove every extent in extents { extent.left < strip.edge(word + 1) }
   extents.sort_by_int(extent => extent.left)
+  spec levels = extents.chunks_by(extent => extent.left)
+  proof levels_rise(extents, strip.edge(word + 1))
 
   var boundaries = List<Int>(), covered_to = 0
-  for level in extents.chunks_by(extent => extent.left) {
+  for at, level in extents.chunks_by(extent => extent.left) {
+    invariant every x in boundaries { at > 0 and x <= levels[at - 1][0].left }
+
     left = level[0].left
     is_shared = covered_to <= left and level.all(extent => extent.maker == level[0].maker)
     if is_shared and left > strip.word_edge(word) { boundaries.push(left) }
@@ -28,8 +39,36 @@ pub fn shared_boundaries(tracks: [Track], shown: [Tier], strip: Strip, word: Int
   boundaries
 }
 
+// Each run of level extents starts to the right of the one before.
+proof fn levels_rise(extents: [Extent], end: Int) {
+  require every extent in extents { extent.left < end }
+  require every at in 1..extents.size { extents[at - 1].left <= extents[at].left }
+
+  spec levels = extents.chunks_by(extent => extent.left)
+  claim every level in levels { level.size > 0 and level[0].left < end }
+  claim every at in 1..levels.size { levels[at - 1][0].left < levels[at][0].left }
+  claim levels.size == 0 or (extents.size > 0 and levels[0][0] == extents[0])
+
+  decreases extents.size
+
+  if extents.size > 0 {
+    prove levels.size > 0
+    size = levels[0].size
+    prove 0 < size <= extents.size
+    rest = extents[size..]
+    prove levels[0] == extents[..size]
+    prove levels[1..] == rest.chunks_by(extent => extent.left)
+    prove extents[size - 1].left == extents[0].left
+    prove size == extents.size or extents[size].left != extents[0].left
+    levels_rise(rest, end)
+  }
+}
+
 // Returns a tier's cells that explain some of a word but not all of it.
 fn dividing_cells(tracks: [Track], strip: Strip, tier: Int, word: Int) -> List<Extent> {
+  proved require is_laid_out(strip, tracks)
+  claim every extent in result { extent.left < strip.edge(word + 1) }
+
   (word_left, word_right) = (strip.word_edge(word), strip.word_edge(word + 1))
   (from, to) = strip.cells_between(tier, word_left, word_right)
   var extents = List<Extent>()
@@ -37,7 +76,7 @@ fn dividing_cells(tracks: [Track], strip: Strip, tier: Int, word: Int) -> List<E
   // The cell before those that start in the word may be a span that ends in it.
   for cell in max(0, from - 1)..to {
     (opening, closing) = (left_edge(tracks, tier, cell), right_edge(tracks, tier, cell))
-    (left, right) = (position(strip, opening), position(strip, closing))
+    (left, right) = (strip.starts[tier][cell], position(strip, closing))
     has_start = left < word_left or opening.tier == 0
     has_end = right > word_right or closing.tier == 0
     if right > word_left and not (has_start and has_end) {
