@@ -87,24 +87,27 @@ try `tmp/demo 44` or `tmp/demo 50 parts glosses`, which hides those two tiers.
 - **What can't fit** sticks out, and `layout.width` is then more than you asked for.
 
 ## What's proved
-For every stack, width and choice of tiers, in all tiers but free translations:
-- A span, a note or a piece's first part is on the same line as the first piece that it explains,
-  and at the same x. That holds through hidden tiers too.
-- Cells keep their widths, and have at least their tier's gap between them.
-- Hiding tiers never makes any cell's `column_width` larger.
-
-And in every tier, free translations included:
-- Each shown tier reads in its original order, with no cell lost or repeated.
+For every stack, width and choice of tiers:
+- A span, a note, a passage or a piece's first part is on the same line as the first piece that it
+  explains, and at the same x. That holds through hidden tiers too.
+- Each shown tier reads in its original order, with no cell lost or repeated, and cells keep their
+  widths.
+- In any line, no cell of a translation is above or below a shown word that its passage doesn't
+  translate, or that word's column. Nor is it to the left of its passage's first cell in that line.
 - No row is empty, and no hidden tier has a row.
+
+And in all tiers but free translations:
+- Cells have at least their tier's gap between them.
+- Hiding tiers never makes any cell's `column_width` larger.
 
 The proofs start from the stack's own record of what each cell explains, and cover the calls that
 return. Indexes and sums that aren't proved safe are checked at run time.
 
 ## What's only tested
 - That the stack records the tiers as you gave them, and refuses those that don't fit.
-- Where lines break, words split and a free translation's cells go, which is compared with a slow
+- Where lines break, words split and a translation's later cells go, which is compared with a slow
   model, and that only what has to sticks out.
-- That a translation starts level with its first word, and is never above or below a word that it
-  doesn't translate.
+- That a translation's cells keep their gaps, and that it lines up with its own words' parts and
+  keeps clear of others' when `words` is hidden.
 - The order of rows, and each y, height and line width.
 - Scale: test/large.stet wraps half a million words in five tiers, in about 0.2 s at width 80.

@@ -3,7 +3,8 @@
 
 import ./flow_rules as rules
 import ./layout { Cell }
-import ./reading_rules { indexes_of }
+import ./reading_rules { indexes_of, is_flowed }
+import ./sizing_rules { own_room }
 import ./strip { Strip }
 import ./track { Length, Track }
 
@@ -15,12 +16,23 @@ pub fn Flow.new() -> Flow { Flow {} }
 // Whether a passage would run under the word at `next`, which it doesn't translate, if that word
 // were put on the line that starts at `left`.
 pub fn Flow.would_overrun(self, track: Track, strip: Strip, left: Int, next: Int) -> Bool {
+  proved require rules.can_flow(track, strip)
+  claim result or every passage in track.groups {
+    strip.edge(passage.to) != next or rules.run_end(self, track, strip, left, passage) <= next
+  }
+
   at = track.groups.partition_point(passage => strip.word_edge(passage.to) < next)
   passage = track.groups.get(at) else return false
   if strip.word_edge(passage.to) != next { return false }
 
   var x = max(left, strip.word_edge(passage.from))
-  for cell in max(@cell, passage.first)..passage.end { x += track.advance(cell) }
+  for cell in max(@cell, passage.first)..passage.end {
+    invariant x
+      == max(left, strip.edge(passage.from)) + own_room(track, max(@cell, passage.first), cell)
+
+    x += track.advance(cell)
+  }
+
   x > next
 }
 
@@ -35,6 +47,13 @@ pub fn Flow.stranded_start(
   right: Int,
   width: Length,
 ) -> Int? {
+  proved require rules.can_flow(track, strip)
+  claim if result is some(start) {
+    left < start < right
+  } else {
+    rules.can_end(self, track, strip, left, right, width)
+  }
+
   // It's seldom far from the current passage, so a scan is quicker than a binary search.
   passage =
     try track.groups[@passage..].first_where(passage => strip.word_edge(passage.to) >= right)
@@ -43,7 +62,12 @@ pub fn Flow.stranded_start(
 
   last = passage.end - 1
   var x = start - left
-  for cell in passage.first..last { x += track.advance(cell) }
+  for cell in passage.first..last {
+    invariant x == start - left + own_room(track, passage.first, cell)
+
+    x += track.advance(cell)
+  }
+
   if x + track.widths[last] > width { start } else { none }
 }
 
@@ -57,26 +81,39 @@ pub fn Flow.next_rows(
   right: Int,
   width: Length,
 ) -> List<List<Cell>> {
-  proved require rules.can_flow(track, strip) and rules.is_at(self, track, strip, left)
+  proved require rules.can_flow(track, strip)
+    and rules.is_at(self, track, strip, left)
+    and left < right
+  proved require rules.can_fill(self, track, strip, left, right, width)
+  proved require rules.can_end(self, track, strip, left, right, width)
+
   claim rules.is_at(self, track, strip, right)
-  claim old @cell <= @cell and rules.indexes_in(result) == range_list(old @cell, @cell)
+  claim rules.has_filled(old self, self, track, strip, left, right, width)
+  claim rules.indexes_in(result) == range_list(old @cell, @cell)
+  claim every cells in result { is_flowed(cells, track, strip, left, right) }
 
   var rows = List<List<Cell>>(), row = List<Cell>()
   while track.groups.get(@passage) is some(passage) and strip.word_edge(passage.from) < right {
-    invariant @passage <= track.groups.size and old @cell <= @cell
-    invariant if @passage < track.groups.size {
-      track.groups[@passage].first <= @cell < track.groups[@passage].end
-    } else {
-      @cell == track.widths.size
-    }
-
+    invariant old @passage <= @passage
+      and old @cell <= @cell
+      and rules.is_at(self, track, strip, left)
+    invariant @passage == track.groups.size or @cell == max(old @cell, track.groups[@passage].first)
     invariant rules.indexes_in(rows) + indexes_of(row) == range_list(old @cell, @cell)
+    invariant is_flowed(row, track, strip, left, right)
+    invariant every cells in rows { is_flowed(cells, track, strip, left, right) }
 
     var x = max(0, strip.word_edge(passage.from) - left)
+    spec (start, first) = (x, @cell)
     while @cell < passage.end {
-      invariant old @cell <= @cell and passage.first <= @cell <= passage.end
+      invariant first <= @cell <= passage.end
+      invariant start <= x <= start + own_room(track, first, @cell)
+      invariant start == 0 or x == start + own_room(track, first, @cell)
       invariant rules.indexes_in(rows) + indexes_of(row) == range_list(old @cell, @cell)
+      invariant is_flowed(row, track, strip, left, right)
+      invariant every cells in rows { is_flowed(cells, track, strip, left, right) }
 
+      proof rules.room_grows(track, first, @cell, passage.end)
+      proof rules.room_grows(track, first, @cell, passage.end - 1)
       cell_width = track.widths[@cell]
       if x > 0 and x + cell_width > width {
         if strip.word_edge(passage.to) > right { break }

@@ -2,23 +2,154 @@
 
 import ./flow { Flow }
 import ./layout { Cell, Row, Tier }
+import ./sizing_rules { own_advance, own_room }
 import ./reading_rules { indexes_in_rows, indexes_of }
 import ./strip { Strip }
-import ./track { Track }
+import ./track { Group, Track }
 
 // The words start in order, and the tier's passages are over some of them.
 pub spec fn can_flow(track: Track, strip: Strip) -> Bool {
-  strip.has_ordered_words() and track.is_grouped(strip.starts[0].size)
+  strip.has_ordered_words()
+    and track.is_grouped(strip.starts[0].size)
+    and are_in_order(track, strip)
 }
 
-// The flow's next cell is in its current passage, whose words aren't over by `left`.
+pub spec fn are_in_order(track: Track, strip: Strip) -> Bool {
+  every at, passage in track.groups {
+    0 <= strip.edge(passage.from) < strip.edge(passage.to) <= strip.end and every earlier in 0..at {
+      track.groups[earlier].end <= passage.first
+        and strip.edge(track.groups[earlier].to) <= strip.edge(passage.from)
+    }
+  }
+}
+
+// The flow's next cell is in its current passage, whose words aren't over by `left`. That passage
+// has begun just if its first word has.
 pub spec fn is_at(flow: Flow, track: Track, strip: Strip, left: Int) -> Bool {
   flow.passage <= track.groups.size
     and if track.groups.get(flow.passage) is some(passage) {
-      passage.first <= flow.cell < passage.end and left < strip.edge(passage.to)
+      passage.first <= flow.cell < passage.end
+        and left < strip.edge(passage.to)
+        and (flow.cell > passage.first) == (strip.edge(passage.from) < left)
     } else {
       flow.cell == track.widths.size
     }
+}
+
+// Where the rest of a passage would end, with its last gap, in one row of a line that starts at
+// `left`.
+pub spec fn run_end(flow: Flow, track: Track, strip: Strip, left: Int, passage: Group) -> Int {
+  max(left, strip.edge(passage.from)) + own_room(track, max(flow.cell, passage.first), passage.end)
+}
+
+// A line may run from `left` up to `right`: each passage that starts in it has room for its first
+// cell, and each that has a word after it in the line ends before that word.
+pub spec fn can_fill(
+  flow: Flow,
+  track: Track,
+  strip: Strip,
+  left: Int,
+  right: Int,
+  width: Int,
+) -> Bool {
+  every at in flow.passage..track.groups.size {
+    passage = track.groups[at]
+    (start, end) = (strip.edge(passage.from), strip.edge(passage.to))
+    (not (left < start < right) or start + (track.widths.get(passage.first) else 0) <= left + width)
+      and (end >= right or run_end(flow, track, strip, left, passage) <= end <= left + width)
+  }
+}
+
+// A passage that starts part way along the line and ends with it finishes in its row.
+pub spec fn can_end(
+  flow: Flow,
+  track: Track,
+  strip: Strip,
+  left: Int,
+  right: Int,
+  width: Int,
+) -> Bool {
+  every at in flow.passage..track.groups.size {
+    passage = track.groups[at]
+    (start, last) = (strip.edge(passage.from), passage.end - 1)
+    start <= left
+      or strip.edge(passage.to) != right
+      or start + own_room(track, passage.first, last) + (track.widths.get(last) else 0)
+        <= left + width
+  }
+}
+
+// A passage was only left unfinished by the line left..right if it didn't fit.
+pub spec fn has_filled(
+  was: Flow,
+  flow: Flow,
+  track: Track,
+  strip: Strip,
+  left: Int,
+  right: Int,
+  width: Int,
+) -> Bool {
+  was.passage <= flow.passage
+    and was.cell <= flow.cell
+    and if track.groups.get(flow.passage) is some(passage) {
+      strip.edge(passage.from) >= right or run_end(was, track, strip, left, passage) > left + width
+    } else {
+      true
+    }
+}
+
+pub proof fn passages_are_in_order(track: Track, strip: Strip) {
+  require strip.has_ordered_words(), track.is_grouped(strip.starts[0].size)
+  claim are_in_order(track, strip)
+
+  prove every at, passage in track.groups {
+    every earlier in 0..at {
+      track.groups[earlier].end <= passage.first and track.groups[earlier].to <= passage.from
+    }
+  } by {
+    comes_before(track, strip.starts[0].size, earlier, at)
+  }
+}
+
+proof fn comes_before(track: Track, words: Int, earlier: Int, at: Int) {
+  require track.is_grouped(words), 0 <= earlier < at < track.groups.size
+  claim track.groups[earlier].end <= track.groups[at].first
+    and track.groups[earlier].to <= track.groups[at].from
+  decreases at
+
+  if earlier < at - 1 { comes_before(track, words, earlier, at - 1) }
+}
+
+pub proof fn room_grows(track: Track, from: Int, cell: Int, to: Int) {
+  require from <= cell
+  claim if cell < to {
+    own_room(track, from, cell) + own_advance(track, cell) <= own_room(track, from, to)
+  }
+
+  decreases max(0, to - cell)
+
+  if cell + 1 < to { room_grows(track, from, cell, to - 1) }
+}
+
+// What a line gives up by ending early still fits on the next.
+pub proof fn the_rest_still_fits(
+  was: Flow,
+  flow: Flow,
+  track: Track,
+  strip: Strip,
+  left: Int,
+  right: Int,
+  next: Int,
+  width: Int,
+) {
+  require can_flow(track, strip),
+    left < right,
+    is_at(was, track, strip, left),
+    is_at(flow, track, strip, right)
+  require has_filled(was, flow, track, strip, left, right, width)
+  claim if can_fill(was, track, strip, left, next, width) {
+    can_fill(flow, track, strip, right, next, width)
+  }
 }
 
 pub spec fn indexes_in(rows: [List<Cell>]) -> [Int] {
@@ -34,14 +165,21 @@ pub spec fn have_flowed(
   strip: Strip,
   before: [Flow],
   flows: [Flow],
+  left: Int,
   right: Int,
+  width: Int,
   count: Int,
 ) -> Bool {
   flows.size == before.size and every at, tier in shown {
     (track, was, flow) = (tracks[tier.index], before[tier.index], flows[tier.index])
     has_flowed = was.cell <= flow.cell
       and indexes_in_rows(rows, tier) == range_list(was.cell, flow.cell)
-      and if at < count { is_at(flow, track, strip, right) } else { flow == was }
+      and if at < count {
+        is_at(flow, track, strip, right) and has_filled(was, flow, track, strip, left, right, width)
+      } else {
+        flow == was
+      }
+
     not track.flows or has_flowed
   }
 }

@@ -1,6 +1,6 @@
 // Cuts the strip into lines.
 
-import ./blocks { Block, find_blocks }
+import ./blocks { Block, find_blocks, is_whole, start_of }
 import ./columns { column_sizes }
 import ./flow { Flow }
 import ./flow_rules
@@ -24,24 +24,39 @@ pub fn wrap(tracks: [Track], shown: [Tier], width: Length, line_gap: Length) -> 
   strip = Strip(tracks, has_columns(tracks, shown))
   prove rules.is_ready(strip, tracks, shown)
   prove every tier in shown {
+    not tracks[tier.index].flows or flow_rules.can_flow(tracks[tier.index], strip)
+  } by {
+    if tracks[tier.index].flows { flow_rules.passages_are_in_order(tracks[tier.index], strip) }
+  }
+
+  prove every tier in shown {
     not tracks[tier.index].flows or flow_rules.is_at(Flow(), tracks[tier.index], strip, 0)
   }
 
   prove every tier in shown { count_before(strip.starts[tier.index], 0) == 0 }
   var cutter = Cutter { tracks, shown, strip, width, flows: List.filled(tracks.size, Flow()) }
   var layout = Layout {}
-  for block in find_blocks(tracks, shown, strip, width) {
-    invariant cutter.has_made(layout)
+  blocks = find_blocks(tracks, shown, strip, width)
+  prove start_of(blocks, 0, strip.end) == strip.edge(0) >= 0
+  prove every word: Int { strip.edge(0) <= strip.edge(word) }
+  prove cutter.can_fill(strip.edge(0))
+  for at, block in blocks {
+    invariant cutter.has_made(layout) and cutter.can_fill(start_of(blocks, at, strip.end))
 
+    prove is_whole(block, start_of(blocks, at + 1, strip.end), tracks, shown, strip)
     while cutter.must_break_before(block) {
-      invariant cutter.has_made(layout)
+      invariant cutter.has_made(layout) and cutter.can_fill(block.start)
+      decreases block.start - cutter.left
 
       cutter.cut(edit layout, cutter.line_end(block.start), line_gap)
     }
+
+    prove cutter.can_fill(start_of(blocks, at + 1, strip.end))
   }
 
   while cutter.left < strip.end {
-    invariant cutter.has_made(layout)
+    invariant cutter.has_made(layout) and cutter.can_fill(strip.end)
+    decreases strip.end - cutter.left
 
     cutter.cut(edit layout, cutter.line_end(strip.end), line_gap)
   }
@@ -79,10 +94,34 @@ type Cutter {
   left: Int = 0,      // Where the line that's being filled starts in the strip.
 }
 
+spec fn Cutter.is_ready(self) -> Bool {
+  rules.is_ready(@strip, @tracks, @shown) and @flows.size == @tracks.size and every tier in @shown {
+    track = @tracks[tier.index]
+    not track.flows
+      or (flow_rules.can_flow(track, @strip)
+        and flow_rules.is_at(@flows[tier.index], track, @strip, @left))
+  }
+}
+
+// Every translation lets the current line run up to `right`.
+spec fn Cutter.can_fill(self, right: Int) -> Bool {
+  @left <= right and every tier in @shown {
+    track = @tracks[tier.index]
+    not track.flows or flow_rules.can_fill(@flows[tier.index], track, @strip, @left, right, @width)
+  }
+}
+
+// And lets it end there.
+spec fn Cutter.can_end(self, right: Int) -> Bool {
+  @left < right and @can_fill(right) and every tier in @shown {
+    track = @tracks[tier.index]
+    not track.flows or flow_rules.can_end(@flows[tier.index], track, @strip, @left, right, @width)
+  }
+}
+
 // The layout has all that starts before the current line, and keeps the rules.
 spec fn Cutter.has_made(self, layout: Layout) -> Bool {
-  rules.is_ready(@strip, @tracks, @shown)
-    and @flows.size == @tracks.size
+  @is_ready()
     and (every line in layout.lines {
       rules.is_well_set(line.rows, @tracks, @shown)
         and rules.has_sizes(line.rows, @tracks, @strip.sizes)
@@ -96,11 +135,16 @@ spec fn Cutter.has_made(self, layout: Layout) -> Bool {
       }
 
       rules.indexes_in_lines(layout.lines, tier) == range_list(0, placed)
-        and (not track.flows or flow_rules.is_at(flow, track, @strip, @left))
     }
 }
 
 fn Cutter.must_break_before(self, block: Block) -> Bool {
+  proved require @is_ready() and @can_fill(block.start)
+  claim not result or @left < block.start
+  claim every next: Int {
+    if not result and is_whole(block, next, @tracks, @shown, @strip) { @can_fill(next) }
+  }
+
   if block.start == @left { return false }
   block.reach - @left > @width or @shown.any(tier => {
     track = @tracks[tier.index]
@@ -111,6 +155,9 @@ fn Cutter.must_break_before(self, block: Block) -> Bool {
 // Returns where a line that's been filled up to `right` has to end. That's before the latest
 // passage that would be stranded. Any others then have words on the next line, and go on there.
 fn Cutter.line_end(self, right: Int) -> Int {
+  proved require @is_ready() and @left < right and @can_fill(right)
+  claim result <= right and @can_end(result)
+
   var latest: Int? = none
   for tier in @shown {
     track = @tracks[tier.index]
@@ -125,8 +172,11 @@ fn Cutter.line_end(self, right: Int) -> Int {
 
 // Ends the line at `right`, and adds it to the layout.
 fn Cutter.cut(edit self, edit layout: Layout, right: Int, line_gap: Length) {
-  proved require @has_made(layout)
+  proved require @has_made(layout) and @can_end(right)
   claim @has_made(layout) and @left == right
+  claim every next: Int {
+    if right <= next and (old self).can_fill(next) { @can_fill(next) }
+  }
 
   var line = next_line(layout, line_gap)
   for at, tier in @shown {
@@ -139,7 +189,9 @@ fn Cutter.cut(edit self, edit layout: Layout, right: Int, line_gap: Length) {
       @strip,
       old @flows,
       @flows,
+      @left,
       right,
+      @width,
       at,
     )
 
@@ -166,6 +218,34 @@ fn Cutter.cut(edit self, edit layout: Layout, right: Int, line_gap: Length) {
   }
 
   proof rules.a_cut_is_well_set(line.rows, @tracks, @shown, @strip, @left, right)
+  prove every next: Int {
+    every tier in @shown {
+      not @tracks[tier.index].flows
+        or not flow_rules.can_fill(
+          (old @flows)[tier.index],
+          @tracks[tier.index],
+          @strip,
+          @left,
+          next,
+          @width,
+        )
+        or flow_rules.can_fill(@flows[tier.index], @tracks[tier.index], @strip, right, next, @width)
+    }
+  } by {
+    if @tracks[tier.index].flows {
+      flow_rules.the_rest_still_fits(
+        (old @flows)[tier.index],
+        @flows[tier.index],
+        @tracks[tier.index],
+        @strip,
+        @left,
+        right,
+        next,
+        @width,
+      )
+    }
+  }
+
   add_line(edit layout, line)
   @left = right
 }

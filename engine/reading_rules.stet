@@ -3,7 +3,7 @@
 import ./layout { Cell, Line, Row, Tier }
 import ./placing_rules { count_before, is_placed }
 import ./strip { Strip }
-import ./track { Track, is_sound }
+import ./track { Group, Track, is_sound }
 
 // Each shown tier reads in its original order, with no cell lost or repeated.
 pub spec fn reads_in_order(lines: [Line], tracks: [Track], shown: [Tier]) -> Bool {
@@ -31,8 +31,34 @@ pub spec fn is_well_set(rows: [Row], tracks: [Track], shown: [Tier]) -> Bool {
     track = tracks[row.tier.index]
     shown.has(row.tier)
       and row.cells.size > 0
-      and (track.flows or (are_apart(row.cells, track) and is_level(row, rows, tracks, shown)))
+      and is_level(row, rows, tracks, shown)
+      and if track.flows {
+        keeps_to_its_words(row, rows, track)
+      } else {
+        are_apart(row.cells, track)
+      }
   }
+}
+
+// No cell of a translation is above or below the column of a word that its passage doesn't
+// translate. Nor is it left of where its passage starts, as it would be under a split word's end.
+pub spec fn keeps_to_its_words(row: Row, rows: [Row], track: Track) -> Bool {
+  every cell in row.cells {
+    track.widths.get(cell.index) == cell.width and every passage in track.groups {
+      not (passage.first <= cell.index < passage.end) or every other in rows {
+        every near in other.cells {
+          (other.tier.index != 0
+              or passage.from <= near.index < passage.to
+              or are_clear(cell, near))
+            and (other.tier != row.tier or near.index != passage.first or near.x <= cell.x)
+        }
+      }
+    }
+  }
+}
+
+spec fn are_clear(cell: Cell, word: Cell) -> Bool {
+  cell.x + cell.width <= word.x or word.x + max(word.width, word.column_width) <= cell.x
 }
 
 // The cells have the widths that they were given, and at least their tier's gap between them.
@@ -129,6 +155,24 @@ pub spec fn is_run(
   }
 }
 
+// The cells of a translation are within their passages' lengths of the strip, less `left`. They may
+// go further only if no other word follows in the line.
+pub spec fn is_flowed(cells: [Cell], track: Track, strip: Strip, left: Int, right: Int) -> Bool {
+  every cell in cells {
+    cell.x >= 0 and track.widths.get(cell.index) == cell.width and every passage in track.groups {
+      not (passage.first <= cell.index < passage.end)
+        or is_within(cell, passage, strip, left, right)
+    }
+  }
+}
+
+pub spec fn is_within(cell: Cell, passage: Group, strip: Strip, left: Int, right: Int) -> Bool {
+  (start, end) = (strip.edge(passage.from), strip.edge(passage.to))
+  start <= left + cell.x
+    and (cell.index != passage.first or left + cell.x == start < right)
+    and (end >= right or left + cell.x + cell.width <= end)
+}
+
 // The rows hold only what starts in left..right, and all of that for the first `count` shown tiers.
 pub spec fn is_cut(
   rows: [Row],
@@ -143,7 +187,11 @@ pub spec fn is_cut(
     track = tracks[row.tier.index]
     shown.has(row.tier)
       and row.cells.size > 0
-      and (track.flows or is_run(row.cells, track, strip, row.tier.index, left, right))
+      and if track.flows {
+        is_flowed(row.cells, track, strip, left, right)
+      } else {
+        is_run(row.cells, track, strip, row.tier.index, left, right)
+      }
   })
     and every at in 0..count {
       tracks[shown[at].index].flows or every cell, x in strip.starts[shown[at].index] {
@@ -181,6 +229,14 @@ pub proof fn a_cut_is_well_set(
   require is_ready(strip, tracks, shown),
     is_cut(rows, tracks, shown, strip, left, right, shown.size)
   claim is_well_set(rows, tracks, shown) and has_sizes(rows, tracks, strip.sizes)
+
+  prove every row in rows {
+    not tracks[row.tier.index].flows or keeps_to_its_words(row, rows, tracks[row.tier.index])
+  }
+
+  prove every row in rows {
+    not tracks[row.tier.index].flows or is_level(row, rows, tracks, shown)
+  }
 
   prove every row in rows {
     tracks[row.tier.index].flows or is_level(row, rows, tracks, shown)
