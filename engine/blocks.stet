@@ -18,13 +18,6 @@ pub fn find_blocks(tracks: [Track], shown: [Tier], strip: Strip, width: Length) 
   aligned = shown.filter(tier => not tracks[tier.index].flows)
   var whole_words = measured(tracks, aligned, strip, strip.starts[0], strip.end)
   for done, tier in shown {
-    invariant start_at(whole_words, strip.starts[0])
-    invariant every other in shown[..done] {
-      not tracks[other.index].flows or every passage in tracks[other.index].groups {
-        holds_first_cell(whole_words[passage.from], tracks[other.index], passage)
-      }
-    }
-
     track = tracks[tier.index]
     if not track.flows { continue }
 

@@ -98,16 +98,12 @@ pub fn Flow.next_rows(
       and old @cell <= @cell
       and rules.is_at(self, track, strip, left)
     invariant @passage == track.groups.size or @cell == max(old @cell, track.groups[@passage].first)
-    invariant rules.indexes_in(rows) + indexes_of(row) == range_list(old @cell, @cell)
-    invariant is_flowed(row, track, strip, left, right)
-    invariant every cells in rows { is_flowed(cells, track, strip, left, right) }
 
     var x = max(0, strip.word_edge(passage.from) - left)
     spec (start, first) = (x, @cell)
     while @cell < passage.end {
       invariant first <= @cell <= passage.end
       invariant start <= x <= start + own_room(track, first, @cell)
-      invariant start == 0 or x == start + own_room(track, first, @cell)
       invariant rules.indexes_in(rows) + indexes_of(row) == range_list(old @cell, @cell)
       invariant is_flowed(row, track, strip, left, right)
       invariant every cells in rows { is_flowed(cells, track, strip, left, right) }

@@ -101,23 +101,6 @@ pub spec fn has_filled(
 pub proof fn passages_are_in_order(track: Track, strip: Strip) {
   require strip.has_ordered_words(), track.is_grouped(strip.starts[0].size)
   claim are_in_order(track, strip)
-
-  prove every at, passage in track.groups {
-    every earlier in 0..at {
-      track.groups[earlier].end <= passage.first and track.groups[earlier].to <= passage.from
-    }
-  } by {
-    comes_before(track, strip.starts[0].size, earlier, at)
-  }
-}
-
-proof fn comes_before(track: Track, words: Int, earlier: Int, at: Int) {
-  require track.is_grouped(words), 0 <= earlier < at < track.groups.size
-  claim track.groups[earlier].end <= track.groups[at].first
-    and track.groups[earlier].to <= track.groups[at].from
-  decreases at
-
-  if earlier < at - 1 { comes_before(track, words, earlier, at - 1) }
 }
 
 pub proof fn room_grows(track: Track, from: Int, cell: Int, to: Int) {

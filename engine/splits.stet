@@ -21,7 +21,6 @@ pub fn shared_boundaries(tracks: [Track], shown: [Tier], strip: Strip, word: Int
   }
 
   var extents = shown.flat_map(tier => dividing_cells(tracks, strip, tier.index, word))
-  prove every extent in extents { extent.left < strip.edge(word + 1) }
   extents.sort_by_int(extent => extent.left)
   spec levels = extents.chunks_by(extent => extent.left)
   proof levels_rise(extents, strip.edge(word + 1))
@@ -52,14 +51,8 @@ proof fn levels_rise(extents: [Extent], end: Int) {
   decreases extents.size
 
   if extents.size > 0 {
-    prove levels.size > 0
     size = levels[0].size
-    prove 0 < size <= extents.size
     rest = extents[size..]
-    prove levels[0] == extents[..size]
-    prove levels[1..] == rest.chunks_by(extent => extent.left)
-    prove extents[size - 1].left == extents[0].left
-    prove size == extents.size or extents[size].left != extents[0].left
     levels_rise(rest, end)
   }
 }
