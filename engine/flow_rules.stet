@@ -2,8 +2,8 @@
 
 import ./flow { Flow }
 import ./layout { Cell, Row, Tier }
-import ./sizing_rules { own_advance, own_room }
 import ./reading_rules { indexes_in_rows, indexes_of }
+import ./sizing_rules { own_advance, own_room }
 import ./strip { Strip }
 import ./track { Group, Track }
 
@@ -112,27 +112,6 @@ pub proof fn room_grows(track: Track, from: Int, cell: Int, to: Int) {
   decreases max(0, to - cell)
 
   if cell + 1 < to { room_grows(track, from, cell, to - 1) }
-}
-
-// What a line gives up by ending early still fits on the next.
-pub proof fn the_rest_still_fits(
-  was: Flow,
-  flow: Flow,
-  track: Track,
-  strip: Strip,
-  left: Int,
-  right: Int,
-  next: Int,
-  width: Int,
-) {
-  require can_flow(track, strip),
-    left < right,
-    is_at(was, track, strip, left),
-    is_at(flow, track, strip, right)
-  require has_filled(was, flow, track, strip, left, right, width)
-  claim if can_fill(was, track, strip, left, next, width) {
-    can_fill(flow, track, strip, right, next, width)
-  }
 }
 
 pub spec fn indexes_in(rows: [List<Cell>]) -> [Int] {

@@ -1,5 +1,7 @@
 // Cuts the strip into lines.
 
+part cutting_rules
+
 import ./blocks { Block, find_blocks, is_whole, start_of }
 import ./columns { column_sizes }
 import ./flow { Flow }
@@ -23,23 +25,11 @@ pub fn wrap(tracks: [Track], shown: [Tier], width: Length, line_gap: Length) -> 
 
   strip = Strip(tracks, has_columns(tracks, shown))
   prove rules.is_ready(strip, tracks, shown)
-  prove every tier in shown {
-    not tracks[tier.index].flows or flow_rules.can_flow(tracks[tier.index], strip)
-  } by {
-    if tracks[tier.index].flows { flow_rules.passages_are_in_order(tracks[tier.index], strip) }
-  }
-
-  prove every tier in shown {
-    not tracks[tier.index].flows or flow_rules.is_at(Flow(), tracks[tier.index], strip, 0)
-  }
-
-  prove every tier in shown { count_before(strip.starts[tier.index], 0) == 0 }
   var cutter = Cutter { tracks, shown, strip, width, flows: List.filled(tracks.size, Flow()) }
   var layout = Layout {}
   blocks = find_blocks(tracks, shown, strip, width)
-  prove start_of(blocks, 0, strip.end) == strip.edge(0) >= 0
-  prove every word: Int { strip.edge(0) <= strip.edge(word) }
-  prove cutter.can_fill(strip.edge(0))
+  proof nothing_is_cut_yet(cutter)
+  prove start_of(blocks, 0, strip.end) == strip.edge(0)
   for at, block in blocks {
     invariant cutter.has_made(layout) and cutter.can_fill(start_of(blocks, at, strip.end))
 
@@ -61,15 +51,7 @@ pub fn wrap(tracks: [Track], shown: [Tier], width: Length, line_gap: Length) -> 
     cutter.cut(edit layout, cutter.line_end(strip.end), line_gap)
   }
 
-  prove every tier in shown {
-    not tracks[tier.index].flows or cutter.flows[tier.index].cell == tracks[tier.index].widths.size
-  }
-
-  prove every tier in shown {
-    tracks[tier.index].flows
-      or count_before(strip.starts[tier.index], cutter.left) == tracks[tier.index].widths.size
-  }
-
+  proof nothing_is_left(cutter, layout)
   layout
 }
 
@@ -92,50 +74,6 @@ type Cutter {
   width: Length,
   flows: List<Flow>,  // By tier. Only those of the flowing tiers are used.
   left: Int = 0,      // Where the line that's being filled starts in the strip.
-}
-
-spec fn Cutter.is_ready(self) -> Bool {
-  rules.is_ready(@strip, @tracks, @shown) and @flows.size == @tracks.size and every tier in @shown {
-    track = @tracks[tier.index]
-    not track.flows
-      or (flow_rules.can_flow(track, @strip)
-        and flow_rules.is_at(@flows[tier.index], track, @strip, @left))
-  }
-}
-
-// Every translation lets the current line run up to `right`.
-spec fn Cutter.can_fill(self, right: Int) -> Bool {
-  @left <= right and every tier in @shown {
-    track = @tracks[tier.index]
-    not track.flows or flow_rules.can_fill(@flows[tier.index], track, @strip, @left, right, @width)
-  }
-}
-
-// And lets it end there.
-spec fn Cutter.can_end(self, right: Int) -> Bool {
-  @left < right and @can_fill(right) and every tier in @shown {
-    track = @tracks[tier.index]
-    not track.flows or flow_rules.can_end(@flows[tier.index], track, @strip, @left, right, @width)
-  }
-}
-
-// The layout has all that starts before the current line, and keeps the rules.
-spec fn Cutter.has_made(self, layout: Layout) -> Bool {
-  @is_ready()
-    and (every line in layout.lines {
-      rules.is_well_set(line.rows, @tracks, @shown)
-        and rules.has_sizes(line.rows, @tracks, @strip.sizes)
-    })
-    and every tier in @shown {
-      (track, flow) = (@tracks[tier.index], @flows[tier.index])
-      placed = if track.flows {
-        Int(flow.cell)
-      } else {
-        count_before(@strip.starts[tier.index], @left)
-      }
-
-      rules.indexes_in_lines(layout.lines, tier) == range_list(0, placed)
-    }
 }
 
 fn Cutter.must_break_before(self, block: Block) -> Bool {
@@ -218,36 +156,9 @@ fn Cutter.cut(edit self, edit layout: Layout, right: Int, line_gap: Length) {
   }
 
   proof rules.a_cut_is_well_set(line.rows, @tracks, @shown, @strip, @left, right)
-  prove every next: Int {
-    every tier in @shown {
-      not @tracks[tier.index].flows
-        or not flow_rules.can_fill(
-          (old @flows)[tier.index],
-          @tracks[tier.index],
-          @strip,
-          @left,
-          next,
-          @width,
-        )
-        or flow_rules.can_fill(@flows[tier.index], @tracks[tier.index], @strip, right, next, @width)
-    }
-  } by {
-    if @tracks[tier.index].flows {
-      flow_rules.the_rest_still_fits(
-        (old @flows)[tier.index],
-        @flows[tier.index],
-        @tracks[tier.index],
-        @strip,
-        @left,
-        right,
-        next,
-        @width,
-      )
-    }
-  }
-
   add_line(edit layout, line)
   @left = right
+  proof the_rest_still_fits(old self, self)
 }
 
 fn cells_between(track: Track, strip: Strip, tier: Int, left: Int, right: Int) -> List<Cell> {

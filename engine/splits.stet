@@ -50,11 +50,7 @@ proof fn levels_rise(extents: [Extent], end: Int) {
 
   decreases extents.size
 
-  if extents.size > 0 {
-    size = levels[0].size
-    rest = extents[size..]
-    levels_rise(rest, end)
-  }
+  if extents.size > 0 { levels_rise(extents[levels[0].size..], end) }
 }
 
 // Returns a tier's cells that explain some of a word but not all of it.

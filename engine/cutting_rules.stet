@@ -1,0 +1,104 @@
+// Says what holds between one cut and the next. This is only for proofs.
+
+part of lines
+
+spec fn Cutter.is_ready(self) -> Bool {
+  rules.is_ready(@strip, @tracks, @shown) and @flows.size == @tracks.size and every tier in @shown {
+    track = @tracks[tier.index]
+    not track.flows
+      or (flow_rules.can_flow(track, @strip)
+        and flow_rules.is_at(@flows[tier.index], track, @strip, @left))
+  }
+}
+
+// Every translation lets the current line run up to `right`.
+spec fn Cutter.can_fill(self, right: Int) -> Bool {
+  @left <= right and every tier in @shown {
+    track = @tracks[tier.index]
+    not track.flows or flow_rules.can_fill(@flows[tier.index], track, @strip, @left, right, @width)
+  }
+}
+
+// Every translation lets the current line end at `right`.
+spec fn Cutter.can_end(self, right: Int) -> Bool {
+  @left < right and @can_fill(right) and every tier in @shown {
+    track = @tracks[tier.index]
+    not track.flows or flow_rules.can_end(@flows[tier.index], track, @strip, @left, right, @width)
+  }
+}
+
+// The layout has all that starts before the current line, and keeps the rules.
+spec fn Cutter.has_made(self, layout: Layout) -> Bool {
+  @is_ready()
+    and (every line in layout.lines {
+      rules.is_well_set(line.rows, @tracks, @shown)
+        and rules.has_sizes(line.rows, @tracks, @strip.sizes)
+    })
+    and every tier in @shown {
+      (track, flow) = (@tracks[tier.index], @flows[tier.index])
+      placed = if track.flows {
+        Int(flow.cell)
+      } else {
+        count_before(@strip.starts[tier.index], @left)
+      }
+
+      rules.indexes_in_lines(layout.lines, tier) == range_list(0, placed)
+    }
+}
+
+proof fn nothing_is_cut_yet(cutter: Cutter) {
+  spec (tracks, shown, strip) = (cutter.tracks, cutter.shown, cutter.strip)
+
+  require rules.is_ready(strip, tracks, shown), cutter.left == 0, cutter.flows.size == tracks.size
+  require strip.end >= 0
+  require every flow in cutter.flows { flow.passage == 0 and flow.cell == 0 }
+
+  claim cutter.is_ready() and cutter.can_fill(strip.edge(0))
+  claim every tier in shown { count_before(strip.starts[tier.index], 0) == 0 }
+
+  prove every tier in shown {
+    not tracks[tier.index].flows or flow_rules.can_flow(tracks[tier.index], strip)
+  } by {
+    if tracks[tier.index].flows { flow_rules.passages_are_in_order(tracks[tier.index], strip) }
+  }
+
+  prove every word: Int { 0 <= strip.edge(0) <= strip.edge(word) }
+}
+
+// What a line gives up by ending early still fits on the next.
+proof fn the_rest_still_fits(before: Cutter, after: Cutter) {
+  spec (tracks, shown, strip) = (before.tracks, before.shown, before.strip)
+
+  require before.is_ready(), after.is_ready(), before.left < after.left
+  require after.tracks == tracks,
+    after.shown == shown,
+    after.strip == strip,
+    after.width == before.width
+  require every tier in shown {
+    (track, was, flow) = (tracks[tier.index], before.flows[tier.index], after.flows[tier.index])
+    not track.flows
+      or flow_rules.has_filled(was, flow, track, strip, before.left, after.left, before.width)
+  }
+
+  claim every next: Int {
+    if after.left <= next and before.can_fill(next) { after.can_fill(next) }
+  }
+}
+
+proof fn nothing_is_left(cutter: Cutter, layout: Layout) {
+  spec (tracks, shown, strip) = (cutter.tracks, cutter.shown, cutter.strip)
+
+  require cutter.has_made(layout), cutter.left >= strip.end
+
+  claim rules.reads_in_order(layout.lines, tracks, shown)
+
+  prove every tier in shown {
+    track = tracks[tier.index]
+    track.widths.size
+      == if track.flows {
+        Int(cutter.flows[tier.index].cell)
+      } else {
+        count_before(strip.starts[tier.index], cutter.left)
+      }
+  }
+}
