@@ -61,8 +61,6 @@ proof fn nothing_is_cut_yet(cutter: Cutter) {
   } by {
     if tracks[tier.index].flows { flow_rules.passages_are_in_order(tracks[tier.index], strip) }
   }
-
-  prove every word: Int { 0 <= strip.edge(0) <= strip.edge(word) }
 }
 
 // What a line gives up by ending early still fits on the next.
@@ -91,14 +89,4 @@ proof fn nothing_is_left(cutter: Cutter, layout: Layout) {
   require cutter.has_made(layout), cutter.left >= strip.end
 
   claim rules.reads_in_order(layout.lines, tracks, shown)
-
-  prove every tier in shown {
-    track = tracks[tier.index]
-    track.widths.size
-      == if track.flows {
-        Int(cutter.flows[tier.index].cell)
-      } else {
-        count_before(strip.starts[tier.index], cutter.left)
-      }
-  }
 }

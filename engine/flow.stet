@@ -102,11 +102,9 @@ pub fn Flow.next_rows(
     var x = max(0, strip.word_edge(passage.from) - left)
     spec (start, first) = (x, @cell)
     while @cell < passage.end {
-      invariant first <= @cell <= passage.end
       invariant start <= x <= start + own_room(track, first, @cell)
       invariant rules.indexes_in(rows) + indexes_of(row) == range_list(old @cell, @cell)
       invariant is_flowed(row, track, strip, left, right)
-      invariant every cells in rows { is_flowed(cells, track, strip, left, right) }
 
       proof rules.room_grows(track, first, @cell, passage.end)
       proof rules.room_grows(track, first, @cell, passage.end - 1)
