@@ -1,5 +1,11 @@
 # Notes
 
+## Open question
+Say that a word has two separate subdivisions. One is shown, and the other is hidden but has a shown
+span over its first part. Nothing says where that part ends among the shown parts, so do the two tiers
+share a boundary (rule 5)? Today they share any that's clear of the span's column, since no cell is
+cut there and less sticks out (rule 6). The stricter reading would never split such a word.
+
 ## Rules that must always hold
 1. Every cell starts level with the first piece that it explains, on the same line.
 2. Each tier reads in its original order, and no cell is lost or repeated.
@@ -27,7 +33,8 @@
   larger. So words keep their gap in every tier.
 - Hidden words keep their gaps, and a line with nothing shown on it is left out.
 - A part is never split by a finer tier while it's shown, unless it's the whole word.
-- The parts of a span wrap along with the words above them.
+- The parts of a span wrap along with the words above them. One that covers a whole word lets that
+  word be split. But it has to go past each end of the word or share it, and not just be level with it.
 - A free translation never widens a column, and a hidden one moves nothing. No other tier can line
   up with it.
 - If passages of several shown translations would each end a line early, it ends before the latest

@@ -88,6 +88,35 @@ test "separate subdivisions share no boundary, even where they happen to be leve
   expect page.draw_showing([words, parts], 5) == "abcd\naaa\n\nbbb"
 }
 
+test "nor does a third tier make them share one, wherever it's shown" {
+  var page = Page("abcd")
+  _ = page.subdivide(words, "aaa bbb")
+  other = page.subdivide(words, "ccc ddd")
+  notes = page.annotate(parts, "x y")
+  expect page.draw_showing([parts, other, notes], 5) == "aaa bbb\nccc ddd\nx   y"
+  expect page.draw_showing([other, parts, notes], 5) == "ccc ddd\naaa bbb\nx   y"
+  expect page.draw_showing([parts, notes, other], 5) == "aaa bbb\nx   y\nccc ddd"
+}
+
+// Draws two words, beneath the given parts of a hidden span over both.
+fn beneath_a_span(word_parts: Str, span_parts: Str) -> Text {
+  var page = Page("a z")
+  _ = page.subdivide(words, word_parts)
+  idiom = page.span(words, [(0, 2, "idiom")])
+  pieces = page.subdivide(idiom, span_parts)
+  page.draw_showing([pieces, parts], 5)
+}
+
+test "a span's part doesn't cover a word just by ending level with it" {
+  expect beneath_a_span("aaa bbb | zzz", "1234567 8") == "1234567\naaa bbb\n\n8\nzzz"
+  expect beneath_a_span("aaa bbb | zzz", "12345678 9") == "12345678\naaa\n\nbbb\n\n 9\nzzz"
+}
+
+test "nor by starting level with it" {
+  expect beneath_a_span("aaa | yyy zzz", "123 4") == "123\naaa\n\n4\nyyy zzz"
+  expect beneath_a_span("aaa | yyy zzz", "12 3") == "12 3\naaa\n\nyyy\n\nzzz"
+}
+
 test "a boundary is shared even if a hidden, empty part comes first in its piece" {
   var page = Page("ab")
   _ = page.subdivide(words, "aaa bbb")
@@ -108,4 +137,15 @@ test "parts still wrap beneath a word whose own cell sticks out" {
   _ = page.subdivide(words, "aaa bbb ccc ddd")
   expect page.draw(7) == "aaabbbcccddd\naaa bbb\n\nccc ddd"
   expect page.draw_showing([parts], 7) == "aaa bbb\n\nccc ddd"
+}
+
+test "a note on a hidden part only holds another subdivision together as far as it reaches" {
+  var page = Page("abc")
+  _ = page.subdivide(words, "aaa bbb ccc")
+  hidden = page.subdivide(words, "x y")
+  short = page.span(hidden, [(0, 1, "NEG")])
+  expect page.draw_showing([parts, short], 3) == "aaa\nNEG\n\nbbb\n\nccc"
+
+  long = page.span(hidden, [(0, 1, "NEGA")])
+  expect page.draw_showing([parts, long], 3) == "aaa bbb\nNEGA\n\nccc"
 }
