@@ -8,7 +8,14 @@ import random
 pub const word_size = 1 << 50
 
 pub data SampleCell { width: Length, start: Int, end: Int }
-pub data SampleTier { style: Style, cells: List<SampleCell>, flows: Bool = false }
+
+pub data SampleTier {
+  style: Style,
+  cells: List<SampleCell>,
+  parent: Tier = words,
+  flows: Bool = false,
+}
+
 pub data Sample { stack: Stack, tiers: List<SampleTier> }
 
 // In a `chain`, only the finest parts so far are subdivided, so the order of places is the order of
@@ -86,7 +93,7 @@ fn Sample.subdivide(edit self, edit rng: random.Rng, parent: Tier) -> Tier {
   }
 
   style = any_style(edit rng)
-  @tiers.push(SampleTier { style, cells })
+  @tiers.push(SampleTier { style, cells, parent })
   @stack.subdivide(parent, parts, style)
 }
 
@@ -95,7 +102,7 @@ fn Sample.annotate(edit self, edit rng: random.Rng, parent: Tier) {
     @tiers[parent.index].cells.map(piece => SampleCell { ..piece, width: any_width(edit rng) })
   style = any_style(edit rng)
   _ = @stack.annotate(parent, cells.map(cell => cell.width), style)
-  @tiers.push(SampleTier { style, cells })
+  @tiers.push(SampleTier { style, cells, parent })
 }
 
 fn Sample.span(edit self, edit rng: random.Rng, parent: Tier) {
@@ -110,7 +117,7 @@ fn Sample.span(edit self, edit rng: random.Rng, parent: Tier) {
 
   style = any_style(edit rng)
   _ = @stack.span(parent, spans, style)
-  @tiers.push(SampleTier { style, cells })
+  @tiers.push(SampleTier { style, cells, parent })
 }
 
 // A passage's later cells start just after its first, so that they're level with nothing.
