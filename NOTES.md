@@ -31,7 +31,8 @@ cut there and less sticks out (rule 6). The stricter reading would never split s
 - Room that's left over after a piece's last part belongs to the piece's column, not to the part's.
 - The last cell that explains a piece is followed by its own tier's gap or the piece's, whichever is
   larger. So words keep their gap in every tier.
-- Hidden words keep their gaps, and a line with nothing shown on it is left out.
+- Hidden words keep their gaps, even at the start of a line, and a line with nothing shown on it is
+  left out.
 - A part is never split by a finer tier while it's shown, unless it's the whole word.
 - The parts of a span wrap along with the words above them. One that covers a whole word lets that
   word be split. But it has to go past each end of the word or share it, and not just be level with it.

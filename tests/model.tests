@@ -1,27 +1,48 @@
-// Compares layouts with a slow model. It reads the columns' unwrapped positions from a layout
-// that's wide enough for one line, and works out the rest from what each cell explains.
+// Compares layouts with a slow model. It starts from the model of the columns on one endless line,
+// and works out the rest from what each cell explains.
 import interlinear { Layout, Tier, words }
 import random
-import ./samples { Sample, Seen, most_of, word_size }
+import ./samples { Sample, Shape, most_of, word_size }
+import ./unwrapped { Column, Unwrapped }
 
-// Whether a cell explains some of a word but not all of it, and has pieces on both sides of
-// `place`.
-fn is_cut(seen: Seen, word: Seen, place: Int) -> Bool {
-  covers_word = seen.cell.start <= word.cell.start and seen.cell.end >= word.cell.end
-  seen.cell.start < place < seen.cell.end and not covers_word
+// Returns the shown cells where a word may be split, in a chain. This goes by places alone, and no
+// width can affect it.
+fn shared_in_chain(all: [Column], word: Column) -> List<Column> {
+  dividing =
+    all.filter(other => other.cell.start > word.cell.start or other.cell.end < word.cell.end)
+  all.filter(first => {
+    word.cell.start < first.cell.start < word.cell.end
+      and not dividing.any(other => other.cell.start < first.cell.start < other.cell.end)
+  })
 }
 
-fn starting_in(all: [Seen], start: Int, end: Int) -> List<Seen> {
-  all.filter(seen => start <= seen.cell.start < end)
+// Does the same in any stack. The places of separate subdivisions aren't in order, so this goes by
+// x. But two boundaries that are only level aren't the same.
+fn shared_in_tangle(all: [Column], word: Column, xs: Map<Int, Int>) -> List<Column> {
+  end = xs[word.cell.end]
+  dividing = all.filter(other => {
+    has_start = other.x < word.x or other.cell.start == word.cell.start
+    has_end = xs[other.cell.end] > end or other.cell.end == word.cell.end
+    not (has_start and has_end)
+  })
+
+  starting_in(all, word.x, end).filter(first => {
+    not dividing.any(other => other.x < first.x < xs[other.cell.end])
+      and all.all(other => other.x != first.x or other.anchor == first.anchor)
+  })
+}
+
+fn starting_in(all: [Column], left: Int, right: Int) -> List<Column> {
+  all.filter(column => left <= column.x < right)
 }
 
 // A word, or a part of one, that may begin a line. `reach` is how far the cells go that have to be
 // on its line.
-data Piece { place: Int, x: Int, reach: Int }
+data Piece { x: Int, reach: Int }
 
-// A passage that translates the places start..end. `x` is where its first word is, and
-// `cells` are those that haven't been placed yet.
-data ModelPassage { tier: Tier, gap: Int, start: Int, end: Int, x: Int, cells: List<ModelCell> }
+// A passage whose words take up start..end of the endless line. `cells` are those that haven't been
+// placed yet.
+data ModelPassage { tier: Tier, gap: Int, start: Int, end: Int, cells: List<ModelCell> }
 data ModelCell { index: Size, width: Int }
 
 // Where a cell is drawn. `row` counts its tier's rows in that line.
@@ -30,24 +51,18 @@ data Spot { line: Int, row: Int, x: Int }
 // By tier and index.
 type Spots = Map<(Tier, Size), Spot>
 
-fn reach_of(cells: [Seen]) -> Int { cells.map(seen => seen.x + seen.cell.width).max() else 0 }
+fn reach_of(cells: [Column]) -> Int {
+  cells.map(column => column.x + column.cell.width).max() else 0
+}
 
-fn passages_of(sample: Sample, shown: [Tier], all: [Seen]) -> List<ModelPassage> {
+fn passages_of(sample: Sample, shown: [Tier], xs: Map<Int, Int>) -> List<ModelPassage> {
   var passages = List<ModelPassage>()
   for tier in shown.filter(tier => sample.tiers[tier.index].flows) {
     given = sample.tiers[tier.index]
     for index, cell in given.cells {
-      if all.first_where(seen => seen.tier == words and seen.cell.start == cell.start)
-          is some(word) {
-        gap = given.style.gap
-        passages.push(ModelPassage {
-          tier,
-          gap,
-          start: cell.start,
-          end: cell.end,
-          x: word.x,
-          cells: [],
-        })
+      if cell.start % word_size == 0 {
+        (start, end) = (xs[cell.start], xs[cell.end])
+        passages.push(ModelPassage { tier, gap: given.style.gap, start, end, cells: [] })
       }
 
       passages[passages.size - 1].cells.push(ModelCell { index, width: cell.width })
@@ -57,29 +72,37 @@ fn passages_of(sample: Sample, shown: [Tier], all: [Seen]) -> List<ModelPassage>
   passages
 }
 
-fn pieces_of(all: [Seen], passages: [ModelPassage], width: Int) -> List<Piece> {
+fn pieces_of(
+  unwrapped: Unwrapped,
+  all: [Column],
+  passages: [ModelPassage],
+  width: Int,
+  shape: Shape,
+) -> List<Piece> {
   var pieces = List<Piece>()
-  for word in all.filter(seen => seen.tier == words) {
-    cells = starting_in(all, word.cell.start, word.cell.end)
-    var reach = reach_of(cells)
-    for passage in passages.filter(passage => passage.start == word.cell.start) {
+  for word in unwrapped.columns.filter(column => column.tier == words) {
+    end = unwrapped.xs[word.cell.end]
+
+    // Even a hidden word with nothing in it has to start within the width.
+    var reach = max(word.x, reach_of(starting_in(all, word.x, end)))
+    for passage in passages.filter(passage => passage.start == word.x) {
       reach = max(reach, word.x + passage.cells[0].width)
     }
 
-    pieces.push(Piece { place: word.cell.start, x: word.x, reach })
+    pieces.push(Piece { x: word.x, reach })
     if reach - word.x <= width { continue }
 
-    // A word stays with the first part that's level with it, even if empty hidden ones come before.
-    var shared = cells
-      .filter(seen => seen.x > word.x)
-      .filter(seen => not all.any(other => is_cut(other, word, seen.cell.start)))
-      .sorted_by(seen => seen.cell.start)
+    shared = if shape == :chain {
+      shared_in_chain(all, word)
+    } else {
+      shared_in_tangle(all, word, unwrapped.xs)
+    }
 
-    shared.dedup_by(seen => seen.cell.start)
-    for at, first in shared {
-      end = shared.get(at + 1)?.cell.start else word.cell.end
-      part = starting_in(all, first.cell.start, end)
-      pieces.push(Piece { place: first.cell.start, x: first.x, reach: reach_of(part) })
+    // A word stays with the first part that's level with it, even if empty hidden ones come before.
+    var starts = shared.map(first => first.x).filter(x => x > word.x).sorted()
+    starts.dedup()
+    for at, x in starts {
+      pieces.push(Piece { x, reach: reach_of(starting_in(all, x, starts.get(at + 1) else end)) })
     }
   }
 
@@ -88,27 +111,27 @@ fn pieces_of(all: [Seen], passages: [ModelPassage], width: Int) -> List<Piece> {
 
 // Returns where `count` more cells would end, with their gaps, in the line that `first` begins.
 fn ModelPassage.after(self, count: Int, first: Piece) -> Int {
-  max(@x, first.x) + @cells[..count].sum(cell => max(1, cell.width + @gap))
+  max(@start, first.x) + @cells[..count].sum(cell => max(1, cell.width + @gap))
 }
 
 fn ModelPassage.fits_in_a_row(self, first: Piece, width: Int) -> Bool {
   @after(@cells.size - 1, first) + @cells[@cells.size - 1].width - first.x <= width
 }
 
-// Returns the place where a line ends, given the pieces from its first on.
+// Returns where a line ends, given the pieces from its first on.
 fn line_end(pieces: [Piece], passages: [ModelPassage], width: Int) -> Int {
   first = pieces[0]
   stop = pieces[1..].first_where(piece => {
     piece.reach - first.x > width or passages.any(passage => {
-      passage.end == piece.place and passage.after(passage.cells.size, first) > piece.x
+      passage.end == piece.x and passage.after(passage.cells.size, first) > piece.x
     })
   })
 
   // No passage may start part way along and outlast both its row and its words.
-  var end = stop?.place else Int.max_value()
+  var end = stop?.x else Int.max_value()
   loop {
     barred = passages.filter(passage => {
-      first.place < passage.start and passage.end <= end and not passage.fits_in_a_row(first, width)
+      first.x < passage.start and passage.end <= end and not passage.fits_in_a_row(first, width)
     })
 
     end = barred.map(passage => passage.start).max() else return end
@@ -116,19 +139,21 @@ fn line_end(pieces: [Piece], passages: [ModelPassage], width: Int) -> Int {
 }
 
 fn model(sample: Sample, shown: [Tier], width: Int) -> Spots {
-  aligned = shown.filter(tier => not sample.tiers[tier.index].flows)
-  all = sample.seen(sample.stack.wrap_showing(aligned, 1_000_000))
-  var passages = passages_of(sample, shown, all)
-  var pieces = pieces_of(all, passages, width), spots = Spots(), line = 0
+  unwrapped = Unwrapped(sample, shown)
+  all = unwrapped.columns.filter(column => shown.has(column.tier))
+  var passages = passages_of(sample, shown, unwrapped.xs)
+  var pieces = pieces_of(unwrapped, all, passages, width, sample.shape)
+  var spots = Spots(), line = 0
   while pieces.first() is some(first) {
     end = line_end(pieces, passages, width)
-    for seen in starting_in(all, first.place, end) {
-      spots[(seen.tier, seen.index)] = Spot { line, row: 0, x: seen.x - first.x }
+    placed = spots.size
+    for column in starting_in(all, first.x, end) {
+      spots[(column.tier, column.index)] = Spot { line, row: 0, x: column.x - first.x }
     }
 
     for edit passage in passages {
       if passage.start >= end { continue }
-      var row = 0, x = max(0, passage.x - first.x)
+      var row = 0, x = max(0, passage.start - first.x)
       while passage.cells.first() is some(cell) {
         if x > 0 and x + cell.width > width {
           if passage.end > end { break }
@@ -142,8 +167,8 @@ fn model(sample: Sample, shown: [Tier], width: Int) -> Spots {
       }
     }
 
-    pieces.retain(piece => piece.place >= end)
-    line += 1
+    pieces.retain(piece => piece.x >= end)
+    if spots.size > placed { line += 1 }
   }
 
   spots
@@ -165,16 +190,28 @@ fn spots_in(layout: Layout) -> Spots {
 
 test "lines break just where the model's do" (seed: u64) {
   var rng = random.new(seed)
+  shape = each(Shape.all)
   for _ in 0..10 {
-    var sample = Sample(edit rng, :chain)
+    var sample = Sample(edit rng, shape)
 
     // Passages only compete to end a line where there are several translations.
     for _ in 0..rng.below(3) { sample.flow(edit rng) }
-    var shown = most_of(edit rng, sample.stack.tiers())
-    _ = shown.push_unique(words)
-    width = rng.below(40)
+    shown = most_of(edit rng, sample.stack.tiers())
+    width = rng.below(if shape == :knot { 8 } else { 40 })
     for tiers in [shown.filter(tier => not sample.tiers[tier.index].flows), shown] {
       expect spots_in(sample.stack.wrap_showing(tiers, width)) == model(sample, tiers, width)
+    }
+  }
+}
+
+// No two pieces fit in a width of 0, so every boundary that's shared begins a line.
+test "a knot is split just where the model's is" (seed: u64) {
+  var rng = random.new(seed)
+  for _ in 0..20 {
+    sample = Sample(edit rng, :knot)
+    for _ in 0..3 {
+      shown = most_of(edit rng, sample.aligned())
+      expect spots_in(sample.stack.wrap_showing(shown, 0)) == model(sample, shown, 0)
     }
   }
 }

@@ -16,21 +16,26 @@ pub data SampleTier {
   flows: Bool = false,
 }
 
-pub data Sample { stack: Stack, tiers: List<SampleTier> }
+pub data Sample { stack: Stack, tiers: List<SampleTier>, shape: Shape }
 
 // In a `chain`, only the finest parts so far are subdivided, so the order of places is the order of
-// reading. In a `tangle`, anything may be.
-pub type Shape = chain | tangle
+// reading. In a `tangle`, anything may be. A `knot` is a tangle of few words and narrow cells,
+// where boundaries that have nothing to do with each other are often level.
+pub type Shape = chain | tangle | knot
 
 pub fn Sample.new(edit rng: random.Rng, shape: Shape) -> Sample {
   style = any_style(edit rng)
-  cells = List.filled_by(rng.below(9), word => {
-    SampleCell { width: any_width(edit rng), start: word * word_size, end: (word + 1) * word_size }
+  cells = List.filled_by(if shape == :knot { 1 + rng.below(3) } else { rng.below(9) }, word => {
+    SampleCell {
+      width: any_width(edit rng, shape),
+      start: word * word_size,
+      end: (word + 1) * word_size,
+    }
   })
 
   stack = Stack(cells.map(cell => cell.width), style)
-  var sample = Sample { stack, tiers: [SampleTier { style, cells }] }, finest = words
-  for _ in 0..rng.below(6) {
+  var sample = Sample { stack, tiers: [SampleTier { style, cells }], shape }, finest = words
+  for _ in 0..if shape == :knot { 6 } else { rng.below(6) } {
     parent = rng.choice(sample.aligned()) else words
     match rng.below(6) {
       0 | 1 => finest = sample.subdivide(edit rng, if shape == :chain { finest } else { parent })
@@ -80,7 +85,10 @@ pub fn Sample.seen(self, layout: Layout) -> List<Seen> {
 fn Sample.subdivide(edit self, edit rng: random.Rng, parent: Tier) -> Tier {
   var cells = List<SampleCell>(), parts = List<List<Length>>()
   for piece in @tiers[parent.index].cells {
-    widths = List.filled_by(rng.below(5), _ => any_width(edit rng))
+    widths = List.filled_by(
+      rng.below(if @shape == :knot { 4 } else { 5 }),
+      _ => any_width(edit rng, @shape),
+    )
     step = (piece.end - piece.start) / max(1, widths.size)
     var start = piece.start
     for at, width in widths {
@@ -98,8 +106,11 @@ fn Sample.subdivide(edit self, edit rng: random.Rng, parent: Tier) -> Tier {
 }
 
 fn Sample.annotate(edit self, edit rng: random.Rng, parent: Tier) {
-  cells =
-    @tiers[parent.index].cells.map(piece => SampleCell { ..piece, width: any_width(edit rng) })
+  cells = @tiers[parent.index].cells.map(piece => SampleCell {
+    ..piece,
+    width: any_width(edit rng, @shape),
+  })
+
   style = any_style(edit rng)
   _ = @stack.annotate(parent, cells.map(cell => cell.width), style)
   @tiers.push(SampleTier { style, cells, parent })
@@ -108,7 +119,7 @@ fn Sample.annotate(edit self, edit rng: random.Rng, parent: Tier) {
 fn Sample.span(edit self, edit rng: random.Rng, parent: Tier) {
   pieces = @tiers[parent.index].cells
   spans = any_ranges(edit rng, pieces.size).map(((from, to)) => {
-    Span { from, to, width: any_width(edit rng) * (1 + rng.below(3)) }
+    Span { from, to, width: any_width(edit rng, @shape) * (1 + rng.below(3)) }
   })
 
   cells = spans.map(span => {
@@ -124,7 +135,7 @@ fn Sample.span(edit self, edit rng: random.Rng, parent: Tier) {
 pub fn Sample.flow(edit self, edit rng: random.Rng) {
   var passages = List<Passage>(), cells = List<SampleCell>()
   for (from, to) in any_ranges(edit rng, @tiers[0].cells.size) {
-    widths = List.filled_by(rng.below(9), _ => any_width(edit rng))
+    widths = List.filled_by(rng.below(9), _ => any_width(edit rng, @shape))
     for at, width in widths {
       start = from * word_size + if at == 0 { 0 } else { 1 + cells.size + 1000 * @tiers.size }
       cells.push(SampleCell { width, start, end: to * word_size })
@@ -149,7 +160,8 @@ fn any_ranges(edit rng: random.Rng, count: Size) -> List<(Size, Size)> {
   ranges
 }
 
-fn any_width(edit rng: random.Rng) -> Length {
+fn any_width(edit rng: random.Rng, shape: Shape) -> Length {
+  if shape == :knot { return rng.below(2) }
   rng.below(if rng.below(8) == 0 { 20 } else { 6 })
 }
 
