@@ -2,6 +2,7 @@
 import interlinear { Layout, Length, Tier, words }
 import random
 import ./samples { Sample, Shape, most_of, word_size }
+import ./unwrapped { Unwrapped }
 
 data Trial { sample: Sample, shown: List<Tier>, width: Length, layout: Layout }
 
@@ -10,7 +11,7 @@ fn trials(seed: u64, shape: Shape) -> List<Trial> {
   List.filled_by(10, _ => {
     sample = Sample(edit rng, shape)
     shown = most_of(edit rng, sample.stack.tiers())
-    width = rng.below(50)
+    width = rng.below(if shape == :knot { 12 } else { 50 })
     Trial { sample, shown, width, layout: sample.stack.wrap_showing(shown, width, line_gap: 2) }
   })
 }
@@ -105,6 +106,24 @@ test "only a line's first word can stick out" (seed: u64) {
       } else {
         word = wide.cell.start / word_size
         expect aligned.all(seen => seen.line != wide.line or seen.cell.start / word_size >= word)
+      }
+    }
+  }
+}
+
+// A span's parts don't belong to any one word, so this asks where each word would be in the line.
+test "nothing sticks out after a word's start, even a hidden word's" (seed: u64, shape: Shape) {
+  for trial in trials(seed, shape) {
+    unwrapped = Unwrapped(trial.sample, trial.shown)
+    starts = unwrapped.columns.filter(column => column.tier == words).map(word => word.x)
+    for wide in trial.sample.seen(trial.layout) {
+      if wide.x + wide.cell.width <= trial.width { continue }
+      expect trial.layout.width >= wide.x + wide.cell.width
+      if trial.sample.tiers[wide.tier.index].flows {
+        expect wide.x == 0
+      } else {
+        x = unwrapped.xs[wide.cell.start]
+        expect not starts.any(start => x - wide.x < start <= x)
       }
     }
   }
