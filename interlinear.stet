@@ -5,10 +5,12 @@
 
 pub module
 
+part engine/recording_rules
+
 import ./engine/layout
 import ./engine/lines
 import ./engine/reading_rules { is_choice, is_well_set, reads_in_order }
-import ./engine/track { Track, is_sound }
+import ./engine/track { Entry, Track, is_sound }
 
 pub type Length = track.Length
 pub type Style = track.Style
@@ -56,6 +58,9 @@ pub type Stack { tracks: List<Track> }
 
 // Starts a stack from the widths of its words. A line may break between any two of them.
 pub fn Stack.new(widths: [Length], style: Style = Style {}) -> Stack {
+  claim result.tracks.size == 1
+  claim result.tracks[0].widths == widths and result.tracks[0].style == style
+
   Stack { tracks: [Track { style, widths }] }
 }
 
@@ -68,9 +73,19 @@ pub fn Stack.subdivide(
   parts: [List<Length>],
   style: Style = Style {},
 ) -> Tier fails Problem {
+  claim succeeds == has_cells(old @tracks, parent, parts.size)
+  claim if fails { identical(self, old self) }
+  claim if succeeds {
+    @has_added(old self, result, parent, style, false, part_entries(parts))
+  }
+
   @check_count(parent, parts.size)
   var track = Track { style, widths: [], parent: parent.index }
-  for piece, widths in parts { track.add_group(widths, piece, piece + 1) }
+  for piece, widths in parts {
+    invariant track.is_grouped(piece) and track.entries() == part_entries(parts[..piece])
+
+    track.add_group(widths, piece, piece + 1)
+  }
 
   @add(track)
 }
@@ -78,9 +93,19 @@ pub fn Stack.subdivide(
 // Adds a tier with one cell for each of `parent`'s, such as a gloss for each morpheme.
 pub fn Stack.annotate(edit self, parent: Tier, widths: [Length], style: Style = Style {}) -> Tier
     fails Problem {
+  claim succeeds == has_cells(old @tracks, parent, widths.size)
+  claim if fails { identical(self, old self) }
+  claim if succeeds {
+    @has_added(old self, result, parent, style, false, note_entries(widths))
+  }
+
   @check_count(parent, widths.size)
   var track = Track { style, widths: [], parent: parent.index }
-  for piece, width in widths { track.add_group([width], piece, piece + 1) }
+  for piece, width in widths {
+    invariant track.is_grouped(piece) and track.entries() == note_entries(widths[..piece])
+
+    track.add_group([width], piece, piece + 1)
+  }
 
   @add(track)
 }
@@ -89,10 +114,17 @@ pub fn Stack.annotate(edit self, parent: Tier, widths: [Length], style: Style = 
 // have to be in order, and may leave cells out. Those of different tiers may overlap in any way.
 pub fn Stack.span(edit self, parent: Tier, spans: [Span], style: Style = Style {}) -> Tier
     fails Problem {
+  claim succeeds == are_runs(old @tracks, parent, span_entries(spans))
+  claim if fails { identical(self, old self) }
+  claim if succeeds {
+    @has_added(old self, result, parent, style, false, span_entries(spans))
+  }
+
   @check_ranges(parent, spans.map(span => (span.from, span.to)))
   var track = Track { style, widths: [], parent: parent.index }
   for at, span in spans {
     invariant track.is_grouped(if at == 0 { 0 } else { spans[at - 1].to })
+    invariant track.entries() == span_entries(spans[..at])
 
     track.add_group([span.width], span.from, span.to)
   }
@@ -104,10 +136,17 @@ pub fn Stack.span(edit self, parent: Tier, spans: [Span], style: Style = Style {
 // beneath its words. The passages have to be in order, and their cells are numbered straight
 // through.
 pub fn Stack.flow(edit self, passages: [Passage], style: Style = Style {}) -> Tier fails Problem {
+  claim succeeds == are_runs(old @tracks, words, passage_entries(passages))
+  claim if fails { identical(self, old self) }
+  claim if succeeds {
+    @has_added(old self, result, words, style, true, with_cells(passage_entries(passages)))
+  }
+
   @check_ranges(words, passages.map(passage => (passage.from, passage.to)))
   var track = Track { style, widths: [], flows: true }
   for at, passage in passages {
     invariant track.is_grouped(if at == 0 { 0 } else { passages[at - 1].to })
+    invariant track.entries() == with_cells(passage_entries(passages[..at]))
 
     track.add_group(passage.widths, passage.from, passage.to)
   }

@@ -28,8 +28,12 @@ pub fn Track.advance(self, cell: Int) -> Int { max(1, @widths[cell] + @style.gap
 
 // Adds cells that explain later pieces than any so far. With no cells, there's no group.
 pub fn Track.add_group(edit self, widths: [Length], from: Size, to: Size) {
-  claim @parent == old @parent and @flows == old @flows
+  claim @parent == old @parent and @flows == old @flows and @style == old @style
   claim if (old self).is_grouped(from) and from < to { @is_grouped(to) }
+  claim if (old self).is_grouped(from) {
+    @entries()
+      == (old self).entries() + if widths.is_empty() { [] } else { [Entry { from, to, widths }] }
+  }
 
   if widths.is_empty() { return }
   @groups.push(Group { first: @widths.size, end: @widths.size + widths.size, from, to })
@@ -38,6 +42,22 @@ pub fn Track.add_group(edit self, widths: [Length], from: Size, to: Size) {
 
 pub fn Track.group_of(self, cell: Int) -> Group {
   @groups[@groups.partition_point(group => group.end <= cell)]
+}
+
+// What a caller gives for one group: the pieces from..to, and the widths of the cells beneath them.
+pub spec data Entry { from: Int, to: Int, widths: [Length] }
+
+// Reads the groups back, in the form that they were given in.
+pub spec fn Track.entries(self) -> [Entry] {
+  @groups.map(group => Entry {
+    from: group.from,
+    to: group.to,
+    widths: if group.first <= group.end <= @widths.size {
+      @widths[group.first..group.end]
+    } else {
+      []
+    },
+  })
 }
 
 // A parent comes before its children, which group their cells over its own.
