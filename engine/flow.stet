@@ -3,7 +3,7 @@
 
 import ./flow_rules as rules
 import ./layout { Cell }
-import ./reading_rules { indexes_of, is_flowed }
+import ./reading_rules { are_apart, indexes_of, is_flowed }
 import ./sizing_rules { own_room }
 import ./strip { Strip }
 import ./track { Length, Track }
@@ -91,6 +91,7 @@ pub fn Flow.next_rows(
   claim rules.has_filled(old self, self, track, strip, left, right, width)
   claim rules.indexes_in(result) == range_list(old @cell, @cell)
   claim every cells in result { is_flowed(cells, track, strip, left, right) }
+  claim every cells in result { are_apart(cells, track) }
 
   var rows = List<List<Cell>>(), row = List<Cell>()
   while track.groups.get(@passage) is some(passage) and strip.word_edge(passage.from) < right {
@@ -98,6 +99,10 @@ pub fn Flow.next_rows(
       and old @cell <= @cell
       and rules.is_at(self, track, strip, left)
     invariant @passage == track.groups.size or @cell == max(old @cell, track.groups[@passage].first)
+    invariant are_apart(row, track) and every cells in rows { are_apart(cells, track) }
+    invariant @passage == track.groups.size
+      or strip.edge(track.groups[@passage].from) >= right
+      or rules.free_from(row, track) <= max(0, strip.edge(track.groups[@passage].from) - left)
 
     var x = max(0, strip.word_edge(passage.from) - left)
     spec (start, first) = (x, @cell)
@@ -105,6 +110,8 @@ pub fn Flow.next_rows(
       invariant start <= x <= start + own_room(track, first, @cell)
       invariant rules.indexes_in(rows) + indexes_of(row) == range_list(old @cell, @cell)
       invariant is_flowed(row, track, strip, left, right)
+      invariant are_apart(row, track) and every cells in rows { are_apart(cells, track) }
+      invariant rules.free_from(row, track) <= x
 
       proof rules.room_grows(track, first, @cell, passage.end)
       proof rules.room_grows(track, first, @cell, passage.end - 1)

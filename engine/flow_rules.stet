@@ -114,6 +114,12 @@ pub proof fn room_grows(track: Track, from: Int, cell: Int, to: Int) {
   if cell + 1 < to { room_grows(track, from, cell, to - 1) }
 }
 
+// The first x at which a row has room for another cell.
+pub spec fn free_from(cells: [Cell], track: Track) -> Int {
+  last = cells.last() else return 0
+  last.x + last.width + track.style.gap
+}
+
 pub spec fn indexes_in(rows: [List<Cell>]) -> [Int] {
   last = rows.last() else return []
   indexes_in(rows[..rows.size - 1]) + indexes_of(last)

@@ -32,11 +32,8 @@ pub spec fn is_well_set(rows: [Row], tracks: [Track], shown: [Tier]) -> Bool {
     shown.has(row.tier)
       and row.cells.size > 0
       and is_level(row, rows, tracks, shown)
-      and if track.flows {
-        keeps_to_its_words(row, rows, track)
-      } else {
-        are_apart(row.cells, track)
-      }
+      and are_apart(row.cells, track)
+      and (not track.flows or keeps_to_its_words(row, rows, track))
   }
 }
 
@@ -188,7 +185,7 @@ pub spec fn is_cut(
     shown.has(row.tier)
       and row.cells.size > 0
       and if track.flows {
-        is_flowed(row.cells, track, strip, left, right)
+        is_flowed(row.cells, track, strip, left, right) and are_apart(row.cells, track)
       } else {
         is_run(row.cells, track, strip, row.tier.index, left, right)
       }
