@@ -10,6 +10,7 @@ part engine/recording_rules
 import ./engine/layout
 import ./engine/lines
 import ./engine/reading_rules { is_choice, is_well_set, reads_in_order }
+import ./engine/stacking_rules { is_stacked }
 import ./engine/track { Entry, Track, is_sound }
 
 pub type Length = track.Length
@@ -166,6 +167,7 @@ pub fn Stack.tiers(self) -> List<Tier> {
 pub fn Stack.wrap(self, width: Length, line_gap: Length = 1) -> Layout {
   claim reads_in_order(result.lines, @tracks, @tiers())
   claim every line in result.lines { is_well_set(line.rows, @tracks, @tiers()) }
+  claim is_stacked(result, @tracks, @tiers(), line_gap)
 
   lines.wrap(@tracks, @tiers(), width, line_gap)
 }
@@ -176,6 +178,7 @@ pub fn Stack.wrap_showing(self, shown: [Tier], width: Length, line_gap: Length =
     fails Problem {
   claim succeeds == is_choice(shown, @tracks)
   claim if succeeds { reads_in_order(result.lines, @tracks, shown) }
+  claim if succeeds { is_stacked(result, @tracks, shown, line_gap) }
   claim if succeeds {
     every line in result.lines { is_well_set(line.rows, @tracks, shown) }
   }

@@ -9,6 +9,7 @@ import ./flow_rules
 import ./layout { Cell, Layout, Tier, add_line, add_row, next_line }
 import ./placing_rules { count_before, is_spaced }
 import ./reading_rules as rules
+import ./stacking_rules { holds_its_rows, is_stacked, rank, the_last_cell_ends_last }
 import ./strip { Strip }
 import ./track { Length, Track, is_sound }
 
@@ -19,6 +20,7 @@ pub fn wrap(tracks: [Track], shown: [Tier], width: Length, line_gap: Length) -> 
 
   claim rules.reads_in_order(result.lines, tracks, shown)
   claim every line in result.lines { rules.is_well_set(line.rows, tracks, shown) }
+  claim is_stacked(result, tracks, shown, line_gap)
   claim every line in result.lines {
     rules.has_sizes(line.rows, tracks, column_sizes(tracks, has_columns(tracks, shown)))
   }
@@ -32,10 +34,12 @@ pub fn wrap(tracks: [Track], shown: [Tier], width: Length, line_gap: Length) -> 
   prove start_of(blocks, 0, strip.end) == strip.edge(0)
   for at, block in blocks {
     invariant cutter.has_made(layout) and cutter.can_fill(start_of(blocks, at, strip.end))
+    invariant is_stacked(layout, tracks, shown, line_gap)
 
     prove is_whole(block, start_of(blocks, at + 1, strip.end), tracks, shown, strip)
     while cutter.must_break_before(block) {
       invariant cutter.has_made(layout) and cutter.can_fill(block.start)
+      invariant is_stacked(layout, tracks, shown, line_gap)
       decreases block.start - cutter.left
 
       cutter.cut(edit layout, cutter.line_end(block.start), line_gap)
@@ -46,6 +50,7 @@ pub fn wrap(tracks: [Track], shown: [Tier], width: Length, line_gap: Length) -> 
 
   while cutter.left < strip.end {
     invariant cutter.has_made(layout) and cutter.can_fill(strip.end)
+    invariant is_stacked(layout, tracks, shown, line_gap)
     decreases strip.end - cutter.left
 
     cutter.cut(edit layout, cutter.line_end(strip.end), line_gap)
@@ -111,13 +116,18 @@ fn Cutter.line_end(self, right: Int) -> Int {
 // Ends the line at `right`, and adds it to the layout.
 fn Cutter.cut(edit self, edit layout: Layout, right: Int, line_gap: Length) {
   proved require @has_made(layout) and @can_end(right)
+  proved require is_stacked(layout, @tracks, @shown, line_gap)
   claim @has_made(layout) and @left == right
+  claim is_stacked(layout, @tracks, @shown, line_gap)
   claim every next: Int {
     if right <= next and (old self).can_fill(next) { @can_fill(next) }
   }
 
   var line = next_line(layout, line_gap)
+  spec top = line.y
   for at, tier in @shown {
+    invariant line.y == top and holds_its_rows(line, @tracks, @shown)
+    invariant every row in line.rows { rank(@shown, row.tier) < at }
     invariant rules.is_cut(line.rows, @tracks, @shown, @strip, @left, right, at)
     invariant rules.has_indexes(line.rows, @tracks, @shown, @strip, @left, right, at)
     invariant flow_rules.have_flowed(
@@ -135,6 +145,7 @@ fn Cutter.cut(edit self, edit layout: Layout, right: Int, line_gap: Length) {
 
     track = @tracks[tier.index]
     height = track.style.height
+    prove rank(@shown, tier) == at
     if track.flows {
       rows = @flows[tier.index].next_rows(track, @strip, @left, right, @width)
       spec (before, flowed) = (line.rows, rows)
@@ -147,11 +158,16 @@ fn Cutter.cut(edit self, edit layout: Layout, right: Int, line_gap: Length) {
 
         invariant rules.is_cut(line.rows, @tracks, @shown, @strip, @left, right, at)
         invariant rules.has_indexes(line.rows, @tracks, @shown, @strip, @left, right, at)
+        invariant line.y == top and holds_its_rows(line, @tracks, @shown)
+        invariant every row in line.rows { rank(@shown, row.tier) <= at }
 
+        proof the_last_cell_ends_last(cells, track)
         add_row(edit line, tier, height, cells)
       }
     } else {
-      add_row(edit line, tier, height, cells_between(track, @strip, tier.index, @left, right))
+      cells = cells_between(track, @strip, tier.index, @left, right)
+      proof the_last_cell_ends_last(cells, track)
+      add_row(edit line, tier, height, cells)
     }
   }
 
