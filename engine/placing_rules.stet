@@ -30,6 +30,81 @@ pub spec fn is_level(starts: [Int], piece_starts: [Int], track: Track, count: In
   }
 }
 
+// In each tier that has starts so far, the columns are packed to the left, and inside their
+// pieces'. Given the sizes, that leaves only one place for each.
+pub spec fn is_tight(tracks: [Track], sizes: [List<Int>], starts: [List<Int>], end: Int) -> Bool {
+  opaque
+
+  starts.size > 0 and is_end_to_end(starts[0], sizes[0], end) and every tier in 1..starts.size {
+    track = tracks[tier]
+    is_packed(starts[tier], starts[track.parent], track, sizes[tier], track.groups.size)
+      and is_nested(starts[tier], sizes[tier], starts[track.parent], sizes[track.parent], track)
+  }
+}
+
+pub spec fn is_end_to_end(starts: [Int], sizes: [Int], end: Int) -> Bool {
+  end == total(sizes, 0, starts.size) and every cell, x in starts { x == total(sizes, 0, cell) }
+}
+
+// Each cell of the first `count` groups starts where the one before it in its group ends.
+pub spec fn is_packed(
+  starts: [Int],
+  piece_starts: [Int],
+  track: Track,
+  sizes: [Int],
+  count: Int,
+) -> Bool {
+  every at in 0..count {
+    group = track.groups[at]
+    group.end <= starts.size and every cell in group.first..group.end {
+      starts[cell] == piece_starts[group.from] + total(sizes, group.first, cell)
+    }
+  }
+}
+
+// No cell's column goes past its last piece's.
+pub spec fn is_nested(
+  starts: [Int],
+  sizes: [Int],
+  piece_starts: [Int],
+  piece_sizes: [Int],
+  track: Track,
+) -> Bool {
+  every group in track.groups {
+    every cell in group.first..group.end {
+      starts[cell] + sizes[cell] <= piece_starts[group.to - 1] + piece_sizes[group.to - 1]
+    }
+  }
+}
+
+// Each group's cells together are no longer than its pieces.
+pub spec fn fits_its_pieces(starts: [Int], sizes: [Int], track: Track, cell_sizes: [Int]) -> Bool {
+  every group in track.groups {
+    starts[group.from] + total(cell_sizes, group.first, group.end)
+      <= starts[group.to - 1] + sizes[group.to - 1]
+  }
+}
+
+pub proof fn packed_cells_nest(
+  starts: [Int],
+  sizes: [Int],
+  piece_starts: [Int],
+  piece_sizes: [Int],
+  track: Track,
+  end: Int,
+) {
+  require track.is_grouped(piece_starts.size), piece_sizes.size == piece_starts.size
+  require starts.size == track.widths.size, is_spaced(starts, sizes, end)
+  require is_packed(starts, piece_starts, track, sizes, track.groups.size)
+  require fits_its_pieces(piece_starts, piece_sizes, track, sizes)
+  claim is_nested(starts, sizes, piece_starts, piece_sizes, track)
+
+  prove every group in track.groups {
+    starts[group.end - 1] + sizes[group.end - 1]
+      == piece_starts[group.from] + total(sizes, group.first, group.end)
+  }
+}
+
 pub spec fn count_before(starts: [Int], x: Int) -> Int { starts.count(start => start < x) }
 
 // Each group ends before the next one starts.
@@ -56,6 +131,7 @@ pub proof fn groups_fit(
   require starts.size == sizes.size, track.is_grouped(sizes.size), is_spaced(starts, sizes, end)
   require holds_groups(sizes, parent, track, cell_sizes, track.groups.size)
   claim has_room(starts, track, cell_sizes, end)
+    and fits_its_pieces(starts, sizes, track, cell_sizes)
 
   prove every at in 0..track.groups.size {
     group = track.groups[at]

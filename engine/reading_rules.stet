@@ -1,7 +1,7 @@
 // Says what a reader can rely on in a layout. This is only for proofs.
 
 import ./layout { Cell, Line, Row, Tier }
-import ./placing_rules { count_before, is_placed }
+import ./placing_rules { count_before, is_placed, is_tight }
 import ./strip { Strip }
 import ./track { Group, Track, is_sound }
 
@@ -122,6 +122,7 @@ pub spec fn is_laid_out(strip: Strip, tracks: [Track]) -> Bool {
     and strip.starts.size == tracks.size
     and strip.has_ordered_words()
     and is_placed(tracks, strip.sizes, strip.starts, strip.end)
+    and is_tight(tracks, strip.sizes, strip.starts, strip.end)
 }
 
 pub spec fn is_ready(strip: Strip, tracks: [Track], shown: [Tier]) -> Bool {

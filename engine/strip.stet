@@ -15,12 +15,14 @@ pub fn Strip.new(tracks: [Track], is_shown: [Bool]) -> Strip {
   claim result.sizes == column_sizes(tracks, is_shown)
   claim result.starts.size == tracks.size and result.has_ordered_words()
   claim rules.is_placed(tracks, result.sizes, result.starts, result.end)
+  claim rules.is_tight(tracks, result.sizes, result.starts, result.end)
 
   sizes = column_sizes(tracks, is_shown)
   (word_starts, end) = end_to_end(sizes[0])
   var starts: List<List<Int>> = [word_starts]
   for tier in 1..tracks.size {
     invariant starts.size == tier and rules.is_placed(tracks, sizes, starts, end)
+    invariant rules.is_tight(tracks, sizes, starts, end)
 
     track = tracks[tier]
     proof rules.groups_fit(
@@ -32,6 +34,14 @@ pub fn Strip.new(tracks: [Track], is_shown: [Bool]) -> Strip {
       end,
     )
     starts.push(beneath(starts[track.parent], track, sizes[tier], proof_only(end)))
+    proof rules.packed_cells_nest(
+      starts[tier],
+      sizes[tier],
+      starts[track.parent],
+      sizes[track.parent],
+      track,
+      end,
+    )
   }
 
   Strip { sizes, starts, end }
@@ -73,9 +83,12 @@ pub fn Strip.cells_between(self, tier: Int, left: Int, right: Int) -> (Int, Int)
 fn end_to_end(sizes: [Int]) -> (List<Int>, Int) {
   proved require every size in sizes { size >= 0 }
   claim result.0.size == sizes.size and rules.is_spaced(result.0, sizes, result.1)
+  claim rules.is_end_to_end(result.0, sizes, result.1)
 
   var starts = List<Int>(), x = 0
   for size in sizes {
+    invariant rules.is_end_to_end(starts, sizes, x)
+
     starts.push(x)
     x += size
   }
@@ -91,16 +104,23 @@ fn beneath(piece_starts: [Int], track: Track, sizes: [Int], end: ProofOnly<Int>)
 
   claim result.size == sizes.size and rules.is_spaced(result, sizes, end)
   claim rules.is_level(result, piece_starts, track, track.groups.size)
+  claim rules.is_packed(result, piece_starts, track, sizes, track.groups.size)
 
   var starts = List<Int>()
   for at, group in track.groups {
     invariant starts.size == track.cells_before(at)
     invariant rules.is_spaced(starts, sizes, rules.group_start(piece_starts, track, at, end))
+    invariant rules.is_packed(starts, piece_starts, track, sizes, at)
 
     var x = piece_starts[group.from]
     for cell in group.first..group.end {
       invariant starts.size == cell and x >= 0 and rules.is_spaced(starts, sizes, x)
       invariant x == piece_starts[group.from] + total(sizes, group.first, cell)
+      invariant rules.is_packed(starts, piece_starts, track, sizes, at)
+      invariant every earlier in group.first..cell {
+        starts[earlier] == piece_starts[group.from] + total(sizes, group.first, earlier)
+      }
+
       invariant rules.is_level(
         starts,
         piece_starts,
