@@ -97,7 +97,8 @@ pub fn Flow.next_rows(
   while track.groups.get(@passage) is some(passage) and strip.word_edge(passage.from) < right {
     invariant old @passage <= @passage
       and old @cell <= @cell
-      and rules.is_at(self, track, strip, left)
+      and rules.is_in_passage(self, track, strip, left)
+      and rules.has_passed(self, track, strip, right)
     invariant @passage == track.groups.size or @cell == max(old @cell, track.groups[@passage].first)
     invariant are_apart(row, track) and every cells in rows { are_apart(cells, track) }
     invariant @passage == track.groups.size

@@ -2,7 +2,7 @@
 
 import ./flow { Flow }
 import ./layout { Cell, Row, Tier }
-import ./reading_rules { indexes_in_rows, indexes_of }
+import ./reading_rules { begins_passages, has_cell, indexes_in_rows, indexes_of, is_cut, is_ready }
 import ./sizing_rules { own_advance, own_room }
 import ./strip { Strip }
 import ./track { Group, Track }
@@ -23,9 +23,20 @@ pub spec fn are_in_order(track: Track, strip: Strip) -> Bool {
   }
 }
 
+// The flow has got as far as `left`, and no further.
+pub spec fn is_at(flow: Flow, track: Track, strip: Strip, left: Int) -> Bool {
+  is_in_passage(flow, track, strip, left) and has_passed(flow, track, strip, left)
+}
+
+// The passages that the flow has finished all start before `x`.
+pub spec fn has_passed(flow: Flow, track: Track, strip: Strip, x: Int) -> Bool {
+  finished = track.groups.get(flow.passage - 1) else return true
+  strip.edge(finished.from) < x
+}
+
 // The flow's next cell is in its current passage, whose words aren't over by `left`. That passage
 // has begun just if its first word has.
-pub spec fn is_at(flow: Flow, track: Track, strip: Strip, left: Int) -> Bool {
+pub spec fn is_in_passage(flow: Flow, track: Track, strip: Strip, left: Int) -> Bool {
   flow.passage <= track.groups.size
     and if track.groups.get(flow.passage) is some(passage) {
       passage.first <= flow.cell < passage.end
@@ -150,4 +161,60 @@ pub spec fn have_flowed(
 
     not track.flows or has_flowed
   }
+}
+
+// A line that has had all its tiers' rows begins each passage whose first word it has.
+pub proof fn passages_have_begun(
+  rows: [Row],
+  tracks: [Track],
+  shown: [Tier],
+  strip: Strip,
+  before: [Flow],
+  flows: [Flow],
+  left: Int,
+  right: Int,
+  width: Int,
+) {
+  require is_ready(strip, tracks, shown), before.size == tracks.size
+  require is_cut(rows, tracks, shown, strip, left, right, shown.size)
+  require have_flowed(rows, tracks, shown, strip, before, flows, left, right, width, shown.size)
+  require every tier in shown {
+    track = tracks[tier.index]
+    not track.flows or (can_flow(track, strip) and is_at(before[tier.index], track, strip, left))
+  }
+
+  claim begins_passages(rows, tracks, shown, strip, left, right)
+
+  prove every tier in shown {
+    every passage in tracks[tier.index].groups {
+      start = strip.edge(passage.from)
+      not tracks[tier.index].flows
+        or not (left <= start < right)
+        or has_cell(rows, tier, passage.first, start - left)
+    }
+  } by {
+    if tracks[tier.index].flows and left <= strip.edge(passage.from) < right {
+      has_begun(before[tier.index], tracks[tier.index], strip, left, passage)
+      has_begun(flows[tier.index], tracks[tier.index], strip, right, passage)
+      prove indexes_in_rows(rows, tier)[passage.first - before[tier.index].cell] == passage.first
+      has_its_indexes(rows, tier, passage.first)
+    }
+  }
+}
+
+proof fn has_begun(flow: Flow, track: Track, strip: Strip, left: Int, passage: Group) {
+  require can_flow(track, strip), is_at(flow, track, strip, left), track.groups.has(passage)
+  claim (passage.first < flow.cell) == (strip.edge(passage.from) < left)
+}
+
+proof fn has_its_indexes(rows: [Row], tier: Tier, index: Int) {
+  claim if indexes_in_rows(rows, tier).has(index) {
+    any row in rows {
+      row.tier == tier and any cell in row.cells { cell.index == index }
+    }
+  }
+
+  decreases rows.size
+
+  if rows.size > 0 { has_its_indexes(rows[..rows.size - 1], tier, index) }
 }

@@ -171,6 +171,17 @@ fn Cutter.cut(edit self, edit layout: Layout, right: Int, line_gap: Length) {
     }
   }
 
+  proof flow_rules.passages_have_begun(
+    line.rows,
+    @tracks,
+    @shown,
+    @strip,
+    old @flows,
+    @flows,
+    @left,
+    right,
+    @width,
+  )
   proof rules.a_cut_is_well_set(line.rows, @tracks, @shown, @strip, @left, right)
   add_line(edit layout, line)
   @left = right

@@ -1,5 +1,9 @@
 // Says what a reader can rely on in a layout. This is only for proofs.
 
+import ./explaining_rules {
+  first_word, is_cell, last_word, origin, origin_of_a_passage, starts_at_its_origin,
+  stays_in_its_words,
+}
 import ./layout { Cell, Line, Row, Tier }
 import ./placing_rules { count_before, is_placed, is_tight }
 import ./strip { Strip }
@@ -33,19 +37,21 @@ pub spec fn is_well_set(rows: [Row], tracks: [Track], shown: [Tier]) -> Bool {
       and row.cells.size > 0
       and is_level(row, rows, tracks, shown)
       and are_apart(row.cells, track)
-      and (not track.flows or keeps_to_its_words(row, rows, track))
+      and (not track.flows or keeps_to_its_words(row, rows, tracks))
   }
 }
 
 // No cell of a translation is above or below the column of a word that its passage doesn't
-// translate. Nor is it left of where its passage starts, as it would be under a split word's end.
-pub spec fn keeps_to_its_words(row: Row, rows: [Row], track: Track) -> Bool {
+// translate, or of a cell that explains only such words. Nor is it left of where its passage
+// starts, as it would be under a split word's end.
+pub spec fn keeps_to_its_words(row: Row, rows: [Row], tracks: [Track]) -> Bool {
+  track = tracks[row.tier.index]
   every cell in row.cells {
     track.widths.get(cell.index) == cell.width and every passage in track.groups {
       not (passage.first <= cell.index < passage.end) or every other in rows {
         every near in other.cells {
-          (other.tier.index != 0
-              or passage.from <= near.index < passage.to
+          (tracks[other.tier.index].flows
+              or is_translated(tracks, other.tier.index, near.index, passage)
               or are_clear(cell, near))
             and (other.tier != row.tier or near.index != passage.first or near.x <= cell.x)
         }
@@ -54,8 +60,12 @@ pub spec fn keeps_to_its_words(row: Row, rows: [Row], track: Track) -> Bool {
   }
 }
 
-spec fn are_clear(cell: Cell, word: Cell) -> Bool {
-  cell.x + cell.width <= word.x or word.x + max(word.width, word.column_width) <= cell.x
+spec fn is_translated(tracks: [Track], tier: Int, cell: Int, passage: Group) -> Bool {
+  first_word(tracks, tier, cell) < passage.to and passage.from <= last_word(tracks, tier, cell)
+}
+
+spec fn are_clear(cell: Cell, near: Cell) -> Bool {
+  cell.x + cell.width <= near.x or near.x + max(near.width, near.column_width) <= cell.x
 }
 
 // The cells have the widths that they were given, and at least their tier's gap between them.
@@ -67,28 +77,17 @@ pub spec fn are_apart(cells: [Cell], track: Track) -> Bool {
   }
 }
 
-// Wherever a cell starts at a shown piece, that piece is in the same line, at the same x.
+// Shown cells that start at the same piece are in the same line, at the same x. One of them may be
+// that piece, or it may be hidden.
 pub spec fn is_level(row: Row, rows: [Row], tracks: [Track], shown: [Tier]) -> Bool {
   every cell in row.cells {
     every other in shown {
-      every piece in 0..tracks[other.index].widths.size {
-        tracks[other.index].flows
-          or not starts_at(tracks, row.tier.index, cell.index, other.index, piece)
-          or has_cell(rows, other, piece, cell.x)
+      every index in 0..tracks[other.index].widths.size {
+        origin(tracks, row.tier.index, cell.index) != origin(tracks, other.index, index)
+          or has_cell(rows, other, index, cell.x)
       }
     }
   }
-}
-
-// Whether a cell is a piece, or is the first to explain one that starts at it. The tiers in between
-// may be hidden.
-pub spec fn starts_at(tracks: [Track], tier: Int, cell: Int, other: Int, piece: Int) -> Bool {
-  decreases max(0, tier)
-
-  if tier == other { return cell == piece }
-  track = tracks.get(tier) else return false
-  group = track.groups.first_where(group => group.first == cell) else return false
-  track.parent < tier and starts_at(tracks, track.parent, group.from, other, piece)
 }
 
 pub spec fn has_cell(rows: [Row], tier: Tier, index: Int, x: Int) -> Bool {
@@ -216,6 +215,23 @@ pub spec fn has_indexes(
   }
 }
 
+// The rows have the first cell of each shown passage whose first word is in left..right.
+pub spec fn begins_passages(
+  rows: [Row],
+  tracks: [Track],
+  shown: [Tier],
+  strip: Strip,
+  left: Int,
+  right: Int,
+) -> Bool {
+  every tier in shown {
+    not tracks[tier.index].flows or every passage in tracks[tier.index].groups {
+      start = strip.edge(passage.from)
+      not (left <= start < right) or has_cell(rows, tier, passage.first, start - left)
+    }
+  }
+}
+
 pub proof fn a_cut_is_well_set(
   rows: [Row],
   tracks: [Track],
@@ -226,46 +242,82 @@ pub proof fn a_cut_is_well_set(
 ) {
   require is_ready(strip, tracks, shown),
     is_cut(rows, tracks, shown, strip, left, right, shown.size)
+  require begins_passages(rows, tracks, shown, strip, left, right)
   claim is_well_set(rows, tracks, shown) and has_sizes(rows, tracks, strip.sizes)
 
   prove every row in rows {
-    not tracks[row.tier.index].flows or keeps_to_its_words(row, rows, tracks[row.tier.index])
-  }
-
-  prove every row in rows {
-    not tracks[row.tier.index].flows or is_level(row, rows, tracks, shown)
-  }
-
-  prove every row in rows {
-    tracks[row.tier.index].flows or is_level(row, rows, tracks, shown)
+    not tracks[row.tier.index].flows or keeps_to_its_words(row, rows, tracks)
   } by {
-    if not tracks[row.tier.index].flows {
-      prove every cell in row.cells {
-        every other in shown {
-          every piece in 0..tracks[other.index].widths.size {
-            not starts_at(tracks, row.tier.index, cell.index, other.index, piece)
-              or strip.starts[other.index][piece] == strip.starts[row.tier.index][cell.index]
-          }
+    prove every other in rows {
+      tracks[other.tier.index].flows or every near in other.cells {
+        every passage in tracks[row.tier.index].groups {
+          not tracks[row.tier.index].flows
+            or is_translated(tracks, other.tier.index, near.index, passage)
+            or strip.edge(passage.to) <= left + near.x < right
+            or left + near.x + max(near.width, near.column_width) <= strip.edge(passage.from)
         }
-      } by {
-        same_start(tracks, strip, row.tier.index, cell.index, other.index, piece)
+      }
+    } by {
+      if not tracks[other.tier.index].flows {
+        prove every near in other.cells {
+          (first, last) = (
+            first_word(tracks, other.tier.index, near.index),
+            last_word(tracks, other.tier.index, near.index),
+          )
+          0 <= first < tracks[0].widths.size
+            and 0 <= last < tracks[0].widths.size
+            and strip.starts[0][first] <= left + near.x < right
+            and left + near.x + max(near.width, near.column_width) <= strip.edge(last + 1)
+        } by {
+          stays_in_its_words(tracks, strip, other.tier.index, near.index)
+        }
+      }
+    }
+  }
+
+  prove every row in rows { is_level(row, rows, tracks, shown) } by {
+    prove every cell in row.cells {
+      every other in shown {
+        every index in 0..tracks[other.index].widths.size {
+          origin(tracks, row.tier.index, cell.index) != origin(tracks, other.index, index)
+            or has_cell(rows, other, index, cell.x)
+        }
+      }
+    } by {
+      if origin(tracks, row.tier.index, cell.index) == origin(tracks, other.index, index) {
+        both_are_level(rows, tracks, shown, strip, left, right, row, cell, other, index)
       }
     }
   }
 }
 
-proof fn same_start(tracks: [Track], strip: Strip, tier: Int, cell: Int, other: Int, piece: Int) {
-  require is_sound(tracks), strip.sizes.size == tracks.size, strip.starts.size == tracks.size
-  require is_placed(tracks, strip.sizes, strip.starts, strip.end)
-  require 0 <= tier < tracks.size, 0 <= cell < tracks[tier].widths.size
-  require 0 <= other < tracks.size, 0 <= piece < tracks[other].widths.size
-  claim if starts_at(tracks, tier, cell, other, piece) {
-    strip.starts[other][piece] == strip.starts[tier][cell]
-  }
+proof fn both_are_level(
+  rows: [Row],
+  tracks: [Track],
+  shown: [Tier],
+  strip: Strip,
+  left: Int,
+  right: Int,
+  row: Row,
+  cell: Cell,
+  other: Tier,
+  index: Int,
+) {
+  require is_ready(strip, tracks, shown),
+    is_cut(rows, tracks, shown, strip, left, right, shown.size)
+  require begins_passages(rows, tracks, shown, strip, left, right)
+  require rows.has(row), row.cells.has(cell), shown.has(other), is_cell(tracks, other.index, index)
+  require origin(tracks, row.tier.index, cell.index) == origin(tracks, other.index, index)
+  claim has_cell(rows, other, index, cell.x)
 
-  decreases tier
+  prove is_cell(tracks, row.tier.index, cell.index)
 
-  if tier > 0 and tracks[tier].groups.first_where(group => group.first == cell) is some(group) {
-    same_start(tracks, strip, tracks[tier].parent, group.from, other, piece)
+  starts_at_its_origin(tracks, strip, row.tier.index, cell.index)
+  starts_at_its_origin(tracks, strip, other.index, index)
+  if row.tier != other or cell.index != index {
+    // Nothing else starts at a passage's later cell, so any passage's cell here is its first.
+    origin_of_a_passage(tracks, strip, row.tier.index, cell.index)
+    origin_of_a_passage(tracks, strip, other.index, index)
+    prove strip.starts[other.index][index] == left + cell.x and left <= left + cell.x < right
   }
 }
