@@ -2,7 +2,7 @@
 
 import ./reading_rules { is_laid_out }
 import ./strip { Strip }
-import ./track { Group, Track, is_sound }
+import ./track { Group, Track, groups_are_in_order, is_sound }
 
 // A cell of any tier, which may be hidden.
 pub spec data Piece { tier: Int, cell: Int }
@@ -62,9 +62,11 @@ pub proof fn has_a_group(tracks: [Track], tier: Int, cell: Int) {
   claim if group_at(tracks, tier, cell) is some(group) {
     group.from < group.to <= tracks[tracks[tier].parent].widths.size
       and group.end <= tracks[tier].widths.size
+      and tracks[tier].has_ordered_groups()
   }
 
   if tier > 0 {
+    groups_are_in_order(tracks[tier], tracks[tracks[tier].parent].widths.size)
     groups_cover(
       tracks[tier],
       tracks[tracks[tier].parent].widths.size,

@@ -41,6 +41,10 @@ pub fn Track.add_group(edit self, widths: [Length], from: Size, to: Size) {
 }
 
 pub fn Track.group_of(self, cell: Int) -> Group {
+  claim if @has_ordered_groups() {
+    every group in @groups { not (group.first <= cell < group.end) or result == group }
+  }
+
   @groups[@groups.partition_point(group => group.end <= cell)]
 }
 
@@ -78,6 +82,17 @@ pub spec fn Track.is_grouped(self, pieces: Int) -> Bool {
       and group.from < group.to <= pieces
       and (at == 0 or @groups[at - 1].to <= group.from)
   }
+}
+
+pub spec fn Track.has_ordered_groups(self) -> Bool {
+  every at, group in @groups {
+    group.first < group.end and every earlier in 0..at { @groups[earlier].end <= group.first }
+  }
+}
+
+pub proof fn groups_are_in_order(track: Track, pieces: Int) {
+  require track.is_grouped(pieces)
+  claim track.has_ordered_groups()
 }
 
 pub spec fn Track.cells_before(self, group: Int) -> Int {
