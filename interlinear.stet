@@ -7,10 +7,12 @@ pub module
 
 part engine/recording_rules
 
+import ./engine/breaking_rules { is_well_broken }
 import ./engine/layout
-import ./engine/lines
+import ./engine/lines { has_columns }
 import ./engine/reading_rules { is_choice, is_well_set, reads_in_order }
 import ./engine/stacking_rules { is_stacked }
+import ./engine/strip { Strip }
 import ./engine/track { Entry, Track, is_sound }
 
 pub type Length = track.Length
@@ -168,6 +170,15 @@ pub fn Stack.wrap(self, width: Length, line_gap: Length = 1) -> Layout {
   claim reads_in_order(result.lines, @tracks, @tiers())
   claim every line in result.lines { is_well_set(line.rows, @tracks, @tiers()) }
   claim is_stacked(result, @tracks, @tiers(), line_gap)
+  claim every line in result.lines {
+    is_well_broken(
+      line.rows,
+      @tracks,
+      @tiers(),
+      Strip(@tracks, has_columns(@tracks, @tiers())),
+      width,
+    )
+  }
 
   lines.wrap(@tracks, @tiers(), width, line_gap)
 }
@@ -181,6 +192,12 @@ pub fn Stack.wrap_showing(self, shown: [Tier], width: Length, line_gap: Length =
   claim if succeeds { is_stacked(result, @tracks, shown, line_gap) }
   claim if succeeds {
     every line in result.lines { is_well_set(line.rows, @tracks, shown) }
+  }
+
+  claim if succeeds {
+    every line in result.lines {
+      is_well_broken(line.rows, @tracks, shown, Strip(@tracks, has_columns(@tracks, shown)), width)
+    }
   }
 
   var seen = Set<Tier>()

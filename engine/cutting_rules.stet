@@ -21,7 +21,11 @@ spec fn Cutter.can_fill(self, right: Int) -> Bool {
 
 // Every translation lets the current line end at `right`.
 spec fn Cutter.can_end(self, right: Int) -> Bool {
-  @left < right and @can_fill(right) and every tier in @shown {
+  @left < right and @can_fill(right) and @lets_end(@shown, right)
+}
+
+spec fn Cutter.lets_end(self, tiers: [Tier], right: Int) -> Bool {
+  every tier in tiers {
     track = @tracks[tier.index]
     not track.flows or flow_rules.can_end(@flows[tier.index], track, @strip, @left, right, @width)
   }
@@ -46,6 +50,29 @@ spec fn Cutter.has_made(self, layout: Layout) -> Bool {
     }
 }
 
+// Each line so far is well broken, and the current one begins where a line may.
+spec fn Cutter.has_broken(self, layout: Layout) -> Bool {
+  @left >= 0 and @may_break(@left) and every line in layout.lines {
+    breaking_rules.is_well_broken(line.rows, @tracks, @shown, @strip, @width)
+  }
+}
+
+spec fn Cutter.may_break(self, x: Int) -> Bool {
+  x <= @strip.end and breaking_rules.may_break(@tracks, @shown, @strip, @width, x)
+}
+
+spec fn Cutter.can_hold(self, right: Int) -> Bool {
+  breaking_rules.can_hold(@tracks, @shown, @strip, @width, @left, right)
+}
+
+// A line can hold a block that begins it, or that fits.
+proof fn a_block_is_held(cutter: Cutter, block: Block, next: Int) {
+  require is_unbreakable(block, next, cutter.tracks, cutter.shown, cutter.strip, cutter.width)
+  require cutter.can_hold(block.start)
+  require block.start == cutter.left or block.reach - cutter.left <= cutter.width
+  claim cutter.can_hold(next)
+}
+
 proof fn nothing_is_cut_yet(cutter: Cutter) {
   spec (tracks, shown, strip) = (cutter.tracks, cutter.shown, cutter.strip)
 
@@ -55,12 +82,20 @@ proof fn nothing_is_cut_yet(cutter: Cutter) {
 
   claim cutter.is_ready() and cutter.can_fill(strip.edge(0))
   claim every tier in shown { count_before(strip.starts[tier.index], 0) == 0 }
+  claim cutter.may_break(0) and cutter.may_break(strip.end) and cutter.can_hold(strip.edge(0))
 
+  breaking_rules.words_may_break(tracks, shown, strip, cutter.width)
   prove every tier in shown {
     not tracks[tier.index].flows or flow_rules.can_flow(tracks[tier.index], strip)
   } by {
     if tracks[tier.index].flows { flow_rules.passages_are_in_order(tracks[tier.index], strip) }
   }
+}
+
+// A passage whose words end before `right` has finished in its row.
+proof fn a_line_can_end_early(cutter: Cutter, end: Int, right: Int) {
+  require cutter.is_ready(), cutter.can_fill(right)
+  claim if cutter.left < end < right { cutter.can_end(end) }
 }
 
 // What a line gives up by ending early still fits on the next.

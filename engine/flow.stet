@@ -1,6 +1,7 @@
 // Runs a free translation beneath the lines. Each of its groups is a passage, which starts level
 // with its first word, and has the room up to the word after its last. It never widens a column.
 
+import ./breaking_rules { wrap_within }
 import ./flow_rules as rules
 import ./layout { Cell }
 import ./reading_rules { are_apart, indexes_of, is_flowed }
@@ -49,7 +50,7 @@ pub fn Flow.stranded_start(
 ) -> Int? {
   proved require rules.can_flow(track, strip)
   claim if result is some(start) {
-    left < start < right
+    left < start < right and any passage in track.groups { start == strip.edge(passage.from) }
   } else {
     rules.can_end(self, track, strip, left, right, width)
   }
@@ -91,7 +92,7 @@ pub fn Flow.next_rows(
   claim rules.has_filled(old self, self, track, strip, left, right, width)
   claim rules.indexes_in(result) == range_list(old @cell, @cell)
   claim every cells in result { is_flowed(cells, track, strip, left, right) }
-  claim every cells in result { are_apart(cells, track) }
+  claim every cells in result { are_apart(cells, track) and wrap_within(cells, width) }
 
   var rows = List<List<Cell>>(), row = List<Cell>()
   while track.groups.get(@passage) is some(passage) and strip.word_edge(passage.from) < right {
@@ -101,6 +102,7 @@ pub fn Flow.next_rows(
       and rules.has_passed(self, track, strip, right)
     invariant @passage == track.groups.size or @cell == max(old @cell, track.groups[@passage].first)
     invariant are_apart(row, track) and every cells in rows { are_apart(cells, track) }
+    invariant wrap_within(row, width) and every cells in rows { wrap_within(cells, width) }
     invariant @passage == track.groups.size
       or strip.edge(track.groups[@passage].from) >= right
       or rules.free_from(row, track) <= max(0, strip.edge(track.groups[@passage].from) - left)
@@ -112,6 +114,7 @@ pub fn Flow.next_rows(
       invariant rules.indexes_in(rows) + indexes_of(row) == range_list(old @cell, @cell)
       invariant is_flowed(row, track, strip, left, right)
       invariant are_apart(row, track) and every cells in rows { are_apart(cells, track) }
+      invariant wrap_within(row, width) and every cells in rows { wrap_within(cells, width) }
       invariant rules.free_from(row, track) <= x
 
       proof rules.room_grows(track, first, @cell, passage.end)

@@ -2,7 +2,8 @@
 
 part cutting_rules
 
-import ./blocks { Block, find_blocks, is_whole, start_of }
+import ./blocks { Block, find_blocks, is_unbreakable, is_whole, start_of }
+import ./breaking_rules
 import ./columns { column_sizes }
 import ./flow { Flow }
 import ./flow_rules
@@ -22,6 +23,16 @@ pub fn wrap(tracks: [Track], shown: [Tier], width: Length, line_gap: Length) -> 
   claim every line in result.lines { rules.is_well_set(line.rows, tracks, shown) }
   claim is_stacked(result, tracks, shown, line_gap)
   claim every line in result.lines {
+    breaking_rules.is_well_broken(
+      line.rows,
+      tracks,
+      shown,
+      Strip(tracks, has_columns(tracks, shown)),
+      width,
+    )
+  }
+
+  claim every line in result.lines {
     rules.has_sizes(line.rows, tracks, column_sizes(tracks, has_columns(tracks, shown)))
   }
 
@@ -34,26 +45,32 @@ pub fn wrap(tracks: [Track], shown: [Tier], width: Length, line_gap: Length) -> 
   prove start_of(blocks, 0, strip.end) == strip.edge(0)
   for at, block in blocks {
     invariant cutter.has_made(layout) and cutter.can_fill(start_of(blocks, at, strip.end))
+    invariant cutter.has_broken(layout) and cutter.can_hold(start_of(blocks, at, strip.end))
     invariant is_stacked(layout, tracks, shown, line_gap)
 
-    prove is_whole(block, start_of(blocks, at + 1, strip.end), tracks, shown, strip)
+    spec next = start_of(blocks, at + 1, strip.end)
+    prove is_whole(block, next, tracks, shown, strip)
+    prove is_unbreakable(block, next, tracks, shown, strip, width) and cutter.may_break(block.start)
     while cutter.must_break_before(block) {
       invariant cutter.has_made(layout) and cutter.can_fill(block.start)
+      invariant cutter.has_broken(layout) and cutter.can_hold(block.start)
       invariant is_stacked(layout, tracks, shown, line_gap)
       decreases block.start - cutter.left
 
-      cutter.cut(edit layout, cutter.line_end(block.start), line_gap)
+      cutter.end_line(edit layout, block.start, line_gap)
     }
 
-    prove cutter.can_fill(start_of(blocks, at + 1, strip.end))
+    prove cutter.can_fill(next)
+    proof a_block_is_held(cutter, block, next)
   }
 
   while cutter.left < strip.end {
     invariant cutter.has_made(layout) and cutter.can_fill(strip.end)
+    invariant cutter.has_broken(layout) and cutter.can_hold(strip.end)
     invariant is_stacked(layout, tracks, shown, line_gap)
     decreases strip.end - cutter.left
 
-    cutter.cut(edit layout, cutter.line_end(strip.end), line_gap)
+    cutter.end_line(edit layout, strip.end, line_gap)
   }
 
   proof nothing_is_left(cutter, layout)
@@ -84,6 +101,7 @@ type Cutter {
 fn Cutter.must_break_before(self, block: Block) -> Bool {
   proved require @is_ready() and @can_fill(block.start)
   claim not result or @left < block.start
+  claim result or block.start == @left or block.reach - @left <= @width
   claim every next: Int {
     if not result and is_whole(block, next, @tracks, @shown, @strip) { @can_fill(next) }
   }
@@ -95,14 +113,37 @@ fn Cutter.must_break_before(self, block: Block) -> Bool {
   })
 }
 
+// Ends a line that's been filled up to `filled`. Whatever it gives up begins the next one.
+fn Cutter.end_line(edit self, edit layout: Layout, filled: Int, line_gap: Length) {
+  proved require @has_made(layout) and @left < filled and @can_fill(filled)
+  proved require @has_broken(layout) and @may_break(filled) and @can_hold(filled)
+  proved require is_stacked(layout, @tracks, @shown, line_gap)
+
+  claim @has_made(layout) and old @left < @left and @can_fill(filled)
+  claim @has_broken(layout) and @can_hold(filled)
+  claim is_stacked(layout, @tracks, @shown, line_gap)
+
+  right = @line_end(filled)
+  proof breaking_rules.less_is_held(@tracks, @shown, @strip, @width, @left, right, filled)
+  @cut(edit layout, right, line_gap)
+}
+
 // Returns where a line that's been filled up to `right` has to end. That's before the latest
 // passage that would be stranded. Any others then have words on the next line, and go on there.
 fn Cutter.line_end(self, right: Int) -> Int {
   proved require @is_ready() and @left < right and @can_fill(right)
-  claim result <= right and @can_end(result)
+  proved require @may_break(right)
+  claim result <= right and @can_end(result) and @may_break(result)
 
+  proof breaking_rules.words_may_break(@tracks, @shown, @strip, @width)
   var latest: Int? = none
-  for tier in @shown {
+  for done, tier in @shown {
+    invariant if latest is some(start) {
+      @left < start < right and @may_break(start)
+    } else {
+      @lets_end(@shown[..done], right)
+    }
+
     track = @tracks[tier.index]
     if not track.flows { continue }
     if @flows[tier.index].stranded_start(track, @strip, @left, right, @width) is some(start) {
@@ -110,6 +151,8 @@ fn Cutter.line_end(self, right: Int) -> Int {
     }
   }
 
+  // Without this step, the proof takes a long search.
+  proof a_line_can_end_early(self, latest else right, right)
   latest else right
 }
 
@@ -117,7 +160,8 @@ fn Cutter.line_end(self, right: Int) -> Int {
 fn Cutter.cut(edit self, edit layout: Layout, right: Int, line_gap: Length) {
   proved require @has_made(layout) and @can_end(right)
   proved require is_stacked(layout, @tracks, @shown, line_gap)
-  claim @has_made(layout) and @left == right
+  proved require @has_broken(layout) and @may_break(right) and @can_hold(right)
+  claim @has_made(layout) and @has_broken(layout) and @left == right
   claim is_stacked(layout, @tracks, @shown, line_gap)
   claim every next: Int {
     if right <= next and (old self).can_fill(next) { @can_fill(next) }
@@ -128,6 +172,10 @@ fn Cutter.cut(edit self, edit layout: Layout, right: Int, line_gap: Length) {
   for at, tier in @shown {
     invariant line.y == top and holds_its_rows(line, @tracks, @shown)
     invariant every row in line.rows { rank(@shown, row.tier) < at }
+    invariant every row in line.rows {
+      not breaking_rules.flows(@tracks, row.tier) or breaking_rules.wrap_within(row.cells, @width)
+    }
+
     invariant rules.is_cut(line.rows, @tracks, @shown, @strip, @left, right, at)
     invariant rules.has_indexes(line.rows, @tracks, @shown, @strip, @left, right, at)
     invariant flow_rules.have_flowed(
@@ -160,6 +208,10 @@ fn Cutter.cut(edit self, edit layout: Layout, right: Int, line_gap: Length) {
         invariant rules.has_indexes(line.rows, @tracks, @shown, @strip, @left, right, at)
         invariant line.y == top and holds_its_rows(line, @tracks, @shown)
         invariant every row in line.rows { rank(@shown, row.tier) <= at }
+        invariant every row in line.rows {
+          not breaking_rules.flows(@tracks, row.tier)
+            or breaking_rules.wrap_within(row.cells, @width)
+        }
 
         proof the_last_cell_ends_last(cells, track)
         add_row(edit line, tier, height, cells)
@@ -183,6 +235,9 @@ fn Cutter.cut(edit self, edit layout: Layout, right: Int, line_gap: Length) {
     @width,
   )
   proof rules.a_cut_is_well_set(line.rows, @tracks, @shown, @strip, @left, right)
+  proof breaking_rules.a_cut_is_well_broken(
+    line.rows, @tracks, @shown, @strip, @width, @left, right,
+  )
   add_line(edit layout, line)
   @left = right
   proof the_rest_still_fits(old self, self)
