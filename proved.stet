@@ -1,10 +1,13 @@
-// Laws about more than one call. This file is only here for its proofs, and can't be imported.
+// Laws that follow from the claims on `wrap`. This file is only here for its proofs, and can't be
+// imported.
 
 import ./engine/columns { column_sizes }
+import ./engine/harm_rules { good_breaks_do_no_harm, keeps_parts_whole, only_first_words_stick_out }
 import ./engine/layout { Layout, Tier }
 import ./engine/lines { has_columns, wrap }
 import ./engine/reading_rules { is_choice }
 import ./engine/sizing_rules { is_enough, is_nowhere_wider }
+import ./engine/strip { Strip }
 import ./engine/track { Length, Track, is_sound }
 
 // Hiding any tiers never makes any column wider, whatever the two layouts' widths.
@@ -43,4 +46,27 @@ spec fn has_no_wider_column(after: Layout, before: Layout, tracks: [Track]) -> B
       }
     }
   }
+}
+
+// No line ends inside a shown part, and only a line's first word can stick out.
+pub fn wrap_does_no_harm(
+  tracks: [Track],
+  shown: [Tier],
+  width: Length,
+  line_gap: Length,
+) -> Layout {
+  proved require is_sound(tracks) and is_choice(shown, tracks)
+  claim every line in result.lines {
+    keeps_parts_whole(line.rows, tracks, shown) and only_first_words_stick_out(line.rows, width)
+  }
+
+  strip = Strip(tracks, has_columns(tracks, shown))
+  layout = wrap(tracks, shown, width, line_gap)
+  prove every line in layout.lines {
+    keeps_parts_whole(line.rows, tracks, shown) and only_first_words_stick_out(line.rows, width)
+  } by {
+    good_breaks_do_no_harm(line.rows, tracks, shown, strip, width)
+  }
+
+  layout
 }

@@ -39,6 +39,14 @@ pub spec fn origin(tracks: [Track], tier: Int, cell: Int) -> Piece {
   }
 }
 
+// Whether a cell is a word, or the last to explain one that ends a word.
+pub spec fn ends_a_word(tracks: [Track], tier: Int, cell: Int) -> Bool {
+  decreases max(0, tier)
+
+  group = group_at(tracks, tier, cell) else return true
+  cell + 1 == group.end and ends_a_word(tracks, tracks[tier].parent, group.to - 1)
+}
+
 // A cell explains some of the words first_word..=last_word, and no others. The parts of a span each
 // count as explaining all that the span does.
 pub spec fn first_word(tracks: [Track], tier: Int, cell: Int) -> Int {

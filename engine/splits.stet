@@ -2,7 +2,7 @@
 
 part extent_rules
 
-import ./explaining_rules { has_a_group, is_cell, origin, starts_at_its_origin }
+import ./explaining_rules { ends_a_word, has_a_group, is_cell, origin, starts_at_its_origin }
 import ./layout { Tier }
 import ./reading_rules { is_laid_out }
 import ./splitting_rules as rules
@@ -168,7 +168,7 @@ fn left_edge(tracks: [Track], tier: Int, cell: Int) -> Edge {
 // A group's last cell ends where its last piece does, and any other where the next cell starts.
 fn right_edge(tracks: [Track], tier: Int, cell: Int) -> Edge {
   proved require is_sound(tracks) and is_cell(tracks, tier, cell)
-  claim (result.tier == 0) == rules.ends_a_word(tracks, tier, cell)
+  claim (result.tier == 0) == ends_a_word(tracks, tier, cell)
   claim every strip: Strip {
     rules.right_of(tracks, strip, tier, cell)
       == if result.tier == 0 {
@@ -181,8 +181,7 @@ fn right_edge(tracks: [Track], tier: Int, cell: Int) -> Edge {
   var edge = Edge { tier, cell: cell + 1 }
   while edge.tier > 0 {
     invariant is_cell(tracks, edge.tier, edge.cell - 1)
-    invariant rules.ends_a_word(tracks, edge.tier, edge.cell - 1)
-      == rules.ends_a_word(tracks, tier, cell)
+    invariant ends_a_word(tracks, edge.tier, edge.cell - 1) == ends_a_word(tracks, tier, cell)
     invariant every strip: Strip {
       rules.right_of(tracks, strip, edge.tier, edge.cell - 1)
         == rules.right_of(tracks, strip, tier, cell)

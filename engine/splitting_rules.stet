@@ -1,6 +1,8 @@
 // Says which boundaries inside a word its tiers share. This is only for proofs.
 
-import ./explaining_rules { group_at, is_cell, origin, sits_in_its_group, starts_at_its_origin }
+import ./explaining_rules {
+  ends_a_word, group_at, is_cell, origin, sits_in_its_group, starts_at_its_origin,
+}
 import ./layout { Tier }
 import ./reading_rules { is_laid_out }
 import ./strip { Strip }
@@ -48,14 +50,6 @@ pub spec fn right_of(tracks: [Track], strip: Strip, tier: Int, cell: Int) -> Int
   group = group_at(tracks, tier, cell) else return strip.edge(cell + 1)
   if cell + 1 < group.end { return left_of(strip, tier, cell + 1) }
   right_of(tracks, strip, tracks[tier].parent, group.to - 1)
-}
-
-// Whether a cell is a word, or the last to explain one that ends a word.
-pub spec fn ends_a_word(tracks: [Track], tier: Int, cell: Int) -> Bool {
-  decreases max(0, tier)
-
-  group = group_at(tracks, tier, cell) else return true
-  cell + 1 == group.end and ends_a_word(tracks, tracks[tier].parent, group.to - 1)
 }
 
 // Whether a cell that overlaps a word explains all of it. It has to go past each of the word's ends

@@ -1,0 +1,193 @@
+// Says what a bad break would do to a reader, and shows that none does it. These rules speak only
+// of the tiers and the layout, so a mistake in `may_break` can't be in them too. This is only for
+// proofs.
+
+import ./breaking_rules { breaks_at, is_well_broken, may_break, words_may_break }
+import ./explaining_rules {
+  ends_a_word, first_word, group_at, is_cell, last_word, origin, sits_in_its_group,
+  stays_in_its_words,
+}
+import ./layout { Row, Tier }
+import ./reading_rules { has_cell, is_ready, is_laid_out }
+import ./splitting_rules { covers_word, ends_before_the_next, right_of }
+import ./strip { Strip }
+import ./track { Track }
+
+// A cell that sticks out has no word starting between the margin and itself.
+pub spec fn only_first_words_stick_out(rows: [Row], width: Int) -> Bool {
+  every row in rows {
+    every cell in row.cells {
+      cell.x + cell.width <= width or every other in rows {
+        other.tier.index != 0 or every word in other.cells { not (0 < word.x <= cell.x) }
+      }
+    }
+  }
+}
+
+// A cell that's less than a word has all of its own shown parts and notes on its line.
+pub spec fn keeps_parts_whole(rows: [Row], tracks: [Track], shown: [Tier]) -> Bool {
+  every row in rows {
+    every part in row.cells {
+      not is_less_than_a_word(tracks, row.tier.index, part.index) or every other in shown {
+        every cell in 0..tracks[other.index].widths.size {
+          not belongs_to(tracks, other.index, cell, row.tier.index, part.index)
+            or is_in(rows, other, cell)
+        }
+      }
+    }
+  }
+}
+
+spec fn is_less_than_a_word(tracks: [Track], tier: Int, cell: Int) -> Bool {
+  not tracks[tier].flows
+    and first_word(tracks, tier, cell) == last_word(tracks, tier, cell)
+    and not (origin(tracks, tier, cell).tier == 0 and ends_a_word(tracks, tier, cell))
+}
+
+// Whether a cell is a piece, or explains that piece alone. The tiers in between may be hidden.
+spec fn belongs_to(tracks: [Track], tier: Int, cell: Int, other: Int, piece: Int) -> Bool {
+  decreases max(0, tier)
+
+  if tier == other { return cell == piece }
+  group = group_at(tracks, tier, cell) else return false
+  group.to == group.from + 1 and belongs_to(tracks, tracks[tier].parent, group.from, other, piece)
+}
+
+spec fn is_in(rows: [Row], tier: Tier, index: Int) -> Bool {
+  any row in rows {
+    row.tier == tier and any cell in row.cells { cell.index == index }
+  }
+}
+
+pub proof fn good_breaks_do_no_harm(
+  rows: [Row],
+  tracks: [Track],
+  shown: [Tier],
+  strip: Strip,
+  width: Int,
+) {
+  require is_ready(strip, tracks, shown), is_well_broken(rows, tracks, shown, strip, width)
+  require every row in rows { shown.has(row.tier) }
+  claim only_first_words_stick_out(rows, width) and keeps_parts_whole(rows, tracks, shown)
+
+  prove every left in 0..strip.end {
+    every right in left + 1..=strip.end {
+      not breaks_at(rows, tracks, shown, strip, width, left, right)
+        or (only_first_words_stick_out(rows, width) and keeps_parts_whole(rows, tracks, shown))
+    }
+  } by {
+    if breaks_at(rows, tracks, shown, strip, width, left, right) {
+      later_words_fit(rows, tracks, shown, strip, width, left, right)
+      parts_stay_whole(rows, tracks, shown, strip, width, left, right)
+    }
+  }
+}
+
+proof fn later_words_fit(
+  rows: [Row],
+  tracks: [Track],
+  shown: [Tier],
+  strip: Strip,
+  width: Int,
+  left: Int,
+  right: Int,
+) {
+  require is_ready(strip, tracks, shown), breaks_at(rows, tracks, shown, strip, width, left, right)
+  claim only_first_words_stick_out(rows, width)
+
+  words_may_break(tracks, shown, strip, width)
+  prove every row in rows {
+    row.tier.index != 0 or every word in row.cells {
+      left + word.x == strip.edge(word.index)
+        and may_break(tracks, shown, strip, width, left + word.x)
+    }
+  }
+}
+
+proof fn parts_stay_whole(
+  rows: [Row],
+  tracks: [Track],
+  shown: [Tier],
+  strip: Strip,
+  width: Int,
+  left: Int,
+  right: Int,
+) {
+  require is_ready(strip, tracks, shown), breaks_at(rows, tracks, shown, strip, width, left, right)
+  claim keeps_parts_whole(rows, tracks, shown)
+
+  prove every row in rows {
+    every part in row.cells {
+      every other in shown {
+        every cell in 0..tracks[other.index].widths.size {
+          not is_less_than_a_word(tracks, row.tier.index, part.index)
+            or not belongs_to(tracks, other.index, cell, row.tier.index, part.index)
+            or is_in(rows, other, cell)
+        }
+      }
+    }
+  } by {
+    if is_less_than_a_word(tracks, row.tier.index, part.index)
+        and belongs_to(tracks, other.index, cell, row.tier.index, part.index) {
+      is_never_cut(tracks, shown, strip, width, row.tier, part.index, right)
+      lies_in_its_piece(tracks, strip, other.index, cell, row.tier.index, part.index)
+      prove not tracks[other.index].flows
+      prove has_cell(rows, other, cell, strip.starts[other.index][cell] - left)
+    }
+  }
+}
+
+// No line may break inside the column of a shown cell that's less than a word.
+proof fn is_never_cut(
+  tracks: [Track],
+  shown: [Tier],
+  strip: Strip,
+  width: Int,
+  tier: Tier,
+  cell: Int,
+  x: Int,
+) {
+  require is_ready(strip, tracks, shown), shown.has(tier), is_cell(tracks, tier.index, cell)
+  require is_less_than_a_word(tracks, tier.index, cell), may_break(tracks, shown, strip, width, x)
+
+  spec start = strip.starts[tier.index][cell]
+  claim not (start < x < start + strip.sizes[tier.index][cell])
+
+  stays_in_its_words(tracks, strip, tier.index, cell)
+  ends_before_the_next(tracks, strip, tier.index, cell)
+  ends_in_its_words(tracks, strip, tier.index, cell)
+  prove not covers_word(tracks, strip, tier.index, cell, first_word(tracks, tier.index, cell))
+}
+
+proof fn ends_in_its_words(tracks: [Track], strip: Strip, tier: Int, cell: Int) {
+  require is_laid_out(strip, tracks), is_cell(tracks, tier, cell)
+  claim right_of(tracks, strip, tier, cell) <= strip.edge(last_word(tracks, tier, cell) + 1)
+  decreases tier
+
+  sits_in_its_group(tracks, strip, tier, cell)
+  if group_at(tracks, tier, cell) is some(group) {
+    ends_in_its_words(tracks, strip, tracks[tier].parent, group.to - 1)
+    ends_before_the_next(tracks, strip, tracks[tier].parent, group.to - 1)
+  }
+}
+
+proof fn lies_in_its_piece(
+  tracks: [Track],
+  strip: Strip,
+  tier: Int,
+  cell: Int,
+  other: Int,
+  piece: Int,
+) {
+  require is_laid_out(strip, tracks), is_cell(tracks, tier, cell), is_cell(tracks, other, piece)
+  require belongs_to(tracks, tier, cell, other, piece)
+  claim strip.starts[other][piece] <= strip.starts[tier][cell]
+  claim strip.starts[tier][cell] + strip.sizes[tier][cell]
+    <= strip.starts[other][piece] + strip.sizes[other][piece]
+  decreases tier
+
+  sits_in_its_group(tracks, strip, tier, cell)
+  if tier != other and group_at(tracks, tier, cell) is some(group) {
+    lies_in_its_piece(tracks, strip, tracks[tier].parent, group.from, other, piece)
+  }
+}
