@@ -21,7 +21,7 @@ pub fn wrap_then_hide(
 ) -> (Layout, Layout) {
   proved require is_sound(tracks) and is_choice(shown, tracks) and is_choice(fewer, tracks)
   proved require every tier in fewer { shown.has(tier) }
-  claim has_no_wider_column(result.1, result.0, tracks)
+  claim has_no_wider_column(result.1, result.0)
 
   // These are the sizes that the two layouts are cut from.
   (columns, fewer_columns) = (has_columns(tracks, shown), has_columns(tracks, fewer))
@@ -32,12 +32,12 @@ pub fn wrap_then_hide(
   (wrap(tracks, shown, width, line_gap), wrap(tracks, fewer, new_width, line_gap))
 }
 
-spec fn has_no_wider_column(after: Layout, before: Layout, tracks: [Track]) -> Bool {
+spec fn has_no_wider_column(after: Layout, before: Layout) -> Bool {
   every line in after.lines {
     every row in line.rows {
       every old_line in before.lines {
         every old_row in old_line.rows {
-          row.tier != old_row.tier or tracks[row.tier.index].flows or every cell in row.cells {
+          row.tier != old_row.tier or every cell in row.cells {
             every old_cell in old_row.cells {
               cell.index != old_cell.index or cell.column_width <= old_cell.column_width
             }

@@ -96,13 +96,19 @@ pub spec fn has_cell(rows: [Row], tier: Tier, index: Int, x: Int) -> Bool {
   }
 }
 
-// Each cell reports the width of its column in `sizes`.
+// Each cell reports the width of its column in `sizes`. A translation's has none, and reports its
+// own.
 pub spec fn has_sizes(rows: [Row], tracks: [Track], sizes: [List<Int>]) -> Bool {
   every row in rows {
     track = tracks[row.tier.index]
-    track.flows or every cell in row.cells {
+    every cell in row.cells {
       cell.index < track.widths.size
-        and cell.column_width == sizes[row.tier.index][cell.index] - track.style.gap
+        and cell.column_width
+          == if track.flows {
+            Int(track.widths[cell.index])
+          } else {
+            sizes[row.tier.index][cell.index] - track.style.gap
+          }
     }
   }
 }
@@ -156,10 +162,13 @@ pub spec fn is_run(
 // go further only if no other word follows in the line.
 pub spec fn is_flowed(cells: [Cell], track: Track, strip: Strip, left: Int, right: Int) -> Bool {
   every cell in cells {
-    cell.x >= 0 and track.widths.get(cell.index) == cell.width and every passage in track.groups {
-      not (passage.first <= cell.index < passage.end)
-        or is_within(cell, passage, strip, left, right)
-    }
+    cell.x >= 0
+      and track.widths.get(cell.index) == cell.width
+      and cell.column_width == cell.width
+      and every passage in track.groups {
+        not (passage.first <= cell.index < passage.end)
+          or is_within(cell, passage, strip, left, right)
+      }
   }
 }
 
