@@ -167,6 +167,7 @@ pub fn Stack.tiers(self) -> List<Tier> {
 // Breaks the stack into lines of at most `width`, with `line_gap` between them. It shows every
 // tier, in the order they were added.
 pub fn Stack.wrap(self, width: Length, line_gap: Length = 1) -> Layout {
+  claim terminates
   claim reads_in_order(result.lines, @tracks, @tiers())
   claim every line in result.lines { is_well_set(line.rows, @tracks, @tiers()) }
   claim is_stacked(result, @tracks, @tiers(), line_gap)
@@ -187,6 +188,7 @@ pub fn Stack.wrap(self, width: Length, line_gap: Length = 1) -> Layout {
 // tiers that explain it, and no column is ever wider for its being hidden.
 pub fn Stack.wrap_showing(self, shown: [Tier], width: Length, line_gap: Length = 1) -> Layout
     fails Problem {
+  claim terminates
   claim succeeds == is_choice(shown, @tracks)
   claim if succeeds { reads_in_order(result.lines, @tracks, shown) }
   claim if succeeds { is_stacked(result, @tracks, shown, line_gap) }

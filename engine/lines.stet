@@ -19,6 +19,7 @@ import ./track { Length, Track, is_sound }
 pub fn wrap(tracks: [Track], shown: [Tier], width: Length, line_gap: Length) -> Layout {
   proved require is_sound(tracks) and rules.is_choice(shown, tracks)
 
+  claim terminates
   claim rules.reads_in_order(result.lines, tracks, shown)
   claim every line in result.lines { rules.is_well_set(line.rows, tracks, shown) }
   claim is_stacked(result, tracks, shown, line_gap)
