@@ -32,17 +32,12 @@ pub fn find_blocks(tracks: [Track], shown: [Tier], strip: Strip, width: Length) 
     if not track.flows { continue }
 
     // Only a passage's first cell has to be on the same line as its first word.
-    for at, passage in track.groups {
-      invariant start_at(whole_words, strip.starts[0])
+    for passage in track.groups {
       invariant measure_words(whole_words, tracks, shown, strip)
       invariant every other in shown[..done] {
         not tracks[other.index].flows or every earlier in tracks[other.index].groups {
           holds_first_cell(whole_words[earlier.from], tracks[other.index], earlier)
         }
-      }
-
-      invariant every earlier in track.groups[..at] {
-        holds_first_cell(whole_words[earlier.from], track, earlier)
       }
 
       edit whole = whole_words[passage.from]
@@ -53,7 +48,6 @@ pub fn find_blocks(tracks: [Track], shown: [Tier], strip: Strip, width: Length) 
   var blocks = List<Block>()
   for word, whole in whole_words {
     invariant covers(blocks, tracks, shown, strip, word)
-    invariant are_unbreakable(blocks, tracks, shown, strip, width, word)
 
     prove (whole.reach - whole.start > width) == is_oversized(tracks, shown, strip, width, word)
     spec before = blocks
@@ -132,12 +126,6 @@ fn measured(tracks: [Track], shown: [Tier], strip: Strip, starts: [Int], end: In
   if blocks.is_empty() { return blocks }
 
   for done, tier in shown {
-    invariant start_at(blocks, starts)
-      and hold_their_cells(blocks, end, tracks, shown[..done], strip)
-    invariant every at, block in blocks {
-      is_snug(block, start_of(blocks, at + 1, end), tracks, shown, strip)
-    }
-
     (from, to) = strip.cells_between(tier.index, starts[0], end)
     var at = 0
     for cell in from..to {

@@ -84,7 +84,6 @@ proof fn nothing_is_cut_yet(cutter: Cutter) {
   claim every tier in shown { count_before(strip.starts[tier.index], 0) == 0 }
   claim cutter.may_break(0) and cutter.may_break(strip.end) and cutter.can_hold(strip.edge(0))
 
-  breaking_rules.words_may_break(tracks, shown, strip, cutter.width)
   prove every tier in shown {
     not tracks[tier.index].flows or flow_rules.can_flow(tracks[tier.index], strip)
   } by {

@@ -2,7 +2,7 @@
 
 import ./reading_rules { is_laid_out }
 import ./strip { Strip }
-import ./track { Group, Track, groups_are_in_order, is_sound }
+import ./track { Group, Track, is_sound }
 
 // A cell of any tier, which may be hidden.
 pub spec data Piece { tier: Int, cell: Int }
@@ -72,25 +72,6 @@ pub proof fn has_a_group(tracks: [Track], tier: Int, cell: Int) {
       and group.end <= tracks[tier].widths.size
       and tracks[tier].has_ordered_groups()
   }
-
-  if tier > 0 {
-    groups_are_in_order(tracks[tier], tracks[tracks[tier].parent].widths.size)
-    groups_cover(
-      tracks[tier],
-      tracks[tracks[tier].parent].widths.size,
-      tracks[tier].groups.size,
-      cell,
-    )
-  }
-}
-
-proof fn groups_cover(track: Track, pieces: Int, count: Int, cell: Int) {
-  require track.is_grouped(pieces), 0 <= count <= track.groups.size
-  require 0 <= cell < track.cells_before(count)
-  claim any group in track.groups { group.first <= cell < group.end }
-  decreases count
-
-  if cell < track.cells_before(count - 1) { groups_cover(track, pieces, count - 1, cell) }
 }
 
 // What the strip says of one cell: it's inside its pieces, and level with them if it's their first.
@@ -119,7 +100,6 @@ pub proof fn starts_at_its_origin(tracks: [Track], strip: Strip, tier: Int, cell
 
   decreases tier
 
-  sits_in_its_group(tracks, strip, tier, cell)
   if group_at(tracks, tier, cell) is some(group) {
     starts_at_its_origin(tracks, strip, tracks[tier].parent, group.from)
   }
@@ -142,7 +122,6 @@ pub proof fn origin_of_a_passage(tracks: [Track], strip: Strip, tier: Int, cell:
 
   decreases tier
 
-  sits_in_its_group(tracks, strip, tier, cell)
   if group_at(tracks, tier, cell) is some(group) {
     origin_of_a_passage(tracks, strip, tracks[tier].parent, group.from)
   }

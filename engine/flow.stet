@@ -96,13 +96,7 @@ pub fn Flow.next_rows(
 
   var rows = List<List<Cell>>(), row = List<Cell>()
   while track.groups.get(@passage) is some(passage) and strip.word_edge(passage.from) < right {
-    invariant old @passage <= @passage
-      and old @cell <= @cell
-      and rules.is_in_passage(self, track, strip, left)
-      and rules.has_passed(self, track, strip, right)
     invariant @passage == track.groups.size or @cell == max(old @cell, track.groups[@passage].first)
-    invariant are_apart(row, track) and every cells in rows { are_apart(cells, track) }
-    invariant wrap_within(row, width) and every cells in rows { wrap_within(cells, width) }
     invariant @passage == track.groups.size
       or strip.edge(track.groups[@passage].from) >= right
       or rules.free_from(row, track) <= max(0, strip.edge(track.groups[@passage].from) - left)
@@ -113,7 +107,6 @@ pub fn Flow.next_rows(
       invariant start <= x <= start + own_room(track, first, @cell)
       invariant rules.indexes_in(rows) + indexes_of(row) == range_list(old @cell, @cell)
       invariant is_flowed(row, track, strip, left, right)
-      invariant are_apart(row, track) and every cells in rows { are_apart(cells, track) }
       invariant wrap_within(row, width) and every cells in rows { wrap_within(cells, width) }
       invariant rules.free_from(row, track) <= x
 

@@ -194,6 +194,7 @@ pub proof fn passages_have_begun(
     }
   } by {
     if tracks[tier.index].flows and left <= strip.edge(passage.from) < right {
+      // The passage hadn't begun by `left`, and has by `right`.
       has_begun(before[tier.index], tracks[tier.index], strip, left, passage)
       has_begun(flows[tier.index], tracks[tier.index], strip, right, passage)
       prove indexes_in_rows(rows, tier)[passage.first - before[tier.index].cell] == passage.first

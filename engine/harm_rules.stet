@@ -95,7 +95,6 @@ proof fn later_words_fit(
   require is_ready(strip, tracks, shown), breaks_at(rows, tracks, shown, strip, width, left, right)
   claim only_first_words_stick_out(rows, width)
 
-  words_may_break(tracks, shown, strip, width)
   prove every row in rows {
     row.tier.index != 0 or every word in row.cells {
       left + word.x == strip.edge(word.index)
@@ -131,8 +130,6 @@ proof fn parts_stay_whole(
         and belongs_to(tracks, other.index, cell, row.tier.index, part.index) {
       is_never_cut(tracks, shown, strip, width, row.tier, part.index, right)
       lies_in_its_piece(tracks, strip, other.index, cell, row.tier.index, part.index)
-      prove not tracks[other.index].flows
-      prove has_cell(rows, other, cell, strip.starts[other.index][cell] - left)
     }
   }
 }
@@ -164,7 +161,6 @@ proof fn ends_in_its_words(tracks: [Track], strip: Strip, tier: Int, cell: Int) 
   claim right_of(tracks, strip, tier, cell) <= strip.edge(last_word(tracks, tier, cell) + 1)
   decreases tier
 
-  sits_in_its_group(tracks, strip, tier, cell)
   if group_at(tracks, tier, cell) is some(group) {
     ends_in_its_words(tracks, strip, tracks[tier].parent, group.to - 1)
     ends_before_the_next(tracks, strip, tracks[tier].parent, group.to - 1)
@@ -186,7 +182,6 @@ proof fn lies_in_its_piece(
     <= strip.starts[other][piece] + strip.sizes[other][piece]
   decreases tier
 
-  sits_in_its_group(tracks, strip, tier, cell)
   if tier != other and group_at(tracks, tier, cell) is some(group) {
     lies_in_its_piece(tracks, strip, tracks[tier].parent, group.from, other, piece)
   }

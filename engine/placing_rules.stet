@@ -98,11 +98,6 @@ pub proof fn packed_cells_nest(
   require is_packed(starts, piece_starts, track, sizes, track.groups.size)
   require fits_its_pieces(piece_starts, piece_sizes, track, sizes)
   claim is_nested(starts, sizes, piece_starts, piece_sizes, track)
-
-  prove every group in track.groups {
-    starts[group.end - 1] + sizes[group.end - 1]
-      == piece_starts[group.from] + total(sizes, group.first, group.end)
-  }
 }
 
 pub spec fn count_before(starts: [Int], x: Int) -> Int { starts.count(start => start < x) }

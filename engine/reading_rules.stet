@@ -319,14 +319,11 @@ proof fn both_are_level(
   require origin(tracks, row.tier.index, cell.index) == origin(tracks, other.index, index)
   claim has_cell(rows, other, index, cell.x)
 
-  prove is_cell(tracks, row.tier.index, cell.index)
-
   starts_at_its_origin(tracks, strip, row.tier.index, cell.index)
   starts_at_its_origin(tracks, strip, other.index, index)
   if row.tier != other or cell.index != index {
     // Nothing else starts at a passage's later cell, so any passage's cell here is its first.
     origin_of_a_passage(tracks, strip, row.tier.index, cell.index)
     origin_of_a_passage(tracks, strip, other.index, index)
-    prove strip.starts[other.index][index] == left + cell.x and left <= left + cell.x < right
   }
 }

@@ -127,7 +127,6 @@ fn maker_of(tracks: [Track], strip: Strip, start: Edge) -> Int {
 
   var edge = start
   while edge.tier > 0 {
-    invariant is_cell(tracks, edge.tier, edge.cell)
     invariant rules.maker(tracks, strip, edge.tier, edge.cell)
       == rules.maker(tracks, strip, start.tier, start.cell)
 
@@ -152,7 +151,6 @@ fn left_edge(tracks: [Track], tier: Int, cell: Int) -> Edge {
 
   var edge = Edge { tier, cell }
   while edge.tier > 0 {
-    invariant is_cell(tracks, edge.tier, edge.cell)
     invariant origin(tracks, edge.tier, edge.cell) == origin(tracks, tier, cell)
 
     proof has_a_group(tracks, edge.tier, edge.cell)
@@ -180,7 +178,6 @@ fn right_edge(tracks: [Track], tier: Int, cell: Int) -> Edge {
 
   var edge = Edge { tier, cell: cell + 1 }
   while edge.tier > 0 {
-    invariant is_cell(tracks, edge.tier, edge.cell - 1)
     invariant ends_a_word(tracks, edge.tier, edge.cell - 1) == ends_a_word(tracks, tier, cell)
     invariant every strip: Strip {
       rules.right_of(tracks, strip, edge.tier, edge.cell - 1)

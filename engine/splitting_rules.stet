@@ -86,7 +86,6 @@ pub proof fn has_its_origins_maker(tracks: [Track], strip: Strip, tier: Int, cel
 
   decreases tier
 
-  sits_in_its_group(tracks, strip, tier, cell)
   if group_at(tracks, tier, cell) is some(group) {
     has_its_origins_maker(tracks, strip, tracks[tier].parent, group.from)
   }
@@ -105,10 +104,6 @@ pub proof fn ends_before_the_next(tracks: [Track], strip: Strip, tier: Int, cell
   sits_in_its_group(tracks, strip, tier, cell)
   if group_at(tracks, tier, cell) is some(group) {
     ends_before_the_next(tracks, strip, tracks[tier].parent, group.to - 1)
-    if cell + 1 == group.end and group.end < tracks[tier].widths.size {
-      prove any next in tracks[tier].groups { next.first == group.end and next.from >= group.to }
-      prove right <= strip.starts[tier][cell + 1]
-    }
   }
 }
 

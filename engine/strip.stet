@@ -87,8 +87,6 @@ fn end_to_end(sizes: [Int]) -> (List<Int>, Int) {
 
   var starts = List<Int>(), x = 0
   for size in sizes {
-    invariant rules.is_end_to_end(starts, sizes, x)
-
     starts.push(x)
     x += size
   }
@@ -116,17 +114,9 @@ fn beneath(piece_starts: [Int], track: Track, sizes: [Int], end: ProofOnly<Int>)
     for cell in group.first..group.end {
       invariant starts.size == cell and x >= 0 and rules.is_spaced(starts, sizes, x)
       invariant x == piece_starts[group.from] + total(sizes, group.first, cell)
-      invariant rules.is_packed(starts, piece_starts, track, sizes, at)
       invariant every earlier in group.first..cell {
         starts[earlier] == piece_starts[group.from] + total(sizes, group.first, earlier)
       }
-
-      invariant rules.is_level(
-        starts,
-        piece_starts,
-        track,
-        if cell == group.first { at } else { at + 1 },
-      )
 
       starts.push(x)
       x += sizes[cell]

@@ -90,11 +90,6 @@ pub spec fn Track.has_ordered_groups(self) -> Bool {
   }
 }
 
-pub proof fn groups_are_in_order(track: Track, pieces: Int) {
-  require track.is_grouped(pieces)
-  claim track.has_ordered_groups()
-}
-
 pub spec fn Track.cells_before(self, group: Int) -> Int {
   if 0 < group <= @groups.size { @groups[group - 1].end } else { 0 }
 }
