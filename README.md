@@ -80,6 +80,7 @@ try `tmp/demo 44` or `tmp/demo 50 parts glosses`, which hides those two tiers.
   split too, give the spelling as parts, and hide `words`.
 - **Two ways to divide a word,** such as two tokenizers, share boundaries if both `span` one tier of
   letters, which can be hidden and should have no gap. Two separate `subdivide` calls share none.
+  NOTES.md has an open question about one that's hidden and only partly spanned.
 - **A translation** starts level with its first word, and then wraps by itself. If it outlasts its
   words, the line ends there. A passage may start part way along a line only if it finishes in that
   row, or its words go on to the next line. Otherwise its first word begins a new line, where it
@@ -87,27 +88,47 @@ try `tmp/demo 44` or `tmp/demo 50 parts glosses`, which hides those two tiers.
 - **What can't fit** sticks out, and `layout.width` is then more than you asked for.
 
 ## What's proved
-For every stack, width and choice of tiers:
-- A span, a note, a passage or a piece's first part is on the same line as the first piece that it
-  explains, and at the same x. That holds through hidden tiers too.
-- Each shown tier reads in its original order, with no cell lost or repeated, and cells keep their
-  widths.
-- In any line, no cell of a translation is above or below a shown word that its passage doesn't
-  translate, or that word's column. Nor is it to the left of its passage's first cell in that line.
-- No row is empty, and no hidden tier has a row.
+**Building a stack.** It keeps just the widths, ranges and style that you give it. A tier that fits
+its parent is accepted. Any other is refused, and changes nothing.
 
-And in all tiers but free translations:
-- Cells have at least their tier's gap between them.
+For every stack, width and choice of tiers:
+
+**Lining up**
+- Shown cells that start at the same piece are on the same line, at the same x, whether that piece is
+  shown or hidden. That covers a span, a note, a piece's first part and a passage's first cell.
+- Each shown tier reads in its original order, with no cell lost or repeated. Cells keep their
+  widths, and have at least their tier's gap between them.
+- In any line, no cell of a translation is above or below the column of a shown word that its passage
+  doesn't translate, or of a shown part, note or span that explains only such words. A span's parts
+  count as explaining all its words. Nor is it left of its passage's first cell in that line.
 - Hiding tiers never makes any cell's `column_width` larger.
 
-The proofs start from the stack's own record of what each cell explains, and cover the calls that
-return. Indexes and sums that aren't proved safe are checked at run time.
+**Breaking**
+- A line begins and ends between words, or inside an oversized word at a boundary that its shown
+  tiers share. A word is oversized if a shown cell that starts in it, or the first cell of a passage
+  that starts at it, would stick out of a line that the word began.
+- A cell with a column sticks out only if its line has no such place to break after the margin, up
+  to where the cell starts. A translation's cell sticks out only if it begins its row.
+- So a shown part that's less than a word is on the same line as all its own parts and notes, and
+  nothing sticks out at or after a shown word that starts part way along a line.
+
+**Stacking**
+- No line or row is empty, and no hidden tier has a row. Rows are in the order that you asked for.
+- Each row has its tier's height, and starts where the one above ends. Lines are the line gap apart.
+- A line ends where its last row and its rightmost cell do. The layout ends where its last line does
+  and is as wide as its widest, so its width covers whatever sticks out.
+
+**Where the proofs stop.** Wrapping is proved to end, but not to be free of panics: indexes and sums
+that aren't proved safe are checked at run time, and the claims cover the calls that return. The
+claims on breaking measure the columns as they'd lie on one endless line, where they're proved to be
+packed to the left. What counts as a shared boundary is `is_shared` in engine/splitting_rules.stet.
 
 ## What's only tested
-- That the stack records the tiers as you gave them, and refuses those that don't fit.
-- Where lines break, words split and a translation's later cells go, which is compared with a slow
-  model, and that only what has to sticks out.
-- That a translation's cells keep their gaps, and that it lines up with its own words' parts and
-  keeps clear of others' when `words` is hidden.
-- The order of rows, and each y, height and line width.
+- That a line doesn't end sooner than it has to, and that an oversized word begins one. The proofs
+  would allow a line for each word.
+- That a translation flows beneath each line of its words, and where its later cells go.
+- That a span widens its pieces evenly. The proof of the columns' sizes repeats the code's formula.
+- Those three are compared with a slow model, on random stacks that have hidden words, crossing spans
+  and separate subdivisions.
+- Which `Problem` a refused call fails with.
 - Scale: test/large.stet wraps half a million words in five tiers, in about 0.2 s at width 80.
