@@ -109,8 +109,8 @@ For every stack, width and choice of tiers:
   that starts at it, would stick out of a line that the word began.
 - A cell with a column sticks out only if its line has no such place to break after the margin, up
   to where the cell starts. A translation's cell sticks out only if it begins its row.
-- So a shown part that's less than a word is on the same line as all its own parts and notes, and
-  nothing sticks out at or after a shown word that starts part way along a line.
+- So a shown part of one word, unless it's all of that word, is on the same line as its own parts and
+  notes. And nothing sticks out at or after a shown word that starts part way along a line.
 
 **Stacking**
 - No line or row is empty, and no hidden tier has a row. Rows are in the order that you asked for.
