@@ -149,3 +149,17 @@ test "a note on a hidden part only holds another subdivision together as far as 
   long = page.span(hidden, [(0, 1, "NEGA")])
   expect page.draw_showing([parts, long], 3) == "aaa bbb\nNEGA\n\nccc"
 }
+
+// Nothing says where the morphemes fall among the letters, so any split might be inside a token.
+test "tokens that leave a word's last letter out still share no boundary with its morphemes" {
+  var page = Page("unreadable.")
+  _ = page.subdivide(words, "un read able .")
+  glosses = page.annotate(parts, "NEGATIVE.PREFIX read ABILITY STOP")
+  letters = page.subdivide(words, "u n r e a d a b l e .", gap: 0)
+  tokens = page.span(letters, [(0, 6, "unread"), (6, 10, "able")])
+  expect page.draw_showing([parts, glosses, tokens], 18) == """
+    un              read able    .
+    NEGATIVE.PREFIX read ABILITY STOP
+    unread able
+    """
+}
