@@ -8,8 +8,8 @@ import ./reading_rules { is_laid_out }
 import ./strip { Strip }
 import ./track { Track }
 
-// Whether `tiers` share a boundary at `x`, inside a word. Some of their cells start there, all at
-// the same boundary, and no cell is cut there unless it covers the whole word.
+// Whether `tiers` share a boundary at `x`, inside a word. Some of their cells start there. Any that
+// starts earlier and divides the word ends by then, and comes before all the rest of the word.
 pub spec fn is_shared(tracks: [Track], tiers: [Tier], strip: Strip, word: Int, x: Int) -> Bool {
   opaque
 
@@ -17,22 +17,33 @@ pub spec fn is_shared(tracks: [Track], tiers: [Tier], strip: Strip, word: Int, x
     and (any tier in tiers {
       any cell in 0..count_of(tracks, tier) { left_of(strip, tier.index, cell) == x }
     })
-    and (every tier in tiers {
-      every cell in 0..count_of(tracks, tier) {
-        not (left_of(strip, tier.index, cell) < x < right_of(tracks, strip, tier.index, cell))
-          or covers_word(tracks, strip, tier.index, cell, word)
-      }
-    })
     and every tier in tiers {
       every cell in 0..count_of(tracks, tier) {
-        left_of(strip, tier.index, cell) != x or every other in tiers {
-          every near in 0..count_of(tracks, other) {
-            left_of(strip, other.index, near) != x
-              or maker(tracks, strip, other.index, near) == maker(tracks, strip, tier.index, cell)
-          }
-        }
+        not (left_of(strip, tier.index, cell) < x
+            and divides(tracks, strip, tier.index, cell, word))
+          or (right_of(tracks, strip, tier.index, cell) <= x and every other in tiers {
+            every later in 0..count_of(tracks, other) {
+              not (x <= left_of(strip, other.index, later) < strip.edge(word + 1))
+                or comes_before(tracks, tier.index, cell, other.index, later)
+            }
+          })
       }
     }
+}
+
+// Whether one cell is known to end by the time that another starts. It goes by what they explain in
+// the finest tier that both descend from, so no width can affect it.
+pub spec fn comes_before(tracks: [Track], tier: Int, cell: Int, other: Int, later: Int) -> Bool {
+  decreases max(0, tier) + max(0, other)
+
+  if tier == other { return cell < later }
+  if tier > other {
+    group = group_at(tracks, tier, cell) else return false
+    comes_before(tracks, tracks[tier].parent, group.to - 1, other, later)
+  } else {
+    group = group_at(tracks, other, later) else return false
+    comes_before(tracks, tier, cell, tracks[other].parent, group.from)
+  }
 }
 
 pub spec fn count_of(tracks: [Track], tier: Tier) -> Int {

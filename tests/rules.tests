@@ -96,6 +96,26 @@ test "hiding a tier widens no column, and moves no two words apart" (seed: u64, 
   }
 }
 
+// The sample knows where each part really lies in its word, which the stack is never told.
+test "a split word's later line has nothing that starts inside a cell of an earlier one" (
+  seed: u64,
+) {
+  var rng = random.new(seed)
+  shape = each(Shape.all)
+  for _ in 0..30 {
+    sample = Sample(edit rng, shape)
+    layout = sample.stack.wrap_showing(most_of(edit rng, sample.aligned()), rng.below(4))
+    parts = sample.seen(layout).filter(seen => {
+      (start, end) = sample.places_in(words, seen.tier, seen.cell)
+      end - start == word_size and seen.cell.end - seen.cell.start < word_size
+    })
+
+    for part in parts {
+      expect parts.all(later => later.line <= part.line or part.cell.end <= later.cell.start)
+    }
+  }
+}
+
 test "only a line's first word can stick out" (seed: u64) {
   for trial in trials(seed, :chain) {
     all = trial.sample.seen(trial.layout)

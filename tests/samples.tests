@@ -20,8 +20,9 @@ pub data Sample { stack: Stack, tiers: List<SampleTier>, shape: Shape }
 
 // In a `chain`, only the finest parts so far are subdivided, so the order of places is the order of
 // reading. In a `tangle`, anything may be. A `knot` is a tangle of few words and narrow cells,
-// where boundaries that have nothing to do with each other are often level.
-pub type Shape = chain | tangle | knot
+// where boundaries that have nothing to do with each other are often level. A `fork` is a tangle
+// that begins by dividing its words in two ways, and spanning some of the second's parts.
+pub type Shape = chain | tangle | knot | fork
 
 pub fn Sample.new(edit rng: random.Rng, shape: Shape) -> Sample {
   style = any_style(edit rng)
@@ -35,6 +36,12 @@ pub fn Sample.new(edit rng: random.Rng, shape: Shape) -> Sample {
 
   stack = Stack(cells.map(cell => cell.width), style)
   var sample = Sample { stack, tiers: [SampleTier { style, cells }], shape }, finest = words
+  if shape == :fork {
+    _ = sample.subdivide(edit rng, words)
+    second = sample.subdivide(edit rng, words)
+    sample.span(edit rng, second)
+  }
+
   for _ in 0..if shape == :knot { 6 } else { rng.below(6) } {
     parent = rng.choice(sample.aligned()) else words
     match rng.below(6) {
@@ -50,6 +57,17 @@ pub fn Sample.new(edit rng: random.Rng, shape: Shape) -> Sample {
 
 pub fn Sample.aligned(self) -> List<Tier> {
   @stack.tiers().filter(tier => not @tiers[tier.index].flows)
+}
+
+// Returns the places of the cells of `ancestor` that a tier's cell explains some of.
+pub fn Sample.places_in(self, ancestor: Tier, tier: Tier, cell: SampleCell) -> (Int, Int) {
+  if tier == ancestor { return (cell.start, cell.end) }
+  parent = @tiers[tier.index].parent
+  pieces = @tiers[parent.index].cells.filter(piece => {
+    piece.start < cell.end and cell.start < piece.end
+  })
+
+  @places_in(ancestor, parent, SampleCell { ..pieces[0], end: pieces[pieces.size - 1].end })
 }
 
 // Returns most of the tiers, in any order.
