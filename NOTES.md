@@ -1,11 +1,5 @@
 # Notes
 
-## Open question
-Say that a word has two separate subdivisions. One is shown, and the other is hidden but has a shown
-span over its first part. Nothing says where that part ends among the shown parts, so do the two tiers
-share a boundary (rule 5)? Today they share any that's clear of the span's column, since no cell is
-cut there and less sticks out (rule 6). The stricter reading would never split such a word.
-
 ## Rules that must always hold
 1. Every cell starts level with the first piece that it explains, on the same line.
 2. Each tier reads in its original order, and no cell is lost or repeated.

@@ -79,8 +79,8 @@ try `tmp/demo 44` or `tmp/demo 50 parts glosses`, which hides those two tiers.
   cell. Cells that cover the whole word stay with its first part. To have a long word's spelling
   split too, give the spelling as parts, and hide `words`.
 - **Two ways to divide a word,** such as two tokenizers, share boundaries if both `span` one tier of
-  letters, which can be hidden and should have no gap. Two separate `subdivide` calls share none.
-  NOTES.md has an open question about one that's hidden and only partly spanned.
+  letters, which can be hidden and should have no gap. Two separate `subdivide` calls share none,
+  even if one is hidden and all that shows of it is a span over some of its parts.
 - **A translation** starts level with its first word, and then wraps by itself. If it outlasts its
   words, the line ends there. A passage may start part way along a line only if it finishes in that
   row, or its words go on to the next line. Otherwise its first word begins a new line, where it
@@ -107,6 +107,8 @@ For every stack, width and choice of tiers:
 - A line begins and ends between words, or inside an oversized word at a boundary that its shown
   tiers share. A word is oversized if a shown cell that starts in it, or the first cell of a passage
   that starts at it, would stick out of a line that the word began.
+- Where a word is split, the way that the tiers line up says that each shown cell before the split
+  ends before each of the word's later ones starts. Cells that cover the whole word don't count.
 - A cell with a column sticks out only if its line has no such place to break after the margin, up
   to where the cell starts. A translation's cell sticks out only if it begins its row.
 - So a shown part of one word, unless it's all of that word, is on the same line as its own parts and

@@ -39,6 +39,18 @@ pub spec fn origin(tracks: [Track], tier: Int, cell: Int) -> Piece {
   }
 }
 
+// Returns the coarsest piece that a cell ends with. That's the cell itself, unless it's the last to
+// explain another.
+pub spec fn terminus(tracks: [Track], tier: Int, cell: Int) -> Piece {
+  decreases max(0, tier)
+
+  if group_at(tracks, tier, cell) is some(group) and cell + 1 == group.end {
+    terminus(tracks, tracks[tier].parent, group.to - 1)
+  } else {
+    Piece { tier, cell }
+  }
+}
+
 // Whether a cell is a word, or the last to explain one that ends a word.
 pub spec fn ends_a_word(tracks: [Track], tier: Int, cell: Int) -> Bool {
   decreases max(0, tier)

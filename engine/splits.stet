@@ -1,9 +1,11 @@
 // Finds the boundaries inside a word that all its shown tiers share.
 
-part extent_rules
+part edge_rules
 
-import ./explaining_rules { ends_a_word, has_a_group, is_cell, origin, starts_at_its_origin }
+import ./explaining_rules { ends_a_word, has_a_group, is_cell, origin, terminus }
 import ./layout { Tier }
+import ./ordering_rules { comes_before, is_ordered_as_its_ends, others_keep_their_order }
+import ./placing_rules { count_before }
 import ./reading_rules { is_laid_out }
 import ./splitting_rules as rules
 import ./strip { Strip }
@@ -11,10 +13,6 @@ import ./track { Track, is_sound }
 
 // A boundary, named by the cell that starts there: a word, or a part that isn't its piece's first.
 data Edge { tier: Int, cell: Int }
-
-// The length of the strip that a shown cell explains. Cells with the same `left` but different
-// makers are level only because their widths happen to add up.
-data Extent { left: Int, right: Int, maker: Int }
 
 // Returns, in order, the places inside a word where a shown cell starts and no tier would be cut in
 // the middle of a cell. Cells that cover the whole word don't count, as the word's own doesn't.
@@ -29,125 +27,144 @@ pub fn shared_boundaries(tracks: [Track], shown: [Tier], strip: Strip, word: Int
     result.has(x) == rules.is_shared(tracks, shown, strip, word, x)
   }
 
-  var extents = shown.flat_map(tier => dividing_cells(tracks, strip, tier.index, word))
-  prove are_all_dividing(extents, tracks, shown, strip, word)
-  extents.sort_by_int(extent => extent.left)
-  prove are_all_dividing(extents, tracks, shown, strip, word)
+  starts = starts_between(tracks, shown, strip, strip.word_edge(word), strip.word_edge(word + 1))
   prove every x: Int {
-    (strip.edge(word) < x and is_clear(extents, x))
+    (starts.has(x) and is_clear_nearby(tracks, shown, shown, strip, word, x))
       == rules.is_shared(tracks, shown, strip, word, x)
   } by {
-    clear_is_shared(extents, tracks, shown, strip, word, x)
+    the_nearest_cells_decide(tracks, shown, strip, word, x)
   }
 
-  clear_starts(extents, strip.word_edge(word))
+  starts.filter(x => is_clear(tracks, shown, strip, word, x))
 }
 
-// Returns, in order, the places past `after` where extents of one maker start and none is cut.
-fn clear_starts(extents: [Extent], after: Int) -> List<Int> {
-  proved require after >= 0 and is_sorted(extents)
-  claim every at in 1..result.size { result[at - 1] < result[at] }
-  claim every x: Int { result.has(x) == (after < x and is_clear(extents, x)) }
+// Returns, in order, the places strictly between `left` and `right` where a shown cell starts.
+fn starts_between(
+  tracks: [Track],
+  shown: [Tier],
+  strip: Strip,
+  left: Int,
+  right: Int,
+) -> List<Int> {
+  proved require is_laid_out(strip, tracks) and every tier in shown { tier.index < tracks.size }
+  claim every at, x in result {
+    every earlier in 0..at { result[earlier] < x }
+  }
 
-  spec levels = extents.chunks_by(extent => extent.left)
-  proof levels_rise(extents)
+  claim every x: Int {
+    result.has(x) == (left < x < right and starts_a_cell(tracks, shown, strip, x))
+  }
 
-  var boundaries = List<Int>(), covered_to = 0
-  for at, level in extents.chunks_by(extent => extent.left) {
-    invariant every next in 1..boundaries.size { boundaries[next - 1] < boundaries[next] }
-    invariant every x in boundaries { is_before(x, levels, at) }
+  var starts = List<Int>()
+  for done, tier in shown {
     invariant every x: Int {
-      boundaries.has(x) == (after < x and is_before(x, levels, at) and is_clear(extents, x))
+      starts.has(x) == (left < x < right and starts_a_cell(tracks, shown[..done], strip, x))
     }
 
-    invariant every extent in extents {
-      not is_before(extent.left, levels, at) or extent.right <= covered_to
-    }
-
-    invariant covered_to == 0 or any extent in extents {
-      is_before(extent.left, levels, at) and extent.right == covered_to
-    }
-
-    left = level[0].left
-    prove is_level_at(level, extents, left)
-    prove every extent in extents {
-      is_before(extent.left, levels, at + 1) == (extent.left <= left)
-    }
-
-    is_shared = covered_to <= left and level.all(extent => extent.maker == level[0].maker)
-    prove left <= after or is_shared == is_clear(extents, left)
-    if is_shared and left > after { boundaries.push(left) }
-    spec before = covered_to
-    for done, extent in level {
-      invariant before <= covered_to
-        and every earlier in level[..done] { earlier.right <= covered_to }
-      invariant covered_to == before or any earlier in level { earlier.right == covered_to }
-
-      covered_to = max(covered_to, extent.right)
-    }
+    (from, to) = strip.cells_between(tier.index, left + 1, right)
+    starts.extend(strip.starts[tier.index][from..to])
   }
 
-  boundaries
+  starts.sort_by_int(x => x)
+  starts.dedup()
+  starts
 }
 
-// Returns a tier's cells that explain some of a word but not all of it.
-fn dividing_cells(tracks: [Track], strip: Strip, tier: Int, word: Int) -> List<Extent> {
+// Whether all that divides a word before `x` is known to end by the time that the rest starts. Each
+// tier is in order, so it's enough to compare the cells that are nearest to `x`.
+fn is_clear(tracks: [Track], shown: [Tier], strip: Strip, word: Int, x: Int) -> Bool {
+  proved require is_laid_out(strip, tracks) and is_cell(tracks, 0, word)
+  proved require every tier in shown { tier.index < tracks.size }
+  proved require x < strip.edge(word + 1)
+  claim result == is_clear_nearby(tracks, shown, shown, strip, word, x)
+
+  var openings = List<Edge>()
+  for done, tier in shown {
+    invariant are_openings(openings, tracks, shown[..done], strip, word, x)
+
+    if opening_from(tracks, strip, tier.index, word, x) is some(opening) { openings.push(opening) }
+  }
+
+  for done, tier in shown {
+    invariant is_clear_nearby(tracks, shown[..done], shown, strip, word, x)
+
+    closing = closing_before(tracks, strip, tier.index, word, x) else continue
+    proof edges_stand_for_cells(closing, openings, tracks, tier.index, shown, strip, word, x)
+    if position(strip, closing) > x { return false }
+    if not openings.all(opening => is_in_order(tracks, closing, opening)) { return false }
+  }
+
+  true
+}
+
+// Returns where a tier's first cell from `x` on starts, if that's in the word.
+fn opening_from(tracks: [Track], strip: Strip, tier: Int, word: Int, x: Int) -> Edge? {
   proved require is_laid_out(strip, tracks) and 0 <= tier < tracks.size and is_cell(tracks, 0, word)
-  claim are_dividing(result, tracks, strip, tier, word, tracks[tier].widths.size)
 
-  (word_left, word_right) = (strip.word_edge(word), strip.word_edge(word + 1))
-  (from, to) = strip.cells_between(tier, word_left, word_right)
-  var extents = List<Extent>()
-  prove every cell in 0..from - 1 { not rules.divides(tracks, strip, tier, cell, word) } by {
-    rules.ends_before_the_next(tracks, strip, tier, cell)
+  spec next = first_from(strip, tier, x)
+  claim (result is not none) == starts_by_the_end(tracks, strip, tier, next, word)
+  claim if result is some(edge) { opens(edge, tracks, tier, next) }
+
+  cell = strip.cells_before(tier, x)
+  left = try strip.starts[tier].get(cell)
+  if left < strip.word_edge(word + 1) { left_edge(tracks, tier, cell) } else { none }
+}
+
+// Returns where the last of a tier's cells to start before `x` ends, if it explains some of the
+// word but not all of it. It may be a span that comes in from an earlier word.
+fn closing_before(tracks: [Track], strip: Strip, tier: Int, word: Int, x: Int) -> Edge? {
+  proved require is_laid_out(strip, tracks) and 0 <= tier < tracks.size and is_cell(tracks, 0, word)
+  proved require x < strip.edge(word + 1)
+
+  spec last = first_from(strip, tier, x) - 1
+  claim (result is not none) == (last >= 0 and rules.divides(tracks, strip, tier, last, word))
+  claim if result is some(edge) {
+    closes(edge, tracks, tier, last)
+      and position(strip, edge) == rules.right_of(tracks, strip, tier, last)
   }
 
-  // The cell before those that start in the word may be a span that ends in it.
-  for cell in max(0, from - 1)..to {
-    invariant are_dividing(extents, tracks, strip, tier, word, cell)
+  cell = strip.cells_before(tier, x) - 1
+  left = try strip.starts[tier].get(cell)
+  (word_left, word_right) = (strip.word_edge(word), strip.word_edge(word + 1))
+  closing = right_edge(tracks, tier, cell)
+  right = position(strip, closing)
+  has_start = left < word_left or left_edge(tracks, tier, cell).tier == 0
+  has_end = right > word_right or closing.tier == 0
+  if right > word_left and not (has_start and has_end) { closing } else { none }
+}
 
-    proof rules.has_its_origins_maker(tracks, strip, tier, cell)
-    (opening, closing) = (left_edge(tracks, tier, cell), right_edge(tracks, tier, cell))
-    (left, right) = (strip.starts[tier][cell], position(strip, closing))
-    has_start = left < word_left or opening.tier == 0
-    has_end = right > word_right or closing.tier == 0
-    if right > word_left and not (has_start and has_end) {
-      extents.push(Extent { left, right, maker: maker_of(tracks, strip, opening) })
+// Whether one edge is known to be no later than another. Separate subdivisions of a piece have no
+// order, so until both are in one tier, each moves outward to the edge of its piece.
+fn is_in_order(tracks: [Track], closing: Edge, opening: Edge) -> Bool {
+  proved require is_sound(tracks)
+  proved require is_cell(tracks, closing.tier, closing.cell - 1)
+    and is_cell(tracks, opening.tier, opening.cell)
+  claim result == comes_before(tracks, closing.tier, closing.cell - 1, opening.tier, opening.cell)
+
+  var early = closing, late = opening
+  while early.tier != late.tier {
+    invariant is_cell(tracks, early.tier, early.cell - 1) and is_cell(tracks, late.tier, late.cell)
+    invariant comes_before(tracks, early.tier, early.cell - 1, late.tier, late.cell)
+      == comes_before(tracks, closing.tier, closing.cell - 1, opening.tier, opening.cell)
+    decreases early.tier + late.tier
+
+    proof has_a_group(tracks, early.tier, early.cell - 1)
+    proof has_a_group(tracks, late.tier, late.cell)
+    if early.tier > late.tier {
+      track = tracks[early.tier]
+      early = Edge { tier: track.parent, cell: track.group_of(early.cell - 1).to }
+    } else {
+      track = tracks[late.tier]
+      late = Edge { tier: track.parent, cell: track.group_of(late.cell).from }
     }
   }
 
-  extents
-}
-
-// Returns the coarsest tier that has a boundary at an edge. That's the edge's own tier, unless the
-// parts before it are hidden and empty, so that it falls where their piece starts.
-fn maker_of(tracks: [Track], strip: Strip, start: Edge) -> Int {
-  proved require is_laid_out(strip, tracks) and is_cell(tracks, start.tier, start.cell)
-  claim result == rules.maker(tracks, strip, start.tier, start.cell)
-
-  var edge = start
-  while edge.tier > 0 {
-    invariant rules.maker(tracks, strip, edge.tier, edge.cell)
-      == rules.maker(tracks, strip, start.tier, start.cell)
-
-    proof has_a_group(tracks, edge.tier, edge.cell)
-    track = tracks[edge.tier]
-    piece = track.group_of(edge.cell).from
-    outer = left_edge(tracks, track.parent, piece)
-    proof starts_at_its_origin(tracks, strip, track.parent, piece)
-    proof rules.has_its_origins_maker(tracks, strip, track.parent, piece)
-    if position(strip, outer) < position(strip, edge) { break }
-    edge = outer
-  }
-
-  edge.tier
+  early.cell <= late.cell
 }
 
 fn left_edge(tracks: [Track], tier: Int, cell: Int) -> Edge {
   proved require is_sound(tracks) and is_cell(tracks, tier, cell)
-  claim result.tier == origin(tracks, tier, cell).tier
-    and result.cell == origin(tracks, tier, cell).cell
-  claim is_cell(tracks, result.tier, result.cell)
+  claim opens(result, tracks, tier, cell)
 
   var edge = Edge { tier, cell }
   while edge.tier > 0 {
@@ -166,7 +183,7 @@ fn left_edge(tracks: [Track], tier: Int, cell: Int) -> Edge {
 // A group's last cell ends where its last piece does, and any other where the next cell starts.
 fn right_edge(tracks: [Track], tier: Int, cell: Int) -> Edge {
   proved require is_sound(tracks) and is_cell(tracks, tier, cell)
-  claim (result.tier == 0) == ends_a_word(tracks, tier, cell)
+  claim closes(result, tracks, tier, cell) and (result.tier == 0) == ends_a_word(tracks, tier, cell)
   claim every strip: Strip {
     rules.right_of(tracks, strip, tier, cell)
       == if result.tier == 0 {
@@ -178,6 +195,7 @@ fn right_edge(tracks: [Track], tier: Int, cell: Int) -> Edge {
 
   var edge = Edge { tier, cell: cell + 1 }
   while edge.tier > 0 {
+    invariant terminus(tracks, edge.tier, edge.cell - 1) == terminus(tracks, tier, cell)
     invariant ends_a_word(tracks, edge.tier, edge.cell - 1) == ends_a_word(tracks, tier, cell)
     invariant every strip: Strip {
       rules.right_of(tracks, strip, edge.tier, edge.cell - 1)

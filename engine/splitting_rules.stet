@@ -4,6 +4,7 @@ import ./explaining_rules {
   ends_a_word, group_at, is_cell, origin, sits_in_its_group, starts_at_its_origin,
 }
 import ./layout { Tier }
+import ./ordering_rules { comes_before }
 import ./reading_rules { is_laid_out }
 import ./strip { Strip }
 import ./track { Track }
@@ -29,21 +30,6 @@ pub spec fn is_shared(tracks: [Track], tiers: [Tier], strip: Strip, word: Int, x
           })
       }
     }
-}
-
-// Whether one cell is known to end by the time that another starts. It goes by what they explain in
-// the finest tier that both descend from, so no width can affect it.
-pub spec fn comes_before(tracks: [Track], tier: Int, cell: Int, other: Int, later: Int) -> Bool {
-  decreases max(0, tier) + max(0, other)
-
-  if tier == other { return cell < later }
-  if tier > other {
-    group = group_at(tracks, tier, cell) else return false
-    comes_before(tracks, tracks[tier].parent, group.to - 1, other, later)
-  } else {
-    group = group_at(tracks, other, later) else return false
-    comes_before(tracks, tier, cell, tracks[other].parent, group.from)
-  }
 }
 
 pub spec fn count_of(tracks: [Track], tier: Tier) -> Int {
@@ -76,30 +62,6 @@ pub spec fn divides(tracks: [Track], strip: Strip, tier: Int, cell: Int, word: I
   left_of(strip, tier, cell) < strip.edge(word + 1)
     and right_of(tracks, strip, tier, cell) > strip.edge(word)
     and not covers_word(tracks, strip, tier, cell, word)
-}
-
-// Returns the tier whose boundary a cell starts at. A cell that's level with its first piece starts
-// at that piece's boundary.
-pub spec fn maker(tracks: [Track], strip: Strip, tier: Int, cell: Int) -> Int {
-  decreases max(0, tier)
-
-  group = group_at(tracks, tier, cell) else return tier
-  parent = tracks[tier].parent
-  if left_of(strip, parent, group.from) < left_of(strip, tier, cell) { return tier }
-  maker(tracks, strip, parent, group.from)
-}
-
-pub proof fn has_its_origins_maker(tracks: [Track], strip: Strip, tier: Int, cell: Int) {
-  require is_laid_out(strip, tracks), is_cell(tracks, tier, cell)
-
-  spec piece = origin(tracks, tier, cell)
-  claim maker(tracks, strip, tier, cell) == maker(tracks, strip, piece.tier, piece.cell)
-
-  decreases tier
-
-  if group_at(tracks, tier, cell) is some(group) {
-    has_its_origins_maker(tracks, strip, tracks[tier].parent, group.from)
-  }
 }
 
 // What a cell explains holds its column, and ends before any later cell of its tier starts.

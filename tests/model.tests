@@ -16,20 +16,40 @@ fn shared_in_chain(all: [Column], word: Column) -> List<Column> {
   })
 }
 
-// Does the same in any stack. The places of separate subdivisions aren't in order, so this goes by
-// x. But two boundaries that are only level aren't the same.
-fn shared_in_tangle(all: [Column], word: Column, xs: Map<Int, Int>) -> List<Column> {
+// Does the same in any stack. The stack isn't told where the parts of separate subdivisions lie, so
+// this goes only by an order that it can know.
+fn shared_in_tangle(
+  sample: Sample,
+  all: [Column],
+  word: Column,
+  xs: Map<Int, Int>,
+) -> List<Column> {
   end = xs[word.cell.end]
   dividing = all.filter(other => {
     has_start = other.x < word.x or other.cell.start == word.cell.start
     has_end = xs[other.cell.end] > end or other.cell.end == word.cell.end
-    not (has_start and has_end)
+    xs[other.cell.end] > word.x and not (has_start and has_end)
   })
 
   starting_in(all, word.x, end).filter(first => {
-    not dividing.any(other => other.x < first.x < xs[other.cell.end])
-      and all.all(other => other.x != first.x or other.anchor == first.anchor)
+    rest = starting_in(all, first.x, end)
+    dividing.all(other => other.x >= first.x or rest.all(later => is_before(sample, other, later)))
   })
+}
+
+// Whether, in some tier that both descend from, all that one explains is before all that the other
+// does.
+fn is_before(sample: Sample, one: Column, other: Column) -> Bool {
+  others = lineage(sample, other.tier)
+  lineage(sample, one.tier).any(tier => {
+    others.has(tier)
+      and sample.places_in(tier, one.tier, one.cell).1
+        <= sample.places_in(tier, other.tier, other.cell).0
+  })
+}
+
+fn lineage(sample: Sample, tier: Tier) -> List<Tier> {
+  if tier == words { [words] } else { lineage(sample, sample.tiers[tier.index].parent) + [tier] }
 }
 
 fn starting_in(all: [Column], left: Int, right: Int) -> List<Column> {
@@ -73,11 +93,11 @@ fn passages_of(sample: Sample, shown: [Tier], xs: Map<Int, Int>) -> List<ModelPa
 }
 
 fn pieces_of(
+  sample: Sample,
   unwrapped: Unwrapped,
   all: [Column],
   passages: [ModelPassage],
   width: Int,
-  shape: Shape,
 ) -> List<Piece> {
   var pieces = List<Piece>()
   for word in unwrapped.columns.filter(column => column.tier == words) {
@@ -92,10 +112,10 @@ fn pieces_of(
     pieces.push(Piece { x: word.x, reach })
     if reach - word.x <= width { continue }
 
-    shared = if shape == :chain {
+    shared = if sample.shape == :chain {
       shared_in_chain(all, word)
     } else {
-      shared_in_tangle(all, word, unwrapped.xs)
+      shared_in_tangle(sample, all, word, unwrapped.xs)
     }
 
     // A word stays with the first part that's level with it, even if empty hidden ones come before.
@@ -142,7 +162,7 @@ fn model(sample: Sample, shown: [Tier], width: Int) -> Spots {
   unwrapped = Unwrapped(sample, shown)
   all = unwrapped.columns.filter(column => shown.has(column.tier))
   var passages = passages_of(sample, shown, unwrapped.xs)
-  var pieces = pieces_of(unwrapped, all, passages, width, sample.shape)
+  var pieces = pieces_of(sample, unwrapped, all, passages, width)
   var spots = Spots(), line = 0
   while pieces.first() is some(first) {
     end = line_end(pieces, passages, width)
@@ -205,10 +225,11 @@ test "lines break just where the model's do" (seed: u64) {
 }
 
 // No two pieces fit in a width of 0, so every boundary that's shared begins a line.
-test "a knot is split just where the model's is" (seed: u64) {
+test "a knot or a fork is split just where the model's is" (seed: u64) {
   var rng = random.new(seed)
+  shape = each(Shape.knot, Shape.fork)
   for _ in 0..20 {
-    sample = Sample(edit rng, :knot)
+    sample = Sample(edit rng, shape)
     for _ in 0..3 {
       shown = most_of(edit rng, sample.aligned())
       expect spots_in(sample.stack.wrap_showing(shown, 0)) == model(sample, shown, 0)

@@ -139,15 +139,15 @@ test "parts still wrap beneath a word whose own cell sticks out" {
   expect page.draw_showing([parts], 7) == "aaa bbb\n\nccc ddd"
 }
 
-test "a note on a hidden part only holds another subdivision together as far as it reaches" {
+test "a note on a hidden part holds another subdivision together, however narrow it is" {
   var page = Page("abc")
   _ = page.subdivide(words, "aaa bbb ccc")
   hidden = page.subdivide(words, "x y")
   short = page.span(hidden, [(0, 1, "NEG")])
-  expect page.draw_showing([parts, short], 3) == "aaa\nNEG\n\nbbb\n\nccc"
+  expect page.draw_showing([parts, short], 3) == "aaa bbb ccc\nNEG"
 
   long = page.span(hidden, [(0, 1, "NEGA")])
-  expect page.draw_showing([parts, long], 3) == "aaa bbb\nNEGA\n\nccc"
+  expect page.draw_showing([parts, long], 3) == "aaa bbb ccc\nNEGA"
 }
 
 // Nothing says where the morphemes fall among the letters, so any split might be inside a token.
@@ -162,4 +162,12 @@ test "tokens that leave a word's last letter out still share no boundary with it
     NEGATIVE.PREFIX read ABILITY STOP
     unread able
     """
+}
+
+test "morphemes that span the same letters as the tokens do share their boundaries" {
+  var page = Page("unreadable.")
+  letters = page.subdivide(words, "u n r e a d a b l e .", gap: 0)
+  morphemes = page.span(letters, [(0, 2, "un"), (2, 6, "read"), (6, 10, "able"), (10, 11, ".")])
+  tokens = page.span(letters, [(0, 6, "unread"), (6, 10, "able")])
+  expect page.draw_showing([morphemes, tokens], 4) == "un read\nunread\n\nable\nable\n\n."
 }

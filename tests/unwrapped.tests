@@ -4,9 +4,8 @@ import interlinear { Tier }
 import random
 import ./samples { Sample, SampleCell, Shape, most_of, word_size }
 
-// A cell's column, which may be hidden. `size` includes the gap after it. `anchor` is the place
-// that it starts at for a reader, which is its piece's start if there's no room between the two.
-pub data Column { tier: Tier, index: Size, x: Int, size: Int, anchor: Int, cell: SampleCell }
+// A cell's column, which may be hidden. `size` includes the gap after it.
+pub data Column { tier: Tier, index: Size, x: Int, size: Int, cell: SampleCell }
 
 // `columns` has those of hidden tiers too, and `xs` has the x of each place where one starts or
 // ends.
@@ -30,8 +29,7 @@ pub fn Unwrapped.new(sample: Sample, shown: [Tier]) -> Unwrapped {
         x += earlier.size
       }
 
-      anchor = if piece is some(outer) and outer.x == x { outer.anchor } else { cell.start }
-      columns.push(Column { tier, index, x, size: sizes[tier.index][index], anchor, cell })
+      columns.push(Column { tier, index, x, size: sizes[tier.index][index], cell })
       xs[cell.start] = x
     }
   }
