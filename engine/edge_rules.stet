@@ -29,7 +29,7 @@ spec fn first_from(strip: Strip, tier: Int, x: Int) -> Int {
   count_before(starts, x)
 }
 
-spec fn starts_by_the_end(tracks: [Track], strip: Strip, tier: Int, cell: Int, word: Int) -> Bool {
+spec fn starts_within(tracks: [Track], strip: Strip, tier: Int, cell: Int, word: Int) -> Bool {
   is_cell(tracks, tier, cell) and rules.left_of(strip, tier, cell) < strip.edge(word + 1)
 }
 
@@ -45,32 +45,23 @@ spec fn are_openings(
   (every edge in edges {
     any tier in tiers {
       next = first_from(strip, tier.index, x)
-      starts_by_the_end(tracks, strip, tier.index, next, word)
-        and opens(edge, tracks, tier.index, next)
+      starts_within(tracks, strip, tier.index, next, word) and opens(edge, tracks, tier.index, next)
     }
   })
     and every tier in tiers {
       next = first_from(strip, tier.index, x)
-      not starts_by_the_end(tracks, strip, tier.index, next, word)
+      not starts_within(tracks, strip, tier.index, next, word)
         or any edge in edges { opens(edge, tracks, tier.index, next) }
     }
 }
 
-// What `is_shared` asks of every cell holds of those nearest to `x`, in `tiers` on its left and in
-// `others` on its right.
-spec fn is_clear_nearby(
-  tracks: [Track],
-  tiers: [Tier],
-  others: [Tier],
-  strip: Strip,
-  word: Int,
-  x: Int,
-) -> Bool {
+// What `is_shared` asks of every cell holds of each tier's nearest, on either side of `x`.
+spec fn is_clear_nearby(tracks: [Track], tiers: [Tier], strip: Strip, word: Int, x: Int) -> Bool {
   every tier in tiers {
     cell = first_from(strip, tier.index, x) - 1
     not (cell >= 0 and rules.divides(tracks, strip, tier.index, cell, word))
       or (rules.right_of(tracks, strip, tier.index, cell) <= x
-        and precedes_the_next(tracks, tier.index, cell, others, strip, word, x))
+        and precedes_the_next(tracks, tier.index, cell, tiers, strip, word, x))
   }
 }
 
@@ -85,7 +76,7 @@ spec fn precedes_the_next(
 ) -> Bool {
   every other in others {
     next = first_from(strip, other.index, x)
-    not starts_by_the_end(tracks, strip, other.index, next, word)
+    not starts_within(tracks, strip, other.index, next, word)
       or comes_before(tracks, tier, cell, other.index, next)
   }
 }
@@ -130,7 +121,7 @@ proof fn the_nearest_cells_decide(tracks: [Track], tiers: [Tier], strip: Strip, 
   claim rules.is_shared(tracks, tiers, strip, word, x)
     == (strip.edge(word) < x < strip.edge(word + 1)
       and starts_a_cell(tracks, tiers, strip, x)
-      and is_clear_nearby(tracks, tiers, tiers, strip, word, x))
+      and is_clear_nearby(tracks, tiers, strip, word, x))
 
   prove every tier in tiers {
     next = first_from(strip, tier.index, x)
@@ -141,7 +132,7 @@ proof fn the_nearest_cells_decide(tracks: [Track], tiers: [Tier], strip: Strip, 
     cells_fall_either_side(tracks, strip, tier.index, x)
   }
 
-  if x < strip.edge(word + 1) and is_clear_nearby(tracks, tiers, tiers, strip, word, x) {
+  if x < strip.edge(word + 1) and is_clear_nearby(tracks, tiers, strip, word, x) {
     prove every tier in tiers {
       every cell in 0..first_from(strip, tier.index, x) {
         not rules.divides(tracks, strip, tier.index, cell, word)

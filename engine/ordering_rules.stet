@@ -37,7 +37,6 @@ pub proof fn others_keep_their_order(
   decreases tier + other
 
   groups_rise(tracks, tier, earlier, cell)
-  groups_rise(tracks, other, next, later)
   if tier > other
       and group_at(tracks, tier, earlier) is some(low)
       and group_at(tracks, tier, cell) is some(high) {
@@ -70,8 +69,6 @@ pub proof fn is_ordered_as_its_ends(tracks: [Track], tier: Int, cell: Int, other
 
   decreases tier + other
 
-  has_a_group(tracks, tier, cell)
-  has_a_group(tracks, other, later)
   if group_at(tracks, tier, cell) is some(group) and cell + 1 == group.end {
     ends_with_its_piece(tracks, tier, cell, other, later)
     is_ordered_as_its_ends(tracks, tracks[tier].parent, group.to - 1, other, later)
@@ -90,7 +87,6 @@ proof fn ends_with_its_piece(tracks: [Track], tier: Int, cell: Int, other: Int, 
 
   decreases other
 
-  has_a_group(tracks, other, later)
   if tier == other {
     groups_rise(tracks, tier, min(cell, later), max(cell, later))
   } else if tier < other and group_at(tracks, other, later) is some(group) {
@@ -107,7 +103,6 @@ proof fn starts_with_its_piece(tracks: [Track], tier: Int, cell: Int, other: Int
 
   decreases tier
 
-  has_a_group(tracks, tier, cell)
   if tier == other {
     groups_rise(tracks, tier, min(cell, later), max(cell, later))
   } else if tier > other and group_at(tracks, tier, cell) is some(group) {
@@ -127,9 +122,4 @@ proof fn groups_rise(tracks: [Track], tier: Int, cell: Int, later: Int) {
 
   has_a_group(tracks, tier, cell)
   has_a_group(tracks, tier, later)
-  if tier > 0 {
-    prove every at, group in tracks[tier].groups {
-      every earlier in 0..at { tracks[tier].groups[earlier].to <= group.from }
-    }
-  }
 }

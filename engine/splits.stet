@@ -29,7 +29,7 @@ pub fn shared_boundaries(tracks: [Track], shown: [Tier], strip: Strip, word: Int
 
   starts = starts_between(tracks, shown, strip, strip.word_edge(word), strip.word_edge(word + 1))
   prove every x: Int {
-    (starts.has(x) and is_clear_nearby(tracks, shown, shown, strip, word, x))
+    (starts.has(x) and is_clear_nearby(tracks, shown, strip, word, x))
       == rules.is_shared(tracks, shown, strip, word, x)
   } by {
     the_nearest_cells_decide(tracks, shown, strip, word, x)
@@ -76,18 +76,14 @@ fn is_clear(tracks: [Track], shown: [Tier], strip: Strip, word: Int, x: Int) -> 
   proved require is_laid_out(strip, tracks) and is_cell(tracks, 0, word)
   proved require every tier in shown { tier.index < tracks.size }
   proved require x < strip.edge(word + 1)
-  claim result == is_clear_nearby(tracks, shown, shown, strip, word, x)
+  claim result == is_clear_nearby(tracks, shown, strip, word, x)
 
   var openings = List<Edge>()
-  for done, tier in shown {
-    invariant are_openings(openings, tracks, shown[..done], strip, word, x)
-
+  for tier in shown {
     if opening_from(tracks, strip, tier.index, word, x) is some(opening) { openings.push(opening) }
   }
 
-  for done, tier in shown {
-    invariant is_clear_nearby(tracks, shown[..done], shown, strip, word, x)
-
+  for tier in shown {
     closing = closing_before(tracks, strip, tier.index, word, x) else continue
     proof edges_stand_for_cells(closing, openings, tracks, tier.index, shown, strip, word, x)
     if position(strip, closing) > x { return false }
@@ -102,7 +98,7 @@ fn opening_from(tracks: [Track], strip: Strip, tier: Int, word: Int, x: Int) -> 
   proved require is_laid_out(strip, tracks) and 0 <= tier < tracks.size and is_cell(tracks, 0, word)
 
   spec next = first_from(strip, tier, x)
-  claim (result is not none) == starts_by_the_end(tracks, strip, tier, next, word)
+  claim (result is not none) == starts_within(tracks, strip, tier, next, word)
   claim if result is some(edge) { opens(edge, tracks, tier, next) }
 
   cell = strip.cells_before(tier, x)
@@ -149,7 +145,6 @@ fn is_in_order(tracks: [Track], closing: Edge, opening: Edge) -> Bool {
     decreases early.tier + late.tier
 
     proof has_a_group(tracks, early.tier, early.cell - 1)
-    proof has_a_group(tracks, late.tier, late.cell)
     if early.tier > late.tier {
       track = tracks[early.tier]
       early = Edge { tier: track.parent, cell: track.group_of(early.cell - 1).to }
