@@ -107,8 +107,9 @@ For every stack, width and choice of tiers:
 - A line begins and ends between words, or inside an oversized word at a boundary that its shown
   tiers share. A word is oversized if a shown cell that starts in it, or the first cell of a passage
   that starts at it, would stick out of a line that the word began.
-- Where a word is split, the way that the tiers line up says that each shown cell before the split
-  ends before each of the word's later ones starts. Cells that cover the whole word don't count.
+- A word is split only where the way that you lined the tiers up shows that each of its cells before
+  the split ends by the time that each one after it starts. Hidden cells, translations and cells
+  that cover the whole word don't count.
 - A cell with a column sticks out only if its line has no such place to break after the margin, up
   to where the cell starts. A translation's cell sticks out only if it begins its row.
 - So a shown part of one word, unless it's all of that word, is on the same line as its own parts and
