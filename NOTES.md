@@ -1,5 +1,12 @@
 # Notes
 
+## Open questions
+- **Should a translation keep the words' gap before the next word?** It keeps only its own. So with
+  a gap of 0, as for Chinese, two passages can touch. Keeping the larger would end more lines early.
+- **Should gaps add up across a tier with a smaller one?** Over letters with no gap, a word's last
+  token is followed by the tokens' gap and then the words' too. Taking just the larger would fit
+  more on a line.
+
 ## Rules that must always hold
 1. Every cell starts level with the first piece that it explains, on the same line.
 2. Each tier reads in its original order, and no cell is lost or repeated.
@@ -24,7 +31,8 @@
   wide span may widen a column even though other tiers had made enough room in the next one.
 - Room that's left over after a piece's last part belongs to the piece's column, not to the part's.
 - The last cell that explains a piece is followed by its own tier's gap or the piece's, whichever is
-  larger. So words keep their gap in every tier.
+  larger. That's worked out a tier at a time, so words keep at least their gap in every tier with
+  columns. A translation keeps only its own gap.
 - Hidden words keep their gaps, even at the start of a line, and a line with nothing shown on it is
   left out.
 - A part is never split by a finer tier while it's shown, unless it's the whole word.

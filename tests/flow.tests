@@ -80,3 +80,9 @@ test "bad passages are refused, and so is lining a tier up with a translation" {
   expect stack.annotate(translation, [1]) fails :flowing_parent(translation)
   expect stack.span(translation, []) fails :flowing_parent(translation)
 }
+
+test "a translation keeps its own gap before the next word, and not the words'" {
+  var page = Page("aaa bbb", gap: 3)
+  _ = page.flow([(0, 1, "xx yy"), (1, 2, "zz")])
+  expect page.draw(40) == "aaa   bbb\nxx yy zz"
+}

@@ -41,6 +41,13 @@ test "two tokenizers line up by a hidden tier of letters" {
   expect page.draw_showing([one, other], 40) == "un read  able\nunr  ead able"
 }
 
+test "over letters with no gap, a token's gap and its word's add up" {
+  var page = Page("ab cd")
+  letters = page.subdivide(words, "a b | c d", gap: 0)
+  tokens = page.span(letters, [(0, 2, "ab"), (2, 4, "cd")])
+  expect page.draw_showing([words, tokens], 40) == "ab  cd\nab  cd"
+}
+
 test "a line with nothing shown on it is left out" {
   var page = Page("a b c d e f")
   notes = page.span(words, [(0, 1, "x"), (5, 6, "y")])
