@@ -1,19 +1,18 @@
 # Notes
 
 ## Open questions
-- **Should a translation keep the words' gap before the next word?** It keeps only its own. So with
-  a gap of 0, as for Chinese, two passages can touch. Keeping the larger would end more lines early.
-- **Should gaps add up across a tier with a smaller one?** Over letters with no gap, a word's last
-  token is followed by the tokens' gap and then the words' too. Taking just the larger would fit
-  more on a line.
+- **Should a tie hold where a line both runs out of room and has a translation that outlasts its
+  words?** The line ends there, as it does for the translation alone. Moving the tie down would
+  sometimes give the translation room to finish, and keep the tie whole.
 
 ## Rules that must always hold
 1. Every cell starts level with the first piece that it explains, on the same line.
 2. Each tier reads in its original order, and no cell is lost or repeated.
 3. No cell runs into its neighbor.
 4. Hiding a tier never makes any column wider.
-5. A word is split only if it's too wide for a line of its own, and only at a boundary that its
-   tiers share. That's one that every shown tier that divides the word has.
+5. A word that fits where it falls stays whole. It's split only if it's too wide for the line that
+   it begins, and only at a boundary that its tiers share. That's one that every shown tier that
+   divides the word has.
 6. Nothing sticks out past the width if a permitted break would have prevented it.
 7. A tier with nothing on a line takes no room there.
 8. In any line, no cell of a translation is above or below a word that its passage doesn't
@@ -23,6 +22,10 @@
 10. A translation flows beneath each line, and doesn't wait for the end of its sentence.
 11. A split word's own cell, and any other that covers the whole word, stays with its first part.
 12. What can't fit sticks out, and the layout's width says so.
+13. A paragraph's first word always begins a line, and no cell lies left of its line's indent.
+14. Tied words that would fit on a line that they began are parted only for a paragraph or a
+    translation.
+15. Paragraphs and ties change no column's width.
 
 ## Other rules that a user would notice
 - A shown cell takes at least one unit with its gap, so two empty cells never start at the same x.
@@ -32,7 +35,11 @@
 - Room that's left over after a piece's last part belongs to the piece's column, not to the part's.
 - The last cell that explains a piece is followed by its own tier's gap or the piece's, whichever is
   larger. That's worked out a tier at a time, so words keep at least their gap in every tier with
-  columns. A translation keeps only its own gap.
+  columns.
+- Gaps add up across a tier with a smaller one. Over letters with no gap, a word's last token is
+  followed by the tokens' gap and then the words' too.
+- A translation keeps only its own gap before the next word. So with a gap of 0, as for Chinese, two
+  passages can touch.
 - Hidden words keep their gaps, even at the start of a line, and a line with nothing shown on it is
   left out.
 - A part is never split by a finer tier while it's shown, unless it's the whole word.
@@ -42,3 +49,10 @@
   up with it.
 - If passages of several shown translations would each end a line early, it ends before the latest
   of their first words. The new line is filled by the usual rules.
+- A paragraph's first line is the first that shows anything. Until there's been one, its hidden
+  words are wrapped at the first indent, and that's also the indent that a tie has to fit at.
+- A paragraph that shows nothing takes no room, but still ends the line before it and cuts a tie.
+- A word whose passage's first cell doesn't fit has run out of room, so its tie moves down with it.
+  The passage's other cells aren't measured, so they may still part a tie that has moved down.
+- A paragraph whose first word isn't there is a `bad_range`, and one that isn't after the previous
+  paragraph is `out_of_order`.
