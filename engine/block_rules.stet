@@ -2,34 +2,37 @@
 
 part of blocks
 
-// Each block of the first `count` words is unbreakable.
-pub spec fn are_unbreakable(
+// There's a block for each word, which reaches just as far as its cells and its passages' first do.
+pub spec fn are_words(blocks: [Block], tracks: [Track], shown: [Tier], strip: Strip) -> Bool {
+  opaque
+
+  start_at(blocks, strip.starts[0])
+    and measure_words(blocks, tracks, shown, strip)
+    and every tier in shown {
+      not tracks[tier.index].flows or every passage in tracks[tier.index].groups {
+        holds_first_cell(blocks[passage.from], tracks[tier.index], passage)
+      }
+    }
+}
+
+// The blocks hold their cells, and begin at just the places inside a word where a line may break.
+pub spec fn are_parts(
   blocks: [Block],
   tracks: [Track],
   shown: [Tier],
   strip: Strip,
-  width: Int,
-  count: Int,
-) -> Bool {
-  every at, block in blocks {
-    is_unbreakable(block, start_of(blocks, at + 1, strip.edge(count)), tracks, shown, strip, width)
-  }
-}
-
-// A line may break before the block and nowhere inside it, and its cells all end by its reach.
-pub spec fn is_unbreakable(
-  block: Block,
-  next: Int,
-  tracks: [Track],
-  shown: [Tier],
-  strip: Strip,
-  width: Int,
+  word: Int,
 ) -> Bool {
   opaque
 
-  may_break(tracks, shown, strip, width, block.start)
-    and is_unbroken(tracks, shown, strip, width, block.start, next - 1)
-    and ends_by(tracks, with_columns(tracks, shown), strip, block.start, next, block.reach)
+  (left, right) = (strip.edge(word), strip.edge(word + 1))
+  (every at, block in blocks {
+    left < block.start < right and every earlier in 0..at { blocks[earlier].start < block.start }
+  })
+    and hold_their_cells(blocks, right, tracks, with_columns(tracks, shown), strip)
+    and every x in left + 1..right {
+      may_break(tracks, shown, strip, x) == any block in blocks { block.start == x }
+    }
 }
 
 // No cell of `tiers` goes past its block's reach.
@@ -66,41 +69,10 @@ spec fn measure_words(blocks: [Block], tracks: [Track], shown: [Tier], strip: St
 }
 
 // Inside a word, a line may break only if that word allows it.
-proof fn breaks_in_a_word(tracks: [Track], shown: [Tier], strip: Strip, width: Int, word: Int) {
+proof fn breaks_in_a_word(tracks: [Track], shown: [Tier], strip: Strip, word: Int) {
   require is_ready(strip, tracks, shown), 0 <= word < strip.starts[0].size
-  claim may_break(tracks, shown, strip, width, strip.edge(word))
   claim every x in strip.edge(word) + 1..strip.edge(word + 1) {
-    may_break(tracks, shown, strip, width, x)
-      == (is_oversized(tracks, shown, strip, width, word)
-        and is_shared(tracks, with_columns(tracks, shown), strip, word, x))
-  }
-}
-
-// A word's blocks are unbreakable, if they begin at just the places where it may be split.
-proof fn a_word_is_divided(
-  own: [Block],
-  tracks: [Track],
-  shown: [Tier],
-  strip: Strip,
-  width: Int,
-  word: Int,
-) {
-  spec (left, right) = (strip.edge(word), strip.edge(word + 1))
-
-  require is_ready(strip, tracks, shown), 0 <= word < strip.starts[0].size
-  require own.size > 0, own[0].start == left
-  require every at, block in own { left <= block.start < start_of(own, at + 1, right) <= right }
-  require hold_their_cells(own, right, tracks, with_columns(tracks, shown), strip)
-  require every x in left + 1..right {
-    (any block in own { block.start == x })
-      == (is_oversized(tracks, shown, strip, width, word)
-        and is_shared(tracks, with_columns(tracks, shown), strip, word, x))
-  }
-
-  claim are_unbreakable(own, tracks, shown, strip, width, word + 1)
-
-  breaks_in_a_word(tracks, shown, strip, width, word)
-  prove every at, block in own {
-    every earlier in 0..at { own[earlier].start < block.start }
+    may_break(tracks, shown, strip, x)
+      == is_shared(tracks, with_columns(tracks, shown), strip, word, x)
   }
 }

@@ -12,94 +12,54 @@ import ./splitting_rules { is_shared }
 import ./strip { Strip }
 import ./track { Group, Length, Track }
 
-// A length of the strip that's never cut. It runs from `start` to the next block. `reach` is the
-// farthest right edge of the cells that start in it.
+// A word, or a part of one. It runs from `start` to the next block. `reach` is the farthest right
+// edge of the cells that start in it.
 pub data Block { start: Int, reach: Int }
 
-// Returns the strip's blocks in order. Each is a word, or some parts of one that's too wide.
-pub fn find_blocks(tracks: [Track], shown: [Tier], strip: Strip, width: Length) -> List<Block> {
+// Returns a block for each word.
+pub fn whole_words(tracks: [Track], shown: [Tier], strip: Strip) -> List<Block> {
   proved require is_ready(strip, tracks, shown)
-  claim covers(result, tracks, shown, strip, strip.starts[0].size)
-  claim are_unbreakable(result, tracks, shown, strip, width, strip.starts[0].size)
+  claim are_words(result, tracks, shown, strip)
 
   aligned = shown.filter(tier => not tracks[tier.index].flows)
   prove aligned == with_columns(tracks, shown)
-  var whole_words = measured(tracks, aligned, strip, strip.starts[0], strip.end)
+  var words = measured(tracks, aligned, strip, strip.starts[0], strip.end)
   for done, tier in shown {
-    invariant measure_words(whole_words, tracks, shown, strip)
+    invariant measure_words(words, tracks, shown, strip)
 
     track = tracks[tier.index]
     if not track.flows { continue }
 
     // Only a passage's first cell has to be on the same line as its first word.
     for passage in track.groups {
-      invariant measure_words(whole_words, tracks, shown, strip)
+      invariant measure_words(words, tracks, shown, strip)
       invariant every other in shown[..done] {
         not tracks[other.index].flows or every earlier in tracks[other.index].groups {
-          holds_first_cell(whole_words[earlier.from], tracks[other.index], earlier)
+          holds_first_cell(words[earlier.from], tracks[other.index], earlier)
         }
       }
 
-      edit whole = whole_words[passage.from]
+      edit whole = words[passage.from]
       whole.reach = max(whole.reach, whole.start + track.widths[passage.first])
     }
   }
 
-  var blocks = List<Block>()
-  for word, whole in whole_words {
-    invariant covers(blocks, tracks, shown, strip, word)
-
-    prove (whole.reach - whole.start > width) == is_oversized(tracks, shown, strip, width, word)
-    spec before = blocks
-
-    // A split word's first block keeps the reach of the whole word, and so begins a line.
-    blocks.push(whole)
-    if whole.reach - whole.start > width {
-      boundaries = shared_boundaries(tracks, aligned, strip, word)
-      blocks.append(measured(tracks, aligned, strip, boundaries, strip.word_edge(word + 1)))
-    }
-
-    proof a_word_is_divided(blocks[before.size..], tracks, shown, strip, width, word)
-  }
-
-  blocks
+  words
 }
 
-// The blocks run in order over the first `count` words, and each of those words begins one.
-pub spec fn covers(
-  blocks: [Block],
-  tracks: [Track],
-  shown: [Tier],
-  strip: Strip,
-  count: Int,
-) -> Bool {
-  start_of(blocks, 0, strip.edge(count)) == strip.edge(0) and every at, block in blocks {
-    next = start_of(blocks, at + 1, strip.edge(count))
-    is_whole(block, next, tracks, shown, strip)
-  }
+// Splits a word at the boundaries that its tiers share, and returns the block that each one begins.
+pub fn later_parts(tracks: [Track], shown: [Tier], strip: Strip, word: Int) -> List<Block> {
+  proved require is_ready(strip, tracks, shown) and 0 <= word < strip.starts[0].size
+  claim are_parts(result, tracks, shown, strip, word)
+
+  aligned = shown.filter(tier => not tracks[tier.index].flows)
+  prove aligned == with_columns(tracks, shown)
+  proof breaks_in_a_word(tracks, shown, strip, word)
+  boundaries = shared_boundaries(tracks, aligned, strip, word)
+  measured(tracks, aligned, strip, boundaries, strip.word_edge(word + 1))
 }
 
 pub spec fn start_of(blocks: [Block], at: Int, end: Int) -> Int { blocks.get(at)?.start else end }
-
-// No word starts inside the block, and it reaches past the first cell of any passage that it
-// begins.
-pub spec fn is_whole(
-  block: Block,
-  next: Int,
-  tracks: [Track],
-  shown: [Tier],
-  strip: Strip,
-) -> Bool {
-  0 <= block.start < next <= strip.end
-    and block.start <= block.reach
-    and (every x in strip.starts[0] { not (block.start < x < next) })
-    and every tier in shown {
-      track = tracks[tier.index]
-      not track.flows or every passage in track.groups {
-        strip.edge(passage.from) != block.start or holds_first_cell(block, track, passage)
-      }
-    }
-}
 
 spec fn holds_first_cell(block: Block, track: Track, passage: Group) -> Bool {
   block.reach >= block.start + track.widths[passage.first]

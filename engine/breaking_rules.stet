@@ -32,15 +32,15 @@ pub spec fn breaks_at(
   right: Int,
 ) -> Bool {
   is_cut(rows, tracks, shown, strip, left, right, shown.size)
-    and may_break(tracks, shown, strip, width, left)
-    and may_break(tracks, shown, strip, width, right)
+    and may_break(tracks, shown, strip, left)
+    and may_break(tracks, shown, strip, right)
+    and splits_only_oversized(tracks, shown, strip, width, left, right)
     and every row in rows {
       if flows(tracks, row.tier) {
         wrap_within(row.cells, width)
       } else {
         every cell in row.cells {
-          cell.x + cell.width <= width
-            or is_unbroken(tracks, shown, strip, width, left, left + cell.x)
+          cell.x + cell.width <= width or is_unbroken(tracks, shown, strip, left, left + cell.x)
         }
       }
     }
@@ -51,15 +51,32 @@ pub spec fn wrap_within(cells: [Cell], width: Int) -> Bool {
   every cell in cells { cell.x == 0 or cell.x + cell.width <= width }
 }
 
-// A line may break between any two words, and inside one that's too wide for a line of its own at
-// a boundary that its shown tiers share.
-pub spec fn may_break(tracks: [Track], shown: [Tier], strip: Strip, width: Int, x: Int) -> Bool {
+// A line may break between any two words, and inside one at a boundary that its shown tiers share.
+pub spec fn may_break(tracks: [Track], shown: [Tier], strip: Strip, x: Int) -> Bool {
   opaque
 
   x == strip.end or any word in 0..count_of(tracks, Tier { index: 0 }) {
-    x == strip.edge(word)
-      or (is_oversized(tracks, shown, strip, width, word)
-        and is_shared(tracks, with_columns(tracks, shown), strip, word, x))
+    x == strip.edge(word) or is_shared(tracks, with_columns(tracks, shown), strip, word, x)
+  }
+}
+
+// A line begins inside a word only if that's oversized. It ends inside one only if that's its first
+// word, and is oversized too.
+pub spec fn splits_only_oversized(
+  tracks: [Track],
+  shown: [Tier],
+  strip: Strip,
+  width: Int,
+  left: Int,
+  right: Int,
+) -> Bool {
+  opaque
+
+  every word in 0..count_of(tracks, Tier { index: 0 }) {
+    (start, end) = (strip.edge(word), strip.edge(word + 1))
+    (not (start < left < end) or is_oversized(tracks, shown, strip, width, word))
+      and (not (left <= start < right < end)
+        or (start == left and is_oversized(tracks, shown, strip, width, word)))
   }
 }
 
@@ -98,15 +115,8 @@ pub spec fn ends_by(
 }
 
 // No line may break after `left`, up to and including `x`.
-pub spec fn is_unbroken(
-  tracks: [Track],
-  shown: [Tier],
-  strip: Strip,
-  width: Int,
-  left: Int,
-  x: Int,
-) -> Bool {
-  every place in left + 1..=x { not may_break(tracks, shown, strip, width, place) }
+pub spec fn is_unbroken(tracks: [Track], shown: [Tier], strip: Strip, left: Int, x: Int) -> Bool {
+  every place in left + 1..=x { not may_break(tracks, shown, strip, place) }
 }
 
 pub spec fn with_columns(tracks: [Track], shown: [Tier]) -> [Tier] {
@@ -135,7 +145,7 @@ pub spec fn can_hold(
       x = left_of(strip, tier.index, cell)
       not (left <= x < right)
         or x + width_of(tracks, tier, cell) <= left + width
-        or is_unbroken(tracks, shown, strip, width, left, x)
+        or is_unbroken(tracks, shown, strip, left, x)
     }
   }
 }
@@ -151,8 +161,8 @@ pub proof fn a_cut_is_well_broken(
 ) {
   require is_ready(strip, tracks, shown), 0 <= left < right <= strip.end
   require is_cut(rows, tracks, shown, strip, left, right, shown.size)
-  require may_break(tracks, shown, strip, width, left),
-    may_break(tracks, shown, strip, width, right)
+  require may_break(tracks, shown, strip, left), may_break(tracks, shown, strip, right)
+  require splits_only_oversized(tracks, shown, strip, width, left, right)
   require can_hold(tracks, shown, strip, width, left, right)
   require every row in rows { not flows(tracks, row.tier) or wrap_within(row.cells, width) }
   claim is_well_broken(rows, tracks, shown, strip, width)
@@ -175,10 +185,8 @@ pub proof fn less_is_held(
   claim can_hold(tracks, shown, strip, width, middle, right)
 }
 
-pub proof fn words_may_break(tracks: [Track], shown: [Tier], strip: Strip, width: Int) {
+pub proof fn words_may_break(tracks: [Track], shown: [Tier], strip: Strip) {
   require is_ready(strip, tracks, shown)
-  claim strip.edge(0) == 0 and may_break(tracks, shown, strip, width, strip.end)
-  claim every word in 0..=strip.starts[0].size {
-    may_break(tracks, shown, strip, width, strip.edge(word))
-  }
+  claim strip.edge(0) == 0 and may_break(tracks, shown, strip, strip.end)
+  claim every word in 0..=strip.starts[0].size { may_break(tracks, shown, strip, strip.edge(word)) }
 }

@@ -58,19 +58,11 @@ spec fn Cutter.has_broken(self, layout: Layout) -> Bool {
 }
 
 spec fn Cutter.may_break(self, x: Int) -> Bool {
-  x <= @strip.end and breaking_rules.may_break(@tracks, @shown, @strip, @width, x)
+  x <= @strip.end and breaking_rules.may_break(@tracks, @shown, @strip, x)
 }
 
 spec fn Cutter.can_hold(self, right: Int) -> Bool {
   breaking_rules.can_hold(@tracks, @shown, @strip, @width, @left, right)
-}
-
-// A line can hold a block that begins it, or that fits.
-proof fn a_block_is_held(cutter: Cutter, block: Block, next: Int) {
-  require is_unbreakable(block, next, cutter.tracks, cutter.shown, cutter.strip, cutter.width)
-  require cutter.can_hold(block.start)
-  require block.start == cutter.left or block.reach - cutter.left <= cutter.width
-  claim cutter.can_hold(next)
 }
 
 proof fn nothing_is_cut_yet(cutter: Cutter) {
@@ -95,26 +87,6 @@ proof fn nothing_is_cut_yet(cutter: Cutter) {
 proof fn a_line_can_end_early(cutter: Cutter, end: Int, right: Int) {
   require cutter.is_ready(), cutter.can_fill(right)
   claim if cutter.left < end < right { cutter.can_end(end) }
-}
-
-// What a line gives up by ending early still fits on the next.
-proof fn the_rest_still_fits(before: Cutter, after: Cutter) {
-  spec (tracks, shown, strip) = (before.tracks, before.shown, before.strip)
-
-  require before.is_ready(), after.is_ready(), before.left < after.left
-  require after.tracks == tracks,
-    after.shown == shown,
-    after.strip == strip,
-    after.width == before.width
-  require every tier in shown {
-    (track, was, flow) = (tracks[tier.index], before.flows[tier.index], after.flows[tier.index])
-    not track.flows
-      or flow_rules.has_filled(was, flow, track, strip, before.left, after.left, before.width)
-  }
-
-  claim every next: Int {
-    if after.left <= next and before.can_fill(next) { after.can_fill(next) }
-  }
 }
 
 proof fn nothing_is_left(cutter: Cutter, layout: Layout) {

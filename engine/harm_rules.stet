@@ -97,8 +97,7 @@ proof fn later_words_fit(
 
   prove every row in rows {
     row.tier.index != 0 or every word in row.cells {
-      left + word.x == strip.edge(word.index)
-        and may_break(tracks, shown, strip, width, left + word.x)
+      left + word.x == strip.edge(word.index) and may_break(tracks, shown, strip, left + word.x)
     }
   }
 }
@@ -128,24 +127,16 @@ proof fn parts_stay_whole(
   } by {
     if is_less_than_a_word(tracks, row.tier.index, part.index)
         and belongs_to(tracks, other.index, cell, row.tier.index, part.index) {
-      is_never_cut(tracks, shown, strip, width, row.tier, part.index, right)
+      is_never_cut(tracks, shown, strip, row.tier, part.index, right)
       lies_in_its_piece(tracks, strip, other.index, cell, row.tier.index, part.index)
     }
   }
 }
 
 // No line may break inside the column of a shown cell that's less than a word.
-proof fn is_never_cut(
-  tracks: [Track],
-  shown: [Tier],
-  strip: Strip,
-  width: Int,
-  tier: Tier,
-  cell: Int,
-  x: Int,
-) {
+proof fn is_never_cut(tracks: [Track], shown: [Tier], strip: Strip, tier: Tier, cell: Int, x: Int) {
   require is_ready(strip, tracks, shown), shown.has(tier), is_cell(tracks, tier.index, cell)
-  require is_less_than_a_word(tracks, tier.index, cell), may_break(tracks, shown, strip, width, x)
+  require is_less_than_a_word(tracks, tier.index, cell), may_break(tracks, shown, strip, x)
 
   spec start = strip.starts[tier.index][cell]
   claim not (start < x < start + strip.sizes[tier.index][cell])

@@ -2,7 +2,7 @@
 
 part cutting_rules
 
-import ./blocks { Block, find_blocks, is_unbreakable, is_whole, start_of }
+import ./blocks { Block, are_parts, are_words, later_parts, start_of, whole_words }
 import ./breaking_rules
 import ./columns { column_sizes }
 import ./flow { Flow }
@@ -14,8 +14,8 @@ import ./stacking_rules { holds_its_rows, is_stacked, rank, the_last_cell_ends_l
 import ./strip { Strip }
 import ./track { Length, Track, is_sound }
 
-// Fills each line with as many blocks as fit, and always with at least one. If a passage then makes
-// the line end early, the blocks that it gives up begin the next line, where they still fit.
+// Fills each line with as many words as fit, and always with at least one, or a part of it. If a
+// passage then makes the line end early, the next one is filled afresh from there.
 pub fn wrap(tracks: [Track], shown: [Tier], width: Length, line_gap: Length) -> Layout {
   proved require is_sound(tracks) and rules.is_choice(shown, tracks)
 
@@ -39,39 +39,25 @@ pub fn wrap(tracks: [Track], shown: [Tier], width: Length, line_gap: Length) -> 
 
   strip = Strip(tracks, has_columns(tracks, shown))
   prove rules.is_ready(strip, tracks, shown)
-  var cutter = Cutter { tracks, shown, strip, width, flows: List.filled(tracks.size, Flow()) }
-  var layout = Layout {}
-  blocks = find_blocks(tracks, shown, strip, width)
-  proof nothing_is_cut_yet(cutter)
-  prove start_of(blocks, 0, strip.end) == strip.edge(0)
-  for at, block in blocks {
-    invariant cutter.has_made(layout) and cutter.can_fill(start_of(blocks, at, strip.end))
-    invariant cutter.has_broken(layout) and cutter.can_hold(start_of(blocks, at, strip.end))
-    invariant is_stacked(layout, tracks, shown, line_gap)
-
-    spec next = start_of(blocks, at + 1, strip.end)
-    prove is_whole(block, next, tracks, shown, strip)
-    prove is_unbreakable(block, next, tracks, shown, strip, width) and cutter.may_break(block.start)
-    while cutter.must_break_before(block) {
-      invariant cutter.has_made(layout) and cutter.can_fill(block.start)
-      invariant cutter.has_broken(layout) and cutter.can_hold(block.start)
-      invariant is_stacked(layout, tracks, shown, line_gap)
-      decreases block.start - cutter.left
-
-      cutter.end_line(edit layout, block.start, line_gap)
-    }
-
-    prove cutter.can_fill(next)
-    proof a_block_is_held(cutter, block, next)
+  words = whole_words(tracks, shown, strip)
+  var cutter = Cutter {
+    tracks,
+    shown,
+    strip,
+    words,
+    width,
+    flows: List.filled(tracks.size, Flow()),
   }
 
+  var layout = Layout {}
+  proof nothing_is_cut_yet(cutter)
   while cutter.left < strip.end {
-    invariant cutter.has_made(layout) and cutter.can_fill(strip.end)
-    invariant cutter.has_broken(layout) and cutter.can_hold(strip.end)
+    invariant cutter.has_made(layout) and cutter.has_broken(layout)
     invariant is_stacked(layout, tracks, shown, line_gap)
     decreases strip.end - cutter.left
 
-    cutter.end_line(edit layout, strip.end, line_gap)
+    cutter.begin_line()
+    cutter.cut(edit layout, cutter.line_end(), line_gap)
   }
 
   proof nothing_is_left(cutter, layout)
@@ -94,57 +80,63 @@ type Cutter {
   tracks: [Track],
   shown: [Tier],
   strip: read Strip,
+  words: [Block],
   width: Length,
-  flows: List<Flow>,  // By tier. Only those of the flowing tiers are used.
-  left: Int = 0,      // Where the line that's being filled starts in the strip.
+  flows: List<Flow>,        // By tier. Only those of the flowing tiers are used.
+  left: Int = 0,            // Where the line that's being filled starts in the strip.
+  word: Size = 0,           // The word that it starts in.
+  parts: List<Block> = [],  // All but the first of that word's parts, if it's split.
 }
 
-fn Cutter.must_break_before(self, block: Block) -> Bool {
-  proved require @is_ready() and @can_fill(block.start)
-  claim not result or @left < block.start
-  claim result or block.start == @left or block.reach - @left <= @width
-  claim every next: Int {
-    if not result and is_whole(block, next, @tracks, @shown, @strip) { @can_fill(next) }
+// Finds the word that the line starts in, and splits it if it's too wide for the line it begins.
+fn Cutter.begin_line(edit self) {
+  while @strip.word_edge(@word + 1) <= @left { @word += 1 }
+  whole = @words[@word]
+  if whole.start == @left {
+    @parts = if @fits(whole) { [] } else { later_parts(@tracks, @shown, @strip, @word) }
+  }
+}
+
+fn Cutter.fits(self, block: Block) -> Bool { block.reach - @left <= @width }
+
+// Returns where the line ends.
+fn Cutter.line_end(self) -> Int {
+  ahead = @parts[@parts.partition_point(part => part.start <= @left)..]
+  if ahead.first_where(part => not @fits(part)) is some(part) { return part.start }
+
+  var next = @word + 1
+  while next < @words.size and @fits(@words[next]) and not @would_overrun(@words[next].start) {
+    next += 1
   }
 
-  if block.start == @left { return false }
-  block.reach - @left > @width or @shown.any(tier => {
+  filled = @strip.word_edge(next)
+  start = @stranded_start(filled) else return filled
+  proof a_line_can_end_early(self, start, filled)
+  start
+}
+
+// Whether a passage would outlast its words if the line went on to the word at `next`.
+fn Cutter.would_overrun(self, next: Int) -> Bool {
+  proved require @is_ready()
+
+  @shown.any(tier => {
     track = @tracks[tier.index]
-    track.flows and @flows[tier.index].would_overrun(track, @strip, @left, block.start)
+    track.flows and @flows[tier.index].would_overrun(track, @strip, @left, next)
   })
 }
 
-// Ends a line that's been filled up to `filled`. Whatever it gives up begins the next one.
-fn Cutter.end_line(edit self, edit layout: Layout, filled: Int, line_gap: Length) {
-  proved require @has_made(layout) and @left < filled and @can_fill(filled)
-  proved require @has_broken(layout) and @may_break(filled) and @can_hold(filled)
-  proved require is_stacked(layout, @tracks, @shown, line_gap)
+// Returns the start of the latest passage that would be stranded if the line ended at `right`. The
+// line has to end there instead. Any others then have words on the next line, and go on there.
+fn Cutter.stranded_start(self, right: Int) -> Int? {
+  proved require @is_ready()
+  claim if result is some(start) {
+    @left < start < right and any word in 0..@strip.starts[0].size { start == @strip.edge(word) }
+  } else {
+    @lets_end(@shown, right)
+  }
 
-  claim @has_made(layout) and old @left < @left and @can_fill(filled)
-  claim @has_broken(layout) and @can_hold(filled)
-  claim is_stacked(layout, @tracks, @shown, line_gap)
-
-  right = @line_end(filled)
-  proof breaking_rules.less_is_held(@tracks, @shown, @strip, @width, @left, right, filled)
-  @cut(edit layout, right, line_gap)
-}
-
-// Returns where a line that's been filled up to `right` has to end. That's before the latest
-// passage that would be stranded. Any others then have words on the next line, and go on there.
-fn Cutter.line_end(self, right: Int) -> Int {
-  proved require @is_ready() and @left < right and @can_fill(right)
-  proved require @may_break(right)
-  claim result <= right and @can_end(result) and @may_break(result)
-
-  proof breaking_rules.words_may_break(@tracks, @shown, @strip, @width)
   var latest: Int? = none
-  for done, tier in @shown {
-    invariant if latest is some(start) {
-      @left < start < right and @may_break(start)
-    } else {
-      @lets_end(@shown[..done], right)
-    }
-
+  for tier in @shown {
     track = @tracks[tier.index]
     if not track.flows { continue }
     if @flows[tier.index].stranded_start(track, @strip, @left, right, @width) is some(start) {
@@ -152,9 +144,7 @@ fn Cutter.line_end(self, right: Int) -> Int {
     }
   }
 
-  // Without this step, the proof takes a long search.
-  proof a_line_can_end_early(self, latest else right, right)
-  latest else right
+  latest
 }
 
 // Ends the line at `right`, and adds it to the layout.
@@ -164,9 +154,6 @@ fn Cutter.cut(edit self, edit layout: Layout, right: Int, line_gap: Length) {
   proved require @has_broken(layout) and @may_break(right) and @can_hold(right)
   claim @has_made(layout) and @has_broken(layout) and @left == right
   claim is_stacked(layout, @tracks, @shown, line_gap)
-  claim every next: Int {
-    if right <= next and (old self).can_fill(next) { @can_fill(next) }
-  }
 
   var line = next_line(layout, line_gap)
   spec top = line.y
@@ -241,7 +228,6 @@ fn Cutter.cut(edit self, edit layout: Layout, right: Int, line_gap: Length) {
   )
   add_line(edit layout, line)
   @left = right
-  proof the_rest_still_fits(old self, self)
 }
 
 fn cells_between(track: Track, strip: Strip, tier: Int, left: Int, right: Int) -> List<Cell> {
