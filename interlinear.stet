@@ -10,6 +10,8 @@ part engine/recording_rules
 import ./engine/breaking_rules { is_well_broken }
 import ./engine/layout
 import ./engine/lines { has_columns }
+import ./engine/paragraph_rules { are_in_order }
+import ./engine/paragraphs
 import ./engine/reading_rules { is_choice, is_well_set, reads_in_order }
 import ./engine/stacking_rules { is_stacked }
 import ./engine/strip { Strip }
@@ -17,6 +19,7 @@ import ./engine/track { Entry, Track, is_sound }
 
 pub type Length = track.Length
 pub type Style = track.Style
+pub type Paragraph = paragraphs.Paragraph
 pub type Tier = layout.Tier
 pub type Layout = layout.Layout
 pub type Line = layout.Line
@@ -56,13 +59,14 @@ Problem is Shown {
 }
 
 // A text's tiers, and how they line up. Build it once, and wrap it at any number of widths.
-pub type Stack { tracks: List<Track> }
-  claim is_sound(@tracks)
+pub type Stack { tracks: List<Track>, paragraphs: List<Paragraph> = [] }
+  claim is_sound(@tracks) and are_in_order(@paragraphs, @tracks[0].widths.size)
 
 // Starts a stack from the widths of its words. A line may break between any two of them.
 pub fn Stack.new(widths: [Length], style: Style = Style {}) -> Stack {
   claim result.tracks.size == 1
   claim result.tracks[0].widths == widths and result.tracks[0].style == style
+  claim result.paragraphs.is_empty()
 
   Stack { tracks: [Track { style, widths }] }
 }
@@ -123,7 +127,7 @@ pub fn Stack.span(edit self, parent: Tier, spans: [Span], style: Style = Style {
     @has_added(old self, result, parent, style, false, span_entries(spans))
   }
 
-  @check_ranges(parent, spans.map(span => (span.from, span.to)))
+  @check_ranges(parent, spans.map(span => (Int(span.from), Int(span.to))))
   var track = Track { style, widths: [], parent: parent.index }
   for at, span in spans {
     invariant track.is_grouped(if at == 0 { 0 } else { spans[at - 1].to })
@@ -145,7 +149,7 @@ pub fn Stack.flow(edit self, passages: [Passage], style: Style = Style {}) -> Ti
     @has_added(old self, result, words, style, true, with_cells(passage_entries(passages)))
   }
 
-  @check_ranges(words, passages.map(passage => (passage.from, passage.to)))
+  @check_ranges(words, passages.map(passage => (Int(passage.from), Int(passage.to))))
   var track = Track { style, widths: [], flows: true }
   for at, passage in passages {
     invariant track.is_grouped(if at == 0 { 0 } else { passages[at - 1].to })
@@ -155,6 +159,16 @@ pub fn Stack.flow(edit self, passages: [Passage], style: Style = Style {}) -> Ti
   }
 
   @add(track)
+}
+
+// Replaces the stack's paragraphs, which have to be in order. Each one's first word begins a line.
+// Words before the first paragraph belong to none, and have no indent.
+pub fn Stack.set_paragraphs(edit self, given: [Paragraph]) fails Problem {
+  claim succeeds == are_in_order(given, old @tracks[0].widths.size)
+  claim identical(self, if succeeds { Stack { ..old self, paragraphs: given } } else { old self })
+
+  @check_ranges(words, given.map(each => (Int(each.first_word), each.first_word + 1)))
+  @paragraphs = given
 }
 
 // Returns every tier, in the order they were added.
@@ -170,18 +184,19 @@ pub fn Stack.wrap(self, width: Length, line_gap: Length = 1) -> Layout {
   claim terminates
   claim reads_in_order(result.lines, @tracks, @tiers())
   claim every line in result.lines { is_well_set(line.rows, @tracks, @tiers()) }
-  claim is_stacked(result, @tracks, @tiers(), line_gap)
+  claim is_stacked(result, @tracks, @paragraphs, @tiers(), line_gap)
   claim every line in result.lines {
     is_well_broken(
-      line.rows,
+      line,
       @tracks,
+      @paragraphs,
       @tiers(),
       Strip(@tracks, has_columns(@tracks, @tiers())),
       width,
     )
   }
 
-  lines.wrap(@tracks, @tiers(), width, line_gap)
+  lines.wrap(@tracks, @paragraphs, @tiers(), width, line_gap)
 }
 
 // Like `wrap`, but shows only the given tiers, from top to bottom. A hidden tier still lines up the
@@ -191,14 +206,21 @@ pub fn Stack.wrap_showing(self, shown: [Tier], width: Length, line_gap: Length =
   claim terminates
   claim succeeds == is_choice(shown, @tracks)
   claim if succeeds { reads_in_order(result.lines, @tracks, shown) }
-  claim if succeeds { is_stacked(result, @tracks, shown, line_gap) }
+  claim if succeeds { is_stacked(result, @tracks, @paragraphs, shown, line_gap) }
   claim if succeeds {
     every line in result.lines { is_well_set(line.rows, @tracks, shown) }
   }
 
   claim if succeeds {
     every line in result.lines {
-      is_well_broken(line.rows, @tracks, shown, Strip(@tracks, has_columns(@tracks, shown)), width)
+      is_well_broken(
+        line,
+        @tracks,
+        @paragraphs,
+        shown,
+        Strip(@tracks, has_columns(@tracks, shown)),
+        width,
+      )
     }
   }
 
@@ -211,7 +233,7 @@ pub fn Stack.wrap_showing(self, shown: [Tier], width: Length, line_gap: Length =
     seen.add(tier)
   }
 
-  lines.wrap(@tracks, shown, width, line_gap)
+  lines.wrap(@tracks, @paragraphs, shown, width, line_gap)
 }
 
 fn Stack.add(edit self, take track: Track) -> Tier {
@@ -232,7 +254,7 @@ fn Stack.check_count(self, parent: Tier, given: Size) fails Problem {
   if given != expected { fail :wrong_count(expected, given) }
 }
 
-fn Stack.check_ranges(self, parent: Tier, ranges: [(Size, Size)]) fails Problem {
+fn Stack.check_ranges(self, parent: Tier, ranges: [(Int, Int)]) fails Problem {
   count = @cell_count(parent)
   for entry, (from, to) in ranges {
     if not (from < to <= count) { fail :bad_range(entry) }

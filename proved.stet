@@ -5,6 +5,8 @@ import ./engine/columns { column_sizes }
 import ./engine/harm_rules { good_breaks_do_no_harm, keeps_parts_whole, only_first_words_stick_out }
 import ./engine/layout { Layout, Tier }
 import ./engine/lines { has_columns, wrap }
+import ./engine/paragraph_rules { are_in_order }
+import ./engine/paragraphs { Paragraph }
 import ./engine/reading_rules { is_choice }
 import ./engine/sizing_rules { is_enough, is_nowhere_wider }
 import ./engine/strip { Strip }
@@ -13,6 +15,7 @@ import ./engine/track { Length, Track, is_sound }
 // Hiding any tiers never makes any column wider, whatever the two layouts' widths.
 pub fn wrap_then_hide(
   tracks: [Track],
+  paragraphs: [Paragraph],
   shown: [Tier],
   fewer: [Tier],
   width: Length,
@@ -20,6 +23,7 @@ pub fn wrap_then_hide(
   line_gap: Length,
 ) -> (Layout, Layout) {
   proved require is_sound(tracks) and is_choice(shown, tracks) and is_choice(fewer, tracks)
+  proved require are_in_order(paragraphs, tracks[0].widths.size)
   proved require every tier in fewer { shown.has(tier) }
   claim has_no_wider_column(result.1, result.0)
 
@@ -29,7 +33,10 @@ pub fn wrap_then_hide(
   prove is_enough(tracks, fewer_columns, before)
   prove is_nowhere_wider(after, before)
 
-  (wrap(tracks, shown, width, line_gap), wrap(tracks, fewer, new_width, line_gap))
+  (
+    wrap(tracks, paragraphs, shown, width, line_gap),
+    wrap(tracks, paragraphs, fewer, new_width, line_gap),
+  )
 }
 
 spec fn has_no_wider_column(after: Layout, before: Layout) -> Bool {
@@ -51,21 +58,23 @@ spec fn has_no_wider_column(after: Layout, before: Layout) -> Bool {
 // No line ends inside a shown part, and only a line's first word can stick out.
 pub fn wrap_does_no_harm(
   tracks: [Track],
+  paragraphs: [Paragraph],
   shown: [Tier],
   width: Length,
   line_gap: Length,
 ) -> Layout {
   proved require is_sound(tracks) and is_choice(shown, tracks)
+  proved require are_in_order(paragraphs, tracks[0].widths.size)
   claim every line in result.lines {
-    keeps_parts_whole(line.rows, tracks, shown) and only_first_words_stick_out(line.rows, width)
+    keeps_parts_whole(line.rows, tracks, shown) and only_first_words_stick_out(line, width)
   }
 
   strip = Strip(tracks, has_columns(tracks, shown))
-  layout = wrap(tracks, shown, width, line_gap)
+  layout = wrap(tracks, paragraphs, shown, width, line_gap)
   prove every line in layout.lines {
-    keeps_parts_whole(line.rows, tracks, shown) and only_first_words_stick_out(line.rows, width)
+    keeps_parts_whole(line.rows, tracks, shown) and only_first_words_stick_out(line, width)
   } by {
-    good_breaks_do_no_harm(line.rows, tracks, shown, strip, width)
+    good_breaks_do_no_harm(line, tracks, paragraphs, shown, strip, width)
   }
 
   layout

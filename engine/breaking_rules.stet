@@ -1,16 +1,19 @@
 // Says where a line may break, and what may stick out of it. This is only for proofs.
 
-import ./layout { Cell, Row, Tier }
+import ./layout { Cell, Line, Tier }
+import ./paragraph_rules { end_of, least_room, start_of }
+import ./paragraphs { Paragraph }
 import ./reading_rules { is_cut, is_ready }
 import ./splitting_rules { count_of, is_shared, left_of }
 import ./strip { Strip }
 import ./track { Track }
 
-// A line is a length of the strip between two places where it may break. Its rows have just the
+// A line is a length of its paragraph between two places where it may break. Its rows have just the
 // cells that start in that length, and nothing sticks out that another break could have kept in.
 pub spec fn is_well_broken(
-  rows: [Row],
+  line: Line,
   tracks: [Track],
+  paragraphs: [Paragraph],
   shown: [Tier],
   strip: Strip,
   width: Int,
@@ -18,37 +21,58 @@ pub spec fn is_well_broken(
   opaque
 
   any left in 0..strip.end {
-    any right in left + 1..=strip.end { breaks_at(rows, tracks, shown, strip, width, left, right) }
+    any right in left + 1..=strip.end {
+      breaks_at(line, tracks, paragraphs, shown, strip, width, left, right)
+    }
   }
 }
 
 pub spec fn breaks_at(
-  rows: [Row],
+  line: Line,
   tracks: [Track],
+  paragraphs: [Paragraph],
   shown: [Tier],
   strip: Strip,
   width: Int,
   left: Int,
   right: Int,
 ) -> Bool {
-  is_cut(rows, tracks, shown, strip, left, right, shown.size)
+  room = max(0, width - line.indent)
+  least = least_room(paragraphs, line.paragraph, width)
+  is_cut(line.rows, tracks, shown, strip, left, right, line.indent, shown.size)
+    and lies_in(paragraphs, line.paragraph, tracks, strip, left, right)
     and may_break(tracks, shown, strip, left)
     and may_break(tracks, shown, strip, right)
-    and splits_only_oversized(tracks, shown, strip, width, left, right)
-    and every row in rows {
+    and splits_only_oversized(tracks, shown, strip, room, least, left, right)
+    and every row in line.rows {
       if flows(tracks, row.tier) {
-        wrap_within(row.cells, width)
+        wrap_within(row.cells, line.indent, room)
       } else {
         every cell in row.cells {
-          cell.x + cell.width <= width or is_unbroken(tracks, shown, strip, left, left + cell.x)
+          cell.x + cell.width <= width
+            or is_unbroken(tracks, shown, strip, left, left + cell.x - line.indent)
         }
       }
     }
 }
 
+// All of left..right is in one paragraph, or is before the first.
+pub spec fn lies_in(
+  paragraphs: [Paragraph],
+  paragraph: Size?,
+  tracks: [Track],
+  strip: Strip,
+  left: Int,
+  right: Int,
+) -> Bool {
+  (paragraph else -1) < paragraphs.size
+    and strip.edge(start_of(paragraphs, paragraph)) <= left
+    and right <= strip.edge(end_of(paragraphs, paragraph, count_of(tracks, Tier { index: 0 })))
+}
+
 // A translation's cell only sticks out if it begins its row.
-pub spec fn wrap_within(cells: [Cell], width: Int) -> Bool {
-  every cell in cells { cell.x == 0 or cell.x + cell.width <= width }
+pub spec fn wrap_within(cells: [Cell], indent: Int, room: Int) -> Bool {
+  every cell in cells { cell.x == indent or cell.x + cell.width <= indent + room }
 }
 
 // A line may break between any two words, and inside one at a boundary that its shown tiers share.
@@ -60,13 +84,15 @@ pub spec fn may_break(tracks: [Track], shown: [Tier], strip: Strip, x: Int) -> B
   }
 }
 
-// A line begins inside a word only if that's oversized. It ends inside one only if that's its first
-// word, and is oversized too.
+// A line ends inside a word only if it begins inside it too, or the word begins the line and is too
+// wide for its `room`. It begins inside one only if that's too wide for the `least` room that a
+// line of its paragraph has.
 pub spec fn splits_only_oversized(
   tracks: [Track],
   shown: [Tier],
   strip: Strip,
-  width: Int,
+  room: Int,
+  least: Int,
   left: Int,
   right: Int,
 ) -> Bool {
@@ -74,25 +100,26 @@ pub spec fn splits_only_oversized(
 
   every word in 0..count_of(tracks, Tier { index: 0 }) {
     (start, end) = (strip.edge(word), strip.edge(word + 1))
-    (not (start < left < end) or is_oversized(tracks, shown, strip, width, word))
+    (not (start < left < end) or is_oversized(tracks, shown, strip, least, word))
       and (not (left <= start < right < end)
-        or (start == left and is_oversized(tracks, shown, strip, width, word)))
+        or (start == left and is_oversized(tracks, shown, strip, room, word)))
   }
 }
 
-// Whether something that has to start in a word would stick out of a line that the word began.
+// Whether something that has to start in a word would stick out of a line that the word began,
+// with `room` after its indent.
 pub spec fn is_oversized(
   tracks: [Track],
   shown: [Tier],
   strip: Strip,
-  width: Int,
+  room: Int,
   word: Int,
 ) -> Bool {
   (left, right) = (strip.edge(word), strip.edge(word + 1))
-  not ends_by(tracks, with_columns(tracks, shown), strip, left, right, left + width)
+  not ends_by(tracks, with_columns(tracks, shown), strip, left, right, left + room)
     or any tier in shown {
       flows(tracks, tier) and any passage in tracks[tier.index].groups {
-        passage.from == word and width_of(tracks, tier, passage.first) > width
+        passage.from == word and width_of(tracks, tier, passage.first) > room
       }
     }
 }
@@ -134,7 +161,7 @@ pub spec fn can_hold(
   tracks: [Track],
   shown: [Tier],
   strip: Strip,
-  width: Int,
+  room: Int,
   left: Int,
   right: Int,
 ) -> Bool {
@@ -144,45 +171,38 @@ pub spec fn can_hold(
     every cell in 0..count_of(tracks, tier) {
       x = left_of(strip, tier.index, cell)
       not (left <= x < right)
-        or x + width_of(tracks, tier, cell) <= left + width
+        or x + width_of(tracks, tier, cell) <= left + room
         or is_unbroken(tracks, shown, strip, left, x)
     }
   }
 }
 
 pub proof fn a_cut_is_well_broken(
-  rows: [Row],
+  line: Line,
   tracks: [Track],
+  paragraphs: [Paragraph],
   shown: [Tier],
   strip: Strip,
   width: Int,
   left: Int,
   right: Int,
 ) {
+  spec room = max(0, width - line.indent)
+  spec least = least_room(paragraphs, line.paragraph, width)
+
   require is_ready(strip, tracks, shown), 0 <= left < right <= strip.end
-  require is_cut(rows, tracks, shown, strip, left, right, shown.size)
+  require is_cut(line.rows, tracks, shown, strip, left, right, line.indent, shown.size)
+  require lies_in(paragraphs, line.paragraph, tracks, strip, left, right)
   require may_break(tracks, shown, strip, left), may_break(tracks, shown, strip, right)
-  require splits_only_oversized(tracks, shown, strip, width, left, right)
-  require can_hold(tracks, shown, strip, width, left, right)
-  require every row in rows { not flows(tracks, row.tier) or wrap_within(row.cells, width) }
-  claim is_well_broken(rows, tracks, shown, strip, width)
+  require splits_only_oversized(tracks, shown, strip, room, least, left, right)
+  require can_hold(tracks, shown, strip, room, left, right)
+  require every row in line.rows {
+    not flows(tracks, row.tier) or wrap_within(row.cells, line.indent, room)
+  }
 
-  prove breaks_at(rows, tracks, shown, strip, width, left, right)
-}
+  claim is_well_broken(line, tracks, paragraphs, shown, strip, width)
 
-// A line can hold any part of what another can.
-pub proof fn less_is_held(
-  tracks: [Track],
-  shown: [Tier],
-  strip: Strip,
-  width: Int,
-  left: Int,
-  middle: Int,
-  right: Int,
-) {
-  require left <= middle <= right, can_hold(tracks, shown, strip, width, left, right)
-  claim can_hold(tracks, shown, strip, width, left, middle)
-  claim can_hold(tracks, shown, strip, width, middle, right)
+  prove breaks_at(line, tracks, paragraphs, shown, strip, width, left, right)
 }
 
 pub proof fn words_may_break(tracks: [Track], shown: [Tier], strip: Strip) {

@@ -15,7 +15,7 @@ spec fn Cutter.is_ready(self) -> Bool {
 spec fn Cutter.can_fill(self, right: Int) -> Bool {
   @left <= right and every tier in @shown {
     track = @tracks[tier.index]
-    not track.flows or flow_rules.can_fill(@flows[tier.index], track, @strip, @left, right, @width)
+    not track.flows or flow_rules.can_fill(@flows[tier.index], track, @strip, @left, right, @room())
   }
 }
 
@@ -27,7 +27,7 @@ spec fn Cutter.can_end(self, right: Int) -> Bool {
 spec fn Cutter.lets_end(self, tiers: [Tier], right: Int) -> Bool {
   every tier in tiers {
     track = @tracks[tier.index]
-    not track.flows or flow_rules.can_end(@flows[tier.index], track, @strip, @left, right, @width)
+    not track.flows or flow_rules.can_end(@flows[tier.index], track, @strip, @left, right, @room())
   }
 }
 
@@ -53,7 +53,7 @@ spec fn Cutter.has_made(self, layout: Layout) -> Bool {
 // Each line so far is well broken, and the current one begins where a line may.
 spec fn Cutter.has_broken(self, layout: Layout) -> Bool {
   @left >= 0 and @may_break(@left) and every line in layout.lines {
-    breaking_rules.is_well_broken(line.rows, @tracks, @shown, @strip, @width)
+    breaking_rules.is_well_broken(line, @tracks, @paragraphs, @shown, @strip, @width)
   }
 }
 
@@ -62,7 +62,7 @@ spec fn Cutter.may_break(self, x: Int) -> Bool {
 }
 
 spec fn Cutter.can_hold(self, right: Int) -> Bool {
-  breaking_rules.can_hold(@tracks, @shown, @strip, @width, @left, right)
+  breaking_rules.can_hold(@tracks, @shown, @strip, @room(), @left, right)
 }
 
 proof fn nothing_is_cut_yet(cutter: Cutter) {

@@ -46,13 +46,13 @@ pub fn Flow.stranded_start(
   strip: Strip,
   left: Int,
   right: Int,
-  width: Length,
+  room: Length,
 ) -> Int? {
   proved require rules.can_flow(track, strip)
   claim if result is some(start) {
     left < start < right and any passage in track.groups { start == strip.edge(passage.from) }
   } else {
-    rules.can_end(self, track, strip, left, right, width)
+    rules.can_end(self, track, strip, left, right, room)
   }
 
   // It's seldom far from the current passage, so a scan is quicker than a binary search.
@@ -69,57 +69,61 @@ pub fn Flow.stranded_start(
     x += track.advance(cell)
   }
 
-  if x + track.widths[last] > width { start } else { none }
+  if x + track.widths[last] > room { start } else { none }
 }
 
 // Returns the tier's rows for the line that's cut from left..right of the strip. There's more than
-// one only where a passage's words end on this line, and it needs more room to finish.
+// one only where a passage's words end on this line, and it needs more room to finish. Each row
+// has `room` after `indent`.
 pub fn Flow.next_rows(
   edit self,
   track: Track,
   strip: Strip,
   left: Int,
   right: Int,
-  width: Length,
+  indent: Length,
+  room: Length,
 ) -> List<List<Cell>> {
   proved require rules.can_flow(track, strip)
     and rules.is_at(self, track, strip, left)
     and left < right
-  proved require rules.can_fill(self, track, strip, left, right, width)
-  proved require rules.can_end(self, track, strip, left, right, width)
+  proved require rules.can_fill(self, track, strip, left, right, room)
+  proved require rules.can_end(self, track, strip, left, right, room)
 
   claim rules.is_at(self, track, strip, right)
-  claim rules.has_filled(old self, self, track, strip, left, right, width)
+  claim rules.has_filled(old self, self, track, strip, left, right, room)
   claim rules.indexes_in(result) == range_list(old @cell, @cell)
-  claim every cells in result { is_flowed(cells, track, strip, left, right) }
-  claim every cells in result { are_apart(cells, track) and wrap_within(cells, width) }
+  claim every cells in result { is_flowed(cells, track, strip, left, right, indent) }
+  claim every cells in result { are_apart(cells, track) and wrap_within(cells, indent, room) }
 
   var rows = List<List<Cell>>(), row = List<Cell>()
   while track.groups.get(@passage) is some(passage) and strip.word_edge(passage.from) < right {
     invariant @passage == track.groups.size or @cell == max(old @cell, track.groups[@passage].first)
     invariant @passage == track.groups.size
       or strip.edge(track.groups[@passage].from) >= right
-      or rules.free_from(row, track) <= max(0, strip.edge(track.groups[@passage].from) - left)
+      or rules.free_from(row, track)
+        <= indent + max(0, strip.edge(track.groups[@passage].from) - left)
 
     var x = max(0, strip.word_edge(passage.from) - left)
     spec (start, first) = (x, @cell)
     while @cell < passage.end {
       invariant start <= x <= start + own_room(track, first, @cell)
       invariant rules.indexes_in(rows) + indexes_of(row) == range_list(old @cell, @cell)
-      invariant is_flowed(row, track, strip, left, right)
-      invariant wrap_within(row, width) and every cells in rows { wrap_within(cells, width) }
-      invariant rules.free_from(row, track) <= x
+      invariant is_flowed(row, track, strip, left, right, indent)
+      invariant wrap_within(row, indent, room)
+        and every cells in rows { wrap_within(cells, indent, room) }
+      invariant rules.free_from(row, track) <= indent + x
 
       proof rules.room_grows(track, first, @cell, passage.end)
       proof rules.room_grows(track, first, @cell, passage.end - 1)
       cell_width = track.widths[@cell]
-      if x > 0 and x + cell_width > width {
+      if x > 0 and x + cell_width > room {
         if strip.word_edge(passage.to) > right { break }
         rows.push(replace(edit row, []))
         x = 0
       }
 
-      row.push(Cell { index: @cell, x, width: cell_width, column_width: cell_width })
+      row.push(Cell { index: @cell, x: indent + x, width: cell_width, column_width: cell_width })
       x += track.advance(@cell)
       @cell += 1
     }

@@ -61,13 +61,13 @@ pub spec fn can_fill(
   strip: Strip,
   left: Int,
   right: Int,
-  width: Int,
+  room: Int,
 ) -> Bool {
   every at in flow.passage..track.groups.size {
     passage = track.groups[at]
     (start, end) = (strip.edge(passage.from), strip.edge(passage.to))
-    (not (left < start < right) or start + (track.widths.get(passage.first) else 0) <= left + width)
-      and (end >= right or run_end(flow, track, strip, left, passage) <= end <= left + width)
+    (not (left < start < right) or start + (track.widths.get(passage.first) else 0) <= left + room)
+      and (end >= right or run_end(flow, track, strip, left, passage) <= end <= left + room)
   }
 }
 
@@ -78,7 +78,7 @@ pub spec fn can_end(
   strip: Strip,
   left: Int,
   right: Int,
-  width: Int,
+  room: Int,
 ) -> Bool {
   every at in flow.passage..track.groups.size {
     passage = track.groups[at]
@@ -86,7 +86,7 @@ pub spec fn can_end(
     start <= left
       or strip.edge(passage.to) != right
       or start + own_room(track, passage.first, last) + (track.widths.get(last) else 0)
-        <= left + width
+        <= left + room
   }
 }
 
@@ -98,12 +98,12 @@ pub spec fn has_filled(
   strip: Strip,
   left: Int,
   right: Int,
-  width: Int,
+  room: Int,
 ) -> Bool {
   was.passage <= flow.passage
     and was.cell <= flow.cell
     and if track.groups.get(flow.passage) is some(passage) {
-      strip.edge(passage.from) >= right or run_end(was, track, strip, left, passage) > left + width
+      strip.edge(passage.from) >= right or run_end(was, track, strip, left, passage) > left + room
     } else {
       true
     }
@@ -146,7 +146,7 @@ pub spec fn have_flowed(
   flows: [Flow],
   left: Int,
   right: Int,
-  width: Int,
+  room: Int,
   count: Int,
 ) -> Bool {
   flows.size == before.size and every at, tier in shown {
@@ -154,7 +154,7 @@ pub spec fn have_flowed(
     has_flowed = was.cell <= flow.cell
       and indexes_in_rows(rows, tier) == range_list(was.cell, flow.cell)
       and if at < count {
-        is_at(flow, track, strip, right) and has_filled(was, flow, track, strip, left, right, width)
+        is_at(flow, track, strip, right) and has_filled(was, flow, track, strip, left, right, room)
       } else {
         flow == was
       }
@@ -173,24 +173,25 @@ pub proof fn passages_have_begun(
   flows: [Flow],
   left: Int,
   right: Int,
-  width: Int,
+  indent: Int,
+  room: Int,
 ) {
   require is_ready(strip, tracks, shown), before.size == tracks.size
-  require is_cut(rows, tracks, shown, strip, left, right, shown.size)
-  require have_flowed(rows, tracks, shown, strip, before, flows, left, right, width, shown.size)
+  require is_cut(rows, tracks, shown, strip, left, right, indent, shown.size)
+  require have_flowed(rows, tracks, shown, strip, before, flows, left, right, room, shown.size)
   require every tier in shown {
     track = tracks[tier.index]
     not track.flows or (can_flow(track, strip) and is_at(before[tier.index], track, strip, left))
   }
 
-  claim begins_passages(rows, tracks, shown, strip, left, right)
+  claim begins_passages(rows, tracks, shown, strip, left, right, indent)
 
   prove every tier in shown {
     every passage in tracks[tier.index].groups {
       start = strip.edge(passage.from)
       not tracks[tier.index].flows
         or not (left <= start < right)
-        or has_cell(rows, tier, passage.first, start - left)
+        or has_cell(rows, tier, passage.first, indent + start - left)
     }
   } by {
     if tracks[tier.index].flows and left <= strip.edge(passage.from) < right {

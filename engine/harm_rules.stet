@@ -7,18 +7,19 @@ import ./explaining_rules {
   ends_a_word, first_word, group_at, is_cell, last_word, origin, sits_in_its_group,
   stays_in_its_words,
 }
-import ./layout { Row, Tier }
+import ./layout { Line, Row, Tier }
+import ./paragraphs { Paragraph }
 import ./reading_rules { has_cell, is_ready, is_laid_out }
 import ./splitting_rules { covers_word, ends_before_the_next, right_of }
 import ./strip { Strip }
 import ./track { Track }
 
-// A cell that sticks out has no word starting between the margin and itself.
-pub spec fn only_first_words_stick_out(rows: [Row], width: Int) -> Bool {
-  every row in rows {
+// A cell that sticks out has no word starting between the indent and itself.
+pub spec fn only_first_words_stick_out(line: Line, width: Int) -> Bool {
+  every row in line.rows {
     every cell in row.cells {
-      cell.x + cell.width <= width or every other in rows {
-        other.tier.index != 0 or every word in other.cells { not (0 < word.x <= cell.x) }
+      cell.x + cell.width <= width or every other in line.rows {
+        other.tier.index != 0 or every word in other.cells { not (line.indent < word.x <= cell.x) }
       }
     }
   }
@@ -60,67 +61,74 @@ spec fn is_in(rows: [Row], tier: Tier, index: Int) -> Bool {
 }
 
 pub proof fn good_breaks_do_no_harm(
-  rows: [Row],
+  line: Line,
   tracks: [Track],
+  paragraphs: [Paragraph],
   shown: [Tier],
   strip: Strip,
   width: Int,
 ) {
-  require is_ready(strip, tracks, shown), is_well_broken(rows, tracks, shown, strip, width)
-  require every row in rows { shown.has(row.tier) }
-  claim only_first_words_stick_out(rows, width) and keeps_parts_whole(rows, tracks, shown)
+  require is_ready(strip, tracks, shown),
+    is_well_broken(line, tracks, paragraphs, shown, strip, width)
+  require every row in line.rows { shown.has(row.tier) }
+  claim only_first_words_stick_out(line, width) and keeps_parts_whole(line.rows, tracks, shown)
 
   prove every left in 0..strip.end {
     every right in left + 1..=strip.end {
-      not breaks_at(rows, tracks, shown, strip, width, left, right)
-        or (only_first_words_stick_out(rows, width) and keeps_parts_whole(rows, tracks, shown))
+      not breaks_at(line, tracks, paragraphs, shown, strip, width, left, right)
+        or (only_first_words_stick_out(line, width) and keeps_parts_whole(line.rows, tracks, shown))
     }
   } by {
-    if breaks_at(rows, tracks, shown, strip, width, left, right) {
-      later_words_fit(rows, tracks, shown, strip, width, left, right)
-      parts_stay_whole(rows, tracks, shown, strip, width, left, right)
+    if breaks_at(line, tracks, paragraphs, shown, strip, width, left, right) {
+      later_words_fit(line, tracks, paragraphs, shown, strip, width, left, right)
+      parts_stay_whole(line, tracks, paragraphs, shown, strip, width, left, right)
     }
   }
 }
 
 proof fn later_words_fit(
-  rows: [Row],
+  line: Line,
   tracks: [Track],
+  paragraphs: [Paragraph],
   shown: [Tier],
   strip: Strip,
   width: Int,
   left: Int,
   right: Int,
 ) {
-  require is_ready(strip, tracks, shown), breaks_at(rows, tracks, shown, strip, width, left, right)
-  claim only_first_words_stick_out(rows, width)
+  require is_ready(strip, tracks, shown),
+    breaks_at(line, tracks, paragraphs, shown, strip, width, left, right)
+  claim only_first_words_stick_out(line, width)
 
-  prove every row in rows {
+  prove every row in line.rows {
     row.tier.index != 0 or every word in row.cells {
-      left + word.x == strip.edge(word.index) and may_break(tracks, shown, strip, left + word.x)
+      left + word.x - line.indent == strip.edge(word.index)
+        and may_break(tracks, shown, strip, left + word.x - line.indent)
     }
   }
 }
 
 proof fn parts_stay_whole(
-  rows: [Row],
+  line: Line,
   tracks: [Track],
+  paragraphs: [Paragraph],
   shown: [Tier],
   strip: Strip,
   width: Int,
   left: Int,
   right: Int,
 ) {
-  require is_ready(strip, tracks, shown), breaks_at(rows, tracks, shown, strip, width, left, right)
-  claim keeps_parts_whole(rows, tracks, shown)
+  require is_ready(strip, tracks, shown),
+    breaks_at(line, tracks, paragraphs, shown, strip, width, left, right)
+  claim keeps_parts_whole(line.rows, tracks, shown)
 
-  prove every row in rows {
+  prove every row in line.rows {
     every part in row.cells {
       every other in shown {
         every cell in 0..tracks[other.index].widths.size {
           not is_less_than_a_word(tracks, row.tier.index, part.index)
             or not belongs_to(tracks, other.index, cell, row.tier.index, part.index)
-            or is_in(rows, other, cell)
+            or is_in(line.rows, other, cell)
         }
       }
     }

@@ -1,5 +1,6 @@
 // What wrapping returns. Positions are measured from the top left corner of the whole layout.
 
+import ./paragraphs { Margin }
 import ./track { Length }
 
 // Names one of a stack's tiers. They're numbered in the order they were added, from 0 for the
@@ -17,16 +18,31 @@ pub data Cell {
 // One tier's cells on one line. A row is never empty. A flowing tier may have several in a line.
 pub data Row { tier: Tier, y: Int, height: Length, cells: List<Cell> }
 
-// A line's width is where its rightmost cell ends.
-pub data Line { y: Int, height: Int, width: Int, rows: List<Row> }
+pub data Line {
+  y: Int,
+  height: Int,
+  width: Int,  // Where its rightmost cell ends, so it includes the indent.
+  rows: List<Row>,
+  indent: Length = 0,       // No cell is left of this. Each cell's x already includes it.
+  paragraph: Size? = none,  // Which of the stack's paragraphs it's in, if any.
+  is_first: Bool = false,   // Whether it's that paragraph's first line.
+}
 
 // The width is that of the widest line. It's more than was asked for only if a cell sticks out.
 pub data Layout { lines: List<Line> = [], width: Int = 0, height: Int = 0 }
 
 // Returns an empty line that would go below the layout's others.
-pub fn next_line(layout: Layout, line_gap: Length) -> Line {
-  y = if layout.lines.is_empty() { 0 } else { layout.height + line_gap }
-  Line { y, height: 0, width: 0, rows: [] }
+pub fn next_line(layout: Layout, margin: Margin, line_gap: Length) -> Line {
+  y = if layout.lines.is_empty() { 0 } else { layout.height + line_gap + margin.space }
+  Line {
+    y,
+    height: 0,
+    width: 0,
+    rows: [],
+    indent: margin.indent,
+    paragraph: margin.paragraph,
+    is_first: margin.is_first,
+  }
 }
 
 // Adds a row below the line's others, unless it's empty.

@@ -8,6 +8,8 @@ import ./columns { column_sizes }
 import ./flow { Flow }
 import ./flow_rules
 import ./layout { Cell, Layout, Tier, add_line, add_row, next_line }
+import ./paragraph_rules { are_in_order }
+import ./paragraphs { Margin, Paragraph, room_after }
 import ./placing_rules { count_before, is_spaced }
 import ./reading_rules as rules
 import ./stacking_rules { holds_its_rows, is_stacked, rank, the_last_cell_ends_last }
@@ -16,17 +18,25 @@ import ./track { Length, Track, is_sound }
 
 // Fills each line with as many words as fit, and always with at least one, or a part of it. If a
 // passage then makes the line end early, the next one is filled afresh from there.
-pub fn wrap(tracks: [Track], shown: [Tier], width: Length, line_gap: Length) -> Layout {
+pub fn wrap(
+  tracks: [Track],
+  paragraphs: [Paragraph],
+  shown: [Tier],
+  width: Length,
+  line_gap: Length,
+) -> Layout {
   proved require is_sound(tracks) and rules.is_choice(shown, tracks)
+  proved require are_in_order(paragraphs, tracks[0].widths.size)
 
   claim terminates
   claim rules.reads_in_order(result.lines, tracks, shown)
   claim every line in result.lines { rules.is_well_set(line.rows, tracks, shown) }
-  claim is_stacked(result, tracks, shown, line_gap)
+  claim is_stacked(result, tracks, paragraphs, shown, line_gap)
   claim every line in result.lines {
     breaking_rules.is_well_broken(
-      line.rows,
+      line,
       tracks,
+      paragraphs,
       shown,
       Strip(tracks, has_columns(tracks, shown)),
       width,
@@ -42,6 +52,7 @@ pub fn wrap(tracks: [Track], shown: [Tier], width: Length, line_gap: Length) -> 
   words = whole_words(tracks, shown, strip)
   var cutter = Cutter {
     tracks,
+    paragraphs,
     shown,
     strip,
     words,
@@ -53,10 +64,10 @@ pub fn wrap(tracks: [Track], shown: [Tier], width: Length, line_gap: Length) -> 
   proof nothing_is_cut_yet(cutter)
   while cutter.left < strip.end {
     invariant cutter.has_made(layout) and cutter.has_broken(layout)
-    invariant is_stacked(layout, tracks, shown, line_gap)
+    invariant is_stacked(layout, tracks, paragraphs, shown, line_gap)
     decreases strip.end - cutter.left
 
-    cutter.begin_line()
+    cutter.begin_line(layout)
     cutter.cut(edit layout, cutter.line_end(), line_gap)
   }
 
@@ -78,6 +89,7 @@ pub fn has_columns(tracks: [Track], shown: [Tier]) -> List<Bool> {
 
 type Cutter {
   tracks: [Track],
+  paragraphs: [Paragraph],
   shown: [Tier],
   strip: read Strip,
   words: [Block],
@@ -86,18 +98,23 @@ type Cutter {
   left: Int = 0,            // Where the line that's being filled starts in the strip.
   word: Size = 0,           // The word that it starts in.
   parts: List<Block> = [],  // All but the first of that word's parts, if it's split.
+  margin: Margin = Margin { end: 0 },
 }
 
-// Finds the word that the line starts in, and splits it if it's too wide for the line it begins.
-fn Cutter.begin_line(edit self) {
+// Finds the line's first word and its margin. A word that begins the line is split if it's too
+// wide.
+fn Cutter.begin_line(edit self, layout: Layout) {
   while @strip.word_edge(@word + 1) <= @left { @word += 1 }
+  @margin = Margin(@paragraphs, @words.size, @word, layout.lines.last()?.paragraph)
   whole = @words[@word]
   if whole.start == @left {
     @parts = if @fits(whole) { [] } else { later_parts(@tracks, @shown, @strip, @word) }
   }
 }
 
-fn Cutter.fits(self, block: Block) -> Bool { block.reach - @left <= @width }
+fn Cutter.room(self) -> Length { room_after(@margin.indent, @width) }
+
+fn Cutter.fits(self, block: Block) -> Bool { block.reach - @left <= @room() }
 
 // Returns where the line ends.
 fn Cutter.line_end(self) -> Int {
@@ -105,7 +122,7 @@ fn Cutter.line_end(self) -> Int {
   if ahead.first_where(part => not @fits(part)) is some(part) { return part.start }
 
   var next = @word + 1
-  while next < @words.size and @fits(@words[next]) and not @would_overrun(@words[next].start) {
+  while next < @margin.end and @fits(@words[next]) and not @would_overrun(@words[next].start) {
     next += 1
   }
 
@@ -139,7 +156,7 @@ fn Cutter.stranded_start(self, right: Int) -> Int? {
   for tier in @shown {
     track = @tracks[tier.index]
     if not track.flows { continue }
-    if @flows[tier.index].stranded_start(track, @strip, @left, right, @width) is some(start) {
+    if @flows[tier.index].stranded_start(track, @strip, @left, right, @room()) is some(start) {
       latest = max(start, latest else start)
     }
   }
@@ -150,21 +167,23 @@ fn Cutter.stranded_start(self, right: Int) -> Int? {
 // Ends the line at `right`, and adds it to the layout.
 fn Cutter.cut(edit self, edit layout: Layout, right: Int, line_gap: Length) {
   proved require @has_made(layout) and @can_end(right)
-  proved require is_stacked(layout, @tracks, @shown, line_gap)
+  proved require is_stacked(layout, @tracks, @paragraphs, @shown, line_gap)
   proved require @has_broken(layout) and @may_break(right) and @can_hold(right)
   claim @has_made(layout) and @has_broken(layout) and @left == right
-  claim is_stacked(layout, @tracks, @shown, line_gap)
+  claim is_stacked(layout, @tracks, @paragraphs, @shown, line_gap)
 
-  var line = next_line(layout, line_gap)
+  var line = next_line(layout, @margin, line_gap)
+  (indent, room) = (@margin.indent, @room())
   spec top = line.y
   for at, tier in @shown {
     invariant line.y == top and holds_its_rows(line, @tracks, @shown)
     invariant every row in line.rows { rank(@shown, row.tier) < at }
     invariant every row in line.rows {
-      not breaking_rules.flows(@tracks, row.tier) or breaking_rules.wrap_within(row.cells, @width)
+      not breaking_rules.flows(@tracks, row.tier)
+        or breaking_rules.wrap_within(row.cells, indent, room)
     }
 
-    invariant rules.is_cut(line.rows, @tracks, @shown, @strip, @left, right, at)
+    invariant rules.is_cut(line.rows, @tracks, @shown, @strip, @left, right, indent, at)
     invariant rules.has_indexes(line.rows, @tracks, @shown, @strip, @left, right, at)
     invariant flow_rules.have_flowed(
       line.rows,
@@ -175,7 +194,7 @@ fn Cutter.cut(edit self, edit layout: Layout, right: Int, line_gap: Length) {
       @flows,
       @left,
       right,
-      @width,
+      room,
       at,
     )
 
@@ -183,7 +202,7 @@ fn Cutter.cut(edit self, edit layout: Layout, right: Int, line_gap: Length) {
     height = track.style.height
     prove rank(@shown, tier) == at
     if track.flows {
-      rows = @flows[tier.index].next_rows(track, @strip, @left, right, @width)
+      rows = @flows[tier.index].next_rows(track, @strip, @left, right, indent, room)
       spec (before, flowed) = (line.rows, rows)
       for done, cells in take rows {
         invariant every other in @shown {
@@ -192,20 +211,20 @@ fn Cutter.cut(edit self, edit layout: Layout, right: Int, line_gap: Length) {
               + if other == tier { flow_rules.indexes_in(flowed[..done]) } else { [] }
         }
 
-        invariant rules.is_cut(line.rows, @tracks, @shown, @strip, @left, right, at)
+        invariant rules.is_cut(line.rows, @tracks, @shown, @strip, @left, right, indent, at)
         invariant rules.has_indexes(line.rows, @tracks, @shown, @strip, @left, right, at)
         invariant line.y == top and holds_its_rows(line, @tracks, @shown)
         invariant every row in line.rows { rank(@shown, row.tier) <= at }
         invariant every row in line.rows {
           not breaking_rules.flows(@tracks, row.tier)
-            or breaking_rules.wrap_within(row.cells, @width)
+            or breaking_rules.wrap_within(row.cells, indent, room)
         }
 
         proof the_last_cell_ends_last(cells, track)
         add_row(edit line, tier, height, cells)
       }
     } else {
-      cells = cells_between(track, @strip, tier.index, @left, right)
+      cells = cells_between(track, @strip, tier.index, @left, right, indent)
       proof the_last_cell_ends_last(cells, track)
       add_row(edit line, tier, height, cells)
     }
@@ -220,24 +239,32 @@ fn Cutter.cut(edit self, edit layout: Layout, right: Int, line_gap: Length) {
     @flows,
     @left,
     right,
-    @width,
+    indent,
+    room,
   )
-  proof rules.a_cut_is_well_set(line.rows, @tracks, @shown, @strip, @left, right)
+  proof rules.a_cut_is_well_set(line.rows, @tracks, @shown, @strip, @left, right, indent)
   proof breaking_rules.a_cut_is_well_broken(
-    line.rows, @tracks, @shown, @strip, @width, @left, right,
+    line, @tracks, @paragraphs, @shown, @strip, @width, @left, right,
   )
   add_line(edit layout, line)
   @left = right
 }
 
-fn cells_between(track: Track, strip: Strip, tier: Int, left: Int, right: Int) -> List<Cell> {
+fn cells_between(
+  track: Track,
+  strip: Strip,
+  tier: Int,
+  left: Int,
+  right: Int,
+  indent: Length,
+) -> List<Cell> {
   proved require 0 <= tier < strip.starts.size and strip.sizes.size == strip.starts.size
   proved require strip.starts[tier].size == track.widths.size
   proved require is_spaced(strip.starts[tier], strip.sizes[tier], strip.end)
 
   spec first = count_before(strip.starts[tier], left)
   spec end = count_before(strip.starts[tier], right)
-  claim rules.is_run(result, track, strip, tier, left, right)
+  claim rules.is_run(result, track, strip, tier, left, right, indent)
   claim first <= end and rules.indexes_of(result) == range_list(first, end)
   claim every cell, x in strip.starts[tier] {
     if left <= x < right {
@@ -250,7 +277,7 @@ fn cells_between(track: Track, strip: Strip, tier: Int, left: Int, right: Int) -
     index = from + offset
     Cell {
       index,
-      x: strip.starts[tier][index] - left,
+      x: indent + strip.starts[tier][index] - left,
       width: track.widths[index],
       column_width: strip.sizes[tier][index] - track.style.gap,
     }

@@ -139,7 +139,8 @@ pub spec fn is_ready(strip: Strip, tracks: [Track], shown: [Tier]) -> Bool {
   }
 }
 
-// The cells are consecutive ones of a tier, and are where the strip has them, less `left`.
+// The cells are consecutive ones of a tier, and are where the strip has them, once `left` is moved
+// to `indent`.
 pub spec fn is_run(
   cells: [Cell],
   track: Track,
@@ -147,36 +148,52 @@ pub spec fn is_run(
   tier: Int,
   left: Int,
   right: Int,
+  indent: Int,
 ) -> Bool {
   every at, cell in cells {
     cell.index == cells[0].index + at
       and cell.index < track.widths.size
       and left <= strip.starts[tier][cell.index] < right
-      and cell.x == strip.starts[tier][cell.index] - left
+      and cell.x == indent + strip.starts[tier][cell.index] - left
       and cell.width == track.widths[cell.index]
       and cell.column_width == strip.sizes[tier][cell.index] - track.style.gap
   }
 }
 
-// The cells of a translation are within their passages' lengths of the strip, less `left`. They may
-// go further only if no other word follows in the line.
-pub spec fn is_flowed(cells: [Cell], track: Track, strip: Strip, left: Int, right: Int) -> Bool {
+// The cells of a translation are within their passages' lengths of the strip, once `left` is moved
+// to `indent`. They may go further only if no other word follows in the line.
+pub spec fn is_flowed(
+  cells: [Cell],
+  track: Track,
+  strip: Strip,
+  left: Int,
+  right: Int,
+  indent: Int,
+) -> Bool {
   every cell in cells {
-    cell.x >= 0
+    cell.x >= indent
       and track.widths.get(cell.index) == cell.width
       and cell.column_width == cell.width
       and every passage in track.groups {
         not (passage.first <= cell.index < passage.end)
-          or is_within(cell, passage, strip, left, right)
+          or is_within(cell, passage, strip, left, right, indent)
       }
   }
 }
 
-pub spec fn is_within(cell: Cell, passage: Group, strip: Strip, left: Int, right: Int) -> Bool {
+pub spec fn is_within(
+  cell: Cell,
+  passage: Group,
+  strip: Strip,
+  left: Int,
+  right: Int,
+  indent: Int,
+) -> Bool {
   (start, end) = (strip.edge(passage.from), strip.edge(passage.to))
-  start <= left + cell.x
-    and (cell.index != passage.first or left + cell.x == start < right)
-    and (end >= right or left + cell.x + cell.width <= end)
+  x = left + cell.x - indent
+  start <= x
+    and (cell.index != passage.first or x == start < right)
+    and (end >= right or x + cell.width <= end)
 }
 
 // The rows hold only what starts in left..right, and all of that for the first `count` shown tiers.
@@ -187,6 +204,7 @@ pub spec fn is_cut(
   strip: Strip,
   left: Int,
   right: Int,
+  indent: Int,
   count: Int,
 ) -> Bool {
   (every row in rows {
@@ -194,14 +212,14 @@ pub spec fn is_cut(
     shown.has(row.tier)
       and row.cells.size > 0
       and if track.flows {
-        is_flowed(row.cells, track, strip, left, right) and are_apart(row.cells, track)
+        is_flowed(row.cells, track, strip, left, right, indent) and are_apart(row.cells, track)
       } else {
-        is_run(row.cells, track, strip, row.tier.index, left, right)
+        is_run(row.cells, track, strip, row.tier.index, left, right, indent)
       }
   })
     and every at in 0..count {
       tracks[shown[at].index].flows or every cell, x in strip.starts[shown[at].index] {
-        not (left <= x < right) or has_cell(rows, shown[at], cell, x - left)
+        not (left <= x < right) or has_cell(rows, shown[at], cell, indent + x - left)
       }
     }
 }
@@ -232,11 +250,12 @@ pub spec fn begins_passages(
   strip: Strip,
   left: Int,
   right: Int,
+  indent: Int,
 ) -> Bool {
   every tier in shown {
     not tracks[tier.index].flows or every passage in tracks[tier.index].groups {
       start = strip.edge(passage.from)
-      not (left <= start < right) or has_cell(rows, tier, passage.first, start - left)
+      not (left <= start < right) or has_cell(rows, tier, passage.first, indent + start - left)
     }
   }
 }
@@ -248,10 +267,11 @@ pub proof fn a_cut_is_well_set(
   strip: Strip,
   left: Int,
   right: Int,
+  indent: Int,
 ) {
   require is_ready(strip, tracks, shown),
-    is_cut(rows, tracks, shown, strip, left, right, shown.size)
-  require begins_passages(rows, tracks, shown, strip, left, right)
+    is_cut(rows, tracks, shown, strip, left, right, indent, shown.size)
+  require begins_passages(rows, tracks, shown, strip, left, right, indent), indent >= 0
   claim is_well_set(rows, tracks, shown) and has_sizes(rows, tracks, strip.sizes)
 
   prove every row in rows {
@@ -262,8 +282,9 @@ pub proof fn a_cut_is_well_set(
         every passage in tracks[row.tier.index].groups {
           not tracks[row.tier.index].flows
             or is_translated(tracks, other.tier.index, near.index, passage)
-            or strip.edge(passage.to) <= left + near.x < right
-            or left + near.x + max(near.width, near.column_width) <= strip.edge(passage.from)
+            or strip.edge(passage.to) <= left + near.x - indent < right
+            or left + near.x - indent + max(near.width, near.column_width)
+              <= strip.edge(passage.from)
         }
       }
     } by {
@@ -275,8 +296,8 @@ pub proof fn a_cut_is_well_set(
           )
           0 <= first < tracks[0].widths.size
             and 0 <= last < tracks[0].widths.size
-            and strip.starts[0][first] <= left + near.x < right
-            and left + near.x + max(near.width, near.column_width) <= strip.edge(last + 1)
+            and strip.starts[0][first] <= left + near.x - indent < right
+            and left + near.x - indent + max(near.width, near.column_width) <= strip.edge(last + 1)
         } by {
           stays_in_its_words(tracks, strip, other.tier.index, near.index)
         }
@@ -294,7 +315,7 @@ pub proof fn a_cut_is_well_set(
       }
     } by {
       if origin(tracks, row.tier.index, cell.index) == origin(tracks, other.index, index) {
-        both_are_level(rows, tracks, shown, strip, left, right, row, cell, other, index)
+        both_are_level(rows, tracks, shown, strip, left, right, indent, row, cell, other, index)
       }
     }
   }
@@ -307,14 +328,15 @@ proof fn both_are_level(
   strip: Strip,
   left: Int,
   right: Int,
+  indent: Int,
   row: Row,
   cell: Cell,
   other: Tier,
   index: Int,
 ) {
   require is_ready(strip, tracks, shown),
-    is_cut(rows, tracks, shown, strip, left, right, shown.size)
-  require begins_passages(rows, tracks, shown, strip, left, right)
+    is_cut(rows, tracks, shown, strip, left, right, indent, shown.size)
+  require begins_passages(rows, tracks, shown, strip, left, right, indent)
   require rows.has(row), row.cells.has(cell), shown.has(other), is_cell(tracks, other.index, index)
   require origin(tracks, row.tier.index, cell.index) == origin(tracks, other.index, index)
   claim has_cell(rows, other, index, cell.x)

@@ -28,6 +28,7 @@ spec fn Stack.has_added(
   @tracks.size == before.tracks.size + 1
     and tier.index == before.tracks.size
     and identical(@tracks[..tier.index], before.tracks)
+    and @paragraphs == before.paragraphs
     and @tracks[tier.index].parent == parent.index
     and @tracks[tier.index].style == style
     and @tracks[tier.index].flows == flows

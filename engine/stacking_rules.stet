@@ -1,15 +1,28 @@
 // Says how rows and lines are stacked, and what their sizes report. This is only for proofs.
 
 import ./layout { Cell, Layout, Line, Tier }
+import ./paragraph_rules { indent_of, space_of }
+import ./paragraphs { Paragraph }
 import ./reading_rules { are_apart }
 import ./track { Track }
 
-// Lines follow each other from the top, with just the line gap between them, and none is empty. The
-// layout ends where its last line does, and is as wide as its widest.
-pub spec fn is_stacked(layout: Layout, tracks: [Track], shown: [Tier], line_gap: Int) -> Bool {
+// Lines follow each other from the top, and none is empty. Each has its paragraph's indent, and
+// just the line gap above it, with the paragraph's space if it's the first. The layout ends where
+// its last line does, and is as wide as its widest.
+pub spec fn is_stacked(
+  layout: Layout,
+  tracks: [Track],
+  paragraphs: [Paragraph],
+  shown: [Tier],
+  line_gap: Int,
+) -> Bool {
   lines = layout.lines
   (every at, line in lines {
-    line.y == (if at == 0 { 0 } else { lines[at - 1].y + lines[at - 1].height + line_gap })
+    gap = line_gap + space_of(paragraphs, line.paragraph, line.is_first)
+    line.y == (if at == 0 { 0 } else { lines[at - 1].y + lines[at - 1].height + gap })
+      and line.is_first
+        == (line.paragraph is not none and line.paragraph != lines.get(at - 1)?.paragraph)
+      and line.indent == indent_of(paragraphs, line.paragraph, line.is_first)
       and line.width <= layout.width
       and line.rows.size > 0
       and holds_its_rows(line, tracks, shown)

@@ -1,5 +1,5 @@
 // Lets a test give its tiers as text, and see the layout as text.
-import interlinear { Layout, Length, Passage, Span, Stack, Style, Tier }
+import interlinear { Layout, Length, Paragraph, Passage, Span, Stack, Style, Tier }
 
 // `texts` is indexed by tier, and then by cell.
 pub data Page { stack: Stack, texts: List<List<Text>> }
@@ -35,6 +35,15 @@ pub fn Page.flow(edit self, passages: [(Size, Size, Text)]) -> Tier {
   tier
 }
 
+pub fn paragraph(
+  first_word: Size,
+  first_indent: Length,
+  later_indent: Length,
+  space: Length,
+) -> Paragraph {
+  Paragraph { first_word, first_indent, later_indent, space }
+}
+
 pub fn Page.draw(self, width: Length) -> Text { @picture(@stack.wrap(width)) }
 
 pub fn Page.draw_showing(self, shown: [Tier], width: Length) -> Text {
@@ -46,7 +55,7 @@ fn Page.picture(self, layout: Layout) -> Text {
   for line in layout.lines {
     for row in line.rows {
       for cell in row.cells {
-        expect screen[row.y].size <= cell.x
+        expect screen[row.y].char_count() <= cell.x
         screen[row.y] = screen[row.y].pad_end(cell.x) + @texts[row.tier.index][cell.index]
       }
     }
@@ -56,4 +65,4 @@ fn Page.picture(self, layout: Layout) -> Text {
 }
 
 fn cells(text: Str) -> List<Text> { text.words().map(word => "{word}") }
-fn widths(text: Str) -> List<Length> { text.words().map(word => Length(word.size)) }
+fn widths(text: Str) -> List<Length> { text.words().map(word => Length(word.char_count())) }

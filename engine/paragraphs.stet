@@ -1,0 +1,41 @@
+// Finds the margin that a line gets from its paragraph.
+
+import ./paragraph_rules { are_in_order, is_margin }
+import ./track { Length }
+
+// A paragraph runs from its first word until the next paragraph.
+pub data Paragraph {
+  first_word: Size,
+  first_indent: Length = 0,  // For its first line, which is the first that shows anything.
+  later_indent: Length = 0,
+  space: Length = 0,  // Added to the line gap above its first line, except at the top.
+}
+
+// How one line is set. Before the first paragraph, only `end` is given.
+pub data Margin {
+  paragraph: Size? = none,
+  is_first: Bool = false,
+  indent: Length = 0,
+  space: Length = 0,
+  end: Size,  // The first word that can't be on the line, since it's past the paragraph.
+}
+
+// Returns the margin of a line that starts in `word`. `above` is the paragraph of the last line
+// that showed anything.
+pub fn Margin.new(paragraphs: [Paragraph], word_count: Size, word: Size, above: Size?) -> Margin {
+  proved require are_in_order(paragraphs, word_count) and word < word_count
+  claim is_margin(result, paragraphs, word_count, word)
+  claim result.is_first == (result.paragraph is not none and result.paragraph != above)
+
+  begun = paragraphs.partition_point(paragraph => paragraph.first_word <= word)
+  end = paragraphs.get(begun)?.first_word else word_count
+  if begun == 0 { return Margin { end } }
+
+  paragraph = Size(begun - 1)
+  given = paragraphs[paragraph]
+  if above == paragraph { return Margin { paragraph, indent: given.later_indent, end } }
+  Margin { paragraph, is_first: true, indent: given.first_indent, space: given.space, end }
+}
+
+// The room between an indent and the right margin. An indent that's past the margin leaves none.
+pub fn room_after(indent: Length, width: Length) -> Length { max(0, width - indent) }
