@@ -58,7 +58,7 @@ fn starting_in(all: [Column], left: Int, right: Int) -> List<Column> {
 
 // A word, or a part of one, that may begin a line. `reach` is how far the cells go that have to be
 // on its line.
-data Piece { x: Int, reach: Int }
+data Piece { x: Int, reach: Int, word: Size, begins_word: Bool }
 
 // A passage whose words take up start..end of the endless line. `cells` are those that haven't been
 // placed yet.
@@ -70,6 +70,8 @@ data Spot { line: Int, row: Int, x: Int }
 
 // By tier and index.
 type Spots = Map<(Tier, Size), Spot>
+
+data Drawing { spots: Spots, heads: List<Head> }
 
 fn reach_of(cells: [Column]) -> Int {
   cells.map(column => column.x + column.cell.width).max() else 0
@@ -92,41 +94,55 @@ fn passages_of(sample: Sample, shown: [Tier], xs: Map<Int, Int>) -> List<ModelPa
   passages
 }
 
-fn pieces_of(
-  sample: Sample,
-  unwrapped: Unwrapped,
-  all: [Column],
-  passages: [ModelPassage],
-  width: Int,
-) -> List<Piece> {
-  var pieces = List<Piece>()
-  for word in unwrapped.columns.filter(column => column.tier == words) {
-    end = unwrapped.xs[word.cell.end]
-
+fn whole_words(unwrapped: Unwrapped, all: [Column], passages: [ModelPassage]) -> List<Piece> {
+  unwrapped.columns.filter(column => column.tier == words).map(word => {
     // Even a hidden word with nothing in it has to start within the width.
-    var reach = max(word.x, reach_of(starting_in(all, word.x, end)))
+    var reach = max(word.x, reach_of(starting_in(all, word.x, unwrapped.xs[word.cell.end])))
     for passage in passages.filter(passage => passage.start == word.x) {
       reach = max(reach, word.x + passage.cells[0].width)
     }
 
-    pieces.push(Piece { x: word.x, reach })
-    if reach - word.x <= width { continue }
+    Piece { x: word.x, reach, word: word.index, begins_word: true }
+  })
+}
 
-    shared = if sample.shape == :chain {
-      shared_in_chain(all, word)
-    } else {
-      shared_in_tangle(sample, all, word, unwrapped.xs)
-    }
-
-    // A word stays with the first part that's level with it, even if empty hidden ones come before.
-    var starts = shared.map(first => first.x).filter(x => x > word.x).sorted()
-    starts.dedup()
-    for at, x in starts {
-      pieces.push(Piece { x, reach: reach_of(starting_in(all, x, starts.get(at + 1) else end)) })
-    }
+fn later_parts(sample: Sample, unwrapped: Unwrapped, all: [Column], index: Size) -> List<Piece> {
+  word = unwrapped.columns[index]
+  end = unwrapped.xs[word.cell.end]
+  shared = if sample.shape == :chain {
+    shared_in_chain(all, word)
+  } else {
+    shared_in_tangle(sample, all, word, unwrapped.xs)
   }
 
-  pieces
+  // A word stays with the first part that's level with it, even if empty hidden ones come before.
+  var starts = shared.map(first => first.x).filter(x => x > word.x).sorted()
+  starts.dedup()
+  List.filled_by(starts.size, at => {
+    reach = reach_of(starting_in(all, starts[at], starts.get(at + 1) else end))
+    Piece { x: starts[at], reach, word: index, begins_word: false }
+  })
+}
+
+fn paragraph_of(sample: Sample, piece: Piece) -> Int? {
+  sample.paragraphs.find_last_where(paragraph => paragraph.first_word <= piece.word)
+}
+
+// What a line says of itself.
+data Head { paragraph: Int?, is_first: Bool, indent: Int }
+
+// Returns the head of a line that `first` begins, below the lines that have shown something.
+fn head_of(sample: Sample, first: Piece, above: [Head]) -> Head {
+  paragraph = paragraph_of(sample, first)
+    else return Head { paragraph: none, is_first: false, indent: 0 }
+
+  given = sample.paragraphs[paragraph]
+  is_first = above.all(head => head.paragraph != paragraph)
+  Head {
+    paragraph,
+    is_first,
+    indent: if is_first { given.first_indent } else { given.later_indent },
+  }
 }
 
 // Returns where `count` more cells would end, with their gaps, in the line that `first` begins.
@@ -138,13 +154,15 @@ fn ModelPassage.fits_in_a_row(self, first: Piece, width: Int) -> Bool {
   @after(@cells.size - 1, first) + @cells[@cells.size - 1].width - first.x <= width
 }
 
-// Returns where a line ends, given the pieces from its first on.
-fn line_end(pieces: [Piece], passages: [ModelPassage], width: Int) -> Int {
+// Returns where a line ends, given the pieces from its first on. `width` leaves out its indent.
+fn line_end(sample: Sample, pieces: [Piece], passages: [ModelPassage], width: Int) -> Int {
   first = pieces[0]
   stop = pieces[1..].first_where(piece => {
-    piece.reach - first.x > width or passages.any(passage => {
-      passage.end == piece.x and passage.after(passage.cells.size, first) > piece.x
-    })
+    paragraph_of(sample, piece) != paragraph_of(sample, first)
+      or piece.reach - first.x > width
+      or passages.any(passage => {
+        passage.end == piece.x and passage.after(passage.cells.size, first) > piece.x
+      })
   })
 
   // No passage may start part way along and outlast both its row and its words.
@@ -158,27 +176,36 @@ fn line_end(pieces: [Piece], passages: [ModelPassage], width: Int) -> Int {
   }
 }
 
-fn model(sample: Sample, shown: [Tier], width: Int) -> Spots {
+fn model(sample: Sample, shown: [Tier], width: Int) -> Drawing {
   unwrapped = Unwrapped(sample, shown)
   all = unwrapped.columns.filter(column => shown.has(column.tier))
   var passages = passages_of(sample, shown, unwrapped.xs)
-  var pieces = pieces_of(sample, unwrapped, all, passages, width)
-  var spots = Spots(), line = 0
+  var pieces = whole_words(unwrapped, all, passages)
+  var spots = Spots(), heads = List<Head>()
   while pieces.first() is some(first) {
-    end = line_end(pieces, passages, width)
+    (line, head) = (heads.size, head_of(sample, first, heads))
+    if first.begins_word and head.indent + first.reach - first.x > width {
+      pieces = [first] + later_parts(sample, unwrapped, all, first.word) + pieces[1..]
+    }
+
+    end = line_end(sample, pieces, passages, width - head.indent)
     placed = spots.size
     for column in starting_in(all, first.x, end) {
-      spots[(column.tier, column.index)] = Spot { line, row: 0, x: column.x - first.x }
+      spots[(column.tier, column.index)] = Spot {
+        line,
+        row: 0,
+        x: head.indent + column.x - first.x,
+      }
     }
 
     for edit passage in passages {
       if passage.start >= end { continue }
-      var row = 0, x = max(0, passage.start - first.x)
+      var row = 0, x = head.indent + max(0, passage.start - first.x)
       while passage.cells.first() is some(cell) {
-        if x > 0 and x + cell.width > width {
+        if x > head.indent and x + cell.width > width {
           if passage.end > end { break }
           row += 1
-          x = 0
+          x = head.indent
         }
 
         spots[(passage.tier, cell.index)] = Spot { line, row, x }
@@ -188,13 +215,13 @@ fn model(sample: Sample, shown: [Tier], width: Int) -> Spots {
     }
 
     pieces.retain(piece => piece.x >= end)
-    if spots.size > placed { line += 1 }
+    if spots.size > placed { heads.push(head) }
   }
 
-  spots
+  Drawing { spots, heads }
 }
 
-fn spots_in(layout: Layout) -> Spots {
+fn drawing_of(layout: Layout) -> Drawing {
   var spots = Spots()
   for number, line in layout.lines {
     for at, row in line.rows {
@@ -205,7 +232,11 @@ fn spots_in(layout: Layout) -> Spots {
     }
   }
 
-  spots
+  heads = layout.lines.map(line => {
+    Head { paragraph: line.paragraph, is_first: line.is_first, indent: line.indent }
+  })
+
+  Drawing { spots, heads }
 }
 
 test "lines break just where the model's do" (seed: u64) {
@@ -219,7 +250,24 @@ test "lines break just where the model's do" (seed: u64) {
     shown = most_of(edit rng, sample.stack.tiers())
     width = rng.below(if shape == :knot { 8 } else { 40 })
     for tiers in [shown.filter(tier => not sample.tiers[tier.index].flows), shown] {
-      expect spots_in(sample.stack.wrap_showing(tiers, width)) == model(sample, tiers, width)
+      expect drawing_of(sample.stack.wrap_showing(tiers, width)) == model(sample, tiers, width)
+    }
+  }
+}
+
+test "so do those of a stack with paragraphs" (seed: u64) {
+  var rng = random.new(seed)
+  shape = each(Shape.all)
+  for _ in 0..10 {
+    var sample = Sample(edit rng, shape)
+    for _ in 0..rng.below(3) { sample.flow(edit rng) }
+    width = rng.below(if shape == :knot { 8 } else { 60 })
+    sample.set_paragraphs(edit rng, width)
+
+    // With few tiers shown, some lines show nothing.
+    shown = most_of(edit rng, sample.stack.tiers())
+    for tiers in [shown.first_items(1), shown.filter(tier => sample.aligned().has(tier)), shown] {
+      expect drawing_of(sample.stack.wrap_showing(tiers, width)) == model(sample, tiers, width)
     }
   }
 }
@@ -232,7 +280,7 @@ test "a knot or a fork is split just where the model's is" (seed: u64) {
     sample = Sample(edit rng, shape)
     for _ in 0..3 {
       shown = most_of(edit rng, sample.aligned())
-      expect spots_in(sample.stack.wrap_showing(shown, 0)) == model(sample, shown, 0)
+      expect drawing_of(sample.stack.wrap_showing(shown, 0)) == model(sample, shown, 0)
     }
   }
 }

@@ -1,20 +1,24 @@
 // Tries the rules in NOTES.md on random stacks.
 import interlinear { Layout, Length, Tier, words }
 import random
-import ./samples { Sample, Shape, most_of, word_size }
+import ./samples { Sample, Seen, Shape, most_of, word_size }
 import ./unwrapped { Unwrapped }
 
 data Trial { sample: Sample, shown: List<Tier>, width: Length, layout: Layout }
 
+// The first ten are plain stacks, and the rest have paragraphs.
 fn trials(seed: u64, shape: Shape) -> List<Trial> {
   var rng = random.new(seed)
-  List.filled_by(10, _ => {
-    sample = Sample(edit rng, shape)
+  List.filled_by(20, at => {
+    var sample = Sample(edit rng, shape)
     shown = most_of(edit rng, sample.stack.tiers())
     width = rng.below(if shape == :knot { 12 } else { 50 })
+    if at >= 10 { sample.set_paragraphs(edit rng, width) }
     Trial { sample, shown, width, layout: sample.stack.wrap_showing(shown, width, line_gap: 2) }
   })
 }
+
+fn Trial.indent_of(self, seen: Seen) -> Int { @layout.lines[seen.line].indent }
 
 test "cells that start at the same piece are level, and on the same line" (
   seed: u64,
@@ -48,14 +52,18 @@ test "cells keep their gaps, and rows are stacked in order with none empty" (
 ) {
   for trial in trials(seed, shape) {
     var y = 0
-    for line in trial.layout.lines {
+    for at, line in trial.layout.lines {
+      if at > 0 and line.is_first and line.paragraph is some(paragraph) {
+        y += trial.sample.paragraphs[paragraph].space
+      }
+
       expect line.y == y and not line.rows.is_empty()
       expect line.rows.map(row => trial.shown.find(row.tier) else -1).is_sorted()
       for row in line.rows {
         style = trial.sample.tiers[row.tier.index].style
         expect row.y == y and row.height == style.height and not row.cells.is_empty()
         y += row.height
-        var x = 0
+        var x = Int(line.indent)
         for cell in row.cells {
           expect cell.x >= x and cell.column_width >= cell.width
           x = cell.x + cell.column_width + style.gap
@@ -122,7 +130,7 @@ test "only a line's first word can stick out" (seed: u64) {
     aligned = all.filter(seen => not trial.sample.tiers[seen.tier.index].flows)
     for wide in all.filter(seen => seen.x + seen.cell.width > trial.width) {
       if trial.sample.tiers[wide.tier.index].flows {
-        expect wide.x == 0
+        expect wide.x == trial.indent_of(wide)
       } else {
         word = wide.cell.start / word_size
         expect aligned.all(seen => seen.line != wide.line or seen.cell.start / word_size >= word)
@@ -140,10 +148,10 @@ test "nothing sticks out after a word's start, even a hidden word's" (seed: u64,
       if wide.x + wide.cell.width <= trial.width { continue }
       expect trial.layout.width >= wide.x + wide.cell.width
       if trial.sample.tiers[wide.tier.index].flows {
-        expect wide.x == 0
+        expect wide.x == trial.indent_of(wide)
       } else {
         x = unwrapped.xs[wide.cell.start]
-        expect not starts.any(start => x - wide.x < start <= x)
+        expect not starts.any(start => x - wide.x + trial.indent_of(wide) < start <= x)
       }
     }
   }
@@ -183,4 +191,29 @@ test "no cell of a translation is above or below text that its passage doesn't t
       }
     }
   }
+}
+
+test "a paragraph's first word begins its first line" (seed: u64, shape: Shape) {
+  for trial in trials(seed, shape) {
+    all = trial.sample.seen(trial.layout)
+    for number, paragraph in trial.sample.paragraphs {
+      for seen in all.filter(seen => seen.cell.start == paragraph.first_word * word_size) {
+        line = trial.layout.lines[seen.line]
+        expect (seen.x, line.paragraph, line.is_first) == (paragraph.first_indent, number, true)
+      }
+    }
+  }
+}
+
+test "paragraphs change no column's width" (seed: u64, shape: Shape) {
+  for trial in trials(seed, shape) {
+    var plain = copy trial.sample.stack
+    plain.set_paragraphs([])
+    expect column_widths(trial.sample, trial.layout)
+      == column_widths(trial.sample, plain.wrap_showing(trial.shown, trial.width))
+  }
+}
+
+fn column_widths(sample: Sample, layout: Layout) -> Map<(Tier, Size), Int> {
+  Map.of(sample.seen(layout), seen => ((seen.tier, seen.index), seen.column_width))
 }

@@ -1,5 +1,5 @@
 // Makes random stacks, and keeps its own account of what each cell explains.
-import interlinear { Layout, Length, Passage, Span, Stack, Style, Tier, words }
+import interlinear { Layout, Length, Paragraph, Passage, Span, Stack, Style, Tier, words }
 import random
 
 // Each word owns this many places on a scale that has nothing to do with widths. A cell explains
@@ -16,7 +16,12 @@ pub data SampleTier {
   flows: Bool = false,
 }
 
-pub data Sample { stack: Stack, tiers: List<SampleTier>, shape: Shape }
+pub data Sample {
+  stack: Stack,
+  tiers: List<SampleTier>,
+  shape: Shape,
+  paragraphs: List<Paragraph> = [],
+}
 
 // In a `chain`, only the finest parts so far are subdivided, so the order of places is the order of
 // reading. In a `tangle`, anything may be. A `knot` is a tangle of few words and narrow cells,
@@ -165,6 +170,23 @@ pub fn Sample.flow(edit self, edit rng: random.Rng) {
   style = any_style(edit rng)
   _ = @stack.flow(passages, style)
   @tiers.push(SampleTier { style, cells, flows: true })
+}
+
+// Begins a paragraph at some of the words. A few of the indents exceed the width.
+pub fn Sample.set_paragraphs(edit self, edit rng: random.Rng, width: Length) {
+  @paragraphs = []
+  for first_word in 0..@tiers[0].cells.size {
+    if rng.below(if first_word == 0 { 2 } else { 5 }) > 0 { continue }
+    most = if rng.below(4) == 0 { width + 3 } else { width / 2 + 1 }
+    @paragraphs.push(Paragraph {
+      first_word,
+      first_indent: rng.below(most),
+      later_indent: rng.below(most),
+      space: rng.below(3),
+    })
+  }
+
+  @stack.set_paragraphs(@paragraphs)
 }
 
 fn any_ranges(edit rng: random.Rng, count: Size) -> List<(Size, Size)> {
