@@ -15,11 +15,13 @@ import ./engine/paragraphs
 import ./engine/reading_rules { is_choice, is_well_set, reads_in_order }
 import ./engine/stacking_rules { is_stacked }
 import ./engine/strip { Strip }
+import ./engine/ties { are_runs_of }
 import ./engine/track { Entry, Track, is_sound }
 
 pub type Length = track.Length
 pub type Style = track.Style
 pub type Paragraph = paragraphs.Paragraph
+pub type Tie = ties.Tie
 pub type Tier = layout.Tier
 pub type Layout = layout.Layout
 pub type Line = layout.Line
@@ -59,14 +61,15 @@ Problem is Shown {
 }
 
 // A text's tiers, and how they line up. Build it once, and wrap it at any number of widths.
-pub type Stack { tracks: List<Track>, paragraphs: List<Paragraph> = [] }
+pub type Stack { tracks: List<Track>, paragraphs: List<Paragraph> = [], ties: List<Tie> = [] }
   claim is_sound(@tracks) and are_in_order(@paragraphs, @tracks[0].widths.size)
+  claim are_runs_of(@ties, @tracks[0].widths.size)
 
 // Starts a stack from the widths of its words. A line may break between any two of them.
 pub fn Stack.new(widths: [Length], style: Style = Style {}) -> Stack {
   claim result.tracks.size == 1
   claim result.tracks[0].widths == widths and result.tracks[0].style == style
-  claim result.paragraphs.is_empty()
+  claim result.paragraphs.is_empty() and result.ties.is_empty()
 
   Stack { tracks: [Track { style, widths }] }
 }
@@ -171,6 +174,16 @@ pub fn Stack.set_paragraphs(edit self, given: [Paragraph]) fails Problem {
   @paragraphs = given
 }
 
+// Replaces the stack's ties, which have to be in order and can't overlap. A line that would run out
+// of room inside one ends earlier, if that keeps the rest of the tie together.
+pub fn Stack.set_ties(edit self, given: [Tie]) fails Problem {
+  claim succeeds == are_runs_of(given, old @tracks[0].widths.size)
+  claim identical(self, if succeeds { Stack { ..old self, ties: given } } else { old self })
+
+  @check_ranges(words, given.map(tie => (Int(tie.from), Int(tie.to))))
+  @ties = given
+}
+
 // Returns every tier, in the order they were added.
 pub fn Stack.tiers(self) -> List<Tier> {
   claim result.size == @tracks.size and every at, tier in result { tier.index == at }
@@ -196,7 +209,7 @@ pub fn Stack.wrap(self, width: Length, line_gap: Length = 1) -> Layout {
     )
   }
 
-  lines.wrap(@tracks, @paragraphs, @tiers(), width, line_gap)
+  lines.wrap(@tracks, @paragraphs, @ties, @tiers(), width, line_gap)
 }
 
 // Like `wrap`, but shows only the given tiers, from top to bottom. A hidden tier still lines up the
@@ -233,7 +246,7 @@ pub fn Stack.wrap_showing(self, shown: [Tier], width: Length, line_gap: Length =
     seen.add(tier)
   }
 
-  lines.wrap(@tracks, @paragraphs, shown, width, line_gap)
+  lines.wrap(@tracks, @paragraphs, @ties, shown, width, line_gap)
 }
 
 fn Stack.add(edit self, take track: Track) -> Tier {

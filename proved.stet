@@ -10,12 +10,14 @@ import ./engine/paragraphs { Paragraph }
 import ./engine/reading_rules { is_choice }
 import ./engine/sizing_rules { is_enough, is_nowhere_wider }
 import ./engine/strip { Strip }
+import ./engine/ties { Tie, are_runs_of }
 import ./engine/track { Length, Track, is_sound }
 
 // Hiding any tiers never makes any column wider, whatever the two layouts' widths.
 pub fn wrap_then_hide(
   tracks: [Track],
   paragraphs: [Paragraph],
+  ties: [Tie],
   shown: [Tier],
   fewer: [Tier],
   width: Length,
@@ -24,6 +26,7 @@ pub fn wrap_then_hide(
 ) -> (Layout, Layout) {
   proved require is_sound(tracks) and is_choice(shown, tracks) and is_choice(fewer, tracks)
   proved require are_in_order(paragraphs, tracks[0].widths.size)
+  proved require are_runs_of(ties, tracks[0].widths.size)
   proved require every tier in fewer { shown.has(tier) }
   claim has_no_wider_column(result.1, result.0)
 
@@ -34,8 +37,8 @@ pub fn wrap_then_hide(
   prove is_nowhere_wider(after, before)
 
   (
-    wrap(tracks, paragraphs, shown, width, line_gap),
-    wrap(tracks, paragraphs, fewer, new_width, line_gap),
+    wrap(tracks, paragraphs, ties, shown, width, line_gap),
+    wrap(tracks, paragraphs, ties, fewer, new_width, line_gap),
   )
 }
 
@@ -59,18 +62,20 @@ spec fn has_no_wider_column(after: Layout, before: Layout) -> Bool {
 pub fn wrap_does_no_harm(
   tracks: [Track],
   paragraphs: [Paragraph],
+  ties: [Tie],
   shown: [Tier],
   width: Length,
   line_gap: Length,
 ) -> Layout {
   proved require is_sound(tracks) and is_choice(shown, tracks)
   proved require are_in_order(paragraphs, tracks[0].widths.size)
+  proved require are_runs_of(ties, tracks[0].widths.size)
   claim every line in result.lines {
     keeps_parts_whole(line.rows, tracks, shown) and only_first_words_stick_out(line, width)
   }
 
   strip = Strip(tracks, has_columns(tracks, shown))
-  layout = wrap(tracks, paragraphs, shown, width, line_gap)
+  layout = wrap(tracks, paragraphs, ties, shown, width, line_gap)
   prove every line in layout.lines {
     keeps_parts_whole(line.rows, tracks, shown) and only_first_words_stick_out(line, width)
   } by {

@@ -14,6 +14,11 @@ pub type Flow { pub readonly passage: Size = 0, pub readonly cell: Size = 0 }
 
 pub fn Flow.new() -> Flow { Flow {} }
 
+// Whether the tier would have any cells in a line that ended at `right`.
+pub fn Flow.has_cells_before(self, track: Track, strip: Strip, right: Int) -> Bool {
+  track.groups.get(@passage) is some(passage) and strip.word_edge(passage.from) < right
+}
+
 // Whether a passage would run under the word at `next`, which it doesn't translate, if that word
 // were put on the line that starts at `left`.
 pub fn Flow.would_overrun(self, track: Track, strip: Strip, left: Int, next: Int) -> Bool {

@@ -14,19 +14,22 @@ import ./placing_rules { count_before, is_spaced }
 import ./reading_rules as rules
 import ./stacking_rules { holds_its_rows, is_stacked, rank, the_last_cell_ends_last }
 import ./strip { Strip }
+import ./ties { Tie, are_runs_of, tie_across }
 import ./track { Length, Track, is_sound }
 
 // Fills each line with as many words as fit, and always with at least one, or a part of it. If a
-// passage then makes the line end early, the next one is filled afresh from there.
+// passage or a tie then makes the line end early, the next one is filled afresh from there.
 pub fn wrap(
   tracks: [Track],
   paragraphs: [Paragraph],
+  ties: [Tie],
   shown: [Tier],
   width: Length,
   line_gap: Length,
 ) -> Layout {
   proved require is_sound(tracks) and rules.is_choice(shown, tracks)
   proved require are_in_order(paragraphs, tracks[0].widths.size)
+  proved require are_runs_of(ties, tracks[0].widths.size)
 
   claim terminates
   claim rules.reads_in_order(result.lines, tracks, shown)
@@ -53,6 +56,7 @@ pub fn wrap(
   var cutter = Cutter {
     tracks,
     paragraphs,
+    ties,
     shown,
     strip,
     words,
@@ -90,6 +94,7 @@ pub fn has_columns(tracks: [Track], shown: [Tier]) -> List<Bool> {
 type Cutter {
   tracks: [Track],
   paragraphs: [Paragraph],
+  ties: [Tie],
   shown: [Tier],
   strip: read Strip,
   words: [Block],
@@ -127,9 +132,38 @@ fn Cutter.line_end(self) -> Int {
   }
 
   filled = @strip.word_edge(next)
-  start = @stranded_start(filled) else return filled
-  proof a_line_can_end_early(self, start, filled)
-  start
+  right = @stranded_start(filled) else @tie_break(next) else filled
+  proof a_line_can_end_early(self, right, filled)
+  right
+}
+
+// Returns an earlier place to end a line that would end before the word `next`, if it has run out
+// of room inside a tie, and all from that place to the tie's end would fit on the next line.
+fn Cutter.tie_break(self, next: Size) -> Int? {
+  tie = try tie_across(@ties, next)
+  if next == @margin.end or @would_overrun(@words[next].start) { return none }
+
+  // Only the line's first word can have been split.
+  first = if tie.from > @word { @words[tie.from] } else { try @parts.last() }
+  if first.start <= @left { return none }
+
+  indent = if @shows_anything(first.start) { @margin.later_indent } else { @margin.indent }
+  limit = first.start + room_after(indent, @width)
+  rest = @words[max(tie.from, @word) + 1..min(tie.to, @margin.end)]
+  if first.reach <= limit and rest.all(word => word.reach <= limit) { first.start } else { none }
+}
+
+// Whether the line would have any cells if it ended at `right`.
+fn Cutter.shows_anything(self, right: Int) -> Bool {
+  @shown.any(tier => {
+    track = @tracks[tier.index]
+    if track.flows {
+      return @flows[tier.index].has_cells_before(track, @strip, right)
+    }
+
+    (from, to) = @strip.cells_between(tier.index, @left, right)
+    from < to
+  })
 }
 
 // Whether a passage would outlast its words if the line went on to the word at `next`.

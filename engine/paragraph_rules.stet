@@ -43,5 +43,6 @@ pub spec fn is_margin(margin: Margin, paragraphs: [Paragraph], word_count: Int, 
     and start_of(paragraphs, margin.paragraph) <= word < margin.end <= word_count
     and margin.end == end_of(paragraphs, margin.paragraph, word_count)
     and margin.indent == indent_of(paragraphs, margin.paragraph, margin.is_first)
+    and margin.later_indent == indent_of(paragraphs, margin.paragraph, false)
     and margin.space == space_of(paragraphs, margin.paragraph, margin.is_first)
 }

@@ -16,6 +16,7 @@ pub data Margin {
   paragraph: Size? = none,
   is_first: Bool = false,
   indent: Length = 0,
+  later_indent: Length = 0,  // The next line's, if this one shows anything.
   space: Length = 0,
   end: Size,  // The first word that can't be on the line, since it's past the paragraph.
 }
@@ -33,8 +34,9 @@ pub fn Margin.new(paragraphs: [Paragraph], word_count: Size, word: Size, above: 
 
   paragraph = Size(begun - 1)
   given = paragraphs[paragraph]
-  if above == paragraph { return Margin { paragraph, indent: given.later_indent, end } }
-  Margin { paragraph, is_first: true, indent: given.first_indent, space: given.space, end }
+  later = Margin { paragraph, indent: given.later_indent, later_indent: given.later_indent, end }
+  if above == paragraph { return later }
+  Margin { ..later, is_first: true, indent: given.first_indent, space: given.space }
 }
 
 // The room between an indent and the right margin. An indent that's past the margin leaves none.

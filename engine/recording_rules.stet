@@ -29,6 +29,7 @@ spec fn Stack.has_added(
     and tier.index == before.tracks.size
     and identical(@tracks[..tier.index], before.tracks)
     and @paragraphs == before.paragraphs
+    and @ties == before.ties
     and @tracks[tier.index].parent == parent.index
     and @tracks[tier.index].style == style
     and @tracks[tier.index].flows == flows

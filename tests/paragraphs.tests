@@ -1,4 +1,4 @@
-import interlinear { Layout, Length, Paragraph, Stack, Style, words }
+import interlinear { Layout, Length, Paragraph, Stack, Style, Tie, words }
 import ./page { Page, paragraph }
 
 // Each line's y, indent and paragraph, and whether it's that paragraph's first.
@@ -115,8 +115,10 @@ test "a paragraph's first line is the first that shows anything" {
     == [(0, 0, none, false), (5, 2, 0, true), (7, 1, 0, false)]
 }
 
-test "an indent may exceed the width, and paragraphs are replaced unless they're refused" {
+test "an indent may exceed the width, and each list is replaced unless it's refused" {
   var page = Page("ab cd")
+  both = Tie { from: 0, to: 2 }
+  page.stack.set_ties([both])
   page.stack.set_paragraphs([paragraph(0, 5, 5, 0)])
   before = page.stack.wrap(3)
   expect page.draw(3) == "     ab\n\n     cd" and before.width == 7
@@ -126,6 +128,9 @@ test "an indent may exceed the width, and paragraphs are replaced unless they're
   expect page.stack.set_paragraphs([at_1, Paragraph { first_word: 1 << 56 }]) fails :bad_range(1)
   expect page.stack.set_paragraphs([at_1, at_1]) fails :out_of_order(1)
   expect page.stack.set_paragraphs([at_1, Paragraph { first_word: 0 }]) fails :out_of_order(1)
+  expect page.stack.set_ties([Tie { from: 1, to: 1 }]) fails :bad_range(0)
+  expect page.stack.set_ties([Tie { from: 1, to: 3 }]) fails :bad_range(0)
+  expect page.stack.set_ties([both, Tie { from: 1, to: 2 }]) fails :out_of_order(1)
   expect page.stack.wrap(3) == before
 
   page.stack.set_paragraphs([])

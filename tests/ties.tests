@@ -1,0 +1,100 @@
+import interlinear { Paragraph, Tie, words }
+import ./page { Page, paragraph }
+
+fn tied(sentence: Str, from: Size, to: Size) -> Page {
+  var page = Page(sentence)
+  page.stack.set_ties([Tie { from, to }])
+  page
+}
+
+test "a tie moves down whole, but only if it then fits after the next line's indent" {
+  var page = tied("Il dit « oui » .", 2, 6)
+  page.stack.set_paragraphs([paragraph(0, 0, 6, 0)])
+  expect page.draw(15) == "Il dit\n\n      « oui » ."
+
+  page.stack.set_paragraphs([paragraph(0, 0, 7, 0)])
+  expect page.draw(15) == "Il dit « oui »\n\n       ."
+}
+
+test "a word that's split anyway gives its last part to its tie, and no other word is split" {
+  var page = tied("evlerinizden ?", 0, 2)
+  _ = page.subdivide(words, "house -PL -your -from | Q")
+  expect page.draw(12) == """
+    evlerinizden
+    house -PL
+
+    -your
+
+          ?
+    -from Q
+    """
+
+  expect page.draw(21) == """
+    evlerinizden
+    house -PL -your -from
+
+    ?
+    Q
+    """
+}
+
+test "a line that begins with a word's last part has no earlier place to end" {
+  var page = tied("ev ?", 0, 2)
+  _ = page.subdivide(words, "house -PLURAL | Q")
+  expect page.draw(8) == "ev\nhouse\n\n-PLURAL\n\n?\nQ"
+}
+
+test "a translation that outlasts its words parts a tie, even where the room runs out too" {
+  var page = tied("Na gut .", 1, 3)
+  _ = page.flow([(0, 2, "Very well then")])
+  expect page.draw(20) == "Na gut\nVery well then\n\n."
+  expect page.draw(7) == "Na gut\nVery\nwell\nthen\n\n."
+  expect page.draw_showing([words], 7) == "Na\n\ngut ."
+}
+
+test "a passage that has to move down parts a tie" {
+  var page = tied("a b c d", 1, 4)
+  _ = page.flow([(2, 4, "one two")])
+  expect page.draw(9) == "a b\n\nc d\none two"
+}
+
+test "a tie moves down if a passage's first cell wouldn't fit" {
+  var page = tied("aaa b c", 1, 3)
+  _ = page.flow([(2, 3, "three")])
+  expect page.draw(8) == "aaa\n\nb c\n  three"
+}
+
+test "a paragraph cuts a tie in two, and each half is kept together" {
+  var page = tied("aaa b c dddd e f", 1, 5)
+  page.stack.set_paragraphs([Paragraph { first_word: 3 }])
+  expect page.draw(6) == "aaa\n\nb c\n\ndddd e\n\nf"
+  expect page.draw(20) == "aaa b c\n\ndddd e f"
+}
+
+test "a tie holds when its words are hidden" {
+  var page = tied("a b c", 1, 3)
+  notes = page.annotate(words, "one two six")
+  expect page.draw_showing([notes], 8) == "one\n\ntwo six"
+}
+
+test "a tie that would leave a first line empty is measured at the first indent" {
+  var page = tied("a b c", 1, 3)
+  notes = page.span(words, [(1, 2, "two"), (2, 3, "six")])
+  page.stack.set_paragraphs([paragraph(0, 1, 4, 0)])
+  expect page.draw_showing([notes], 8) == " two six"
+
+  page.stack.set_paragraphs([paragraph(0, 2, 0, 0)])
+  expect page.draw_showing([notes], 8) == "   two\n\nsix"
+}
+
+test "ties that touch may be parted, and giving ties again replaces them" {
+  var page = tied("a b c d", 2, 4)
+  expect page.draw(5) == "a b\n\nc d"
+  expect page.stack.set_ties([Tie { from: 0, to: 1 }, Tie { from: 0, to: 1 }]) fails :out_of_order(
+    1
+  )
+  expect page.draw(5) == "a b\n\nc d"
+
+  page.stack.set_ties([Tie { from: 1, to: 3 }, Tie { from: 3, to: 4 }])
+  expect page.draw(5) == "a b c\n\nd"
+}
