@@ -1,6 +1,6 @@
 // Compares layouts with a slow model. It starts from the model of the columns on one endless line,
 // and works out the rest from what each cell explains.
-import interlinear { Layout, Tier, words }
+import interlinear { Layout, Tie, Tier, words }
 import random
 import ./samples { Sample, Shape, most_of, word_size }
 import ./unwrapped { Column, Unwrapped }
@@ -154,26 +154,46 @@ fn ModelPassage.fits_in_a_row(self, first: Piece, width: Int) -> Bool {
   @after(@cells.size - 1, first) + @cells[@cells.size - 1].width - first.x <= width
 }
 
-// Returns where a line ends, given the pieces from its first on. `width` leaves out its indent.
-fn line_end(sample: Sample, pieces: [Piece], passages: [ModelPassage], width: Int) -> Int {
+// Whether a passage's words end at `x`, and it doesn't, in the line that `first` begins.
+fn is_outlasted(passages: [ModelPassage], first: Piece, x: Int) -> Bool {
+  passages.any(passage => passage.end == x and passage.after(passage.cells.size, first) > x)
+}
+
+// Returns where a line would end without ties, given the pieces from its first on, and whether
+// that's just for want of room. `width` leaves out its indent.
+fn line_end(sample: Sample, pieces: [Piece], passages: [ModelPassage], width: Int) -> (Int, Bool) {
   first = pieces[0]
-  stop = pieces[1..].first_where(piece => {
+  forced = pieces[1..].first_where(piece => {
     paragraph_of(sample, piece) != paragraph_of(sample, first)
-      or piece.reach - first.x > width
-      or passages.any(passage => {
-        passage.end == piece.x and passage.after(passage.cells.size, first) > piece.x
-      })
+      or is_outlasted(passages, first, piece.x)
   })
 
+  full = pieces[1..].first_where(piece => piece.reach - first.x > width)
+  var end = min(forced?.x else Int.max_value(), full?.x else Int.max_value())
+
   // No passage may start part way along and outlast both its row and its words.
-  var end = stop?.x else Int.max_value()
   loop {
     barred = passages.filter(passage => {
       first.x < passage.start and passage.end <= end and not passage.fits_in_a_row(first, width)
     })
 
-    end = barred.map(passage => passage.start).max() else return end
+    end = barred.map(passage => passage.start).max()
+      else return (end, full?.x == end and forced?.x != end)
   }
+}
+
+// Returns the last place before `end` that isn't between two words of the tie that `end` is in, and
+// how far all from there to the tie's end reaches.
+fn rest_of_tie(sample: Sample, pieces: [Piece], end: Int) -> Piece? {
+  stop = try pieces.first_where(piece => piece.x == end)
+  tie = try sample.cut_ties().first_where(tie => is_inside(tie, stop))
+  place = try pieces[1..].last_where(piece => piece.x < end and not is_inside(tie, piece))
+  rest = pieces.filter(piece => piece.x >= place.x and piece.word < tie.to)
+  Piece { ..place, reach: try rest.map(piece => piece.reach).max() }
+}
+
+fn is_inside(tie: Tie, piece: Piece) -> Bool {
+  piece.begins_word and tie.from < piece.word < tie.to
 }
 
 fn model(sample: Sample, shown: [Tier], width: Int) -> Drawing {
@@ -188,7 +208,15 @@ fn model(sample: Sample, shown: [Tier], width: Int) -> Drawing {
       pieces = [first] + later_parts(sample, unwrapped, all, first.word) + pieces[1..]
     }
 
-    end = line_end(sample, pieces, passages, width - head.indent)
+    (untied_end, is_full) = line_end(sample, pieces, passages, width - head.indent)
+    var end = untied_end
+    if is_full and rest_of_tie(sample, pieces, end) is some(rest) {
+      shows = not starting_in(all, first.x, rest.x).is_empty()
+        or passages.any(passage => passage.start < rest.x and not passage.cells.is_empty())
+      next = head_of(sample, rest, if shows { heads + [head] } else { heads })
+      if next.indent + rest.reach - rest.x <= width { end = rest.x }
+    }
+
     placed = spots.size
     for column in starting_in(all, first.x, end) {
       spots[(column.tier, column.index)] = Spot {
@@ -255,14 +283,16 @@ test "lines break just where the model's do" (seed: u64) {
   }
 }
 
-test "so do those of a stack with paragraphs" (seed: u64) {
+test "so do those of a stack with paragraphs, ties or both" (seed: u64) {
   var rng = random.new(seed)
   shape = each(Shape.all)
+  (has_paragraphs, has_ties) = each((true, false), (false, true), (true, true))
   for _ in 0..10 {
     var sample = Sample(edit rng, shape)
     for _ in 0..rng.below(3) { sample.flow(edit rng) }
     width = rng.below(if shape == :knot { 8 } else { 60 })
-    sample.set_paragraphs(edit rng, width)
+    if has_paragraphs { sample.set_paragraphs(edit rng, width) }
+    if has_ties { sample.set_ties(edit rng) }
 
     // With few tiers shown, some lines show nothing.
     shown = most_of(edit rng, sample.stack.tiers())

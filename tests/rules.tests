@@ -1,19 +1,23 @@
 // Tries the rules in NOTES.md on random stacks.
-import interlinear { Layout, Length, Tier, words }
+import interlinear { Layout, Length, Paragraph, Tier, words }
 import random
 import ./samples { Sample, Seen, Shape, most_of, word_size }
 import ./unwrapped { Unwrapped }
 
 data Trial { sample: Sample, shown: List<Tier>, width: Length, layout: Layout }
 
-// The first ten are plain stacks, and the rest have paragraphs.
+// The first ten are plain stacks, and the rest have paragraphs and ties.
 fn trials(seed: u64, shape: Shape) -> List<Trial> {
   var rng = random.new(seed)
   List.filled_by(20, at => {
     var sample = Sample(edit rng, shape)
     shown = most_of(edit rng, sample.stack.tiers())
     width = rng.below(if shape == :knot { 12 } else { 50 })
-    if at >= 10 { sample.set_paragraphs(edit rng, width) }
+    if at >= 10 {
+      sample.set_paragraphs(edit rng, width)
+      sample.set_ties(edit rng)
+    }
+
     Trial { sample, shown, width, layout: sample.stack.wrap_showing(shown, width, line_gap: 2) }
   })
 }
@@ -205,10 +209,11 @@ test "a paragraph's first word begins its first line" (seed: u64, shape: Shape) 
   }
 }
 
-test "paragraphs change no column's width" (seed: u64, shape: Shape) {
+test "paragraphs and ties change no column's width" (seed: u64, shape: Shape) {
   for trial in trials(seed, shape) {
     var plain = copy trial.sample.stack
     plain.set_paragraphs([])
+    plain.set_ties([])
     expect column_widths(trial.sample, trial.layout)
       == column_widths(trial.sample, plain.wrap_showing(trial.shown, trial.width))
   }
@@ -216,4 +221,33 @@ test "paragraphs change no column's width" (seed: u64, shape: Shape) {
 
 fn column_widths(sample: Sample, layout: Layout) -> Map<(Tier, Size), Int> {
   Map.of(sample.seen(layout), seen => ((seen.tier, seen.index), seen.column_width))
+}
+
+// This makes each tie begin a line, with a paragraph of its own, and looks at whether it fits
+// there.
+test "tied words that would fit on a line that they began are together, with no translation" (
+  seed: u64,
+  shape: Shape,
+) {
+  for trial in trials(seed, shape).filter(trial => trial.shown.has(words)) {
+    sample = trial.sample
+    aligned = trial.shown.filter(tier => not sample.tiers[tier.index].flows)
+    lines = word_lines(sample, sample.stack.wrap_showing(aligned, trial.width))
+    for tie in sample.cut_ties().filter(tie => lines[tie.from] != lines[tie.to - 1]) {
+      own = sample.paragraphs.last_where(paragraph => paragraph.first_word <= tie.from)
+      indent = if own?.first_word == tie.from { own?.first_indent } else { own?.later_indent }
+      var alone = copy sample.stack
+      alone.set_ties([])
+      alone.set_paragraphs([Paragraph { first_word: tie.from, first_indent: indent else 0 }])
+      layout = alone.wrap_showing(aligned, trial.width)
+      (first, last) = (word_lines(sample, layout)[tie.from], word_lines(sample, layout)[tie.to - 1])
+
+      // If they're on one line, something sticks out of it.
+      expect first != last or layout.lines[first].width > trial.width
+    }
+  }
+}
+
+fn word_lines(sample: Sample, layout: Layout) -> List<Int> {
+  sample.seen(layout).filter(seen => seen.tier == words).map(seen => seen.line)
 }

@@ -1,5 +1,5 @@
 // Makes random stacks, and keeps its own account of what each cell explains.
-import interlinear { Layout, Length, Paragraph, Passage, Span, Stack, Style, Tier, words }
+import interlinear { Layout, Length, Paragraph, Passage, Span, Stack, Style, Tie, Tier, words }
 import random
 
 // Each word owns this many places on a scale that has nothing to do with widths. A cell explains
@@ -21,6 +21,7 @@ pub data Sample {
   tiers: List<SampleTier>,
   shape: Shape,
   paragraphs: List<Paragraph> = [],
+  ties: List<Tie> = [],
 }
 
 // In a `chain`, only the finest parts so far are subdivided, so the order of places is the order of
@@ -187,6 +188,27 @@ pub fn Sample.set_paragraphs(edit self, edit rng: random.Rng, width: Length) {
   }
 
   @stack.set_paragraphs(@paragraphs)
+}
+
+pub fn Sample.set_ties(edit self, edit rng: random.Rng) {
+  @ties = any_ranges(edit rng, @tiers[0].cells.size).map(((from, to)) => Tie { from, to })
+  @stack.set_ties(@ties)
+}
+
+// Returns the ties, with each cut in two wherever a paragraph starts.
+pub fn Sample.cut_ties(self) -> List<Tie> {
+  var cut = List<Tie>()
+  for tie in @ties {
+    var from = tie.from
+    for paragraph in @paragraphs.filter(each => tie.from < each.first_word < tie.to) {
+      cut.push(Tie { from, to: paragraph.first_word })
+      from = paragraph.first_word
+    }
+
+    cut.push(Tie { from, to: tie.to })
+  }
+
+  cut
 }
 
 fn any_ranges(edit rng: random.Rng, count: Size) -> List<(Size, Size)> {
