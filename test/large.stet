@@ -1,6 +1,6 @@
 // Wraps a book's worth of words, and one word with as many parts. Work that grew with the square of
 // either would take hours.
-import interlinear { Layout, Length, Passage, Span, Stack, Style, words }
+import interlinear { Layout, Length, Paragraph, Passage, Span, Stack, Style, Tie, words }
 
 const count = 500_000
 
@@ -48,6 +48,19 @@ fn one_word() -> Stack {
   stack
 }
 
+// Gives a stack of `count` words a paragraph and a tie of the given sizes, over and over.
+fn set(take stack: Stack, paragraph_size: Size, tie_size: Size) -> Stack {
+  stack.set_paragraphs(List.filled_by(count / paragraph_size, at => {
+    Paragraph { first_word: paragraph_size * at, first_indent: 4, later_indent: 8, space: 1 }
+  }))
+
+  stack.set_ties(List.filled_by(count / tie_size, at => {
+    Tie { from: tie_size * at, to: tie_size * (at + 1) }
+  }))
+
+  stack
+}
+
 fn check(name: Str, stack: Stack, width: Length, cells: Int) {
   started = Clock.monotonic()
   layout = stack.wrap(width)
@@ -64,9 +77,12 @@ fn cell_count(layout: Layout) -> Int {
 
 fn main() {
   (many, spoken, one) = (book(), dialogue(), one_word())
+  (verse, tied) = (set(many, 10, 3), set(spoken, count, count))
   for width in [0, 80, 0xffff_ffff] {
     check("a book", many, width, 8 * count + count / 4)
     check("a dialogue", spoken, width, count + 5 * (count / 2 + count / 5))
     check("one word", one, width, 1 + count + count / 2 + count / 5)
+    check("a book in verse", verse, width, 8 * count + count / 4)
+    check("a dialogue in one tie", tied, width, count + 5 * (count / 2 + count / 5))
   }
 }
