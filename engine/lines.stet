@@ -148,9 +148,11 @@ fn Cutter.tie_break(self, next: Size) -> Int? {
   if first.start <= @left { return none }
 
   indent = if @shows_anything(first.start) { @margin.later_indent } else { @margin.indent }
-  limit = first.start + room_after(indent, @width)
-  rest = @words[max(tie.from, @word) + 1..min(tie.to, @margin.end)]
-  if first.reach <= limit and rest.all(word => word.reach <= limit) { first.start } else { none }
+  room = room_after(indent, @width)
+
+  // All before `next` fits this line and `next` doesn't, so only the rest can reach too far.
+  rest = @words[next..min(tie.to, @margin.end)]
+  if rest.all(word => word.reach - first.start <= room) { first.start } else { none }
 }
 
 // Whether the line would have any cells if it ended at `right`.

@@ -85,6 +85,10 @@ test "a tie that would leave a first line empty is measured at the first indent"
 
   page.stack.set_paragraphs([paragraph(0, 2, 0, 0)])
   expect page.draw_showing([notes], 8) == "   two\n\nsix"
+
+  // A translation's cell before the tie is enough to make that line the first.
+  translation = page.flow([(0, 3, "x")])
+  expect page.draw_showing([notes, translation], 8) == "  x\n\ntwo six"
 }
 
 test "ties that touch may be parted, and giving ties again replaces them" {
