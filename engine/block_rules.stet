@@ -76,3 +76,51 @@ proof fn breaks_in_a_word(tracks: [Track], shown: [Tier], strip: Strip, word: In
       == is_shared(tracks, with_columns(tracks, shown), strip, word, x)
   }
 }
+
+pub proof fn a_word_is_measured(
+  blocks: [Block],
+  tracks: [Track],
+  shown: [Tier],
+  strip: Strip,
+  word: Int,
+  room: Int,
+) {
+  require is_ready(strip, tracks, shown), are_words(blocks, tracks, shown, strip)
+  require 0 <= word < blocks.size, room >= 0
+
+  spec (block, left, right) = (blocks[word], strip.edge(word), strip.edge(word + 1))
+  claim left <= block.reach
+  claim (block.reach - left > room) == is_oversized(tracks, shown, strip, room, word)
+  claim ends_by(tracks, with_columns(tracks, shown), strip, left, right, block.reach)
+  claim every tier in shown {
+    not tracks[tier.index].flows or every passage in tracks[tier.index].groups {
+      passage.from != word or left + tracks[tier.index].widths[passage.first] <= block.reach
+    }
+  }
+}
+
+// A line can hold some of a split word, if each part but the one that begins the line fits.
+pub proof fn parts_are_held(
+  parts: [Block],
+  tracks: [Track],
+  shown: [Tier],
+  strip: Strip,
+  word: Int,
+  room: Int,
+  left: Int,
+  right: Int,
+) {
+  require are_parts(parts, tracks, shown, strip, word)
+  require strip.edge(word) <= left < right <= strip.edge(word + 1)
+  require every part in parts { not (left < part.start < right) or part.reach <= left + room }
+  claim can_hold(tracks, shown, strip, room, left, right)
+  decreases right - left
+
+  if parts.find_last_where(part => left < part.start < right) is some(at) {
+    parts_are_held(parts, tracks, shown, strip, word, room, left, parts[at].start)
+    prove right <= start_of(parts, at + 1, strip.edge(word + 1))
+    prove ends_by(tracks, with_columns(tracks, shown), strip, parts[at].start, right, left + room)
+  } else {
+    prove is_unbroken(tracks, shown, strip, left, right - 1)
+  }
+}

@@ -3,7 +3,7 @@
 part block_rules
 
 import ./breaking_rules {
-  ends_by, flows, is_oversized, is_unbroken, may_break, width_of, with_columns,
+  can_hold, ends_by, flows, is_oversized, is_unbroken, may_break, width_of, with_columns,
 }
 import ./layout { Tier }
 import ./reading_rules { is_laid_out, is_ready }
@@ -19,7 +19,7 @@ pub data Block { start: Int, reach: Int }
 // Returns a block for each word.
 pub fn whole_words(tracks: [Track], shown: [Tier], strip: Strip) -> List<Block> {
   proved require is_ready(strip, tracks, shown)
-  claim are_words(result, tracks, shown, strip)
+  claim start_at(result, strip.starts[0]) and are_words(result, tracks, shown, strip)
 
   aligned = shown.filter(tier => not tracks[tier.index].flows)
   prove aligned == with_columns(tracks, shown)

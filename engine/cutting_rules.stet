@@ -11,6 +11,86 @@ spec fn Cutter.is_ready(self) -> Bool {
   }
 }
 
+// What the cutter was given, which never changes.
+spec fn Cutter.has_inputs(self) -> Bool {
+  rules.is_ready(@strip, @tracks, @shown)
+    and @words.size == @strip.starts[0].size
+    and (every word, block in @words { block.start == @strip.edge(word) })
+    and are_words(@words, @tracks, @shown, @strip)
+    and are_in_order(@paragraphs, @words.size)
+    and are_runs_of(@ties, @words.size)
+}
+
+// The next line can begin at `x`, which is between words, or in the one that's been split.
+spec fn Cutter.can_begin(self, x: Int) -> Bool {
+  @word <= @words.size
+    and @strip.edge(@word) <= x
+    and ((any word in 0..=@words.size { x == @strip.edge(word) })
+      or (x < @strip.edge(@word + 1) and @is_in_word() and @is_split()))
+}
+
+spec fn Cutter.is_in_word(self) -> Bool { is_margin(@margin, @paragraphs, @words.size, @word) }
+
+spec fn Cutter.is_split(self) -> Bool {
+  are_parts(@parts, @tracks, @shown, @strip, @word) and @is_oversized(@least_room())
+}
+
+spec fn Cutter.is_oversized(self, room: Int) -> Bool {
+  breaking_rules.is_oversized(@tracks, @shown, @strip, room, @word)
+}
+
+spec fn Cutter.least_room(self) -> Int { least_room(@paragraphs, @margin.paragraph, @width) }
+
+// The line has its first word and its margin. That word is split just if it has to be.
+spec fn Cutter.has_begun(self) -> Bool {
+  @is_in_word()
+    and @strip.edge(@word) <= @left < @strip.edge(@word + 1)
+    and if @left == @strip.edge(@word) and not @is_oversized(@room()) {
+      @parts.is_empty()
+    } else {
+      @is_split()
+    }
+}
+
+// The margin is the one for the line after the layout's last.
+spec fn Cutter.follows(self, layout: Layout) -> Bool {
+  @is_in_word()
+    and @margin.is_first
+      == (@margin.paragraph is not none and @margin.paragraph != layout.lines.last()?.paragraph)
+}
+
+// The line may end before a later part of its first word, or after any word of its paragraph.
+spec fn Cutter.is_place(self, x: Int) -> Bool {
+  @left < x
+    and ((any part in @parts { x == part.start })
+      or any word in @word + 1..=@margin.end { x == @strip.edge(word) })
+}
+
+spec fn Cutter.is_good_break(self, right: Int) -> Bool {
+  @may_break(right)
+    and breaking_rules.lies_in(@paragraphs, @margin.paragraph, @tracks, @strip, @left, right)
+    and breaking_rules.splits_only_oversized(
+      @tracks,
+      @shown,
+      @strip,
+      @room(),
+      @least_room(),
+      @left,
+      right,
+    )
+}
+
+// Each passage whose words end at `next` has finished by then.
+spec fn Cutter.lets_pass(self, next: Int) -> Bool {
+  every tier in @shown {
+    track = @tracks[tier.index]
+    not track.flows or every passage in track.groups {
+      @strip.edge(passage.to) != next
+        or flow_rules.run_end(@flows[tier.index], track, @strip, @left, passage) <= next
+    }
+  }
+}
+
 // Every translation lets the current line run up to `right`.
 spec fn Cutter.can_fill(self, right: Int) -> Bool {
   @left <= right and every tier in @shown {
@@ -72,10 +152,11 @@ proof fn nothing_is_cut_yet(cutter: Cutter) {
   require strip.end >= 0
   require every flow in cutter.flows { flow.passage == 0 and flow.cell == 0 }
 
-  claim cutter.is_ready() and cutter.can_fill(strip.edge(0))
+  claim cutter.is_ready() and strip.edge(0) == 0
   claim every tier in shown { count_before(strip.starts[tier.index], 0) == 0 }
-  claim cutter.may_break(0) and cutter.may_break(strip.end) and cutter.can_hold(strip.edge(0))
+  claim cutter.may_break(0)
 
+  breaking_rules.words_may_break(tracks, shown, strip)
   prove every tier in shown {
     not tracks[tier.index].flows or flow_rules.can_flow(tracks[tier.index], strip)
   } by {
@@ -86,7 +167,46 @@ proof fn nothing_is_cut_yet(cutter: Cutter) {
 // A passage whose words end before `right` has finished in its row.
 proof fn a_line_can_end_early(cutter: Cutter, end: Int, right: Int) {
   require cutter.is_ready(), cutter.can_fill(right)
-  claim if cutter.left < end < right { cutter.can_end(end) }
+  require cutter.can_hold(right)
+  claim if cutter.left < end < right { cutter.can_end(end) and cutter.can_hold(end) }
+}
+
+// A line can end anywhere in its first word, if the parts that it has added all fit.
+proof fn the_first_word_is_held(cutter: Cutter, right: Int) {
+  spec (tracks, shown, strip) = (cutter.tracks, cutter.shown, cutter.strip)
+  spec (word, left, room) = (cutter.word, cutter.left, cutter.room())
+
+  require cutter.is_ready(), cutter.has_inputs(), cutter.has_begun()
+  require left < right <= strip.edge(word + 1)
+  require every part in cutter.parts {
+    not (left < part.start < right) or part.reach <= left + room
+  }
+
+  claim cutter.can_end(right) and cutter.can_hold(right)
+
+  if cutter.is_split() {
+    parts_are_held(cutter.parts, tracks, shown, strip, word, room, left, right)
+  }
+}
+
+proof fn a_word_is_added(cutter: Cutter, word: Int) {
+  spec (tracks, shown, strip) = (cutter.tracks, cutter.shown, cutter.strip)
+
+  require cutter.is_ready(), cutter.has_inputs(), 0 <= word < cutter.words.size
+  require cutter.can_fill(strip.edge(word)), cutter.can_hold(strip.edge(word))
+  require cutter.lets_pass(strip.edge(word)),
+    cutter.words[word].reach <= cutter.left + cutter.room()
+
+  claim cutter.can_fill(strip.edge(word + 1)) and cutter.can_hold(strip.edge(word + 1))
+
+  a_word_is_measured(cutter.words, tracks, shown, strip, word, cutter.room())
+}
+
+proof fn a_place_is_a_good_break(cutter: Cutter, right: Int) {
+  require cutter.has_inputs(), cutter.has_begun(), cutter.is_place(right)
+  claim cutter.is_good_break(right) and cutter.can_begin(right)
+
+  breaking_rules.words_may_break(cutter.tracks, cutter.shown, cutter.strip)
 }
 
 proof fn nothing_is_left(cutter: Cutter, layout: Layout) {

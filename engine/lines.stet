@@ -2,13 +2,15 @@
 
 part cutting_rules
 
-import ./blocks { Block, are_parts, are_words, later_parts, start_of, whole_words }
+import ./blocks {
+  Block, a_word_is_measured, are_parts, are_words, later_parts, parts_are_held, whole_words,
+}
 import ./breaking_rules
 import ./columns { column_sizes }
 import ./flow { Flow }
 import ./flow_rules
 import ./layout { Cell, Layout, Tier, add_line, add_row, next_line }
-import ./paragraph_rules { are_in_order }
+import ./paragraph_rules { a_word_has_one_paragraph, are_in_order, is_margin, least_room, room_in }
 import ./paragraphs { Margin, Paragraph, room_after }
 import ./placing_rules { count_before, is_spaced }
 import ./reading_rules as rules
@@ -68,11 +70,14 @@ pub fn wrap(
   proof nothing_is_cut_yet(cutter)
   while cutter.left < strip.end {
     invariant cutter.has_made(layout) and cutter.has_broken(layout)
+    invariant cutter.has_inputs() and cutter.can_begin(cutter.left)
     invariant is_stacked(layout, tracks, paragraphs, shown, line_gap)
     decreases strip.end - cutter.left
 
     cutter.begin_line(layout)
-    cutter.cut(edit layout, cutter.line_end(), line_gap)
+    right = cutter.line_end()
+    proof a_place_is_a_good_break(cutter, right)
+    cutter.cut(edit layout, right, line_gap)
   }
 
   proof nothing_is_left(cutter, layout)
@@ -109,8 +114,20 @@ type Cutter {
 // Finds the line's first word and its margin. A word that begins the line is split if it's too
 // wide.
 fn Cutter.begin_line(edit self, layout: Layout) {
-  while @strip.word_edge(@word + 1) <= @left { @word += 1 }
+  proved require @has_inputs() and @can_begin(@left) and @left < @strip.end
+  claim @has_begun() and @follows(layout)
+
+  while @strip.word_edge(@word + 1) <= @left {
+    invariant old @word <= @word < @words.size and @strip.edge(@word) <= @left
+    decreases @words.size - @word
+
+    @word += 1
+  }
+
   @margin = Margin(@paragraphs, @words.size, @word, layout.lines.last()?.paragraph)
+  proof a_word_has_one_paragraph(@paragraphs, @words.size, @word, old @margin, @margin)
+  proof a_word_is_measured(@words, @tracks, @shown, @strip, @word, @room())
+  proof a_word_is_measured(@words, @tracks, @shown, @strip, @word, @least_room())
   whole = @words[@word]
   if whole.start == @left {
     @parts = if @fits(whole) { [] } else { later_parts(@tracks, @shown, @strip, @word) }
@@ -123,11 +140,23 @@ fn Cutter.fits(self, block: Block) -> Bool { block.reach - @left <= @room() }
 
 // Returns where the line ends.
 fn Cutter.line_end(self) -> Int {
+  proved require @is_ready() and @has_inputs() and @has_begun()
+  claim @is_place(result) and @can_end(result) and @can_hold(result)
+
   ahead = @parts[@parts.partition_point(part => part.start <= @left)..]
-  if ahead.first_where(part => not @fits(part)) is some(part) { return part.start }
+  if ahead.first_where(part => not @fits(part)) is some(part) {
+    proof the_first_word_is_held(self, part.start)
+    return part.start
+  }
 
   var next = @word + 1
+  proof the_first_word_is_held(self, @strip.edge(next))
   while next < @margin.end and @fits(@words[next]) and not @would_overrun(@words[next].start) {
+    invariant @word < next <= @margin.end
+    invariant @can_fill(@strip.edge(next)) and @can_hold(@strip.edge(next))
+    decreases @margin.end - next
+
+    proof a_word_is_added(self, next)
     next += 1
   }
 
@@ -140,6 +169,9 @@ fn Cutter.line_end(self) -> Int {
 // Returns an earlier place to end a line that would end before the word `next`, if it has run out
 // of room inside a tie, and all from that place to the tie's end would fit on the next line.
 fn Cutter.tie_break(self, next: Size) -> Int? {
+  proved require @is_ready() and @has_inputs() and @has_begun() and @word < next <= @margin.end
+  claim if result is some(x) { @is_place(x) and x < @strip.edge(next) }
+
   tie = try tie_across(@ties, next)
   if next == @margin.end or @would_overrun(@words[next].start) { return none }
 
@@ -171,6 +203,7 @@ fn Cutter.shows_anything(self, right: Int) -> Bool {
 // Whether a passage would outlast its words if the line went on to the word at `next`.
 fn Cutter.would_overrun(self, next: Int) -> Bool {
   proved require @is_ready()
+  claim result or @lets_pass(next)
 
   @shown.any(tier => {
     track = @tracks[tier.index]
@@ -189,7 +222,13 @@ fn Cutter.stranded_start(self, right: Int) -> Int? {
   }
 
   var latest: Int? = none
-  for tier in @shown {
+  for done, tier in @shown {
+    invariant if latest is some(start) {
+      @left < start < right and any word in 0..@strip.starts[0].size { start == @strip.edge(word) }
+    } else {
+      @lets_end(@shown[..done], right)
+    }
+
     track = @tracks[tier.index]
     if not track.flows { continue }
     if @flows[tier.index].stranded_start(track, @strip, @left, right, @room()) is some(start) {
@@ -204,7 +243,8 @@ fn Cutter.stranded_start(self, right: Int) -> Int? {
 fn Cutter.cut(edit self, edit layout: Layout, right: Int, line_gap: Length) {
   proved require @has_made(layout) and @can_end(right)
   proved require is_stacked(layout, @tracks, @paragraphs, @shown, line_gap)
-  proved require @has_broken(layout) and @may_break(right) and @can_hold(right)
+  proved require @has_broken(layout) and @is_good_break(right) and @can_hold(right)
+  proved require @follows(layout)
   claim @has_made(layout) and @has_broken(layout) and @left == right
   claim is_stacked(layout, @tracks, @paragraphs, @shown, line_gap)
 

@@ -46,3 +46,23 @@ pub spec fn is_margin(margin: Margin, paragraphs: [Paragraph], word_count: Int, 
     and margin.later_indent == indent_of(paragraphs, margin.paragraph, false)
     and margin.space == space_of(paragraphs, margin.paragraph, margin.is_first)
 }
+
+pub proof fn a_word_has_one_paragraph(
+  paragraphs: [Paragraph],
+  word_count: Int,
+  word: Int,
+  one: Margin,
+  other: Margin,
+) {
+  require are_in_order(paragraphs, word_count), is_margin(other, paragraphs, word_count, word)
+  claim if is_margin(one, paragraphs, word_count, word) { one.paragraph == other.paragraph }
+
+  first_words_rise(paragraphs, word_count)
+}
+
+pub proof fn first_words_rise(paragraphs: [Paragraph], word_count: Int) {
+  require are_in_order(paragraphs, word_count)
+  claim every at, paragraph in paragraphs {
+    every earlier in 0..at { paragraphs[earlier].first_word < paragraph.first_word }
+  }
+}
