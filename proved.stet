@@ -2,7 +2,10 @@
 // imported.
 
 import ./engine/columns { column_sizes }
-import ./engine/harm_rules { good_breaks_do_no_harm, keeps_parts_whole, only_first_words_stick_out }
+import ./engine/harm_rules {
+  good_breaks_begin_paragraphs, good_breaks_do_no_harm, keeps_parts_whole,
+  only_first_words_stick_out, paragraphs_begin_lines,
+}
 import ./engine/layout { Layout, Tier }
 import ./engine/lines { has_columns, wrap }
 import ./engine/paragraph_rules { are_in_order }
@@ -42,6 +45,26 @@ pub fn wrap_then_hide(
   )
 }
 
+// Paragraphs and ties change no column's width.
+pub fn wrap_with_and_without(
+  tracks: [Track],
+  paragraphs: [Paragraph],
+  ties: [Tie],
+  shown: [Tier],
+  width: Length,
+  line_gap: Length,
+) -> (Layout, Layout) {
+  proved require is_sound(tracks) and is_choice(shown, tracks)
+  proved require are_in_order(paragraphs, tracks[0].widths.size)
+  proved require are_runs_of(ties, tracks[0].widths.size)
+  claim has_no_wider_column(result.0, result.1) and has_no_wider_column(result.1, result.0)
+
+  (
+    wrap(tracks, paragraphs, ties, shown, width, line_gap),
+    wrap(tracks, [], [], shown, width, line_gap),
+  )
+}
+
 spec fn has_no_wider_column(after: Layout, before: Layout) -> Bool {
   every line in after.lines {
     every row in line.rows {
@@ -58,7 +81,8 @@ spec fn has_no_wider_column(after: Layout, before: Layout) -> Bool {
   }
 }
 
-// No line ends inside a shown part, and only a line's first word can stick out.
+// No line ends inside a shown part, and only a line's first word can stick out. Each paragraph's
+// first word begins a line, and no cell is left of its line's indent.
 pub fn wrap_does_no_harm(
   tracks: [Track],
   paragraphs: [Paragraph],
@@ -74,12 +98,18 @@ pub fn wrap_does_no_harm(
     keeps_parts_whole(line.rows, tracks, shown) and only_first_words_stick_out(line, width)
   }
 
+  claim every line in result.lines { paragraphs_begin_lines(line, tracks, paragraphs) }
+
   strip = Strip(tracks, has_columns(tracks, shown))
   layout = wrap(tracks, paragraphs, ties, shown, width, line_gap)
   prove every line in layout.lines {
     keeps_parts_whole(line.rows, tracks, shown) and only_first_words_stick_out(line, width)
   } by {
     good_breaks_do_no_harm(line, tracks, paragraphs, shown, strip, width)
+  }
+
+  prove every line in layout.lines { paragraphs_begin_lines(line, tracks, paragraphs) } by {
+    good_breaks_begin_paragraphs(line, tracks, paragraphs, shown, strip, width)
   }
 
   layout

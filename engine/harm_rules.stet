@@ -4,10 +4,11 @@
 
 import ./breaking_rules { breaks_at, is_well_broken, may_break, words_may_break }
 import ./explaining_rules {
-  ends_a_word, first_word, group_at, is_cell, last_word, origin, sits_in_its_group,
-  stays_in_its_words,
+  Piece, ends_a_word, first_word, group_at, is_cell, last_word, origin, sits_in_its_group,
+  origin_of_a_passage, starts_at_its_origin, stays_in_its_words,
 }
 import ./layout { Line, Row, Tier }
+import ./paragraph_rules { are_in_order, first_words_rise }
 import ./paragraphs { Paragraph }
 import ./reading_rules { has_cell, is_ready, is_laid_out }
 import ./splitting_rules { covers_word, ends_before_the_next, right_of }
@@ -20,6 +21,20 @@ pub spec fn only_first_words_stick_out(line: Line, width: Int) -> Bool {
     every cell in row.cells {
       cell.x + cell.width <= width or every other in line.rows {
         other.tier.index != 0 or every word in other.cells { not (line.indent < word.x <= cell.x) }
+      }
+    }
+  }
+}
+
+// No cell is left of the line's indent. One that starts at a paragraph's first word is at the
+// indent, in a line of that paragraph.
+pub spec fn paragraphs_begin_lines(line: Line, tracks: [Track], paragraphs: [Paragraph]) -> Bool {
+  every row in line.rows {
+    every cell in row.cells {
+      piece = origin(tracks, row.tier.index, cell.index)
+      cell.x >= line.indent and every at, paragraph in paragraphs {
+        piece != Piece { tier: 0, cell: paragraph.first_word }
+          or (cell.x == line.indent and (line.paragraph else -1) == at)
       }
     }
   }
@@ -82,6 +97,40 @@ pub proof fn good_breaks_do_no_harm(
     if breaks_at(line, tracks, paragraphs, shown, strip, width, left, right) {
       later_words_fit(line, tracks, paragraphs, shown, strip, width, left, right)
       parts_stay_whole(line, tracks, paragraphs, shown, strip, width, left, right)
+    }
+  }
+}
+
+pub proof fn good_breaks_begin_paragraphs(
+  line: Line,
+  tracks: [Track],
+  paragraphs: [Paragraph],
+  shown: [Tier],
+  strip: Strip,
+  width: Int,
+) {
+  require is_ready(strip, tracks, shown), are_in_order(paragraphs, tracks[0].widths.size)
+  require is_well_broken(line, tracks, paragraphs, shown, strip, width)
+  claim paragraphs_begin_lines(line, tracks, paragraphs)
+
+  first_words_rise(paragraphs, tracks[0].widths.size)
+  prove every left in 0..strip.end {
+    every right in left + 1..=strip.end {
+      not breaks_at(line, tracks, paragraphs, shown, strip, width, left, right)
+        or paragraphs_begin_lines(line, tracks, paragraphs)
+    }
+  } by {
+    if breaks_at(line, tracks, paragraphs, shown, strip, width, left, right) {
+      prove every row in line.rows {
+        every cell in row.cells {
+          piece = origin(tracks, row.tier.index, cell.index)
+          x = left + cell.x - line.indent
+          left <= x and (piece.tier != 0 or x == strip.edge(piece.cell) < right)
+        }
+      } by {
+        starts_at_its_origin(tracks, strip, row.tier.index, cell.index)
+        origin_of_a_passage(tracks, strip, row.tier.index, cell.index)
+      }
     }
   }
 }
