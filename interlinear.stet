@@ -15,7 +15,8 @@ import ./engine/paragraphs
 import ./engine/reading_rules { is_choice, is_well_set, reads_in_order }
 import ./engine/stacking_rules { is_stacked }
 import ./engine/strip { Strip }
-import ./engine/ties { are_runs_of }
+import ./engine/tie_rules { are_runs_of }
+import ./engine/ties
 import ./engine/track { Entry, Track, is_sound }
 
 pub type Length = track.Length
@@ -203,6 +204,7 @@ pub fn Stack.wrap(self, width: Length, line_gap: Length = 1) -> Layout {
       line,
       @tracks,
       @paragraphs,
+      @ties,
       @tiers(),
       Strip(@tracks, has_columns(@tracks, @tiers())),
       width,
@@ -230,6 +232,7 @@ pub fn Stack.wrap_showing(self, shown: [Tier], width: Length, line_gap: Length =
         line,
         @tracks,
         @paragraphs,
+        @ties,
         shown,
         Strip(@tracks, has_columns(@tracks, shown)),
         width,

@@ -13,7 +13,8 @@ import ./engine/paragraphs { Paragraph }
 import ./engine/reading_rules { is_choice }
 import ./engine/sizing_rules { is_enough, is_nowhere_wider }
 import ./engine/strip { Strip }
-import ./engine/ties { Tie, are_runs_of }
+import ./engine/tie_rules { are_runs_of }
+import ./engine/ties { Tie }
 import ./engine/track { Length, Track, is_sound }
 
 // Hiding any tiers never makes any column wider, whatever the two layouts' widths.
@@ -105,11 +106,11 @@ pub fn wrap_does_no_harm(
   prove every line in layout.lines {
     keeps_parts_whole(line.rows, tracks, shown) and only_first_words_stick_out(line, width)
   } by {
-    good_breaks_do_no_harm(line, tracks, paragraphs, shown, strip, width)
+    good_breaks_do_no_harm(line, tracks, paragraphs, ties, shown, strip, width)
   }
 
   prove every line in layout.lines { paragraphs_begin_lines(line, tracks, paragraphs) } by {
-    good_breaks_begin_paragraphs(line, tracks, paragraphs, shown, strip, width)
+    good_breaks_begin_paragraphs(line, tracks, paragraphs, ties, shown, strip, width)
   }
 
   layout

@@ -6,14 +6,18 @@ import ./paragraphs { Paragraph }
 import ./reading_rules { is_cut, is_ready }
 import ./splitting_rules { count_of, is_shared, left_of }
 import ./strip { Strip }
+import ./tie_rules { keeps_ties }
+import ./ties { Tie }
 import ./track { Track }
 
 // A line is a length of its paragraph between two places where it may break. Its rows have just the
 // cells that start in that length, and nothing sticks out that another break could have kept in.
+// It parts a tie only where it has to.
 pub spec fn is_well_broken(
   line: Line,
   tracks: [Track],
   paragraphs: [Paragraph],
+  ties: [Tie],
   shown: [Tier],
   strip: Strip,
   width: Int,
@@ -22,7 +26,7 @@ pub spec fn is_well_broken(
 
   any left in 0..strip.end {
     any right in left + 1..=strip.end {
-      breaks_at(line, tracks, paragraphs, shown, strip, width, left, right)
+      breaks_at(line, tracks, paragraphs, ties, shown, strip, width, left, right)
     }
   }
 }
@@ -31,6 +35,7 @@ pub spec fn breaks_at(
   line: Line,
   tracks: [Track],
   paragraphs: [Paragraph],
+  ties: [Tie],
   shown: [Tier],
   strip: Strip,
   width: Int,
@@ -44,6 +49,7 @@ pub spec fn breaks_at(
     and may_break(tracks, shown, strip, left)
     and may_break(tracks, shown, strip, right)
     and splits_only_oversized(tracks, shown, strip, room, least, left, right)
+    and keeps_ties(tracks, paragraphs, ties, shown, strip, width, line.paragraph, room, left, right)
     and every row in line.rows {
       if flows(tracks, row.tier) {
         wrap_within(row.cells, line.indent, room)
@@ -181,6 +187,7 @@ pub proof fn a_cut_is_well_broken(
   line: Line,
   tracks: [Track],
   paragraphs: [Paragraph],
+  ties: [Tie],
   shown: [Tier],
   strip: Strip,
   width: Int,
@@ -195,14 +202,17 @@ pub proof fn a_cut_is_well_broken(
   require lies_in(paragraphs, line.paragraph, tracks, strip, left, right)
   require may_break(tracks, shown, strip, left), may_break(tracks, shown, strip, right)
   require splits_only_oversized(tracks, shown, strip, room, least, left, right)
+  require keeps_ties(
+    tracks, paragraphs, ties, shown, strip, width, line.paragraph, room, left, right,
+  )
   require can_hold(tracks, shown, strip, room, left, right)
   require every row in line.rows {
     not flows(tracks, row.tier) or wrap_within(row.cells, line.indent, room)
   }
 
-  claim is_well_broken(line, tracks, paragraphs, shown, strip, width)
+  claim is_well_broken(line, tracks, paragraphs, ties, shown, strip, width)
 
-  prove breaks_at(line, tracks, paragraphs, shown, strip, width, left, right)
+  prove breaks_at(line, tracks, paragraphs, ties, shown, strip, width, left, right)
 }
 
 pub proof fn words_may_break(tracks: [Track], shown: [Tier], strip: Strip) {

@@ -80,6 +80,23 @@ spec fn Cutter.is_good_break(self, right: Int) -> Bool {
     )
 }
 
+spec fn Cutter.keeps_ties(self, right: Int) -> Bool {
+  keeps_ties(
+    @tracks,
+    @paragraphs,
+    @ties,
+    @shown,
+    @strip,
+    @width,
+    @margin.paragraph,
+    @room(),
+    @left,
+    right,
+  )
+}
+
+spec fn Cutter.meets_a_passage(self, x: Int) -> Bool { meets_a_passage(@tracks, @shown, @strip, x) }
+
 // Each passage whose words end at `next` has finished by then.
 spec fn Cutter.lets_pass(self, next: Int) -> Bool {
   every tier in @shown {
@@ -133,7 +150,7 @@ spec fn Cutter.has_made(self, layout: Layout) -> Bool {
 // Each line so far is well broken, and the current one begins where a line may.
 spec fn Cutter.has_broken(self, layout: Layout) -> Bool {
   @left >= 0 and @may_break(@left) and every line in layout.lines {
-    breaking_rules.is_well_broken(line, @tracks, @paragraphs, @shown, @strip, @width)
+    breaking_rules.is_well_broken(line, @tracks, @paragraphs, @ties, @shown, @strip, @width)
   }
 }
 
@@ -200,6 +217,50 @@ proof fn a_word_is_added(cutter: Cutter, word: Int) {
   claim cutter.can_fill(strip.edge(word + 1)) and cutter.can_hold(strip.edge(word + 1))
 
   a_word_is_measured(cutter.words, tracks, shown, strip, word, cutter.room())
+}
+
+// Words don't fit a line that they begin if one of them reaches past its room.
+proof fn a_word_overflows(cutter: Cutter, from: Int, to: Int, word: Int, room: Int) {
+  spec (tracks, shown, strip) = (cutter.tracks, cutter.shown, cutter.strip)
+
+  require cutter.has_inputs(), 0 <= from <= word < to <= cutter.words.size
+
+  claim if cutter.words[word].reach - strip.edge(from) > room {
+    not would_fit(tracks, shown, strip, room, from, to)
+  }
+
+  rest = room - (strip.edge(word) - strip.edge(from))
+  if rest >= 0 {
+    a_word_is_measured(cutter.words, tracks, shown, strip, word, rest)
+  }
+}
+
+// A tie that starts with an oversized word wouldn't fit anyway.
+proof fn a_split_keeps_ties(cutter: Cutter, right: Int) {
+  require cutter.has_inputs(), cutter.has_begun()
+  claim if any part in cutter.parts { right == part.start } { cutter.keeps_ties(right) }
+}
+
+// Before a word, only a tie that has the previous word too can be parted.
+proof fn a_line_may_end_between_words(cutter: Cutter, next: Int) {
+  spec (tracks, shown, strip) = (cutter.tracks, cutter.shown, cutter.strip)
+  spec (word, left, end) = (cutter.word, cutter.left, cutter.margin.end)
+  spec (room, later_room) = (cutter.room(), room_after(cutter.margin.later_indent, cutter.width))
+
+  require cutter.has_inputs(), cutter.has_begun(), word < next <= end
+
+  claim cutter.keeps_ties(strip.edge(next))
+    or (next < end and not cutter.meets_a_passage(strip.edge(next)) and any tie in cutter.ties {
+      to = min(tie.to, end)
+      tie.from < next < tie.to
+        and if tie.from <= word {
+          left == strip.edge(word) and would_fit(tracks, shown, strip, room, word, to)
+        } else {
+          would_fit(tracks, shown, strip, later_room, tie.from, to)
+            and (would_fit(tracks, shown, strip, room, tie.from, to)
+              or not is_blank(tracks, shown, strip, left, strip.edge(tie.from)))
+        }
+    })
 }
 
 proof fn a_place_is_a_good_break(cutter: Cutter, right: Int) {

@@ -23,6 +23,7 @@ pub fn Flow.has_cells_before(self, track: Track, strip: Strip, right: Int) -> Bo
 // were put on the line that starts at `left`.
 pub fn Flow.would_overrun(self, track: Track, strip: Strip, left: Int, next: Int) -> Bool {
   proved require rules.can_flow(track, strip)
+  claim not result or any passage in track.groups { strip.edge(passage.to) == next }
   claim result or every passage in track.groups {
     strip.edge(passage.to) != next or rules.run_end(self, track, strip, left, passage) <= next
   }

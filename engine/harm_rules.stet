@@ -13,6 +13,7 @@ import ./paragraphs { Paragraph }
 import ./reading_rules { has_cell, is_ready, is_laid_out }
 import ./splitting_rules { covers_word, ends_before_the_next, right_of }
 import ./strip { Strip }
+import ./ties { Tie }
 import ./track { Track }
 
 // A cell that sticks out has no word starting between the indent and itself.
@@ -79,24 +80,25 @@ pub proof fn good_breaks_do_no_harm(
   line: Line,
   tracks: [Track],
   paragraphs: [Paragraph],
+  ties: [Tie],
   shown: [Tier],
   strip: Strip,
   width: Int,
 ) {
   require is_ready(strip, tracks, shown),
-    is_well_broken(line, tracks, paragraphs, shown, strip, width)
+    is_well_broken(line, tracks, paragraphs, ties, shown, strip, width)
   require every row in line.rows { shown.has(row.tier) }
   claim only_first_words_stick_out(line, width) and keeps_parts_whole(line.rows, tracks, shown)
 
   prove every left in 0..strip.end {
     every right in left + 1..=strip.end {
-      not breaks_at(line, tracks, paragraphs, shown, strip, width, left, right)
+      not breaks_at(line, tracks, paragraphs, ties, shown, strip, width, left, right)
         or (only_first_words_stick_out(line, width) and keeps_parts_whole(line.rows, tracks, shown))
     }
   } by {
-    if breaks_at(line, tracks, paragraphs, shown, strip, width, left, right) {
-      later_words_fit(line, tracks, paragraphs, shown, strip, width, left, right)
-      parts_stay_whole(line, tracks, paragraphs, shown, strip, width, left, right)
+    if breaks_at(line, tracks, paragraphs, ties, shown, strip, width, left, right) {
+      later_words_fit(line, tracks, paragraphs, ties, shown, strip, width, left, right)
+      parts_stay_whole(line, tracks, paragraphs, ties, shown, strip, width, left, right)
     }
   }
 }
@@ -105,22 +107,23 @@ pub proof fn good_breaks_begin_paragraphs(
   line: Line,
   tracks: [Track],
   paragraphs: [Paragraph],
+  ties: [Tie],
   shown: [Tier],
   strip: Strip,
   width: Int,
 ) {
   require is_ready(strip, tracks, shown), are_in_order(paragraphs, tracks[0].widths.size)
-  require is_well_broken(line, tracks, paragraphs, shown, strip, width)
+  require is_well_broken(line, tracks, paragraphs, ties, shown, strip, width)
   claim paragraphs_begin_lines(line, tracks, paragraphs)
 
   first_words_rise(paragraphs, tracks[0].widths.size)
   prove every left in 0..strip.end {
     every right in left + 1..=strip.end {
-      not breaks_at(line, tracks, paragraphs, shown, strip, width, left, right)
+      not breaks_at(line, tracks, paragraphs, ties, shown, strip, width, left, right)
         or paragraphs_begin_lines(line, tracks, paragraphs)
     }
   } by {
-    if breaks_at(line, tracks, paragraphs, shown, strip, width, left, right) {
+    if breaks_at(line, tracks, paragraphs, ties, shown, strip, width, left, right) {
       prove every row in line.rows {
         every cell in row.cells {
           piece = origin(tracks, row.tier.index, cell.index)
@@ -139,6 +142,7 @@ proof fn later_words_fit(
   line: Line,
   tracks: [Track],
   paragraphs: [Paragraph],
+  ties: [Tie],
   shown: [Tier],
   strip: Strip,
   width: Int,
@@ -146,7 +150,7 @@ proof fn later_words_fit(
   right: Int,
 ) {
   require is_ready(strip, tracks, shown),
-    breaks_at(line, tracks, paragraphs, shown, strip, width, left, right)
+    breaks_at(line, tracks, paragraphs, ties, shown, strip, width, left, right)
   claim only_first_words_stick_out(line, width)
 
   prove every row in line.rows {
@@ -161,6 +165,7 @@ proof fn parts_stay_whole(
   line: Line,
   tracks: [Track],
   paragraphs: [Paragraph],
+  ties: [Tie],
   shown: [Tier],
   strip: Strip,
   width: Int,
@@ -168,7 +173,7 @@ proof fn parts_stay_whole(
   right: Int,
 ) {
   require is_ready(strip, tracks, shown),
-    breaks_at(line, tracks, paragraphs, shown, strip, width, left, right)
+    breaks_at(line, tracks, paragraphs, ties, shown, strip, width, left, right)
   claim keeps_parts_whole(line.rows, tracks, shown)
 
   prove every row in line.rows {

@@ -16,7 +16,8 @@ import ./placing_rules { count_before, is_spaced }
 import ./reading_rules as rules
 import ./stacking_rules { holds_its_rows, is_stacked, rank, the_last_cell_ends_last }
 import ./strip { Strip }
-import ./ties { Tie, are_runs_of, tie_across }
+import ./tie_rules { are_runs_of, is_blank, keeps_ties, meets_a_passage, ties_are_apart, would_fit }
+import ./ties { Tie, tie_across }
 import ./track { Length, Track, is_sound }
 
 // Fills each line with as many words as fit, and always with at least one, or a part of it. If a
@@ -42,6 +43,7 @@ pub fn wrap(
       line,
       tracks,
       paragraphs,
+      ties,
       shown,
       Strip(tracks, has_columns(tracks, shown)),
       width,
@@ -141,11 +143,12 @@ fn Cutter.fits(self, block: Block) -> Bool { block.reach - @left <= @room() }
 // Returns where the line ends.
 fn Cutter.line_end(self) -> Int {
   proved require @is_ready() and @has_inputs() and @has_begun()
-  claim @is_place(result) and @can_end(result) and @can_hold(result)
+  claim @is_place(result) and @can_end(result) and @can_hold(result) and @keeps_ties(result)
 
   ahead = @parts[@parts.partition_point(part => part.start <= @left)..]
   if ahead.first_where(part => not @fits(part)) is some(part) {
     proof the_first_word_is_held(self, part.start)
+    proof a_split_keeps_ties(self, part.start)
     return part.start
   }
 
@@ -162,6 +165,7 @@ fn Cutter.line_end(self) -> Int {
 
   filled = @strip.word_edge(next)
   right = @stranded_start(filled) else @tie_break(next) else filled
+  prove @keeps_ties(right)
   proof a_line_can_end_early(self, right, filled)
   right
 }
@@ -170,12 +174,19 @@ fn Cutter.line_end(self) -> Int {
 // of room inside a tie, and all from that place to the tie's end would fit on the next line.
 fn Cutter.tie_break(self, next: Size) -> Int? {
   proved require @is_ready() and @has_inputs() and @has_begun() and @word < next <= @margin.end
+  proved require next == @margin.end
+    or not @fits(@words[next])
+    or @meets_a_passage(@strip.edge(next))
   claim if result is some(x) { @is_place(x) and x < @strip.edge(next) }
+  claim @keeps_ties(result else @strip.edge(next))
 
+  proof ties_are_apart(@ties, @words.size)
+  proof a_line_may_end_between_words(self, next)
   tie = try tie_across(@ties, next)
   if next == @margin.end or @would_overrun(@words[next].start) { return none }
 
   // Only the line's first word can have been split.
+  proof a_word_overflows(self, max(tie.from, @word), min(tie.to, @margin.end), next, @room())
   first = if tie.from > @word { @words[tie.from] } else { try @parts.last() }
   if first.start <= @left { return none }
 
@@ -184,11 +195,23 @@ fn Cutter.tie_break(self, next: Size) -> Int? {
 
   // All before `next` fits this line and `next` doesn't, so only the rest can reach too far.
   rest = @words[next..min(tie.to, @margin.end)]
+  proof a_split_keeps_ties(self, first.start)
+  proof a_line_may_end_between_words(self, max(tie.from, @word + 1))
+  prove every word in next..min(tie.to, @margin.end) {
+    @words[word].reach - @strip.edge(tie.from) <= room
+      or not would_fit(@tracks, @shown, @strip, room, tie.from, min(tie.to, @margin.end))
+  } by {
+    a_word_overflows(self, tie.from, min(tie.to, @margin.end), word, room)
+  }
+
   if rest.all(word => word.reach - first.start <= room) { first.start } else { none }
 }
 
 // Whether the line would have any cells if it ended at `right`.
 fn Cutter.shows_anything(self, right: Int) -> Bool {
+  proved require @is_ready()
+  claim result or is_blank(@tracks, @shown, @strip, @left, right)
+
   @shown.any(tier => {
     track = @tracks[tier.index]
     if track.flows {
@@ -203,7 +226,7 @@ fn Cutter.shows_anything(self, right: Int) -> Bool {
 // Whether a passage would outlast its words if the line went on to the word at `next`.
 fn Cutter.would_overrun(self, next: Int) -> Bool {
   proved require @is_ready()
-  claim result or @lets_pass(next)
+  claim if result { @meets_a_passage(next) } else { @lets_pass(next) }
 
   @shown.any(tier => {
     track = @tracks[tier.index]
@@ -216,7 +239,9 @@ fn Cutter.would_overrun(self, next: Int) -> Bool {
 fn Cutter.stranded_start(self, right: Int) -> Int? {
   proved require @is_ready()
   claim if result is some(start) {
-    @left < start < right and any word in 0..@strip.starts[0].size { start == @strip.edge(word) }
+    @meets_a_passage(start)
+      and @left < start < right
+      and any word in 0..@strip.starts[0].size { start == @strip.edge(word) }
   } else {
     @lets_end(@shown, right)
   }
@@ -224,7 +249,9 @@ fn Cutter.stranded_start(self, right: Int) -> Int? {
   var latest: Int? = none
   for done, tier in @shown {
     invariant if latest is some(start) {
-      @left < start < right and any word in 0..@strip.starts[0].size { start == @strip.edge(word) }
+      @meets_a_passage(start)
+        and @left < start < right
+        and any word in 0..@strip.starts[0].size { start == @strip.edge(word) }
     } else {
       @lets_end(@shown[..done], right)
     }
@@ -244,7 +271,7 @@ fn Cutter.cut(edit self, edit layout: Layout, right: Int, line_gap: Length) {
   proved require @has_made(layout) and @can_end(right)
   proved require is_stacked(layout, @tracks, @paragraphs, @shown, line_gap)
   proved require @has_broken(layout) and @is_good_break(right) and @can_hold(right)
-  proved require @follows(layout)
+  proved require @follows(layout) and @keeps_ties(right)
   claim @has_made(layout) and @has_broken(layout) and @left == right
   claim is_stacked(layout, @tracks, @paragraphs, @shown, line_gap)
 
@@ -320,7 +347,7 @@ fn Cutter.cut(edit self, edit layout: Layout, right: Int, line_gap: Length) {
   )
   proof rules.a_cut_is_well_set(line.rows, @tracks, @shown, @strip, @left, right, indent)
   proof breaking_rules.a_cut_is_well_broken(
-    line, @tracks, @paragraphs, @shown, @strip, @width, @left, right,
+    line, @tracks, @paragraphs, @ties, @shown, @strip, @width, @left, right,
   )
   add_line(edit layout, line)
   @left = right
