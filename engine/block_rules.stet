@@ -118,9 +118,5 @@ pub proof fn parts_are_held(
 
   if parts.find_last_where(part => left < part.start < right) is some(at) {
     parts_are_held(parts, tracks, shown, strip, word, room, left, parts[at].start)
-    prove right <= start_of(parts, at + 1, strip.edge(word + 1))
-    prove ends_by(tracks, with_columns(tracks, shown), strip, parts[at].start, right, left + room)
-  } else {
-    prove is_unbroken(tracks, shown, strip, left, right - 1)
   }
 }

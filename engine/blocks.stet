@@ -3,14 +3,14 @@
 part block_rules
 
 import ./breaking_rules {
-  can_hold, ends_by, flows, is_oversized, is_unbroken, may_break, width_of, with_columns,
+  can_hold, ends_by, flows, is_oversized, may_break, width_of, with_columns,
 }
 import ./layout { Tier }
 import ./reading_rules { is_laid_out, is_ready }
 import ./splits { shared_boundaries }
 import ./splitting_rules { is_shared }
 import ./strip { Strip }
-import ./track { Group, Length, Track }
+import ./track { Group, Track }
 
 // A word, or a part of one. It runs from `start` to the next block. `reach` is the farthest right
 // edge of the cells that start in it.
@@ -32,7 +32,6 @@ pub fn whole_words(tracks: [Track], shown: [Tier], strip: Strip) -> List<Block> 
 
     // Only a passage's first cell has to be on the same line as its first word.
     for passage in track.groups {
-      invariant measure_words(words, tracks, shown, strip)
       invariant every other in shown[..done] {
         not tracks[other.index].flows or every earlier in tracks[other.index].groups {
           holds_first_cell(words[earlier.from], tracks[other.index], earlier)
@@ -53,7 +52,6 @@ pub fn later_parts(tracks: [Track], shown: [Tier], strip: Strip, word: Int) -> L
   claim are_parts(result, tracks, shown, strip, word)
 
   aligned = shown.filter(tier => not tracks[tier.index].flows)
-  prove aligned == with_columns(tracks, shown)
   proof breaks_in_a_word(tracks, shown, strip, word)
   boundaries = shared_boundaries(tracks, aligned, strip, word)
   measured(tracks, aligned, strip, boundaries, strip.word_edge(word + 1))

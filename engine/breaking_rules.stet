@@ -214,9 +214,3 @@ pub proof fn a_cut_is_well_broken(
 
   prove breaks_at(line, tracks, paragraphs, ties, shown, strip, width, left, right)
 }
-
-pub proof fn words_may_break(tracks: [Track], shown: [Tier], strip: Strip) {
-  require is_ready(strip, tracks, shown)
-  claim strip.edge(0) == 0 and may_break(tracks, shown, strip, strip.end)
-  claim every word in 0..=strip.starts[0].size { may_break(tracks, shown, strip, strip.edge(word)) }
-}

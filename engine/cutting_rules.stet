@@ -173,7 +173,6 @@ proof fn nothing_is_cut_yet(cutter: Cutter) {
   claim every tier in shown { count_before(strip.starts[tier.index], 0) == 0 }
   claim cutter.may_break(0)
 
-  breaking_rules.words_may_break(tracks, shown, strip)
   prove every tier in shown {
     not tracks[tier.index].flows or flow_rules.can_flow(tracks[tier.index], strip)
   } by {
@@ -228,11 +227,6 @@ proof fn a_word_overflows(cutter: Cutter, from: Int, to: Int, word: Int, room: I
   claim if cutter.words[word].reach - strip.edge(from) > room {
     not would_fit(tracks, shown, strip, room, from, to)
   }
-
-  rest = room - (strip.edge(word) - strip.edge(from))
-  if rest >= 0 {
-    a_word_is_measured(cutter.words, tracks, shown, strip, word, rest)
-  }
 }
 
 // A tie that starts with an oversized word wouldn't fit anyway.
@@ -241,33 +235,9 @@ proof fn a_split_keeps_ties(cutter: Cutter, right: Int) {
   claim if any part in cutter.parts { right == part.start } { cutter.keeps_ties(right) }
 }
 
-// Before a word, only a tie that has the previous word too can be parted.
-proof fn a_line_may_end_between_words(cutter: Cutter, next: Int) {
-  spec (tracks, shown, strip) = (cutter.tracks, cutter.shown, cutter.strip)
-  spec (word, left, end) = (cutter.word, cutter.left, cutter.margin.end)
-  spec (room, later_room) = (cutter.room(), room_after(cutter.margin.later_indent, cutter.width))
-
-  require cutter.has_inputs(), cutter.has_begun(), word < next <= end
-
-  claim cutter.keeps_ties(strip.edge(next))
-    or (next < end and not cutter.meets_a_passage(strip.edge(next)) and any tie in cutter.ties {
-      to = min(tie.to, end)
-      tie.from < next < tie.to
-        and if tie.from <= word {
-          left == strip.edge(word) and would_fit(tracks, shown, strip, room, word, to)
-        } else {
-          would_fit(tracks, shown, strip, later_room, tie.from, to)
-            and (would_fit(tracks, shown, strip, room, tie.from, to)
-              or not is_blank(tracks, shown, strip, left, strip.edge(tie.from)))
-        }
-    })
-}
-
 proof fn a_place_is_a_good_break(cutter: Cutter, right: Int) {
   require cutter.has_inputs(), cutter.has_begun(), cutter.is_place(right)
   claim cutter.is_good_break(right) and cutter.can_begin(right)
-
-  breaking_rules.words_may_break(cutter.tracks, cutter.shown, cutter.strip)
 }
 
 proof fn nothing_is_left(cutter: Cutter, layout: Layout) {

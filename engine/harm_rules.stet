@@ -2,7 +2,7 @@
 // of the tiers and the layout, so a mistake in `may_break` can't be in them too. This is only for
 // proofs.
 
-import ./breaking_rules { breaks_at, is_well_broken, may_break, words_may_break }
+import ./breaking_rules { breaks_at, is_well_broken, may_break }
 import ./explaining_rules {
   Piece, ends_a_word, first_word, group_at, is_cell, last_word, origin, sits_in_its_group,
   origin_of_a_passage, starts_at_its_origin, stays_in_its_words,

@@ -10,13 +10,13 @@ import ./columns { column_sizes }
 import ./flow { Flow }
 import ./flow_rules
 import ./layout { Cell, Layout, Tier, add_line, add_row, next_line }
-import ./paragraph_rules { a_word_has_one_paragraph, are_in_order, is_margin, least_room, room_in }
+import ./paragraph_rules { a_word_has_one_paragraph, are_in_order, is_margin, least_room }
 import ./paragraphs { Margin, Paragraph, room_after }
 import ./placing_rules { count_before, is_spaced }
 import ./reading_rules as rules
 import ./stacking_rules { holds_its_rows, is_stacked, rank, the_last_cell_ends_last }
 import ./strip { Strip }
-import ./tie_rules { are_runs_of, is_blank, keeps_ties, meets_a_passage, ties_are_apart, would_fit }
+import ./tie_rules { are_runs_of, is_blank, keeps_ties, meets_a_passage, would_fit }
 import ./ties { Tie, tie_across }
 import ./track { Length, Track, is_sound }
 
@@ -120,7 +120,6 @@ fn Cutter.begin_line(edit self, layout: Layout) {
   claim @has_begun() and @follows(layout)
 
   while @strip.word_edge(@word + 1) <= @left {
-    invariant old @word <= @word < @words.size and @strip.edge(@word) <= @left
     decreases @words.size - @word
 
     @word += 1
@@ -129,7 +128,6 @@ fn Cutter.begin_line(edit self, layout: Layout) {
   @margin = Margin(@paragraphs, @words.size, @word, layout.lines.last()?.paragraph)
   proof a_word_has_one_paragraph(@paragraphs, @words.size, @word, old @margin, @margin)
   proof a_word_is_measured(@words, @tracks, @shown, @strip, @word, @room())
-  proof a_word_is_measured(@words, @tracks, @shown, @strip, @word, @least_room())
   whole = @words[@word]
   if whole.start == @left {
     @parts = if @fits(whole) { [] } else { later_parts(@tracks, @shown, @strip, @word) }
@@ -148,14 +146,13 @@ fn Cutter.line_end(self) -> Int {
   ahead = @parts[@parts.partition_point(part => part.start <= @left)..]
   if ahead.first_where(part => not @fits(part)) is some(part) {
     proof the_first_word_is_held(self, part.start)
-    proof a_split_keeps_ties(self, part.start)
     return part.start
   }
 
   var next = @word + 1
   proof the_first_word_is_held(self, @strip.edge(next))
   while next < @margin.end and @fits(@words[next]) and not @would_overrun(@words[next].start) {
-    invariant @word < next <= @margin.end
+    // The words so far fit, and no translation runs under one that it doesn't translate.
     invariant @can_fill(@strip.edge(next)) and @can_hold(@strip.edge(next))
     decreases @margin.end - next
 
@@ -165,7 +162,6 @@ fn Cutter.line_end(self) -> Int {
 
   filled = @strip.word_edge(next)
   right = @stranded_start(filled) else @tie_break(next) else filled
-  prove @keeps_ties(right)
   proof a_line_can_end_early(self, right, filled)
   right
 }
@@ -180,8 +176,6 @@ fn Cutter.tie_break(self, next: Size) -> Int? {
   claim if result is some(x) { @is_place(x) and x < @strip.edge(next) }
   claim @keeps_ties(result else @strip.edge(next))
 
-  proof ties_are_apart(@ties, @words.size)
-  proof a_line_may_end_between_words(self, next)
   tie = try tie_across(@ties, next)
   if next == @margin.end or @would_overrun(@words[next].start) { return none }
 
@@ -196,7 +190,6 @@ fn Cutter.tie_break(self, next: Size) -> Int? {
   // All before `next` fits this line and `next` doesn't, so only the rest can reach too far.
   rest = @words[next..min(tie.to, @margin.end)]
   proof a_split_keeps_ties(self, first.start)
-  proof a_line_may_end_between_words(self, max(tie.from, @word + 1))
   prove every word in next..min(tie.to, @margin.end) {
     @words[word].reach - @strip.edge(tie.from) <= room
       or not would_fit(@tracks, @shown, @strip, room, tie.from, min(tie.to, @margin.end))

@@ -56,8 +56,6 @@ pub proof fn a_word_has_one_paragraph(
 ) {
   require are_in_order(paragraphs, word_count), is_margin(other, paragraphs, word_count, word)
   claim if is_margin(one, paragraphs, word_count, word) { one.paragraph == other.paragraph }
-
-  first_words_rise(paragraphs, word_count)
 }
 
 pub proof fn first_words_rise(paragraphs: [Paragraph], word_count: Int) {

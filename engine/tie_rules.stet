@@ -86,8 +86,3 @@ pub spec fn are_apart(ties: [Tie]) -> Bool {
     tie.from < tie.to and every earlier in 0..at { ties[earlier].to <= tie.from }
   }
 }
-
-pub proof fn ties_are_apart(ties: [Tie], word_count: Int) {
-  require are_runs_of(ties, word_count)
-  claim are_apart(ties)
-}
