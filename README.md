@@ -59,11 +59,14 @@ That prints two lines of four rows:
 | `annotate(parent, widths)` | Adds a tier with one cell for each of another's. |
 | `span(parent, spans)` | Adds a tier whose cells each cover a run of another's. It may skip some. |
 | `flow(passages)` | Adds a free translation, in passages that each cover a run of words. |
+| `set_paragraphs(paragraphs)` | Says which words begin paragraphs, with their indents and space. |
+| `set_ties(ties)` | Says which runs of words to keep on one line. |
 | `wrap(width, line_gap)` | Returns a `Layout` of all the tiers. The line gap is 1 unless you give one. |
 | `wrap_showing(tiers, width, line_gap)` | Shows only the given tiers, from top to bottom. |
 
 Each tier may be given a `Style`, with the `gap` between its cells and its `height`. Both are 1 by
-default. A length is a whole number below 2^32. Tiers that don't fit together fail with a `Problem`.
+default. A length is a whole number below 2^32. Tiers that don't fit together fail with a `Problem`,
+as do paragraphs and ties that are out of range or out of order. Setting either list replaces it.
 
 A `Layout` has lines, which have rows, which have cells. Draw a cell at its `x` and its row's `y`. For
 right-to-left text, draw it at `width - cell.x - cell.width`.
@@ -71,12 +74,56 @@ right-to-left text, draw it at `width - cell.x - cell.width`.
 demo/main.stet prints the lesson above. Build it with `stet build demo/main.stet -o tmp/demo`, and
 try `tmp/demo 44` or `tmp/demo 50 parts glosses`, which hides those two tiers.
 
+### Numbered examples
+A `Paragraph` has a `first_word`, a `first_indent`, a `later_indent` and a `space` above. Those
+lengths are 0 unless you give them. Each line tells its `indent`, its `paragraph` if it has one, and
+whether it `is_first` in it, so you can draw a number or a name beside it.
+
+```stet
+import local/interlinear { Paragraph, Stack, Tie, words }
+
+fn main() {
+  texts: List<List<Text>> = [
+    ["Hola", ".", "Los", "gatos", "duermen", "."],
+    ["hello", "STOP", "the", "cats", "sleep", "STOP"],
+  ]
+
+  var stack = Stack([4, 1, 3, 5, 7, 1])
+  _ = stack.annotate(words, [5, 4, 3, 4, 5, 4])
+  stack.set_paragraphs([
+    Paragraph { first_word: 0, first_indent: 4, later_indent: 6 },
+    Paragraph { first_word: 2, first_indent: 4, later_indent: 6 },
+  ])
+
+  // Each period stays with the word before it. `to` isn't included.
+  stack.set_ties([Tie { from: 0, to: 2 }, Tie { from: 4, to: 6 }])
+
+  for line in stack.wrap(22).lines {
+    for at, row in line.rows {
+      var printed = ""
+      if at == 0 and line.is_first and line.paragraph is some(index) { printed = "({index + 1})" }
+      for cell in row.cells { printed = printed.pad_end(cell.x) + texts[row.tier.index][cell.index] }
+      Console.print(printed)
+    }
+  }
+}
+```
+"duermen" would fit after "gatos", but it moves down with its period:
+
+    (1) Hola  .
+        hello STOP
+    (2) Los gatos
+        the cats
+          duermen .
+          sleep   STOP
+
 ## How it wraps
 - **Columns.** Each cell heads a column that holds it and all that explains it. Parts are packed to
   the left, and a span that's wider than its pieces widens them evenly.
 - **Lines** break between words, even inside a span, whose cell stays with its first piece.
-- **An oversized word** begins a line, and is split only where no shown tier would be cut inside a
-  cell. Cells that cover the whole word stay with its first part. To have a long word's spelling
+- **A word** that fits where it falls stays whole. Any other begins a line, and is *oversized* if
+  it's too wide for that line too. It's then split, but only where no shown tier would be cut inside
+  a cell. Cells that cover the whole word stay with its first part. To have a long word's spelling
   split too, give the spelling as parts, and hide `words`.
 - **Two ways to divide a word,** such as two tokenizers, share boundaries if both `span` one tier of
   letters, which can be hidden and should have no gap. Two separate `subdivide` calls share none,
@@ -85,11 +132,23 @@ try `tmp/demo 44` or `tmp/demo 50 parts glosses`, which hides those two tiers.
   words, the line ends there. A passage may start part way along a line only if it finishes in that
   row, or its words go on to the next line. Otherwise its first word begins a new line, where it
   takes more rows if it needs them.
-- **What can't fit** sticks out, and `layout.width` is then more than you asked for.
+- **A paragraph** begins a line and runs until the next, and a span or a passage carries on into it
+  as over any line break. Its first line is the first that shows anything, and has its space added
+  to the line gap above, except at the top. The indent stands in for the left edge in every row, and
+  the right margin stays at the width. Each `x` and each line's width includes the indent.
+- **A tie** holds whichever tiers are shown. A line that would run out of room between two of its
+  words ends instead at its start, or before the last part of a word that's split anyway, if all from
+  there to the tie's end then fits on the next line. A paragraph's start cuts a tie in two, and a
+  translation ends a line just as it would without one.
+- **What can't fit** sticks out, and `layout.width` is then more than you asked for. That includes
+  all that follows an indent that exceeds the width.
+- **Wrapping again** at a layout's own width may give other breaks. To shrink a box to fit, keep the
+  first layout.
 
 ## What's proved
 **Building a stack.** It keeps just the widths, ranges and style that you give it. A tier that fits
-its parent is accepted. Any other is refused, and changes nothing.
+its parent is accepted, and so are paragraphs and ties that are in order and within its words. Any
+others are refused, and change nothing.
 
 For every stack, width and choice of tiers:
 
@@ -101,23 +160,36 @@ For every stack, width and choice of tiers:
 - In any line, no cell of a translation is above or below the column of a shown word that its passage
   doesn't translate, or of a shown part, note or span that explains only such words. A span's parts
   count as explaining all its words. Nor is it left of its passage's first cell in that line.
-- Hiding tiers never makes any cell's `column_width` larger.
+- Hiding tiers never makes any cell's `column_width` larger. Paragraphs and ties never change it.
 
 **Breaking**
-- A line begins and ends between words, or inside an oversized word at a boundary that its shown
-  tiers share. A word is oversized if a shown cell that starts in it, or the first cell of a passage
-  that starts at it, would stick out of a line that the word began.
+- A line begins and ends between words, or inside a word at a boundary that its shown tiers share.
+  It ends inside a word only if it begins inside it too, or the word begins it and is too wide for it.
+  It begins inside one only if that's too wide for its paragraph's first line or for a later one. A
+  word is too wide if a shown cell that starts in it, or the first cell of a passage that starts at
+  it, would stick out of a line that the word began.
 - A word is split only where the way that you lined the tiers up shows that each of its cells before
   the split ends by the time that each one after it starts. Hidden cells, translations and cells
   that cover the whole word don't count.
-- A cell with a column sticks out only if its line has no such place to break after the margin, up
+- A cell with a column sticks out only if its line has no such place to break after its indent, up
   to where the cell starts. A translation's cell sticks out only if it begins its row.
 - So a shown part of one word, unless it's all of that word, is on the same line as its own parts and
   notes. And nothing sticks out at or after a shown word that starts part way along a line.
 
+**Paragraphs and ties**
+- No line has words of two paragraphs, and each tells which one its words are in. A shown cell that
+  starts at a paragraph's first word is at its line's indent, and no cell is left of that.
+- A paragraph's line is marked as its first, and has its first indent, unless the line above is in
+  that paragraph too. Then it has the later indent. A line with no paragraph has no indent.
+- Take a tie's words in one paragraph. The line where they start has them all, unless they wouldn't
+  fit on a line that they began, or it ends where a shown passage's words start or end. If only hidden
+  words and translations come before them in a first line, they have to fit at both indents.
+  It says nothing of a tie that starts in a line that's left out.
+
 **Stacking**
 - No line or row is empty, and no hidden tier has a row. Rows are in the order that you asked for.
-- Each row has its tier's height, and starts where the one above ends. Lines are the line gap apart.
+- Each row has its tier's height, and starts where the one above ends. Lines are the line gap apart,
+  with a paragraph's space added above its first.
 - A line ends where its last row and its rightmost cell do. The layout ends where its last line does
   and is as wide as its widest, so its width covers whatever sticks out.
 
@@ -128,10 +200,13 @@ packed to the left. What counts as a shared boundary is `is_shared` in engine/sp
 
 ## What's only tested
 - That a line doesn't end sooner than it has to, and that an oversized word begins one. The proofs
-  would allow a line for each word.
+  would allow a line for each word that isn't tied.
 - That a translation flows beneath each line of its words, and where its later cells go.
 - That a span widens its pieces evenly. The proof of the columns' sizes repeats the code's formula.
-- Those three are compared with a slow model, on random stacks that have hidden words, crossing spans
-  and separate subdivisions.
+- Just where a tie makes a line end, and that a passage parts one only by outlasting its words or
+  moving down.
+- Those four are compared with a slow model, on random stacks that have hidden words, crossing spans
+  and separate subdivisions, with and without paragraphs and ties.
 - Which `Problem` a refused call fails with.
-- Scale: test/large.stet wraps half a million words in five tiers, in about 0.2 s at width 80.
+- Scale: test/large.stet wraps half a million words in five tiers, in about 0.2 s at width 80,
+  with or without paragraphs and ties.
