@@ -1,9 +1,11 @@
 # Notes
 
 ## Open questions
-- **Should a tie hold where a line both runs out of room and has a translation that outlasts its
-  words?** The line ends there, as it does for the translation alone. Moving the tie down would
-  sometimes give the translation room to finish, and keep the tie whole.
+- **Should a whole tie move down to join a lone last word?** Only one word ever moves, and rule 14
+  keeps it with the word that it's tied to. So the last word stays alone.
+- **May avoiding a lone last word change a later paragraph's breaks?** It could, where a passage
+  starts at one of the two words and has more cells left for the next paragraph. Rule 18 is read
+  strictly, so the word then stays where it was.
 
 ## Rules that must always hold
 1. Every cell starts level with the first piece that it explains, on the same line.
@@ -26,6 +28,9 @@
 14. Tied words that would fit on a line that they began are parted only for a paragraph or a
     translation.
 15. Paragraphs and ties change no column's width.
+16. A word that's moved down to avoid a lone last word is on the same line as that last word.
+17. Moving it changes no earlier line, and no column's width.
+18. A paragraph that doesn't ask to avoid a lone last word is broken into lines as if none did.
 
 ## Other rules that a user would notice
 - A shown cell takes at least one unit with its gap, so two empty cells never start at the same x.
@@ -54,5 +59,13 @@
 - A paragraph that shows nothing takes no room, but still ends the line before it and cuts a tie.
 - A word whose passage's first cell doesn't fit has run out of room, so its tie moves down with it.
   The passage's other cells aren't measured, so they may still part a tie that has moved down.
+- Where a line both runs out of room and has a translation that outlasts its words, it ends there,
+  even inside a tie that could have moved down.
+- If the line above a lone last word would be left with nothing to show, and is the paragraph's
+  first, the two words have to fit at the first indent.
+- A tie keeps a word from joining a lone last word if it's whole on its line, or would fit on a line
+  that it began. One that's parted anyway, and is too long for that, doesn't.
+- Avoiding a lone last word may change the breaks of a later paragraph that also asks for it, but
+  only if that one then leaves the same cells of each translation for the next.
 - A paragraph whose first word isn't there is a `bad_range`, and one that isn't after the previous
   paragraph is `out_of_order`.
