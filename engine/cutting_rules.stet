@@ -52,11 +52,10 @@ spec fn Cutter.has_begun(self) -> Bool {
     }
 }
 
-// The margin is the one for the line after the layout's last.
-spec fn Cutter.follows(self, layout: Layout) -> Bool {
+// The margin is the one for a line that's below one of the paragraph `above`.
+spec fn Cutter.follows(self, above: Size?) -> Bool {
   @is_in_word()
-    and @margin.is_first
-      == (@margin.paragraph is not none and @margin.paragraph != layout.lines.last()?.paragraph)
+    and @margin.is_first == (@margin.paragraph is not none and @margin.paragraph != above)
 }
 
 // The line may end before a later part of its first word, or after any word of its paragraph.

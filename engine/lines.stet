@@ -1,6 +1,6 @@
 // Cuts the strip into lines.
 
-part cutting_rules
+part cutting_rules, lone_words
 
 import ./blocks {
   Block, a_word_is_measured, are_parts, are_words, later_parts, parts_are_held, whole_words,
@@ -21,7 +21,8 @@ import ./ties { Tie, tie_across }
 import ./track { Length, Track, is_sound }
 
 // Fills each line with as many words as fit, and always with at least one, or a part of it. If a
-// passage or a tie then makes the line end early, the next one is filled afresh from there.
+// passage, a tie or a lone last word then makes the line end early, the next one is filled afresh
+// from there.
 pub fn wrap(
   tracks: [Track],
   paragraphs: [Paragraph],
@@ -76,8 +77,9 @@ pub fn wrap(
     invariant is_stacked(layout, tracks, paragraphs, shown, line_gap)
     decreases strip.end - cutter.left
 
-    cutter.begin_line(layout)
-    right = cutter.line_end()
+    cutter.begin_line(layout.lines.last()?.paragraph)
+    usual = cutter.line_end()
+    right = cutter.lone_word_break(usual) else usual
     proof a_place_is_a_good_break(cutter, right)
     cutter.cut(edit layout, right, line_gap)
   }
@@ -114,10 +116,10 @@ type Cutter {
 }
 
 // Finds the line's first word and its margin. A word that begins the line is split if it's too
-// wide.
-fn Cutter.begin_line(edit self, layout: Layout) {
+// wide. `above` is the paragraph of the last line that showed anything.
+fn Cutter.begin_line(edit self, above: Size?) {
   proved require @has_inputs() and @can_begin(@left) and @left < @strip.end
-  claim @has_begun() and @follows(layout)
+  claim @has_begun() and @follows(above)
 
   while @strip.word_edge(@word + 1) <= @left {
     decreases @words.size - @word
@@ -125,7 +127,7 @@ fn Cutter.begin_line(edit self, layout: Layout) {
     @word += 1
   }
 
-  @margin = Margin(@paragraphs, @words.size, @word, layout.lines.last()?.paragraph)
+  @margin = Margin(@paragraphs, @words.size, @word, above)
   proof a_word_has_one_paragraph(@paragraphs, @words.size, @word, old @margin, @margin)
   proof a_word_is_measured(@words, @tracks, @shown, @strip, @word, @room())
   whole = @words[@word]
@@ -138,7 +140,7 @@ fn Cutter.room(self) -> Length { room_after(@margin.indent, @width) }
 
 fn Cutter.fits(self, block: Block) -> Bool { block.reach - @left <= @room() }
 
-// Returns where the line ends.
+// Returns where the line ends, unless that would leave a lone last word.
 fn Cutter.line_end(self) -> Int {
   proved require @is_ready() and @has_inputs() and @has_begun()
   claim @is_place(result) and @can_end(result) and @can_hold(result) and @keeps_ties(result)
@@ -264,7 +266,7 @@ fn Cutter.cut(edit self, edit layout: Layout, right: Int, line_gap: Length) {
   proved require @has_made(layout) and @can_end(right)
   proved require is_stacked(layout, @tracks, @paragraphs, @shown, line_gap)
   proved require @has_broken(layout) and @is_good_break(right) and @can_hold(right)
-  proved require @follows(layout) and @keeps_ties(right)
+  proved require @follows(layout.lines.last()?.paragraph) and @keeps_ties(right)
   claim @has_made(layout) and @has_broken(layout) and @left == right
   claim is_stacked(layout, @tracks, @paragraphs, @shown, line_gap)
 

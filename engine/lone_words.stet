@@ -1,0 +1,36 @@
+// Moves a word down to join a paragraph's last. A translation can undo that, so the move is first
+// tried on a copy of the cutter.
+
+part of lines
+
+// Returns where to end the line one word sooner, if ending it at `right` would leave a lone last
+// word that its paragraph asks to avoid, and the word before can join it.
+fn Cutter.lone_word_break(self, right: Int) -> Int? {
+  paragraph = @paragraphs[try @margin.paragraph]
+  last = @margin.end - 1
+  if not paragraph.avoids_lone_last_word or right != @words[last].start { return none }
+
+  // The line has to keep two words that start in it.
+  if last < 3 or @words[last - 3].start < @left { return none }
+
+  joining = @words[last - 1]
+  var moved = copy self
+  moved.skip_line(joining.start)
+  if not moved.fits(joining) or moved.line_end() != @strip.word_edge(@margin.end) { return none }
+  joining.start
+}
+
+// Ends the line at `right` without placing its cells, and begins the next if there is one.
+fn Cutter.skip_line(edit self, right: Int) {
+  above = if @margin.is_first and not @shows_anything(right) { none } else { @margin.paragraph }
+  (indent, room) = (@margin.indent, @room())
+  for tier in @shown {
+    track = @tracks[tier.index]
+    if track.flows {
+      _ = @flows[tier.index].next_rows(track, @strip, @left, right, indent, room)
+    }
+  }
+
+  @left = right
+  if right < @strip.end { @begin_line(above) }
+}

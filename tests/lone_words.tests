@@ -1,0 +1,121 @@
+// When a word moves down to join its paragraph's last, and when it stays.
+import interlinear { Length, Paragraph, words }
+import ./page { Page }
+
+fn asking(first_word: Size, first_indent: Length, later_indent: Length) -> Paragraph {
+  Paragraph { first_word, first_indent, later_indent, avoids_lone_last_word: true }
+}
+
+fn example(sentence: Str, first_indent: Length = 0, later_indent: Length = 0) -> Page {
+  var page = Page(sentence)
+  page.stack.set_paragraphs([asking(0, first_indent, later_indent)])
+  page
+}
+
+test "a word moves down to join the last, and its passage carries on" {
+  var page = example("Los gatos negros duermen.", 2, 4)
+  _ = page.flow([(0, 4, "The black cats are asleep.")])
+  expect page.draw(20) == """
+      Los gatos
+      The black cats are
+
+        negros duermen.
+        asleep.
+    """
+
+  layout = page.stack.wrap(20)
+  expect (layout.width, layout.height) == (20, 5)
+}
+
+test "the two words have to fit after the next line's indent" {
+  expect example("Los gatos negros duermen.", 2, 5).draw(20)
+    == "  Los gatos\n\n     negros duermen."
+
+  page = example("Los gatos negros duermen.", 2, 6)
+  expect page.draw(20) == "  Los gatos negros\n\n      duermen."
+  expect page.stack.wrap(20).width == 18
+}
+
+test "the line above keeps two words" {
+  expect example("Los gatos duermen.").draw(16) == "Los gatos\n\nduermen."
+  expect example("aaaaa bb cc d").draw(5) == "aaaaa\n\nbb cc\n\nd"
+}
+
+test "only a paragraph that asks avoids a lone last word" {
+  var page = Page("uno dos tres cuatro uno dos tres cuatro")
+  page.stack.set_paragraphs([asking(0, 0, 0), Paragraph { first_word: 4 }])
+  expect page.draw(12) == "uno dos\n\ntres cuatro\n\nuno dos tres\n\ncuatro"
+
+  // Words before the first paragraph can't ask, and one word has none to join it.
+  page.stack.set_paragraphs([asking(4, 0, 0), asking(7, 0, 0)])
+  expect page.draw(12) == "uno dos tres\n\ncuatro\n\nuno dos tres\n\ncuatro"
+}
+
+test "no earlier line changes" {
+  expect example("a b c d e f g").draw(5) == "a b c\n\nd e\n\nf g"
+}
+
+test "hidden words count, and the moved one takes its parts along" {
+  var page = example("o da eve geldi")
+  parts = page.subdivide(words, "he | too | house -to | come -PAST")
+  expect page.draw_showing([parts], 20) == "he too\n\nhouse -to come -PAST"
+  expect page.draw_showing([parts], 19) == "he too house -to\n\ncome -PAST"
+}
+
+test "a split word that began on an earlier line doesn't count" {
+  var page = example("evlerinizden o da geldi")
+  _ = page.subdivide(words, "house -PL -your -from | he | too | came")
+  expect page.draw(16) == """
+    evlerinizden
+    house -PL -your
+
+          o  da
+    -from he too
+
+    geldi
+    came
+    """
+}
+
+test "a span's cell stays with its first word" {
+  var page = example("a b c dd")
+  _ = page.span(words, [(1, 3, "bc")])
+  expect page.draw(6) == "a b\n  bc\n\nc dd"
+}
+
+test "a word stays if its own passage's first cell wouldn't fit, even though the last word would" {
+  var page = example("a b c d", 0, 5)
+  _ = page.flow([(0, 3, "ww xx y")])
+  _ = page.flow([(2, 4, "long")])
+  expect page.draw(8) == "a b c\nww xx y\n    long\n\n     d"
+}
+
+test "two words that would leave a first line empty are measured at the first indent" {
+  var page = example("a b c d", 1, 4)
+  notes = page.span(words, [(2, 3, "two"), (3, 4, "six")])
+  expect page.draw_showing([notes], 8) == " two six"
+
+  page.stack.set_paragraphs([asking(0, 2, 0)])
+  expect page.draw_showing([notes], 8) == "    two\n\nsix"
+}
+
+test "a word stays if its passage would outlast it on the next line, and part the two" {
+  var page = example("aa bb cc dd")
+  fitting = page.flow([(0, 3, "one four so")])
+  outlasting = page.flow([(0, 3, "one four six")])
+  expect page.draw_showing([words, fitting], 8) == "aa bb\none four\n\ncc dd\nso"
+  expect page.draw_showing([words, outlasting], 8) == "aa bb cc\none four\nsix\n\ndd"
+}
+
+test "a word joins one that a translation sent down, if that then finishes in time" {
+  var page = example("a b c d")
+  _ = page.flow([(0, 3, "one two six")])
+  expect page.draw(20) == "a b\none two six\n\nc d"
+}
+
+test "a word stays if the last word's passage would have to move down again" {
+  var page = example("aa bb cc dd")
+  _ = page.flow([(3, 4, "one four")])
+  expect page.draw(11) == "aa bb\n\ncc dd\n   one four"
+  expect page.draw(10) == "aa bb cc\n\ndd\none four"
+}
