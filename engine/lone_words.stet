@@ -12,12 +12,32 @@ fn Cutter.lone_word_break(self, right: Int) -> Int? {
 
   // The line has to keep two words that start in it.
   if last < 3 or @words[last - 3].start < @left { return none }
+  if @is_held_by_a_tie(paragraph, last - 1) { return none }
 
   joining = @words[last - 1]
   var moved = copy self
   moved.skip_line(joining.start)
   if not moved.fits(joining) or moved.line_end() != @strip.word_edge(@margin.end) { return none }
   joining.start
+}
+
+// Whether the line's last word is tied to the one before it, and their tie is whole in the line or
+// would fit on one that it began.
+fn Cutter.is_held_by_a_tie(self, paragraph: Paragraph, word: Size) -> Bool {
+  tie = tie_across(@ties, word) else return false
+  (from, to) = (max(tie.from, paragraph.first_word), min(tie.to, @margin.end))
+  start = @words[from].start
+  if start >= @left and to == word + 1 { return true }
+
+  indent = if start < @left and from == paragraph.first_word {
+    paragraph.first_indent
+  } else if start > @left and @shows_anything(start) {
+    @margin.later_indent
+  } else {
+    @margin.indent
+  }
+
+  @words[from..to].all(tied => tied.reach - start <= room_after(indent, @width))
 }
 
 // Ends the line at `right` without placing its cells, and begins the next if there is one.

@@ -1,5 +1,5 @@
 // When a word moves down to join its paragraph's last, and when it stays.
-import interlinear { Length, Paragraph, words }
+import interlinear { Length, Paragraph, Tie, words }
 import ./page { Page }
 
 fn asking(first_word: Size, first_indent: Length, later_indent: Length) -> Paragraph {
@@ -118,4 +118,41 @@ test "a word stays if the last word's passage would have to move down again" {
   _ = page.flow([(3, 4, "one four")])
   expect page.draw(11) == "aa bb\n\ncc dd\n   one four"
   expect page.draw(10) == "aa bb cc\n\ndd\none four"
+}
+
+fn tied(take page: Page, from: Size, to: Size) -> Page {
+  page.stack.set_ties([Tie { from, to }])
+  page
+}
+
+test "a word stays with the one that it's tied to" {
+  expect tied(example("a b c d e"), 2, 4).draw(7) == "a b c d\n\ne"
+  expect tied(example("a b c d e"), 1, 3).draw(7) == "a b c\n\nd e"
+
+  // This tie is whole where it is, though a later line couldn't hold it.
+  expect tied(example("a b c d e", 0, 4), 1, 4).draw(7) == "a b c d\n\n    e"
+}
+
+test "a tie that moves down with the last word is company enough" {
+  expect tied(example("a b c d e"), 2, 5).draw(7) == "a b\n\nc d e"
+}
+
+test "a tie that's too long for a line doesn't hold a word back" {
+  expect tied(example("a b c d"), 0, 4).draw(5) == "a b\n\nc d"
+  expect tied(example("a b c d e f g"), 0, 6).draw(5) == "a b c\n\nd e\n\nf g"
+  expect tied(example("a b c d e", 0, 2), 1, 5).draw(7) == "a b c\n\n  d e"
+
+  // A tie that begins its paragraph can only begin the first line.
+  expect tied(example("a b c d", 2, 0), 0, 4).draw(7) == "  a b\n\nc d"
+  expect tied(example("a b c d eee", 6, 0), 0, 4).draw(7) == "      a\n\nb c\n\nd eee"
+}
+
+test "a tie that would fit is parted only where a translation needs it" {
+  var page = tied(example("a b c d"), 0, 4)
+  _ = page.flow([(0, 3, "one two six")])
+  expect page.draw(20) == "a b c\none two six\n\nd"
+
+  var longer = tied(example("a b c d eeeeee"), 0, 4)
+  _ = longer.flow([(0, 1, "one")])
+  expect longer.draw(8) == "a\none\n\nb c d\n\neeeeee"
 }
