@@ -65,7 +65,7 @@
   first, the two words have to fit at the first indent.
 - A tie keeps a word from joining a lone last word if it's whole on its line, or would fit on a line
   that it began. One that's parted anyway, and is too long for that, doesn't.
-- Avoiding a lone last word may change the breaks of a later paragraph that also asks for it, but
-  only if that one then leaves the same cells of each translation for the next.
+- Avoiding a lone last word may change the breaks of a later paragraph that also asks for it. Moves
+  are decided in order, each as if there were no later ones.
 - A paragraph whose first word isn't there is a `bad_range`, and one that isn't after the previous
   paragraph is `out_of_order`.

@@ -6,9 +6,9 @@ part of lines
 // Returns where to end the line one word sooner, if ending it at `right` would leave a lone last
 // word that its paragraph asks to avoid, and the word before can join it.
 fn Cutter.lone_word_break(self, right: Int) -> Int? {
-  paragraph = @paragraphs[try @margin.paragraph]
+  paragraph = try @asking_paragraph()
   last = @margin.end - 1
-  if not paragraph.avoids_lone_last_word or right != @words[last].start { return none }
+  if right != @words[last].start { return none }
 
   // The line has to keep two words that start in it.
   if last < 3 or @words[last - 3].start < @left { return none }
@@ -18,7 +18,16 @@ fn Cutter.lone_word_break(self, right: Int) -> Int? {
   var moved = copy self
   moved.skip_line(joining.start)
   if not moved.fits(joining) or moved.line_end() != @strip.word_edge(@margin.end) { return none }
-  joining.start
+
+  var stayed = copy self
+  stayed.skip_line(right)
+  if disturbs_later_paragraphs(moved, stayed) { none } else { joining.start }
+}
+
+// Returns the line's paragraph, if it asks to avoid a lone last word.
+fn Cutter.asking_paragraph(self) -> Paragraph? {
+  paragraph = @paragraphs[try @margin.paragraph]
+  if paragraph.avoids_lone_last_word { paragraph } else { none }
 }
 
 // Whether the line's last word is tied to the one before it, and their tie is whole in the line or
@@ -38,6 +47,34 @@ fn Cutter.is_held_by_a_tie(self, paragraph: Paragraph, word: Size) -> Bool {
   }
 
   @words[from..to].all(tied => tied.reach - start <= room_after(indent, @width))
+}
+
+// Whether a move would change the lines of a paragraph that doesn't ask for one. It can, since a
+// passage that starts at one of the two words may have more cells left for later paragraphs. The
+// cutters have begun the line after the move, and the line after none.
+fn disturbs_later_paragraphs(take moved: Cutter, take stayed: Cutter) -> Bool {
+  _ = moved.skip_paragraph()
+  _ = stayed.skip_paragraph()
+  while moved.left < moved.strip.end and moved.flows != stayed.flows {
+    asks = moved.asking_paragraph() is not none
+    is_changed = moved.skip_paragraph() != stayed.skip_paragraph()
+    if is_changed and not asks { return true }
+  }
+
+  false
+}
+
+// Skips the rest of the paragraph, moving no word down. Returns each line's indent and end.
+fn Cutter.skip_paragraph(edit self) -> List<(Length, Int)> {
+  end = @strip.word_edge(@margin.end)
+  var skipped = List<(Length, Int)>()
+  while @left < end {
+    right = @line_end()
+    skipped.push((@margin.indent, right))
+    @skip_line(right)
+  }
+
+  skipped
 }
 
 // Ends the line at `right` without placing its cells, and begins the next if there is one.

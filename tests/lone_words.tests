@@ -156,3 +156,44 @@ test "a tie that would fit is parted only where a translation needs it" {
   _ = longer.flow([(0, 1, "one")])
   expect longer.draw(8) == "a\none\n\nb c d\n\neeeeee"
 }
+
+// The passage starts at the first paragraph's last word, and runs on to the word `to`.
+fn verse(to: Size, later: [Paragraph]) -> Page {
+  var page = Page("aa bb cc dd e f g h")
+  _ = page.flow([(3, to, "one four x")])
+  page.stack.set_paragraphs([asking(0, 0, 0)] + later)
+  page
+}
+
+test "a move may leave more of a passage for the next paragraph" {
+  expect verse(8, [Paragraph { first_word: 4 }]).draw(8)
+    == "aa bb\n\ncc dd\n   one\n\ne f g h\nfour x"
+}
+
+test "a word stays if its move would change the breaks of a paragraph that doesn't ask" {
+  expect verse(5, [Paragraph { first_word: 4 }]).draw(8) == "aa bb cc\n\ndd\none four\n\ne f g h\nx"
+}
+
+test "that paragraph needn't be the next" {
+  page = verse(6, [Paragraph { first_word: 4, first_indent: 4 }, Paragraph { first_word: 5 }])
+  expect page.draw(8) == "aa bb\n\ncc dd\n   one\n\n    e\n    four\n\nf g h\nx"
+
+  var longer = Page("aa bb cc dd e f g h")
+  _ = longer.flow([(3, 6, "one four seven x")])
+  longer.stack.set_paragraphs([asking(0, 0, 0), asking(4, 0, 0), Paragraph { first_word: 5 }])
+  expect longer.draw(8) == "aa bb cc\n\ndd\none four\n\ne\nseven x\n\nf g h"
+}
+
+test "a move may change the breaks of a paragraph that asks too" {
+  expect verse(5, [asking(4, 0, 0)]).draw(8) == "aa bb\n\ncc dd\n   one\n\ne\nfour x\n\nf g h"
+}
+
+test "but not if that one would pass the change on to one that doesn't ask" {
+  var page = Page("aa bb cc dd e f g h i")
+  _ = page.flow([(3, 5, "one four x"), (6, 8, "two to")])
+  page.stack.set_paragraphs([asking(0, 0, 0), asking(4, 0, 0), Paragraph { first_word: 7 }])
+  expect page.draw(8) == "aa bb cc\n\ndd\none four\n\ne f g\nx   two\n\nh\nto\n\ni"
+
+  page.stack.set_paragraphs([asking(0, 0, 0), asking(4, 0, 0), asking(7, 0, 0)])
+  expect page.draw(8) == "aa bb\n\ncc dd\n   one\n\ne\nfour x\n\nf g\n  two to\n\nh i"
+}
