@@ -196,12 +196,85 @@ fn is_inside(tie: Tie, piece: Piece) -> Bool {
   piece.begins_word and tie.from < piece.word < tie.to
 }
 
+// A line that takes up start..end of the endless line. It may show nothing.
+data ModelLine { head: Head, start: Int, end: Int }
+
+// `words` are the whole words.
+data Wrapping { drawing: Drawing, lines: List<ModelLine>, words: List<Piece> }
+
+// Wraps the whole stack again for each word that might join a lone last one, and looks at whether
+// that did its job and no harm.
 fn model(sample: Sample, shown: [Tier], width: Int) -> Drawing {
   unwrapped = Unwrapped(sample, shown)
+  var moved = List<Int>(), wrapping = wrapped(sample, unwrapped, shown, width, [])
+  for number, paragraph in sample.paragraphs {
+    last = sample.last_word(number)
+    above = wrapping.lines.first_where(line => {
+      line.head.paragraph == number and line.end == wrapping.words[last].x
+    }) else continue
+
+    if not paragraph.avoids_lone_last_word { continue }
+    if wrapping.words.count(word => above.start <= word.x < above.end) < 3 { continue }
+
+    joining = wrapping.words[last - 1]
+    if sample.cut_ties().first_where(tie => is_inside(tie, joining)) is some(tie) {
+      start = wrapping.words[tie.from].x
+      if above.start <= start and tie.to == last { continue }
+
+      // A tie that starts part way along an earlier line is measured in a line like this one.
+      begun = wrapped(sample, unwrapped, shown, width, moved + [start])
+      line = if start < above.start and tie.from > paragraph.first_word {
+        above
+      } else {
+        begun.line_at(start)
+      }
+
+      if wrapping.would_fit(tie.from, tie.to, width - line.head.indent) { continue }
+    }
+
+    trial = wrapped(sample, unwrapped, shown, width, moved + [joining.x])
+    below = trial.line_at(joining.x)
+    if below.end > wrapping.words[last].x
+        and wrapping.would_fit(last - 1, last + 1, width - below.head.indent)
+        and trial.unasked_lines(sample) == wrapping.unasked_lines(sample) {
+      moved.push(joining.x)
+      wrapping = trial
+    }
+  }
+
+  wrapping.drawing
+}
+
+fn Wrapping.line_at(self, start: Int) -> ModelLine {
+  @lines.first_where(line => line.start == start) else panic("a line was made to begin there")
+}
+
+fn Wrapping.would_fit(self, from: Int, to: Int, room: Int) -> Bool {
+  @words[from..to].all(word => word.reach - @words[from].x <= room)
+}
+
+// Returns the indent and the start of each line in a paragraph that doesn't ask for a move.
+fn Wrapping.unasked_lines(self, sample: Sample) -> List<(Int, Int)> {
+  @lines
+    .filter(
+      line => line.head.paragraph is some(at) and not sample.paragraphs[at].avoids_lone_last_word
+    )
+    .map(line => (line.head.indent, line.start))
+}
+
+// Wraps with no regard for lone words, but begins a line at each of `breaks`.
+fn wrapped(
+  sample: Sample,
+  unwrapped: Unwrapped,
+  shown: [Tier],
+  width: Int,
+  breaks: [Int],
+) -> Wrapping {
   all = unwrapped.columns.filter(column => shown.has(column.tier))
   var passages = passages_of(sample, shown, unwrapped.xs)
-  var pieces = whole_words(unwrapped, all, passages)
-  var spots = Spots(), heads = List<Head>()
+  whole = whole_words(unwrapped, all, passages)
+  var pieces = copy whole
+  var spots = Spots(), heads = List<Head>(), lines = List<ModelLine>()
   while pieces.first() is some(first) {
     (line, head) = (heads.size, head_of(sample, first, heads))
     if first.begins_word and head.indent + first.reach - first.x > width {
@@ -217,6 +290,8 @@ fn model(sample: Sample, shown: [Tier], width: Int) -> Drawing {
       if next.indent + rest.reach - rest.x <= width { end = rest.x }
     }
 
+    end = breaks.filter(x => first.x < x < end).min() else end
+    lines.push(ModelLine { head, start: first.x, end })
     placed = spots.size
     for column in starting_in(all, first.x, end) {
       spots[(column.tier, column.index)] = Spot {
@@ -246,7 +321,7 @@ fn model(sample: Sample, shown: [Tier], width: Int) -> Drawing {
     if spots.size > placed { heads.push(head) }
   }
 
-  Drawing { spots, heads }
+  Wrapping { drawing: Drawing { spots, heads }, lines, words: whole }
 }
 
 fn drawing_of(layout: Layout) -> Drawing {
@@ -297,6 +372,22 @@ test "so do those of a stack with paragraphs, ties or both" (seed: u64) {
     // With few tiers shown, some lines show nothing.
     shown = most_of(edit rng, sample.stack.tiers())
     for tiers in [shown.first_items(1), shown.filter(tier => sample.aligned().has(tier)), shown] {
+      expect drawing_of(sample.stack.wrap_showing(tiers, width)) == model(sample, tiers, width)
+    }
+  }
+}
+
+test "and those of one whose paragraphs avoid lone last words" (seed: u64, shape: Shape) {
+  var rng = random.new(seed)
+  for round in 0..40 {
+    var sample = if round < 5 { Sample(edit rng, shape) } else { Sample.prose(edit rng) }
+    width = rng.below(if round < 5 { 60 } else { 30 })
+    sample.set_paragraphs(edit rng, width)
+    sample.avoid_lone_words(edit rng)
+    if rng.below(2) == 0 { sample.set_ties(edit rng) }
+
+    shown = most_of(edit rng, sample.stack.tiers())
+    for tiers in [shown.first_items(1), shown] {
       expect drawing_of(sample.stack.wrap_showing(tiers, width)) == model(sample, tiers, width)
     }
   }

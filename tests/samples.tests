@@ -61,6 +61,21 @@ pub fn Sample.new(edit rng: random.Rng, shape: Shape) -> Sample {
   sample
 }
 
+// Returns a chain with few tiers and many narrow words, so that several fit in a line.
+pub fn Sample.prose(edit rng: random.Rng) -> Sample {
+  style = any_style(edit rng)
+  cells = List.filled_by(4 + rng.below(16), word => {
+    SampleCell { width: rng.below(5), start: word * word_size, end: (word + 1) * word_size }
+  })
+
+  stack = Stack(cells.map(cell => cell.width), style)
+  var sample = Sample { stack, tiers: [SampleTier { style, cells }], shape: :chain }
+  if rng.below(4) == 0 { _ = sample.subdivide(edit rng, words) }
+  if rng.below(2) == 0 { sample.span(edit rng, words) }
+  for _ in 0..rng.below(3) { sample.flow(edit rng) }
+  sample
+}
+
 pub fn Sample.aligned(self) -> List<Tier> {
   @stack.tiers().filter(tier => not @tiers[tier.index].flows)
 }
@@ -188,6 +203,16 @@ pub fn Sample.set_paragraphs(edit self, edit rng: random.Rng, width: Length) {
   }
 
   @stack.set_paragraphs(@paragraphs)
+}
+
+// Has most of the paragraphs avoid a lone last word.
+pub fn Sample.avoid_lone_words(edit self, edit rng: random.Rng) {
+  for edit paragraph in @paragraphs { paragraph.avoids_lone_last_word = rng.below(3) > 0 }
+  @stack.set_paragraphs(@paragraphs)
+}
+
+pub fn Sample.last_word(self, paragraph: Int) -> Size {
+  (@paragraphs.get(paragraph + 1)?.first_word else @tiers[0].cells.size) - 1
 }
 
 pub fn Sample.set_ties(edit self, edit rng: random.Rng) {
