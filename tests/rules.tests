@@ -1,16 +1,17 @@
 // Tries the rules in NOTES.md on random stacks.
-import interlinear { Layout, Length, Paragraph, Tier, words }
+import interlinear { Cell, Layout, Length, Paragraph, Tier, words }
 import random
 import ./samples { Sample, Seen, Shape, most_of, word_size }
 import ./unwrapped { Unwrapped }
 
 data Trial { sample: Sample, shown: List<Tier>, width: Length, layout: Layout }
 
-// The first ten are plain stacks, and the rest have paragraphs and ties.
+// The first ten are plain stacks, and the rest have paragraphs and ties. The last ten are prose,
+// and avoid lone last words.
 fn trials(seed: u64, shape: Shape) -> List<Trial> {
   var rng = random.new(seed)
-  List.filled_by(20, at => {
-    var sample = Sample(edit rng, shape)
+  List.filled_by(30, at => {
+    var sample = if at < 20 { Sample(edit rng, shape) } else { Sample.prose(edit rng) }
     shown = most_of(edit rng, sample.stack.tiers())
     width = rng.below(if shape == :knot { 12 } else { 50 })
     if at >= 10 {
@@ -18,6 +19,7 @@ fn trials(seed: u64, shape: Shape) -> List<Trial> {
       sample.set_ties(edit rng)
     }
 
+    if at >= 20 { sample.avoid_lone_words(edit rng) }
     Trial { sample, shown, width, layout: sample.stack.wrap_showing(shown, width, line_gap: 2) }
   })
 }
@@ -250,4 +252,59 @@ test "tied words that would fit on a line that they began are together, with no 
 
 fn word_lines(sample: Sample, layout: Layout) -> List<Int> {
   sample.seen(layout).filter(seen => seen.tier == words).map(seen => seen.line)
+}
+
+// The same stack, before and after its paragraphs ask to avoid lone last words. Its words are
+// shown.
+data Change { sample: Sample, before: Layout, after: Layout }
+
+fn changes(seed: u64) -> List<Change> {
+  var rng = random.new(seed)
+  List.filled_by(100, _ => {
+    var sample = Sample.prose(edit rng)
+    width = rng.below(30)
+    sample.set_paragraphs(edit rng, width)
+    if rng.below(2) == 0 { sample.set_ties(edit rng) }
+    before = sample.stack.wrap(width)
+    sample.avoid_lone_words(edit rng)
+    after = sample.stack.wrap(width)
+    Change { sample, before, after }
+  })
+}
+
+test "avoiding a lone last word changes nothing above the line that gives a word up" (seed: u64) {
+  for change in changes(seed).filter(change => change.before != change.after) {
+    sample = change.sample
+    (was, now) = (word_lines(sample, change.before), word_lines(sample, change.after))
+    moved = List.filled_by(was.size, word => word).first_where(word => was[word] != now[word])
+      else panic("the layout changed, and no word moved")
+    line = was[moved]
+    expect change.after.lines[..line] == change.before.lines[..line]
+    expect now.count(other => other == line) >= 2
+
+    // The first word to move is its paragraph's last but one, and shares a line with just the last.
+    paragraph = change.before.lines[line].paragraph else panic("a word moved in no paragraph")
+    expect sample.paragraphs[paragraph].avoids_lone_last_word
+    expect moved + 1 == sample.last_word(paragraph)
+    expect now[moved] == line + 1 and now[moved + 1] == line + 1
+
+    // It wasn't taken from a tie that was whole.
+    for tie in sample.cut_ties().filter(tie => tie.from < moved < tie.to) {
+      expect was[tie.from] != was[tie.to - 1]
+    }
+  }
+}
+
+test "a paragraph that doesn't ask to avoid one has its words where they were" (seed: u64) {
+  for change in changes(seed) {
+    for number, paragraph in change.sample.paragraphs {
+      if paragraph.avoids_lone_last_word { continue }
+      expect word_rows(change.after, number) == word_rows(change.before, number)
+    }
+  }
+}
+
+fn word_rows(layout: Layout, paragraph: Size) -> List<List<Cell>> {
+  rows = layout.lines.filter(line => line.paragraph == paragraph).flat_map(line => line.rows)
+  rows.filter(row => row.tier == words).map(row => row.cells)
 }
