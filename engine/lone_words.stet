@@ -3,9 +3,17 @@
 
 part of lines
 
+// A paragraph's first word, and how far the translations have got by then. That settles all later
+// lines, if no more words move.
+data Opening { word: Size, flows: List<Flow> }
+
+// Whether each opening that's been tried would disturb a paragraph that doesn't ask. Without these,
+// every move could have to follow the same change to the end of the stack.
+type Verdicts = Map<Opening, Bool>
+
 // Returns where to end the line one word sooner, if ending it at `right` would leave a lone last
 // word that its paragraph asks to avoid, and the word before can join it.
-fn Cutter.lone_word_break(self, right: Int) -> Int? {
+fn Cutter.lone_word_break(self, right: Int, edit known: Verdicts) -> Int? {
   paragraph = try @asking_paragraph()
   last = @margin.end - 1
   if right != @words[last].start { return none }
@@ -21,7 +29,7 @@ fn Cutter.lone_word_break(self, right: Int) -> Int? {
 
   var stayed = copy self
   stayed.skip_line(right)
-  if disturbs_later_paragraphs(moved, stayed) { none } else { joining.start }
+  if disturbs_later_paragraphs(moved, stayed, edit known) { none } else { joining.start }
 }
 
 // Returns the line's paragraph, if it asks to avoid a lone last word.
@@ -52,16 +60,28 @@ fn Cutter.is_held_by_a_tie(self, paragraph: Paragraph, word: Size) -> Bool {
 // Whether a move would change the lines of a paragraph that doesn't ask for one. It can, since a
 // passage that starts at one of the two words may have more cells left for later paragraphs. The
 // cutters have begun the line after the move, and the line after none.
-fn disturbs_later_paragraphs(take moved: Cutter, take stayed: Cutter) -> Bool {
+fn disturbs_later_paragraphs(
+  take moved: Cutter,
+  take stayed: Cutter,
+  edit known: Verdicts,
+) -> Bool {
   _ = moved.skip_paragraph()
   _ = stayed.skip_paragraph()
-  while moved.left < moved.strip.end and moved.flows != stayed.flows {
+  var tried = List<Opening>(), disturbs = false
+  while not disturbs and moved.left < moved.strip.end and moved.flows != stayed.flows {
+    opening = Opening { word: moved.word, flows: moved.flows }
+    if known.get(opening) is some(verdict) {
+      disturbs = verdict
+      break
+    }
+
+    tried.push(opening)
     asks = moved.asking_paragraph() is not none
-    is_changed = moved.skip_paragraph() != stayed.skip_paragraph()
-    if is_changed and not asks { return true }
+    disturbs = moved.skip_paragraph() != stayed.skip_paragraph() and not asks
   }
 
-  false
+  for opening in tried { known[opening] = disturbs }
+  disturbs
 }
 
 // Skips the rest of the paragraph, moving no word down. Returns each line's indent and end.

@@ -61,6 +61,25 @@ fn set(take stack: Stack, paragraph_size: Size, tie_size: Size) -> Stack {
   stack
 }
 
+// Gives a stack of `count` words paragraphs of one size. All but the last avoid a lone last word.
+fn asking(take stack: Stack, size: Size) -> Stack {
+  stack.set_paragraphs(List.filled_by(count / size, at => {
+    Paragraph { first_word: size * at, avoids_lone_last_word: at < count / size - 1 }
+  }))
+
+  stack
+}
+
+// At width 8, a move in any paragraph would change the breaks of every later one, up to the last.
+fn dominoes() -> Stack {
+  var stack = Stack(List.filled_by(count, word => if word % 4 == 0 { 1 } else { 2 }))
+  _ = stack.flow(List.filled_by(count / 4 - 1, at => {
+    Passage { from: 4 * at + 3, to: 4 * at + 5, widths: [2, 4, 1] }
+  }))
+
+  asking(stack, 4)
+}
+
 fn check(name: Str, stack: Stack, width: Length, cells: Int) {
   started = Clock.monotonic()
   layout = stack.wrap(width)
@@ -78,11 +97,15 @@ fn cell_count(layout: Layout) -> Int {
 fn main() {
   (many, spoken, one) = (book(), dialogue(), one_word())
   (verse, tied) = (set(many, 10, 3), set(spoken, count, count))
+  examples = asking(many, 5)
   for width in [0, 80, 0xffff_ffff] {
     check("a book", many, width, 8 * count + count / 4)
     check("a dialogue", spoken, width, count + 5 * (count / 2 + count / 5))
     check("one word", one, width, 1 + count + count / 2 + count / 5)
     check("a book in verse", verse, width, 8 * count + count / 4)
     check("a dialogue in one tie", tied, width, count + 5 * (count / 2 + count / 5))
+    check("a book of examples", examples, width, 8 * count + count / 4)
   }
+
+  check("dominoes", dominoes(), 8, count + 3 * (count / 4 - 1))
 }

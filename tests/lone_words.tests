@@ -197,3 +197,20 @@ test "but not if that one would pass the change on to one that doesn't ask" {
   page.stack.set_paragraphs([asking(0, 0, 0), asking(4, 0, 0), asking(7, 0, 0)])
   expect page.draw(8) == "aa bb\n\ncc dd\n   one\n\ne\nfour x\n\nf g\n  two to\n\nh i"
 }
+
+// A move in any of these paragraphs would make the next one's first word end a line, and so on.
+fn dominoes(last: Paragraph) -> Page {
+  var page = Page("a bb cc dd ".repeat(4))
+  _ = page.flow([(3, 5, "on four x"), (7, 9, "on four x"), (11, 13, "on four x")])
+  page.stack.set_paragraphs([asking(0, 0, 0), asking(4, 0, 0), asking(8, 0, 0), last])
+  page
+}
+
+fn words_by_line(page: Page) -> List<Size> {
+  page.stack.wrap(8).lines.map(line => line.rows[0].cells.size)
+}
+
+test "a change is followed through any number of paragraphs" {
+  expect words_by_line(dominoes(Paragraph { first_word: 12 })) == [3, 1, 3, 1, 3, 1, 3, 1]
+  expect words_by_line(dominoes(asking(12, 0, 0))) == [2, 2, 1, 3, 1, 3, 1, 3]
+}
