@@ -52,6 +52,11 @@ spec fn Cutter.has_begun(self) -> Bool {
     }
 }
 
+// The cutter has begun a line, unless it has none left.
+spec fn Cutter.is_under_way(self) -> Bool {
+  @is_ready() and @has_inputs() and (@left >= @strip.end or @has_begun())
+}
+
 // The margin is the one for a line that's below one of the paragraph `above`.
 spec fn Cutter.follows(self, above: Size?) -> Bool {
   @is_in_word()

@@ -14,6 +14,12 @@ type Verdicts = Map<Opening, Bool>
 // Returns where to end the line one word sooner, if ending it at `right` would leave a lone last
 // word that its paragraph asks to avoid, and the word before can join it.
 fn Cutter.lone_word_break(self, right: Int, edit known: Verdicts) -> Int? {
+  proved require @is_ready() and @has_inputs() and @has_begun()
+  proved require @is_place(right) and @can_end(right) and @can_hold(right)
+  claim if result is some(x) {
+    @is_place(x) and @can_end(x) and @can_hold(x) and @keeps_ties(x)
+  }
+
   paragraph = try @asking_paragraph()
   last = @margin.end - 1
   if right != @words[last].start { return none }
@@ -23,6 +29,7 @@ fn Cutter.lone_word_break(self, right: Int, edit known: Verdicts) -> Int? {
   if @is_held_by_a_tie(paragraph, last - 1) { return none }
 
   joining = @words[last - 1]
+  proof a_line_can_end_early(self, joining.start, right)
   var moved = copy self
   moved.skip_line(joining.start)
   if not moved.fits(joining) or moved.line_end() != @strip.word_edge(@margin.end) { return none }
@@ -41,6 +48,10 @@ fn Cutter.asking_paragraph(self) -> Paragraph? {
 // Whether the line's last word is tied to the one before it, and their tie is whole in the line or
 // would fit on one that it began.
 fn Cutter.is_held_by_a_tie(self, paragraph: Paragraph, word: Size) -> Bool {
+  proved require @is_ready() and @has_inputs() and @has_begun() and @word < word < @margin.end
+  proved require @paragraphs.get(@margin.paragraph else -1) == paragraph
+  claim result or @keeps_ties(@strip.edge(word))
+
   tie = tie_across(@ties, word) else return false
   (from, to) = (max(tie.from, paragraph.first_word), min(tie.to, @margin.end))
   start = @words[from].start
@@ -54,7 +65,14 @@ fn Cutter.is_held_by_a_tie(self, paragraph: Paragraph, word: Size) -> Bool {
     @margin.indent
   }
 
-  @words[from..to].all(tied => tied.reach - start <= room_after(indent, @width))
+  room = room_after(indent, @width)
+  prove every tied in from..to {
+    @words[tied].reach - start <= room or not would_fit(@tracks, @shown, @strip, room, from, to)
+  } by {
+    a_word_overflows(self, from, to, tied, room)
+  }
+
+  @words[from..to].all(tied => tied.reach - start <= room)
 }
 
 // Whether a move would change the lines of a paragraph that doesn't ask for one. It can, since a
@@ -65,10 +83,15 @@ fn disturbs_later_paragraphs(
   take stayed: Cutter,
   edit known: Verdicts,
 ) -> Bool {
+  proved require moved.is_under_way() and stayed.is_under_way()
+
   _ = moved.skip_paragraph()
   _ = stayed.skip_paragraph()
   var tried = List<Opening>(), disturbs = false
   while not disturbs and moved.left < moved.strip.end and moved.flows != stayed.flows {
+    invariant moved.is_under_way() and stayed.is_under_way()
+    decreases moved.strip.end - moved.left
+
     opening = Opening { word: moved.word, flows: moved.flows }
     if known.get(opening) is some(verdict) {
       disturbs = verdict
@@ -86,9 +109,15 @@ fn disturbs_later_paragraphs(
 
 // Skips the rest of the paragraph, moving no word down. Returns each line's indent and end.
 fn Cutter.skip_paragraph(edit self) -> List<(Length, Int)> {
+  proved require @is_under_way()
+  claim @is_under_way() and (@left > old @left or @left >= @strip.end)
+
   end = @strip.word_edge(@margin.end)
   var skipped = List<(Length, Int)>()
   while @left < end {
+    invariant @is_under_way() and @left >= old @left
+    decreases end - @left
+
     right = @line_end()
     skipped.push((@margin.indent, right))
     @skip_line(right)
@@ -99,9 +128,24 @@ fn Cutter.skip_paragraph(edit self) -> List<(Length, Int)> {
 
 // Ends the line at `right` without placing its cells, and begins the next if there is one.
 fn Cutter.skip_line(edit self, right: Int) {
+  proved require @is_ready() and @has_inputs() and @has_begun()
+  proved require @is_place(right) and @can_end(right)
+  claim @is_under_way() and @left == right
+
+  proof a_place_is_a_good_break(self, right)
   above = if @margin.is_first and not @shows_anything(right) { none } else { @margin.paragraph }
   (indent, room) = (@margin.indent, @room())
-  for tier in @shown {
+  for done, tier in @shown {
+    invariant every at, other in @shown {
+      (track, flow) = (@tracks[other.index], @flows[other.index])
+      not track.flows
+        or if at < done {
+          flow_rules.is_at(flow, track, @strip, right)
+        } else {
+          flow == (old @flows)[other.index]
+        }
+    }
+
     track = @tracks[tier.index]
     if track.flows {
       _ = @flows[tier.index].next_rows(track, @strip, @left, right, indent, room)
