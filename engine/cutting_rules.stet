@@ -132,6 +132,33 @@ spec fn Cutter.lets_end(self, tiers: [Tier], right: Int) -> Bool {
   }
 }
 
+// Just the first `count` shown tiers have flowed on from `before`, over a line that ends at
+// `right`.
+spec fn Cutter.has_flowed(self, before: Cutter, right: Int, count: Int) -> Bool {
+  @flows.size == before.flows.size and every index, flow in before.flows {
+    track = before.tracks[index]
+    @flows[index]
+      == if track.flows and rank(before.shown, Tier { index }) < count {
+        flow.after(track, before.strip, before.left, right, before.margin.indent, before.room())
+      } else {
+        flow
+      }
+  }
+}
+
+// One of the first `count` shown tiers would have cells in a line that ended at `right`.
+spec fn Cutter.shows(self, count: Int, right: Int) -> Bool {
+  any at in 0..count {
+    index = @shown[at].index
+    if @tracks[index].flows {
+      @tracks[index].groups.get(@flows[index].passage) is some(passage)
+        and @strip.edge(passage.from) < right
+    } else {
+      count_before(@strip.starts[index], @left) < count_before(@strip.starts[index], right)
+    }
+  }
+}
+
 // The layout has all that starts before the current line, and keeps the rules.
 spec fn Cutter.has_made(self, layout: Layout) -> Bool {
   @is_ready()

@@ -99,6 +99,7 @@ pub fn Flow.next_rows(
   claim rules.is_at(self, track, strip, right)
   claim rules.has_filled(old self, self, track, strip, left, right, room)
   claim rules.indexes_in(result) == range_list(old @cell, @cell)
+  claim (@cell > old @cell) == (old self).has_cells_before(track, strip, right)
   claim every cells in result { is_flowed(cells, track, strip, left, right, indent) }
   claim every cells in result { are_apart(cells, track) and wrap_within(cells, indent, room) }
 
@@ -140,4 +141,25 @@ pub fn Flow.next_rows(
 
   if not row.is_empty() { rows.push(row) }
   rows
+}
+
+// Returns where `next_rows` would leave the flow.
+pub fn Flow.after(
+  self,
+  track: Track,
+  strip: Strip,
+  left: Int,
+  right: Int,
+  indent: Length,
+  room: Length,
+) -> Flow {
+  proved require rules.can_flow(track, strip)
+    and rules.is_at(self, track, strip, left)
+    and left < right
+  proved require rules.can_fill(self, track, strip, left, right, room)
+  proved require rules.can_end(self, track, strip, left, right, room)
+
+  var flow = self
+  _ = flow.next_rows(track, strip, left, right, indent, room)
+  flow
 }

@@ -1,6 +1,6 @@
 // Cuts the strip into lines.
 
-part cutting_rules, lone_words
+part cutting_rules, lone_word_rules, lone_words
 
 import ./blocks {
   Block, a_word_is_measured, are_parts, are_words, later_parts, parts_are_held, whole_words,
@@ -206,6 +206,7 @@ fn Cutter.tie_break(self, next: Size) -> Int? {
 fn Cutter.shows_anything(self, right: Int) -> Bool {
   proved require @is_ready()
   claim result or is_blank(@tracks, @shown, @strip, @left, right)
+  claim result == @shows(@shown.size, right)
 
   @shown.any(tier => {
     track = @tracks[tier.index]
@@ -268,12 +269,22 @@ fn Cutter.cut(edit self, edit layout: Layout, right: Int, line_gap: Length) {
   proved require @has_broken(layout) and @is_good_break(right) and @can_hold(right)
   proved require @follows(layout.lines.last()?.paragraph) and @keeps_ties(right)
   claim @has_made(layout) and @has_broken(layout) and @left == right
+  claim @has_flowed(old self, right, @shown.size)
+  claim layout.lines.last()?.paragraph
+    == if (old self).shows(@shown.size, right) {
+      @margin.paragraph
+    } else {
+      (old layout).lines.last()?.paragraph
+    }
+
   claim is_stacked(layout, @tracks, @paragraphs, @shown, line_gap)
 
   var line = next_line(layout, @margin, line_gap)
   (indent, room) = (@margin.indent, @room())
   spec top = line.y
   for at, tier in @shown {
+    invariant @has_flowed(old self, right, at)
+    invariant (line.rows.size > 0) == (old self).shows(at, right)
     invariant line.y == top and holds_its_rows(line, @tracks, @shown)
     invariant every row in line.rows { rank(@shown, row.tier) < at }
     invariant every row in line.rows {
@@ -303,6 +314,8 @@ fn Cutter.cut(edit self, edit layout: Layout, right: Int, line_gap: Length) {
       rows = @flows[tier.index].next_rows(track, @strip, @left, right, indent, room)
       spec (before, flowed) = (line.rows, rows)
       for done, cells in take rows {
+        invariant (line.rows.size > 0)
+          == (before.size > 0 or flow_rules.indexes_in(flowed[..done]).size > 0)
         invariant every other in @shown {
           rules.indexes_in_rows(line.rows, other)
             == rules.indexes_in_rows(before, other)

@@ -12,10 +12,12 @@ data Opening { word: Size, flows: List<Flow> }
 type Verdicts = Map<Opening, Bool>
 
 // Returns where to end the line one word sooner, if ending it at `right` would leave a lone last
-// word that its paragraph asks to avoid, and the word before can join it.
-fn Cutter.lone_word_break(self, right: Int, edit known: Verdicts) -> Int? {
+// word that its paragraph asks to avoid, and the word before can join it. It's inline so that
+// `move_and_go_on` can be proved from what it tries.
+inline fn Cutter.lone_word_break(self, right: Int, edit known: Verdicts) -> Int? {
   proved require @is_ready() and @has_inputs() and @has_begun()
   proved require @is_place(right) and @can_end(right) and @can_hold(right)
+  claim if result is some(x) { @gives_up_a_word(right, x) }
   claim if result is some(x) {
     @is_place(x) and @can_end(x) and @can_hold(x) and @keeps_ties(x)
   }
@@ -30,13 +32,10 @@ fn Cutter.lone_word_break(self, right: Int, edit known: Verdicts) -> Int? {
 
   joining = @words[last - 1]
   proof a_line_can_end_early(self, joining.start, right)
-  var moved = copy self
-  moved.skip_line(joining.start)
+  moved = @after_line(joining.start)
   if not moved.fits(joining) or moved.line_end() != @strip.word_edge(@margin.end) { return none }
-
-  var stayed = copy self
-  stayed.skip_line(right)
-  if disturbs_later_paragraphs(moved, stayed, edit known) { none } else { joining.start }
+  if disturbs_later_paragraphs(moved, @after_line(right), edit known) { return none }
+  joining.start
 }
 
 // Returns the line's paragraph, if it asks to avoid a lone last word.
@@ -126,30 +125,45 @@ fn Cutter.skip_paragraph(edit self) -> List<(Length, Int)> {
   skipped
 }
 
+// Returns a copy that has skipped to the next line, which begins at `right`.
+fn Cutter.after_line(self, right: Int) -> Cutter {
+  proved require @is_ready() and @has_inputs() and @has_begun()
+  proved require @is_place(right) and @can_end(right)
+
+  var cutter = copy self
+  cutter.skip_line(right)
+  cutter
+}
+
 // Ends the line at `right` without placing its cells, and begins the next if there is one.
 fn Cutter.skip_line(edit self, right: Int) {
   proved require @is_ready() and @has_inputs() and @has_begun()
   proved require @is_place(right) and @can_end(right)
   claim @is_under_way() and @left == right
+  claim @has_flowed(old self, right, @shown.size)
+  claim if right < @strip.end {
+    @follows(
+      if old @margin.is_first and not (old self).shows(@shown.size, right) {
+        none
+      } else {
+        old @margin.paragraph
+      }
+    )
+  }
 
   proof a_place_is_a_good_break(self, right)
   above = if @margin.is_first and not @shows_anything(right) { none } else { @margin.paragraph }
   (indent, room) = (@margin.indent, @room())
   for done, tier in @shown {
+    invariant @has_flowed(old self, right, done)
     invariant every at, other in @shown {
       (track, flow) = (@tracks[other.index], @flows[other.index])
-      not track.flows
-        or if at < done {
-          flow_rules.is_at(flow, track, @strip, right)
-        } else {
-          flow == (old @flows)[other.index]
-        }
+      not track.flows or at >= done or flow_rules.is_at(flow, track, @strip, right)
     }
 
     track = @tracks[tier.index]
-    if track.flows {
-      _ = @flows[tier.index].next_rows(track, @strip, @left, right, indent, room)
-    }
+    if not track.flows { continue }
+    @flows[tier.index] = @flows[tier.index].after(track, @strip, @left, right, indent, room)
   }
 
   @left = right

@@ -1,0 +1,59 @@
+// Says what comes of moving a word down to join a paragraph's last. This is only for proofs.
+
+part of lines
+
+// In a paragraph that asks, a line that would end at `usual`, before the last word, ends one word
+// sooner, at `right`. Two words still start in it.
+spec fn Cutter.gives_up_a_word(self, usual: Int, right: Int) -> Bool {
+  end = @margin.end
+  @paragraphs.get(@margin.paragraph else -1)?.avoids_lone_last_word == true
+    and usual == @strip.edge(end - 1)
+    and right == @strip.edge(end - 2)
+    and end >= 4
+    and @left <= @strip.edge(end - 4)
+}
+
+// A word that's moved down is on the same line as its paragraph's last. This takes the steps that
+// `wrap` does, from one line's end to the next's, and returns whether that line has just the two.
+pub fn Cutter.move_and_go_on(
+  edit self,
+  edit layout: Layout,
+  edit known: Verdicts,
+  line_gap: Length,
+) -> Bool {
+  proved require @has_made(layout) and @has_broken(layout) and @has_inputs() and @has_begun()
+  proved require is_stacked(layout, @tracks, @paragraphs, @shown, line_gap)
+  proved require @follows(layout.lines.last()?.paragraph)
+  claim result
+
+  end = @margin.end
+  right = @lone_word_break(@line_end(), edit known) else return true
+  trial = @after_line(right)
+  spec tried = trial
+  prove right == @strip.edge(end - 2) and right < @strip.end and tried.has_begun()
+  prove tried.fits(@words[end - 2])
+  tried_end = trial.line_end()
+  prove tried_end == @strip.edge(end)
+
+  proof a_place_is_a_good_break(self, right)
+  @cut(edit layout, right, line_gap)
+  @begin_line(layout.lines.last()?.paragraph)
+
+  // Cutting the line has left the cutter just as skipping it did in the trial.
+  prove @word == tried.word
+  prove @word == end - 2
+  proof a_word_has_one_paragraph(@paragraphs, @words.size, @word, old @margin, @margin)
+  proof a_word_has_one_paragraph(@paragraphs, @words.size, @word, tried.margin, @margin)
+  prove @margin.paragraph == old @margin.paragraph
+  prove @margin.is_first == tried.margin.is_first
+  prove @margin == tried.margin
+  prove @flows == tried.flows
+  proof a_word_is_measured(@words, @tracks, @shown, @strip, @word, @room())
+  prove @parts == tried.parts
+  prove identical(self, tried)
+
+  usual = @line_end()
+  prove usual == tried_end
+  @left == @strip.word_edge(end - 2)
+    and (@lone_word_break(usual, edit known) else usual) == @strip.word_edge(end)
+}
