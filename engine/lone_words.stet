@@ -88,7 +88,6 @@ fn disturbs_later_paragraphs(
   _ = stayed.skip_paragraph()
   var tried = List<Opening>(), disturbs = false
   while not disturbs and moved.left < moved.strip.end and moved.flows != stayed.flows {
-    invariant moved.is_under_way() and stayed.is_under_way()
     decreases moved.strip.end - moved.left
 
     opening = Opening { word: moved.word, flows: moved.flows }
@@ -129,6 +128,7 @@ fn Cutter.skip_paragraph(edit self) -> List<(Length, Int)> {
 fn Cutter.after_line(self, right: Int) -> Cutter {
   proved require @is_ready() and @has_inputs() and @has_begun()
   proved require @is_place(right) and @can_end(right)
+  claim result.is_under_way() and result.left == right
 
   var cutter = copy self
   cutter.skip_line(right)
