@@ -147,6 +147,18 @@ test "a tie that's too long for a line doesn't hold a word back" {
   expect tied(example("a b c d eee", 6, 0), 0, 4).draw(7) == "      a\n\nb c\n\nd eee"
 }
 
+test "a tie with nothing shown before it in its paragraph is measured at the first indent" {
+  var page = tied(example("a b c d", 2, 0), 1, 4)
+  notes = page.span(words, [(1, 2, "bb"), (2, 3, "cc"), (3, 4, "dd")])
+  expect page.draw_showing([notes], 9) == "   bb\n\ncc dd"
+
+  // A passage that carries on into the paragraph isn't before its first word.
+  var carried = tied(Page("z a b c d"), 1, 5)
+  _ = carried.flow([(0, 5, "zzzzzzz y")])
+  carried.stack.set_paragraphs([asking(1, 2, 0)])
+  expect carried.draw(7) == "z\nzzzzzzz\n\n  a b\n  y\n\nc d"
+}
+
 test "a tie that would fit is parted only where a translation needs it" {
   var page = tied(example("a b c d"), 0, 4)
   _ = page.flow([(0, 3, "one two six")])
@@ -172,6 +184,14 @@ test "a move may leave more of a passage for the next paragraph" {
 
 test "a word stays if its move would change the breaks of a paragraph that doesn't ask" {
   expect verse(5, [Paragraph { first_word: 4 }]).draw(8) == "aa bb cc\n\ndd\none four\n\ne f g h\nx"
+}
+
+test "or which of that paragraph's lines is its first" {
+  var page = Page("a b c d e f g h i")
+  notes = page.span(words, [(8, 9, "n")])
+  translation = page.flow([(4, 9, "x y")])
+  page.stack.set_paragraphs([asking(0, 0, 0), Paragraph { first_word: 5, first_indent: 1 }])
+  expect page.draw_showing([notes, translation], 3) == "x y\n\n n"
 }
 
 test "that paragraph needn't be the next" {
@@ -213,4 +233,18 @@ fn words_by_line(page: Page) -> List<Size> {
 test "a change is followed through any number of paragraphs" {
   expect words_by_line(dominoes(Paragraph { first_word: 12 })) == [3, 1, 3, 1, 3, 1, 3, 1]
   expect words_by_line(dominoes(asking(12, 0, 0))) == [2, 2, 1, 3, 1, 3, 1, 3]
+}
+
+test "one move may be harmless to a paragraph, and the next one not" {
+  var page = Page("aa bb cc dd aa bb cc dd e f g h")
+  _ = page.flow([(3, 12, "one four four four four four")])
+  _ = page.flow([(7, 9, "one four x")])
+  page.stack.set_paragraphs([asking(0, 0, 0), asking(4, 0, 0), Paragraph { first_word: 8 }])
+  expect words_by_line(page) == [2, 2, 3, 1, 4]
+}
+
+test "a cell that's left for a narrower line sticks out of it, as after any break" {
+  page = verse(8, [Paragraph { first_word: 4, first_indent: 5 }])
+  expect page.draw(8) == "aa bb\n\ncc dd\n   one\n\n     e f\n     four\n\ng h\nx"
+  expect page.stack.wrap(8).width == 9
 }
