@@ -117,6 +117,31 @@ fn main() {
           duermen .
           sleep   STOP
 
+### A lone last word
+A word on a line by itself can look like a stray. A paragraph avoids that if you ask it to:
+
+```stet
+stack.set_paragraphs([
+  Paragraph { first_word: 0, first_indent: 2, later_indent: 4, avoids_lone_last_word: true },
+])
+```
+At width 20, that turns the layout on the left into the one on the right:
+
+      Los gatos negros        Los gatos
+      The black cats are      The black cats are
+
+        duermen.                negros duermen.
+        asleep.                 asleep.
+
+Where the paragraph's last word would begin a line, the word before moves down to join it, with its
+parts and notes. A span or a passage carries on as over any line break, and no earlier line changes.
+Words count whether they're shown or hidden. The word moves only if all of these are so:
+- At least three words start in the line above. A split word that began earlier doesn't count.
+- The two words fit whole on the next line, after its indent, and no translation would part them.
+- It isn't tied to the word before it, unless that tie is parted anyway and too long for a line.
+- No paragraph that doesn't ask would be broken differently. One could be, if a passage that starts
+  at one of the two words then had more cells left for it.
+
 ## How it wraps
 - **Columns.** Each cell heads a column that holds it and all that explains it. Parts are packed to
   the left, and a span that's wider than its pieces widens them evenly.
@@ -186,6 +211,12 @@ For every stack, width and choice of tiers:
   words and translations come before them in a first line, they have to fit at both indents.
   It says nothing of a tie that starts in a line that's left out.
 
+**A lone last word**
+- All the other claims here hold whether or not paragraphs avoid one.
+- A word is moved down only in a paragraph that asks, and only from a line that two others start in.
+  The next line then has just that word and the paragraph's last. That's proved of the steps from
+  one line to the next, in engine/lone_word_rules.stet. That a word is ever moved is only tested.
+
 **Stacking**
 - No line or row is empty, and no hidden tier has a row. Rows are in the order that you asked for.
 - Each row has its tier's height, and starts where the one above ends. Lines are the line gap apart,
@@ -205,8 +236,10 @@ packed to the left. What counts as a shared boundary is `is_shared` in engine/sp
 - That a span widens its pieces evenly. The proof of the columns' sizes repeats the code's formula.
 - Just where a tie makes a line end, and that a passage parts one only by outlasting its words or
   moving down.
-- Those four are compared with a slow model, on random stacks that have hidden words, crossing spans
+- That a word joins a lone last word just when it should, and that this changes no earlier line, nor
+  the breaks of a paragraph that doesn't ask.
+- Those five are compared with a slow model, on random stacks that have hidden words, crossing spans
   and separate subdivisions, with and without paragraphs and ties.
 - Which `Problem` a refused call fails with.
 - Scale: test/large.stet wraps half a million words in five tiers, in about 0.2 s at width 80,
-  with or without paragraphs and ties.
+  with or without paragraphs, ties and lone last words to avoid.

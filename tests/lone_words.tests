@@ -25,6 +25,9 @@ test "a word moves down to join the last, and its passage carries on" {
 
   layout = page.stack.wrap(20)
   expect (layout.width, layout.height) == (20, 5)
+
+  page.stack.set_paragraphs([Paragraph { first_word: 0, first_indent: 2, later_indent: 4 }])
+  expect page.draw(20) == "  Los gatos negros\n  The black cats are\n\n    duermen.\n    asleep."
 }
 
 test "the two words have to fit after the next line's indent" {
