@@ -67,7 +67,7 @@
   that it began. One that's parted anyway, and is too long for that, doesn't.
 - Avoiding a lone last word may change the breaks of a later paragraph that also asks for it. Moves
   are decided in order, each as if there were no later ones.
-- Such a move may leave a translation's cell for a line with a larger indent. If it's too wide for that
-  line it sticks out, as after any break, even though it fit before.
+- Such a move may leave a translation's cell for a line with a larger indent. If it's too wide for
+  that line it sticks out, as after any break, even though it fit before.
 - A paragraph whose first word isn't there is a `bad_range`, and one that isn't after the previous
   paragraph is `out_of_order`.
