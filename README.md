@@ -189,15 +189,15 @@ For every stack, width and choice of tiers:
 
 **Breaking**
 - A line begins and ends between words, or inside a word at a boundary that its shown tiers share.
-  It ends inside a word only if it begins inside it too, or the word begins it and is too wide for it.
-  It begins inside one only if that's too wide for its paragraph's first line or for a later one. A
-  word is too wide if a shown cell that starts in it, or the first cell of a passage that starts at
-  it, would stick out of a line that the word began.
+- A word is split only if it begins a line and is too wide for it. The rest of it may be split again.
+  It's too wide if a shown cell that starts in it would stick out, or the first cell of a passage that
+  starts at it would.
+- A line begins with the rest of a word only if that word is too wide at one of its paragraph's indents.
 - A word is split only where the way that you lined the tiers up shows that each of its cells before
   the split ends by the time that each one after it starts. Hidden cells, translations and cells
   that cover the whole word don't count.
-- A cell with a column sticks out only if its line has no such place to break after its indent, up
-  to where the cell starts. A translation's cell sticks out only if it begins its row.
+- A word, part, note or span sticks out only if its line has no place to break before it. A
+  translation's cell sticks out only if it begins its row, though a later line might have had room.
 - So a shown part of one word, unless it's all of that word, is on the same line as its own parts and
   notes. And nothing sticks out at or after a shown word that starts part way along a line.
 
@@ -206,16 +206,20 @@ For every stack, width and choice of tiers:
   starts at a paragraph's first word is at its line's indent, and no cell is left of that.
 - A paragraph's line is marked as its first, and has its first indent, unless the line above is in
   that paragraph too. Then it has the later indent. A line with no paragraph has no indent.
-- Take a tie's words in one paragraph. The line where they start has them all, unless they wouldn't
-  fit on a line that they began, or it ends where a shown passage's words start or end. If only hidden
-  words and translations come before them in a first line, they have to fit at both indents.
-  It says nothing of a tie that starts in a line that's left out.
+- Tied words in one paragraph stay on one line, if they'd fit on a line that they began. The proof
+  leaves out three cases:
+  - Their line ends where a shown passage's words start or end.
+  - They start in a line that shows nothing.
+  - They start part way along a paragraph's first line, with nothing but translations shown before
+    them, and fit at only one of its two indents.
 
 **A lone last word**
 - All the other claims here hold whether or not paragraphs avoid one.
 - A word is moved down only in a paragraph that asks, and only from a line that two others start in.
-  The next line then has just that word and the paragraph's last. That's proved of the steps from
-  one line to the next, in engine/lone_word_rules.stet. That a word is ever moved is only tested.
+- The next line then has just that word and the paragraph's last. That's checked on every call: each
+  move is tried first, and dropped if it would part the two.
+- Those two are proved of a single move, in engine/lone_word_rules.stet. That `wrap` makes its moves
+  that way, or makes any at all, is only tested.
 
 **Stacking**
 - No line or row is empty, and no hidden tier has a row. Rows are in the order that you asked for.
@@ -242,4 +246,6 @@ packed to the left. What counts as a shared boundary is `is_shared` in engine/sp
   and separate subdivisions, with and without paragraphs and ties.
 - Which `Problem` a refused call fails with.
 - Scale: test/large.stet wraps half a million words in five tiers, in about 0.2 s at width 80,
-  with or without paragraphs, ties and lone last words to avoid.
+  with or without paragraphs, ties and lone last words to avoid. No limit on time or memory is
+  proved. Avoiding lone last words can take far more of both, if passages cross paragraphs and a
+  second translation has a very long one. REVIEWS.md has such a stack.
