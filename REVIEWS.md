@@ -55,3 +55,52 @@ A paragraph is (first word, first indent, later indent), and "asks" is `avoids_l
 7. **A last word stays alone after a whole tie,** which is an open question in NOTES.md. The words are
    `[1, 1, 1, 1, 3]`, in one paragraph that asks, and words 2..4 are tied. At width 8 nothing moves,
    though the tie and the last word would fit on one line.
+
+## 2027-01-09, at bc65c6d
+**No bug found.** The review above looked mostly at lone last words, so this one looked at splits,
+spans, hiding, ties and refusals. Seven more cases are for the owner, below.
+
+### What was tried
+All of it was run from a project that imports the package.
+- 200,000 random stacks against a model of my own of the breaks, rows and heights. It took the
+  columns from one wide line, and left out lone last words. The stacks had tokenizers over letters,
+  tokens that cross words, spans of spans, translations, ties and paragraphs, in terminal and pixel
+  units, with gaps and heights from 0. Every layout matched.
+- 100,000 more, changed in ways that should move nothing: removing hidden tiers that nothing shown
+  explains, adding or showing tiers in another order, adding the same amount to the width and every
+  indent, and giving the text twice as separate paragraphs. Nothing moved.
+- 40,000 more, without paragraphs. None that fit stuck out once a tier was hidden or the width grew.
+- Each kind of refusal, with indexes up to 2^56, and tiers and passages that have no cells.
+- Times at 50,000 and 200,000 words, with 8 tokenizers, 30 translations, a tree of spans 15 deep, a
+  span with 400,000 parts, or one tie over all. They grew in step, and the worst was 1.7 s. Splitting
+  is slow only with absurdly many tiers: 1,000 parts under a chain of 400 notes took 12 s.
+
+### For the owner to decide
+Each was seen, and follows the rules as they're written. The likeliest to be met is first. Cells are
+given by their widths, and every gap is 1 unless the case says otherwise.
+
+8. **Tying a final period to its word defeats avoiding a lone last word.** The words are
+   "Los gatos negros duermen .", the last two are tied, and the paragraph asks. At width 20 the last
+   line is "duermen .", just as if it hadn't asked, since the period counts as a word. With
+   "duermen." as one word, "negros" moves down. Pages that tie their punctuation will keep their strays.
+9. **Glosses that are given by a second `subdivide` stop a word from being split.** A word of 12 has
+   the parts `[2, 4, 5, 4]` and the glosses `[5, 6, 4, 4]`. If both subdivide the word, the glosses
+   aren't level with the parts, and at width 16 the layout is 22 wide. By `annotate` on the parts it's
+   12 wide. README.md says that they share no boundary, but it's an easy slip, and nothing refuses it.
+10. **Hiding a tier can make a tag on a suffix look like one on the whole word.** A word of 7 has the
+    parts `[5, 3]`, and a span of 3 covers just the second. The span is at x = 6. Hide the parts, and
+    it's at x = 0, under the word's start, since a hidden part with nothing under it takes no room.
+11. **A translation that's shown alone has holes, and wraps though it would fit.** There are 20 words
+    with a gap of 2. The first ten have the passage `[3, 3]`, and the rest `[3, 3, 3]`. Show only the
+    translation, at width 30. The second passage starts at x = 20, after the hidden words' gaps, and
+    its last cell goes to a second line. All five cells would fit in 19.
+12. **A span's part can stick out, though the next line could hold it.** The words are `[10, 6]`, with
+    the parts `[5, 5]` and `[6]`. A span of 3 covers both, and has the parts `[8, 8]`. At width 14 the
+    second 8 starts under the first word, at x = 9, so the layout is 17 wide. The two kinds of part
+    share no boundary there. With the words' parts hidden, it moves down, and the layout is 10 wide.
+13. **A tie can cost a line, and be parted anyway.** The words are `[5, 2, 2]`, and the last has the
+    passage `[2, 5]`. At width 8 there are two lines. Tie the last two words, and each word has a line
+    to itself: the tie moves down, and then the passage does.
+14. **A letter of width 0 takes a unit, in a tier with no gap.** A word of 2 has the letters
+    `[1, 0, 1]`, as with a combining accent. They're at x = 0, 1 and 2, so in a terminal a blank opens
+    inside the word. Giving a letter and its accents as one cell avoids it.
