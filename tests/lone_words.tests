@@ -251,3 +251,17 @@ test "a cell that's left for a narrower line sticks out of it, as after any brea
   expect page.draw(8) == "aa bb\n\ncc dd\n   one\n\n     e f\n     four\n\ng h\nx"
   expect page.stack.wrap(8).width == 9
 }
+
+test "a word stays if its move would give the next paragraph a lone last word" {
+  var page = Page("a bb cc dd eee ff")
+  _ = page.flow([(3, 5, "xx yyyy z")])
+  page.stack.set_paragraphs([asking(0, 0, 0), asking(4, 0, 0)])
+  expect page.draw(8) == "a bb cc\n\ndd\nxx yyyy\n\neee ff\nz"
+}
+
+test "a passage that goes on into the next paragraph is no obstacle, if the same cells are left" {
+  var page = Page("uno dos tres cuatro cinco seis")
+  _ = page.flow([(0, 6, "one two three four five six")])
+  page.stack.set_paragraphs([asking(0, 0, 0), asking(4, 0, 0)])
+  expect page.draw(12) == "uno dos\none two\n\ntres cuatro\nthree four\n\ncinco seis\nfive six"
+}
