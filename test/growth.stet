@@ -1,6 +1,7 @@
 // Checks that avoiding lone last words takes time in step with the text. Each stack is timed beside
 // the same one with no paragraph asking, so the machine's speed doesn't matter.
 import interlinear { Length, Paragraph, Passage, Stack }
+import random
 
 // Asking takes up to about three times as long. Work that grew with the square of these texts would
 // take hundreds of times as long.
@@ -74,6 +75,37 @@ fn check_crossing_passages(repeats: Size) {
   }
 }
 
+// Returns a few paragraphs of narrow words, most with a passage that runs on past their end.
+fn any_stanza(edit rng: random.Rng) -> Stanza {
+  var stanza = Stanza { words: [], paragraphs: [], passages: [] }
+  for _ in 0..=rng.below(2) {
+    stanza.paragraphs.push(stanza.words.size)
+    stanza.words.extend(any_widths(edit rng, 3 + rng.below(4)))
+    if rng.below(4) == 0 { continue }
+    stanza.passages.push(Passage {
+      from: stanza.words.size - 1 - rng.below(2),
+      to: stanza.words.size + 1,
+      widths: any_widths(edit rng, 2 + rng.below(4)),
+    })
+  }
+
+  stanza
+}
+
+fn any_widths(edit rng: random.Rng, count: Size) -> List<Length> {
+  List.filled_by(count, _ => Length(1 + rng.below(4)))
+}
+
+fn check_random_verse(seed: u64) {
+  var rng = random.new(seed)
+  (stanza, repeats) = (any_stanza(edit rng), 1_000)
+  long = any_widths(edit rng, rng.below(20))
+  plain = set(verse(stanza, long, repeats), stanza, repeats, 0)
+  asking = set(plain, stanza, repeats, stanza.paragraphs.size * repeats - rng.below(2))
+  check_time("the verse of seed {seed}", asking, plain, 6 + rng.below(10))
+}
+
 fn main() {
+  for seed in 0..500 { check_random_verse(u64(seed)) }
   for repeats in [1_000, 4_000, 40_000] { check_crossing_passages(repeats) }
 }
