@@ -3,9 +3,6 @@
 ## Open questions
 - **Should a whole tie move down to join a lone last word?** Only one word ever moves, and rule 14
   keeps it with the word that it's tied to. So the last word stays alone.
-- **May avoiding a lone last word change a later paragraph's breaks?** It could, where a passage
-  starts at one of the two words and has more cells left for the next paragraph. Rule 18 is read
-  strictly, so the word then stays where it was.
 
 ## Rules that must always hold
 1. Every cell starts level with the first piece that it explains, on the same line.
@@ -31,6 +28,8 @@
 16. A word that's moved down to avoid a lone last word is on the same line as that last word.
 17. Moving it changes no earlier line, and no column's width.
 18. A paragraph that doesn't ask to avoid a lone last word is broken into lines as if none did.
+19. One paragraph's asking changes no other paragraph's lines, except how far down the page they are.
+20. The time and memory that asking takes grow in step with the text.
 
 ## Other rules that a user would notice
 - A shown cell takes at least one unit with its gap, so two empty cells never start at the same x.
@@ -65,9 +64,7 @@
   first, the two words have to fit at the first indent.
 - A tie keeps a word from joining a lone last word if it's whole on its line, or would fit on a line
   that it began. One that's parted anyway, and is too long for that, doesn't.
-- Avoiding a lone last word may change the breaks of a later paragraph that also asks for it. Moves
-  are decided in order, each as if there were no later ones.
-- Such a move may leave a translation's cell for a line with a larger indent. If it's too wide for
+- A move may leave a translation's cell for a line with a larger indent. If it's too wide for
   that line it sticks out, as after any break, even though it fit before.
 - A paragraph whose first word isn't there is a `bad_range`, and one that isn't after the previous
   paragraph is `out_of_order`.

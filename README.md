@@ -139,8 +139,8 @@ Words count whether they're shown or hidden. The word moves only if all of these
 - At least three words start in the line above. A split word that began earlier doesn't count.
 - The two words fit whole on the next line, after its indent, and no translation would part them.
 - It isn't tied to the word before it, unless that tie is parted anyway and too long for a line.
-- No paragraph that doesn't ask would be broken differently. One could be, if a passage that starts
-  at one of the two words then had more cells left for it.
+- Each shown translation has the same cells left when the paragraph ends. So no other paragraph's
+  lines change, except in how far down the page they are.
 
 ## How it wraps
 - **Columns.** Each cell heads a column that holds it and all that explains it. Parts are packed to
@@ -247,5 +247,5 @@ packed to the left. What counts as a shared boundary is `is_shared` in engine/sp
 - Which `Problem` a refused call fails with.
 - Scale: test/large.stet wraps half a million words in five tiers, in about 0.2 s at width 80,
   with or without paragraphs, ties and lone last words to avoid. No limit on time or memory is
-  proved. Avoiding lone last words can take far more of both, if passages cross paragraphs and a
-  second translation has a very long one. REVIEWS.md has such a stack.
+  proved. test/growth.stet times long verses whose passages cross paragraphs, with and without
+  their asking to avoid lone last words.

@@ -69,7 +69,7 @@ pub fn wrap(
     flows: List.filled(tracks.size, Flow()),
   }
 
-  var layout = Layout {}, verdicts = Verdicts()
+  var layout = Layout {}
   proof nothing_is_cut_yet(cutter)
   while cutter.left < strip.end {
     invariant cutter.has_made(layout) and cutter.has_broken(layout)
@@ -79,7 +79,7 @@ pub fn wrap(
 
     cutter.begin_line(layout.lines.last()?.paragraph)
     usual = cutter.line_end()
-    right = cutter.lone_word_break(usual, edit verdicts) else usual
+    right = cutter.lone_word_break(usual) else usual
     proof a_place_is_a_good_break(cutter, right)
     cutter.cut(edit layout, right, line_gap)
   }

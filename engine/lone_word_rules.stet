@@ -15,19 +15,14 @@ spec fn Cutter.gives_up_a_word(self, usual: Int, right: Int) -> Bool {
 
 // A word that's moved down is on the same line as its paragraph's last. This takes the steps that
 // `wrap` does, from one line's end to the next's, and returns whether that line has just the two.
-pub fn Cutter.move_and_go_on(
-  edit self,
-  edit layout: Layout,
-  edit known: Verdicts,
-  line_gap: Length,
-) -> Bool {
+pub fn Cutter.move_and_go_on(edit self, edit layout: Layout, line_gap: Length) -> Bool {
   proved require @has_made(layout) and @has_broken(layout) and @has_inputs() and @has_begun()
   proved require is_stacked(layout, @tracks, @paragraphs, @shown, line_gap)
   proved require @follows(layout.lines.last()?.paragraph)
   claim result
 
   end = @margin.end
-  right = @lone_word_break(@line_end(), edit known) else return true
+  right = @lone_word_break(@line_end()) else return true
   trial = @after_line(right)
   spec tried = trial
   prove right == @strip.edge(end - 2) and right < @strip.end and tried.has_begun()
@@ -55,5 +50,5 @@ pub fn Cutter.move_and_go_on(
   usual = @line_end()
   prove usual == tried_end
   @left == @strip.word_edge(end - 2)
-    and (@lone_word_break(usual, edit known) else usual) == @strip.word_edge(end)
+    and (@lone_word_break(usual) else usual) == @strip.word_edge(end)
 }

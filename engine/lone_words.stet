@@ -3,18 +3,10 @@
 
 part of lines
 
-// A paragraph's first word, and how far the translations have got by then. That settles all later
-// lines, if no more words move.
-data Opening { word: Size, flows: List<Flow> }
-
-// Whether each opening that's been tried would disturb a paragraph that doesn't ask. Without these,
-// every move could have to follow the same change to the end of the stack.
-type Verdicts = Map<Opening, Bool>
-
 // Returns where to end the line one word sooner, if ending it at `right` would leave a lone last
 // word that its paragraph asks to avoid, and the word before can join it. It's inline so that
 // `move_and_go_on` can be proved from what it tries.
-inline fn Cutter.lone_word_break(self, right: Int, edit known: Verdicts) -> Int? {
+inline fn Cutter.lone_word_break(self, right: Int) -> Int? {
   proved require @is_ready() and @has_inputs() and @has_begun()
   proved require @is_place(right) and @can_end(right) and @can_hold(right)
   claim if result is some(x) { @gives_up_a_word(right, x) }
@@ -34,7 +26,9 @@ inline fn Cutter.lone_word_break(self, right: Int, edit known: Verdicts) -> Int?
   proof a_line_can_end_early(self, joining.start, right)
   moved = @after_line(joining.start)
   if not moved.fits(joining) or moved.line_end() != @strip.word_edge(@margin.end) { return none }
-  if disturbs_later_paragraphs(moved, @after_line(right), edit known) { return none }
+
+  // Later paragraphs depend on this one only through the cells that it leaves them.
+  if @ending(joining.start) != @ending(right) { return none }
   joining.start
 }
 
@@ -74,54 +68,22 @@ fn Cutter.is_held_by_a_tie(self, paragraph: Paragraph, word: Size) -> Bool {
   @words[from..to].all(tied => tied.reach - start <= room)
 }
 
-// Whether a move would change the lines of a paragraph that doesn't ask for one. It can, since a
-// passage that starts at one of the two words may have more cells left for later paragraphs. The
-// cutters have begun the line after the move, and the line after none.
-fn disturbs_later_paragraphs(
-  take moved: Cutter,
-  take stayed: Cutter,
-  edit known: Verdicts,
-) -> Bool {
-  proved require moved.is_under_way() and stayed.is_under_way()
-
-  _ = moved.skip_paragraph()
-  _ = stayed.skip_paragraph()
-  var tried = List<Opening>(), disturbs = false
-  while not disturbs and moved.left < moved.strip.end and moved.flows != stayed.flows {
-    decreases moved.strip.end - moved.left
-
-    opening = Opening { word: moved.word, flows: moved.flows }
-    if known.get(opening) is some(verdict) {
-      disturbs = verdict
-      break
-    }
-
-    tried.push(opening)
-    asks = moved.asking_paragraph() is not none
-    disturbs = moved.skip_paragraph() != stayed.skip_paragraph() and not asks
-  }
-
-  for opening in tried { known[opening] = disturbs }
-  disturbs
-}
-
-// Skips the rest of the paragraph, moving no word down. Returns each line's indent and end.
-fn Cutter.skip_paragraph(edit self) -> List<(Length, Int)> {
-  proved require @is_under_way()
-  claim @is_under_way() and (@left > old @left or @left >= @strip.end)
+// Returns how far the translations would have got by the paragraph's end, if the line ended at
+// `right` and no later word moved down.
+fn Cutter.ending(self, right: Int) -> List<Flow> {
+  proved require @is_ready() and @has_inputs() and @has_begun()
+  proved require @is_place(right) and @can_end(right)
 
   end = @strip.word_edge(@margin.end)
-  var skipped = List<(Length, Int)>()
-  while @left < end {
-    invariant @is_under_way() and @left >= old @left
-    decreases end - @left
+  var cutter = @after_line(right)
+  while cutter.left < end {
+    invariant cutter.is_under_way() and end <= cutter.strip.end
+    decreases end - cutter.left
 
-    right = @line_end()
-    skipped.push((@margin.indent, right))
-    @skip_line(right)
+    cutter.skip_line(cutter.line_end())
   }
 
-  skipped
+  cutter.flows
 }
 
 // Returns a copy that has skipped to the next line, which begins at `right`.

@@ -180,13 +180,15 @@ fn verse(to: Size, later: [Paragraph]) -> Page {
   page
 }
 
-test "a move may leave more of a passage for the next paragraph" {
-  expect verse(8, [Paragraph { first_word: 4 }]).draw(8)
-    == "aa bb\n\ncc dd\n   one\n\ne f g h\nfour x"
+test "a word stays if its move would leave more of a shown passage for the next paragraph" {
+  page = verse(8, [Paragraph { first_word: 4 }])
+  expect page.draw(8) == "aa bb cc\n\ndd\none four\n\ne f g h\nx"
+  expect page.draw_showing([words], 8) == "aa bb\n\ncc dd\n\ne f g h"
 }
 
-test "a word stays if its move would change the breaks of a paragraph that doesn't ask" {
-  expect verse(5, [Paragraph { first_word: 4 }]).draw(8) == "aa bb cc\n\ndd\none four\n\ne f g h\nx"
+test "so it can't change that paragraph's breaks, whether or not that one asks" {
+  page = verse(5, [each(Paragraph { first_word: 4 }, asking(4, 0, 0))])
+  expect page.draw(8) == "aa bb cc\n\ndd\none four\n\ne f g h\nx"
 }
 
 test "or which of that paragraph's lines is its first" {
@@ -197,9 +199,9 @@ test "or which of that paragraph's lines is its first" {
   expect page.draw_showing([notes, translation], 3) == "x y\n\n n"
 }
 
-test "that paragraph needn't be the next" {
+test "or a paragraph after the next" {
   page = verse(6, [Paragraph { first_word: 4, first_indent: 4 }, Paragraph { first_word: 5 }])
-  expect page.draw(8) == "aa bb\n\ncc dd\n   one\n\n    e\n    four\n\nf g h\nx"
+  expect page.draw(8) == "aa bb cc\n\ndd\none four\n\n    e\n    x\n\nf g h"
 
   var longer = Page("aa bb cc dd e f g h")
   _ = longer.flow([(3, 6, "one four seven x")])
@@ -207,21 +209,15 @@ test "that paragraph needn't be the next" {
   expect longer.draw(8) == "aa bb cc\n\ndd\none four\n\ne\nseven x\n\nf g h"
 }
 
-test "a move may change the breaks of a paragraph that asks too" {
-  expect verse(5, [asking(4, 0, 0)]).draw(8) == "aa bb\n\ncc dd\n   one\n\ne\nfour x\n\nf g h"
-}
-
-test "but not if that one would pass the change on to one that doesn't ask" {
+test "or one that another paragraph would pass the change on to" {
   var page = Page("aa bb cc dd e f g h i")
   _ = page.flow([(3, 5, "one four x"), (6, 8, "two to")])
-  page.stack.set_paragraphs([asking(0, 0, 0), asking(4, 0, 0), Paragraph { first_word: 7 }])
+  last = each(Paragraph { first_word: 7 }, asking(7, 0, 0))
+  page.stack.set_paragraphs([asking(0, 0, 0), asking(4, 0, 0), last])
   expect page.draw(8) == "aa bb cc\n\ndd\none four\n\ne f g\nx   two\n\nh\nto\n\ni"
-
-  page.stack.set_paragraphs([asking(0, 0, 0), asking(4, 0, 0), asking(7, 0, 0)])
-  expect page.draw(8) == "aa bb\n\ncc dd\n   one\n\ne\nfour x\n\nf g\n  two to\n\nh i"
 }
 
-// A move in any of these paragraphs would make the next one's first word end a line, and so on.
+// A move in any paragraph but the last would make the next one's first word end a line, and so on.
 fn dominoes(last: Paragraph) -> Page {
   var page = Page("a bb cc dd ".repeat(4))
   _ = page.flow([(3, 5, "on four x"), (7, 9, "on four x"), (11, 13, "on four x")])
@@ -233,23 +229,23 @@ fn words_by_line(page: Page) -> List<Size> {
   page.stack.wrap(8).lines.map(line => line.rows[0].cells.size)
 }
 
-test "a change is followed through any number of paragraphs" {
+test "of a chain of paragraphs that passages link, only the last can move a word" {
   expect words_by_line(dominoes(Paragraph { first_word: 12 })) == [3, 1, 3, 1, 3, 1, 3, 1]
-  expect words_by_line(dominoes(asking(12, 0, 0))) == [2, 2, 1, 3, 1, 3, 1, 3]
+  expect words_by_line(dominoes(asking(12, 0, 0))) == [3, 1, 3, 1, 3, 1, 2, 2]
 }
 
-test "one move may be harmless to a paragraph, and the next one not" {
+test "each shown translation has to have the same cells left" {
   var page = Page("aa bb cc dd aa bb cc dd e f g h")
   _ = page.flow([(3, 12, "one four four four four four")])
   _ = page.flow([(7, 9, "one four x")])
   page.stack.set_paragraphs([asking(0, 0, 0), asking(4, 0, 0), Paragraph { first_word: 8 }])
-  expect words_by_line(page) == [2, 2, 3, 1, 4]
+  expect words_by_line(page) == [3, 1, 3, 1, 4]
 }
 
-test "a cell that's left for a narrower line sticks out of it, as after any break" {
+test "no cell is left for a later paragraph's line that's too narrow for it" {
   page = verse(8, [Paragraph { first_word: 4, first_indent: 5 }])
-  expect page.draw(8) == "aa bb\n\ncc dd\n   one\n\n     e f\n     four\n\ng h\nx"
-  expect page.stack.wrap(8).width == 9
+  expect page.draw(8) == "aa bb cc\n\ndd\none four\n\n     e f\n     x\n\ng h"
+  expect page.stack.wrap(8).width == 8
 }
 
 test "a word stays if its move would give the next paragraph a lone last word" {

@@ -196,8 +196,9 @@ fn is_inside(tie: Tie, piece: Piece) -> Bool {
   piece.begins_word and tie.from < piece.word < tie.to
 }
 
-// A line that takes up start..end of the endless line. It may show nothing.
-data ModelLine { head: Head, start: Int, end: Int }
+// A line that takes up start..end of the endless line. It may show nothing. `cells_left` has how
+// many of each passage's cells are left after it.
+data ModelLine { head: Head, start: Int, end: Int, cells_left: List<Size> }
 
 // `words` are the whole words.
 data Wrapping { drawing: Drawing, lines: List<ModelLine>, words: List<Piece> }
@@ -236,7 +237,7 @@ fn model(sample: Sample, shown: [Tier], width: Int) -> Drawing {
     below = trial.line_at(joining.x)
     if below.end > wrapping.words[last].x
         and wrapping.would_fit(last - 1, last + 1, width - below.head.indent)
-        and trial.unasked_lines(sample) == wrapping.unasked_lines(sample) {
+        and trial.cells_left_by(number) == wrapping.cells_left_by(number) {
       moved.push(joining.x)
       wrapping = trial
     }
@@ -253,13 +254,10 @@ fn Wrapping.would_fit(self, from: Int, to: Int, room: Int) -> Bool {
   @words[from..to].all(word => word.reach - @words[from].x <= room)
 }
 
-// Returns the indent and the start of each line in a paragraph that doesn't ask for a move.
-fn Wrapping.unasked_lines(self, sample: Sample) -> List<(Int, Int)> {
-  @lines
-    .filter(
-      line => line.head.paragraph is some(at) and not sample.paragraphs[at].avoids_lone_last_word
-    )
-    .map(line => (line.head.indent, line.start))
+fn Wrapping.cells_left_by(self, paragraph: Int) -> List<Size> {
+  last = @lines.last_where(line => line.head.paragraph == paragraph)
+    else panic("every paragraph has a line")
+  last.cells_left
 }
 
 // Wraps with no regard for lone words, but begins a line at each of `breaks`.
@@ -291,7 +289,6 @@ fn wrapped(
     }
 
     end = breaks.filter(x => first.x < x < end).min() else end
-    lines.push(ModelLine { head, start: first.x, end })
     placed = spots.size
     for column in starting_in(all, first.x, end) {
       spots[(column.tier, column.index)] = Spot {
@@ -317,6 +314,8 @@ fn wrapped(
       }
     }
 
+    cells_left = passages.map(passage => Size(passage.cells.size))
+    lines.push(ModelLine { head, start: first.x, end, cells_left })
     pieces.retain(piece => piece.x >= end)
     if spots.size > placed { heads.push(head) }
   }
