@@ -261,3 +261,47 @@ test "a passage that goes on into the next paragraph is no obstacle, if the same
   page.stack.set_paragraphs([asking(0, 0, 0), asking(4, 0, 0)])
   expect page.draw(12) == "uno dos\none two\n\ntres cuatro\nthree four\n\ncinco seis\nfive six"
 }
+
+test "a word stays if a cell would stick out of the next paragraph" {
+  var page = Page("aa bb cc dd ee")
+  _ = page.flow([(3, 5, "xx yyyyy")])
+  later = Paragraph { first_word: 4, first_indent: 4, later_indent: 4 }
+  page.stack.set_paragraphs([asking(0, 0, 0), later])
+  expect page.draw(8) == "aa bb cc\n\ndd\nxx yyyyy\n\n    ee"
+
+  layout = page.stack.wrap(8)
+  expect (layout.width, layout.height) == (8, 6)
+}
+
+// At width 20, a move takes the second translation's long cell down to the later indent.
+fn overhang(later_indent: Length) -> Page {
+  var page = example("aa bb cc dd", 0, later_indent)
+  _ = page.flow([(0, 3, "pppp qqqqq")])
+  _ = page.flow([(2, 4, "x yyyyyyyyyyy")])
+  page
+}
+
+test "a word stays if a cell would stick out of its own paragraph" {
+  expect overhang(10).draw(20) == """
+    aa bb cc
+    pppp qqqqq
+          x yyyyyyyyyyy
+
+              dd
+    """
+
+  expect overhang(10).stack.wrap(20).width == 19
+}
+
+test "a word moves if that cell just fits" {
+  expect overhang(9).draw(20) == """
+    aa bb
+    pppp qqqqq
+
+             cc dd
+             x
+             yyyyyyyyyyy
+    """
+
+  expect overhang(9).stack.wrap(20).width == 20
+}
