@@ -17,12 +17,9 @@ data Change {
 // Returns the changes that asking makes to some random stacks.
 fn changes(seed: u64) -> List<Change> {
   var rng = random.new(seed), found = List<Change>()
-  for _ in 0..300 {
-    var sample = Sample.prose(edit rng)
+  for _ in 0..600 {
     width = rng.below(30)
-    sample.set_paragraphs(edit rng, width)
-    sample.avoid_lone_words(edit rng)
-    if rng.below(2) == 0 { sample.set_ties(edit rng) }
+    var sample = Sample.asking(edit rng, width)
     tiers = sample.stack.tiers()
     shown = if rng.below(2) == 0 { tiers } else { most_of(edit rng, tiers) }
     after = sample.stack.wrap_showing(shown, width)
@@ -51,5 +48,19 @@ test "one paragraph's asking changes no other's lines, except how far down they 
   for change in changes(seed) {
     expect lines_outside(change.after, change.paragraph)
       == lines_outside(change.before, change.paragraph)
+  }
+}
+
+// Returns the tier and the index of each cell that ends past `width`.
+fn sticking_out(layout: Layout, width: Length) -> List<(Tier, Size)> {
+  layout.lines.flat_map(line => line.rows).flat_map(row => {
+    row.cells.filter(cell => cell.x + cell.width > width).map(cell => (row.tier, cell.index))
+  })
+}
+
+test "asking never makes a cell stick out that would have fit" (seed: u64) {
+  for change in changes(seed) {
+    before = sticking_out(change.before, change.width)
+    expect sticking_out(change.after, change.width).filter(cell => not before.has(cell)) == []
   }
 }

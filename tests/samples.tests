@@ -63,17 +63,46 @@ pub fn Sample.new(edit rng: random.Rng, shape: Shape) -> Sample {
 
 // Returns a chain with few tiers and many narrow words, so that several fit in a line.
 pub fn Sample.prose(edit rng: random.Rng) -> Sample {
-  style = any_style(edit rng)
-  cells = List.filled_by(4 + rng.below(16), word => {
-    SampleCell { width: rng.below(5), start: word * word_size, end: (word + 1) * word_size }
-  })
-
-  stack = Stack(cells.map(cell => cell.width), style)
-  var sample = Sample { stack, tiers: [SampleTier { style, cells }], shape: :chain }
+  var sample = Sample.of_words(edit rng, most_words: 19, widest: 4)
   if rng.below(4) == 0 { _ = sample.subdivide(edit rng, words) }
   if rng.below(2) == 0 { sample.span(edit rng, words) }
   for _ in 0..rng.below(3) { sample.flow(edit rng) }
   sample
+}
+
+// Returns a stack in which a word may well move down at `width`, to join a lone last one.
+pub fn Sample.asking(edit rng: random.Rng, width: Length) -> Sample {
+  is_prose = rng.below(2) == 0
+  var sample = if is_prose { Sample.prose(edit rng) } else { Sample.hanging(edit rng, width) }
+  if is_prose {
+    sample.set_paragraphs(edit rng, width)
+    sample.avoid_lone_words(edit rng)
+  }
+
+  if rng.below(2) == 0 { sample.set_ties(edit rng) }
+  sample
+}
+
+// Returns one short paragraph that avoids a lone last word. It has a deep hanging indent, and
+// translations whose short passages often end a line early.
+fn Sample.hanging(edit rng: random.Rng, width: Length) -> Sample {
+  var sample = Sample.of_words(edit rng, most_words: 5, widest: 2)
+  for _ in 0..2 + rng.below(2) { sample.flow(edit rng, most_cells: 3) }
+  later_indent = max(0, width - 4 - rng.below(8))
+  sample.paragraphs = [Paragraph { first_word: 0, later_indent, avoids_lone_last_word: true }]
+  sample.stack.set_paragraphs(sample.paragraphs)
+  sample
+}
+
+// Returns at least four words, which is the fewest that can give one up, and no other tier.
+fn Sample.of_words(edit rng: random.Rng, most_words: Size, widest: Length) -> Sample {
+  style = any_style(edit rng)
+  cells = List.filled_by(4 + rng.below(most_words - 3), word => {
+    SampleCell { width: rng.below(widest + 1), start: word * word_size, end: (word + 1) * word_size }
+  })
+
+  stack = Stack(cells.map(cell => cell.width), style)
+  Sample { stack, tiers: [SampleTier { style, cells }], shape: :chain }
 }
 
 pub fn Sample.aligned(self) -> List<Tier> {
@@ -171,10 +200,10 @@ fn Sample.span(edit self, edit rng: random.Rng, parent: Tier) {
 }
 
 // A passage's later cells start just after its first, so that they're level with nothing.
-pub fn Sample.flow(edit self, edit rng: random.Rng) {
+pub fn Sample.flow(edit self, edit rng: random.Rng, most_cells: Size = 8) {
   var passages = List<Passage>(), cells = List<SampleCell>()
   for (from, to) in any_ranges(edit rng, @tiers[0].cells.size) {
-    widths = List.filled_by(rng.below(9), _ => any_width(edit rng, @shape))
+    widths = List.filled_by(rng.below(most_cells + 1), _ => any_width(edit rng, @shape))
     for at, width in widths {
       start = from * word_size + if at == 0 { 0 } else { 1 + cells.size + 1000 * @tiers.size }
       cells.push(SampleCell { width, start, end: to * word_size })
