@@ -29,7 +29,8 @@
 17. Moving it changes no earlier line, and no column's width.
 18. A paragraph that doesn't ask to avoid a lone last word is broken into lines as if none did.
 19. One paragraph's asking changes no other paragraph's lines, except how far down the page they are.
-20. The time and memory that asking takes grow in step with the text.
+20. Asking never makes a cell stick out that would have fit.
+21. The time and memory that asking takes grow in step with the text.
 
 ## Other rules that a user would notice
 - A shown cell takes at least one unit with its gap, so two empty cells never start at the same x.
@@ -64,7 +65,7 @@
   first, the two words have to fit at the first indent.
 - A tie keeps a word from joining a lone last word if it's whole on its line, or would fit on a line
   that it began. One that's parted anyway, and is too long for that, doesn't.
-- A move may leave a translation's cell for a line with a larger indent. If it's too wide for
-  that line it sticks out, as after any break, even though it fit before.
+- A cell that would stick out anyway doesn't keep a word from joining a lone last word, even if the
+  move makes it stick out further.
 - A paragraph whose first word isn't there is a `bad_range`, and one that isn't after the previous
   paragraph is `out_of_order`.

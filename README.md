@@ -141,6 +141,7 @@ Words count whether they're shown or hidden. The word moves only if all of these
 - It isn't tied to the word before it, unless that tie is parted anyway and too long for a line.
 - Each shown translation has the same cells left when the paragraph ends. So no other paragraph's
   lines change, except in how far down the page they are.
+- No cell sticks out that would have fit.
 
 ## How it wraps
 - **Columns.** Each cell heads a column that holds it and all that explains it. Parts are packed to

@@ -143,7 +143,7 @@ pub fn Flow.next_rows(
   rows
 }
 
-// Returns where `next_rows` would leave the flow.
+// Returns where `next_rows` would leave the flow. This is only for proofs.
 pub fn Flow.after(
   self,
   track: Track,

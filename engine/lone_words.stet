@@ -3,6 +3,12 @@
 
 part of lines
 
+// What comes of ending a paragraph in one way.
+data Ending {
+  flows: List<Flow>,                // How far the translations have got by then.
+  sticking_out: Set<(Tier, Size)>,  // Their cells that pass the margin in its last lines.
+}
+
 // Returns where to end the line one word sooner, if ending it at `right` would leave a lone last
 // word that its paragraph asks to avoid, and the word before can join it. It's inline so that
 // `move_and_go_on` can be proved from what it tries.
@@ -27,8 +33,11 @@ inline fn Cutter.lone_word_break(self, right: Int) -> Int? {
   moved = @after_line(joining.start)
   if not moved.fits(joining) or moved.line_end() != @strip.word_edge(@margin.end) { return none }
 
-  // Later paragraphs depend on this one only through the cells that it leaves them.
-  if @ending(joining.start) != @ending(right) { return none }
+  // Later paragraphs depend on this one only through the cells that it leaves them. The words fit,
+  // so only a translation's cell could be made to stick out.
+  (after, before) = (@ending(joining.start), @ending(right))
+  if after.flows != before.flows { return none }
+  if not before.sticking_out.has_all(after.sticking_out) { return none }
   joining.start
 }
 
@@ -68,22 +77,22 @@ fn Cutter.is_held_by_a_tie(self, paragraph: Paragraph, word: Size) -> Bool {
   @words[from..to].all(tied => tied.reach - start <= room)
 }
 
-// Returns how far the translations would have got by the paragraph's end, if the line ended at
-// `right` and no later word moved down.
-fn Cutter.ending(self, right: Int) -> List<Flow> {
+// Returns how the paragraph would end, if the line ended at `right` and no later word moved down.
+fn Cutter.ending(self, right: Int) -> Ending {
   proved require @is_ready() and @has_inputs() and @has_begun()
   proved require @is_place(right) and @can_end(right)
 
   end = @strip.word_edge(@margin.end)
-  var cutter = @after_line(right)
+  var cutter = copy self
+  var sticking_out = Set.of(cutter.skip_line(right))
   while cutter.left < end {
     invariant cutter.is_under_way() and end <= cutter.strip.end
     decreases end - cutter.left
 
-    cutter.skip_line(cutter.line_end())
+    sticking_out.extend(cutter.skip_line(cutter.line_end()))
   }
 
-  cutter.flows
+  Ending { flows: cutter.flows, sticking_out }
 }
 
 // Returns a copy that has skipped to the next line, which begins at `right`.
@@ -93,12 +102,13 @@ fn Cutter.after_line(self, right: Int) -> Cutter {
   claim result.is_under_way() and result.left == right
 
   var cutter = copy self
-  cutter.skip_line(right)
+  _ = cutter.skip_line(right)
   cutter
 }
 
 // Ends the line at `right` without placing its cells, and begins the next if there is one.
-fn Cutter.skip_line(edit self, right: Int) {
+// Returns the tier and the index of each translation's cell that would stick out of it.
+fn Cutter.skip_line(edit self, right: Int) -> List<(Tier, Size)> {
   proved require @is_ready() and @has_inputs() and @has_begun()
   proved require @is_place(right) and @can_end(right)
   claim @is_under_way() and @left == right
@@ -116,6 +126,7 @@ fn Cutter.skip_line(edit self, right: Int) {
   proof a_place_is_a_good_break(self, right)
   above = if @margin.is_first and not @shows_anything(right) { none } else { @margin.paragraph }
   (indent, room) = (@margin.indent, @room())
+  var sticking_out = List<(Tier, Size)>()
   for done, tier in @shown {
     invariant @has_flowed(old self, right, done)
     invariant every at, other in @shown {
@@ -125,9 +136,14 @@ fn Cutter.skip_line(edit self, right: Int) {
 
     track = @tracks[tier.index]
     if not track.flows { continue }
-    @flows[tier.index] = @flows[tier.index].after(track, @strip, @left, right, indent, room)
+    for cells in @flows[tier.index].next_rows(track, @strip, @left, right, indent, room) {
+      for cell in cells {
+        if cell.x + cell.width > @width { sticking_out.push((tier, cell.index)) }
+      }
+    }
   }
 
   @left = right
   if right < @strip.end { @begin_line(above) }
+  sticking_out
 }

@@ -305,3 +305,10 @@ test "a word moves if that cell just fits" {
 
   expect overhang(9).stack.wrap(20).width == 20
 }
+
+test "a cell that sticks out either way is no obstacle, but excuses no other" {
+  (later_indent, words_kept) = each((9, 2), (10, 3))
+  var page = overhang(later_indent)
+  _ = page.flow([(2, 4, "z " + "z".repeat(21))])
+  expect page.stack.wrap(20).lines[0].rows[0].cells.size == words_kept
+}

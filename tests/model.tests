@@ -200,8 +200,14 @@ fn is_inside(tie: Tie, piece: Piece) -> Bool {
 // many of each passage's cells are left after it.
 data ModelLine { head: Head, start: Int, end: Int, cells_left: List<Size> }
 
-// `words` are the whole words.
-data Wrapping { drawing: Drawing, lines: List<ModelLine>, words: List<Piece> }
+// `words` are the whole words, and `sticking_out` has the tier and the index of each cell that
+// does.
+data Wrapping {
+  drawing: Drawing,
+  lines: List<ModelLine>,
+  words: List<Piece>,
+  sticking_out: List<(Tier, Size)>,
+}
 
 // Wraps the whole stack again for each word that might join a lone last one, and looks at whether
 // that did its job and no harm.
@@ -237,7 +243,8 @@ fn model(sample: Sample, shown: [Tier], width: Int) -> Drawing {
     below = trial.line_at(joining.x)
     if below.end > wrapping.words[last].x
         and wrapping.would_fit(last - 1, last + 1, width - below.head.indent)
-        and trial.cells_left_by(number) == wrapping.cells_left_by(number) {
+        and trial.cells_left_by(number) == wrapping.cells_left_by(number)
+        and trial.sticking_out.all(cell => wrapping.sticking_out.has(cell)) {
       moved.push(joining.x)
       wrapping = trial
     }
@@ -320,7 +327,11 @@ fn wrapped(
     if spots.size > placed { heads.push(head) }
   }
 
-  Wrapping { drawing: Drawing { spots, heads }, lines, words: whole }
+  sticking_out = spots.keys().filter(((tier, index)) => {
+    spots[(tier, index)].x + sample.tiers[tier.index].cells[index].width > width
+  })
+
+  Wrapping { drawing: Drawing { spots, heads }, lines, words: whole, sticking_out }
 }
 
 fn drawing_of(layout: Layout) -> Drawing {
@@ -389,6 +400,16 @@ test "and those of one whose paragraphs avoid lone last words" (seed: u64, shape
     for tiers in [shown.first_items(1), shown] {
       expect drawing_of(sample.stack.wrap_showing(tiers, width)) == model(sample, tiers, width)
     }
+  }
+}
+
+test "even under a deep hanging indent, where a move may push a cell out" (seed: u64) {
+  var rng = random.new(seed)
+  for _ in 0..200 {
+    width = rng.below(30)
+    var sample = Sample.hanging(edit rng, width)
+    if rng.below(2) == 0 { sample.set_ties(edit rng) }
+    expect drawing_of(sample.stack.wrap(width)) == model(sample, sample.stack.tiers(), width)
   }
 }
 

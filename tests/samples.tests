@@ -85,7 +85,7 @@ pub fn Sample.asking(edit rng: random.Rng, width: Length) -> Sample {
 
 // Returns one short paragraph that avoids a lone last word. It has a deep hanging indent, and
 // translations whose short passages often end a line early.
-fn Sample.hanging(edit rng: random.Rng, width: Length) -> Sample {
+pub fn Sample.hanging(edit rng: random.Rng, width: Length) -> Sample {
   var sample = Sample.of_words(edit rng, most_words: 5, widest: 2)
   for _ in 0..2 + rng.below(2) { sample.flow(edit rng, most_cells: 3) }
   later_indent = max(0, width - 4 - rng.below(8))
@@ -98,7 +98,11 @@ fn Sample.hanging(edit rng: random.Rng, width: Length) -> Sample {
 fn Sample.of_words(edit rng: random.Rng, most_words: Size, widest: Length) -> Sample {
   style = any_style(edit rng)
   cells = List.filled_by(4 + rng.below(most_words - 3), word => {
-    SampleCell { width: rng.below(widest + 1), start: word * word_size, end: (word + 1) * word_size }
+    SampleCell {
+      width: rng.below(widest + 1),
+      start: word * word_size,
+      end: (word + 1) * word_size,
+    }
   })
 
   stack = Stack(cells.map(cell => cell.width), style)
