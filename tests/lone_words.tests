@@ -172,6 +172,21 @@ test "a tie that would fit is parted only where a translation needs it" {
   expect longer.draw(8) == "a\none\n\nb c d\n\neeeeee"
 }
 
+fn with_ties(take page: Page, ties: [(Size, Size)]) -> Page {
+  page.stack.set_ties(ties.map(((from, to)) => Tie { from, to }))
+  page
+}
+
+test "a tie that ends the paragraph counts as its last word" {
+  expect tied(example("Los gatos negros duermen ."), 3, 5).draw(20)
+    == "Los gatos\n\nnegros duermen ."
+}
+
+test "the two words that the line above keeps may be tied" {
+  expect with_ties(example("Sí , ellos duermen ."), [(0, 2), (3, 5)]).draw(16)
+    == "Sí ,\n\nellos duermen ."
+}
+
 // The passage starts at the first paragraph's last word, and runs on to the word `to`.
 fn verse(to: Size, later: [Paragraph]) -> Page {
   var page = Page("aa bb cc dd e f g h")
