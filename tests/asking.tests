@@ -1,6 +1,6 @@
 // Tries the rules for lone last words, by wrapping random stacks before and after one paragraph
 // asks to avoid one. These tests know nothing of how a move is chosen.
-import interlinear { Layout, Length, Line, Row, Tier }
+import interlinear { Layout, Length, Line, Paragraph, Row, Stack, Tie, Tier }
 import random
 import ./samples { Sample, most_of }
 
@@ -62,5 +62,41 @@ test "asking never makes a cell stick out that would have fit" (seed: u64) {
   for change in changes(seed) {
     before = sticking_out(change.before, change.width)
     expect sticking_out(change.after, change.width).filter(cell => not before.has(cell)) == []
+  }
+}
+
+// Wraps one paragraph that asks. Each of its words is given in pieces, which are tied together.
+// Returns the line and the x of each word's first piece.
+fn word_places(given: [List<Length>], later_indent: Length, width: Length) -> List<(Int, Int)> {
+  var stack = Stack(given.flat_map(pieces => pieces)), ties = List<Tie>()
+  for pieces in given {
+    from = ties.last()?.to else 0
+    ties.push(Tie { from, to: from + pieces.size })
+  }
+
+  stack.set_ties(ties)
+  stack.set_paragraphs([Paragraph { first_word: 0, later_indent, avoids_lone_last_word: true }])
+  var places = List<(Int, Int)>()
+  for number, line in stack.wrap(width).lines {
+    places.extend(line.rows[0].cells.map(cell => (number, cell.x)))
+  }
+
+  ties.map(tie => places[tie.from])
+}
+
+// No word is too wide for a line, since a tie would then be parted.
+test "a last word is joined alike whether it's given whole or as a tie" (seed: u64) {
+  var rng = random.new(seed)
+  for _ in 0..50 {
+    count = 1 + rng.below(9)
+    given = List.filled_by(count, word => {
+      pieces = if word == count - 1 { 1 + rng.below(3) } else { 1 }
+      List.filled_by(pieces, _ => Length(1 + rng.below(3)))
+    })
+
+    whole: List<List<Length>> = given.map(pieces => [Length(pieces.sum() + pieces.size - 1)])
+    later_indent = rng.below(5)
+    width = later_indent + 11 + rng.below(10)
+    expect word_places(given, later_indent, width) == word_places(whole, later_indent, width)
   }
 }
