@@ -65,6 +65,8 @@
   first, the two words have to fit at the first indent.
 - A tie keeps a word from joining a lone last word if it's whole on its line, or would fit on a line
   that it began. One that's parted anyway, and is too long for that, doesn't.
+- A tie whose first word begins a line counts as the last word even if a translation would part it,
+  so long as the move makes it whole. If it stays parted, its last word can still be joined by one.
 - A cell that would stick out anyway doesn't keep a word from joining a lone last word, even if the
   move makes it stick out further.
 - A paragraph whose first word isn't there is a `bad_range`, and one that isn't after the previous

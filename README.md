@@ -135,10 +135,18 @@ At width 20, that turns the layout on the left into the one on the right:
 
 Where the paragraph's last word would begin a line, the word before moves down to join it, with its
 parts and notes. A span or a passage carries on as over any line break, and no earlier line changes.
-Words count whether they're shown or hidden. The word moves only if all of these are so:
-- At least three words start in the line above. A split word that began earlier doesn't count.
-- The two words fit whole on the next line, after its indent, and no translation would part them.
-- It isn't tied to the word before it, unless that tie is parted anyway and too long for a line.
+Words count whether they're shown or hidden.
+
+If the last word is in a tie whose first word would begin a line, that whole tie counts as the last
+word. So "duermen ." with its period tied is joined just as "duermen." is. Nothing can tell a period
+from a word, so two real words that are tied count as one too.
+
+Nothing moves unless all of these are so:
+- The line above keeps two words that start in it. They're counted singly, tied or not, and a split
+  word that began earlier doesn't count.
+- What moves and what it joins all fit whole on the next line, after its indent, and no translation
+  would part any of them.
+- The word isn't tied to the word before it, unless that tie is parted anyway and too long for a line.
 - Each shown translation has the same cells left when the paragraph ends. So no other paragraph's
   lines change, except in how far down the page they are.
 - No cell sticks out that would have fit.

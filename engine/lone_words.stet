@@ -21,14 +21,13 @@ inline fn Cutter.lone_word_break(self, right: Int) -> Int? {
   }
 
   paragraph = try @asking_paragraph()
-  last = @margin.end - 1
-  if right != @words[last].start { return none }
+  lone = try @lone_word_at(right)
 
   // The line has to keep two words that start in it.
-  if last < 3 or @words[last - 3].start < @left { return none }
-  if @is_held_by_a_tie(paragraph, last - 1) { return none }
+  if lone < 3 or @words[lone - 3].start < @left { return none }
+  if @is_held_by_a_tie(paragraph, lone - 1) { return none }
 
-  joining = @words[last - 1]
+  joining = @words[lone - 1]
   proof a_line_can_end_early(self, joining.start, right)
   moved = @after_line(joining.start)
   if not moved.fits(joining) or moved.line_end() != @strip.word_edge(@margin.end) { return none }
@@ -45,6 +44,16 @@ inline fn Cutter.lone_word_break(self, right: Int) -> Int? {
 fn Cutter.asking_paragraph(self) -> Paragraph? {
   paragraph = @paragraphs[try @margin.paragraph]
   if paragraph.avoids_lone_last_word { paragraph } else { none }
+}
+
+// Returns the word that starts at `right`, if it's the paragraph's last, or begins the last's tie.
+fn Cutter.lone_word_at(self, right: Int) -> Size? {
+  proved require @has_inputs() and @has_begun()
+
+  last = @margin.end - 1
+  if right == @words[last].start { return last }
+  tie = try tie_across(@ties, last)
+  if right == @words[tie.from].start { tie.from } else { none }
 }
 
 // Whether the line's last word is tied to the one before it, and their tie is whole in the line or

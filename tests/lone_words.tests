@@ -187,6 +187,33 @@ test "the two words that the line above keeps may be tied" {
     == "Sí ,\n\nellos duermen ."
 }
 
+test "the word and the tie that it joins have to fit whole" {
+  expect tied(example("a b c dd e f", 0, 2), 3, 6).draw(10) == "a b\n\n  c dd e f"
+  expect tied(example("a b c dd e f", 0, 3), 3, 6).draw(10) == "a b c\n\n   dd e f"
+}
+
+test "a paragraph's start cuts the tie that counts as the last word" {
+  var page = tied(Page("a b c d . e f"), 3, 7)
+  page.stack.set_paragraphs([asking(0, 0, 0), asking(5, 0, 0)])
+  expect page.draw(7) == "a b\n\nc d .\n\ne f"
+}
+
+test "a word stays if a translation would part the tie that it joined" {
+  var page = tied(example("a b c dddd ."), 3, 5)
+  _ = page.flow([(3, 4, "long one")])
+  expect page.draw(9) == "a b c\n\ndddd\nlong one\n\n."
+}
+
+test "a word joins a tie that a translation would part only if it stayed" {
+  var page = tied(example("aa bb cc dd ."), 3, 5)
+  _ = page.flow([(0, 4, "one four six")])
+  expect page.draw(8) == "aa bb\none four\n\ncc dd .\nsix"
+}
+
+test "a last word that's parted from its tie anyway is joined by one word" {
+  expect tied(example("a b c dd e f g"), 3, 7).draw(6) == "a b c\n\ndd e\n\nf g"
+}
+
 // The passage starts at the first paragraph's last word, and runs on to the word `to`.
 fn verse(to: Size, later: [Paragraph]) -> Page {
   var page = Page("aa bb cc dd e f g h")

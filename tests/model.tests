@@ -214,23 +214,22 @@ data Wrapping {
 fn model(sample: Sample, shown: [Tier], width: Int) -> Drawing {
   unwrapped = Unwrapped(sample, shown)
   var moved = List<Int>(), wrapping = wrapped(sample, unwrapped, shown, width, [])
-  for number, paragraph in sample.paragraphs {
+  for (number, lone) in lone_words(sample) {
     last = sample.last_word(number)
     above = wrapping.lines.first_where(line => {
-      line.head.paragraph == number and line.end == wrapping.words[last].x
+      line.head.paragraph == number and line.end == wrapping.words[lone].x
     }) else continue
 
-    if not paragraph.avoids_lone_last_word { continue }
     if wrapping.words.count(word => above.start <= word.x < above.end) < 3 { continue }
 
-    joining = wrapping.words[last - 1]
+    joining = wrapping.words[lone - 1]
     if sample.cut_ties().first_where(tie => is_inside(tie, joining)) is some(tie) {
       start = wrapping.words[tie.from].x
-      if above.start <= start and tie.to == last { continue }
+      if above.start <= start and tie.to == lone { continue }
 
       // A tie that starts part way along an earlier line is measured in a line like this one.
       begun = wrapped(sample, unwrapped, shown, width, moved + [start])
-      line = if start < above.start and tie.from > paragraph.first_word {
+      line = if start < above.start and tie.from > sample.paragraphs[number].first_word {
         above
       } else {
         begun.line_at(start)
@@ -242,7 +241,7 @@ fn model(sample: Sample, shown: [Tier], width: Int) -> Drawing {
     trial = wrapped(sample, unwrapped, shown, width, moved + [joining.x])
     below = trial.line_at(joining.x)
     if below.end > wrapping.words[last].x
-        and wrapping.would_fit(last - 1, last + 1, width - below.head.indent)
+        and wrapping.would_fit(joining.word, last + 1, width - below.head.indent)
         and trial.cells_left_by(number) == wrapping.cells_left_by(number)
         and trial.sticking_out.all(cell => wrapping.sticking_out.has(cell)) {
       moved.push(joining.x)
@@ -251,6 +250,20 @@ fn model(sample: Sample, shown: [Tier], width: Int) -> Drawing {
   }
 
   wrapping.drawing
+}
+
+// Returns each word that would be lone if it began a line, after the number of its paragraph, which
+// asks to avoid that. A tie that has the last word counts as it, and is given by its first.
+fn lone_words(sample: Sample) -> List<(Int, Size)> {
+  var found = List<(Int, Size)>()
+  for number, paragraph in sample.paragraphs {
+    if not paragraph.avoids_lone_last_word { continue }
+    last = sample.last_word(number)
+    if sample.tie_ending_at(last + 1) is some(tie) { found.push((number, tie.from)) }
+    found.push((number, last))
+  }
+
+  found
 }
 
 fn Wrapping.line_at(self, start: Int) -> ModelLine {

@@ -282,11 +282,15 @@ test "avoiding a lone last word changes nothing above the line that gives a word
     expect change.after.lines[..line] == change.before.lines[..line]
     expect now.count(other => other == line) >= 2
 
-    // The first word to move is its paragraph's last but one, and shares a line with just the last.
+    // The first word to move is the one before its paragraph's last, or before the last's tie. It
+    // shares a line with just those.
     paragraph = change.before.lines[line].paragraph else panic("a word moved in no paragraph")
     expect sample.paragraphs[paragraph].avoids_lone_last_word
-    expect moved + 1 == sample.last_word(paragraph)
-    expect now[moved] == line + 1 and now[moved + 1] == line + 1
+    (lone, last) = (was.count(other => other <= line), sample.last_word(paragraph))
+    expect lone == last or lone == sample.tie_ending_at(last + 1)?.from
+    expect moved + 1 == lone
+    expect now.count(other => other <= line) == moved
+    expect now.count(other => other <= line + 1) == last + 1
 
     // It wasn't taken from a tie that was whole.
     for tie in sample.cut_ties().filter(tie => tie.from < moved < tie.to) {

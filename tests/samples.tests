@@ -269,6 +269,11 @@ pub fn Sample.cut_ties(self) -> List<Tie> {
   cut
 }
 
+// Returns the tie of several words that ends before the word `to`, once paragraphs have cut it.
+pub fn Sample.tie_ending_at(self, to: Int) -> Tie? {
+  @cut_ties().first_where(tie => tie.from + 1 < tie.to == to)
+}
+
 fn any_ranges(edit rng: random.Rng, count: Size) -> List<(Size, Size)> {
   var ranges = List<(Size, Size)>(), from = 0
   while from < count {
