@@ -187,6 +187,23 @@ test "the two words that the line above keeps may be tied" {
     == "Sí ,\n\nellos duermen ."
 }
 
+test "a tie that ends the line above moves down whole" {
+  expect tied(example("a b c d eee"), 2, 4).draw(8) == "a b\n\nc d eee"
+}
+
+test "one tie joins another, if both fit after the indent" {
+  ties: List<(Size, Size)> = [(2, 4), (4, 6)]
+  expect with_ties(example("Los gatos negros , duermen .", 0, 2), ties).draw(20)
+    == "Los gatos\n\n  negros , duermen ."
+  expect with_ties(example("Los gatos negros , duermen .", 0, 3), ties).draw(20)
+    == "Los gatos negros ,\n\n   duermen ."
+}
+
+test "a tie stays if the line above would keep only one word" {
+  expect with_ties(example("Los gatos , duermen ."), [(1, 3), (3, 5)]).draw(18)
+    == "Los gatos ,\n\nduermen ."
+}
+
 test "the word and the tie that it joins have to fit whole" {
   expect tied(example("a b c dd e f", 0, 2), 3, 6).draw(10) == "a b\n\n  c dd e f"
   expect tied(example("a b c dd e f", 0, 3), 3, 6).draw(10) == "a b c\n\n   dd e f"
