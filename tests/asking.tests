@@ -85,12 +85,12 @@ fn word_places(given: [List<Length>], later_indent: Length, width: Length) -> Li
 }
 
 // No word is too wide for a line, since a tie would then be parted.
-test "a last word is joined alike whether it's given whole or as a tie" (seed: u64) {
+test "the last two words are joined alike, whether each is given whole or as a tie" (seed: u64) {
   var rng = random.new(seed)
   for _ in 0..50 {
     count = 1 + rng.below(9)
     given = List.filled_by(count, word => {
-      pieces = if word == count - 1 { 1 + rng.below(3) } else { 1 }
+      pieces = if word >= count - 2 { 1 + rng.below(3) } else { 1 }
       List.filled_by(pieces, _ => Length(1 + rng.below(3)))
     })
 
