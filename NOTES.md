@@ -1,8 +1,7 @@
 # Notes
 
 ## Open questions
-- **Should a whole tie move down to join a lone last word?** Only one word ever moves, and rule 14
-  keeps it with the word that it's tied to. So the last word stays alone.
+None.
 
 ## Rules that must always hold
 1. Every cell starts level with the first piece that it explains, on the same line.
@@ -25,8 +24,8 @@
 14. Tied words that would fit on a line that they began are parted only for a paragraph or a
     translation.
 15. Paragraphs and ties change no column's width.
-16. A word that's moved down to avoid a lone last word is on the same line as that last word.
-17. Moving it changes no earlier line, and no column's width.
+16. Words that are moved down to avoid a lone last word are all on the same line as that last word.
+17. Moving them changes no earlier line, and no column's width.
 18. A paragraph that doesn't ask to avoid a lone last word is broken into lines as if none did.
 19. One paragraph's asking changes no other paragraph's lines, except how far down the page they are.
 20. Asking never makes a cell stick out that would have fit.
@@ -62,9 +61,9 @@
 - Where a line both runs out of room and has a translation that outlasts its words, it ends there,
   even inside a tie that could have moved down.
 - If the line above a lone last word would be left with nothing to show, and is the paragraph's
-  first, the two words have to fit at the first indent.
-- A tie keeps a word from joining a lone last word if it's whole on its line, or would fit on a line
-  that it began. One that's parted anyway, and is too long for that, doesn't.
+  first, what moves and what it joins have to fit at the first indent.
+- A tie that's parted anyway keeps its word from joining a lone last word if it would fit on a line
+  that it began, and not if it's too long for that.
 - A tie whose first word begins a line counts as the last word even if a translation would part it,
   so long as the move makes it whole. If it stays parted, its last word can still be joined by one.
 - A cell that would stick out anyway doesn't keep a word from joining a lone last word, even if the

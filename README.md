@@ -139,14 +139,15 @@ Words count whether they're shown or hidden.
 
 If the last word is in a tie whose first word would begin a line, that whole tie counts as the last
 word. So "duermen ." with its period tied is joined just as "duermen." is. Nothing can tell a period
-from a word, so two real words that are tied count as one too.
+from a word, so two real words that are tied count as one too. And if the line above ends with a tie
+that's whole in it, such as "negros ,", that whole tie is what moves down.
 
 Nothing moves unless all of these are so:
 - The line above keeps two words that start in it. They're counted singly, tied or not, and a split
   word that began earlier doesn't count.
 - What moves and what it joins all fit whole on the next line, after its indent, and no translation
   would part any of them.
-- The word isn't tied to the word before it, unless that tie is parted anyway and too long for a line.
+- No word leaves the one before it in its tie, unless that tie is parted anyway and too long for a line.
 - Each shown translation has the same cells left when the paragraph ends. So no other paragraph's
   lines change, except in how far down the page they are.
 - No cell sticks out that would have fit.

@@ -10,7 +10,7 @@ import ./columns { column_sizes }
 import ./flow { Flow }
 import ./flow_rules
 import ./layout { Cell, Layout, Tier, add_line, add_row, next_line }
-import ./paragraph_rules { a_word_has_one_paragraph, are_in_order, is_margin, least_room }
+import ./paragraph_rules { a_word_has_one_paragraph, are_in_order, is_margin, least_room, start_of }
 import ./paragraphs { Margin, Paragraph, room_after }
 import ./placing_rules { count_before, is_spaced }
 import ./reading_rules as rules

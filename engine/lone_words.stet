@@ -1,5 +1,6 @@
-// Moves a word down to join a paragraph's last. A translation can undo that, so the move is first
-// tried on a copy of the cutter.
+// Moves a word or a tie down to join a paragraph's last. A translation can undo that, or be harmed
+// by it, so the move is first tried on a copy of the cutter. No trial goes on into the next
+// paragraph.
 
 part of lines
 
@@ -9,8 +10,8 @@ data Ending {
   sticking_out: Set<(Tier, Size)>,  // Their cells that pass the margin in its last lines.
 }
 
-// Returns where to end the line one word sooner, if ending it at `right` would leave a lone last
-// word that its paragraph asks to avoid, and the word before can join it. It's inline so that
+// Returns where to end the line sooner, if ending it at `right` would leave a lone last word that
+// its paragraph asks to avoid, and the word or the tie before can join it. It's inline so that
 // `move_and_go_on` can be proved from what it tries.
 inline fn Cutter.lone_word_break(self, right: Int) -> Int? {
   proved require @is_ready() and @has_inputs() and @has_begun()
@@ -22,12 +23,12 @@ inline fn Cutter.lone_word_break(self, right: Int) -> Int? {
 
   paragraph = try @asking_paragraph()
   lone = try @lone_word_at(right)
+  first = try @first_to_move(paragraph, lone)
 
   // The line has to keep two words that start in it.
-  if lone < 3 or @words[lone - 3].start < @left { return none }
-  if @is_held_by_a_tie(paragraph, lone - 1) { return none }
+  if first < 2 or @words[first - 2].start < @left { return none }
 
-  joining = @words[lone - 1]
+  joining = @words[first]
   proof a_line_can_end_early(self, joining.start, right)
   moved = @after_line(joining.start)
   if not moved.fits(joining) or moved.line_end() != @strip.word_edge(@margin.end) { return none }
@@ -48,7 +49,10 @@ fn Cutter.asking_paragraph(self) -> Paragraph? {
 
 // Returns the word that starts at `right`, if it's the paragraph's last, or begins the last's tie.
 fn Cutter.lone_word_at(self, right: Int) -> Size? {
-  proved require @has_inputs() and @has_begun()
+  proved require @has_inputs() and @has_begun() and @left < right
+  claim if result is some(lone) {
+    @word < lone < @margin.end and right == @strip.edge(lone) and @counts_as_one(lone, @margin.end)
+  }
 
   last = @margin.end - 1
   if right == @words[last].start { return last }
@@ -56,17 +60,21 @@ fn Cutter.lone_word_at(self, right: Int) -> Size? {
   if right == @words[tie.from].start { tie.from } else { none }
 }
 
-// Whether the line's last word is tied to the one before it, and their tie is whole in the line or
-// would fit on one that it began.
-fn Cutter.is_held_by_a_tie(self, paragraph: Paragraph, word: Size) -> Bool {
-  proved require @is_ready() and @has_inputs() and @has_begun() and @word < word < @margin.end
+// Returns the first word to move down to `lone`, which is the one before it, or the first of a tie
+// that's whole at the line's end. Any other tie that would fit on a line that it began holds it
+// back.
+fn Cutter.first_to_move(self, paragraph: Paragraph, lone: Size) -> Size? {
+  proved require @is_ready() and @has_inputs() and @has_begun() and @word < lone < @margin.end
   proved require @paragraphs.get(@margin.paragraph else -1) == paragraph
-  claim result or @keeps_ties(@strip.edge(word))
+  claim if result is some(first) {
+    first < lone and @counts_as_one(first, lone) and @keeps_ties(@strip.edge(first))
+  }
 
-  tie = tie_across(@ties, word) else return false
+  word = lone - 1
+  tie = tie_across(@ties, word) else return word
   (from, to) = (max(tie.from, paragraph.first_word), min(tie.to, @margin.end))
   start = @words[from].start
-  if start >= @left and to == word + 1 { return true }
+  if start >= @left and to == lone { return from }
 
   indent = if start < @left and from == paragraph.first_word {
     paragraph.first_indent
@@ -83,7 +91,7 @@ fn Cutter.is_held_by_a_tie(self, paragraph: Paragraph, word: Size) -> Bool {
     a_word_overflows(self, from, to, tied, room)
   }
 
-  @words[from..to].all(tied => tied.reach - start <= room)
+  if @words[from..to].all(tied => tied.reach - start <= room) { none } else { word }
 }
 
 // Returns how the paragraph would end, if the line ended at `right` and no later word moved down.

@@ -9,7 +9,8 @@ pub data Paragraph {
   first_indent: Length = 0,  // For its first line, which is the first that shows anything.
   later_indent: Length = 0,
   space: Length = 0,  // Added to the line gap above its first line, except at the top.
-  // If its last word would begin a line, the word before moves down to join it, where it can.
+  // If its last word would begin a line, the word or the tie before moves down to join it, where it
+  // can.
   avoids_lone_last_word: Bool = false,
 }
 

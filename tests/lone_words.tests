@@ -129,7 +129,7 @@ fn tied(take page: Page, from: Size, to: Size) -> Page {
 }
 
 test "a word stays with the one that it's tied to" {
-  expect tied(example("a b c d e"), 2, 4).draw(7) == "a b c d\n\ne"
+  expect tied(example("a b c d e"), 2, 4).draw(7) == "a b\n\nc d e"
   expect tied(example("a b c d e"), 1, 3).draw(7) == "a b c\n\nd e"
 
   // This tie is whole where it is, though a later line couldn't hold it.
@@ -202,6 +202,14 @@ test "one tie joins another, if both fit after the indent" {
 test "a tie stays if the line above would keep only one word" {
   expect with_ties(example("Los gatos , duermen ."), [(1, 3), (3, 5)]).draw(18)
     == "Los gatos ,\n\nduermen ."
+}
+
+test "a tie stays if its passage would outlast it on the next line, and part it from the last word" {
+  var page = tied(example("aa bb c d e"), 2, 4)
+  fitting = page.flow([(0, 4, "one four six")])
+  outlasting = page.flow([(0, 4, "one four five")])
+  expect page.draw_showing([words, fitting], 9) == "aa bb\none four\n\nc d e\nsix"
+  expect page.draw_showing([words, outlasting], 9) == "aa bb c d\none four\nfive\n\ne"
 }
 
 test "the word and the tie that it joins have to fit whole" {

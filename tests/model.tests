@@ -220,12 +220,16 @@ fn model(sample: Sample, shown: [Tier], width: Int) -> Drawing {
       line.head.paragraph == number and line.end == wrapping.words[lone].x
     }) else continue
 
-    if wrapping.words.count(word => above.start <= word.x < above.end) < 3 { continue }
+    whole_tie = sample.tie_ending_at(lone)
+    joining = if whole_tie is some(tie) and above.start <= wrapping.words[tie.from].x {
+      wrapping.words[tie.from]
+    } else {
+      wrapping.words[lone - 1]
+    }
 
-    joining = wrapping.words[lone - 1]
+    if wrapping.words.count(word => above.start <= word.x < joining.x) < 2 { continue }
     if sample.cut_ties().first_where(tie => is_inside(tie, joining)) is some(tie) {
       start = wrapping.words[tie.from].x
-      if above.start <= start and tie.to == lone { continue }
 
       // A tie that starts part way along an earlier line is measured in a line like this one.
       begun = wrapped(sample, unwrapped, shown, width, moved + [start])

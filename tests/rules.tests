@@ -282,13 +282,12 @@ test "avoiding a lone last word changes nothing above the line that gives a word
     expect change.after.lines[..line] == change.before.lines[..line]
     expect now.count(other => other == line) >= 2
 
-    // The first word to move is the one before its paragraph's last, or before the last's tie. It
-    // shares a line with just those.
+    // One word or one tie moves, and shares a line with just its paragraph's last word or tie.
     paragraph = change.before.lines[line].paragraph else panic("a word moved in no paragraph")
     expect sample.paragraphs[paragraph].avoids_lone_last_word
     (lone, last) = (was.count(other => other <= line), sample.last_word(paragraph))
     expect lone == last or lone == sample.tie_ending_at(last + 1)?.from
-    expect moved + 1 == lone
+    expect moved + 1 == lone or moved == sample.tie_ending_at(lone)?.from
     expect now.count(other => other <= line) == moved
     expect now.count(other => other <= line + 1) == last + 1
 
