@@ -23,8 +23,9 @@ spec fn Cutter.gives_up_a_word(self, usual: Int, right: Int) -> Bool {
     }
 }
 
-// A word that's moved down is on the same line as its paragraph's last. This takes the steps that
-// `wrap` does, from one line's end to the next's, and returns whether that line has just the two.
+// Words that are moved down are all on the same line as their paragraph's last. This takes the
+// steps that `wrap` does, from one line's end to the next's, and returns whether that line runs
+// from the first of them to the paragraph's end.
 pub fn Cutter.move_and_go_on(edit self, edit layout: Layout, line_gap: Length) -> Bool {
   proved require @has_made(layout) and @has_broken(layout) and @has_inputs() and @has_begun()
   proved require is_stacked(layout, @tracks, @paragraphs, @shown, line_gap)
@@ -35,8 +36,10 @@ pub fn Cutter.move_and_go_on(edit self, edit layout: Layout, line_gap: Length) -
   right = @lone_word_break(@line_end()) else return true
   trial = @after_line(right)
   spec tried = trial
-  prove right == @strip.edge(end - 2) and right < @strip.end and tried.has_begun()
-  prove tried.fits(@words[end - 2])
+  prove @left < right < @strip.edge(end) <= @strip.end and tried.has_begun()
+  first = trial.word
+  prove right == @strip.edge(first) and @word < first < end
+  prove tried.fits(@words[first])
   tried_end = trial.line_end()
   prove tried_end == @strip.edge(end)
 
@@ -45,8 +48,7 @@ pub fn Cutter.move_and_go_on(edit self, edit layout: Layout, line_gap: Length) -
   @begin_line(layout.lines.last()?.paragraph)
 
   // Cutting the line has left the cutter just as skipping it did in the trial.
-  prove @word == tried.word
-  prove @word == end - 2
+  prove @word == first
   proof a_word_has_one_paragraph(@paragraphs, @words.size, @word, old @margin, @margin)
   proof a_word_has_one_paragraph(@paragraphs, @words.size, @word, tried.margin, @margin)
   prove @margin.paragraph == old @margin.paragraph
@@ -59,6 +61,5 @@ pub fn Cutter.move_and_go_on(edit self, edit layout: Layout, line_gap: Length) -
 
   usual = @line_end()
   prove usual == tried_end
-  @left == @strip.word_edge(end - 2)
-    and (@lone_word_break(usual) else usual) == @strip.word_edge(end)
+  @left == right and (@lone_word_break(usual) else usual) == @strip.word_edge(end)
 }
