@@ -107,5 +107,6 @@ fn main() {
     check("a book of examples", examples, width, 8 * count + count / 4)
   }
 
+  check("a book of tied examples", asking(set(many, 6, 2), 6), 80, 8 * count + count / 4)
   check("dominoes", dominoes(), 8, count + 3 * (count / 4 - 1))
 }

@@ -266,7 +266,14 @@ test "or which of that paragraph's lines is its first" {
   expect page.draw_showing([notes, translation], 3) == "x y\n\n n"
 }
 
-test "or a paragraph after the next" {
+test "or give it a line, where only the translation is shown" {
+  var page = Page("a b c d e f g")
+  translation = page.flow([(5, 7, "xx y")])
+  page.stack.set_paragraphs([asking(0, 0, 0), Paragraph { first_word: 6 }])
+  expect page.draw_showing([translation], 4) == "xx y"
+}
+
+test "or change a paragraph after the next" {
   page = verse(6, [Paragraph { first_word: 4, first_indent: 4 }, Paragraph { first_word: 5 }])
   expect page.draw(8) == "aa bb cc\n\ndd\none four\n\n    e\n    x\n\nf g h"
 
