@@ -1,7 +1,9 @@
 # Notes
 
 ## Open questions
-None.
+- **Does a tie that's parted anyway count as the last word, if its first word begins a line?** It
+  does if a move makes it whole. Otherwise it doesn't, so one word can still join its last, and
+  "a b c d" in one tie ends with "c d" at width 5.
 
 ## Rules that must always hold
 1. Every cell starts level with the first piece that it explains, on the same line.
@@ -64,8 +66,6 @@ None.
   first, what moves and what it joins have to fit at the first indent.
 - A tie that's parted anyway keeps its word from joining a lone last word if it would fit on a line
   that it began, and not if it's too long for that.
-- A tie whose first word begins a line counts as the last word even if a translation would part it,
-  so long as the move makes it whole. If it stays parted, its last word can still be joined by one.
 - A cell that would stick out anyway doesn't keep a word from joining a lone last word, even if the
   move makes it stick out further.
 - A paragraph whose first word isn't there is a `bad_range`, and one that isn't after the previous

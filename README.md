@@ -147,7 +147,8 @@ Nothing moves unless all of these are so:
   word that began earlier doesn't count.
 - What moves and what it joins all fit whole on the next line, after its indent, and no translation
   would part any of them.
-- No word leaves the one before it in its tie, unless that tie is parted anyway and too long for a line.
+- No word leaves the one before it in its tie, unless that tie is parted anyway and too long for a
+  line.
 - Each shown translation has the same cells left when the paragraph ends. So no other paragraph's
   lines change, except in how far down the page they are.
 - No cell sticks out that would have fit.
@@ -225,9 +226,10 @@ For every stack, width and choice of tiers:
 
 **A lone last word**
 - All the other claims here hold whether or not paragraphs avoid one.
-- A word is moved down only in a paragraph that asks, and only from a line that two others start in.
-- The next line then has just that word and the paragraph's last. That's checked on every call: each
-  move is tried first, and dropped if it would part the two.
+- Only one word or one tie is moved down, in a paragraph that asks, from a line that would end
+  before the last word or its tie. Two other words start in that line.
+- The next line then runs from the first word that moved to the paragraph's end. That's checked on
+  every call: each move is tried first, and dropped if it would part them.
 - Those two are proved of a single move, in engine/lone_word_rules.stet. That `wrap` makes its moves
   that way, or makes any at all, is only tested.
 
@@ -250,10 +252,11 @@ packed to the left. What counts as a shared boundary is `is_shared` in engine/sp
 - That a span widens its pieces evenly. The proof of the columns' sizes repeats the code's formula.
 - Just where a tie makes a line end, and that a passage parts one only by outlasting its words or
   moving down.
-- That a word joins a lone last word just when it should, and that this changes no earlier line, nor
-  the breaks of a paragraph that doesn't ask.
+- That a word or a tie joins a lone last word just when it should.
 - Those five are compared with a slow model, on random stacks that have hidden words, crossing spans
   and separate subdivisions, with and without paragraphs and ties.
+- That a paragraph's asking changes no earlier line and no other paragraph's lines, and makes no cell
+  stick out that would have fit. Random stacks are wrapped before and after it asks.
 - Which `Problem` a refused call fails with.
 - Scale: test/large.stet wraps half a million words in five tiers, in about 0.2 s at width 80,
   with or without paragraphs, ties and lone last words to avoid. No limit on time or memory is

@@ -1,4 +1,6 @@
 # Reviews
+The owner has decided all the cases below. 1, 2, 4, 6, 7 and 8 have been mended, and no longer
+happen. The others stand as built.
 
 ## 2027-01-09, at fd635df
 **No bug found** on input that a real user is likely to have. Seven cases are for the owner, below.
