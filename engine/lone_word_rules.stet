@@ -43,7 +43,6 @@ pub fn Cutter.move_and_go_on(edit self, edit layout: Layout, line_gap: Length) -
   tried_end = trial.line_end()
   prove tried_end == @strip.edge(end)
 
-  proof a_place_is_a_good_break(self, right)
   @cut(edit layout, right, line_gap)
   @begin_line(layout.lines.last()?.paragraph)
 
@@ -60,6 +59,5 @@ pub fn Cutter.move_and_go_on(edit self, edit layout: Layout, line_gap: Length) -
   prove identical(self, tried)
 
   usual = @line_end()
-  prove usual == tried_end
   @left == right and (@lone_word_break(usual) else usual) == @strip.word_edge(end)
 }

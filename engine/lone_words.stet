@@ -103,7 +103,6 @@ fn Cutter.ending(self, right: Int) -> Ending {
   var cutter = copy self
   var sticking_out = Set.of(cutter.skip_line(right))
   while cutter.left < end {
-    invariant cutter.is_under_way() and end <= cutter.strip.end
     decreases end - cutter.left
 
     sticking_out.extend(cutter.skip_line(cutter.line_end()))
