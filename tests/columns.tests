@@ -38,6 +38,14 @@ test "parts are packed to the left under a wider word" {
   expect page.draw(40) == "through it\nthru    it"
 }
 
+test "a part of width 0 takes a unit, even in a tier with no gap" {
+  var stack = Stack([2])
+  _ = stack.subdivide(words, [[1, 0, 1]], Style { gap: 0 })
+  layout = stack.wrap(20)
+  expect layout.lines[0].rows[1].cells.map(cell => cell.x) == [0, 1, 2]
+  expect layout.width == 3
+}
+
 test "two tiers may divide the same words differently" {
   var page = Page("teachers sing")
   _ = page.subdivide(words, "teach er s | sing")

@@ -59,3 +59,17 @@ test "a tier that's unknown or listed twice is refused" {
   expect stack.wrap_showing([Tier { index: 1 }], 9) fails :unknown_tier(Tier { index: 1 })
   expect stack.wrap_showing([words, words], 9) fails :repeated_tier(words)
 }
+
+test "hiding the parts moves a tag on a suffix to its word's start" {
+  var page = Page("evlerde")
+  parts = page.subdivide(words, "evler -de")
+  tag = page.span(parts, [(1, 2, "LOC")])
+  expect page.draw(30) == "evlerde\nevler -de\n      LOC"
+  expect page.draw_showing([words, tag], 30) == "evlerde\nLOC"
+}
+
+test "hidden words keep their gaps under a translation that's shown alone" {
+  var page = Page("a b c d e f g h", gap: 2)
+  translation = page.flow([(0, 3, "x"), (3, 8, "yy zz")])
+  expect page.draw_showing([translation], 10) == "x     yy\n\nzz"
+}

@@ -99,6 +99,24 @@ test "a passage that moves down to a narrower line is wrapped again" {
     """
 }
 
+test "a translation's cell sticks out of an indented line, though the next could hold it" {
+  var page = Page("aaaaa bbb ccccc")
+  _ = page.flow([(0, 3, "xxx yyyyyyyyyy zz")])
+  page.stack.set_paragraphs([paragraph(0, 0, 0, 0), paragraph(1, 6, 0, 0)])
+  expect page.draw(12) == """
+    aaaaa
+    xxx
+
+          bbb
+          yyyyyyyyyy
+
+    ccccc
+    zz
+    """
+
+  expect page.stack.wrap(12).width == 16
+}
+
 test "a paragraph that shows nothing takes no room" {
   var page = Page("a b c")
   translation = page.flow([(0, 1, "x"), (2, 3, "z")])

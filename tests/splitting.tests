@@ -171,3 +171,60 @@ test "morphemes that span the same letters as the tokens do share their boundari
   tokens = page.span(letters, [(0, 6, "unread"), (6, 10, "able")])
   expect page.draw_showing([morphemes, tokens], 4) == "un read\nunread\n\nable\nable\n\n."
 }
+
+test "glosses that annotate the parts let a word be split" {
+  var page = Page("evlerinizden")
+  _ = page.subdivide(words, "ev -ler -iniz -den")
+  _ = page.annotate(parts, "house PLURAL your from")
+  expect page.draw(16) == """
+    evlerinizden
+    ev    -ler
+    house PLURAL
+
+    -iniz -den
+    your  from
+    """
+
+  expect page.stack.wrap(16).width == 12
+}
+
+test "glosses that subdivide a word a second time keep it from being split" {
+  var page = Page("evlerinizden")
+  _ = page.subdivide(words, "ev -ler -iniz -den")
+  _ = page.subdivide(words, "house PLURAL your from")
+  expect page.draw(16) == """
+    evlerinizden
+    ev -ler -iniz -den
+    house PLURAL your from
+    """
+
+  expect page.stack.wrap(16).width == 22
+}
+
+test "a span's part sticks out if it shares no boundary with the parts of the word above it" {
+  var page = Page("aaaaaaaaaa bbbbbb")
+  _ = page.subdivide(words, "ccccc ddddd | eeeeee")
+  span = page.span(words, [(0, 2, "sss")])
+  span_parts = page.subdivide(span, "xxxxxxxx yyyyyyyy")
+  expect page.draw(14) == """
+    aaaaaaaaaa
+    ccccc ddddd
+    sss
+    xxxxxxxx yyyyyyyy
+
+    bbbbbb
+    eeeeee
+    """
+
+  expect page.stack.wrap(14).width == 17
+  expect page.draw_showing([words, span, span_parts], 14) == """
+    aaaaaaaaaa
+    sss
+    xxxxxxxx
+
+      bbbbbb
+    yyyyyyyy
+    """
+
+  expect page.stack.wrap_showing([words, span, span_parts], 14).width == 10
+}

@@ -38,6 +38,26 @@ test "a word that's split anyway gives its last part to its tie, and no other wo
     """
 }
 
+test "an oversized word gives its last part to its tie, even if it would have stayed whole" {
+  var page = Page("evlerinizden mi?")
+  _ = page.subdivide(words, "house -PL -from | ask")
+  _ = page.span(words, [(0, 1, "out.of.the.houses")])
+  expect page.draw(16) == "evlerinizden\nhouse -PL -from\nout.of.the.houses\n\nmi?\nask"
+  expect page.stack.wrap(16).width == 17
+
+  page.stack.set_ties([Tie { from: 0, to: 2 }])
+  expect page.draw(16) == """
+    evlerinizden
+    house -PL
+    out.of.the.houses
+
+            mi?
+    -from   ask
+    """
+
+  expect page.stack.wrap(16).width == 17
+}
+
 test "a line that begins with a word's last part has no earlier place to end" {
   var page = tied("ev ?", 0, 2)
   _ = page.subdivide(words, "house -PLURAL | Q")
@@ -62,6 +82,15 @@ test "a tie moves down if a passage's first cell wouldn't fit" {
   var page = tied("aaa b c", 1, 3)
   _ = page.flow([(2, 3, "three")])
   expect page.draw(8) == "aaa\n\nb c\n  three"
+}
+
+test "a tie can cost a line, and still be parted by a passage's later cells" {
+  var page = Page("aaaaa bb cc")
+  _ = page.flow([(2, 3, "xx yyyyy")])
+  expect page.draw(8) == "aaaaa bb\n\ncc\nxx yyyyy"
+
+  page.stack.set_ties([Tie { from: 1, to: 3 }])
+  expect page.draw(8) == "aaaaa\n\nbb\n\ncc\nxx yyyyy"
 }
 
 test "a paragraph cuts a tie in two, and each half is kept together" {
