@@ -1,6 +1,7 @@
 # interlinear
-Wraps several aligned tiers of text as one, keeping each word above its parts and meanings while a
-free translation flows beneath. It's for language lessons, glossed examples and tokenizer viewers.
+This Stet package wraps several aligned rows of text as one. It keeps each word above its parts and
+meanings, while a free translation flows beneath. It's for language lessons, glossed examples and
+tokenizer viewers.
 
     Etekleri         zil    çalıyor.
     etek  -ler -i    zil    çal  -ıyor
@@ -8,12 +9,14 @@ free translation flows beneath. It's for language lessons, glossed examples and 
     = be overjoyed
     ‘She is over the moon.’
 
-You give it the width of each cell, how each tier lines up with another, and the width of a line. It
-gives back where to draw each cell. It never sees the text, so any font and any whole-number unit
-will do: terminal columns, pixels, or 64ths of a pixel if you measure in fractions.
+Each of those rows is a *tier*, each word or gloss in a tier is a *cell*, and the tiers together are
+a *stack*. You give the package the width of each cell, how each tier lines up with another, and the
+width of a line. It gives back where to draw each cell. It never sees the text, so any font and any
+whole-number unit will do: terminal columns, pixels, or 64ths of a pixel if you measure in fractions.
 
 ## Using it
-Add this folder to your project with `stet add DIR local/interlinear`.
+In your own project, run `stet add DIR local/interlinear`, where DIR is this folder. Then save this
+program as src/main.stet, and run it with `stet run src/main.stet`.
 
 ```stet
 import local/interlinear { Passage, Stack, Style, words }
@@ -73,6 +76,14 @@ right-to-left text, draw it at `width - cell.x - cell.width`.
 
 demo/main.stet prints the lesson above. Build it with `stet build demo/main.stet -o tmp/demo`, and
 try `tmp/demo 44` or `tmp/demo 50 parts glosses`, which hides those two tiers.
+
+### Things to watch for
+- **Give glosses by `annotate` on the parts,** and not by a second `subdivide` of the words. Two
+  subdivisions aren't level and share no boundary, so a long word can't be split, and sticks out.
+- **Hiding the parts can move a tag on a suffix to its word's start,** since a hidden part with
+  nothing shown under it takes no room. The tag then looks like one on the whole word.
+- **Give a letter and its accents as one cell.** A cell of width 0 still takes one unit, so an accent
+  in a cell of its own would open a blank inside the word.
 
 ### Numbered examples
 A `Paragraph` has a `first_word`, a `first_indent`, a `later_indent` and a `space` above. Those
@@ -173,20 +184,21 @@ Nothing moves unless all of these are so:
   to the line gap above, except at the top. The indent stands in for the left edge in every row, and
   the right margin stays at the width. Each `x` and each line's width includes the indent.
 - **A tie** holds whichever tiers are shown. A line that would run out of room between two of its
-  words ends instead at its start, or before the last part of a word that's split anyway, if all from
-  there to the tie's end then fits on the next line. A paragraph's start cuts a tie in two, and a
-  translation ends a line just as it would without one.
+  words ends instead at its start, or before the last part of an oversized word, if all from there
+  to the tie's end then fits on the next line. So a tie can split an oversized word whose parts would
+  otherwise have shared a line. A paragraph's start cuts a tie in two, and a translation ends a line
+  just as it would without one.
 - **What can't fit** sticks out, and `layout.width` is then more than you asked for. That includes
   all that follows an indent that exceeds the width.
 - **Wrapping again** at a layout's own width may give other breaks. To shrink a box to fit, keep the
   first layout.
 
 ## What's proved
-**Building a stack.** It keeps just the widths, ranges and style that you give it. A tier that fits
+**Building a stack.** A stack keeps just the widths, ranges and style that you give it. A tier that fits
 its parent is accepted, and so are paragraphs and ties that are in order and within its words. Any
 others are refused, and change nothing.
 
-For every stack, width and choice of tiers:
+The rest holds for every stack, width and choice of tiers.
 
 **Lining up**
 - Shown cells that start at the same piece are on the same line, at the same x, whether that piece is
@@ -246,19 +258,21 @@ claims on breaking measure the columns as they'd lie on one endless line, where 
 packed to the left. What counts as a shared boundary is `is_shared` in engine/splitting_rules.stet.
 
 ## What's only tested
-- That a line doesn't end sooner than it has to, and that an oversized word begins one. The proofs
-  would allow a line for each word that isn't tied.
-- That a translation flows beneath each line of its words, and where its later cells go.
-- That a span widens its pieces evenly. The proof of the columns' sizes repeats the code's formula.
-- Just where a tie makes a line end, and that a passage parts one only by outlasting its words or
-  moving down.
-- That a word or a tie joins a lone last word just when it should.
-- Those five are compared with a slow model, on random stacks that have hidden words, crossing spans
-  and separate subdivisions, with and without paragraphs and ties.
-- That a paragraph's asking changes no earlier line and no other paragraph's lines, and makes no cell
+Five rules are checked by comparing layouts with a slow model. Its random stacks have hidden words,
+crossing spans and separate subdivisions, with and without paragraphs and ties.
+- A line doesn't end sooner than it has to, and an oversized word begins one. The proofs would allow
+  a line for each word that isn't tied.
+- A translation flows beneath each line of its words, and its later cells go where the rules say.
+- A span widens its pieces evenly. The proof of the columns' sizes repeats the code's formula.
+- A tie makes a line end just where the rules say, and a passage parts one only by outlasting its
+  words or moving down.
+- A word or a tie joins a lone last word just when it should.
+
+Other tests cover the rest.
+- A paragraph's asking changes no earlier line and no other paragraph's lines, and makes no cell
   stick out that would have fit. Random stacks are wrapped before and after it asks.
-- Which `Problem` a refused call fails with.
-- Scale: test/large.stet wraps half a million words in five tiers, in about 0.2 s at width 80,
-  with or without paragraphs, ties and lone last words to avoid. No limit on time or memory is
-  proved. test/growth.stet times long verses whose passages cross paragraphs, with and without
-  their asking to avoid lone last words.
+- A refused call fails with the right `Problem`.
+- Large texts wrap quickly, though no limit on time or memory is proved. test/large.stet wraps half
+  a million words in five tiers, in about 0.2 s at width 80, with or without paragraphs, ties and
+  lone last words to avoid. test/growth.stet times long verses whose passages cross paragraphs, with
+  and without their asking to avoid lone last words.

@@ -16,7 +16,7 @@ test "a tie moves down whole, but only if it then fits after the next line's ind
   expect page.draw(15) == "Il dit « oui »\n\n       ."
 }
 
-test "a word that's split anyway gives its last part to its tie, and no other word is split" {
+test "an oversized word gives its last part to its tie, and no other word is split" {
   var page = tied("evlerinizden ?", 0, 2)
   _ = page.subdivide(words, "house -PL -your -from | Q")
   expect page.draw(12) == """
