@@ -1,5 +1,5 @@
-// Wraps several aligned tiers of text as one, keeping each word above its parts and meanings while
-// a free translation flows beneath.
+// Wraps several column_tiers tiers of text as one, keeping each word above its parts and meanings
+// while a free translation flows beneath.
 //
 // The package never sees the text. It takes each cell's width, and returns where to draw it.
 
@@ -9,13 +9,13 @@ part engine/recording_rules
 
 import ./engine/breaking_rules { is_well_broken }
 import ./engine/layout
-import ./engine/lines { has_columns }
-import ./engine/paragraph_rules { are_in_order }
+import ./engine/lines { shown_in_columns }
+import ./engine/paragraph_rules { paragraphs_are_in_order }
 import ./engine/paragraphs
 import ./engine/reading_rules { is_choice, is_well_set, reads_in_order }
 import ./engine/stacking_rules { is_stacked }
 import ./engine/strip { Strip }
-import ./engine/tie_rules { are_runs_of }
+import ./engine/tie_rules { ties_are_in_order }
 import ./engine/ties
 import ./engine/track { Entry, Track, is_sound }
 
@@ -63,8 +63,8 @@ Problem is Shown {
 
 // A text's tiers, and how they line up. Build it once, and wrap it at any number of widths.
 pub type Stack { tracks: List<Track>, paragraphs: List<Paragraph> = [], ties: List<Tie> = [] }
-  claim is_sound(@tracks) and are_in_order(@paragraphs, @tracks[0].widths.size)
-  claim are_runs_of(@ties, @tracks[0].widths.size)
+  claim is_sound(@tracks) and paragraphs_are_in_order(@paragraphs, @tracks[0].widths.size)
+  claim ties_are_in_order(@ties, @tracks[0].widths.size)
 
 // Starts a stack from the widths of its words. A line may break between any two of them.
 pub fn Stack.new(widths: [Length], style: Style = Style {}) -> Stack {
@@ -125,7 +125,7 @@ pub fn Stack.annotate(edit self, parent: Tier, widths: [Length], style: Style = 
 // have to be in order, and may leave cells out. Those of different tiers may overlap in any way.
 pub fn Stack.span(edit self, parent: Tier, spans: [Span], style: Style = Style {}) -> Tier
     fails Problem {
-  claim succeeds == are_runs(old @tracks, parent, span_entries(spans))
+  claim succeeds == entries_fit_parent(old @tracks, parent, span_entries(spans))
   claim if fails { identical(self, old self) }
   claim if succeeds {
     @has_added(old self, result, parent, style, false, span_entries(spans))
@@ -147,7 +147,7 @@ pub fn Stack.span(edit self, parent: Tier, spans: [Span], style: Style = Style {
 // beneath its words. The passages have to be in order, and their cells are numbered straight
 // through.
 pub fn Stack.flow(edit self, passages: [Passage], style: Style = Style {}) -> Tier fails Problem {
-  claim succeeds == are_runs(old @tracks, words, passage_entries(passages))
+  claim succeeds == entries_fit_parent(old @tracks, words, passage_entries(passages))
   claim if fails { identical(self, old self) }
   claim if succeeds {
     @has_added(old self, result, words, style, true, with_cells(passage_entries(passages)))
@@ -168,7 +168,7 @@ pub fn Stack.flow(edit self, passages: [Passage], style: Style = Style {}) -> Ti
 // Replaces the stack's paragraphs, which have to be in order. Each one's first word begins a line.
 // Words before the first paragraph belong to none, and have no indent.
 pub fn Stack.set_paragraphs(edit self, given: [Paragraph]) fails Problem {
-  claim succeeds == are_in_order(given, old @tracks[0].widths.size)
+  claim succeeds == paragraphs_are_in_order(given, old @tracks[0].widths.size)
   claim identical(self, if succeeds { Stack { ..old self, paragraphs: given } } else { old self })
 
   @check_ranges(words, given.map(each => (Int(each.first_word), each.first_word + 1)))
@@ -178,7 +178,7 @@ pub fn Stack.set_paragraphs(edit self, given: [Paragraph]) fails Problem {
 // Replaces the stack's ties, which have to be in order and can't overlap. A line that would run out
 // of room inside one ends earlier, if that keeps the rest of the tie together.
 pub fn Stack.set_ties(edit self, given: [Tie]) fails Problem {
-  claim succeeds == are_runs_of(given, old @tracks[0].widths.size)
+  claim succeeds == ties_are_in_order(given, old @tracks[0].widths.size)
   claim identical(self, if succeeds { Stack { ..old self, ties: given } } else { old self })
 
   @check_ranges(words, given.map(tie => (Int(tie.from), Int(tie.to))))
@@ -206,7 +206,7 @@ pub fn Stack.wrap(self, width: Length, line_gap: Length = 1) -> Layout {
       @paragraphs,
       @ties,
       @tiers(),
-      Strip(@tracks, has_columns(@tracks, @tiers())),
+      Strip(@tracks, shown_in_columns(@tracks, @tiers())),
       width,
     )
   }
@@ -234,7 +234,7 @@ pub fn Stack.wrap_showing(self, shown: [Tier], width: Length, line_gap: Length =
         @paragraphs,
         @ties,
         shown,
-        Strip(@tracks, has_columns(@tracks, shown)),
+        Strip(@tracks, shown_in_columns(@tracks, shown)),
         width,
       )
     }

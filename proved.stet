@@ -7,13 +7,13 @@ import ./engine/harm_rules {
   only_first_words_stick_out, paragraphs_begin_lines,
 }
 import ./engine/layout { Layout, Tier }
-import ./engine/lines { has_columns, wrap }
-import ./engine/paragraph_rules { are_in_order }
+import ./engine/lines { shown_in_columns, wrap }
+import ./engine/paragraph_rules { paragraphs_are_in_order }
 import ./engine/paragraphs { Paragraph }
 import ./engine/reading_rules { is_choice }
 import ./engine/sizing_rules { is_enough, is_nowhere_wider }
 import ./engine/strip { Strip }
-import ./engine/tie_rules { are_runs_of }
+import ./engine/tie_rules { ties_are_in_order }
 import ./engine/ties { Tie }
 import ./engine/track { Length, Track, is_sound }
 
@@ -29,13 +29,13 @@ pub fn wrap_then_hide(
   line_gap: Length,
 ) -> (Layout, Layout) {
   proved require is_sound(tracks) and is_choice(shown, tracks) and is_choice(fewer, tracks)
-  proved require are_in_order(paragraphs, tracks[0].widths.size)
-  proved require are_runs_of(ties, tracks[0].widths.size)
+  proved require paragraphs_are_in_order(paragraphs, tracks[0].widths.size)
+  proved require ties_are_in_order(ties, tracks[0].widths.size)
   proved require every tier in fewer { shown.has(tier) }
   claim has_no_wider_column(result.1, result.0)
 
   // These are the sizes that the two layouts are cut from.
-  (columns, fewer_columns) = (has_columns(tracks, shown), has_columns(tracks, fewer))
+  (columns, fewer_columns) = (shown_in_columns(tracks, shown), shown_in_columns(tracks, fewer))
   (before, after) = (column_sizes(tracks, columns), column_sizes(tracks, fewer_columns))
   prove is_enough(tracks, fewer_columns, before)
   prove is_nowhere_wider(after, before)
@@ -56,8 +56,8 @@ pub fn wrap_with_and_without(
   line_gap: Length,
 ) -> (Layout, Layout) {
   proved require is_sound(tracks) and is_choice(shown, tracks)
-  proved require are_in_order(paragraphs, tracks[0].widths.size)
-  proved require are_runs_of(ties, tracks[0].widths.size)
+  proved require paragraphs_are_in_order(paragraphs, tracks[0].widths.size)
+  proved require ties_are_in_order(ties, tracks[0].widths.size)
   claim has_no_wider_column(result.0, result.1) and has_no_wider_column(result.1, result.0)
 
   (
@@ -93,15 +93,15 @@ pub fn wrap_does_no_harm(
   line_gap: Length,
 ) -> Layout {
   proved require is_sound(tracks) and is_choice(shown, tracks)
-  proved require are_in_order(paragraphs, tracks[0].widths.size)
-  proved require are_runs_of(ties, tracks[0].widths.size)
+  proved require paragraphs_are_in_order(paragraphs, tracks[0].widths.size)
+  proved require ties_are_in_order(ties, tracks[0].widths.size)
   claim every line in result.lines {
     keeps_parts_whole(line.rows, tracks, shown) and only_first_words_stick_out(line, width)
   }
 
   claim every line in result.lines { paragraphs_begin_lines(line, tracks, paragraphs) }
 
-  strip = Strip(tracks, has_columns(tracks, shown))
+  strip = Strip(tracks, shown_in_columns(tracks, shown))
   layout = wrap(tracks, paragraphs, ties, shown, width, line_gap)
   prove every line in layout.lines {
     keeps_parts_whole(line.rows, tracks, shown) and only_first_words_stick_out(line, width)

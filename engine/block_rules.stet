@@ -44,7 +44,7 @@ spec fn hold_their_cells(
   strip: Strip,
 ) -> Bool {
   every at, block in blocks {
-    ends_by(tracks, tiers, strip, block.start, start_of(blocks, at + 1, end), block.reach)
+    ends_by(tracks, tiers, strip, block.start, block_start(blocks, at + 1, end), block.reach)
   }
 }
 
@@ -56,10 +56,10 @@ spec fn is_snug(block: Block, next: Int, tracks: [Track], tiers: [Tier], strip: 
 
 // Each word's block holds its cells, and reaches no further than they or a passage's first cell do.
 spec fn measure_words(blocks: [Block], tracks: [Track], shown: [Tier], strip: Strip) -> Bool {
-  aligned = with_columns(tracks, shown)
+  column_tiers = with_columns(tracks, shown)
   every word, block in blocks {
-    ends_by(tracks, aligned, strip, block.start, strip.edge(word + 1), block.reach)
-      and (is_snug(block, strip.edge(word + 1), tracks, aligned, strip) or any tier in shown {
+    ends_by(tracks, column_tiers, strip, block.start, strip.edge(word + 1), block.reach)
+      and (is_snug(block, strip.edge(word + 1), tracks, column_tiers, strip) or any tier in shown {
         flows(tracks, tier) and any passage in tracks[tier.index].groups {
           passage.from == word
             and block.reach == block.start + width_of(tracks, tier, passage.first)

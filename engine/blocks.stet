@@ -21,9 +21,9 @@ pub fn whole_words(tracks: [Track], shown: [Tier], strip: Strip) -> List<Block> 
   proved require is_ready(strip, tracks, shown)
   claim start_at(result, strip.starts[0]) and are_words(result, tracks, shown, strip)
 
-  aligned = shown.filter(tier => not tracks[tier.index].flows)
-  prove aligned == with_columns(tracks, shown)
-  var words = measured(tracks, aligned, strip, strip.starts[0], strip.end)
+  column_tiers = shown.filter(tier => not tracks[tier.index].flows)
+  prove column_tiers == with_columns(tracks, shown)
+  var words = measured(tracks, column_tiers, strip, strip.starts[0], strip.end)
   for done, tier in shown {
     invariant measure_words(words, tracks, shown, strip)
 
@@ -51,13 +51,15 @@ pub fn later_parts(tracks: [Track], shown: [Tier], strip: Strip, word: Int) -> L
   proved require is_ready(strip, tracks, shown) and 0 <= word < strip.starts[0].size
   claim are_parts(result, tracks, shown, strip, word)
 
-  aligned = shown.filter(tier => not tracks[tier.index].flows)
+  column_tiers = shown.filter(tier => not tracks[tier.index].flows)
   proof breaks_in_a_word(tracks, shown, strip, word)
-  boundaries = shared_boundaries(tracks, aligned, strip, word)
-  measured(tracks, aligned, strip, boundaries, strip.word_edge(word + 1))
+  boundaries = shared_boundaries(tracks, column_tiers, strip, word)
+  measured(tracks, column_tiers, strip, boundaries, strip.word_edge(word + 1))
 }
 
-pub spec fn start_of(blocks: [Block], at: Int, end: Int) -> Int { blocks.get(at)?.start else end }
+pub spec fn block_start(blocks: [Block], at: Int, end: Int) -> Int {
+  blocks.get(at)?.start else end
+}
 
 spec fn holds_first_cell(block: Block, track: Track, passage: Group) -> Bool {
   block.reach >= block.start + track.widths[passage.first]
@@ -69,28 +71,35 @@ spec fn start_at(blocks: [Block], starts: [Int]) -> Bool {
 }
 
 // Returns a block for each of `starts`, which are in order. The last one runs to `end`.
-fn measured(tracks: [Track], shown: [Tier], strip: Strip, starts: [Int], end: Int) -> List<Block> {
-  proved require is_laid_out(strip, tracks) and every tier in shown { tier.index < tracks.size }
+fn measured(
+  tracks: [Track],
+  column_tiers: [Tier],
+  strip: Strip,
+  starts: [Int],
+  end: Int,
+) -> List<Block> {
+  proved require is_laid_out(strip, tracks)
+    and every tier in column_tiers { tier.index < tracks.size }
   proved require every at, x in starts {
     x < end and every earlier in 0..at { starts[earlier] < x }
   }
 
-  claim start_at(result, starts) and hold_their_cells(result, end, tracks, shown, strip)
+  claim start_at(result, starts) and hold_their_cells(result, end, tracks, column_tiers, strip)
   claim every at, block in result {
-    is_snug(block, start_of(result, at + 1, end), tracks, shown, strip)
+    is_snug(block, block_start(result, at + 1, end), tracks, column_tiers, strip)
   }
 
   var blocks = starts.map(start => Block { start, reach: start })
   if blocks.is_empty() { return blocks }
 
-  for done, tier in shown {
+  for done, tier in column_tiers {
     (from, to) = strip.cells_between(tier.index, starts[0], end)
     var at = 0
     for cell in from..to {
       invariant start_at(blocks, starts)
-        and hold_their_cells(blocks, end, tracks, shown[..done], strip)
+        and hold_their_cells(blocks, end, tracks, column_tiers[..done], strip)
       invariant every each, block in blocks {
-        is_snug(block, start_of(blocks, each + 1, end), tracks, shown, strip)
+        is_snug(block, block_start(blocks, each + 1, end), tracks, column_tiers, strip)
       }
 
       invariant 0 <= at < starts.size
@@ -98,7 +107,7 @@ fn measured(tracks: [Track], shown: [Tier], strip: Strip, starts: [Int], end: In
       invariant every each, block in blocks {
         every earlier in 0..cell {
           left = strip.starts[tier.index][earlier]
-          not (block.start <= left < start_of(blocks, each + 1, end))
+          not (block.start <= left < block_start(blocks, each + 1, end))
             or left + tracks[tier.index].widths[earlier] <= block.reach
         }
       }

@@ -1,7 +1,7 @@
 // Says where a line may break, and what may stick out of it. This is only for proofs.
 
 import ./layout { Cell, Line, Tier }
-import ./paragraph_rules { end_of, least_room, start_of }
+import ./paragraph_rules { least_room, paragraph_end, paragraph_start }
 import ./paragraphs { Paragraph }
 import ./reading_rules { is_cut, is_ready }
 import ./splitting_rules { count_of, is_shared, left_of }
@@ -72,8 +72,9 @@ pub spec fn lies_in(
   right: Int,
 ) -> Bool {
   (paragraph else -1) < paragraphs.size
-    and strip.edge(start_of(paragraphs, paragraph)) <= left
-    and right <= strip.edge(end_of(paragraphs, paragraph, count_of(tracks, Tier { index: 0 })))
+    and strip.edge(paragraph_start(paragraphs, paragraph)) <= left
+    and right
+      <= strip.edge(paragraph_end(paragraphs, paragraph, count_of(tracks, Tier { index: 0 })))
 }
 
 // A translation's cell only sticks out if it begins its row.

@@ -1,39 +1,42 @@
 // Sizes the nested columns. Each cell heads a column, which holds it and the columns that explain
 // it.
 
-import ./sizing_rules as rules
+import ./sizing_rules {
+  holds_groups, holds_own_cells, holds_tier, is_enough, is_no_wider, is_nowhere_wider,
+  narrower_cells_fit, need_of, own_room, share_of,
+}
 import ./track { Group, Track, is_sound }
 
 // Returns the size of every column, with the gap after it, by tier and then by cell. A column with
 // nothing shown in it has size 0, unless it's a word's.
-pub fn column_sizes(tracks: [Track], is_shown: [Bool]) -> List<List<Int>> {
-  proved require is_sound(tracks) and is_shown.size == tracks.size
+pub fn column_sizes(tracks: [Track], in_columns: [Bool]) -> List<List<Int>> {
+  proved require is_sound(tracks) and in_columns.size == tracks.size
 
   // The columns are wide enough, and no others that are could be narrower anywhere.
-  claim rules.is_enough(tracks, is_shown, result)
+  claim is_enough(tracks, in_columns, result)
   claim every other: List<List<Int>> {
-    if rules.is_enough(tracks, is_shown, other) { rules.is_nowhere_wider(result, other) }
+    if is_enough(tracks, in_columns, other) { is_nowhere_wider(result, other) }
   }
 
   var sizes = List.filled_by(tracks.size, tier => {
     List.filled_by(
       tracks[tier].widths.size,
-      cell => own_size(tracks[tier], tier, cell, is_shown[tier]),
+      cell => own_size(tracks[tier], tier, cell, in_columns[tier]),
     )
   })
 
   // Children come later than their parents, so a tier's sizes are final when it's reached.
   for tier in reverse 1..tracks.size {
-    invariant rules.holds_own_cells(tracks, is_shown, sizes)
-    invariant every later in tier..tracks.size { rules.holds_tier(tracks, sizes, later) }
+    invariant holds_own_cells(tracks, in_columns, sizes)
+    invariant every later in tier..tracks.size { holds_tier(tracks, sizes, later) }
     invariant every other: List<List<Int>> {
-      if rules.is_enough(tracks, is_shown, other) { rules.is_nowhere_wider(sizes, other) }
+      if is_enough(tracks, in_columns, other) { is_nowhere_wider(sizes, other) }
     }
 
     parent = tracks[tier].parent
     prove every other: List<List<Int>> {
-      if rules.is_enough(tracks, is_shown, other) {
-        rules.holds_groups(
+      if is_enough(tracks, in_columns, other) {
+        holds_groups(
           other[parent],
           tracks[parent],
           tracks[tier],
@@ -42,14 +45,8 @@ pub fn column_sizes(tracks: [Track], is_shown: [Bool]) -> List<List<Int>> {
         )
       }
     } by {
-      if rules.is_enough(tracks, is_shown, other) {
-        rules.narrower_cells_fit(
-          other[parent],
-          tracks[parent],
-          tracks[tier],
-          sizes[tier],
-          other[tier],
-        )
+      if is_enough(tracks, in_columns, other) {
+        narrower_cells_fit(other[parent], tracks[parent], tracks[tier], sizes[tier], other[tier])
       }
     }
 
@@ -60,8 +57,8 @@ pub fn column_sizes(tracks: [Track], is_shown: [Bool]) -> List<List<Int>> {
 }
 
 // A hidden word keeps its gap, so that every word starts at a place of its own.
-fn own_size(track: Track, tier: Int, cell: Int, is_shown: Bool) -> Int {
-  if is_shown { track.advance(cell) } else if tier == 0 { max(1, track.style.gap) } else { 0 }
+fn own_size(track: Track, tier: Int, cell: Int, in_columns: Bool) -> Int {
+  if in_columns { track.advance(cell) } else if tier == 0 { max(1, track.style.gap) } else { 0 }
 }
 
 // Widens a parent's columns to hold one of the tiers that explain it.
@@ -70,18 +67,18 @@ fn make_room(edit sizes: [Int], parent: Track, track: Track, cell_sizes: [Int]) 
   proved require cell_sizes.size == track.widths.size
   proved require every size in sizes { size >= 0 }
 
-  claim rules.is_no_wider(old sizes, sizes)
-  claim rules.holds_groups(sizes, parent, track, cell_sizes, track.groups.size)
+  claim is_no_wider(old sizes, sizes)
+  claim holds_groups(sizes, parent, track, cell_sizes, track.groups.size)
   claim every other: List<Int> {
-    if rules.is_no_wider(old sizes, other)
-        and rules.holds_groups(other, parent, track, cell_sizes, track.groups.size) {
-      rules.is_no_wider(sizes, other)
+    if is_no_wider(old sizes, other)
+        and holds_groups(other, parent, track, cell_sizes, track.groups.size) {
+      is_no_wider(sizes, other)
     }
   }
 
   for at, group in track.groups {
-    invariant rules.is_no_wider(old sizes, sizes)
-    invariant rules.holds_groups(sizes, parent, track, cell_sizes, at)
+    invariant is_no_wider(old sizes, sizes)
+    invariant holds_groups(sizes, parent, track, cell_sizes, at)
 
     need = room_needed(track, parent, group, cell_sizes)
     if need > 0 { spread(edit sizes, parent, group, need) }
@@ -91,7 +88,7 @@ fn make_room(edit sizes: [Int], parent: Track, track: Track, cell_sizes: [Int]) 
 // The room that a group takes in its parent tier, whose gap may be the wider one.
 fn room_needed(track: Track, parent: Track, group: Group, sizes: [Int]) -> Int {
   proved require group.first <= group.end <= sizes.size
-  claim result == rules.need_of(track, parent, group, sizes)
+  claim result == need_of(track, parent, group, sizes)
 
   total = sizes[group.first..group.end].sum()
   if total <= 0 { 0 } else { total + max(0, parent.style.gap - track.style.gap) }
@@ -110,7 +107,7 @@ fn spread(edit sizes: [Int], parent: Track, group: Group, need: Int) {
   claim every piece, size in sizes {
     size
       == if group.from <= piece < group.to {
-        max((old sizes)[piece], rules.share_of(parent, group, need, piece))
+        max((old sizes)[piece], share_of(parent, group, need, piece))
       } else {
         (old sizes)[piece]
       }
@@ -118,7 +115,7 @@ fn spread(edit sizes: [Int], parent: Track, group: Group, need: Int) {
 
   var own_total = 0
   for piece in group.from..group.to {
-    invariant own_total == rules.own_room(parent, group.from, piece)
+    invariant own_total == own_room(parent, group.from, piece)
 
     own_total += parent.advance(piece)
   }
@@ -127,11 +124,11 @@ fn spread(edit sizes: [Int], parent: Track, group: Group, need: Int) {
   excess = max(0, need - own_total)
   var own_before = 0
   for piece in group.from..group.to {
-    invariant own_before == rules.own_room(parent, group.from, piece)
+    invariant own_before == own_room(parent, group.from, piece)
     invariant every other, size in sizes {
       size
         == if group.from <= other < piece {
-          max((old sizes)[other], rules.share_of(parent, group, need, other))
+          max((old sizes)[other], share_of(parent, group, need, other))
         } else {
           (old sizes)[other]
         }

@@ -3,7 +3,7 @@
 part of lines
 
 spec fn Cutter.is_ready(self) -> Bool {
-  rules.is_ready(@strip, @tracks, @shown) and @flows.size == @tracks.size and every tier in @shown {
+  is_ready(@strip, @tracks, @shown) and @flows.size == @tracks.size and every tier in @shown {
     track = @tracks[tier.index]
     not track.flows
       or (flow_rules.can_flow(track, @strip)
@@ -13,12 +13,12 @@ spec fn Cutter.is_ready(self) -> Bool {
 
 // What the cutter was given, which never changes.
 spec fn Cutter.has_inputs(self) -> Bool {
-  rules.is_ready(@strip, @tracks, @shown)
+  is_ready(@strip, @tracks, @shown)
     and @words.size == @strip.starts[0].size
     and (every word, block in @words { block.start == @strip.edge(word) })
     and are_words(@words, @tracks, @shown, @strip)
-    and are_in_order(@paragraphs, @words.size)
-    and are_runs_of(@ties, @words.size)
+    and paragraphs_are_in_order(@paragraphs, @words.size)
+    and ties_are_in_order(@ties, @words.size)
 }
 
 // The next line can begin at `x`, which is between words, or in the one that's been split.
@@ -163,8 +163,7 @@ spec fn Cutter.shows(self, count: Int, right: Int) -> Bool {
 spec fn Cutter.has_made(self, layout: Layout) -> Bool {
   @is_ready()
     and (every line in layout.lines {
-      rules.is_well_set(line.rows, @tracks, @shown)
-        and rules.has_sizes(line.rows, @tracks, @strip.sizes)
+      is_well_set(line.rows, @tracks, @shown) and has_sizes(line.rows, @tracks, @strip.sizes)
     })
     and every tier in @shown {
       (track, flow) = (@tracks[tier.index], @flows[tier.index])
@@ -174,7 +173,7 @@ spec fn Cutter.has_made(self, layout: Layout) -> Bool {
         count_before(@strip.starts[tier.index], @left)
       }
 
-      rules.indexes_in_lines(layout.lines, tier) == range_list(0, placed)
+      indexes_in_lines(layout.lines, tier) == range_list(0, placed)
     }
 }
 
@@ -196,7 +195,7 @@ spec fn Cutter.can_hold(self, right: Int) -> Bool {
 proof fn nothing_is_cut_yet(cutter: Cutter) {
   spec (tracks, shown, strip) = (cutter.tracks, cutter.shown, cutter.strip)
 
-  require rules.is_ready(strip, tracks, shown), cutter.left == 0, cutter.flows.size == tracks.size
+  require is_ready(strip, tracks, shown), cutter.left == 0, cutter.flows.size == tracks.size
   require strip.end >= 0
   require every flow in cutter.flows { flow.passage == 0 and flow.cell == 0 }
 
@@ -207,7 +206,9 @@ proof fn nothing_is_cut_yet(cutter: Cutter) {
   prove every tier in shown {
     not tracks[tier.index].flows or flow_rules.can_flow(tracks[tier.index], strip)
   } by {
-    if tracks[tier.index].flows { flow_rules.passages_are_in_order(tracks[tier.index], strip) }
+    if tracks[tier.index].flows {
+      flow_rules.grouping_orders_passages(tracks[tier.index], strip)
+    }
   }
 }
 
@@ -276,5 +277,5 @@ proof fn nothing_is_left(cutter: Cutter, layout: Layout) {
 
   require cutter.has_made(layout), cutter.left >= strip.end
 
-  claim rules.reads_in_order(layout.lines, tracks, shown)
+  claim reads_in_order(layout.lines, tracks, shown)
 }

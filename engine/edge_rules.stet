@@ -19,7 +19,7 @@ spec fn closes(edge: Edge, tracks: [Track], tier: Int, cell: Int) -> Bool {
 
 spec fn starts_a_cell(tracks: [Track], tiers: [Tier], strip: Strip, x: Int) -> Bool {
   any tier in tiers {
-    any cell in 0..rules.count_of(tracks, tier) { rules.left_of(strip, tier.index, cell) == x }
+    any cell in 0..count_of(tracks, tier) { left_of(strip, tier.index, cell) == x }
   }
 }
 
@@ -30,7 +30,7 @@ spec fn first_from(strip: Strip, tier: Int, x: Int) -> Int {
 }
 
 spec fn starts_within(tracks: [Track], strip: Strip, tier: Int, cell: Int, word: Int) -> Bool {
-  is_cell(tracks, tier, cell) and rules.left_of(strip, tier, cell) < strip.edge(word + 1)
+  is_cell(tracks, tier, cell) and left_of(strip, tier, cell) < strip.edge(word + 1)
 }
 
 // The edges are where the first cells of `tiers` start, from `x` to the end of the word.
@@ -59,8 +59,8 @@ spec fn are_openings(
 spec fn is_clear_nearby(tracks: [Track], tiers: [Tier], strip: Strip, word: Int, x: Int) -> Bool {
   every tier in tiers {
     cell = first_from(strip, tier.index, x) - 1
-    not (cell >= 0 and rules.divides(tracks, strip, tier.index, cell, word))
-      or (rules.right_of(tracks, strip, tier.index, cell) <= x
+    not (cell >= 0 and divides(tracks, strip, tier.index, cell, word))
+      or (right_of(tracks, strip, tier.index, cell) <= x
         and precedes_the_next(tracks, tier.index, cell, tiers, strip, word, x))
   }
 }
@@ -118,15 +118,15 @@ proof fn edges_stand_for_cells(
 proof fn the_nearest_cells_decide(tracks: [Track], tiers: [Tier], strip: Strip, word: Int, x: Int) {
   require is_laid_out(strip, tracks), is_cell(tracks, 0, word)
   require every tier in tiers { tier.index < tracks.size }
-  claim rules.is_shared(tracks, tiers, strip, word, x)
+  claim is_shared(tracks, tiers, strip, word, x)
     == (strip.edge(word) < x < strip.edge(word + 1)
       and starts_a_cell(tracks, tiers, strip, x)
       and is_clear_nearby(tracks, tiers, strip, word, x))
 
   prove every tier in tiers {
     next = first_from(strip, tier.index, x)
-    0 <= next <= rules.count_of(tracks, tier) and every cell in 0..rules.count_of(tracks, tier) {
-      (cell < next) == (rules.left_of(strip, tier.index, cell) < x)
+    0 <= next <= count_of(tracks, tier) and every cell in 0..count_of(tracks, tier) {
+      (cell < next) == (left_of(strip, tier.index, cell) < x)
     }
   } by {
     cells_fall_either_side(tracks, strip, tier.index, x)
@@ -135,23 +135,23 @@ proof fn the_nearest_cells_decide(tracks: [Track], tiers: [Tier], strip: Strip, 
   if x < strip.edge(word + 1) and is_clear_nearby(tracks, tiers, strip, word, x) {
     prove every tier in tiers {
       every cell in 0..first_from(strip, tier.index, x) {
-        not rules.divides(tracks, strip, tier.index, cell, word)
-          or (rules.right_of(tracks, strip, tier.index, cell) <= x and every other in tiers {
-            every later in first_from(strip, other.index, x)..rules.count_of(tracks, other) {
-              rules.left_of(strip, other.index, later) >= strip.edge(word + 1)
+        not divides(tracks, strip, tier.index, cell, word)
+          or (right_of(tracks, strip, tier.index, cell) <= x and every other in tiers {
+            every later in first_from(strip, other.index, x)..count_of(tracks, other) {
+              left_of(strip, other.index, later) >= strip.edge(word + 1)
                 or comes_before(tracks, tier.index, cell, other.index, later)
             }
           })
       }
     } by {
-      if rules.divides(tracks, strip, tier.index, cell, word) {
+      if divides(tracks, strip, tier.index, cell, word) {
         last = first_from(strip, tier.index, x) - 1
-        rules.ends_before_the_next(tracks, strip, tier.index, cell)
-        rules.divides_where_it_starts(tracks, strip, tier.index, last, word)
-        prove rules.divides(tracks, strip, tier.index, last, word)
+        ends_before_the_next(tracks, strip, tier.index, cell)
+        divides_where_it_starts(tracks, strip, tier.index, last, word)
+        prove divides(tracks, strip, tier.index, last, word)
         prove every other in tiers {
-          every later in first_from(strip, other.index, x)..rules.count_of(tracks, other) {
-            rules.left_of(strip, other.index, later) >= strip.edge(word + 1)
+          every later in first_from(strip, other.index, x)..count_of(tracks, other) {
+            left_of(strip, other.index, later) >= strip.edge(word + 1)
               or comes_before(tracks, tier.index, cell, other.index, later)
           }
         } by {

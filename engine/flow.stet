@@ -2,9 +2,11 @@
 // with its first word, and has the room up to the word after its last. It never widens a column.
 
 import ./breaking_rules { wrap_within }
-import ./flow_rules as rules
+import ./flow_rules {
+  can_end, can_fill, can_flow, free_from, has_filled, indexes_in, is_at, room_grows, run_end,
+}
 import ./layout { Cell }
-import ./reading_rules { are_apart, indexes_of, is_flowed }
+import ./reading_rules { indexes_of, is_flowed, keep_their_gaps }
 import ./sizing_rules { own_room }
 import ./strip { Strip }
 import ./track { Length, Track }
@@ -22,10 +24,10 @@ pub fn Flow.has_cells_before(self, track: Track, strip: Strip, right: Int) -> Bo
 // Whether a passage would run under the word at `next`, which it doesn't translate, if that word
 // were put on the line that starts at `left`.
 pub fn Flow.would_overrun(self, track: Track, strip: Strip, left: Int, next: Int) -> Bool {
-  proved require rules.can_flow(track, strip)
+  proved require can_flow(track, strip)
   claim not result or any passage in track.groups { strip.edge(passage.to) == next }
   claim result or every passage in track.groups {
-    strip.edge(passage.to) != next or rules.run_end(self, track, strip, left, passage) <= next
+    strip.edge(passage.to) != next or run_end(self, track, strip, left, passage) <= next
   }
 
   at = track.groups.partition_point(passage => strip.word_edge(passage.to) < next)
@@ -54,11 +56,11 @@ pub fn Flow.stranded_start(
   right: Int,
   room: Length,
 ) -> Int? {
-  proved require rules.can_flow(track, strip)
+  proved require can_flow(track, strip)
   claim if result is some(start) {
     left < start < right and any passage in track.groups { start == strip.edge(passage.from) }
   } else {
-    rules.can_end(self, track, strip, left, right, room)
+    can_end(self, track, strip, left, right, room)
   }
 
   // It's seldom far from the current passage, so a scan is quicker than a binary search.
@@ -90,39 +92,38 @@ pub fn Flow.next_rows(
   indent: Length,
   room: Length,
 ) -> List<List<Cell>> {
-  proved require rules.can_flow(track, strip)
-    and rules.is_at(self, track, strip, left)
-    and left < right
-  proved require rules.can_fill(self, track, strip, left, right, room)
-  proved require rules.can_end(self, track, strip, left, right, room)
+  proved require can_flow(track, strip) and is_at(self, track, strip, left) and left < right
+  proved require can_fill(self, track, strip, left, right, room)
+  proved require can_end(self, track, strip, left, right, room)
 
-  claim rules.is_at(self, track, strip, right)
-  claim rules.has_filled(old self, self, track, strip, left, right, room)
-  claim rules.indexes_in(result) == range_list(old @cell, @cell)
+  claim is_at(self, track, strip, right)
+  claim has_filled(old self, self, track, strip, left, right, room)
+  claim indexes_in(result) == range_list(old @cell, @cell)
   claim (@cell > old @cell) == (old self).has_cells_before(track, strip, right)
   claim every cells in result { is_flowed(cells, track, strip, left, right, indent) }
-  claim every cells in result { are_apart(cells, track) and wrap_within(cells, indent, room) }
+  claim every cells in result {
+    keep_their_gaps(cells, track) and wrap_within(cells, indent, room)
+  }
 
   var rows = List<List<Cell>>(), row = List<Cell>()
   while track.groups.get(@passage) is some(passage) and strip.word_edge(passage.from) < right {
     invariant @passage == track.groups.size or @cell == max(old @cell, track.groups[@passage].first)
     invariant @passage == track.groups.size
       or strip.edge(track.groups[@passage].from) >= right
-      or rules.free_from(row, track)
-        <= indent + max(0, strip.edge(track.groups[@passage].from) - left)
+      or free_from(row, track) <= indent + max(0, strip.edge(track.groups[@passage].from) - left)
 
     var x = max(0, strip.word_edge(passage.from) - left)
     spec (start, first) = (x, @cell)
     while @cell < passage.end {
       invariant start <= x <= start + own_room(track, first, @cell)
-      invariant rules.indexes_in(rows) + indexes_of(row) == range_list(old @cell, @cell)
+      invariant indexes_in(rows) + indexes_of(row) == range_list(old @cell, @cell)
       invariant is_flowed(row, track, strip, left, right, indent)
       invariant wrap_within(row, indent, room)
         and every cells in rows { wrap_within(cells, indent, room) }
-      invariant rules.free_from(row, track) <= indent + x
+      invariant free_from(row, track) <= indent + x
 
-      proof rules.room_grows(track, first, @cell, passage.end)
-      proof rules.room_grows(track, first, @cell, passage.end - 1)
+      proof room_grows(track, first, @cell, passage.end)
+      proof room_grows(track, first, @cell, passage.end - 1)
       cell_width = track.widths[@cell]
       if x > 0 and x + cell_width > room {
         if strip.word_edge(passage.to) > right { break }
@@ -153,11 +154,9 @@ pub fn Flow.after(
   indent: Length,
   room: Length,
 ) -> Flow {
-  proved require rules.can_flow(track, strip)
-    and rules.is_at(self, track, strip, left)
-    and left < right
-  proved require rules.can_fill(self, track, strip, left, right, room)
-  proved require rules.can_end(self, track, strip, left, right, room)
+  proved require can_flow(track, strip) and is_at(self, track, strip, left) and left < right
+  proved require can_fill(self, track, strip, left, right, room)
+  proved require can_end(self, track, strip, left, right, room)
 
   var flow = self
   _ = flow.next_rows(track, strip, left, right, indent, room)

@@ -11,10 +11,10 @@ import ./track { Group, Track }
 pub spec fn can_flow(track: Track, strip: Strip) -> Bool {
   strip.has_ordered_words()
     and track.is_grouped(strip.starts[0].size)
-    and are_in_order(track, strip)
+    and passages_are_in_order(track, strip)
 }
 
-pub spec fn are_in_order(track: Track, strip: Strip) -> Bool {
+pub spec fn passages_are_in_order(track: Track, strip: Strip) -> Bool {
   every at, passage in track.groups {
     0 <= strip.edge(passage.from) < strip.edge(passage.to) <= strip.end and every earlier in 0..at {
       track.groups[earlier].end <= passage.first
@@ -109,9 +109,9 @@ pub spec fn has_filled(
     }
 }
 
-pub proof fn passages_are_in_order(track: Track, strip: Strip) {
+pub proof fn grouping_orders_passages(track: Track, strip: Strip) {
   require strip.has_ordered_words(), track.is_grouped(strip.starts[0].size)
-  claim are_in_order(track, strip)
+  claim passages_are_in_order(track, strip)
 }
 
 pub proof fn room_grows(track: Track, from: Int, cell: Int, to: Int) {
@@ -137,7 +137,7 @@ pub spec fn indexes_in(rows: [List<Cell>]) -> [Int] {
 }
 
 // The first `count` shown tiers have flowed up to `right`, into `rows`, and the rest haven't moved.
-pub spec fn have_flowed(
+pub spec fn hold_the_translations(
   rows: [Row],
   tracks: [Track],
   shown: [Tier],
@@ -151,7 +151,7 @@ pub spec fn have_flowed(
 ) -> Bool {
   flows.size == before.size and every at, tier in shown {
     (track, was, flow) = (tracks[tier.index], before[tier.index], flows[tier.index])
-    has_flowed = was.cell <= flow.cell
+    is_up_to_date = was.cell <= flow.cell
       and indexes_in_rows(rows, tier) == range_list(was.cell, flow.cell)
       and if at < count {
         is_at(flow, track, strip, right) and has_filled(was, flow, track, strip, left, right, room)
@@ -159,7 +159,7 @@ pub spec fn have_flowed(
         flow == was
       }
 
-    not track.flows or has_flowed
+    not track.flows or is_up_to_date
   }
 }
 
@@ -178,7 +178,9 @@ pub proof fn passages_have_begun(
 ) {
   require is_ready(strip, tracks, shown), before.size == tracks.size
   require is_cut(rows, tracks, shown, strip, left, right, indent, shown.size)
-  require have_flowed(rows, tracks, shown, strip, before, flows, left, right, room, shown.size)
+  require hold_the_translations(
+    rows, tracks, shown, strip, before, flows, left, right, room, shown.size,
+  )
   require every tier in shown {
     track = tracks[tier.index]
     not track.flows or (can_flow(track, strip) and is_at(before[tier.index], track, strip, left))
@@ -196,15 +198,15 @@ pub proof fn passages_have_begun(
   } by {
     if tracks[tier.index].flows and left <= strip.edge(passage.from) < right {
       // The passage hadn't begun by `left`, and has by `right`.
-      has_begun(before[tier.index], tracks[tier.index], strip, left, passage)
-      has_begun(flows[tier.index], tracks[tier.index], strip, right, passage)
+      begins_with_its_word(before[tier.index], tracks[tier.index], strip, left, passage)
+      begins_with_its_word(flows[tier.index], tracks[tier.index], strip, right, passage)
       prove indexes_in_rows(rows, tier)[passage.first - before[tier.index].cell] == passage.first
       has_its_indexes(rows, tier, passage.first)
     }
   }
 }
 
-proof fn has_begun(flow: Flow, track: Track, strip: Strip, left: Int, passage: Group) {
+proof fn begins_with_its_word(flow: Flow, track: Track, strip: Strip, left: Int, passage: Group) {
   require can_flow(track, strip), is_at(flow, track, strip, left), track.groups.has(passage)
   claim (passage.first < flow.cell) == (strip.edge(passage.from) < left)
 }

@@ -4,13 +4,13 @@
 
 import ./breaking_rules { breaks_at, is_well_broken, may_break }
 import ./explaining_rules {
-  Piece, ends_a_word, first_word, group_at, is_cell, last_word, origin, sits_in_its_group,
-  origin_of_a_passage, starts_at_its_origin, stays_in_its_words,
+  Piece, ends_a_word, first_word, group_at, is_cell, last_word, origin, origin_of_a_passage,
+  starts_at_its_origin, stays_in_its_words,
 }
 import ./layout { Line, Row, Tier }
-import ./paragraph_rules { are_in_order, first_words_rise }
+import ./paragraph_rules { first_words_rise, paragraphs_are_in_order }
 import ./paragraphs { Paragraph }
-import ./reading_rules { has_cell, is_ready, is_laid_out }
+import ./reading_rules { is_laid_out, is_ready }
 import ./splitting_rules { covers_word, ends_before_the_next, right_of }
 import ./strip { Strip }
 import ./ties { Tie }
@@ -112,7 +112,7 @@ pub proof fn good_breaks_begin_paragraphs(
   strip: Strip,
   width: Int,
 ) {
-  require is_ready(strip, tracks, shown), are_in_order(paragraphs, tracks[0].widths.size)
+  require is_ready(strip, tracks, shown), paragraphs_are_in_order(paragraphs, tracks[0].widths.size)
   require is_well_broken(line, tracks, paragraphs, ties, shown, strip, width)
   claim paragraphs_begin_lines(line, tracks, paragraphs)
 

@@ -10,13 +10,18 @@ import ./columns { column_sizes }
 import ./flow { Flow }
 import ./flow_rules
 import ./layout { Cell, Layout, Tier, add_line, add_row, next_line }
-import ./paragraph_rules { a_word_has_one_paragraph, are_in_order, is_margin, least_room, start_of }
+import ./paragraph_rules {
+  a_word_has_one_paragraph, is_margin, least_room, paragraph_start, paragraphs_are_in_order,
+}
 import ./paragraphs { Margin, Paragraph, room_after }
 import ./placing_rules { count_before, is_spaced }
-import ./reading_rules as rules
+import ./reading_rules {
+  a_cut_is_well_set, has_indexes, has_sizes, indexes_in_lines, indexes_in_rows, indexes_of,
+  is_choice, is_cut, is_ready, is_run, is_well_set, reads_in_order,
+}
 import ./stacking_rules { holds_its_rows, is_stacked, rank, the_last_cell_ends_last }
 import ./strip { Strip }
-import ./tie_rules { are_runs_of, is_blank, keeps_ties, meets_a_passage, would_fit }
+import ./tie_rules { is_blank, keeps_ties, meets_a_passage, ties_are_in_order, would_fit }
 import ./ties { Tie, tie_across }
 import ./track { Length, Track, is_sound }
 
@@ -31,13 +36,13 @@ pub fn wrap(
   width: Length,
   line_gap: Length,
 ) -> Layout {
-  proved require is_sound(tracks) and rules.is_choice(shown, tracks)
-  proved require are_in_order(paragraphs, tracks[0].widths.size)
-  proved require are_runs_of(ties, tracks[0].widths.size)
+  proved require is_sound(tracks) and is_choice(shown, tracks)
+  proved require paragraphs_are_in_order(paragraphs, tracks[0].widths.size)
+  proved require ties_are_in_order(ties, tracks[0].widths.size)
 
   claim terminates
-  claim rules.reads_in_order(result.lines, tracks, shown)
-  claim every line in result.lines { rules.is_well_set(line.rows, tracks, shown) }
+  claim reads_in_order(result.lines, tracks, shown)
+  claim every line in result.lines { is_well_set(line.rows, tracks, shown) }
   claim is_stacked(result, tracks, paragraphs, shown, line_gap)
   claim every line in result.lines {
     breaking_rules.is_well_broken(
@@ -46,17 +51,17 @@ pub fn wrap(
       paragraphs,
       ties,
       shown,
-      Strip(tracks, has_columns(tracks, shown)),
+      Strip(tracks, shown_in_columns(tracks, shown)),
       width,
     )
   }
 
   claim every line in result.lines {
-    rules.has_sizes(line.rows, tracks, column_sizes(tracks, has_columns(tracks, shown)))
+    has_sizes(line.rows, tracks, column_sizes(tracks, shown_in_columns(tracks, shown)))
   }
 
-  strip = Strip(tracks, has_columns(tracks, shown))
-  prove rules.is_ready(strip, tracks, shown)
+  strip = Strip(tracks, shown_in_columns(tracks, shown))
+  prove is_ready(strip, tracks, shown)
   words = whole_words(tracks, shown, strip)
   var cutter = Cutter {
     tracks,
@@ -89,7 +94,7 @@ pub fn wrap(
 }
 
 // Returns whether each tier is one that's shown in columns.
-pub fn has_columns(tracks: [Track], shown: [Tier]) -> List<Bool> {
+pub fn shown_in_columns(tracks: [Track], shown: [Tier]) -> List<Bool> {
   claim result.size == tracks.size
   claim every index, track in tracks {
     result[index] == (not track.flows and any tier in shown { tier.index == index })
@@ -292,9 +297,9 @@ fn Cutter.cut(edit self, edit layout: Layout, right: Int, line_gap: Length) {
         or breaking_rules.wrap_within(row.cells, indent, room)
     }
 
-    invariant rules.is_cut(line.rows, @tracks, @shown, @strip, @left, right, indent, at)
-    invariant rules.has_indexes(line.rows, @tracks, @shown, @strip, @left, right, at)
-    invariant flow_rules.have_flowed(
+    invariant is_cut(line.rows, @tracks, @shown, @strip, @left, right, indent, at)
+    invariant has_indexes(line.rows, @tracks, @shown, @strip, @left, right, at)
+    invariant flow_rules.hold_the_translations(
       line.rows,
       @tracks,
       @shown,
@@ -317,13 +322,13 @@ fn Cutter.cut(edit self, edit layout: Layout, right: Int, line_gap: Length) {
         invariant (line.rows.size > 0)
           == (before.size > 0 or flow_rules.indexes_in(flowed[..done]).size > 0)
         invariant every other in @shown {
-          rules.indexes_in_rows(line.rows, other)
-            == rules.indexes_in_rows(before, other)
+          indexes_in_rows(line.rows, other)
+            == indexes_in_rows(before, other)
               + if other == tier { flow_rules.indexes_in(flowed[..done]) } else { [] }
         }
 
-        invariant rules.is_cut(line.rows, @tracks, @shown, @strip, @left, right, indent, at)
-        invariant rules.has_indexes(line.rows, @tracks, @shown, @strip, @left, right, at)
+        invariant is_cut(line.rows, @tracks, @shown, @strip, @left, right, indent, at)
+        invariant has_indexes(line.rows, @tracks, @shown, @strip, @left, right, at)
         invariant line.y == top and holds_its_rows(line, @tracks, @shown)
         invariant every row in line.rows { rank(@shown, row.tier) <= at }
         invariant every row in line.rows {
@@ -353,7 +358,7 @@ fn Cutter.cut(edit self, edit layout: Layout, right: Int, line_gap: Length) {
     indent,
     room,
   )
-  proof rules.a_cut_is_well_set(line.rows, @tracks, @shown, @strip, @left, right, indent)
+  proof a_cut_is_well_set(line.rows, @tracks, @shown, @strip, @left, right, indent)
   proof breaking_rules.a_cut_is_well_broken(
     line, @tracks, @paragraphs, @ties, @shown, @strip, @width, @left, right,
   )
@@ -375,8 +380,8 @@ fn cells_between(
 
   spec first = count_before(strip.starts[tier], left)
   spec end = count_before(strip.starts[tier], right)
-  claim rules.is_run(result, track, strip, tier, left, right, indent)
-  claim first <= end and rules.indexes_of(result) == range_list(first, end)
+  claim is_run(result, track, strip, tier, left, right, indent)
+  claim first <= end and indexes_of(result) == range_list(first, end)
   claim every cell, x in strip.starts[tier] {
     if left <= x < right {
       0 <= cell - first < result.size and result[cell - first].index == cell

@@ -5,14 +5,14 @@ part of lines
 // The words from..to are one word, or all of a tie that's in the line's paragraph.
 spec fn Cutter.counts_as_one(self, from: Int, to: Int) -> Bool {
   from + 1 == to or any tie in @ties {
-    from == max(tie.from, start_of(@paragraphs, @margin.paragraph))
+    from == max(tie.from, paragraph_start(@paragraphs, @margin.paragraph))
       and to == min(tie.to, @margin.end)
   }
 }
 
 // In a paragraph that asks, a line that would end at `usual`, before the last word or its tie, ends
 // one word or one tie sooner, at `right`. Two words still start in it.
-spec fn Cutter.gives_up_a_word(self, usual: Int, right: Int) -> Bool {
+spec fn Cutter.gives_up_a_word_or_tie(self, usual: Int, right: Int) -> Bool {
   @paragraphs.get(@margin.paragraph else -1)?.avoids_lone_last_word == true
     and any lone in 0..@margin.end {
       usual == @strip.edge(lone) and @counts_as_one(lone, @margin.end) and any first in 2..lone {

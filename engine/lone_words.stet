@@ -16,7 +16,7 @@ data Ending {
 inline fn Cutter.lone_word_break(self, right: Int) -> Int? {
   proved require @is_ready() and @has_inputs() and @has_begun()
   proved require @is_place(right) and @can_end(right) and @can_hold(right)
-  claim if result is some(x) { @gives_up_a_word(right, x) }
+  claim if result is some(x) { @gives_up_a_word_or_tie(right, x) }
   claim if result is some(x) {
     @is_place(x) and @can_end(x) and @can_hold(x) and @keeps_ties(x)
   }

@@ -3,19 +3,20 @@
 import ./paragraphs { Margin, Paragraph }
 
 // Each paragraph's first word is there, and is after the previous paragraph's.
-pub spec fn are_in_order(paragraphs: [Paragraph], word_count: Int) -> Bool {
+pub spec fn paragraphs_are_in_order(paragraphs: [Paragraph], word_count: Int) -> Bool {
   every at, paragraph in paragraphs {
     paragraph.first_word < word_count
       and (at == 0 or paragraphs[at - 1].first_word < paragraph.first_word)
   }
 }
 
-// A paragraph has the words start_of..end_of. Paragraph `none` has those before the first.
-pub spec fn start_of(paragraphs: [Paragraph], paragraph: Size?) -> Int {
+// A paragraph has the words paragraph_start..paragraph_end. Paragraph `none` has those before the
+// first.
+pub spec fn paragraph_start(paragraphs: [Paragraph], paragraph: Size?) -> Int {
   paragraphs.get(paragraph else -1)?.first_word else 0
 }
 
-pub spec fn end_of(paragraphs: [Paragraph], paragraph: Size?, word_count: Int) -> Int {
+pub spec fn paragraph_end(paragraphs: [Paragraph], paragraph: Size?, word_count: Int) -> Int {
   paragraphs.get((paragraph else -1) + 1)?.first_word else word_count
 }
 
@@ -40,8 +41,8 @@ pub spec fn least_room(paragraphs: [Paragraph], paragraph: Size?, width: Int) ->
 // The margin is that of the paragraph that has `word`.
 pub spec fn is_margin(margin: Margin, paragraphs: [Paragraph], word_count: Int, word: Int) -> Bool {
   (margin.paragraph else -1) < paragraphs.size
-    and start_of(paragraphs, margin.paragraph) <= word < margin.end <= word_count
-    and margin.end == end_of(paragraphs, margin.paragraph, word_count)
+    and paragraph_start(paragraphs, margin.paragraph) <= word < margin.end <= word_count
+    and margin.end == paragraph_end(paragraphs, margin.paragraph, word_count)
     and margin.indent == indent_of(paragraphs, margin.paragraph, margin.is_first)
     and margin.later_indent == indent_of(paragraphs, margin.paragraph, false)
     and margin.space == space_of(paragraphs, margin.paragraph, margin.is_first)
@@ -54,12 +55,13 @@ pub proof fn a_word_has_one_paragraph(
   one: Margin,
   other: Margin,
 ) {
-  require are_in_order(paragraphs, word_count), is_margin(other, paragraphs, word_count, word)
+  require paragraphs_are_in_order(paragraphs, word_count),
+    is_margin(other, paragraphs, word_count, word)
   claim if is_margin(one, paragraphs, word_count, word) { one.paragraph == other.paragraph }
 }
 
 pub proof fn first_words_rise(paragraphs: [Paragraph], word_count: Int) {
-  require are_in_order(paragraphs, word_count)
+  require paragraphs_are_in_order(paragraphs, word_count)
   claim every at, paragraph in paragraphs {
     every earlier in 0..at { paragraphs[earlier].first_word < paragraph.first_word }
   }

@@ -1,6 +1,6 @@
 // Finds the margin that a line gets from its paragraph.
 
-import ./paragraph_rules { are_in_order, is_margin }
+import ./paragraph_rules { is_margin, paragraphs_are_in_order }
 import ./track { Length }
 
 // A paragraph runs from its first word until the next paragraph.
@@ -27,7 +27,7 @@ pub data Margin {
 // Returns the margin of a line that starts in `word`. `above` is the paragraph of the last line
 // that showed anything.
 pub fn Margin.new(paragraphs: [Paragraph], word_count: Size, word: Size, above: Size?) -> Margin {
-  proved require are_in_order(paragraphs, word_count) and word < word_count
+  proved require paragraphs_are_in_order(paragraphs, word_count) and word < word_count
   claim is_margin(result, paragraphs, word_count, word)
   claim result.is_first == (result.paragraph is not none and result.paragraph != above)
 

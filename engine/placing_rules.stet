@@ -9,7 +9,8 @@ pub spec fn is_placed(tracks: [Track], sizes: [List<Int>], starts: [List<Int>], 
     track = tracks[tier]
     starts[tier].size == track.widths.size
       and is_spaced(starts[tier], sizes[tier], end)
-      and (tier == 0 or is_level(starts[tier], starts[track.parent], track, track.groups.size))
+      and (tier == 0
+        or groups_are_level(starts[tier], starts[track.parent], track, track.groups.size))
   }
 }
 
@@ -23,7 +24,7 @@ pub spec fn is_spaced(starts: [Int], sizes: [Int], end: Int) -> Bool {
 }
 
 // Each of a tier's first `count` groups starts where its first piece does.
-pub spec fn is_level(starts: [Int], piece_starts: [Int], track: Track, count: Int) -> Bool {
+pub spec fn groups_are_level(starts: [Int], piece_starts: [Int], track: Track, count: Int) -> Bool {
   every at in 0..count {
     group = track.groups[at]
     group.first < starts.size and starts[group.first] == piece_starts[group.from]

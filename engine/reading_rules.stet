@@ -35,8 +35,8 @@ pub spec fn is_well_set(rows: [Row], tracks: [Track], shown: [Tier]) -> Bool {
     track = tracks[row.tier.index]
     shown.has(row.tier)
       and row.cells.size > 0
-      and is_level(row, rows, tracks, shown)
-      and are_apart(row.cells, track)
+      and cells_line_up(row, rows, tracks, shown)
+      and keep_their_gaps(row.cells, track)
       and (not track.flows or keeps_to_its_words(row, rows, tracks))
   }
 }
@@ -69,7 +69,7 @@ spec fn are_clear(cell: Cell, near: Cell) -> Bool {
 }
 
 // The cells have the widths that they were given, and at least their tier's gap between them.
-pub spec fn are_apart(cells: [Cell], track: Track) -> Bool {
+pub spec fn keep_their_gaps(cells: [Cell], track: Track) -> Bool {
   every at, cell in cells {
     track.widths.get(cell.index) == cell.width
       and cell.x
@@ -79,7 +79,7 @@ pub spec fn are_apart(cells: [Cell], track: Track) -> Bool {
 
 // Shown cells that start at the same piece are in the same line, at the same x. One of them may be
 // that piece, or it may be hidden.
-pub spec fn is_level(row: Row, rows: [Row], tracks: [Track], shown: [Tier]) -> Bool {
+pub spec fn cells_line_up(row: Row, rows: [Row], tracks: [Track], shown: [Tier]) -> Bool {
   every cell in row.cells {
     every other in shown {
       every index in 0..tracks[other.index].widths.size {
@@ -212,7 +212,8 @@ pub spec fn is_cut(
     shown.has(row.tier)
       and row.cells.size > 0
       and if track.flows {
-        is_flowed(row.cells, track, strip, left, right, indent) and are_apart(row.cells, track)
+        is_flowed(row.cells, track, strip, left, right, indent)
+          and keep_their_gaps(row.cells, track)
       } else {
         is_run(row.cells, track, strip, row.tier.index, left, right, indent)
       }
@@ -305,7 +306,7 @@ pub proof fn a_cut_is_well_set(
     }
   }
 
-  prove every row in rows { is_level(row, rows, tracks, shown) } by {
+  prove every row in rows { cells_line_up(row, rows, tracks, shown) } by {
     prove every cell in row.cells {
       every other in shown {
         every index in 0..tracks[other.index].widths.size {

@@ -8,7 +8,7 @@ spec fn has_cells(tracks: [Track], parent: Tier, count: Int) -> Bool {
 }
 
 // The parent is a tier with columns, and the entries cover runs of its cells, in order.
-spec fn are_runs(tracks: [Track], parent: Tier, entries: [Entry]) -> Bool {
+spec fn entries_fit_parent(tracks: [Track], parent: Tier, entries: [Entry]) -> Bool {
   tracks.get(parent.index) is some(track) and not track.flows and every at, entry in entries {
     entry.from < entry.to <= track.widths.size and (at == 0 or entries[at - 1].to <= entry.from)
   }

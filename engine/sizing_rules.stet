@@ -3,17 +3,17 @@
 import ./track { Group, Track }
 
 // Every shown cell fits its column, and every piece holds its share of each group that explains it.
-pub spec fn is_enough(tracks: [Track], is_shown: [Bool], sizes: [List<Int>]) -> Bool {
-  holds_own_cells(tracks, is_shown, sizes)
+pub spec fn is_enough(tracks: [Track], in_columns: [Bool], sizes: [List<Int>]) -> Bool {
+  holds_own_cells(tracks, in_columns, sizes)
     and every tier in 1..tracks.size { holds_tier(tracks, sizes, tier) }
 }
 
-pub spec fn holds_own_cells(tracks: [Track], is_shown: [Bool], sizes: [List<Int>]) -> Bool {
+pub spec fn holds_own_cells(tracks: [Track], in_columns: [Bool], sizes: [List<Int>]) -> Bool {
   sizes.size == tracks.size and every tier, track in tracks {
     sizes[tier].size == track.widths.size and every cell, size in sizes[tier] {
       size >= 0
         and (tier > 0 or size >= max(1, track.style.gap))
-        and (not is_shown[tier] or size >= max(1, track.widths[cell] + track.style.gap))
+        and (not in_columns[tier] or size >= max(1, track.widths[cell] + track.style.gap))
     }
   }
 }

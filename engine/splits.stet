@@ -7,7 +7,9 @@ import ./layout { Tier }
 import ./ordering_rules { comes_before, is_ordered_as_its_ends, others_keep_their_order }
 import ./placing_rules { count_before }
 import ./reading_rules { is_laid_out }
-import ./splitting_rules as rules
+import ./splitting_rules {
+  count_of, divides, divides_where_it_starts, ends_before_the_next, is_shared, left_of, right_of,
+}
 import ./strip { Strip }
 import ./track { Track, is_sound }
 
@@ -16,49 +18,57 @@ data Edge { tier: Int, cell: Int }
 
 // Returns, in order, the places inside a word where a shown cell starts and no tier would be cut in
 // the middle of a cell. Cells that cover the whole word don't count, as the word's own doesn't.
-pub fn shared_boundaries(tracks: [Track], shown: [Tier], strip: Strip, word: Int) -> List<Int> {
+// `column_tiers` are the shown tiers, less the translations.
+pub fn shared_boundaries(
+  tracks: [Track],
+  column_tiers: [Tier],
+  strip: Strip,
+  word: Int,
+) -> List<Int> {
   proved require is_laid_out(strip, tracks) and is_cell(tracks, 0, word)
-  proved require every tier in shown { tier.index < tracks.size }
+  proved require every tier in column_tiers { tier.index < tracks.size }
   claim every at, x in result {
     strip.edge(word) < x < strip.edge(word + 1) and (at == 0 or result[at - 1] < x)
   }
 
   claim every x: Int {
-    result.has(x) == rules.is_shared(tracks, shown, strip, word, x)
+    result.has(x) == is_shared(tracks, column_tiers, strip, word, x)
   }
 
-  starts = starts_between(tracks, shown, strip, strip.word_edge(word), strip.word_edge(word + 1))
+  starts =
+    starts_between(tracks, column_tiers, strip, strip.word_edge(word), strip.word_edge(word + 1))
   prove every x: Int {
-    (starts.has(x) and is_clear_nearby(tracks, shown, strip, word, x))
-      == rules.is_shared(tracks, shown, strip, word, x)
+    (starts.has(x) and is_clear_nearby(tracks, column_tiers, strip, word, x))
+      == is_shared(tracks, column_tiers, strip, word, x)
   } by {
-    the_nearest_cells_decide(tracks, shown, strip, word, x)
+    the_nearest_cells_decide(tracks, column_tiers, strip, word, x)
   }
 
-  starts.filter(x => is_clear(tracks, shown, strip, word, x))
+  starts.filter(x => is_clear(tracks, column_tiers, strip, word, x))
 }
 
 // Returns, in order, the places strictly between `left` and `right` where a shown cell starts.
 fn starts_between(
   tracks: [Track],
-  shown: [Tier],
+  column_tiers: [Tier],
   strip: Strip,
   left: Int,
   right: Int,
 ) -> List<Int> {
-  proved require is_laid_out(strip, tracks) and every tier in shown { tier.index < tracks.size }
+  proved require is_laid_out(strip, tracks)
+    and every tier in column_tiers { tier.index < tracks.size }
   claim every at, x in result {
     every earlier in 0..at { result[earlier] < x }
   }
 
   claim every x: Int {
-    result.has(x) == (left < x < right and starts_a_cell(tracks, shown, strip, x))
+    result.has(x) == (left < x < right and starts_a_cell(tracks, column_tiers, strip, x))
   }
 
   var starts = List<Int>()
-  for done, tier in shown {
+  for done, tier in column_tiers {
     invariant every x: Int {
-      starts.has(x) == (left < x < right and starts_a_cell(tracks, shown[..done], strip, x))
+      starts.has(x) == (left < x < right and starts_a_cell(tracks, column_tiers[..done], strip, x))
     }
 
     (from, to) = strip.cells_between(tier.index, left + 1, right)
@@ -72,22 +82,22 @@ fn starts_between(
 
 // Whether all that divides a word before `x` is known to end by the time that the rest starts. Each
 // tier is in order, so it's enough to compare the cells that are nearest to `x`.
-fn is_clear(tracks: [Track], shown: [Tier], strip: Strip, word: Int, x: Int) -> Bool {
+fn is_clear(tracks: [Track], column_tiers: [Tier], strip: Strip, word: Int, x: Int) -> Bool {
   proved require is_laid_out(strip, tracks) and is_cell(tracks, 0, word)
-  proved require every tier in shown { tier.index < tracks.size }
+  proved require every tier in column_tiers { tier.index < tracks.size }
   proved require x < strip.edge(word + 1)
-  claim result == is_clear_nearby(tracks, shown, strip, word, x)
+  claim result == is_clear_nearby(tracks, column_tiers, strip, word, x)
 
   var openings = List<Edge>()
-  for tier in shown {
+  for tier in column_tiers {
     if opening_from(tracks, strip, tier.index, word, x) is some(opening) { openings.push(opening) }
   }
 
-  for tier in shown {
+  for tier in column_tiers {
     closing = closing_before(tracks, strip, tier.index, word, x) else continue
-    proof edges_stand_for_cells(closing, openings, tracks, tier.index, shown, strip, word, x)
+    proof edges_stand_for_cells(closing, openings, tracks, tier.index, column_tiers, strip, word, x)
     if position(strip, closing) > x { return false }
-    if not openings.all(opening => is_in_order(tracks, closing, opening)) { return false }
+    if not openings.all(opening => is_no_later(tracks, closing, opening)) { return false }
   }
 
   true
@@ -113,10 +123,10 @@ fn closing_before(tracks: [Track], strip: Strip, tier: Int, word: Int, x: Int) -
   proved require x < strip.edge(word + 1)
 
   spec last = first_from(strip, tier, x) - 1
-  claim (result is not none) == (last >= 0 and rules.divides(tracks, strip, tier, last, word))
+  claim (result is not none) == (last >= 0 and divides(tracks, strip, tier, last, word))
   claim if result is some(edge) {
     closes(edge, tracks, tier, last)
-      and position(strip, edge) == rules.right_of(tracks, strip, tier, last)
+      and position(strip, edge) == right_of(tracks, strip, tier, last)
   }
 
   cell = strip.cells_before(tier, x) - 1
@@ -131,7 +141,7 @@ fn closing_before(tracks: [Track], strip: Strip, tier: Int, word: Int, x: Int) -
 
 // Whether one edge is known to be no later than another. Separate subdivisions of a piece have no
 // order, so until both are in one tier, each moves outward to the edge of its piece.
-fn is_in_order(tracks: [Track], closing: Edge, opening: Edge) -> Bool {
+fn is_no_later(tracks: [Track], closing: Edge, opening: Edge) -> Bool {
   proved require is_sound(tracks)
   proved require is_cell(tracks, closing.tier, closing.cell - 1)
     and is_cell(tracks, opening.tier, opening.cell)
@@ -180,11 +190,11 @@ fn right_edge(tracks: [Track], tier: Int, cell: Int) -> Edge {
   proved require is_sound(tracks) and is_cell(tracks, tier, cell)
   claim closes(result, tracks, tier, cell) and (result.tier == 0) == ends_a_word(tracks, tier, cell)
   claim every strip: Strip {
-    rules.right_of(tracks, strip, tier, cell)
+    right_of(tracks, strip, tier, cell)
       == if result.tier == 0 {
         strip.edge(result.cell)
       } else {
-        rules.left_of(strip, result.tier, result.cell)
+        left_of(strip, result.tier, result.cell)
       }
   }
 
@@ -193,8 +203,7 @@ fn right_edge(tracks: [Track], tier: Int, cell: Int) -> Edge {
     invariant terminus(tracks, edge.tier, edge.cell - 1) == terminus(tracks, tier, cell)
     invariant ends_a_word(tracks, edge.tier, edge.cell - 1) == ends_a_word(tracks, tier, cell)
     invariant every strip: Strip {
-      rules.right_of(tracks, strip, edge.tier, edge.cell - 1)
-        == rules.right_of(tracks, strip, tier, cell)
+      right_of(tracks, strip, edge.tier, edge.cell - 1) == right_of(tracks, strip, tier, cell)
     }
 
     proof has_a_group(tracks, edge.tier, edge.cell - 1)

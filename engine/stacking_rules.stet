@@ -3,7 +3,7 @@
 import ./layout { Cell, Layout, Line, Tier }
 import ./paragraph_rules { indent_of, space_of }
 import ./paragraphs { Paragraph }
-import ./reading_rules { are_apart }
+import ./reading_rules { keep_their_gaps }
 import ./track { Track }
 
 // Lines follow each other from the top, and none is empty. Each has its paragraph's indent, and
@@ -43,19 +43,19 @@ pub spec fn holds_its_rows(line: Line, tracks: [Track], shown: [Tier]) -> Bool {
   })
     and line.y + line.height
       == (if rows.last() is some(last) { last.y + last.height } else { line.y })
-    and (line.width == 0 or any row in rows { end_of(row.cells) == line.width })
+    and (line.width == 0 or any row in rows { row_end(row.cells) == line.width })
 }
 
 pub spec fn rank(shown: [Tier], tier: Tier) -> Int { shown.find(tier) else shown.size }
 
-spec fn end_of(cells: [Cell]) -> Int {
+spec fn row_end(cells: [Cell]) -> Int {
   last = cells.last() else return 0
   last.x + last.width
 }
 
 pub proof fn the_last_cell_ends_last(cells: [Cell], track: Track) {
-  require are_apart(cells, track)
-  claim every cell in cells { cell.x + cell.width <= end_of(cells) }
+  require keep_their_gaps(cells, track)
+  claim every cell in cells { cell.x + cell.width <= row_end(cells) }
   decreases cells.size
 
   if cells.size > 0 { the_last_cell_ends_last(cells[..cells.size - 1], track) }

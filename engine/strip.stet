@@ -2,30 +2,34 @@
 // what's level here stays level.
 
 import ./columns { column_sizes }
-import ./placing_rules as rules
+import ./placing_rules {
+  count_before, group_start, groups_are_level, groups_fit, has_room, is_end_to_end, is_packed,
+  is_placed, is_spaced, is_tight, packed_cells_nest,
+}
 import ./sizing_rules { total }
 import ./track { Track, is_sound }
 
 // Both lists are indexed by tier, and then by cell. A column's size includes the gap after it.
 pub data Strip { sizes: List<List<Int>>, starts: List<List<Int>>, end: Int }
 
-pub fn Strip.new(tracks: [Track], is_shown: [Bool]) -> Strip {
-  proved require is_sound(tracks) and is_shown.size == tracks.size
+// `in_columns` says which tiers are shown in columns, which a translation never is.
+pub fn Strip.new(tracks: [Track], in_columns: [Bool]) -> Strip {
+  proved require is_sound(tracks) and in_columns.size == tracks.size
 
-  claim result.sizes == column_sizes(tracks, is_shown)
+  claim result.sizes == column_sizes(tracks, in_columns)
   claim result.starts.size == tracks.size and result.has_ordered_words()
-  claim rules.is_placed(tracks, result.sizes, result.starts, result.end)
-  claim rules.is_tight(tracks, result.sizes, result.starts, result.end)
+  claim is_placed(tracks, result.sizes, result.starts, result.end)
+  claim is_tight(tracks, result.sizes, result.starts, result.end)
 
-  sizes = column_sizes(tracks, is_shown)
+  sizes = column_sizes(tracks, in_columns)
   (word_starts, end) = end_to_end(sizes[0])
   var starts: List<List<Int>> = [word_starts]
   for tier in 1..tracks.size {
-    invariant starts.size == tier and rules.is_placed(tracks, sizes, starts, end)
-    invariant rules.is_tight(tracks, sizes, starts, end)
+    invariant starts.size == tier and is_placed(tracks, sizes, starts, end)
+    invariant is_tight(tracks, sizes, starts, end)
 
     track = tracks[tier]
-    proof rules.groups_fit(
+    proof groups_fit(
       starts[track.parent],
       sizes[track.parent],
       tracks[track.parent],
@@ -34,7 +38,7 @@ pub fn Strip.new(tracks: [Track], is_shown: [Bool]) -> Strip {
       end,
     )
     starts.push(beneath(starts[track.parent], track, sizes[tier], proof_only(end)))
-    proof rules.packed_cells_nest(
+    proof packed_cells_nest(
       starts[tier],
       sizes[tier],
       starts[track.parent],
@@ -66,8 +70,8 @@ pub spec fn Strip.has_ordered_words(self) -> Bool {
 // Returns how many of a tier's cells start before `x`.
 pub fn Strip.cells_before(self, tier: Int, x: Int) -> Int {
   claim 0 <= tier < @starts.size and 0 <= result <= @starts[tier].size
-  claim if tier < @sizes.size and rules.is_spaced(@starts[tier], @sizes[tier], @end) {
-    result == rules.count_before(@starts[tier], x)
+  claim if tier < @sizes.size and is_spaced(@starts[tier], @sizes[tier], @end) {
+    result == count_before(@starts[tier], x)
       and every cell, start in @starts[tier] { (cell < result) == (start < x) }
   }
 
@@ -82,8 +86,8 @@ pub fn Strip.cells_between(self, tier: Int, left: Int, right: Int) -> (Int, Int)
 // Returns where each column starts, and where the last one ends.
 fn end_to_end(sizes: [Int]) -> (List<Int>, Int) {
   proved require every size in sizes { size >= 0 }
-  claim result.0.size == sizes.size and rules.is_spaced(result.0, sizes, result.1)
-  claim rules.is_end_to_end(result.0, sizes, result.1)
+  claim result.0.size == sizes.size and is_spaced(result.0, sizes, result.1)
+  claim is_end_to_end(result.0, sizes, result.1)
 
   var starts = List<Int>(), x = 0
   for size in sizes {
@@ -98,21 +102,21 @@ fn end_to_end(sizes: [Int]) -> (List<Int>, Int) {
 fn beneath(piece_starts: [Int], track: Track, sizes: [Int], end: ProofOnly<Int>) -> List<Int> {
   proved require track.is_grouped(piece_starts.size) and sizes.size == track.widths.size
   proved require every size in sizes { size >= 0 }
-  proved require rules.has_room(piece_starts, track, sizes, end)
+  proved require has_room(piece_starts, track, sizes, end)
 
-  claim result.size == sizes.size and rules.is_spaced(result, sizes, end)
-  claim rules.is_level(result, piece_starts, track, track.groups.size)
-  claim rules.is_packed(result, piece_starts, track, sizes, track.groups.size)
+  claim result.size == sizes.size and is_spaced(result, sizes, end)
+  claim groups_are_level(result, piece_starts, track, track.groups.size)
+  claim is_packed(result, piece_starts, track, sizes, track.groups.size)
 
   var starts = List<Int>()
   for at, group in track.groups {
     invariant starts.size == track.cells_before(at)
-    invariant rules.is_spaced(starts, sizes, rules.group_start(piece_starts, track, at, end))
-    invariant rules.is_packed(starts, piece_starts, track, sizes, at)
+    invariant is_spaced(starts, sizes, group_start(piece_starts, track, at, end))
+    invariant is_packed(starts, piece_starts, track, sizes, at)
 
     var x = piece_starts[group.from]
     for cell in group.first..group.end {
-      invariant starts.size == cell and x >= 0 and rules.is_spaced(starts, sizes, x)
+      invariant starts.size == cell and x >= 0 and is_spaced(starts, sizes, x)
       invariant x == piece_starts[group.from] + total(sizes, group.first, cell)
       invariant every earlier in group.first..cell {
         starts[earlier] == piece_starts[group.from] + total(sizes, group.first, earlier)

@@ -2,7 +2,7 @@
 
 import ./breaking_rules { flows, is_oversized, with_columns }
 import ./layout { Tier }
-import ./paragraph_rules { end_of, room_in, start_of }
+import ./paragraph_rules { paragraph_end, paragraph_start, room_in }
 import ./paragraphs { Paragraph }
 import ./splitting_rules { count_of, left_of }
 import ./strip { Strip }
@@ -10,7 +10,7 @@ import ./ties { Tie }
 import ./track { Track }
 
 // Each tie has some of the words, and starts no sooner than the previous one ends.
-pub spec fn are_runs_of(ties: [Tie], word_count: Int) -> Bool {
+pub spec fn ties_are_in_order(ties: [Tie], word_count: Int) -> Bool {
   every at, tie in ties {
     tie.from < tie.to <= word_count and (at == 0 or ties[at - 1].to <= tie.from)
   }
@@ -34,8 +34,8 @@ pub spec fn keeps_ties(
 
   later_room = room_in(paragraphs, paragraph, false, width)
   meets_a_passage(tracks, shown, strip, right) or every tie in ties {
-    from = max(tie.from, start_of(paragraphs, paragraph))
-    to = min(tie.to, end_of(paragraphs, paragraph, count_of(tracks, Tier { index: 0 })))
+    from = max(tie.from, paragraph_start(paragraphs, paragraph))
+    to = min(tie.to, paragraph_end(paragraphs, paragraph, count_of(tracks, Tier { index: 0 })))
     start = strip.edge(from)
 
     // They'd begin a line like this one if nothing came before them, and otherwise a later one.
@@ -81,7 +81,7 @@ pub spec fn would_fit(
   }
 }
 
-pub spec fn are_apart(ties: [Tie]) -> Bool {
+pub spec fn ties_are_disjoint(ties: [Tie]) -> Bool {
   every at, tie in ties {
     tie.from < tie.to and every earlier in 0..at { ties[earlier].to <= tie.from }
   }
