@@ -242,8 +242,8 @@ The rest holds for every stack, width and choice of tiers.
   before the last word or its tie. Two other words start in that line.
 - The next line then runs from the first word that moved to the paragraph's end. That's checked on
   every call: each move is tried first, and dropped if it would part them.
-- Those two are proved of a single move, in engine/lone_word_rules.stet. That `wrap` makes its moves
-  that way, or makes any at all, is only tested.
+- Those two are proved of a single move, in engine/rules/lone_word_rules.stet. That `wrap` makes its
+  moves that way, or makes any at all, is only tested.
 
 **Stacking**
 - No line or row is empty, and no hidden tier has a row. Rows are in the order that you asked for.
@@ -255,7 +255,8 @@ The rest holds for every stack, width and choice of tiers.
 **Where the proofs stop.** Wrapping is proved to end, but not to be free of panics: indexes and sums
 that aren't proved safe are checked at run time, and the claims cover the calls that return. The
 claims on breaking measure the columns as they'd lie on one endless line, where they're proved to be
-packed to the left. What counts as a shared boundary is `is_shared` in engine/splitting_rules.stet.
+packed to the left. What counts as a shared boundary is `is_shared` in
+engine/rules/splitting_rules.stet.
 
 ## What's only tested
 Five rules are checked by comparing layouts with a slow model. Its random stacks have hidden words,
@@ -276,3 +277,7 @@ Other tests cover the rest.
   a million words in five tiers, in about 0.2 s at width 80, with or without paragraphs, ties and
   lone last words to avoid. test/growth.stet times long verses whose passages cross paragraphs, with
   and without their asking to avoid lone last words.
+
+## Changing it
+engine/README.md says which files to read first, and NOTES.md has the rules that a change has to
+keep. `stet test` runs the tests, and `stet prove` checks the proofs in a few minutes.

@@ -5,17 +5,17 @@
 
 pub module
 
-part engine/recording_rules
+part engine/rules/recording_rules
 
-import ./engine/breaking_rules { is_well_broken }
 import ./engine/layout
 import ./engine/lines { shown_in_columns }
-import ./engine/paragraph_rules { paragraphs_are_in_order }
 import ./engine/paragraphs
-import ./engine/reading_rules { is_choice, is_well_set, reads_in_order }
-import ./engine/stacking_rules { is_stacked }
+import ./engine/rules/breaking_rules { is_well_broken }
+import ./engine/rules/paragraph_rules { paragraphs_are_in_order }
+import ./engine/rules/reading_rules { is_choice, is_well_set, reads_in_order }
+import ./engine/rules/stacking_rules { is_stacked }
+import ./engine/rules/tie_rules { ties_are_in_order }
 import ./engine/strip { Strip }
-import ./engine/tie_rules { ties_are_in_order }
 import ./engine/ties
 import ./engine/track { Entry, Track, is_sound }
 

@@ -2,18 +2,18 @@
 // imported.
 
 import ./engine/columns { column_sizes }
-import ./engine/harm_rules {
+import ./engine/layout { Layout, Tier }
+import ./engine/lines { shown_in_columns, wrap }
+import ./engine/paragraphs { Paragraph }
+import ./engine/rules/harm_rules {
   good_breaks_begin_paragraphs, good_breaks_do_no_harm, keeps_parts_whole,
   only_first_words_stick_out, paragraphs_begin_lines,
 }
-import ./engine/layout { Layout, Tier }
-import ./engine/lines { shown_in_columns, wrap }
-import ./engine/paragraph_rules { paragraphs_are_in_order }
-import ./engine/paragraphs { Paragraph }
-import ./engine/reading_rules { is_choice }
-import ./engine/sizing_rules { is_enough, is_nowhere_wider }
+import ./engine/rules/paragraph_rules { paragraphs_are_in_order }
+import ./engine/rules/reading_rules { is_choice }
+import ./engine/rules/sizing_rules { is_enough, is_nowhere_wider }
+import ./engine/rules/tie_rules { ties_are_in_order }
 import ./engine/strip { Strip }
-import ./engine/tie_rules { ties_are_in_order }
 import ./engine/ties { Tie }
 import ./engine/track { Length, Track, is_sound }
 

@@ -1,14 +1,14 @@
 // Finds the places where the strip may be cut.
 
-part block_rules
+part rules/block_rules
 
-import ./breaking_rules {
+import ./layout { Tier }
+import ./rules/breaking_rules {
   can_hold, ends_by, flows, is_oversized, may_break, width_of, with_columns,
 }
-import ./layout { Tier }
-import ./reading_rules { is_laid_out, is_ready }
+import ./rules/reading_rules { is_laid_out, is_ready }
+import ./rules/splitting_rules { is_shared }
 import ./splits { shared_boundaries }
-import ./splitting_rules { is_shared }
 import ./strip { Strip }
 import ./track { Group, Track }
 

@@ -1,7 +1,7 @@
 // Sizes the nested columns. Each cell heads a column, which holds it and the columns that explain
 // it.
 
-import ./sizing_rules {
+import ./rules/sizing_rules {
   holds_groups, holds_own_cells, holds_tier, is_enough, is_no_wider, is_nowhere_wider,
   narrower_cells_fit, need_of, own_room, share_of,
 }

@@ -1,13 +1,13 @@
 // Runs a free translation beneath the lines. Each of its groups is a passage, which starts level
 // with its first word, and has the room up to the word after its last. It never widens a column.
 
-import ./breaking_rules { wrap_within }
-import ./flow_rules {
+import ./layout { Cell }
+import ./rules/breaking_rules { wrap_within }
+import ./rules/flow_rules {
   can_end, can_fill, can_flow, free_from, has_filled, indexes_in, is_at, room_grows, run_end,
 }
-import ./layout { Cell }
-import ./reading_rules { indexes_of, is_flowed, keep_their_gaps }
-import ./sizing_rules { own_room }
+import ./rules/reading_rules { indexes_of, is_flowed, keep_their_gaps }
+import ./rules/sizing_rules { own_room }
 import ./strip { Strip }
 import ./track { Length, Track }
 

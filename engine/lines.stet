@@ -1,27 +1,27 @@
 // Cuts the strip into lines.
 
-part cutting_rules, lone_word_rules, lone_words
+part rules/cutting_rules, rules/lone_word_rules, lone_words
 
 import ./blocks {
   Block, a_word_is_measured, are_parts, are_words, later_parts, parts_are_held, whole_words,
 }
-import ./breaking_rules
 import ./columns { column_sizes }
 import ./flow { Flow }
-import ./flow_rules
 import ./layout { Cell, Layout, Tier, add_line, add_row, next_line }
-import ./paragraph_rules {
+import ./paragraphs { Margin, Paragraph, room_after }
+import ./rules/breaking_rules
+import ./rules/flow_rules
+import ./rules/paragraph_rules {
   a_word_has_one_paragraph, is_margin, least_room, paragraph_start, paragraphs_are_in_order,
 }
-import ./paragraphs { Margin, Paragraph, room_after }
-import ./placing_rules { count_before, is_spaced }
-import ./reading_rules {
+import ./rules/placing_rules { count_before, is_spaced }
+import ./rules/reading_rules {
   a_cut_is_well_set, has_indexes, has_sizes, indexes_in_lines, indexes_in_rows, indexes_of,
   is_choice, is_cut, is_ready, is_run, is_well_set, reads_in_order,
 }
-import ./stacking_rules { holds_its_rows, is_stacked, rank, the_last_cell_ends_last }
+import ./rules/stacking_rules { holds_its_rows, is_stacked, rank, the_last_cell_ends_last }
+import ./rules/tie_rules { is_blank, keeps_ties, meets_a_passage, ties_are_in_order, would_fit }
 import ./strip { Strip }
-import ./tie_rules { is_blank, keeps_ties, meets_a_passage, ties_are_in_order, would_fit }
 import ./ties { Tie, tie_across }
 import ./track { Length, Track, is_sound }
 

@@ -1,6 +1,6 @@
 // Finds the margin that a line gets from its paragraph.
 
-import ./paragraph_rules { is_margin, paragraphs_are_in_order }
+import ./rules/paragraph_rules { is_margin, paragraphs_are_in_order }
 import ./track { Length }
 
 // A paragraph runs from its first word until the next paragraph.

@@ -1,13 +1,13 @@
 // Finds the boundaries inside a word that all its shown tiers share.
 
-part edge_rules
+part rules/edge_rules
 
-import ./explaining_rules { ends_a_word, has_a_group, is_cell, origin, terminus }
 import ./layout { Tier }
-import ./ordering_rules { comes_before, is_ordered_as_its_ends, others_keep_their_order }
-import ./placing_rules { count_before }
-import ./reading_rules { is_laid_out }
-import ./splitting_rules {
+import ./rules/explaining_rules { ends_a_word, has_a_group, is_cell, origin, terminus }
+import ./rules/ordering_rules { comes_before, is_ordered_as_its_ends, others_keep_their_order }
+import ./rules/placing_rules { count_before }
+import ./rules/reading_rules { is_laid_out }
+import ./rules/splitting_rules {
   count_of, divides, divides_where_it_starts, ends_before_the_next, is_shared, left_of, right_of,
 }
 import ./strip { Strip }

@@ -2,11 +2,11 @@
 // what's level here stays level.
 
 import ./columns { column_sizes }
-import ./placing_rules {
+import ./rules/placing_rules {
   count_before, group_start, groups_are_level, groups_fit, has_room, is_end_to_end, is_packed,
   is_placed, is_spaced, is_tight, packed_cells_nest,
 }
-import ./sizing_rules { total }
+import ./rules/sizing_rules { total }
 import ./track { Track, is_sound }
 
 // Both lists are indexed by tier, and then by cell. A column's size includes the gap after it.

@@ -1,6 +1,6 @@
 // Finds the tie that a line would part.
 
-import ./tie_rules { ties_are_disjoint }
+import ./rules/tie_rules { ties_are_disjoint }
 
 // Keeps the words from..to on one line. `to` isn't included.
 pub data Tie { from: Size, to: Size }

@@ -1,7 +1,7 @@
 // Says what it is for cells to be well placed in the strip. This is only for proofs.
 
+import ../track { Group, Track }
 import ./sizing_rules { holds_group, holds_groups, need_of, own_room, total }
-import ./track { Group, Track }
 
 // In each tier that has starts so far, the columns are apart, and level with what they explain.
 pub spec fn is_placed(tracks: [Track], sizes: [List<Int>], starts: [List<Int>], end: Int) -> Bool {

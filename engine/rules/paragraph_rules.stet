@@ -1,6 +1,6 @@
 // Says which words a paragraph has, and how its lines are set. This is only for proofs.
 
-import ./paragraphs { Margin, Paragraph }
+import ../paragraphs { Margin, Paragraph }
 
 // Each paragraph's first word is there, and is after the previous paragraph's.
 pub spec fn paragraphs_are_in_order(paragraphs: [Paragraph], word_count: Int) -> Bool {

@@ -1,13 +1,13 @@
 // Says which boundaries inside a word its tiers share. This is only for proofs.
 
+import ../layout { Tier }
+import ../strip { Strip }
+import ../track { Track }
 import ./explaining_rules {
   ends_a_word, group_at, is_cell, origin, sits_in_its_group, starts_at_its_origin,
 }
-import ./layout { Tier }
 import ./ordering_rules { comes_before }
 import ./reading_rules { is_laid_out }
-import ./strip { Strip }
-import ./track { Track }
 
 // Whether `tiers` share a boundary at `x`, inside a word. Some of their cells start there. Any that
 // starts earlier and divides the word ends by then, and comes before all the rest of the word.

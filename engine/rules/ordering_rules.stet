@@ -1,7 +1,7 @@
 // Says which cells are known to come before which, in any two tiers. This is only for proofs.
 
+import ../track { Track, is_sound }
 import ./explaining_rules { group_at, has_a_group, is_cell, origin, terminus }
-import ./track { Track, is_sound }
 
 // Whether one cell is known to end by the time that another starts. It goes by what they explain in
 // the finest tier that both descend from, so no width can affect it.

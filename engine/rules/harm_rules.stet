@@ -2,19 +2,19 @@
 // of the tiers and the layout, so a mistake in `may_break` can't be in them too. This is only for
 // proofs.
 
+import ../layout { Line, Row, Tier }
+import ../paragraphs { Paragraph }
+import ../strip { Strip }
+import ../ties { Tie }
+import ../track { Track }
 import ./breaking_rules { breaks_at, is_well_broken, may_break }
 import ./explaining_rules {
   Piece, ends_a_word, first_word, group_at, is_cell, last_word, origin, origin_of_a_passage,
   starts_at_its_origin, stays_in_its_words,
 }
-import ./layout { Line, Row, Tier }
 import ./paragraph_rules { first_words_rise, paragraphs_are_in_order }
-import ./paragraphs { Paragraph }
 import ./reading_rules { is_laid_out, is_ready }
 import ./splitting_rules { covers_word, ends_before_the_next, right_of }
-import ./strip { Strip }
-import ./ties { Tie }
-import ./track { Track }
 
 // A cell that sticks out has no word starting between the indent and itself.
 pub spec fn only_first_words_stick_out(line: Line, width: Int) -> Bool {

@@ -1,8 +1,8 @@
 // Says what each cell explains, through any number of tiers. This is only for proofs.
 
+import ../strip { Strip }
+import ../track { Group, Track, is_sound }
 import ./reading_rules { is_laid_out }
-import ./strip { Strip }
-import ./track { Group, Track, is_sound }
 
 // A cell of any tier, which may be hidden.
 pub spec data Piece { tier: Int, cell: Int }

@@ -1,11 +1,11 @@
 // Says how a free translation keeps its rules as lines are cut. This is only for proofs.
 
-import ./flow { Flow }
-import ./layout { Cell, Row, Tier }
+import ../flow { Flow }
+import ../layout { Cell, Row, Tier }
+import ../strip { Strip }
+import ../track { Group, Track }
 import ./reading_rules { begins_passages, has_cell, indexes_in_rows, indexes_of, is_cut, is_ready }
 import ./sizing_rules { own_advance, own_room }
-import ./strip { Strip }
-import ./track { Group, Track }
 
 // The words start in order, and the tier's passages are over some of them.
 pub spec fn can_flow(track: Track, strip: Strip) -> Bool {

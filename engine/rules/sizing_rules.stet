@@ -1,6 +1,6 @@
 // Says what it is for columns to be wide enough. This is only for proofs, and is never compiled.
 
-import ./track { Group, Track }
+import ../track { Group, Track }
 
 // Every shown cell fits its column, and every piece holds its share of each group that explains it.
 pub spec fn is_enough(tracks: [Track], in_columns: [Bool], sizes: [List<Int>]) -> Bool {

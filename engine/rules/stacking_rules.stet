@@ -1,10 +1,10 @@
 // Says how rows and lines are stacked, and what their sizes report. This is only for proofs.
 
-import ./layout { Cell, Layout, Line, Tier }
+import ../layout { Cell, Layout, Line, Tier }
+import ../paragraphs { Paragraph }
+import ../track { Track }
 import ./paragraph_rules { indent_of, space_of }
-import ./paragraphs { Paragraph }
 import ./reading_rules { keep_their_gaps }
-import ./track { Track }
 
 // Lines follow each other from the top, and none is empty. Each has its paragraph's indent, and
 // just the line gap above it, with the paragraph's space if it's the first. The layout ends where

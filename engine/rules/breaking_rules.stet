@@ -1,14 +1,14 @@
 // Says where a line may break, and what may stick out of it. This is only for proofs.
 
-import ./layout { Cell, Line, Tier }
+import ../layout { Cell, Line, Tier }
+import ../paragraphs { Paragraph }
+import ../strip { Strip }
+import ../ties { Tie }
+import ../track { Track }
 import ./paragraph_rules { least_room, paragraph_end, paragraph_start }
-import ./paragraphs { Paragraph }
 import ./reading_rules { is_cut, is_ready }
 import ./splitting_rules { count_of, is_shared, left_of }
-import ./strip { Strip }
 import ./tie_rules { keeps_ties }
-import ./ties { Tie }
-import ./track { Track }
 
 // A line is a length of its paragraph between two places where it may break. Its rows have just the
 // cells that start in that length, and nothing sticks out that another break could have kept in.

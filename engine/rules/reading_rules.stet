@@ -1,13 +1,13 @@
 // Says what a reader can rely on in a layout. This is only for proofs.
 
+import ../layout { Cell, Line, Row, Tier }
+import ../strip { Strip }
+import ../track { Group, Track, is_sound }
 import ./explaining_rules {
   first_word, is_cell, last_word, origin, origin_of_a_passage, starts_at_its_origin,
   stays_in_its_words,
 }
-import ./layout { Cell, Line, Row, Tier }
 import ./placing_rules { count_before, is_placed, is_tight }
-import ./strip { Strip }
-import ./track { Group, Track, is_sound }
 
 // Each shown tier reads in its original order, with no cell lost or repeated.
 pub spec fn reads_in_order(lines: [Line], tracks: [Track], shown: [Tier]) -> Bool {

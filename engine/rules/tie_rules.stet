@@ -1,13 +1,13 @@
 // Says when a line may part tied words. This is only for proofs.
 
+import ../layout { Tier }
+import ../paragraphs { Paragraph }
+import ../strip { Strip }
+import ../ties { Tie }
+import ../track { Track }
 import ./breaking_rules { flows, is_oversized, with_columns }
-import ./layout { Tier }
 import ./paragraph_rules { paragraph_end, paragraph_start, room_in }
-import ./paragraphs { Paragraph }
 import ./splitting_rules { count_of, left_of }
-import ./strip { Strip }
-import ./ties { Tie }
-import ./track { Track }
 
 // Each tie has some of the words, and starts no sooner than the previous one ends.
 pub spec fn ties_are_in_order(ties: [Tie], word_count: Int) -> Bool {
