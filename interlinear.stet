@@ -7,15 +7,15 @@ pub module
 
 part engine/rules/recording_rules
 
+import ./engine/job { Job }
 import ./engine/layout
-import ./engine/lines { shown_in_columns }
+import ./engine/lines
 import ./engine/paragraphs
 import ./engine/rules/breaking_rules { is_well_broken }
 import ./engine/rules/paragraph_rules { paragraphs_are_in_order }
 import ./engine/rules/reading_rules { is_choice, is_well_set, reads_in_order }
 import ./engine/rules/stacking_rules { is_stacked }
 import ./engine/rules/tie_rules { ties_are_in_order }
-import ./engine/strip { Strip }
 import ./engine/ties
 import ./engine/track { Entry, Track, is_sound }
 
@@ -198,20 +198,10 @@ pub fn Stack.wrap(self, width: Length, line_gap: Length = 1) -> Layout {
   claim terminates
   claim reads_in_order(result.lines, @tracks, @tiers())
   claim every line in result.lines { is_well_set(line.rows, @tracks, @tiers()) }
-  claim is_stacked(result, @tracks, @paragraphs, @tiers(), line_gap)
-  claim every line in result.lines {
-    is_well_broken(
-      line,
-      @tracks,
-      @paragraphs,
-      @ties,
-      @tiers(),
-      Strip(@tracks, shown_in_columns(@tracks, @tiers())),
-      width,
-    )
-  }
+  claim is_stacked(result, @job(@tiers(), width, line_gap))
+  claim every line in result.lines { is_well_broken(line, @job(@tiers(), width, line_gap)) }
 
-  lines.wrap(@tracks, @paragraphs, @ties, @tiers(), width, line_gap)
+  lines.wrap(@job(@tiers(), width, line_gap))
 }
 
 // Like `wrap`, but shows only the given tiers, from top to bottom. A hidden tier still lines up the
@@ -221,23 +211,13 @@ pub fn Stack.wrap_showing(self, shown: [Tier], width: Length, line_gap: Length =
   claim terminates
   claim succeeds == is_choice(shown, @tracks)
   claim if succeeds { reads_in_order(result.lines, @tracks, shown) }
-  claim if succeeds { is_stacked(result, @tracks, @paragraphs, shown, line_gap) }
+  claim if succeeds { is_stacked(result, @job(shown, width, line_gap)) }
   claim if succeeds {
     every line in result.lines { is_well_set(line.rows, @tracks, shown) }
   }
 
   claim if succeeds {
-    every line in result.lines {
-      is_well_broken(
-        line,
-        @tracks,
-        @paragraphs,
-        @ties,
-        shown,
-        Strip(@tracks, shown_in_columns(@tracks, shown)),
-        width,
-      )
-    }
+    every line in result.lines { is_well_broken(line, @job(shown, width, line_gap)) }
   }
 
   var seen = Set<Tier>()
@@ -249,7 +229,13 @@ pub fn Stack.wrap_showing(self, shown: [Tier], width: Length, line_gap: Length =
     seen.add(tier)
   }
 
-  lines.wrap(@tracks, @paragraphs, @ties, shown, width, line_gap)
+  lines.wrap(@job(shown, width, line_gap))
+}
+
+fn Stack.job(self, shown: [Tier], width: Length, line_gap: Length) -> Job {
+  proved require is_choice(shown, @tracks)
+
+  Job(@tracks, @paragraphs, @ties, shown, width, line_gap)
 }
 
 fn Stack.add(edit self, take track: Track) -> Tier {

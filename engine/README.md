@@ -12,6 +12,7 @@ It's all in this folder. Read it in this order, and at first skip every `claim`,
 | layout.stet | Holds what wrapping returns, and stacks its rows and lines. |
 | columns.stet | Sizes the nested columns. |
 | strip.stet | Places the columns on the strip. |
+| job.stet | Holds all that one call of `wrap` works from, including the strip. |
 | blocks.stet | Measures the words, and the parts of one that's split. |
 | **lines.stet** | Chooses where each line ends, and cuts it. This is the main loop. |
 | paragraphs.stet | Finds a line's paragraph and indent. |

@@ -2,11 +2,10 @@
 
 part rules/block_rules
 
+import ./job { Job }
 import ./layout { Tier }
-import ./rules/breaking_rules {
-  can_hold, ends_by, flows, is_oversized, may_break, width_of, with_columns,
-}
-import ./rules/reading_rules { is_laid_out, is_ready }
+import ./rules/breaking_rules { can_hold, ends_by, flows, is_oversized, may_break, width_of }
+import ./rules/reading_rules { is_laid_out }
 import ./rules/splitting_rules { is_shared }
 import ./splits { shared_boundaries }
 import ./strip { Strip }
@@ -17,24 +16,23 @@ import ./track { Group, Track }
 pub data Block { start: Int, reach: Int }
 
 // Returns a block for each word.
-pub fn whole_words(tracks: [Track], shown: [Tier], strip: Strip) -> List<Block> {
-  proved require is_ready(strip, tracks, shown)
-  claim start_at(result, strip.starts[0]) and are_words(result, tracks, shown, strip)
+pub fn whole_words(job: Job) -> List<Block> {
+  claim start_at(result, job.strip.starts[0]) and are_words(result, job)
 
-  column_tiers = shown.filter(tier => not tracks[tier.index].flows)
-  prove column_tiers == with_columns(tracks, shown)
-  var words = measured(tracks, column_tiers, strip, strip.starts[0], strip.end)
-  for done, tier in shown {
-    invariant measure_words(words, tracks, shown, strip)
+  column_tiers = job.shown.filter(tier => not job.tracks[tier.index].flows)
+  prove column_tiers == job.column_tiers()
+  var words = measured(job.tracks, column_tiers, job.strip, job.strip.starts[0], job.strip.end)
+  for done, tier in job.shown {
+    invariant measure_words(words, job)
 
-    track = tracks[tier.index]
+    track = job.tracks[tier.index]
     if not track.flows { continue }
 
     // Only a passage's first cell has to be on the same line as its first word.
     for passage in track.groups {
-      invariant every other in shown[..done] {
-        not tracks[other.index].flows or every earlier in tracks[other.index].groups {
-          holds_first_cell(words[earlier.from], tracks[other.index], earlier)
+      invariant every other in job.shown[..done] {
+        not job.tracks[other.index].flows or every earlier in job.tracks[other.index].groups {
+          holds_first_cell(words[earlier.from], job.tracks[other.index], earlier)
         }
       }
 
@@ -47,14 +45,14 @@ pub fn whole_words(tracks: [Track], shown: [Tier], strip: Strip) -> List<Block> 
 }
 
 // Splits a word at the boundaries that its tiers share, and returns the block that each one begins.
-pub fn later_parts(tracks: [Track], shown: [Tier], strip: Strip, word: Int) -> List<Block> {
-  proved require is_ready(strip, tracks, shown) and 0 <= word < strip.starts[0].size
-  claim are_parts(result, tracks, shown, strip, word)
+pub fn later_parts(job: Job, word: Int) -> List<Block> {
+  proved require 0 <= word < job.strip.starts[0].size
+  claim are_parts(result, job, word)
 
-  column_tiers = shown.filter(tier => not tracks[tier.index].flows)
-  proof breaks_in_a_word(tracks, shown, strip, word)
-  boundaries = shared_boundaries(tracks, column_tiers, strip, word)
-  measured(tracks, column_tiers, strip, boundaries, strip.word_edge(word + 1))
+  column_tiers = job.shown.filter(tier => not job.tracks[tier.index].flows)
+  proof breaks_in_a_word(job, word)
+  boundaries = shared_boundaries(job.tracks, column_tiers, job.strip, word)
+  measured(job.tracks, column_tiers, job.strip, boundaries, job.strip.word_edge(word + 1))
 }
 
 pub spec fn block_start(blocks: [Block], at: Int, end: Int) -> Int {

@@ -5,114 +5,59 @@ part rules/cutting_rules, rules/lone_word_rules, lone_words
 import ./blocks {
   Block, a_word_is_measured, are_parts, are_words, later_parts, parts_are_held, whole_words,
 }
-import ./columns { column_sizes }
 import ./flow { Flow }
+import ./job { Job }
 import ./layout { Cell, Layout, Tier, add_line, add_row, next_line }
 import ./paragraphs { Margin, Paragraph, room_after }
-import ./rules/breaking_rules
+import ./rules/breaking_rules { is_well_broken }
 import ./rules/flow_rules
-import ./rules/paragraph_rules {
-  a_word_has_one_paragraph, is_margin, least_room, paragraph_start, paragraphs_are_in_order,
-}
+import ./rules/paragraph_rules { a_word_has_one_paragraph, is_margin, least_room, paragraph_start }
 import ./rules/placing_rules { count_before, is_spaced }
 import ./rules/reading_rules {
-  a_cut_is_well_set, has_indexes, has_sizes, indexes_in_lines, indexes_in_rows, indexes_of,
-  is_choice, is_cut, is_ready, is_run, is_well_set, reads_in_order,
+  a_cut_is_well_set, has_indexes, has_sizes, indexes_in_lines, indexes_in_rows, indexes_of, is_cut,
+  is_run, is_well_set, reads_in_order,
 }
 import ./rules/stacking_rules { holds_its_rows, is_stacked, rank, the_last_cell_ends_last }
-import ./rules/tie_rules { is_blank, keeps_ties, meets_a_passage, ties_are_in_order, would_fit }
+import ./rules/tie_rules { is_blank, keeps_ties, meets_a_passage, would_fit }
 import ./strip { Strip }
-import ./ties { Tie, tie_across }
-import ./track { Length, Track, is_sound }
+import ./ties { tie_across }
+import ./track { Length, Track }
 
 // Fills each line with as many words as fit, and always with at least one, or a part of it. If a
 // passage, a tie or a lone last word then makes the line end early, the next one is filled afresh
 // from there.
-pub fn wrap(
-  tracks: [Track],
-  paragraphs: [Paragraph],
-  ties: [Tie],
-  shown: [Tier],
-  width: Length,
-  line_gap: Length,
-) -> Layout {
-  proved require is_sound(tracks) and is_choice(shown, tracks)
-  proved require paragraphs_are_in_order(paragraphs, tracks[0].widths.size)
-  proved require ties_are_in_order(ties, tracks[0].widths.size)
-
+pub fn wrap(job: Job) -> Layout {
   claim terminates
-  claim reads_in_order(result.lines, tracks, shown)
-  claim every line in result.lines { is_well_set(line.rows, tracks, shown) }
-  claim is_stacked(result, tracks, paragraphs, shown, line_gap)
-  claim every line in result.lines {
-    breaking_rules.is_well_broken(
-      line,
-      tracks,
-      paragraphs,
-      ties,
-      shown,
-      Strip(tracks, shown_in_columns(tracks, shown)),
-      width,
-    )
-  }
+  claim reads_in_order(result.lines, job.tracks, job.shown)
+  claim every line in result.lines { is_well_set(line.rows, job.tracks, job.shown) }
+  claim is_stacked(result, job)
+  claim every line in result.lines { is_well_broken(line, job) }
+  claim every line in result.lines { has_sizes(line.rows, job.tracks, job.strip.sizes) }
 
-  claim every line in result.lines {
-    has_sizes(line.rows, tracks, column_sizes(tracks, shown_in_columns(tracks, shown)))
-  }
-
-  strip = Strip(tracks, shown_in_columns(tracks, shown))
-  prove is_ready(strip, tracks, shown)
-  words = whole_words(tracks, shown, strip)
-  var cutter = Cutter {
-    tracks,
-    paragraphs,
-    ties,
-    shown,
-    strip,
-    words,
-    width,
-    flows: List.filled(tracks.size, Flow()),
-  }
-
+  words = whole_words(job)
+  var cutter = Cutter { job, words, flows: List.filled(job.tracks.size, Flow()) }
   var layout = Layout {}
   proof nothing_is_cut_yet(cutter)
-  while cutter.left < strip.end {
+  while cutter.left < job.strip.end {
     invariant cutter.has_made(layout) and cutter.has_broken(layout)
-    invariant cutter.has_inputs() and cutter.can_begin(cutter.left)
-    invariant is_stacked(layout, tracks, paragraphs, shown, line_gap)
-    decreases strip.end - cutter.left
+    invariant cutter.has_words() and cutter.can_begin(cutter.left)
+    invariant is_stacked(layout, job)
+    decreases job.strip.end - cutter.left
 
     cutter.begin_line(layout.lines.last()?.paragraph)
     usual = cutter.line_end()
     right = cutter.lone_word_break(usual) else usual
     proof a_place_is_a_good_break(cutter, right)
-    cutter.cut(edit layout, right, line_gap)
+    cutter.cut(edit layout, right)
   }
 
   proof nothing_is_left(cutter, layout)
   layout
 }
 
-// Returns whether each tier is one that's shown in columns.
-pub fn shown_in_columns(tracks: [Track], shown: [Tier]) -> List<Bool> {
-  claim result.size == tracks.size
-  claim every index, track in tracks {
-    result[index] == (not track.flows and any tier in shown { tier.index == index })
-  }
-
-  var flags = List.filled(tracks.size, false)
-  for tier in shown { flags[tier.index] = not tracks[tier.index].flows }
-  flags
-}
-
 type Cutter {
-  tracks: [Track],
-  paragraphs: [Paragraph],
-  ties: [Tie],
-  shown: [Tier],
-  strip: read Strip,
+  job: read Job,
   words: [Block],
-  width: Length,
   flows: List<Flow>,        // By tier. Only those of the flowing tiers are used.
   left: Int = 0,            // Where the line that's being filled starts in the strip.
   word: Size = 0,           // The word that it starts in.
@@ -123,31 +68,31 @@ type Cutter {
 // Finds the line's first word and its margin. A word that begins the line is split if it's too
 // wide. `above` is the paragraph of the last line that showed anything.
 fn Cutter.begin_line(edit self, above: Size?) {
-  proved require @has_inputs() and @can_begin(@left) and @left < @strip.end
+  proved require @has_words() and @can_begin(@left) and @left < @job.strip.end
   claim @has_begun() and @follows(above)
 
-  while @strip.word_edge(@word + 1) <= @left {
+  while @job.strip.word_edge(@word + 1) <= @left {
     decreases @words.size - @word
 
     @word += 1
   }
 
-  @margin = Margin(@paragraphs, @words.size, @word, above)
-  proof a_word_has_one_paragraph(@paragraphs, @words.size, @word, old @margin, @margin)
-  proof a_word_is_measured(@words, @tracks, @shown, @strip, @word, @room())
+  @margin = Margin(@job.paragraphs, @words.size, @word, above)
+  proof a_word_has_one_paragraph(@job.paragraphs, @words.size, @word, old @margin, @margin)
+  proof a_word_is_measured(@words, @job, @word, @room())
   whole = @words[@word]
   if whole.start == @left {
-    @parts = if @fits(whole) { [] } else { later_parts(@tracks, @shown, @strip, @word) }
+    @parts = if @fits(whole) { [] } else { later_parts(@job, @word) }
   }
 }
 
-fn Cutter.room(self) -> Length { room_after(@margin.indent, @width) }
+fn Cutter.room(self) -> Length { room_after(@margin.indent, @job.width) }
 
 fn Cutter.fits(self, block: Block) -> Bool { block.reach - @left <= @room() }
 
 // Returns where the line ends, unless that would leave a lone last word.
 fn Cutter.line_end(self) -> Int {
-  proved require @is_ready() and @has_inputs() and @has_begun()
+  proved require @is_ready() and @has_words() and @has_begun()
   claim @is_place(result) and @can_end(result) and @can_hold(result) and @keeps_ties(result)
 
   ahead = @parts[@parts.partition_point(part => part.start <= @left)..]
@@ -157,17 +102,17 @@ fn Cutter.line_end(self) -> Int {
   }
 
   var next = @word + 1
-  proof the_first_word_is_held(self, @strip.edge(next))
+  proof the_first_word_is_held(self, @job.strip.edge(next))
   while next < @margin.end and @fits(@words[next]) and not @would_overrun(@words[next].start) {
     // The words so far fit, and no translation runs under one that it doesn't translate.
-    invariant @can_fill(@strip.edge(next)) and @can_hold(@strip.edge(next))
+    invariant @can_fill(@job.strip.edge(next)) and @can_hold(@job.strip.edge(next))
     decreases @margin.end - next
 
     proof a_word_is_added(self, next)
     next += 1
   }
 
-  filled = @strip.word_edge(next)
+  filled = @job.strip.word_edge(next)
   right = @stranded_start(filled) else @tie_break(next) else filled
   proof a_line_can_end_early(self, right, filled)
   right
@@ -176,14 +121,14 @@ fn Cutter.line_end(self) -> Int {
 // Returns an earlier place to end a line that would end before the word `next`, if it has run out
 // of room inside a tie, and all from that place to the tie's end would fit on the next line.
 fn Cutter.tie_break(self, next: Size) -> Int? {
-  proved require @is_ready() and @has_inputs() and @has_begun() and @word < next <= @margin.end
+  proved require @is_ready() and @has_words() and @has_begun() and @word < next <= @margin.end
   proved require next == @margin.end
     or not @fits(@words[next])
-    or @meets_a_passage(@strip.edge(next))
-  claim if result is some(x) { @is_place(x) and x < @strip.edge(next) }
-  claim @keeps_ties(result else @strip.edge(next))
+    or @meets_a_passage(@job.strip.edge(next))
+  claim if result is some(x) { @is_place(x) and x < @job.strip.edge(next) }
+  claim @keeps_ties(result else @job.strip.edge(next))
 
-  tie = try tie_across(@ties, next)
+  tie = try tie_across(@job.ties, next)
   if next == @margin.end or @would_overrun(@words[next].start) { return none }
 
   // Only the line's first word can have been split.
@@ -192,14 +137,14 @@ fn Cutter.tie_break(self, next: Size) -> Int? {
   if first.start <= @left { return none }
 
   indent = if @shows_anything(first.start) { @margin.later_indent } else { @margin.indent }
-  room = room_after(indent, @width)
+  room = room_after(indent, @job.width)
 
   // All before `next` fits this line and `next` doesn't, so only the rest can reach too far.
   rest = @words[next..min(tie.to, @margin.end)]
   proof a_split_keeps_ties(self, first.start)
   prove every word in next..min(tie.to, @margin.end) {
-    @words[word].reach - @strip.edge(tie.from) <= room
-      or not would_fit(@tracks, @shown, @strip, room, tie.from, min(tie.to, @margin.end))
+    @words[word].reach - @job.strip.edge(tie.from) <= room
+      or not would_fit(@job, room, tie.from, min(tie.to, @margin.end))
   } by {
     a_word_overflows(self, tie.from, min(tie.to, @margin.end), word, room)
   }
@@ -210,16 +155,16 @@ fn Cutter.tie_break(self, next: Size) -> Int? {
 // Whether the line would have any cells if it ended at `right`.
 fn Cutter.shows_anything(self, right: Int) -> Bool {
   proved require @is_ready()
-  claim result or is_blank(@tracks, @shown, @strip, @left, right)
-  claim result == @shows(@shown.size, right)
+  claim result or is_blank(@job, @left, right)
+  claim result == @shows(@job.shown.size, right)
 
-  @shown.any(tier => {
-    track = @tracks[tier.index]
+  @job.shown.any(tier => {
+    track = @job.tracks[tier.index]
     if track.flows {
-      return @flows[tier.index].has_cells_before(track, @strip, right)
+      return @flows[tier.index].has_cells_before(track, @job.strip, right)
     }
 
-    (from, to) = @strip.cells_between(tier.index, @left, right)
+    (from, to) = @job.strip.cells_between(tier.index, @left, right)
     from < to
   })
 }
@@ -229,9 +174,9 @@ fn Cutter.would_overrun(self, next: Int) -> Bool {
   proved require @is_ready()
   claim if result { @meets_a_passage(next) } else { @lets_pass(next) }
 
-  @shown.any(tier => {
-    track = @tracks[tier.index]
-    track.flows and @flows[tier.index].would_overrun(track, @strip, @left, next)
+  @job.shown.any(tier => {
+    track = @job.tracks[tier.index]
+    track.flows and @flows[tier.index].would_overrun(track, @job.strip, @left, next)
   })
 }
 
@@ -242,24 +187,24 @@ fn Cutter.stranded_start(self, right: Int) -> Int? {
   claim if result is some(start) {
     @meets_a_passage(start)
       and @left < start < right
-      and any word in 0..@strip.starts[0].size { start == @strip.edge(word) }
+      and any word in 0..@job.strip.starts[0].size { start == @job.strip.edge(word) }
   } else {
-    @lets_end(@shown, right)
+    @lets_end(@job.shown, right)
   }
 
   var latest: Int? = none
-  for done, tier in @shown {
+  for done, tier in @job.shown {
     invariant if latest is some(start) {
       @meets_a_passage(start)
         and @left < start < right
-        and any word in 0..@strip.starts[0].size { start == @strip.edge(word) }
+        and any word in 0..@job.strip.starts[0].size { start == @job.strip.edge(word) }
     } else {
-      @lets_end(@shown[..done], right)
+      @lets_end(@job.shown[..done], right)
     }
 
-    track = @tracks[tier.index]
+    track = @job.tracks[tier.index]
     if not track.flows { continue }
-    if @flows[tier.index].stranded_start(track, @strip, @left, right, @room()) is some(start) {
+    if @flows[tier.index].stranded_start(track, @job.strip, @left, right, @room()) is some(start) {
       latest = max(start, latest else start)
     }
   }
@@ -268,42 +213,40 @@ fn Cutter.stranded_start(self, right: Int) -> Int? {
 }
 
 // Ends the line at `right`, and adds it to the layout.
-fn Cutter.cut(edit self, edit layout: Layout, right: Int, line_gap: Length) {
+fn Cutter.cut(edit self, edit layout: Layout, right: Int) {
   proved require @has_made(layout) and @can_end(right)
-  proved require is_stacked(layout, @tracks, @paragraphs, @shown, line_gap)
+  proved require is_stacked(layout, @job)
   proved require @has_broken(layout) and @is_good_break(right) and @can_hold(right)
   proved require @follows(layout.lines.last()?.paragraph) and @keeps_ties(right)
   claim @has_made(layout) and @has_broken(layout) and @left == right
-  claim @has_flowed(old self, right, @shown.size)
+  claim @has_flowed(old self, right, @job.shown.size)
   claim layout.lines.last()?.paragraph
-    == if (old self).shows(@shown.size, right) {
+    == if (old self).shows(@job.shown.size, right) {
       @margin.paragraph
     } else {
       (old layout).lines.last()?.paragraph
     }
 
-  claim is_stacked(layout, @tracks, @paragraphs, @shown, line_gap)
+  claim is_stacked(layout, @job)
 
-  var line = next_line(layout, @margin, line_gap)
+  var line = next_line(layout, @margin, @job.line_gap)
   (indent, room) = (@margin.indent, @room())
   spec top = line.y
-  for at, tier in @shown {
+  for at, tier in @job.shown {
     invariant @has_flowed(old self, right, at)
     invariant (line.rows.size > 0) == (old self).shows(at, right)
-    invariant line.y == top and holds_its_rows(line, @tracks, @shown)
-    invariant every row in line.rows { rank(@shown, row.tier) < at }
+    invariant line.y == top and holds_its_rows(line, @job.tracks, @job.shown)
+    invariant every row in line.rows { rank(@job.shown, row.tier) < at }
     invariant every row in line.rows {
-      not breaking_rules.flows(@tracks, row.tier)
+      not breaking_rules.flows(@job.tracks, row.tier)
         or breaking_rules.wrap_within(row.cells, indent, room)
     }
 
-    invariant is_cut(line.rows, @tracks, @shown, @strip, @left, right, indent, at)
-    invariant has_indexes(line.rows, @tracks, @shown, @strip, @left, right, at)
+    invariant is_cut(line.rows, @job, @left, right, indent, at)
+    invariant has_indexes(line.rows, @job, @left, right, at)
     invariant flow_rules.hold_the_translations(
       line.rows,
-      @tracks,
-      @shown,
-      @strip,
+      @job,
       old @flows,
       @flows,
       @left,
@@ -312,27 +255,27 @@ fn Cutter.cut(edit self, edit layout: Layout, right: Int, line_gap: Length) {
       at,
     )
 
-    track = @tracks[tier.index]
+    track = @job.tracks[tier.index]
     height = track.style.height
-    prove rank(@shown, tier) == at
+    prove rank(@job.shown, tier) == at
     if track.flows {
-      rows = @flows[tier.index].next_rows(track, @strip, @left, right, indent, room)
+      rows = @flows[tier.index].next_rows(track, @job.strip, @left, right, indent, room)
       spec (before, flowed) = (line.rows, rows)
       for done, cells in take rows {
         invariant (line.rows.size > 0)
           == (before.size > 0 or flow_rules.indexes_in(flowed[..done]).size > 0)
-        invariant every other in @shown {
+        invariant every other in @job.shown {
           indexes_in_rows(line.rows, other)
             == indexes_in_rows(before, other)
               + if other == tier { flow_rules.indexes_in(flowed[..done]) } else { [] }
         }
 
-        invariant is_cut(line.rows, @tracks, @shown, @strip, @left, right, indent, at)
-        invariant has_indexes(line.rows, @tracks, @shown, @strip, @left, right, at)
-        invariant line.y == top and holds_its_rows(line, @tracks, @shown)
-        invariant every row in line.rows { rank(@shown, row.tier) <= at }
+        invariant is_cut(line.rows, @job, @left, right, indent, at)
+        invariant has_indexes(line.rows, @job, @left, right, at)
+        invariant line.y == top and holds_its_rows(line, @job.tracks, @job.shown)
+        invariant every row in line.rows { rank(@job.shown, row.tier) <= at }
         invariant every row in line.rows {
-          not breaking_rules.flows(@tracks, row.tier)
+          not breaking_rules.flows(@job.tracks, row.tier)
             or breaking_rules.wrap_within(row.cells, indent, room)
         }
 
@@ -340,7 +283,7 @@ fn Cutter.cut(edit self, edit layout: Layout, right: Int, line_gap: Length) {
         add_row(edit line, tier, height, cells)
       }
     } else {
-      cells = cells_between(track, @strip, tier.index, @left, right, indent)
+      cells = cells_between(track, @job.strip, tier.index, @left, right, indent)
       proof the_last_cell_ends_last(cells, track)
       add_row(edit line, tier, height, cells)
     }
@@ -348,9 +291,7 @@ fn Cutter.cut(edit self, edit layout: Layout, right: Int, line_gap: Length) {
 
   proof flow_rules.passages_have_begun(
     line.rows,
-    @tracks,
-    @shown,
-    @strip,
+    @job,
     old @flows,
     @flows,
     @left,
@@ -358,10 +299,8 @@ fn Cutter.cut(edit self, edit layout: Layout, right: Int, line_gap: Length) {
     indent,
     room,
   )
-  proof a_cut_is_well_set(line.rows, @tracks, @shown, @strip, @left, right, indent)
-  proof breaking_rules.a_cut_is_well_broken(
-    line, @tracks, @paragraphs, @ties, @shown, @strip, @width, @left, right,
-  )
+  proof a_cut_is_well_set(line.rows, @job, @left, right, indent)
+  proof breaking_rules.a_cut_is_well_broken(line, @job, @left, right)
   add_line(edit layout, line)
   @left = right
 }

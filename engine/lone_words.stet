@@ -14,7 +14,7 @@ data Ending {
 // its paragraph asks to avoid, and the word or the tie before can join it. It's inline so that
 // `move_and_go_on` can be proved from what it tries.
 inline fn Cutter.lone_word_break(self, right: Int) -> Int? {
-  proved require @is_ready() and @has_inputs() and @has_begun()
+  proved require @is_ready() and @has_words() and @has_begun()
   proved require @is_place(right) and @can_end(right) and @can_hold(right)
   claim if result is some(x) { @gives_up_a_word_or_tie(right, x) }
   claim if result is some(x) {
@@ -31,7 +31,9 @@ inline fn Cutter.lone_word_break(self, right: Int) -> Int? {
   joining = @words[first]
   proof a_line_can_end_early(self, joining.start, right)
   moved = @after_line(joining.start)
-  if not moved.fits(joining) or moved.line_end() != @strip.word_edge(@margin.end) { return none }
+  if not moved.fits(joining) or moved.line_end() != @job.strip.word_edge(@margin.end) {
+    return none
+  }
 
   // Later paragraphs depend on this one only through the cells that it leaves them. The words fit,
   // so only a translation's cell could be made to stick out.
@@ -43,20 +45,22 @@ inline fn Cutter.lone_word_break(self, right: Int) -> Int? {
 
 // Returns the line's paragraph, if it asks to avoid a lone last word.
 fn Cutter.asking_paragraph(self) -> Paragraph? {
-  paragraph = @paragraphs[try @margin.paragraph]
+  paragraph = @job.paragraphs[try @margin.paragraph]
   if paragraph.avoids_lone_last_word { paragraph } else { none }
 }
 
 // Returns the word that starts at `right`, if it's the paragraph's last, or begins the last's tie.
 fn Cutter.lone_word_at(self, right: Int) -> Size? {
-  proved require @has_inputs() and @has_begun() and @left < right
+  proved require @has_words() and @has_begun() and @left < right
   claim if result is some(lone) {
-    @word < lone < @margin.end and right == @strip.edge(lone) and @counts_as_one(lone, @margin.end)
+    @word < lone < @margin.end
+      and right == @job.strip.edge(lone)
+      and @counts_as_one(lone, @margin.end)
   }
 
   last = @margin.end - 1
   if right == @words[last].start { return last }
-  tie = try tie_across(@ties, last)
+  tie = try tie_across(@job.ties, last)
   if right == @words[tie.from].start { tie.from } else { none }
 }
 
@@ -64,14 +68,14 @@ fn Cutter.lone_word_at(self, right: Int) -> Size? {
 // that's whole at the line's end. Any other tie that would fit on a line that it began holds it
 // back.
 fn Cutter.first_to_move(self, paragraph: Paragraph, lone: Size) -> Size? {
-  proved require @is_ready() and @has_inputs() and @has_begun() and @word < lone < @margin.end
-  proved require @paragraphs.get(@margin.paragraph else -1) == paragraph
+  proved require @is_ready() and @has_words() and @has_begun() and @word < lone < @margin.end
+  proved require @job.paragraphs.get(@margin.paragraph else -1) == paragraph
   claim if result is some(first) {
-    first < lone and @counts_as_one(first, lone) and @keeps_ties(@strip.edge(first))
+    first < lone and @counts_as_one(first, lone) and @keeps_ties(@job.strip.edge(first))
   }
 
   word = lone - 1
-  tie = tie_across(@ties, word) else return word
+  tie = tie_across(@job.ties, word) else return word
   (from, to) = (max(tie.from, paragraph.first_word), min(tie.to, @margin.end))
   start = @words[from].start
   if start >= @left and to == lone { return from }
@@ -84,9 +88,9 @@ fn Cutter.first_to_move(self, paragraph: Paragraph, lone: Size) -> Size? {
     @margin.indent
   }
 
-  room = room_after(indent, @width)
+  room = room_after(indent, @job.width)
   prove every tied in from..to {
-    @words[tied].reach - start <= room or not would_fit(@tracks, @shown, @strip, room, from, to)
+    @words[tied].reach - start <= room or not would_fit(@job, room, from, to)
   } by {
     a_word_overflows(self, from, to, tied, room)
   }
@@ -96,10 +100,10 @@ fn Cutter.first_to_move(self, paragraph: Paragraph, lone: Size) -> Size? {
 
 // Returns how the paragraph would end, if the line ended at `right` and no later word moved down.
 fn Cutter.ending(self, right: Int) -> Ending {
-  proved require @is_ready() and @has_inputs() and @has_begun()
+  proved require @is_ready() and @has_words() and @has_begun()
   proved require @is_place(right) and @can_end(right)
 
-  end = @strip.word_edge(@margin.end)
+  end = @job.strip.word_edge(@margin.end)
   var cutter = copy self
   var sticking_out = Set.of(cutter.skip_line(right))
   while cutter.left < end {
@@ -113,7 +117,7 @@ fn Cutter.ending(self, right: Int) -> Ending {
 
 // Returns a copy that has skipped to the next line, which begins at `right`.
 fn Cutter.after_line(self, right: Int) -> Cutter {
-  proved require @is_ready() and @has_inputs() and @has_begun()
+  proved require @is_ready() and @has_words() and @has_begun()
   proved require @is_place(right) and @can_end(right)
   claim result.is_under_way() and result.left == right
 
@@ -125,13 +129,13 @@ fn Cutter.after_line(self, right: Int) -> Cutter {
 // Ends the line at `right` without placing its cells, and begins the next if there is one.
 // Returns the tier and the index of each translation's cell that would stick out of it.
 fn Cutter.skip_line(edit self, right: Int) -> List<(Tier, Size)> {
-  proved require @is_ready() and @has_inputs() and @has_begun()
+  proved require @is_ready() and @has_words() and @has_begun()
   proved require @is_place(right) and @can_end(right)
   claim @is_under_way() and @left == right
-  claim @has_flowed(old self, right, @shown.size)
-  claim if right < @strip.end {
+  claim @has_flowed(old self, right, @job.shown.size)
+  claim if right < @job.strip.end {
     @follows(
-      if old @margin.is_first and not (old self).shows(@shown.size, right) {
+      if old @margin.is_first and not (old self).shows(@job.shown.size, right) {
         none
       } else {
         old @margin.paragraph
@@ -143,23 +147,23 @@ fn Cutter.skip_line(edit self, right: Int) -> List<(Tier, Size)> {
   above = if @margin.is_first and not @shows_anything(right) { none } else { @margin.paragraph }
   (indent, room) = (@margin.indent, @room())
   var sticking_out = List<(Tier, Size)>()
-  for done, tier in @shown {
+  for done, tier in @job.shown {
     invariant @has_flowed(old self, right, done)
-    invariant every at, other in @shown {
-      (track, flow) = (@tracks[other.index], @flows[other.index])
-      not track.flows or at >= done or flow_rules.is_at(flow, track, @strip, right)
+    invariant every at, other in @job.shown {
+      (track, flow) = (@job.tracks[other.index], @flows[other.index])
+      not track.flows or at >= done or flow_rules.is_at(flow, track, @job.strip, right)
     }
 
-    track = @tracks[tier.index]
+    track = @job.tracks[tier.index]
     if not track.flows { continue }
-    for cells in @flows[tier.index].next_rows(track, @strip, @left, right, indent, room) {
+    for cells in @flows[tier.index].next_rows(track, @job.strip, @left, right, indent, room) {
       for cell in cells {
-        if cell.x + cell.width > @width { sticking_out.push((tier, cell.index)) }
+        if cell.x + cell.width > @job.width { sticking_out.push((tier, cell.index)) }
       }
     }
   }
 
   @left = right
-  if right < @strip.end { @begin_line(above) }
+  if right < @job.strip.end { @begin_line(above) }
   sticking_out
 }

@@ -3,35 +3,27 @@
 part of blocks
 
 // There's a block for each word, which reaches just as far as its cells and its passages' first do.
-pub spec fn are_words(blocks: [Block], tracks: [Track], shown: [Tier], strip: Strip) -> Bool {
+pub spec fn are_words(blocks: [Block], job: Job) -> Bool {
   opaque
 
-  start_at(blocks, strip.starts[0])
-    and measure_words(blocks, tracks, shown, strip)
-    and every tier in shown {
-      not tracks[tier.index].flows or every passage in tracks[tier.index].groups {
-        holds_first_cell(blocks[passage.from], tracks[tier.index], passage)
-      }
+  start_at(blocks, job.strip.starts[0]) and measure_words(blocks, job) and every tier in job.shown {
+    not job.tracks[tier.index].flows or every passage in job.tracks[tier.index].groups {
+      holds_first_cell(blocks[passage.from], job.tracks[tier.index], passage)
     }
+  }
 }
 
 // The blocks hold their cells, and begin at just the places inside a word where a line may break.
-pub spec fn are_parts(
-  blocks: [Block],
-  tracks: [Track],
-  shown: [Tier],
-  strip: Strip,
-  word: Int,
-) -> Bool {
+pub spec fn are_parts(blocks: [Block], job: Job, word: Int) -> Bool {
   opaque
 
-  (left, right) = (strip.edge(word), strip.edge(word + 1))
+  (left, right) = (job.strip.edge(word), job.strip.edge(word + 1))
   (every at, block in blocks {
     left < block.start < right and every earlier in 0..at { blocks[earlier].start < block.start }
   })
-    and hold_their_cells(blocks, right, tracks, with_columns(tracks, shown), strip)
+    and hold_their_cells(blocks, right, job.tracks, job.column_tiers(), job.strip)
     and every x in left + 1..right {
-      may_break(tracks, shown, strip, x) == any block in blocks { block.start == x }
+      may_break(job, x) == any block in blocks { block.start == x }
     }
 }
 
@@ -55,68 +47,52 @@ spec fn is_snug(block: Block, next: Int, tracks: [Track], tiers: [Tier], strip: 
 }
 
 // Each word's block holds its cells, and reaches no further than they or a passage's first cell do.
-spec fn measure_words(blocks: [Block], tracks: [Track], shown: [Tier], strip: Strip) -> Bool {
-  column_tiers = with_columns(tracks, shown)
+spec fn measure_words(blocks: [Block], job: Job) -> Bool {
+  column_tiers = job.column_tiers()
   every word, block in blocks {
-    ends_by(tracks, column_tiers, strip, block.start, strip.edge(word + 1), block.reach)
-      and (is_snug(block, strip.edge(word + 1), tracks, column_tiers, strip) or any tier in shown {
-        flows(tracks, tier) and any passage in tracks[tier.index].groups {
-          passage.from == word
-            and block.reach == block.start + width_of(tracks, tier, passage.first)
-        }
-      })
+    ends_by(job.tracks, column_tiers, job.strip, block.start, job.strip.edge(word + 1), block.reach)
+      and (is_snug(block, job.strip.edge(word + 1), job.tracks, column_tiers, job.strip)
+        or any tier in job.shown {
+          flows(job.tracks, tier) and any passage in job.tracks[tier.index].groups {
+            passage.from == word
+              and block.reach == block.start + width_of(job.tracks, tier, passage.first)
+          }
+        })
   }
 }
 
 // Inside a word, a line may break only if that word allows it.
-proof fn breaks_in_a_word(tracks: [Track], shown: [Tier], strip: Strip, word: Int) {
-  require is_ready(strip, tracks, shown), 0 <= word < strip.starts[0].size
-  claim every x in strip.edge(word) + 1..strip.edge(word + 1) {
-    may_break(tracks, shown, strip, x)
-      == is_shared(tracks, with_columns(tracks, shown), strip, word, x)
+proof fn breaks_in_a_word(job: Job, word: Int) {
+  require 0 <= word < job.strip.starts[0].size
+  claim every x in job.strip.edge(word) + 1..job.strip.edge(word + 1) {
+    may_break(job, x) == is_shared(job.tracks, job.column_tiers(), job.strip, word, x)
   }
 }
 
-pub proof fn a_word_is_measured(
-  blocks: [Block],
-  tracks: [Track],
-  shown: [Tier],
-  strip: Strip,
-  word: Int,
-  room: Int,
-) {
-  require is_ready(strip, tracks, shown), are_words(blocks, tracks, shown, strip)
+pub proof fn a_word_is_measured(blocks: [Block], job: Job, word: Int, room: Int) {
+  require are_words(blocks, job)
   require 0 <= word < blocks.size, room >= 0
 
-  spec (block, left, right) = (blocks[word], strip.edge(word), strip.edge(word + 1))
+  spec (block, left, right) = (blocks[word], job.strip.edge(word), job.strip.edge(word + 1))
   claim left <= block.reach
-  claim (block.reach - left > room) == is_oversized(tracks, shown, strip, room, word)
-  claim ends_by(tracks, with_columns(tracks, shown), strip, left, right, block.reach)
-  claim every tier in shown {
-    not tracks[tier.index].flows or every passage in tracks[tier.index].groups {
-      passage.from != word or left + tracks[tier.index].widths[passage.first] <= block.reach
+  claim (block.reach - left > room) == is_oversized(job, room, word)
+  claim ends_by(job.tracks, job.column_tiers(), job.strip, left, right, block.reach)
+  claim every tier in job.shown {
+    not job.tracks[tier.index].flows or every passage in job.tracks[tier.index].groups {
+      passage.from != word or left + job.tracks[tier.index].widths[passage.first] <= block.reach
     }
   }
 }
 
 // A line can hold some of a split word, if each part but the one that begins the line fits.
-pub proof fn parts_are_held(
-  parts: [Block],
-  tracks: [Track],
-  shown: [Tier],
-  strip: Strip,
-  word: Int,
-  room: Int,
-  left: Int,
-  right: Int,
-) {
-  require are_parts(parts, tracks, shown, strip, word)
-  require strip.edge(word) <= left < right <= strip.edge(word + 1)
+pub proof fn parts_are_held(parts: [Block], job: Job, word: Int, room: Int, left: Int, right: Int) {
+  require are_parts(parts, job, word)
+  require job.strip.edge(word) <= left < right <= job.strip.edge(word + 1)
   require every part in parts { not (left < part.start < right) or part.reach <= left + room }
-  claim can_hold(tracks, shown, strip, room, left, right)
+  claim can_hold(job, room, left, right)
   decreases right - left
 
   if parts.find_last_where(part => left < part.start < right) is some(at) {
-    parts_are_held(parts, tracks, shown, strip, word, room, left, parts[at].start)
+    parts_are_held(parts, job, word, room, left, parts[at].start)
   }
 }

@@ -1,10 +1,11 @@
 // Says how a free translation keeps its rules as lines are cut. This is only for proofs.
 
 import ../flow { Flow }
+import ../job { Job }
 import ../layout { Cell, Row, Tier }
 import ../strip { Strip }
 import ../track { Group, Track }
-import ./reading_rules { begins_passages, has_cell, indexes_in_rows, indexes_of, is_cut, is_ready }
+import ./reading_rules { begins_passages, has_cell, indexes_in_rows, indexes_of, is_cut }
 import ./sizing_rules { own_advance, own_room }
 
 // The words start in order, and the tier's passages are over some of them.
@@ -139,9 +140,7 @@ pub spec fn indexes_in(rows: [List<Cell>]) -> [Int] {
 // The first `count` shown tiers have flowed up to `right`, into `rows`, and the rest haven't moved.
 pub spec fn hold_the_translations(
   rows: [Row],
-  tracks: [Track],
-  shown: [Tier],
-  strip: Strip,
+  job: Job,
   before: [Flow],
   flows: [Flow],
   left: Int,
@@ -149,12 +148,13 @@ pub spec fn hold_the_translations(
   room: Int,
   count: Int,
 ) -> Bool {
-  flows.size == before.size and every at, tier in shown {
-    (track, was, flow) = (tracks[tier.index], before[tier.index], flows[tier.index])
+  flows.size == before.size and every at, tier in job.shown {
+    (track, was, flow) = (job.tracks[tier.index], before[tier.index], flows[tier.index])
     is_up_to_date = was.cell <= flow.cell
       and indexes_in_rows(rows, tier) == range_list(was.cell, flow.cell)
       and if at < count {
-        is_at(flow, track, strip, right) and has_filled(was, flow, track, strip, left, right, room)
+        is_at(flow, track, job.strip, right)
+          and has_filled(was, flow, track, job.strip, left, right, room)
       } else {
         flow == was
       }
@@ -166,9 +166,7 @@ pub spec fn hold_the_translations(
 // A line that has had all its tiers' rows begins each passage whose first word it has.
 pub proof fn passages_have_begun(
   rows: [Row],
-  tracks: [Track],
-  shown: [Tier],
-  strip: Strip,
+  job: Job,
   before: [Flow],
   flows: [Flow],
   left: Int,
@@ -176,30 +174,29 @@ pub proof fn passages_have_begun(
   indent: Int,
   room: Int,
 ) {
-  require is_ready(strip, tracks, shown), before.size == tracks.size
-  require is_cut(rows, tracks, shown, strip, left, right, indent, shown.size)
-  require hold_the_translations(
-    rows, tracks, shown, strip, before, flows, left, right, room, shown.size,
-  )
-  require every tier in shown {
-    track = tracks[tier.index]
-    not track.flows or (can_flow(track, strip) and is_at(before[tier.index], track, strip, left))
+  require before.size == job.tracks.size
+  require is_cut(rows, job, left, right, indent, job.shown.size)
+  require hold_the_translations(rows, job, before, flows, left, right, room, job.shown.size)
+  require every tier in job.shown {
+    track = job.tracks[tier.index]
+    not track.flows
+      or (can_flow(track, job.strip) and is_at(before[tier.index], track, job.strip, left))
   }
 
-  claim begins_passages(rows, tracks, shown, strip, left, right, indent)
+  claim begins_passages(rows, job, left, right, indent)
 
-  prove every tier in shown {
-    every passage in tracks[tier.index].groups {
-      start = strip.edge(passage.from)
-      not tracks[tier.index].flows
+  prove every tier in job.shown {
+    every passage in job.tracks[tier.index].groups {
+      start = job.strip.edge(passage.from)
+      not job.tracks[tier.index].flows
         or not (left <= start < right)
         or has_cell(rows, tier, passage.first, indent + start - left)
     }
   } by {
-    if tracks[tier.index].flows and left <= strip.edge(passage.from) < right {
+    if job.tracks[tier.index].flows and left <= job.strip.edge(passage.from) < right {
       // The passage hadn't begun by `left`, and has by `right`.
-      begins_with_its_word(before[tier.index], tracks[tier.index], strip, left, passage)
-      begins_with_its_word(flows[tier.index], tracks[tier.index], strip, right, passage)
+      begins_with_its_word(before[tier.index], job.tracks[tier.index], job.strip, left, passage)
+      begins_with_its_word(flows[tier.index], job.tracks[tier.index], job.strip, right, passage)
       prove indexes_in_rows(rows, tier)[passage.first - before[tier.index].cell] == passage.first
       has_its_indexes(rows, tier, passage.first)
     }

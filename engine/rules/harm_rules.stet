@@ -2,18 +2,18 @@
 // of the tiers and the layout, so a mistake in `may_break` can't be in them too. This is only for
 // proofs.
 
+import ../job { Job }
 import ../layout { Line, Row, Tier }
 import ../paragraphs { Paragraph }
 import ../strip { Strip }
-import ../ties { Tie }
 import ../track { Track }
 import ./breaking_rules { breaks_at, is_well_broken, may_break }
 import ./explaining_rules {
   Piece, ends_a_word, first_word, group_at, is_cell, last_word, origin, origin_of_a_passage,
   starts_at_its_origin, stays_in_its_words,
 }
-import ./paragraph_rules { first_words_rise, paragraphs_are_in_order }
-import ./reading_rules { is_laid_out, is_ready }
+import ./paragraph_rules { first_words_rise }
+import ./reading_rules { is_laid_out }
 import ./splitting_rules { covers_word, ends_before_the_next, right_of }
 
 // A cell that sticks out has no word starting between the indent and itself.
@@ -76,137 +76,105 @@ spec fn is_in(rows: [Row], tier: Tier, index: Int) -> Bool {
   }
 }
 
-pub proof fn good_breaks_do_no_harm(
-  line: Line,
-  tracks: [Track],
-  paragraphs: [Paragraph],
-  ties: [Tie],
-  shown: [Tier],
-  strip: Strip,
-  width: Int,
-) {
-  require is_ready(strip, tracks, shown),
-    is_well_broken(line, tracks, paragraphs, ties, shown, strip, width)
-  require every row in line.rows { shown.has(row.tier) }
-  claim only_first_words_stick_out(line, width) and keeps_parts_whole(line.rows, tracks, shown)
+pub proof fn good_breaks_do_no_harm(line: Line, job: Job) {
+  require is_well_broken(line, job)
+  require every row in line.rows { job.shown.has(row.tier) }
+  claim only_first_words_stick_out(line, job.width)
+    and keeps_parts_whole(line.rows, job.tracks, job.shown)
 
-  prove every left in 0..strip.end {
-    every right in left + 1..=strip.end {
-      not breaks_at(line, tracks, paragraphs, ties, shown, strip, width, left, right)
-        or (only_first_words_stick_out(line, width) and keeps_parts_whole(line.rows, tracks, shown))
+  prove every left in 0..job.strip.end {
+    every right in left + 1..=job.strip.end {
+      not breaks_at(line, job, left, right)
+        or (only_first_words_stick_out(line, job.width)
+          and keeps_parts_whole(line.rows, job.tracks, job.shown))
     }
   } by {
-    if breaks_at(line, tracks, paragraphs, ties, shown, strip, width, left, right) {
-      later_words_fit(line, tracks, paragraphs, ties, shown, strip, width, left, right)
-      parts_stay_whole(line, tracks, paragraphs, ties, shown, strip, width, left, right)
+    if breaks_at(line, job, left, right) {
+      later_words_fit(line, job, left, right)
+      parts_stay_whole(line, job, left, right)
     }
   }
 }
 
-pub proof fn good_breaks_begin_paragraphs(
-  line: Line,
-  tracks: [Track],
-  paragraphs: [Paragraph],
-  ties: [Tie],
-  shown: [Tier],
-  strip: Strip,
-  width: Int,
-) {
-  require is_ready(strip, tracks, shown), paragraphs_are_in_order(paragraphs, tracks[0].widths.size)
-  require is_well_broken(line, tracks, paragraphs, ties, shown, strip, width)
-  claim paragraphs_begin_lines(line, tracks, paragraphs)
+pub proof fn good_breaks_begin_paragraphs(line: Line, job: Job) {
+  require is_well_broken(line, job)
+  claim paragraphs_begin_lines(line, job.tracks, job.paragraphs)
 
-  first_words_rise(paragraphs, tracks[0].widths.size)
-  prove every left in 0..strip.end {
-    every right in left + 1..=strip.end {
-      not breaks_at(line, tracks, paragraphs, ties, shown, strip, width, left, right)
-        or paragraphs_begin_lines(line, tracks, paragraphs)
+  first_words_rise(job.paragraphs, job.tracks[0].widths.size)
+  prove every left in 0..job.strip.end {
+    every right in left + 1..=job.strip.end {
+      not breaks_at(line, job, left, right)
+        or paragraphs_begin_lines(line, job.tracks, job.paragraphs)
     }
   } by {
-    if breaks_at(line, tracks, paragraphs, ties, shown, strip, width, left, right) {
+    if breaks_at(line, job, left, right) {
       prove every row in line.rows {
         every cell in row.cells {
-          piece = origin(tracks, row.tier.index, cell.index)
+          piece = origin(job.tracks, row.tier.index, cell.index)
           x = left + cell.x - line.indent
-          left <= x and (piece.tier != 0 or x == strip.edge(piece.cell) < right)
+          left <= x and (piece.tier != 0 or x == job.strip.edge(piece.cell) < right)
         }
       } by {
-        starts_at_its_origin(tracks, strip, row.tier.index, cell.index)
-        origin_of_a_passage(tracks, strip, row.tier.index, cell.index)
+        starts_at_its_origin(job.tracks, job.strip, row.tier.index, cell.index)
+        origin_of_a_passage(job.tracks, job.strip, row.tier.index, cell.index)
       }
     }
   }
 }
 
-proof fn later_words_fit(
-  line: Line,
-  tracks: [Track],
-  paragraphs: [Paragraph],
-  ties: [Tie],
-  shown: [Tier],
-  strip: Strip,
-  width: Int,
-  left: Int,
-  right: Int,
-) {
-  require is_ready(strip, tracks, shown),
-    breaks_at(line, tracks, paragraphs, ties, shown, strip, width, left, right)
-  claim only_first_words_stick_out(line, width)
+proof fn later_words_fit(line: Line, job: Job, left: Int, right: Int) {
+  require breaks_at(line, job, left, right)
+  claim only_first_words_stick_out(line, job.width)
 
   prove every row in line.rows {
     row.tier.index != 0 or every word in row.cells {
-      left + word.x - line.indent == strip.edge(word.index)
-        and may_break(tracks, shown, strip, left + word.x - line.indent)
+      left + word.x - line.indent == job.strip.edge(word.index)
+        and may_break(job, left + word.x - line.indent)
     }
   }
 }
 
-proof fn parts_stay_whole(
-  line: Line,
-  tracks: [Track],
-  paragraphs: [Paragraph],
-  ties: [Tie],
-  shown: [Tier],
-  strip: Strip,
-  width: Int,
-  left: Int,
-  right: Int,
-) {
-  require is_ready(strip, tracks, shown),
-    breaks_at(line, tracks, paragraphs, ties, shown, strip, width, left, right)
-  claim keeps_parts_whole(line.rows, tracks, shown)
+proof fn parts_stay_whole(line: Line, job: Job, left: Int, right: Int) {
+  require breaks_at(line, job, left, right)
+  claim keeps_parts_whole(line.rows, job.tracks, job.shown)
 
   prove every row in line.rows {
     every part in row.cells {
-      every other in shown {
-        every cell in 0..tracks[other.index].widths.size {
-          not is_less_than_a_word(tracks, row.tier.index, part.index)
-            or not belongs_to(tracks, other.index, cell, row.tier.index, part.index)
+      every other in job.shown {
+        every cell in 0..job.tracks[other.index].widths.size {
+          not is_less_than_a_word(job.tracks, row.tier.index, part.index)
+            or not belongs_to(job.tracks, other.index, cell, row.tier.index, part.index)
             or is_in(line.rows, other, cell)
         }
       }
     }
   } by {
-    if is_less_than_a_word(tracks, row.tier.index, part.index)
-        and belongs_to(tracks, other.index, cell, row.tier.index, part.index) {
-      is_never_cut(tracks, shown, strip, row.tier, part.index, right)
-      lies_in_its_piece(tracks, strip, other.index, cell, row.tier.index, part.index)
+    if is_less_than_a_word(job.tracks, row.tier.index, part.index)
+        and belongs_to(job.tracks, other.index, cell, row.tier.index, part.index) {
+      is_never_cut(job, row.tier, part.index, right)
+      lies_in_its_piece(job.tracks, job.strip, other.index, cell, row.tier.index, part.index)
     }
   }
 }
 
 // No line may break inside the column of a shown cell that's less than a word.
-proof fn is_never_cut(tracks: [Track], shown: [Tier], strip: Strip, tier: Tier, cell: Int, x: Int) {
-  require is_ready(strip, tracks, shown), shown.has(tier), is_cell(tracks, tier.index, cell)
-  require is_less_than_a_word(tracks, tier.index, cell), may_break(tracks, shown, strip, x)
+proof fn is_never_cut(job: Job, tier: Tier, cell: Int, x: Int) {
+  require job.shown.has(tier), is_cell(job.tracks, tier.index, cell)
+  require is_less_than_a_word(job.tracks, tier.index, cell), may_break(job, x)
 
-  spec start = strip.starts[tier.index][cell]
-  claim not (start < x < start + strip.sizes[tier.index][cell])
+  spec start = job.strip.starts[tier.index][cell]
+  claim not (start < x < start + job.strip.sizes[tier.index][cell])
 
-  stays_in_its_words(tracks, strip, tier.index, cell)
-  ends_before_the_next(tracks, strip, tier.index, cell)
-  ends_in_its_words(tracks, strip, tier.index, cell)
-  prove not covers_word(tracks, strip, tier.index, cell, first_word(tracks, tier.index, cell))
+  stays_in_its_words(job.tracks, job.strip, tier.index, cell)
+  ends_before_the_next(job.tracks, job.strip, tier.index, cell)
+  ends_in_its_words(job.tracks, job.strip, tier.index, cell)
+  prove not covers_word(
+    job.tracks,
+    job.strip,
+    tier.index,
+    cell,
+    first_word(job.tracks, tier.index, cell),
+  )
 }
 
 proof fn ends_in_its_words(tracks: [Track], strip: Strip, tier: Int, cell: Int) {

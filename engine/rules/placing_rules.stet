@@ -27,7 +27,7 @@ pub spec fn is_spaced(starts: [Int], sizes: [Int], end: Int) -> Bool {
 pub spec fn groups_are_level(starts: [Int], piece_starts: [Int], track: Track, count: Int) -> Bool {
   every at in 0..count {
     group = track.groups[at]
-    group.first < starts.size and starts[group.first] == piece_starts[group.from]
+    group.first < starts.size and piece_starts.get(group.from) == starts[group.first]
   }
 }
 

@@ -1,5 +1,6 @@
 // Says what a reader can rely on in a layout. This is only for proofs.
 
+import ../job { Job }
 import ../layout { Cell, Line, Row, Tier }
 import ../strip { Strip }
 import ../track { Group, Track, is_sound }
@@ -197,126 +198,94 @@ pub spec fn is_within(
 }
 
 // The rows hold only what starts in left..right, and all of that for the first `count` shown tiers.
-pub spec fn is_cut(
-  rows: [Row],
-  tracks: [Track],
-  shown: [Tier],
-  strip: Strip,
-  left: Int,
-  right: Int,
-  indent: Int,
-  count: Int,
-) -> Bool {
+pub spec fn is_cut(rows: [Row], job: Job, left: Int, right: Int, indent: Int, count: Int) -> Bool {
   (every row in rows {
-    track = tracks[row.tier.index]
-    shown.has(row.tier)
+    track = job.tracks[row.tier.index]
+    job.shown.has(row.tier)
       and row.cells.size > 0
       and if track.flows {
-        is_flowed(row.cells, track, strip, left, right, indent)
+        is_flowed(row.cells, track, job.strip, left, right, indent)
           and keep_their_gaps(row.cells, track)
       } else {
-        is_run(row.cells, track, strip, row.tier.index, left, right, indent)
+        is_run(row.cells, track, job.strip, row.tier.index, left, right, indent)
       }
   })
     and every at in 0..count {
-      tracks[shown[at].index].flows or every cell, x in strip.starts[shown[at].index] {
-        not (left <= x < right) or has_cell(rows, shown[at], cell, indent + x - left)
-      }
+      job.tracks[job.shown[at].index].flows
+        or every cell, x in job.strip.starts[job.shown[at].index] {
+          not (left <= x < right) or has_cell(rows, job.shown[at], cell, indent + x - left)
+        }
     }
 }
 
 // The first `count` shown tiers have their cells from left..right in order, and the rest have none.
-pub spec fn has_indexes(
-  rows: [Row],
-  tracks: [Track],
-  shown: [Tier],
-  strip: Strip,
-  left: Int,
-  right: Int,
-  count: Int,
-) -> Bool {
-  every at, tier in shown {
-    first = count_before(strip.starts[tier.index], left)
-    end = if at < count { count_before(strip.starts[tier.index], right) } else { first }
-    tracks[tier.index].flows
+pub spec fn has_indexes(rows: [Row], job: Job, left: Int, right: Int, count: Int) -> Bool {
+  every at, tier in job.shown {
+    first = count_before(job.strip.starts[tier.index], left)
+    end = if at < count { count_before(job.strip.starts[tier.index], right) } else { first }
+    job.tracks[tier.index].flows
       or (first <= end and indexes_in_rows(rows, tier) == range_list(first, end))
   }
 }
 
 // The rows have the first cell of each shown passage whose first word is in left..right.
-pub spec fn begins_passages(
-  rows: [Row],
-  tracks: [Track],
-  shown: [Tier],
-  strip: Strip,
-  left: Int,
-  right: Int,
-  indent: Int,
-) -> Bool {
-  every tier in shown {
-    not tracks[tier.index].flows or every passage in tracks[tier.index].groups {
-      start = strip.edge(passage.from)
+pub spec fn begins_passages(rows: [Row], job: Job, left: Int, right: Int, indent: Int) -> Bool {
+  every tier in job.shown {
+    not job.tracks[tier.index].flows or every passage in job.tracks[tier.index].groups {
+      start = job.strip.edge(passage.from)
       not (left <= start < right) or has_cell(rows, tier, passage.first, indent + start - left)
     }
   }
 }
 
-pub proof fn a_cut_is_well_set(
-  rows: [Row],
-  tracks: [Track],
-  shown: [Tier],
-  strip: Strip,
-  left: Int,
-  right: Int,
-  indent: Int,
-) {
-  require is_ready(strip, tracks, shown),
-    is_cut(rows, tracks, shown, strip, left, right, indent, shown.size)
-  require begins_passages(rows, tracks, shown, strip, left, right, indent), indent >= 0
-  claim is_well_set(rows, tracks, shown) and has_sizes(rows, tracks, strip.sizes)
+pub proof fn a_cut_is_well_set(rows: [Row], job: Job, left: Int, right: Int, indent: Int) {
+  require is_cut(rows, job, left, right, indent, job.shown.size)
+  require begins_passages(rows, job, left, right, indent), indent >= 0
+  claim is_well_set(rows, job.tracks, job.shown) and has_sizes(rows, job.tracks, job.strip.sizes)
 
   prove every row in rows {
-    not tracks[row.tier.index].flows or keeps_to_its_words(row, rows, tracks)
+    not job.tracks[row.tier.index].flows or keeps_to_its_words(row, rows, job.tracks)
   } by {
     prove every other in rows {
-      tracks[other.tier.index].flows or every near in other.cells {
-        every passage in tracks[row.tier.index].groups {
-          not tracks[row.tier.index].flows
-            or is_translated(tracks, other.tier.index, near.index, passage)
-            or strip.edge(passage.to) <= left + near.x - indent < right
+      job.tracks[other.tier.index].flows or every near in other.cells {
+        every passage in job.tracks[row.tier.index].groups {
+          not job.tracks[row.tier.index].flows
+            or is_translated(job.tracks, other.tier.index, near.index, passage)
+            or job.strip.edge(passage.to) <= left + near.x - indent < right
             or left + near.x - indent + max(near.width, near.column_width)
-              <= strip.edge(passage.from)
+              <= job.strip.edge(passage.from)
         }
       }
     } by {
-      if not tracks[other.tier.index].flows {
+      if not job.tracks[other.tier.index].flows {
         prove every near in other.cells {
           (first, last) = (
-            first_word(tracks, other.tier.index, near.index),
-            last_word(tracks, other.tier.index, near.index),
+            first_word(job.tracks, other.tier.index, near.index),
+            last_word(job.tracks, other.tier.index, near.index),
           )
-          0 <= first < tracks[0].widths.size
-            and 0 <= last < tracks[0].widths.size
-            and strip.starts[0][first] <= left + near.x - indent < right
-            and left + near.x - indent + max(near.width, near.column_width) <= strip.edge(last + 1)
+          0 <= first < job.tracks[0].widths.size
+            and 0 <= last < job.tracks[0].widths.size
+            and job.strip.starts[0][first] <= left + near.x - indent < right
+            and left + near.x - indent + max(near.width, near.column_width)
+              <= job.strip.edge(last + 1)
         } by {
-          stays_in_its_words(tracks, strip, other.tier.index, near.index)
+          stays_in_its_words(job.tracks, job.strip, other.tier.index, near.index)
         }
       }
     }
   }
 
-  prove every row in rows { cells_line_up(row, rows, tracks, shown) } by {
+  prove every row in rows { cells_line_up(row, rows, job.tracks, job.shown) } by {
     prove every cell in row.cells {
-      every other in shown {
-        every index in 0..tracks[other.index].widths.size {
-          origin(tracks, row.tier.index, cell.index) != origin(tracks, other.index, index)
+      every other in job.shown {
+        every index in 0..job.tracks[other.index].widths.size {
+          origin(job.tracks, row.tier.index, cell.index) != origin(job.tracks, other.index, index)
             or has_cell(rows, other, index, cell.x)
         }
       }
     } by {
-      if origin(tracks, row.tier.index, cell.index) == origin(tracks, other.index, index) {
-        both_are_level(rows, tracks, shown, strip, left, right, indent, row, cell, other, index)
+      if origin(job.tracks, row.tier.index, cell.index) == origin(job.tracks, other.index, index) {
+        both_are_level(rows, job, left, right, indent, row, cell, other, index)
       }
     }
   }
@@ -324,9 +293,7 @@ pub proof fn a_cut_is_well_set(
 
 proof fn both_are_level(
   rows: [Row],
-  tracks: [Track],
-  shown: [Tier],
-  strip: Strip,
+  job: Job,
   left: Int,
   right: Int,
   indent: Int,
@@ -335,18 +302,20 @@ proof fn both_are_level(
   other: Tier,
   index: Int,
 ) {
-  require is_ready(strip, tracks, shown),
-    is_cut(rows, tracks, shown, strip, left, right, indent, shown.size)
-  require begins_passages(rows, tracks, shown, strip, left, right, indent)
-  require rows.has(row), row.cells.has(cell), shown.has(other), is_cell(tracks, other.index, index)
-  require origin(tracks, row.tier.index, cell.index) == origin(tracks, other.index, index)
+  require is_cut(rows, job, left, right, indent, job.shown.size)
+  require begins_passages(rows, job, left, right, indent)
+  require rows.has(row),
+    row.cells.has(cell),
+    job.shown.has(other),
+    is_cell(job.tracks, other.index, index)
+  require origin(job.tracks, row.tier.index, cell.index) == origin(job.tracks, other.index, index)
   claim has_cell(rows, other, index, cell.x)
 
-  starts_at_its_origin(tracks, strip, row.tier.index, cell.index)
-  starts_at_its_origin(tracks, strip, other.index, index)
+  starts_at_its_origin(job.tracks, job.strip, row.tier.index, cell.index)
+  starts_at_its_origin(job.tracks, job.strip, other.index, index)
   if row.tier != other or cell.index != index {
     // Nothing else starts at a passage's later cell, so any passage's cell here is its first.
-    origin_of_a_passage(tracks, strip, row.tier.index, cell.index)
-    origin_of_a_passage(tracks, strip, other.index, index)
+    origin_of_a_passage(job.tracks, job.strip, row.tier.index, cell.index)
+    origin_of_a_passage(job.tracks, job.strip, other.index, index)
   }
 }

@@ -1,7 +1,7 @@
 // Says how rows and lines are stacked, and what their sizes report. This is only for proofs.
 
+import ../job { Job }
 import ../layout { Cell, Layout, Line, Tier }
-import ../paragraphs { Paragraph }
 import ../track { Track }
 import ./paragraph_rules { indent_of, space_of }
 import ./reading_rules { keep_their_gaps }
@@ -9,23 +9,17 @@ import ./reading_rules { keep_their_gaps }
 // Lines follow each other from the top, and none is empty. Each has its paragraph's indent, and
 // just the line gap above it, with the paragraph's space if it's the first. The layout ends where
 // its last line does, and is as wide as its widest.
-pub spec fn is_stacked(
-  layout: Layout,
-  tracks: [Track],
-  paragraphs: [Paragraph],
-  shown: [Tier],
-  line_gap: Int,
-) -> Bool {
+pub spec fn is_stacked(layout: Layout, job: Job) -> Bool {
   lines = layout.lines
   (every at, line in lines {
-    gap = line_gap + space_of(paragraphs, line.paragraph, line.is_first)
+    gap = job.line_gap + space_of(job.paragraphs, line.paragraph, line.is_first)
     line.y == (if at == 0 { 0 } else { lines[at - 1].y + lines[at - 1].height + gap })
       and line.is_first
         == (line.paragraph is not none and line.paragraph != lines.get(at - 1)?.paragraph)
-      and line.indent == indent_of(paragraphs, line.paragraph, line.is_first)
+      and line.indent == indent_of(job.paragraphs, line.paragraph, line.is_first)
       and line.width <= layout.width
       and line.rows.size > 0
-      and holds_its_rows(line, tracks, shown)
+      and holds_its_rows(line, job.tracks, job.shown)
   })
     and layout.height == (if lines.last() is some(last) { last.y + last.height } else { 0 })
     and (layout.width == 0 or any line in lines { line.width == layout.width })
