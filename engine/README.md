@@ -14,7 +14,8 @@ It's all in this folder. Read it in this order, and at first skip every `claim`,
 | strip.stet | Places the columns on the strip. |
 | job.stet | Holds all that one call of `wrap` works from, including the strip. |
 | blocks.stet | Measures the words, and the parts of one that's split. |
-| **lines.stet** | Chooses where each line ends, and cuts it. This is the main loop. |
+| **lines.stet** | Chooses where each line ends. This has the main loop. |
+| rows.stet | Places a line's cells in rows, once its end is chosen. |
 | paragraphs.stet | Finds a line's paragraph and indent. |
 | ties.stet | Finds the tie that a break would part. |
 | flow.stet | Runs a translation beneath the lines. |
@@ -44,5 +45,6 @@ paragraph_rules.stet. You only need each of the rest when you change the code th
 | strip.stet | placing_rules.stet |
 | blocks.stet | block_rules.stet |
 | lines.stet | cutting_rules.stet |
+| rows.stet | row_rules.stet |
 | flow.stet | flow_rules.stet |
 | splits.stet | edge_rules.stet |

@@ -1,21 +1,21 @@
 // Cuts the strip into lines.
 
-part rules/cutting_rules, rules/lone_word_rules, lone_words
+part lone_words, rows, rules/cutting_rules, rules/lone_word_rules, rules/row_rules
 
 import ./blocks {
   Block, a_word_is_measured, are_parts, are_words, later_parts, parts_are_held, whole_words,
 }
 import ./flow { Flow }
 import ./job { Job }
-import ./layout { Cell, Layout, Tier, add_line, add_row, next_line }
+import ./layout { Cell, Layout, Line, Tier, add_line, add_row, next_line }
 import ./paragraphs { Margin, Paragraph, room_after }
-import ./rules/breaking_rules { is_well_broken }
+import ./rules/breaking_rules { a_cut_is_well_broken, is_well_broken, wrap_within }
 import ./rules/flow_rules
 import ./rules/paragraph_rules { a_word_has_one_paragraph, is_margin, least_room, paragraph_start }
 import ./rules/placing_rules { count_before, is_spaced }
 import ./rules/reading_rules {
   a_cut_is_well_set, has_indexes, has_sizes, indexes_in_lines, indexes_in_rows, indexes_of, is_cut,
-  is_run, is_well_set, reads_in_order,
+  is_run, is_well_set, keep_their_gaps, reads_in_order,
 }
 import ./rules/stacking_rules { holds_its_rows, is_stacked, rank, the_last_cell_ends_last }
 import ./rules/tie_rules { is_blank, keeps_ties, meets_a_passage, would_fit }
@@ -184,23 +184,11 @@ fn Cutter.would_overrun(self, next: Int) -> Bool {
 // line has to end there instead. Any others then have words on the next line, and go on there.
 fn Cutter.stranded_start(self, right: Int) -> Int? {
   proved require @is_ready()
-  claim if result is some(start) {
-    @meets_a_passage(start)
-      and @left < start < right
-      and any word in 0..@job.strip.starts[0].size { start == @job.strip.edge(word) }
-  } else {
-    @lets_end(@job.shown, right)
-  }
+  claim @is_stranded_start(result, @job.shown, right)
 
   var latest: Int? = none
   for done, tier in @job.shown {
-    invariant if latest is some(start) {
-      @meets_a_passage(start)
-        and @left < start < right
-        and any word in 0..@job.strip.starts[0].size { start == @job.strip.edge(word) }
-    } else {
-      @lets_end(@job.shown[..done], right)
-    }
+    invariant @is_stranded_start(latest, @job.shown[..done], right)
 
     track = @job.tracks[tier.index]
     if not track.flows { continue }
@@ -210,131 +198,4 @@ fn Cutter.stranded_start(self, right: Int) -> Int? {
   }
 
   latest
-}
-
-// Ends the line at `right`, and adds it to the layout.
-fn Cutter.cut(edit self, edit layout: Layout, right: Int) {
-  proved require @has_made(layout) and @can_end(right)
-  proved require is_stacked(layout, @job)
-  proved require @has_broken(layout) and @is_good_break(right) and @can_hold(right)
-  proved require @follows(layout.lines.last()?.paragraph) and @keeps_ties(right)
-  claim @has_made(layout) and @has_broken(layout) and @left == right
-  claim @has_flowed(old self, right, @job.shown.size)
-  claim layout.lines.last()?.paragraph
-    == if (old self).shows(@job.shown.size, right) {
-      @margin.paragraph
-    } else {
-      (old layout).lines.last()?.paragraph
-    }
-
-  claim is_stacked(layout, @job)
-
-  var line = next_line(layout, @margin, @job.line_gap)
-  (indent, room) = (@margin.indent, @room())
-  spec top = line.y
-  for at, tier in @job.shown {
-    invariant @has_flowed(old self, right, at)
-    invariant (line.rows.size > 0) == (old self).shows(at, right)
-    invariant line.y == top and holds_its_rows(line, @job.tracks, @job.shown)
-    invariant every row in line.rows { rank(@job.shown, row.tier) < at }
-    invariant every row in line.rows {
-      not breaking_rules.flows(@job.tracks, row.tier)
-        or breaking_rules.wrap_within(row.cells, indent, room)
-    }
-
-    invariant is_cut(line.rows, @job, @left, right, indent, at)
-    invariant has_indexes(line.rows, @job, @left, right, at)
-    invariant flow_rules.hold_the_translations(
-      line.rows,
-      @job,
-      old @flows,
-      @flows,
-      @left,
-      right,
-      room,
-      at,
-    )
-
-    track = @job.tracks[tier.index]
-    height = track.style.height
-    prove rank(@job.shown, tier) == at
-    if track.flows {
-      rows = @flows[tier.index].next_rows(track, @job.strip, @left, right, indent, room)
-      spec (before, flowed) = (line.rows, rows)
-      for done, cells in take rows {
-        invariant (line.rows.size > 0)
-          == (before.size > 0 or flow_rules.indexes_in(flowed[..done]).size > 0)
-        invariant every other in @job.shown {
-          indexes_in_rows(line.rows, other)
-            == indexes_in_rows(before, other)
-              + if other == tier { flow_rules.indexes_in(flowed[..done]) } else { [] }
-        }
-
-        invariant is_cut(line.rows, @job, @left, right, indent, at)
-        invariant has_indexes(line.rows, @job, @left, right, at)
-        invariant line.y == top and holds_its_rows(line, @job.tracks, @job.shown)
-        invariant every row in line.rows { rank(@job.shown, row.tier) <= at }
-        invariant every row in line.rows {
-          not breaking_rules.flows(@job.tracks, row.tier)
-            or breaking_rules.wrap_within(row.cells, indent, room)
-        }
-
-        proof the_last_cell_ends_last(cells, track)
-        add_row(edit line, tier, height, cells)
-      }
-    } else {
-      cells = cells_between(track, @job.strip, tier.index, @left, right, indent)
-      proof the_last_cell_ends_last(cells, track)
-      add_row(edit line, tier, height, cells)
-    }
-  }
-
-  proof flow_rules.passages_have_begun(
-    line.rows,
-    @job,
-    old @flows,
-    @flows,
-    @left,
-    right,
-    indent,
-    room,
-  )
-  proof a_cut_is_well_set(line.rows, @job, @left, right, indent)
-  proof breaking_rules.a_cut_is_well_broken(line, @job, @left, right)
-  add_line(edit layout, line)
-  @left = right
-}
-
-fn cells_between(
-  track: Track,
-  strip: Strip,
-  tier: Int,
-  left: Int,
-  right: Int,
-  indent: Length,
-) -> List<Cell> {
-  proved require 0 <= tier < strip.starts.size and strip.sizes.size == strip.starts.size
-  proved require strip.starts[tier].size == track.widths.size
-  proved require is_spaced(strip.starts[tier], strip.sizes[tier], strip.end)
-
-  spec first = count_before(strip.starts[tier], left)
-  spec end = count_before(strip.starts[tier], right)
-  claim is_run(result, track, strip, tier, left, right, indent)
-  claim first <= end and indexes_of(result) == range_list(first, end)
-  claim every cell, x in strip.starts[tier] {
-    if left <= x < right {
-      0 <= cell - first < result.size and result[cell - first].index == cell
-    }
-  }
-
-  (from, to) = strip.cells_between(tier, left, right)
-  List.filled_by(to - from, offset => {
-    index = from + offset
-    Cell {
-      index,
-      x: indent + strip.starts[tier][index] - left,
-      width: track.widths[index],
-      column_width: strip.sizes[tier][index] - track.style.gap,
-    }
-  })
 }

@@ -145,7 +145,6 @@ fn Cutter.skip_line(edit self, right: Int) -> List<(Tier, Size)> {
 
   proof a_place_is_a_good_break(self, right)
   above = if @margin.is_first and not @shows_anything(right) { none } else { @margin.paragraph }
-  (indent, room) = (@margin.indent, @room())
   var sticking_out = List<(Tier, Size)>()
   for done, tier in @job.shown {
     invariant @has_flowed(old self, right, done)
@@ -154,9 +153,8 @@ fn Cutter.skip_line(edit self, right: Int) -> List<(Tier, Size)> {
       not track.flows or at >= done or flow_rules.is_at(flow, track, @job.strip, right)
     }
 
-    track = @job.tracks[tier.index]
-    if not track.flows { continue }
-    for cells in @flows[tier.index].next_rows(track, @job.strip, @left, right, indent, room) {
+    if not @job.tracks[tier.index].flows { continue }
+    for cells in @flow(tier, right) {
       for cell in cells {
         if cell.x + cell.width > @job.width { sticking_out.push((tier, cell.index)) }
       }

@@ -114,6 +114,15 @@ spec fn Cutter.lets_end(self, tiers: [Tier], right: Int) -> Bool {
   }
 }
 
+// The line has to end at `start`, where a passage begins part way along it. If there's none, all of
+// `tiers` let it end at `right`.
+spec fn Cutter.is_stranded_start(self, start: Int?, tiers: [Tier], right: Int) -> Bool {
+  x = start else return @lets_end(tiers, right)
+  @meets_a_passage(x)
+    and @left < x < right
+    and any word in 0..@job.strip.starts[0].size { x == @job.strip.edge(word) }
+}
+
 // Just the first `count` shown tiers have flowed on from `before`, over a line that ends at
 // `right`.
 spec fn Cutter.has_flowed(self, before: Cutter, right: Int, count: Int) -> Bool {
