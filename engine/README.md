@@ -18,6 +18,7 @@ It's all in this folder. Read it in this order, and at first skip every `claim`,
 | rows.stet | Places a line's cells in rows, once its end is chosen. |
 | paragraphs.stet | Finds a line's paragraph and indent. |
 | ties.stet | Finds the tie that a break would part. |
+| tied_words.stet | Decides when a tie moves a break, or holds a word back. |
 | flow.stet | Runs a translation beneath the lines. |
 | splits.stet | Finds the boundaries inside a word that its tiers share. |
 | lone_words.stet | Moves a word or a tie down to join a paragraph's last. |

@@ -1,6 +1,6 @@
 // Cuts the strip into lines.
 
-part lone_words, rows, rules/cutting_rules, rules/lone_word_rules, rules/row_rules
+part lone_words, rows, tied_words, rules/cutting_rules, rules/lone_word_rules, rules/row_rules
 
 import ./blocks {
   Block, a_word_is_measured, are_parts, are_words, later_parts, parts_are_held, whole_words,
@@ -8,19 +8,19 @@ import ./blocks {
 import ./flow { Flow }
 import ./job { Job }
 import ./layout { Cell, Layout, Line, Tier, add_line, add_row, next_line }
-import ./paragraphs { Margin, Paragraph, room_after }
+import ./paragraphs { Margin, room_after }
 import ./rules/breaking_rules { a_cut_is_well_broken, is_well_broken, wrap_within }
 import ./rules/flow_rules
-import ./rules/paragraph_rules { a_word_has_one_paragraph, is_margin, least_room, paragraph_start }
+import ./rules/paragraph_rules { a_word_has_one_paragraph, is_margin, least_room }
 import ./rules/placing_rules { count_before, is_spaced }
 import ./rules/reading_rules {
   a_cut_is_well_set, has_indexes, has_sizes, indexes_in_lines, indexes_in_rows, indexes_of, is_cut,
   is_run, is_well_set, keep_their_gaps, reads_in_order,
 }
 import ./rules/stacking_rules { holds_its_rows, is_stacked, rank, the_last_cell_ends_last }
-import ./rules/tie_rules { is_blank, keeps_ties, meets_a_passage, would_fit }
+import ./rules/tie_rules { in_paragraph, is_blank, keeps_ties, meets_a_passage, would_fit }
 import ./strip { Strip }
-import ./ties { tie_across }
+import ./ties { Tie, tie_across }
 import ./track { Length, Track }
 
 // Fills each line with as many words as fit, and always with at least one, or a part of it. If a
@@ -118,38 +118,20 @@ fn Cutter.line_end(self) -> Int {
   right
 }
 
-// Returns an earlier place to end a line that would end before the word `next`, if it has run out
-// of room inside a tie, and all from that place to the tie's end would fit on the next line.
-fn Cutter.tie_break(self, next: Size) -> Int? {
-  proved require @is_ready() and @has_words() and @has_begun() and @word < next <= @margin.end
-  proved require next == @margin.end
-    or not @fits(@words[next])
-    or @meets_a_passage(@job.strip.edge(next))
-  claim if result is some(x) { @is_place(x) and x < @job.strip.edge(next) }
-  claim @keeps_ties(result else @job.strip.edge(next))
+// Whether the next line would still be the paragraph's first, if this one ended at `right`. A first
+// line is the first that shows anything.
+fn Cutter.next_is_first(self, right: Int) -> Bool {
+  proved require @is_ready()
 
-  tie = try tie_across(@job.ties, next)
-  if next == @margin.end or @would_overrun(@words[next].start) { return none }
+  @margin.is_first and not @shows_anything(right)
+}
 
-  // Only the line's first word can have been split.
-  proof a_word_overflows(self, max(tie.from, @word), min(tie.to, @margin.end), next, @room())
-  first = if tie.from > @word { @words[tie.from] } else { try @parts.last() }
-  if first.start <= @left { return none }
+// Returns the room of the paragraph's next line, if this one ended at `right`.
+fn Cutter.next_room(self, right: Int) -> Length {
+  proved require @is_ready()
 
-  indent = if @shows_anything(first.start) { @margin.later_indent } else { @margin.indent }
-  room = room_after(indent, @job.width)
-
-  // All before `next` fits this line and `next` doesn't, so only the rest can reach too far.
-  rest = @words[next..min(tie.to, @margin.end)]
-  proof a_split_keeps_ties(self, first.start)
-  prove every word in next..min(tie.to, @margin.end) {
-    @words[word].reach - @job.strip.edge(tie.from) <= room
-      or not would_fit(@job, room, tie.from, min(tie.to, @margin.end))
-  } by {
-    a_word_overflows(self, tie.from, min(tie.to, @margin.end), word, room)
-  }
-
-  if rest.all(word => word.reach - first.start <= room) { first.start } else { none }
+  indent = if @next_is_first(right) { @margin.first_indent } else { @margin.later_indent }
+  room_after(indent, @job.width)
 }
 
 // Whether the line would have any cells if it ended at `right`.

@@ -21,12 +21,12 @@ inline fn Cutter.lone_word_break(self, right: Int) -> Int? {
     @is_place(x) and @can_end(x) and @can_hold(x) and @keeps_ties(x)
   }
 
-  paragraph = try @asking_paragraph()
-  lone = try @lone_word_at(right)
-  first = try @first_to_move(paragraph, lone)
+  if not @avoids_lone_last_word() { return none }
+  first = @first_to_move(try @lone_word_at(right))
 
   // The line has to keep two words that start in it.
   if first < 2 or @words[first - 2].start < @left { return none }
+  if @is_held_by_a_tie(first) { return none }
 
   joining = @words[first]
   proof a_line_can_end_early(self, joining.start, right)
@@ -43,10 +43,8 @@ inline fn Cutter.lone_word_break(self, right: Int) -> Int? {
   joining.start
 }
 
-// Returns the line's paragraph, if it asks to avoid a lone last word.
-fn Cutter.asking_paragraph(self) -> Paragraph? {
-  paragraph = @job.paragraphs[try @margin.paragraph]
-  if paragraph.avoids_lone_last_word { paragraph } else { none }
+fn Cutter.avoids_lone_last_word(self) -> Bool {
+  @margin.paragraph is some(paragraph) and @job.paragraphs[paragraph].avoids_lone_last_word
 }
 
 // Returns the word that starts at `right`, if it's the paragraph's last, or begins the last's tie.
@@ -60,42 +58,19 @@ fn Cutter.lone_word_at(self, right: Int) -> Size? {
 
   last = @margin.end - 1
   if right == @words[last].start { return last }
-  tie = try tie_across(@job.ties, last)
+  tie = try @tie_across(last)
   if right == @words[tie.from].start { tie.from } else { none }
 }
 
-// Returns the first word to move down to `lone`, which is the one before it, or the first of a tie
-// that's whole at the line's end. Any other tie that would fit on a line that it began holds it
-// back.
-fn Cutter.first_to_move(self, paragraph: Paragraph, lone: Size) -> Size? {
-  proved require @is_ready() and @has_words() and @has_begun() and @word < lone < @margin.end
-  proved require @job.paragraphs.get(@margin.paragraph else -1) == paragraph
-  claim if result is some(first) {
-    first < lone and @counts_as_one(first, lone) and @keeps_ties(@job.strip.edge(first))
-  }
+// Returns the first word to move down to `lone`. That's the one before it, or the first of a tie
+// that's whole at the line's end.
+fn Cutter.first_to_move(self, lone: Size) -> Size {
+  proved require @has_words() and @has_begun() and @word < lone < @margin.end
+  claim result < lone and @counts_as_one(result, lone)
 
   word = lone - 1
-  tie = tie_across(@job.ties, word) else return word
-  (from, to) = (max(tie.from, paragraph.first_word), min(tie.to, @margin.end))
-  start = @words[from].start
-  if start >= @left and to == lone { return from }
-
-  indent = if start < @left and from == paragraph.first_word {
-    paragraph.first_indent
-  } else if start > @left and @shows_anything(start) {
-    @margin.later_indent
-  } else {
-    @margin.indent
-  }
-
-  room = room_after(indent, @job.width)
-  prove every tied in from..to {
-    @words[tied].reach - start <= room or not would_fit(@job, room, from, to)
-  } by {
-    a_word_overflows(self, from, to, tied, room)
-  }
-
-  if @words[from..to].all(tied => tied.reach - start <= room) { none } else { word }
+  tie = @tie_across(word) else return word
+  if tie.to == lone and @words[tie.from].start >= @left { tie.from } else { word }
 }
 
 // Returns how the paragraph would end, if the line ended at `right` and no later word moved down.
@@ -144,7 +119,7 @@ fn Cutter.skip_line(edit self, right: Int) -> List<(Tier, Size)> {
   }
 
   proof a_place_is_a_good_break(self, right)
-  above = if @margin.is_first and not @shows_anything(right) { none } else { @margin.paragraph }
+  above = if @next_is_first(right) { none } else { @margin.paragraph }
   var sticking_out = List<(Tier, Size)>()
   for done, tier in @job.shown {
     invariant @has_flowed(old self, right, done)

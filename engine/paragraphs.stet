@@ -18,10 +18,12 @@ pub data Paragraph {
 pub data Margin {
   paragraph: Size? = none,
   is_first: Bool = false,
-  indent: Length = 0,
-  later_indent: Length = 0,  // The next line's, if this one shows anything.
+  indent: Length = 0,  // This line's, which is one of the paragraph's two.
+  first_indent: Length = 0,
+  later_indent: Length = 0,
   space: Length = 0,
-  end: Size,  // The first word that can't be on the line, since it's past the paragraph.
+  start: Size = 0,  // The paragraph has the words start..end.
+  end: Size,
 }
 
 // Returns the margin of a line that starts in `word`. `above` is the paragraph of the last line
@@ -37,7 +39,15 @@ pub fn Margin.new(paragraphs: [Paragraph], word_count: Size, word: Size, above: 
 
   paragraph = Size(begun - 1)
   given = paragraphs[paragraph]
-  later = Margin { paragraph, indent: given.later_indent, later_indent: given.later_indent, end }
+  later = Margin {
+    paragraph,
+    indent: given.later_indent,
+    first_indent: given.first_indent,
+    later_indent: given.later_indent,
+    start: given.first_word,
+    end,
+  }
+
   if above == paragraph { return later }
   Margin { ..later, is_first: true, indent: given.first_indent, space: given.space }
 }

@@ -5,8 +5,8 @@ part of lines
 // The words from..to are one word, or all of a tie that's in the line's paragraph.
 spec fn Cutter.counts_as_one(self, from: Int, to: Int) -> Bool {
   from + 1 == to or any tie in @job.ties {
-    from == max(tie.from, paragraph_start(@job.paragraphs, @margin.paragraph))
-      and to == min(tie.to, @margin.end)
+    cut = in_paragraph(tie, @margin)
+    from == cut.from and to == cut.to
   }
 }
 

@@ -41,9 +41,11 @@ pub spec fn least_room(paragraphs: [Paragraph], paragraph: Size?, width: Int) ->
 // The margin is that of the paragraph that has `word`.
 pub spec fn is_margin(margin: Margin, paragraphs: [Paragraph], word_count: Int, word: Int) -> Bool {
   (margin.paragraph else -1) < paragraphs.size
-    and paragraph_start(paragraphs, margin.paragraph) <= word < margin.end <= word_count
+    and margin.start <= word < margin.end <= word_count
+    and margin.start == paragraph_start(paragraphs, margin.paragraph)
     and margin.end == paragraph_end(paragraphs, margin.paragraph, word_count)
     and margin.indent == indent_of(paragraphs, margin.paragraph, margin.is_first)
+    and margin.first_indent == indent_of(paragraphs, margin.paragraph, true)
     and margin.later_indent == indent_of(paragraphs, margin.paragraph, false)
     and margin.space == space_of(paragraphs, margin.paragraph, margin.is_first)
 }

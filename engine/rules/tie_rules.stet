@@ -1,6 +1,7 @@
 // Says when a line may part tied words. This is only for proofs.
 
 import ../job { Job }
+import ../paragraphs { Margin }
 import ../ties { Tie }
 import ./breaking_rules { flows, is_oversized }
 import ./paragraph_rules { paragraph_end, paragraph_start, room_in }
@@ -58,6 +59,11 @@ pub spec fn would_fit(job: Job, room: Int, from: Int, to: Int) -> Bool {
     rest = room - (job.strip.edge(word) - job.strip.edge(from))
     rest >= 0 and not is_oversized(job, rest, word)
   }
+}
+
+// The words of a tie that are in the margin's paragraph. There may be none.
+pub spec fn in_paragraph(tie: Tie, margin: Margin) -> Tie {
+  Tie { from: max(tie.from, margin.start), to: min(tie.to, margin.end) }
 }
 
 pub spec fn ties_are_disjoint(ties: [Tie]) -> Bool {
