@@ -92,7 +92,7 @@ fn Cutter.fits(self, block: Block) -> Bool { block.reach - @left <= @room() }
 
 // Returns where the line ends, unless that would leave a lone last word.
 fn Cutter.line_end(self) -> Int {
-  proved require @is_ready() and @has_words() and @has_begun()
+  proved require @is_in_a_line()
   claim @is_place(result) and @can_end(result) and @can_hold(result) and @keeps_ties(result)
 
   ahead = @parts[@parts.partition_point(part => part.start <= @left)..]

@@ -4,17 +4,17 @@
 
 part of lines
 
-// What comes of ending a paragraph in one way.
-data Ending {
-  flows: List<Flow>,                // How far the translations have got by then.
-  sticking_out: Set<(Tier, Size)>,  // Their cells that pass the margin in its last lines.
+// One way to end a paragraph. Its cutter skips lines, and doesn't place their cells.
+data Trial {
+  cutter: Cutter,
+  sticking_out: Set<(Tier, Size)>,  // The translations' cells that pass the margin in those lines.
 }
 
 // Returns where to end the line sooner, if ending it at `right` would leave a lone last word that
 // its paragraph asks to avoid, and the word or the tie before can join it. It's inline so that
 // `move_and_go_on` can be proved from what it tries.
 inline fn Cutter.lone_word_break(self, right: Int) -> Int? {
-  proved require @is_ready() and @has_words() and @has_begun()
+  proved require @is_in_a_line()
   proved require @is_place(right) and @can_end(right) and @can_hold(right)
   claim if result is some(x) { @gives_up_a_word_or_tie(right, x) }
   claim if result is some(x) {
@@ -30,16 +30,17 @@ inline fn Cutter.lone_word_break(self, right: Int) -> Int? {
 
   joining = @words[first]
   proof a_line_can_end_early(self, joining.start, right)
-  moved = @after_line(joining.start)
-  if not moved.fits(joining) or moved.line_end() != @job.strip.word_edge(@margin.end) {
-    return none
-  }
+  var moved = @trial(joining.start)
+  if not moved.cutter.fits(joining) or moved.cutter.line_end() != @paragraph_edge() { return none }
+
+  var unmoved = @trial(right)
+  moved.finish()
+  unmoved.finish()
 
   // Later paragraphs depend on this one only through the cells that it leaves them. The words fit,
   // so only a translation's cell could be made to stick out.
-  (after, before) = (@ending(joining.start), @ending(right))
-  if after.flows != before.flows { return none }
-  if not before.sticking_out.has_all(after.sticking_out) { return none }
+  if moved.cutter.flows != unmoved.cutter.flows { return none }
+  if not unmoved.sticking_out.has_all(moved.sticking_out) { return none }
   joining.start
 }
 
@@ -73,70 +74,72 @@ fn Cutter.first_to_move(self, lone: Size) -> Size {
   if tie.to == lone and @words[tie.from].start >= @left { tie.from } else { word }
 }
 
-// Returns how the paragraph would end, if the line ended at `right` and no later word moved down.
-fn Cutter.ending(self, right: Int) -> Ending {
-  proved require @is_ready() and @has_words() and @has_begun()
-  proved require @is_place(right) and @can_end(right)
+// Returns where the line's paragraph ends in the strip.
+fn Cutter.paragraph_edge(self) -> Int { @job.strip.word_edge(@margin.end) }
 
-  end = @job.strip.word_edge(@margin.end)
-  var cutter = copy self
-  var sticking_out = Set.of(cutter.skip_line(right))
-  while cutter.left < end {
-    decreases end - cutter.left
+// Returns a trial that has ended the line at `right`, and begun the paragraph's next.
+fn Cutter.trial(self, right: Int) -> Trial {
+  proved require @can_skip_to(right)
+  claim result.cutter.is_in_a_line() and result.cutter.left == right
 
-    sticking_out.extend(cutter.skip_line(cutter.line_end()))
-  }
-
-  Ending { flows: cutter.flows, sticking_out }
+  var trial = Trial { cutter: copy self, sticking_out: Set() }
+  trial.skip_line(right)
+  trial
 }
 
-// Returns a copy that has skipped to the next line, which begins at `right`.
-fn Cutter.after_line(self, right: Int) -> Cutter {
-  proved require @is_ready() and @has_words() and @has_begun()
-  proved require @is_place(right) and @can_end(right)
-  claim result.is_under_way() and result.left == right
+// Skips the rest of the paragraph, with no later word moved down.
+fn Trial.finish(edit self) {
+  proved require @cutter.is_in_a_line()
 
-  var cutter = copy self
-  _ = cutter.skip_line(right)
-  cutter
-}
+  var right = @cutter.line_end()
+  while right < @cutter.paragraph_edge() {
+    invariant @cutter.is_in_a_line() and @cutter.is_place(right) and @cutter.can_end(right)
+    decreases @cutter.job.strip.end - @cutter.left
 
-// Ends the line at `right` without placing its cells, and begins the next if there is one.
-// Returns the tier and the index of each translation's cell that would stick out of it.
-fn Cutter.skip_line(edit self, right: Int) -> List<(Tier, Size)> {
-  proved require @is_ready() and @has_words() and @has_begun()
-  proved require @is_place(right) and @can_end(right)
-  claim @is_under_way() and @left == right
-  claim @has_flowed(old self, right, @job.shown.size)
-  claim if right < @job.strip.end {
-    @follows(
-      if old @margin.is_first and not (old self).shows(@job.shown.size, right) {
-        none
-      } else {
-        old @margin.paragraph
-      }
-    )
+    @skip_line(right)
+    right = @cutter.line_end()
   }
 
-  proof a_place_is_a_good_break(self, right)
-  above = if @next_is_first(right) { none } else { @margin.paragraph }
-  var sticking_out = List<(Tier, Size)>()
-  for done, tier in @job.shown {
-    invariant @has_flowed(old self, right, done)
-    invariant every at, other in @job.shown {
-      (track, flow) = (@job.tracks[other.index], @flows[other.index])
-      not track.flows or at >= done or flow_rules.is_at(flow, track, @job.strip, right)
+  @flow_to(right)
+}
+
+// Ends the line at `right`, and begins the paragraph's next.
+fn Trial.skip_line(edit self, right: Int) {
+  spec before = old @cutter
+
+  proved require before.can_skip_to(right)
+  claim @cutter.is_in_a_line() and @cutter.left == right
+  claim @cutter.has_flowed(before, right, before.job.shown.size)
+  claim @cutter.follows(
+    if before.margin.is_first and not before.shows(before.job.shown.size, right) {
+      none
+    } else {
+      before.margin.paragraph
     }
+  )
 
-    if not @job.tracks[tier.index].flows { continue }
-    for cells in @flow(tier, right) {
+  proof a_place_is_a_good_break(@cutter, right)
+  above = if @cutter.next_is_first(right) { none } else { @cutter.margin.paragraph }
+  @flow_to(right)
+  @cutter.begin_line(above)
+}
+
+// Moves the translations on to `right`, and notes each of their cells that sticks out.
+fn Trial.flow_to(edit self, right: Int) {
+  proved require @cutter.is_ready() and @cutter.can_end(right)
+  claim @cutter.has_flowed(old @cutter, right, @cutter.job.shown.size)
+  claim @cutter.left == right and @cutter.is_ready()
+
+  for done, tier in @cutter.job.shown {
+    invariant @cutter.has_flowed(old @cutter, right, done)
+
+    if not @cutter.job.tracks[tier.index].flows { continue }
+    for cells in @cutter.flow(tier, right) {
       for cell in cells {
-        if cell.x + cell.width > @job.width { sticking_out.push((tier, cell.index)) }
+        if cell.x + cell.width > @cutter.job.width { @sticking_out.add((tier, cell.index)) }
       }
     }
   }
 
-  @left = right
-  if right < @job.strip.end { @begin_line(above) }
-  sticking_out
+  @cutter.left = right
 }

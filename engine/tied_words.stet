@@ -7,7 +7,7 @@ fn Cutter.tie_across(self, word: Size) -> Tie? { tie_across(@job.ties, @margin, 
 // Returns an earlier place to end a line that would end before the word `next`, if it has run out
 // of room inside a tie, and all from that place to the tie's end would fit on the next line.
 fn Cutter.tie_break(self, next: Size) -> Int? {
-  proved require @is_ready() and @has_words() and @has_begun() and @word < next <= @margin.end
+  proved require @is_in_a_line() and @word < next <= @margin.end
   proved require next == @margin.end
     or not @fits(@words[next])
     or @meets_a_passage(@job.strip.edge(next))
@@ -30,7 +30,7 @@ fn Cutter.tie_break(self, next: Size) -> Int? {
 // Whether `word` has to stay with the one before it, because their tie would fit on a line that it
 // began.
 fn Cutter.is_held_by_a_tie(self, word: Size) -> Bool {
-  proved require @is_ready() and @has_words() and @has_begun() and word < @margin.end
+  proved require @is_in_a_line() and word < @margin.end
   claim result or @keeps_ties(@job.strip.edge(word))
 
   tie = @tie_across(word) else return false

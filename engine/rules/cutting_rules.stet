@@ -51,10 +51,8 @@ spec fn Cutter.has_begun(self) -> Bool {
     }
 }
 
-// The cutter has begun a line, unless it has none left.
-spec fn Cutter.is_under_way(self) -> Bool {
-  @is_ready() and @has_words() and (@left >= @job.strip.end or @has_begun())
-}
+// The cutter is ready to choose where its line ends.
+spec fn Cutter.is_in_a_line(self) -> Bool { @is_ready() and @has_words() and @has_begun() }
 
 // The margin is the one for a line that's below one of the paragraph `above`.
 spec fn Cutter.follows(self, above: Size?) -> Bool {
@@ -214,7 +212,7 @@ proof fn the_first_word_is_held(cutter: Cutter, right: Int) {
   spec strip = cutter.job.strip
   spec (word, left, room) = (cutter.word, cutter.left, cutter.room())
 
-  require cutter.is_ready(), cutter.has_words(), cutter.has_begun()
+  require cutter.is_in_a_line()
   require left < right <= strip.edge(word + 1)
   require every part in cutter.parts {
     not (left < part.start < right) or part.reach <= left + room

@@ -25,6 +25,11 @@ spec fn Cutter.gives_up_a_word_or_tie(self, usual: Int, right: Int) -> Bool {
     }
 }
 
+// The line may end at `right`, and its paragraph goes on after that.
+spec fn Cutter.can_skip_to(self, right: Int) -> Bool {
+  @is_in_a_line() and @is_place(right) and @can_end(right) and right < @job.strip.edge(@margin.end)
+}
+
 // Words that are moved down are all on the same line as their paragraph's last. This takes the
 // steps that `wrap` does, from one line's end to the next's, and returns whether that line runs
 // from the first of them to the paragraph's end.
@@ -36,7 +41,7 @@ pub fn Cutter.move_and_go_on(edit self, edit layout: Layout) -> Bool {
 
   end = @margin.end
   right = @lone_word_break(@line_end()) else return true
-  trial = @after_line(right)
+  trial = @trial(right).cutter
   spec tried = trial
   prove @left < right < @job.strip.edge(end) <= @job.strip.end and tried.has_begun()
   first = trial.word
