@@ -1,5 +1,5 @@
-// Tries the rules in NOTES.md on random stacks.
-import interlinear { Cell, Layout, Length, Paragraph, Tier, words }
+// Tries the rules in NOTES.md on random stacks. Those for lone last words are in asking.tests.
+import interlinear { Layout, Length, Paragraph, Tier, words }
 import random
 import ./samples { Sample, Seen, Shape, most_of, word_size }
 import ./unwrapped { Unwrapped }
@@ -234,7 +234,7 @@ test "tied words that would fit on a line that they began are together, with no 
   for trial in trials(seed, shape).filter(trial => trial.shown.has(words)) {
     sample = trial.sample
     aligned = trial.shown.filter(tier => not sample.tiers[tier.index].flows)
-    lines = word_lines(sample, sample.stack.wrap_showing(aligned, trial.width))
+    lines = sample.word_lines(sample.stack.wrap_showing(aligned, trial.width))
     for tie in sample.cut_ties().filter(tie => lines[tie.from] != lines[tie.to - 1]) {
       own = sample.paragraphs.last_where(paragraph => paragraph.first_word <= tie.from)
       indent = if own?.first_word == tie.from { own?.first_indent } else { own?.later_indent }
@@ -242,72 +242,10 @@ test "tied words that would fit on a line that they began are together, with no 
       alone.set_ties([])
       alone.set_paragraphs([Paragraph { first_word: tie.from, first_indent: indent else 0 }])
       layout = alone.wrap_showing(aligned, trial.width)
-      (first, last) = (word_lines(sample, layout)[tie.from], word_lines(sample, layout)[tie.to - 1])
+      (first, last) = (sample.word_lines(layout)[tie.from], sample.word_lines(layout)[tie.to - 1])
 
       // If they're on one line, something sticks out of it.
       expect first != last or layout.lines[first].width > trial.width
     }
   }
-}
-
-fn word_lines(sample: Sample, layout: Layout) -> List<Int> {
-  sample.seen(layout).filter(seen => seen.tier == words).map(seen => seen.line)
-}
-
-// The same stack, before and after its paragraphs ask to avoid lone last words. Its words are
-// shown.
-data Change { sample: Sample, before: Layout, after: Layout }
-
-fn changes(seed: u64) -> List<Change> {
-  var rng = random.new(seed)
-  List.filled_by(100, _ => {
-    var sample = Sample.prose(edit rng)
-    width = rng.below(30)
-    sample.set_paragraphs(edit rng, width)
-    if rng.below(2) == 0 { sample.set_ties(edit rng) }
-    before = sample.stack.wrap(width)
-    sample.avoid_lone_words(edit rng)
-    after = sample.stack.wrap(width)
-    Change { sample, before, after }
-  })
-}
-
-test "avoiding a lone last word changes nothing above the line that gives a word up" (seed: u64) {
-  for change in changes(seed).filter(change => change.before != change.after) {
-    sample = change.sample
-    (was, now) = (word_lines(sample, change.before), word_lines(sample, change.after))
-    moved = List.filled_by(was.size, word => word).first_where(word => was[word] != now[word])
-      else panic("the layout changed, and no word moved")
-    line = was[moved]
-    expect change.after.lines[..line] == change.before.lines[..line]
-    expect now.count(other => other == line) >= 2
-
-    // One word or one tie moves, and shares a line with just its paragraph's last word or tie.
-    paragraph = change.before.lines[line].paragraph else panic("a word moved in no paragraph")
-    expect sample.paragraphs[paragraph].avoids_lone_last_word
-    (lone, last) = (was.count(other => other <= line), sample.last_word(paragraph))
-    expect lone == last or lone == sample.tie_ending_at(last + 1)?.from
-    expect moved + 1 == lone or moved == sample.tie_ending_at(lone)?.from
-    expect now.count(other => other <= line) == moved
-    expect now.count(other => other <= line + 1) == last + 1
-
-    // It wasn't taken from a tie that was whole.
-    for tie in sample.cut_ties().filter(tie => tie.from < moved < tie.to) {
-      expect was[tie.from] != was[tie.to - 1]
-    }
-  }
-}
-
-test "a paragraph that doesn't ask to avoid one has its words where they were" (seed: u64) {
-  for change in changes(seed) {
-    for number, paragraph in change.sample.paragraphs {
-      if paragraph.avoids_lone_last_word { continue }
-      expect word_rows(change.after, number) == word_rows(change.before, number)
-    }
-  }
-}
-
-fn word_rows(layout: Layout, paragraph: Size) -> List<List<Cell>> {
-  rows = layout.lines.filter(line => line.paragraph == paragraph).flat_map(line => line.rows)
-  rows.filter(row => row.tier == words).map(row => row.cells)
 }

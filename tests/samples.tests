@@ -154,6 +154,11 @@ pub fn Sample.seen(self, layout: Layout) -> List<Seen> {
   seen
 }
 
+// Returns the line that each word is on, in a layout that shows the words.
+pub fn Sample.word_lines(self, layout: Layout) -> List<Int> {
+  @seen(layout).filter(seen => seen.tier == words).map(seen => seen.line)
+}
+
 fn Sample.subdivide(edit self, edit rng: random.Rng, parent: Tier) -> Tier {
   var cells = List<SampleCell>(), parts = List<List<Length>>()
   for piece in @tiers[parent.index].cells {
