@@ -1,14 +1,10 @@
 // When a word moves down to join its paragraph's last, and when it stays.
-import interlinear { Length, Paragraph, Tie, words }
-import ./page { Page }
-
-fn asking(first_word: Size, first_indent: Length, later_indent: Length) -> Paragraph {
-  Paragraph { first_word, first_indent, later_indent, avoids_lone_last_word: true }
-}
+import interlinear { Length, Paragraph, words }
+import ./page { Page, paragraph }
 
 fn example(sentence: Str, first_indent: Length = 0, later_indent: Length = 0) -> Page {
   var page = Page(sentence)
-  page.stack.set_paragraphs([asking(0, first_indent, later_indent)])
+  page.stack.set_paragraphs([paragraph(0, first_indent, later_indent, asks: true)])
   page
 }
 
@@ -26,7 +22,7 @@ test "a word moves down to join the last, and its passage carries on" {
   layout = page.stack.wrap(20)
   expect (layout.width, layout.height) == (20, 5)
 
-  page.stack.set_paragraphs([Paragraph { first_word: 0, first_indent: 2, later_indent: 4 }])
+  page.stack.set_paragraphs([paragraph(0, 2, 4)])
   expect page.draw(20) == "  Los gatos negros\n  The black cats are\n\n    duermen.\n    asleep."
 }
 
@@ -46,11 +42,11 @@ test "the line above keeps two words" {
 
 test "only a paragraph that asks avoids a lone last word" {
   var page = Page("uno dos tres cuatro uno dos tres cuatro")
-  page.stack.set_paragraphs([asking(0, 0, 0), Paragraph { first_word: 4 }])
+  page.stack.set_paragraphs([paragraph(0, asks: true), paragraph(4)])
   expect page.draw(12) == "uno dos\n\ntres cuatro\n\nuno dos tres\n\ncuatro"
 
   // Words before the first paragraph can't ask, and one word has none to join it.
-  page.stack.set_paragraphs([asking(4, 0, 0), asking(7, 0, 0)])
+  page.stack.set_paragraphs([paragraph(4, asks: true), paragraph(7, asks: true)])
   expect page.draw(12) == "uno dos tres\n\ncuatro\n\nuno dos tres\n\ncuatro"
 }
 
@@ -98,7 +94,7 @@ test "two words that would leave a first line empty are measured at the first in
   notes = page.span(words, [(2, 3, "two"), (3, 4, "six")])
   expect page.draw_showing([notes], 8) == " two six"
 
-  page.stack.set_paragraphs([asking(0, 2, 0)])
+  page.stack.set_paragraphs([paragraph(0, 2, 0, asks: true)])
   expect page.draw_showing([notes], 8) == "    two\n\nsix"
 }
 
@@ -123,89 +119,79 @@ test "a word stays if the last word's passage would have to move down again" {
   expect page.draw(10) == "aa bb cc\n\ndd\none four"
 }
 
-fn tied(take page: Page, from: Size, to: Size) -> Page {
-  page.stack.set_ties([Tie { from, to }])
-  page
-}
-
 test "a word stays with the one that it's tied to" {
-  expect tied(example("a b c d e"), 2, 4).draw(7) == "a b\n\nc d e"
-  expect tied(example("a b c d e"), 1, 3).draw(7) == "a b c\n\nd e"
+  expect example("a b c d e").tied([(2, 4)]).draw(7) == "a b\n\nc d e"
+  expect example("a b c d e").tied([(1, 3)]).draw(7) == "a b c\n\nd e"
 
   // This tie is whole where it is, though a later line couldn't hold it.
-  expect tied(example("a b c d e", 0, 4), 1, 4).draw(7) == "a b c d\n\n    e"
+  expect example("a b c d e", 0, 4).tied([(1, 4)]).draw(7) == "a b c d\n\n    e"
 }
 
 test "a tie that moves down with the last word is company enough" {
-  expect tied(example("a b c d e"), 2, 5).draw(7) == "a b\n\nc d e"
+  expect example("a b c d e").tied([(2, 5)]).draw(7) == "a b\n\nc d e"
 }
 
 test "a tie that's too long for a line doesn't hold a word back" {
-  expect tied(example("a b c d"), 0, 4).draw(5) == "a b\n\nc d"
-  expect tied(example("a b c d e f g"), 0, 6).draw(5) == "a b c\n\nd e\n\nf g"
-  expect tied(example("a b c d e", 0, 2), 1, 5).draw(7) == "a b c\n\n  d e"
+  expect example("a b c d").tied([(0, 4)]).draw(5) == "a b\n\nc d"
+  expect example("a b c d e f g").tied([(0, 6)]).draw(5) == "a b c\n\nd e\n\nf g"
+  expect example("a b c d e", 0, 2).tied([(1, 5)]).draw(7) == "a b c\n\n  d e"
 
   // A tie that begins its paragraph can only begin the first line.
-  expect tied(example("a b c d", 2, 0), 0, 4).draw(7) == "  a b\n\nc d"
-  expect tied(example("a b c d eee", 6, 0), 0, 4).draw(7) == "      a\n\nb c\n\nd eee"
+  expect example("a b c d", 2, 0).tied([(0, 4)]).draw(7) == "  a b\n\nc d"
+  expect example("a b c d eee", 6, 0).tied([(0, 4)]).draw(7) == "      a\n\nb c\n\nd eee"
 }
 
 test "a tie with nothing shown before it in its paragraph is measured at the first indent" {
-  var page = tied(example("a b c d", 2, 0), 1, 4)
+  var page = example("a b c d", 2, 0).tied([(1, 4)])
   notes = page.span(words, [(1, 2, "bb"), (2, 3, "cc"), (3, 4, "dd")])
   expect page.draw_showing([notes], 9) == "   bb\n\ncc dd"
 
   // A passage that carries on into the paragraph isn't before its first word.
-  var carried = tied(Page("z a b c d"), 1, 5)
+  var carried = Page("z a b c d").tied([(1, 5)])
   _ = carried.flow([(0, 5, "zzzzzzz y")])
-  carried.stack.set_paragraphs([asking(1, 2, 0)])
+  carried.stack.set_paragraphs([paragraph(1, 2, 0, asks: true)])
   expect carried.draw(7) == "z\nzzzzzzz\n\n  a b\n  y\n\nc d"
 }
 
 test "a tie that would fit is parted only where a translation needs it" {
-  var page = tied(example("a b c d"), 0, 4)
+  var page = example("a b c d").tied([(0, 4)])
   _ = page.flow([(0, 3, "one two six")])
   expect page.draw(20) == "a b c\none two six\n\nd"
 
-  var longer = tied(example("a b c d eeeeee"), 0, 4)
+  var longer = example("a b c d eeeeee").tied([(0, 4)])
   _ = longer.flow([(0, 1, "one")])
   expect longer.draw(8) == "a\none\n\nb c d\n\neeeeee"
 }
 
-fn with_ties(take page: Page, ties: [(Size, Size)]) -> Page {
-  page.stack.set_ties(ties.map(((from, to)) => Tie { from, to }))
-  page
-}
-
 test "a tie that ends the paragraph counts as its last word" {
-  expect tied(example("Los gatos negros duermen ."), 3, 5).draw(20)
+  expect example("Los gatos negros duermen .").tied([(3, 5)]).draw(20)
     == "Los gatos\n\nnegros duermen ."
 }
 
 test "the two words that the line above keeps may be tied" {
-  expect with_ties(example("Sí , ellos duermen ."), [(0, 2), (3, 5)]).draw(16)
+  expect example("Sí , ellos duermen .").tied([(0, 2), (3, 5)]).draw(16)
     == "Sí ,\n\nellos duermen ."
 }
 
 test "a tie that ends the line above moves down whole" {
-  expect tied(example("a b c d eee"), 2, 4).draw(8) == "a b\n\nc d eee"
+  expect example("a b c d eee").tied([(2, 4)]).draw(8) == "a b\n\nc d eee"
 }
 
 test "one tie joins another, if both fit after the indent" {
   ties: List<(Size, Size)> = [(2, 4), (4, 6)]
-  expect with_ties(example("Los gatos negros , duermen .", 0, 2), ties).draw(20)
+  expect example("Los gatos negros , duermen .", 0, 2).tied(ties).draw(20)
     == "Los gatos\n\n  negros , duermen ."
-  expect with_ties(example("Los gatos negros , duermen .", 0, 3), ties).draw(20)
+  expect example("Los gatos negros , duermen .", 0, 3).tied(ties).draw(20)
     == "Los gatos negros ,\n\n   duermen ."
 }
 
 test "a tie stays if the line above would keep only one word" {
-  expect with_ties(example("Los gatos , duermen ."), [(1, 3), (3, 5)]).draw(18)
+  expect example("Los gatos , duermen .").tied([(1, 3), (3, 5)]).draw(18)
     == "Los gatos ,\n\nduermen ."
 }
 
 test "a tie stays if its passage would outlast it on the next line, and part it from the last word" {
-  var page = tied(example("aa bb c d e"), 2, 4)
+  var page = example("aa bb c d e").tied([(2, 4)])
   fitting = page.flow([(0, 4, "one four six")])
   outlasting = page.flow([(0, 4, "one four five")])
   expect page.draw_showing([words, fitting], 9) == "aa bb\none four\n\nc d e\nsix"
@@ -213,48 +199,48 @@ test "a tie stays if its passage would outlast it on the next line, and part it 
 }
 
 test "the word and the tie that it joins have to fit whole" {
-  expect tied(example("a b c dd e f", 0, 2), 3, 6).draw(10) == "a b\n\n  c dd e f"
-  expect tied(example("a b c dd e f", 0, 3), 3, 6).draw(10) == "a b c\n\n   dd e f"
+  expect example("a b c dd e f", 0, 2).tied([(3, 6)]).draw(10) == "a b\n\n  c dd e f"
+  expect example("a b c dd e f", 0, 3).tied([(3, 6)]).draw(10) == "a b c\n\n   dd e f"
 }
 
 test "a paragraph's start cuts the tie that counts as the last word" {
-  var page = tied(Page("a b c d . e f"), 3, 7)
-  page.stack.set_paragraphs([asking(0, 0, 0), asking(5, 0, 0)])
+  var page = Page("a b c d . e f").tied([(3, 7)])
+  page.stack.set_paragraphs([paragraph(0, asks: true), paragraph(5, asks: true)])
   expect page.draw(7) == "a b\n\nc d .\n\ne f"
 }
 
 test "a word stays if a translation would part the tie that it joined" {
-  var page = tied(example("a b c dddd ."), 3, 5)
+  var page = example("a b c dddd .").tied([(3, 5)])
   _ = page.flow([(3, 4, "long one")])
   expect page.draw(9) == "a b c\n\ndddd\nlong one\n\n."
 }
 
 test "a word joins a tie that a translation would part only if it stayed" {
-  var page = tied(example("aa bb cc dd ."), 3, 5)
+  var page = example("aa bb cc dd .").tied([(3, 5)])
   _ = page.flow([(0, 4, "one four six")])
   expect page.draw(8) == "aa bb\none four\n\ncc dd .\nsix"
 }
 
 test "a last word that's parted from its tie anyway is joined by one word" {
-  expect tied(example("a b c dd e f g"), 3, 7).draw(6) == "a b c\n\ndd e\n\nf g"
+  expect example("a b c dd e f g").tied([(3, 7)]).draw(6) == "a b c\n\ndd e\n\nf g"
 }
 
 // The passage starts at the first paragraph's last word, and runs on to the word `to`.
 fn verse(to: Size, later: [Paragraph]) -> Page {
   var page = Page("aa bb cc dd e f g h")
   _ = page.flow([(3, to, "one four x")])
-  page.stack.set_paragraphs([asking(0, 0, 0)] + later)
+  page.stack.set_paragraphs([paragraph(0, asks: true)] + later)
   page
 }
 
 test "a word stays if its move would leave more of a shown passage for the next paragraph" {
-  page = verse(8, [Paragraph { first_word: 4 }])
+  page = verse(8, [paragraph(4)])
   expect page.draw(8) == "aa bb cc\n\ndd\none four\n\ne f g h\nx"
   expect page.draw_showing([words], 8) == "aa bb\n\ncc dd\n\ne f g h"
 }
 
 test "so it can't change that paragraph's breaks, whether or not that one asks" {
-  page = verse(5, [each(Paragraph { first_word: 4 }, asking(4, 0, 0))])
+  page = verse(5, [each(paragraph(4), paragraph(4, asks: true))])
   expect page.draw(8) == "aa bb cc\n\ndd\none four\n\ne f g h\nx"
 }
 
@@ -262,32 +248,32 @@ test "or which of that paragraph's lines is its first" {
   var page = Page("a b c d e f g h i")
   notes = page.span(words, [(8, 9, "n")])
   translation = page.flow([(4, 9, "x y")])
-  page.stack.set_paragraphs([asking(0, 0, 0), Paragraph { first_word: 5, first_indent: 1 }])
+  page.stack.set_paragraphs([paragraph(0, asks: true), paragraph(5, 1, 0)])
   expect page.draw_showing([notes, translation], 3) == "x y\n\n n"
 }
 
 test "or give it a line, where only the translation is shown" {
   var page = Page("a b c d e f g")
   translation = page.flow([(5, 7, "xx y")])
-  page.stack.set_paragraphs([asking(0, 0, 0), Paragraph { first_word: 6 }])
+  page.stack.set_paragraphs([paragraph(0, asks: true), paragraph(6)])
   expect page.draw_showing([translation], 4) == "xx y"
 }
 
 test "or change a paragraph after the next" {
-  page = verse(6, [Paragraph { first_word: 4, first_indent: 4 }, Paragraph { first_word: 5 }])
+  page = verse(6, [paragraph(4, 4, 0), paragraph(5)])
   expect page.draw(8) == "aa bb cc\n\ndd\none four\n\n    e\n    x\n\nf g h"
 
   var longer = Page("aa bb cc dd e f g h")
   _ = longer.flow([(3, 6, "one four seven x")])
-  longer.stack.set_paragraphs([asking(0, 0, 0), asking(4, 0, 0), Paragraph { first_word: 5 }])
+  longer.stack.set_paragraphs([paragraph(0, asks: true), paragraph(4, asks: true), paragraph(5)])
   expect longer.draw(8) == "aa bb cc\n\ndd\none four\n\ne\nseven x\n\nf g h"
 }
 
 test "or one that another paragraph would pass the change on to" {
   var page = Page("aa bb cc dd e f g h i")
   _ = page.flow([(3, 5, "one four x"), (6, 8, "two to")])
-  last = each(Paragraph { first_word: 7 }, asking(7, 0, 0))
-  page.stack.set_paragraphs([asking(0, 0, 0), asking(4, 0, 0), last])
+  last = each(paragraph(7), paragraph(7, asks: true))
+  page.stack.set_paragraphs([paragraph(0, asks: true), paragraph(4, asks: true), last])
   expect page.draw(8) == "aa bb cc\n\ndd\none four\n\ne f g\nx   two\n\nh\nto\n\ni"
 }
 
@@ -295,7 +281,12 @@ test "or one that another paragraph would pass the change on to" {
 fn dominoes(last: Paragraph) -> Page {
   var page = Page("a bb cc dd ".repeat(4))
   _ = page.flow([(3, 5, "on four x"), (7, 9, "on four x"), (11, 13, "on four x")])
-  page.stack.set_paragraphs([asking(0, 0, 0), asking(4, 0, 0), asking(8, 0, 0), last])
+  page.stack.set_paragraphs([
+    paragraph(0, asks: true),
+    paragraph(4, asks: true),
+    paragraph(8, asks: true),
+    last,
+  ])
   page
 }
 
@@ -304,20 +295,20 @@ fn words_by_line(page: Page) -> List<Size> {
 }
 
 test "of a chain of paragraphs that passages link, only the last can move a word" {
-  expect words_by_line(dominoes(Paragraph { first_word: 12 })) == [3, 1, 3, 1, 3, 1, 3, 1]
-  expect words_by_line(dominoes(asking(12, 0, 0))) == [3, 1, 3, 1, 3, 1, 2, 2]
+  expect words_by_line(dominoes(paragraph(12))) == [3, 1, 3, 1, 3, 1, 3, 1]
+  expect words_by_line(dominoes(paragraph(12, asks: true))) == [3, 1, 3, 1, 3, 1, 2, 2]
 }
 
 test "each shown translation has to have the same cells left" {
   var page = Page("aa bb cc dd aa bb cc dd e f g h")
   _ = page.flow([(3, 12, "one four four four four four")])
   _ = page.flow([(7, 9, "one four x")])
-  page.stack.set_paragraphs([asking(0, 0, 0), asking(4, 0, 0), Paragraph { first_word: 8 }])
+  page.stack.set_paragraphs([paragraph(0, asks: true), paragraph(4, asks: true), paragraph(8)])
   expect words_by_line(page) == [3, 1, 3, 1, 4]
 }
 
 test "no cell is left for a later paragraph's line that's too narrow for it" {
-  page = verse(8, [Paragraph { first_word: 4, first_indent: 5 }])
+  page = verse(8, [paragraph(4, 5, 0)])
   expect page.draw(8) == "aa bb cc\n\ndd\none four\n\n     e f\n     x\n\ng h"
   expect page.stack.wrap(8).width == 8
 }
@@ -325,22 +316,22 @@ test "no cell is left for a later paragraph's line that's too narrow for it" {
 test "a word stays if its move would give the next paragraph a lone last word" {
   var page = Page("a bb cc dd eee ff")
   _ = page.flow([(3, 5, "xx yyyy z")])
-  page.stack.set_paragraphs([asking(0, 0, 0), asking(4, 0, 0)])
+  page.stack.set_paragraphs([paragraph(0, asks: true), paragraph(4, asks: true)])
   expect page.draw(8) == "a bb cc\n\ndd\nxx yyyy\n\neee ff\nz"
 }
 
 test "a passage that goes on into the next paragraph is no obstacle, if the same cells are left" {
   var page = Page("uno dos tres cuatro cinco seis")
   _ = page.flow([(0, 6, "one two three four five six")])
-  page.stack.set_paragraphs([asking(0, 0, 0), asking(4, 0, 0)])
+  page.stack.set_paragraphs([paragraph(0, asks: true), paragraph(4, asks: true)])
   expect page.draw(12) == "uno dos\none two\n\ntres cuatro\nthree four\n\ncinco seis\nfive six"
 }
 
 test "a word stays if a cell would stick out of the next paragraph" {
   var page = Page("aa bb cc dd ee")
   _ = page.flow([(3, 5, "xx yyyyy")])
-  later = Paragraph { first_word: 4, first_indent: 4, later_indent: 4 }
-  page.stack.set_paragraphs([asking(0, 0, 0), later])
+  later = paragraph(4, 4, 4)
+  page.stack.set_paragraphs([paragraph(0, asks: true), later])
   expect page.draw(8) == "aa bb cc\n\ndd\nxx yyyyy\n\n    ee"
 
   layout = page.stack.wrap(8)

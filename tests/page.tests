@@ -1,5 +1,5 @@
 // Lets a test give its tiers as text, and see the layout as text.
-import interlinear { Layout, Length, Paragraph, Passage, Span, Stack, Style, Tier }
+import interlinear { Layout, Length, Paragraph, Passage, Span, Stack, Style, Tie, Tier }
 
 // `texts` is indexed by tier, and then by cell.
 pub data Page { stack: Stack, texts: List<List<Text>> }
@@ -35,13 +35,21 @@ pub fn Page.flow(edit self, passages: [(Size, Size, Text)]) -> Tier {
   tier
 }
 
+// Returns the page with just these ties, each given as (from, to).
+pub fn Page.tied(take self, ties: [(Size, Size)]) -> Page {
+  @stack.set_ties(ties.map(((from, to)) => Tie { from, to }))
+  self
+}
+
+// A paragraph that `asks` avoids a lone last word.
 pub fn paragraph(
   first_word: Size,
-  first_indent: Length,
-  later_indent: Length,
-  space: Length,
+  first_indent: Length = 0,
+  later_indent: Length = 0,
+  space: Length = 0,
+  asks: Bool = false,
 ) -> Paragraph {
-  Paragraph { first_word, first_indent, later_indent, space }
+  Paragraph { first_word, first_indent, later_indent, space, avoids_lone_last_word: asks }
 }
 
 pub fn Page.draw(self, width: Length) -> Text { @picture(@stack.wrap(width)) }

@@ -6,22 +6,31 @@ import ./unwrapped { Unwrapped }
 
 data Trial { sample: Sample, shown: List<Tier>, width: Length, layout: Layout }
 
-// The first ten are plain stacks, and the rest have paragraphs and ties. The last ten are prose,
-// and avoid lone last words.
-fn trials(seed: u64, shape: Shape) -> List<Trial> {
-  var rng = random.new(seed)
-  List.filled_by(30, at => {
-    var sample = if at < 20 { Sample(edit rng, shape) } else { Sample.prose(edit rng) }
-    shown = most_of(edit rng, sample.stack.tiers())
-    width = rng.below(if shape == :knot { 12 } else { 50 })
-    if at >= 10 {
-      sample.set_paragraphs(edit rng, width)
-      sample.set_ties(edit rng)
-    }
+// A `set` stack has paragraphs and ties. So does `prose`, whose paragraphs avoid lone last words.
+type Kind = plain | set | prose
 
-    if at >= 20 { sample.avoid_lone_words(edit rng) }
-    Trial { sample, shown, width, layout: sample.stack.wrap_showing(shown, width, line_gap: 2) }
-  })
+const trials_of_each_kind = 10
+
+fn trials(seed: u64, shape: Shape) -> List<Trial> {
+  var rng = random.new(seed), all = List<Trial>()
+  for kind in Kind.all {
+    for _ in 0..trials_of_each_kind { all.push(Trial(edit rng, kind, shape)) }
+  }
+
+  all
+}
+
+fn Trial.new(edit rng: random.Rng, kind: Kind, shape: Shape) -> Trial {
+  var sample = if kind == :prose { Sample.prose(edit rng) } else { Sample(edit rng, shape) }
+  shown = most_of(edit rng, sample.stack.tiers())
+  width = rng.below(if shape == :knot { 12 } else { 50 })
+  if kind != :plain {
+    sample.set_paragraphs(edit rng, width)
+    sample.set_ties(edit rng)
+  }
+
+  if kind == :prose { sample.avoid_lone_words(edit rng) }
+  Trial { sample, shown, width, layout: sample.stack.wrap_showing(shown, width, line_gap: 2) }
 }
 
 fn Trial.indent_of(self, seen: Seen) -> Int { @layout.lines[seen.line].indent }

@@ -32,16 +32,9 @@ pub type Shape = chain | tangle | knot | fork
 
 pub fn Sample.new(edit rng: random.Rng, shape: Shape) -> Sample {
   style = any_style(edit rng)
-  cells = List.filled_by(if shape == :knot { 1 + rng.below(3) } else { rng.below(9) }, word => {
-    SampleCell {
-      width: any_width(edit rng, shape),
-      start: word * word_size,
-      end: (word + 1) * word_size,
-    }
-  })
-
-  stack = Stack(cells.map(cell => cell.width), style)
-  var sample = Sample { stack, tiers: [SampleTier { style, cells }], shape }, finest = words
+  count = if shape == :knot { 1 + rng.below(3) } else { rng.below(9) }
+  var sample = Sample.of_words(List.filled_by(count, _ => any_width(edit rng, shape)), style, shape)
+  var finest = words
   if shape == :fork {
     _ = sample.subdivide(edit rng, words)
     second = sample.subdivide(edit rng, words)
@@ -63,7 +56,7 @@ pub fn Sample.new(edit rng: random.Rng, shape: Shape) -> Sample {
 
 // Returns a chain with few tiers and many narrow words, so that several fit in a line.
 pub fn Sample.prose(edit rng: random.Rng) -> Sample {
-  var sample = Sample.of_words(edit rng, most_words: 19, widest: 4)
+  var sample = Sample.of_narrow_words(edit rng, most_words: 19, widest: 4)
   if rng.below(4) == 0 { _ = sample.subdivide(edit rng, words) }
   if rng.below(2) == 0 { sample.span(edit rng, words) }
   for _ in 0..rng.below(3) { sample.flow(edit rng) }
@@ -86,7 +79,7 @@ pub fn Sample.asking(edit rng: random.Rng, width: Length) -> Sample {
 // Returns one short paragraph that avoids a lone last word. It has a deep hanging indent, and
 // translations whose short passages often end a line early.
 pub fn Sample.hanging(edit rng: random.Rng, width: Length) -> Sample {
-  var sample = Sample.of_words(edit rng, most_words: 5, widest: 2)
+  var sample = Sample.of_narrow_words(edit rng, most_words: 5, widest: 2)
   for _ in 0..2 + rng.below(2) { sample.flow(edit rng, most_cells: 3) }
   later_indent = max(0, width - 4 - rng.below(8))
   sample.paragraphs = [Paragraph { first_word: 0, later_indent, avoids_lone_last_word: true }]
@@ -95,18 +88,18 @@ pub fn Sample.hanging(edit rng: random.Rng, width: Length) -> Sample {
 }
 
 // Returns at least four words, which is the fewest that can give one up, and no other tier.
-fn Sample.of_words(edit rng: random.Rng, most_words: Size, widest: Length) -> Sample {
+fn Sample.of_narrow_words(edit rng: random.Rng, most_words: Size, widest: Length) -> Sample {
   style = any_style(edit rng)
-  cells = List.filled_by(4 + rng.below(most_words - 3), word => {
-    SampleCell {
-      width: rng.below(widest + 1),
-      start: word * word_size,
-      end: (word + 1) * word_size,
-    }
+  widths = List.filled_by(4 + rng.below(most_words - 3), _ => Length(rng.below(widest + 1)))
+  Sample.of_words(widths, style, :chain)
+}
+
+fn Sample.of_words(widths: [Length], style: Style, shape: Shape) -> Sample {
+  cells = List.filled_by(widths.size, word => {
+    SampleCell { width: widths[word], start: word * word_size, end: (word + 1) * word_size }
   })
 
-  stack = Stack(cells.map(cell => cell.width), style)
-  Sample { stack, tiers: [SampleTier { style, cells }], shape: :chain }
+  Sample { stack: Stack(widths, style), tiers: [SampleTier { style, cells }], shape }
 }
 
 pub fn Sample.aligned(self) -> List<Tier> {

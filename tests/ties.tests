@@ -1,14 +1,8 @@
 import interlinear { Paragraph, Tie, words }
 import ./page { Page, paragraph }
 
-fn tied(sentence: Str, from: Size, to: Size) -> Page {
-  var page = Page(sentence)
-  page.stack.set_ties([Tie { from, to }])
-  page
-}
-
 test "a tie moves down whole, but only if it then fits after the next line's indent" {
-  var page = tied("Il dit « oui » .", 2, 6)
+  var page = Page("Il dit « oui » .").tied([(2, 6)])
   page.stack.set_paragraphs([paragraph(0, 0, 6, 0)])
   expect page.draw(15) == "Il dit\n\n      « oui » ."
 
@@ -17,7 +11,7 @@ test "a tie moves down whole, but only if it then fits after the next line's ind
 }
 
 test "an oversized word gives its last part to its tie, and no other word is split" {
-  var page = tied("evlerinizden ?", 0, 2)
+  var page = Page("evlerinizden ?").tied([(0, 2)])
   _ = page.subdivide(words, "house -PL -your -from | Q")
   expect page.draw(12) == """
     evlerinizden
@@ -59,13 +53,13 @@ test "an oversized word gives its last part to its tie, even if it would have st
 }
 
 test "a line that begins with a word's last part has no earlier place to end" {
-  var page = tied("ev ?", 0, 2)
+  var page = Page("ev ?").tied([(0, 2)])
   _ = page.subdivide(words, "house -PLURAL | Q")
   expect page.draw(8) == "ev\nhouse\n\n-PLURAL\n\n?\nQ"
 }
 
 test "a translation that outlasts its words parts a tie, even where the room runs out too" {
-  var page = tied("Na gut .", 1, 3)
+  var page = Page("Na gut .").tied([(1, 3)])
   _ = page.flow([(0, 2, "Very well then")])
   expect page.draw(20) == "Na gut\nVery well then\n\n."
   expect page.draw(7) == "Na gut\nVery\nwell\nthen\n\n."
@@ -73,13 +67,13 @@ test "a translation that outlasts its words parts a tie, even where the room run
 }
 
 test "a passage that has to move down parts a tie" {
-  var page = tied("a b c d", 1, 4)
+  var page = Page("a b c d").tied([(1, 4)])
   _ = page.flow([(2, 4, "one two")])
   expect page.draw(9) == "a b\n\nc d\none two"
 }
 
 test "a tie moves down if a passage's first cell wouldn't fit" {
-  var page = tied("aaa b c", 1, 3)
+  var page = Page("aaa b c").tied([(1, 3)])
   _ = page.flow([(2, 3, "three")])
   expect page.draw(8) == "aaa\n\nb c\n  three"
 }
@@ -94,20 +88,20 @@ test "a tie can cost a line, and still be parted by a passage's later cells" {
 }
 
 test "a paragraph cuts a tie in two, and each half is kept together" {
-  var page = tied("aaa b c dddd e f", 1, 5)
+  var page = Page("aaa b c dddd e f").tied([(1, 5)])
   page.stack.set_paragraphs([Paragraph { first_word: 3 }])
   expect page.draw(6) == "aaa\n\nb c\n\ndddd e\n\nf"
   expect page.draw(20) == "aaa b c\n\ndddd e f"
 }
 
 test "a tie holds when its words are hidden" {
-  var page = tied("a b c", 1, 3)
+  var page = Page("a b c").tied([(1, 3)])
   notes = page.annotate(words, "one two six")
   expect page.draw_showing([notes], 8) == "one\n\ntwo six"
 }
 
 test "a tie that would leave a first line empty is measured at the first indent" {
-  var page = tied("a b c", 1, 3)
+  var page = Page("a b c").tied([(1, 3)])
   notes = page.span(words, [(1, 2, "two"), (2, 3, "six")])
   page.stack.set_paragraphs([paragraph(0, 1, 4, 0)])
   expect page.draw_showing([notes], 8) == " two six"
@@ -121,7 +115,7 @@ test "a tie that would leave a first line empty is measured at the first indent"
 }
 
 test "ties that touch may be parted, and giving ties again replaces them" {
-  var page = tied("a b c d", 2, 4)
+  var page = Page("a b c d").tied([(2, 4)])
   expect page.draw(5) == "a b\n\nc d"
   expect page.stack.set_ties([Tie { from: 0, to: 1 }, Tie { from: 0, to: 1 }]) fails :out_of_order(
     1
