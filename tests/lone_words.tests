@@ -26,7 +26,7 @@ test "a word moves down to join the last, and its passage carries on" {
   expect page.draw(20) == "  Los gatos negros\n  The black cats are\n\n    duermen.\n    asleep."
 }
 
-test "the two words have to fit after the next line's indent" {
+test "a moved word and the last have to fit after the next line's indent" {
   expect example("Los gatos negros duermen.", 2, 5).draw(20)
     == "  Los gatos\n\n     negros duermen."
 
@@ -35,7 +35,7 @@ test "the two words have to fit after the next line's indent" {
   expect page.stack.wrap(20).width == 18
 }
 
-test "the line above keeps two words" {
+test "a word stays if the line above a lone last word wouldn't keep two" {
   expect example("Los gatos duermen.").draw(16) == "Los gatos\n\nduermen."
   expect example("aaaaa bb cc d").draw(5) == "aaaaa\n\nbb cc\n\nd"
 }
@@ -50,18 +50,18 @@ test "only a paragraph that asks avoids a lone last word" {
   expect page.draw(12) == "uno dos tres\n\ncuatro\n\nuno dos tres\n\ncuatro"
 }
 
-test "no earlier line changes" {
+test "moving a word down changes no earlier line" {
   expect example("a b c d e f g").draw(5) == "a b c\n\nd e\n\nf g"
 }
 
-test "hidden words count, and the moved one takes its parts along" {
+test "a hidden word can join a lone last word, and takes its parts along" {
   var page = example("o da eve geldi")
   parts = page.subdivide(words, "he | too | house -to | come -PAST")
   expect page.draw_showing([parts], 20) == "he too\n\nhouse -to come -PAST"
   expect page.draw_showing([parts], 19) == "he too house -to\n\ncome -PAST"
 }
 
-test "a split word that began on an earlier line doesn't count" {
+test "a split word that began earlier isn't one of the two that a line has to keep" {
   var page = example("evlerinizden o da geldi")
   _ = page.subdivide(words, "house -PL -your -from | he | too | came")
   expect page.draw(16) == """
@@ -76,7 +76,7 @@ test "a split word that began on an earlier line doesn't count" {
     """
 }
 
-test "a span's cell stays with its first word" {
+test "a span's cell stays with its first word when a later one moves down" {
   var page = example("a b c dd")
   _ = page.span(words, [(1, 3, "bc")])
   expect page.draw(6) == "a b\n  bc\n\nc dd"
@@ -168,7 +168,7 @@ test "a tie that ends the paragraph counts as its last word" {
     == "Los gatos\n\nnegros duermen ."
 }
 
-test "the two words that the line above keeps may be tied" {
+test "the two words that a line keeps when it gives one up may be tied" {
   expect example("Sí , ellos duermen .").tied([(0, 2), (3, 5)]).draw(16)
     == "Sí ,\n\nellos duermen ."
 }
@@ -198,7 +198,7 @@ test "a tie stays if its passage would outlast it on the next line, and part it 
   expect page.draw_showing([words, outlasting], 9) == "aa bb c d\none four\nfive\n\ne"
 }
 
-test "the word and the tie that it joins have to fit whole" {
+test "a moved word and the tie that it joins have to fit whole" {
   expect example("a b c dd e f", 0, 2).tied([(3, 6)]).draw(10) == "a b\n\n  c dd e f"
   expect example("a b c dd e f", 0, 3).tied([(3, 6)]).draw(10) == "a b c\n\n   dd e f"
 }
@@ -239,12 +239,12 @@ test "a word stays if its move would leave more of a shown passage for the next 
   expect page.draw_showing([words], 8) == "aa bb\n\ncc dd\n\ne f g h"
 }
 
-test "so it can't change that paragraph's breaks, whether or not that one asks" {
+test "a word stays if its move would change the next paragraph's breaks, even if that one asks" {
   page = verse(5, [each(paragraph(4), paragraph(4, asks: true))])
   expect page.draw(8) == "aa bb cc\n\ndd\none four\n\ne f g h\nx"
 }
 
-test "or which of that paragraph's lines is its first" {
+test "a word stays if its move would change which of the next paragraph's lines is its first" {
   var page = Page("a b c d e f g h i")
   notes = page.span(words, [(8, 9, "n")])
   translation = page.flow([(4, 9, "x y")])
@@ -252,14 +252,14 @@ test "or which of that paragraph's lines is its first" {
   expect page.draw_showing([notes, translation], 3) == "x y\n\n n"
 }
 
-test "or give it a line, where only the translation is shown" {
+test "a word stays if its move would give the next paragraph a line of just the translation" {
   var page = Page("a b c d e f g")
   translation = page.flow([(5, 7, "xx y")])
   page.stack.set_paragraphs([paragraph(0, asks: true), paragraph(6)])
   expect page.draw_showing([translation], 4) == "xx y"
 }
 
-test "or change a paragraph after the next" {
+test "a word stays if its move would change a paragraph after the next" {
   page = verse(6, [paragraph(4, 4, 0), paragraph(5)])
   expect page.draw(8) == "aa bb cc\n\ndd\none four\n\n    e\n    x\n\nf g h"
 
@@ -269,7 +269,7 @@ test "or change a paragraph after the next" {
   expect longer.draw(8) == "aa bb cc\n\ndd\none four\n\ne\nseven x\n\nf g h"
 }
 
-test "or one that another paragraph would pass the change on to" {
+test "a word stays if the next paragraph would pass a change on to a later one" {
   var page = Page("aa bb cc dd e f g h i")
   _ = page.flow([(3, 5, "one four x"), (6, 8, "two to")])
   last = each(paragraph(7), paragraph(7, asks: true))
@@ -299,7 +299,7 @@ test "of a chain of paragraphs that passages link, only the last can move a word
   expect words_by_line(dominoes(paragraph(12, asks: true))) == [3, 1, 3, 1, 3, 1, 2, 2]
 }
 
-test "each shown translation has to have the same cells left" {
+test "a word stays unless each shown translation would have the same cells left" {
   var page = Page("aa bb cc dd aa bb cc dd e f g h")
   _ = page.flow([(3, 12, "one four four four four four")])
   _ = page.flow([(7, 9, "one four x")])
@@ -320,7 +320,7 @@ test "a word stays if its move would give the next paragraph a lone last word" {
   expect page.draw(8) == "a bb cc\n\ndd\nxx yyyy\n\neee ff\nz"
 }
 
-test "a passage that goes on into the next paragraph is no obstacle, if the same cells are left" {
+test "a passage that goes on into the next paragraph allows a move, if the same cells are left" {
   var page = Page("uno dos tres cuatro cinco seis")
   _ = page.flow([(0, 6, "one two three four five six")])
   page.stack.set_paragraphs([paragraph(0, asks: true), paragraph(4, asks: true)])
@@ -358,7 +358,7 @@ test "a word stays if a cell would stick out of its own paragraph" {
   expect overhang(10).stack.wrap(20).width == 19
 }
 
-test "a word moves if that cell just fits" {
+test "a word moves if a translation's cell just fits the later indent that it's taken to" {
   expect overhang(9).draw(20) == """
     aa bb
     pppp qqqqq
@@ -371,7 +371,7 @@ test "a word moves if that cell just fits" {
   expect overhang(9).stack.wrap(20).width == 20
 }
 
-test "a cell that sticks out either way is no obstacle, but excuses no other" {
+test "a cell that sticks out either way doesn't stop a move, but excuses no other cell" {
   (later_indent, words_kept) = each((9, 2), (10, 3))
   var page = overhang(later_indent)
   _ = page.flow([(2, 4, "z " + "z".repeat(21))])

@@ -385,7 +385,7 @@ test "lines break just where the model's do" (seed: u64) {
   }
 }
 
-test "so do those of a stack with paragraphs, ties or both" (seed: u64) {
+test "lines break where the model's do, with paragraphs, ties or both" (seed: u64) {
   var rng = random.new(seed)
   shape = each(Shape.all)
   (has_paragraphs, has_ties) = each((true, false), (false, true), (true, true))
@@ -404,7 +404,10 @@ test "so do those of a stack with paragraphs, ties or both" (seed: u64) {
   }
 }
 
-test "and those of one whose paragraphs avoid lone last words" (seed: u64, shape: Shape) {
+test "lines break where the model's do, in paragraphs that avoid lone last words" (
+  seed: u64,
+  shape: Shape,
+) {
   var rng = random.new(seed)
   for round in 0..40 {
     var sample = if round < 5 { Sample(edit rng, shape) } else { Sample.prose(edit rng) }
@@ -420,7 +423,9 @@ test "and those of one whose paragraphs avoid lone last words" (seed: u64, shape
   }
 }
 
-test "even under a deep hanging indent, where a move may push a cell out" (seed: u64) {
+test "lines break where the model's do, where a deep hanging indent may push a cell out" (
+  seed: u64,
+) {
   var rng = random.new(seed)
   for _ in 0..200 {
     width = rng.below(30)

@@ -64,7 +64,7 @@ test "a span over some of the parts holds them together, unless it's hidden" {
   expect page.draw_showing([words, parts], 7) == "abc\naaa bbb\n\nccc"
 }
 
-test "so does a span that comes in from the word before" {
+test "a span that comes in from the word before holds its parts together" {
   var page = Page("z abc")
   _ = page.subdivide(words, "y z | aaa bbb ccc")
   _ = page.span(parts, [(1, 4, "X")])
@@ -88,7 +88,7 @@ test "separate subdivisions share no boundary, even where they happen to be leve
   expect page.draw_showing([words, parts], 5) == "abcd\naaa\n\nbbb"
 }
 
-test "nor does a third tier make them share one, wherever it's shown" {
+test "a third tier gives separate subdivisions no shared boundary, wherever it's shown" {
   var page = Page("abcd")
   _ = page.subdivide(words, "aaa bbb")
   other = page.subdivide(words, "ccc ddd")
@@ -112,7 +112,7 @@ test "a span's part doesn't cover a word just by ending level with it" {
   expect beneath_a_span("aaa bbb | zzz", "12345678 9") == "12345678\naaa\n\nbbb\n\n 9\nzzz"
 }
 
-test "nor by starting level with it" {
+test "a span's part doesn't cover a word just by starting level with it" {
   expect beneath_a_span("aaa | yyy zzz", "123 4") == "123\naaa\n\n4\nyyy zzz"
   expect beneath_a_span("aaa | yyy zzz", "12 3") == "12 3\naaa\n\nyyy\n\nzzz"
 }
