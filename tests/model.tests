@@ -200,55 +200,166 @@ fn is_inside(tie: Tie, piece: Piece) -> Bool {
 // many of each passage's cells are left after it.
 data ModelLine { head: Head, start: Int, end: Int, cells_left: List<Size> }
 
-// `words` are the whole words, and `sticking_out` has the tier and the index of each cell that
-// does.
-data Wrapping {
-  drawing: Drawing,
-  lines: List<ModelLine>,
+// What the model wraps: a sample on its endless line, with the `columns` and `passages` that are
+// shown, and all its `words` whole.
+data Source {
+  sample: Sample,
+  unwrapped: Unwrapped,
+  columns: List<Column>,
+  passages: List<ModelPassage>,
   words: List<Piece>,
-  sticking_out: List<(Tier, Size)>,
+  width: Int,
+}
+
+fn Source.new(sample: Sample, shown: [Tier], width: Int) -> Source {
+  unwrapped = Unwrapped(sample, shown)
+  columns = unwrapped.columns.filter(column => shown.has(column.tier))
+  passages = passages_of(sample, shown, unwrapped.xs)
+  whole = whole_words(unwrapped, columns, passages)
+  Source { sample, unwrapped, columns, passages, words: whole, width }
+}
+
+// The lines so far, and what's left for later ones. A line has to begin at each of `breaks`.
+data Wrapping {
+  source: Source,
+  breaks: List<Int>,
+  pieces: List<Piece>,
+  passages: List<ModelPassage>,
+  drawing: Drawing = Drawing { spots: Spots(), heads: [] },
+  lines: List<ModelLine> = [],
+}
+
+// Follows README.md's "How it wraps", with no regard for lone last words.
+fn wrapped(source: Source, breaks: [Int]) -> Wrapping {
+  var wrapping = Wrapping { source, breaks, pieces: source.words, passages: source.passages }
+  while wrapping.pieces.first() is some(first) {
+    head = head_of(source.sample, first, wrapping.drawing.heads)
+    wrapping.split_an_oversized_word(head)
+    wrapping.add_line(head, wrapping.choose_a_break(head))
+  }
+
+  wrapping
+}
+
+// A word that begins a line is oversized if it's too wide for that line.
+fn Wrapping.split_an_oversized_word(edit self, head: Head) {
+  first = @pieces[0]
+  if first.begins_word and head.indent + first.reach - first.x > @source.width {
+    parts = later_parts(@source.sample, @source.unwrapped, @source.columns, first.word)
+    @pieces = [first] + parts + @pieces[1..]
+  }
+}
+
+fn Wrapping.choose_a_break(self, head: Head) -> Int {
+  (untied, is_full) = line_end(@source.sample, @pieces, @passages, @source.width - head.indent)
+  end = if is_full { @break_for_a_tie(head, untied) else untied } else { untied }
+  @breaks.filter(x => @pieces[0].x < x < end).min() else end
+}
+
+// A line that runs out of room inside a tie, at `end`, ends earlier if all from there to the tie's
+// end then fits on the next line.
+fn Wrapping.break_for_a_tie(self, head: Head, end: Int) -> Int? {
+  rest = try rest_of_tie(@source.sample, @pieces, end)
+  above = if @shows_anything_before(rest.x) { @drawing.heads + [head] } else { @drawing.heads }
+  next = head_of(@source.sample, rest, above)
+  if next.indent + rest.reach - rest.x <= @source.width { rest.x } else { none }
+}
+
+fn Wrapping.shows_anything_before(self, x: Int) -> Bool {
+  not starting_in(@source.columns, @pieces[0].x, x).is_empty()
+    or @passages.any(passage => passage.start < x and not passage.cells.is_empty())
+}
+
+// A line that shows nothing is left out of the drawing.
+fn Wrapping.add_line(edit self, head: Head, end: Int) {
+  (start, placed) = (@pieces[0].x, @drawing.spots.size)
+  @place_columns(head.indent, start, end)
+  @flow_passages(head.indent, start, end)
+  if @drawing.spots.size > placed { @drawing.heads.push(head) }
+
+  cells_left = @passages.map(passage => Size(passage.cells.size))
+  @lines.push(ModelLine { head, start, end, cells_left })
+  @pieces.retain(piece => piece.x >= end)
+}
+
+// A cell with a column is on the line that it starts in, and the indent stands in for the left
+// edge.
+fn Wrapping.place_columns(edit self, indent: Int, start: Int, end: Int) {
+  line = @drawing.heads.size
+  for column in starting_in(@source.columns, start, end) {
+    x = indent + column.x - start
+    @drawing.spots[(column.tier, column.index)] = Spot { line, row: 0, x }
+  }
+}
+
+// A passage starts level with its first word, and then wraps by itself. It takes more rows only if
+// its words end on this line.
+fn Wrapping.flow_passages(edit self, indent: Int, start: Int, end: Int) {
+  line = @drawing.heads.size
+  for edit passage in @passages {
+    if passage.start >= end { continue }
+    var row = 0, x = indent + max(0, passage.start - start)
+    while passage.cells.first() is some(cell) {
+      if x > indent and x + cell.width > @source.width {
+        if passage.end > end { break }
+        row += 1
+        x = indent
+      }
+
+      @drawing.spots[(passage.tier, cell.index)] = Spot { line, row, x }
+      x += max(1, cell.width + passage.gap)
+      _ = passage.cells.remove(0)
+    }
+  }
+}
+
+// Returns the tier and the index of each cell that sticks out.
+fn Wrapping.sticking_out(self) -> List<(Tier, Size)> {
+  @drawing.spots.keys().filter(((tier, index)) => {
+    cell = @source.sample.tiers[tier.index].cells[index]
+    @drawing.spots[(tier, index)].x + cell.width > @source.width
+  })
 }
 
 // Wraps the whole stack again for each word that might join a lone last one, and looks at whether
 // that did its job and no harm.
 fn model(sample: Sample, shown: [Tier], width: Int) -> Drawing {
-  unwrapped = Unwrapped(sample, shown)
-  var moved = List<Int>(), wrapping = wrapped(sample, unwrapped, shown, width, [])
+  source = Source(sample, shown, width)
+  var wrapping = wrapped(source, [])
   for (number, lone) in lone_words(sample) {
     last = sample.last_word(number)
     above = wrapping.lines.first_where(line => {
-      line.head.paragraph == number and line.end == wrapping.words[lone].x
+      line.head.paragraph == number and line.end == source.words[lone].x
     }) else continue
 
     whole_tie = sample.tie_ending_at(lone)
-    joining = if whole_tie is some(tie) and above.start <= wrapping.words[tie.from].x {
-      wrapping.words[tie.from]
+    joining = if whole_tie is some(tie) and above.start <= source.words[tie.from].x {
+      source.words[tie.from]
     } else {
-      wrapping.words[lone - 1]
+      source.words[lone - 1]
     }
 
-    if wrapping.words.count(word => above.start <= word.x < joining.x) < 2 { continue }
+    if source.words.count(word => above.start <= word.x < joining.x) < 2 { continue }
     if sample.cut_ties().first_where(tie => is_inside(tie, joining)) is some(tie) {
-      start = wrapping.words[tie.from].x
+      start = source.words[tie.from].x
 
       // A tie that starts part way along an earlier line is measured in a line like this one.
-      begun = wrapped(sample, unwrapped, shown, width, moved + [start])
+      begun = wrapped(source, wrapping.breaks + [start])
       line = if start < above.start and tie.from > sample.paragraphs[number].first_word {
         above
       } else {
         begun.line_at(start)
       }
 
-      if wrapping.would_fit(tie.from, tie.to, width - line.head.indent) { continue }
+      if source.would_fit(tie.from, tie.to, width - line.head.indent) { continue }
     }
 
-    trial = wrapped(sample, unwrapped, shown, width, moved + [joining.x])
+    trial = wrapped(source, wrapping.breaks + [joining.x])
     below = trial.line_at(joining.x)
-    if below.end > wrapping.words[last].x
-        and wrapping.would_fit(joining.word, last + 1, width - below.head.indent)
+    if below.end > source.words[last].x
+        and source.would_fit(joining.word, last + 1, width - below.head.indent)
         and trial.cells_left_by(number) == wrapping.cells_left_by(number)
-        and trial.sticking_out.all(cell => wrapping.sticking_out.has(cell)) {
-      moved.push(joining.x)
+        and trial.sticking_out().all(cell => wrapping.sticking_out().has(cell)) {
       wrapping = trial
     }
   }
@@ -274,7 +385,7 @@ fn Wrapping.line_at(self, start: Int) -> ModelLine {
   @lines.first_where(line => line.start == start) else panic("a line was made to begin there")
 }
 
-fn Wrapping.would_fit(self, from: Int, to: Int, room: Int) -> Bool {
+fn Source.would_fit(self, from: Int, to: Int, room: Int) -> Bool {
   @words[from..to].all(word => word.reach - @words[from].x <= room)
 }
 
@@ -282,73 +393,6 @@ fn Wrapping.cells_left_by(self, paragraph: Int) -> List<Size> {
   last = @lines.last_where(line => line.head.paragraph == paragraph)
     else panic("every paragraph has a line")
   last.cells_left
-}
-
-// Wraps with no regard for lone words, but begins a line at each of `breaks`.
-fn wrapped(
-  sample: Sample,
-  unwrapped: Unwrapped,
-  shown: [Tier],
-  width: Int,
-  breaks: [Int],
-) -> Wrapping {
-  all = unwrapped.columns.filter(column => shown.has(column.tier))
-  var passages = passages_of(sample, shown, unwrapped.xs)
-  whole = whole_words(unwrapped, all, passages)
-  var pieces = copy whole
-  var spots = Spots(), heads = List<Head>(), lines = List<ModelLine>()
-  while pieces.first() is some(first) {
-    (line, head) = (heads.size, head_of(sample, first, heads))
-    if first.begins_word and head.indent + first.reach - first.x > width {
-      pieces = [first] + later_parts(sample, unwrapped, all, first.word) + pieces[1..]
-    }
-
-    (untied_end, is_full) = line_end(sample, pieces, passages, width - head.indent)
-    var end = untied_end
-    if is_full and rest_of_tie(sample, pieces, end) is some(rest) {
-      shows = not starting_in(all, first.x, rest.x).is_empty()
-        or passages.any(passage => passage.start < rest.x and not passage.cells.is_empty())
-      next = head_of(sample, rest, if shows { heads + [head] } else { heads })
-      if next.indent + rest.reach - rest.x <= width { end = rest.x }
-    }
-
-    end = breaks.filter(x => first.x < x < end).min() else end
-    placed = spots.size
-    for column in starting_in(all, first.x, end) {
-      spots[(column.tier, column.index)] = Spot {
-        line,
-        row: 0,
-        x: head.indent + column.x - first.x,
-      }
-    }
-
-    for edit passage in passages {
-      if passage.start >= end { continue }
-      var row = 0, x = head.indent + max(0, passage.start - first.x)
-      while passage.cells.first() is some(cell) {
-        if x > head.indent and x + cell.width > width {
-          if passage.end > end { break }
-          row += 1
-          x = head.indent
-        }
-
-        spots[(passage.tier, cell.index)] = Spot { line, row, x }
-        x += max(1, cell.width + passage.gap)
-        _ = passage.cells.remove(0)
-      }
-    }
-
-    cells_left = passages.map(passage => Size(passage.cells.size))
-    lines.push(ModelLine { head, start: first.x, end, cells_left })
-    pieces.retain(piece => piece.x >= end)
-    if spots.size > placed { heads.push(head) }
-  }
-
-  sticking_out = spots.keys().filter(((tier, index)) => {
-    spots[(tier, index)].x + sample.tiers[tier.index].cells[index].width > width
-  })
-
-  Wrapping { drawing: Drawing { spots, heads }, lines, words: whole, sticking_out }
 }
 
 fn drawing_of(layout: Layout) -> Drawing {
