@@ -321,50 +321,70 @@ fn Wrapping.sticking_out(self) -> List<(Tier, Size)> {
   })
 }
 
-// Wraps the whole stack again for each word that might join a lone last one, and looks at whether
-// that did its job and no harm.
+// Follows README.md's "A lone last word". It wraps the whole stack again for each move that it
+// finds, and keeps those that are allowed.
 fn model(sample: Sample, shown: [Tier], width: Int) -> Drawing {
   source = Source(sample, shown, width)
   var wrapping = wrapped(source, [])
-  for (number, lone) in lone_words(sample) {
-    last = sample.last_word(number)
-    above = wrapping.lines.first_where(line => {
-      line.head.paragraph == number and line.end == source.words[lone].x
-    }) else continue
-
-    whole_tie = sample.tie_ending_at(lone)
-    joining = if whole_tie is some(tie) and above.start <= source.words[tie.from].x {
-      source.words[tie.from]
-    } else {
-      source.words[lone - 1]
-    }
-
-    if source.words.count(word => above.start <= word.x < joining.x) < 2 { continue }
-    if sample.cut_ties().first_where(tie => is_inside(tie, joining)) is some(tie) {
-      start = source.words[tie.from].x
-
-      // A tie that starts part way along an earlier line is measured in a line like this one.
-      begun = wrapped(source, wrapping.breaks + [start])
-      line = if start < above.start and tie.from > sample.paragraphs[number].first_word {
-        above
-      } else {
-        begun.line_at(start)
-      }
-
-      if source.would_fit(tie.from, tie.to, width - line.head.indent) { continue }
-    }
-
-    trial = wrapped(source, wrapping.breaks + [joining.x])
-    below = trial.line_at(joining.x)
-    if below.end > source.words[last].x
-        and source.would_fit(joining.word, last + 1, width - below.head.indent)
-        and trial.cells_left_by(number) == wrapping.cells_left_by(number)
-        and trial.sticking_out().all(cell => wrapping.sticking_out().has(cell)) {
-      wrapping = trial
-    }
+  for (paragraph, lone) in lone_words(sample) {
+    move = wrapping.find_move(paragraph, lone) else continue
+    moved = wrapping.with_break_before(move.first)
+    if move.is_allowed(wrapping, moved) { wrapping = moved }
   }
 
   wrapping.drawing
+}
+
+// The words from `first` on would leave the line `above`, to join their paragraph's last.
+data Move { paragraph: Int, above: ModelLine, first: Piece }
+
+// If `lone` begins a line, what moves is the word before it, or a tie that's whole at the end of
+// the line above.
+fn Wrapping.find_move(self, paragraph: Int, lone: Size) -> Move? {
+  whole = @source.words
+  above =
+    try @lines.first_where(line => line.head.paragraph == paragraph and line.end == whole[lone].x)
+  if @source.sample.tie_ending_at(lone) is some(tie) and above.start <= whole[tie.from].x {
+    return Move { paragraph, above, first: whole[tie.from] }
+  }
+
+  Move { paragraph, above, first: whole[lone - 1] }
+}
+
+// These are README.md's five conditions, in its order.
+fn Move.is_allowed(self, before: Wrapping, after: Wrapping) -> Bool {
+  @leaves_two_words(before.source)
+    and @fits_on_the_next_line(after)
+    and not @parts_a_tie_that_fits(before)
+    and after.cells_left_by(@paragraph) == before.cells_left_by(@paragraph)
+    and after.sticking_out().all(cell => before.sticking_out().has(cell))
+}
+
+fn Move.leaves_two_words(self, source: Source) -> Bool {
+  source.words.count(word => @above.start <= word.x < @first.x) >= 2
+}
+
+// What moves and what it joins are all whole on one line.
+fn Move.fits_on_the_next_line(self, after: Wrapping) -> Bool {
+  source = after.source
+  (below, last) = (after.line_at(@first.x), source.sample.last_word(@paragraph))
+  below.end > source.words[last].x and source.would_fit(@first.word, last + 1, below.head)
+}
+
+// Whether the first word would leave the one before it, in a tie that isn't too long for a line.
+fn Move.parts_a_tie_that_fits(self, before: Wrapping) -> Bool {
+  (source, sample) = (before.source, before.source.sample)
+  tie = sample.cut_ties().first_where(tie => is_inside(tie, @first)) else return false
+  tied = source.words[tie.from]
+
+  // A tie that starts part way along an earlier line is measured in a line like this one.
+  line = if tied.x < @above.start and tie.from > sample.paragraphs[@paragraph].first_word {
+    @above
+  } else {
+    before.with_break_before(tied).line_at(tied.x)
+  }
+
+  source.would_fit(tie.from, tie.to, line.head)
 }
 
 // Returns each word that would be lone if it began a line, after the number of its paragraph, which
@@ -381,12 +401,17 @@ fn lone_words(sample: Sample) -> List<(Int, Size)> {
   found
 }
 
+fn Wrapping.with_break_before(self, word: Piece) -> Wrapping {
+  wrapped(@source, @breaks + [word.x])
+}
+
 fn Wrapping.line_at(self, start: Int) -> ModelLine {
   @lines.first_where(line => line.start == start) else panic("a line was made to begin there")
 }
 
-fn Source.would_fit(self, from: Int, to: Int, room: Int) -> Bool {
-  @words[from..to].all(word => word.reach - @words[from].x <= room)
+// Whether the words from..to would fit on a line that they began, and that had this head.
+fn Source.would_fit(self, from: Int, to: Int, head: Head) -> Bool {
+  @words[from..to].all(word => head.indent + word.reach - @words[from].x <= @width)
 }
 
 fn Wrapping.cells_left_by(self, paragraph: Int) -> List<Size> {
