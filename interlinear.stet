@@ -134,6 +134,7 @@ pub fn Stack.span(edit self, parent: Tier, spans: [Span], style: Style = Style {
   @check_ranges(parent, spans.map(span => (Int(span.from), Int(span.to))))
   var track = Track { style, widths: [], parent: parent.index }
   for at, span in spans {
+    // The next span starts no sooner than the groups so far end.
     invariant track.is_grouped(if at == 0 { 0 } else { spans[at - 1].to })
     invariant track.entries() == span_entries(spans[..at])
 

@@ -20,7 +20,7 @@ pub fn wrap_then_hide(job: Job, fewer: [Tier], new_width: Length) -> (Layout, La
 
   hiding = Job(job.tracks, job.paragraphs, job.ties, fewer, new_width, job.line_gap)
 
-  // These are the sizes that the two layouts are cut from.
+  // The columns as they were are wide enough for fewer tiers, whose own are the narrowest that are.
   sizes = column_sizes(job.tracks, shown_in_columns(job.tracks, job.shown))
   prove is_enough(job.tracks, shown_in_columns(job.tracks, fewer), sizes)
   prove is_nowhere_wider(hiding.strip.sizes, sizes)

@@ -6,7 +6,6 @@ import ./job { Job }
 import ./layout { Tier }
 import ./rules/breaking_rules { can_hold, ends_by, flows, is_oversized, may_break, width_of }
 import ./rules/reading_rules { is_laid_out }
-import ./rules/splitting_rules { is_shared }
 import ./splits { shared_boundaries }
 import ./strip { Strip }
 import ./track { Group, Track }
@@ -20,9 +19,8 @@ pub fn whole_words(job: Job) -> List<Block> {
   claim start_at(result, job.strip.starts[0]) and are_words(result, job)
 
   column_tiers = job.shown.filter(tier => not job.tracks[tier.index].flows)
-  prove column_tiers == job.column_tiers()
   var words = measured(job.tracks, column_tiers, job.strip, job.strip.starts[0], job.strip.end)
-  for done, tier in job.shown {
+  for tier in job.shown {
     invariant measure_words(words, job)
 
     track = job.tracks[tier.index]
@@ -30,12 +28,6 @@ pub fn whole_words(job: Job) -> List<Block> {
 
     // Only a passage's first cell has to be on the same line as its first word.
     for passage in track.groups {
-      invariant every other in job.shown[..done] {
-        not job.tracks[other.index].flows or every earlier in job.tracks[other.index].groups {
-          holds_first_cell(words[earlier.from], job.tracks[other.index], earlier)
-        }
-      }
-
       edit whole = words[passage.from]
       whole.reach = max(whole.reach, whole.start + track.widths[passage.first])
     }
@@ -50,7 +42,6 @@ pub fn later_parts(job: Job, word: Int) -> List<Block> {
   claim are_parts(result, job, word)
 
   column_tiers = job.shown.filter(tier => not job.tracks[tier.index].flows)
-  proof breaks_in_a_word(job, word)
   boundaries = shared_boundaries(job.tracks, column_tiers, job.strip, word)
   measured(job.tracks, column_tiers, job.strip, boundaries, job.strip.word_edge(word + 1))
 }

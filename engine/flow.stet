@@ -116,13 +116,14 @@ pub fn Flow.next_rows(
     spec (start, first) = (x, @cell)
     while @cell < passage.end {
       invariant start <= x <= start + own_room(track, first, @cell)
+
+      // The rows have each cell so far once, and only one that begins its row sticks out.
       invariant indexes_in(rows) + indexes_of(row) == range_list(old @cell, @cell)
       invariant is_flowed(row, track, strip, left, right, indent)
       invariant wrap_within(row, indent, room)
         and every cells in rows { wrap_within(cells, indent, room) }
       invariant free_from(row, track) <= indent + x
 
-      proof room_grows(track, first, @cell, passage.end)
       proof room_grows(track, first, @cell, passage.end - 1)
       cell_width = track.widths[@cell]
       if x > 0 and x + cell_width > room {

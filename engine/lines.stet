@@ -166,12 +166,16 @@ fn Cutter.would_overrun(self, next: Int) -> Bool {
 // line has to end there instead. Any others then have words on the next line, and go on there.
 fn Cutter.stranded_start(self, right: Int) -> Int? {
   proved require @is_ready()
-  claim @is_stranded_start(result, @job.shown, right)
+  claim if result is some(start) {
+    @meets_a_passage(start)
+      and @left < start < right
+      and any word in 0..@job.strip.starts[0].size { start == @job.strip.edge(word) }
+  } else {
+    @lets_end(right)
+  }
 
   var latest: Int? = none
-  for done, tier in @job.shown {
-    invariant @is_stranded_start(latest, @job.shown[..done], right)
-
+  for tier in @job.shown {
     track = @job.tracks[tier.index]
     if not track.flows { continue }
     if @flows[tier.index].stranded_start(track, @job.strip, @left, right, @room()) is some(start) {

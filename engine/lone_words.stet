@@ -93,7 +93,6 @@ fn Trial.finish(edit self) {
 
   var right = @cutter.line_end()
   while right < @cutter.paragraph_edge() {
-    invariant @cutter.is_in_a_line() and @cutter.is_place(right) and @cutter.can_end(right)
     decreases @cutter.job.strip.end - @cutter.left
 
     @skip_line(right)
@@ -118,7 +117,6 @@ fn Trial.skip_line(edit self, right: Int) {
     }
   )
 
-  proof a_place_is_a_good_break(@cutter, right)
   above = if @cutter.next_is_first(right) { none } else { @cutter.margin.paragraph }
   @flow_to(right)
   @cutter.begin_line(above)

@@ -6,10 +6,8 @@ part of lines
 fn Cutter.cut(edit self, edit layout: Layout, right: Int) {
   proved require @has_made(layout) and @has_broken(layout) and is_stacked(layout, @job)
   proved require @follows(layout.lines.last()?.paragraph)
-  proved require @can_end(right)
-    and @is_good_break(right)
-    and @can_hold(right)
-    and @keeps_ties(right)
+  proved require @can_end(right) and @is_good_break(right)
+  proved require @can_hold(right) and @keeps_ties(right)
   claim @has_made(layout) and @has_broken(layout) and is_stacked(layout, @job)
   claim @has_flowed(old self, right, @job.shown.size) and @left == right
   claim layout.lines.last()?.paragraph

@@ -118,6 +118,8 @@ fn beneath(piece_starts: [Int], track: Track, sizes: [Int], end: ProofOnly<Int>)
     for cell in group.first..group.end {
       invariant starts.size == cell and x >= 0 and is_spaced(starts, sizes, x)
       invariant x == piece_starts[group.from] + total(sizes, group.first, cell)
+
+      // The group's cells so far are packed to the left.
       invariant every earlier in group.first..cell {
         starts[earlier] == piece_starts[group.from] + total(sizes, group.first, earlier)
       }

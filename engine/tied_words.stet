@@ -60,12 +60,5 @@ fn Cutter.rest_fits(self, tie: Tie, word: Size, start: Int, room: Length) -> Boo
   proved require @has_words() and tie.from <= word and tie.to <= @words.size
   claim result or start != @job.strip.edge(tie.from) or not would_fit(@job, room, tie.from, tie.to)
 
-  prove every tied in word..tie.to {
-    @words[tied].reach - @job.strip.edge(tie.from) <= room
-      or not would_fit(@job, room, tie.from, tie.to)
-  } by {
-    a_word_overflows(self, tie.from, tie.to, tied, room)
-  }
-
   @words[word..tie.to].all(tied => tied.reach - start <= room)
 }

@@ -61,14 +61,6 @@ spec fn measure_words(blocks: [Block], job: Job) -> Bool {
   }
 }
 
-// Inside a word, a line may break only if that word allows it.
-proof fn breaks_in_a_word(job: Job, word: Int) {
-  require 0 <= word < job.strip.starts[0].size
-  claim every x in job.strip.edge(word) + 1..job.strip.edge(word + 1) {
-    may_break(job, x) == is_shared(job.tracks, job.column_tiers(), job.strip, word, x)
-  }
-}
-
 pub proof fn a_word_is_measured(blocks: [Block], job: Job, word: Int, room: Int) {
   require are_words(blocks, job)
   require 0 <= word < blocks.size, room >= 0

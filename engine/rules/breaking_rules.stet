@@ -145,5 +145,13 @@ pub proof fn a_cut_is_well_broken(line: Line, job: Job, left: Int, right: Int) {
 
   claim is_well_broken(line, job)
 
+  // A cell with a column is where the strip has it, so `can_hold` covers it.
+  prove every row in line.rows {
+    flows(job.tracks, row.tier)
+      or (job.column_tiers().has(row.tier) and every cell in row.cells {
+        left + cell.x - line.indent == left_of(job.strip, row.tier.index, cell.index)
+      })
+  }
+
   prove breaks_at(line, job, left, right)
 }

@@ -101,24 +101,15 @@ spec fn Cutter.can_fill(self, right: Int) -> Bool {
 
 // Every translation lets the current line end at `right`.
 spec fn Cutter.can_end(self, right: Int) -> Bool {
-  @left < right and @can_fill(right) and @lets_end(@job.shown, right)
+  @left < right and @can_fill(right) and @lets_end(right)
 }
 
-spec fn Cutter.lets_end(self, tiers: [Tier], right: Int) -> Bool {
-  every tier in tiers {
+spec fn Cutter.lets_end(self, right: Int) -> Bool {
+  every tier in @job.shown {
     track = @job.tracks[tier.index]
     not track.flows
       or flow_rules.can_end(@flows[tier.index], track, @job.strip, @left, right, @room())
   }
-}
-
-// The line has to end at `start`, where a passage begins part way along it. If there's none, all of
-// `tiers` let it end at `right`.
-spec fn Cutter.is_stranded_start(self, start: Int?, tiers: [Tier], right: Int) -> Bool {
-  x = start else return @lets_end(tiers, right)
-  @meets_a_passage(x)
-    and @left < x < right
-    and any word in 0..@job.strip.starts[0].size { x == @job.strip.edge(word) }
 }
 
 // Just the first `count` shown tiers have flowed on from `before`, over a line that ends at
@@ -234,8 +225,6 @@ proof fn a_word_is_added(cutter: Cutter, word: Int) {
     cutter.words[word].reach <= cutter.left + cutter.room()
 
   claim cutter.can_fill(strip.edge(word + 1)) and cutter.can_hold(strip.edge(word + 1))
-
-  a_word_is_measured(cutter.words, cutter.job, word, cutter.room())
 }
 
 // Words don't fit a line that they begin if one of them reaches past its room.

@@ -50,6 +50,7 @@ spec fn has_added_rows(
 
 proof fn a_full_line_keeps_the_rules(cutter: Cutter, line: Line, flows: [Flow], right: Int) {
   spec (job, left, indent) = (cutter.job, cutter.left, cutter.margin.indent)
+  spec room = cutter.room()
 
   require cutter.is_ready(), cutter.has_placed(line, flows, right, job.shown.size)
   require 0 <= left < right, cutter.may_break(left), cutter.is_good_break(right)
@@ -60,16 +61,7 @@ proof fn a_full_line_keeps_the_rules(cutter: Cutter, line: Line, flows: [Flow], 
   claim has_sizes(line.rows, job.tracks, job.strip.sizes)
   claim is_well_broken(line, job)
 
-  flow_rules.passages_have_begun(
-    line.rows,
-    job,
-    cutter.flows,
-    flows,
-    left,
-    right,
-    indent,
-    cutter.room(),
-  )
+  flow_rules.passages_have_begun(line.rows, job, cutter.flows, flows, left, right, indent, room)
   a_cut_is_well_set(line.rows, job, left, right, indent)
   a_cut_is_well_broken(line, job, left, right)
 }
