@@ -121,14 +121,14 @@ fn Cutter.line_end(self) -> Int {
 // Whether the next line would still be the paragraph's first, if this one ended at `right`. A first
 // line is the first that shows anything.
 fn Cutter.next_is_first(self, right: Int) -> Bool {
-  proved require @is_ready()
+  proved require @flows_are_ready()
 
   @margin.is_first and not @shows_anything(right)
 }
 
 // Returns the room of the paragraph's next line, if this one ended at `right`.
 fn Cutter.next_room(self, right: Int) -> Length {
-  proved require @is_ready()
+  proved require @flows_are_ready()
 
   indent = if @next_is_first(right) { @margin.first_indent } else { @margin.later_indent }
   room_after(indent, @job.width)
@@ -136,7 +136,7 @@ fn Cutter.next_room(self, right: Int) -> Length {
 
 // Whether the line would have any cells if it ended at `right`.
 fn Cutter.shows_anything(self, right: Int) -> Bool {
-  proved require @is_ready()
+  proved require @flows_are_ready()
   claim result or is_blank(@job, @left, right)
   claim result == @shows(@job.shown.size, right)
 
@@ -153,7 +153,7 @@ fn Cutter.shows_anything(self, right: Int) -> Bool {
 
 // Whether a passage would outlast its words if the line went on to the word at `next`.
 fn Cutter.would_overrun(self, next: Int) -> Bool {
-  proved require @is_ready()
+  proved require @flows_are_ready()
   claim if result { @meets_a_passage(next) } else { @lets_pass(next) }
 
   @job.shown.any(tier => {
@@ -165,7 +165,7 @@ fn Cutter.would_overrun(self, next: Int) -> Bool {
 // Returns the start of the latest passage that would be stranded if the line ended at `right`. The
 // line has to end there instead. Any others then have words on the next line, and go on there.
 fn Cutter.stranded_start(self, right: Int) -> Int? {
-  proved require @is_ready()
+  proved require @flows_are_ready()
   claim if result is some(start) {
     @meets_a_passage(start)
       and @left < start < right

@@ -124,9 +124,9 @@ fn Trial.skip_line(edit self, right: Int) {
 
 // Moves the translations on to `right`, and notes each of their cells that sticks out.
 fn Trial.flow_to(edit self, right: Int) {
-  proved require @cutter.is_ready() and @cutter.can_end(right)
+  proved require @cutter.flows_are_ready() and @cutter.can_end(right)
   claim @cutter.has_flowed(old @cutter, right, @cutter.job.shown.size)
-  claim @cutter.left == right and @cutter.is_ready()
+  claim @cutter.left == right and @cutter.flows_are_ready()
 
   for done, tier in @cutter.job.shown {
     invariant @cutter.has_flowed(old @cutter, right, done)

@@ -26,7 +26,7 @@ fn Cutter.cut(edit self, edit layout: Layout, right: Int) {
 
 // Gives an empty line the rows of each shown tier, up to `right`.
 fn Cutter.fill(edit self, edit line: Line, right: Int) {
-  proved require @is_ready() and @can_end(right)
+  proved require @flows_are_ready() and @can_end(right)
   proved require line.rows.is_empty() and line.height == 0 and line.width == 0
   claim @has_flowed(old self, right, @job.shown.size) and has_same_head(line, old line)
   claim (old self).has_placed(line, @flows, right, @job.shown.size)

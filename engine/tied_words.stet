@@ -39,7 +39,7 @@ fn Cutter.is_held_by_a_tie(self, word: Size) -> Bool {
 
 // Returns the room of a line that a tie began.
 fn Cutter.room_for(self, tie: Tie) -> Length {
-  proved require @is_ready()
+  proved require @flows_are_ready()
 
   start = @words[tie.from].start
 

@@ -2,7 +2,8 @@
 
 part of lines
 
-spec fn Cutter.is_ready(self) -> Bool {
+// Each shown translation has got as far as the line's start.
+spec fn Cutter.flows_are_ready(self) -> Bool {
   @flows.size == @job.tracks.size and every tier in @job.shown {
     track = @job.tracks[tier.index]
     not track.flows
@@ -52,7 +53,7 @@ spec fn Cutter.has_begun(self) -> Bool {
 }
 
 // The cutter is ready to choose where its line ends.
-spec fn Cutter.is_in_a_line(self) -> Bool { @is_ready() and @has_words() and @has_begun() }
+spec fn Cutter.is_in_a_line(self) -> Bool { @flows_are_ready() and @has_words() and @has_begun() }
 
 // The margin is the one for a line that's below one of the paragraph `above`.
 spec fn Cutter.follows(self, above: Size?) -> Bool {
@@ -141,7 +142,7 @@ spec fn Cutter.shows(self, count: Int, right: Int) -> Bool {
 
 // The layout has all that starts before the current line, and keeps the rules.
 spec fn Cutter.has_made(self, layout: Layout) -> Bool {
-  @is_ready()
+  @flows_are_ready()
     and (every line in layout.lines {
       is_well_set(line.rows, @job.tracks, @job.shown)
         and has_sizes(line.rows, @job.tracks, @job.strip.sizes)
@@ -178,7 +179,7 @@ proof fn nothing_is_cut_yet(cutter: Cutter) {
   require strip.end >= 0
   require every flow in cutter.flows { flow.passage == 0 and flow.cell == 0 }
 
-  claim cutter.is_ready() and strip.edge(0) == 0
+  claim cutter.flows_are_ready() and strip.edge(0) == 0
   claim every tier in shown { count_before(strip.starts[tier.index], 0) == 0 }
   claim cutter.may_break(0)
 
@@ -193,7 +194,7 @@ proof fn nothing_is_cut_yet(cutter: Cutter) {
 
 // A passage whose words end before `right` has finished in its row.
 proof fn a_line_can_end_early(cutter: Cutter, end: Int, right: Int) {
-  require cutter.is_ready(), cutter.can_fill(right)
+  require cutter.flows_are_ready(), cutter.can_fill(right)
   require cutter.can_hold(right)
   claim if cutter.left < end < right { cutter.can_end(end) and cutter.can_hold(end) }
 }
@@ -219,7 +220,7 @@ proof fn the_first_word_is_held(cutter: Cutter, right: Int) {
 proof fn a_word_is_added(cutter: Cutter, word: Int) {
   spec strip = cutter.job.strip
 
-  require cutter.is_ready(), cutter.has_words(), 0 <= word < cutter.words.size
+  require cutter.flows_are_ready(), cutter.has_words(), 0 <= word < cutter.words.size
   require cutter.can_fill(strip.edge(word)), cutter.can_hold(strip.edge(word))
   require cutter.lets_pass(strip.edge(word)),
     cutter.words[word].reach <= cutter.left + cutter.room()

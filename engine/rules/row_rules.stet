@@ -52,7 +52,7 @@ proof fn a_full_line_keeps_the_rules(cutter: Cutter, line: Line, flows: [Flow], 
   spec (job, left, indent) = (cutter.job, cutter.left, cutter.margin.indent)
   spec room = cutter.room()
 
-  require cutter.is_ready(), cutter.has_placed(line, flows, right, job.shown.size)
+  require cutter.flows_are_ready(), cutter.has_placed(line, flows, right, job.shown.size)
   require 0 <= left < right, cutter.may_break(left), cutter.is_good_break(right)
   require cutter.can_hold(right), cutter.keeps_ties(right)
   require line.indent == indent, line.paragraph == cutter.margin.paragraph
