@@ -39,7 +39,8 @@
   token is followed by the tokens' gap and then the words' too.
 - Hidden words keep their gaps, even at the start of a line.
 - The parts of a span wrap along with the words above them. One that covers a whole word lets that
-  word be split. But it has to go past each end of the word or share it, and not just be level with it.
+  word be split. But it has to go past each end of the word or share it, and not just be level with
+  it.
 
 **Translations**
 - A translation never widens a column, and a hidden one moves nothing. No other tier can line up

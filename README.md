@@ -12,7 +12,8 @@ tokenizer viewers.
 Each of those rows is a *tier*, each word or gloss in a tier is a *cell*, and the tiers together are
 a *stack*. You give the package the width of each cell, how each tier lines up with another, and the
 width of a line. It gives back where to draw each cell. It never sees the text, so any font and any
-whole-number unit will do: terminal columns, pixels, or 64ths of a pixel if you measure in fractions.
+whole-number unit will do: terminal columns, pixels, or 64ths of a pixel if you measure in
+fractions.
 
 ## Using it
 In your own project, run `stet add DIR local/interlinear`, where DIR is this folder. Then save this
@@ -82,8 +83,8 @@ try `tmp/demo 44` or `tmp/demo 50 parts glosses`, which hides those two tiers.
   subdivisions aren't level and share no boundary, so a long word can't be split, and sticks out.
 - **Hiding the parts can move a tag on a suffix to its word's start,** since a hidden part with
   nothing shown under it takes no room. The tag then looks like one on the whole word.
-- **Give a letter and its accents as one cell.** A cell of width 0 still takes one unit, so an accent
-  in a cell of its own would open a blank inside the word.
+- **Give a letter and its accents as one cell.** A cell of width 0 still takes one unit, so an
+  accent in a cell of its own would open a blank inside the word.
 
 ### Numbered examples
 A `Paragraph` has a `first_word`, a `first_indent`, a `later_indent` and a `space` above. Those
